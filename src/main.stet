@@ -1,0 +1,46 @@
+// speakable
+//
+// Rewrites each line of standard input as words for a loudspeaker.
+import cli
+import io
+import system
+import ./announce { announce }
+
+// Rewrites each dispatch message on standard input as words for a loudspeaker.
+data Options {}
+
+Options is cli.Cli
+
+// The ways that a run can fail. Each one holds the message for the user.
+type Failure = read_failed(Text) | write_failed(Text)
+
+fn relay_messages() {
+  var input = io.stdin()
+  loop {
+    next = input.read_line() catch e { fail Failure.read_failed("{e}") }
+    line = next else return
+
+    // A damaged byte mustn't cost the crew the rest of the message.
+    speech = announce(line.utf8_lossy())
+    io.write_stdout("{speech.text()}\n") catch e {
+      fail Failure.write_failed("a message was lost: {e}")
+    }
+  }
+}
+
+// Prints the message on standard error, with any control characters escaped, and returns the code.
+fn report_error(exit_code: u8, message: Str) -> u8 {
+  io.report(exit_code, "speakable: {system.unquoted_line(message)}")
+}
+
+fn main() -> u8 {
+  _ = cli.read<Options>("speakable") catch e { return cli.report(e) }
+  relay_messages() catch failure {
+    return match failure {
+      :read_failed(message) => report_error(2, message)
+      :write_failed(message) => report_error(3, message)
+    }
+  }
+
+  0
+}

@@ -1,0 +1,79 @@
+// What the loudspeaker says for one message. Numbers are kept apart here, so that no mistake in
+// working out what a message means can run two of them together.
+import unicode
+import ./tokens { Digit }
+
+pub type Part =
+  | word(Text)           // A word that a listener can't take for a part of a number.
+  | faint(Text)          // A letter, a symbol or a word such as "for", which they might.
+  | digit_name(Text)     // A word such as "Seven", which wasn't typed as a digit.
+  | number(List<Digit>)  // A number that was typed in the message.
+  | pause
+
+pub type Speech {
+  pub readonly parts: List<Part> = [],
+  is_in_number: Bool = false,  // No :word has been said since the last number or digit's name.
+}
+
+const digit_names: [Str; 10] = [
+  "zero", "one", "two", "three", "four", "five", "six", "seven", "eight", "nine",
+]
+
+fn part_for(word: Str) -> Part {
+  lower = word.lower_ascii()
+  if digit_names.any(name => name == lower) { return :digit_name(word) }
+  is_faint = lower is "oh" | "won" | "to" | "too" | "for" | "fore" | "ate"
+    or word.char_list().count(c => unicode.is_letter(c)) < 2
+  if is_faint { :faint(word) } else { :word(word) }
+}
+
+pub fn Speech.new() -> Speech { Speech {} }
+
+pub fn Speech.pause(edit self) { @parts.push(:pause) }
+
+pub fn Speech.say(edit self, words: Str) {
+  for word in words.words() {
+    part = part_for(word)
+    if part is :digit_name(_) and @parts.last() is not :digit_name(_) { @end_number() }
+    @is_in_number = part is :digit_name(_) or (@is_in_number and part is not :word(_))
+    @parts.push(part)
+  }
+}
+
+pub fn Speech.say_number(edit self, digits: [Digit]) {
+  @end_number()
+  @parts.push(:number(copy digits))
+  @is_in_number = true
+}
+
+// A pause alone isn't enough between two numbers, since a speech system may hurry over it.
+fn Speech.end_number(edit self) {
+  if not @is_in_number { return }
+  @parts.push(:pause)
+  @parts.push(:word("then"))
+  @is_in_number = false
+}
+
+// Returns the line for the speech system, in which a comma is a pause.
+pub fn Speech.text(self) -> Text {
+  var text = "", is_paused = false
+  for part in @parts {
+    words = match part {
+      :word(word) | :faint(word) | :digit_name(word) => word
+      :number(digits) => digits.map(digit => digit_names[digit]).join(" ")
+      :pause => {
+        is_paused = true
+        continue
+      }
+    }
+
+    if not text.is_empty() {
+      text.add(if is_paused { ", " } else { " " })
+    }
+
+    text.add(words)
+    is_paused = false
+  }
+
+  text
+}

@@ -1,0 +1,15 @@
+fn contents(line: Str) -> List<Content> { split(line).map(token => token.content) }
+
+test "a line splits into words, numbers and marks" {
+  expect contents("4B/012 Mary's")
+    == [:number([4]), :word("B"), :mark('/'), :number([0, 1, 2]), :word("Mary's")]
+  expect split("4B 12").map(token => token.is_joined) == [false, true, false]
+}
+
+test "digits of other scripts are digits" { expect contents("１٢") == [:number([1, 2])] }
+
+test "an accent stays in its word" { expect contents("Cafe\u{301}s") == [:word("Cafe\u{301}s")] }
+
+test "control characters and odd spaces only separate" {
+  expect contents("\t1\u{0}2\u{a0}3\r") == [:number([1]), :number([2]), :number([3])]
+}
