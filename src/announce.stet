@@ -1,14 +1,40 @@
-// Turns one typed message into speech.
+// Turns one typed message into speech. The rules only choose a cue for each token, and no cue can
+// drop, move or merge a number.
+import ./marks
+import ./message { Cue, Message }
+import ./numbers
 import ./speech { Speech }
-import ./tokens
+import ./tokens { Digit, Token }
 
-pub fn announce(message: Str) -> Speech {
+fn choose_cues(typed: [Token]) -> List<Cue> {
+  var message = Message.new(copy typed)
+  marks.settle(edit message)
+  message.cues
+}
+
+fn say_number(edit speech: Speech, digits: [Digit], is_ordinal: Bool) {
+  speech.say_number(digits, is_ordinal)
+  if is_ordinal and not numbers.can_be_ordinal(digits) { speech.say_letters("th") }
+}
+
+fn say_text(edit speech: Speech, text: Str, cue: Cue) {
+  match cue.role {
+    :open => speech.say(text)
+    :silent => {}
+    :pause => speech.pause()
+    :words(words) => speech.say(words)
+  }
+}
+
+pub fn announce(line: Str) -> Speech {
+  typed = tokens.read(line)
+  cues = choose_cues(typed)
   var speech = Speech.new()
-  for token in tokens.split(message) {
+  for at, token in typed {
     match token.content {
-      :number(digits) => speech.say_number(digits)
-      :word(word) => speech.say(word)
-      :mark(_) => speech.pause()
+      :number(digits) => say_number(edit speech, digits, token.is_ordinal)
+      :word(word) => say_text(edit speech, word, cues[at])
+      :mark(mark) => say_text(edit speech, "{mark}", cues[at])
     }
   }
 

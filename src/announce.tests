@@ -22,3 +22,29 @@ test "pauses never double up, open a message or close it" {
   expect said(", side door,, rear,") == "side door, rear"
   expect said("") == ""
 }
+
+test "an ordinal is said as one only if each digit keeps its own word" {
+  expect said("3rd") == "third"
+  expect said("42nd") == "forty second"
+  expect said("125th") == "one twenty fifth"
+  expect said("101st") == "one zero first"
+  expect said("13th") == "one three T H"
+  expect said("30th") == "three zero T H"
+}
+
+test "a mark inside a number is named" {
+  expect said("1.5") == "one point five"
+  expect said(".5") == "point five"
+  expect said("12-14") == "one two dash one four"
+  expect said("12–14") == "one two dash one four"
+  expect said("14:30") == "one four colon three zero"
+  expect said("1,200") == "one comma two zero zero"
+  expect said("*12#") == "star one two hash"
+  expect said("12½") == "one two and a half"
+}
+
+test "other marks are words or pauses" {
+  expect said("fall - 2 hurt (rear) & \"alone\"") == "fall, two hurt, rear, and alone"
+  expect said("<b>[[x]]") == "less than b more than, x"
+  expect said("20°") == "two zero °"
+}

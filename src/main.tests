@@ -24,6 +24,13 @@ test "each message goes out without waiting for the next" with scenarios {
   })
 }
 
+test "a damaged byte is announced, and the rest is still said" with scenarios {
+  with_tool(() => {
+    expect run_command("", input: concat(["1", [0xff], "2\n3\n"]))
+      == CommandResult { stdout: "one unreadable character two\nthree\n" }
+  })
+}
+
 test "a message that can't go out is reported" with scenarios {
   with_tool(() => {
     process = start_command("")

@@ -1,13 +1,14 @@
 // What the loudspeaker says for one message. Numbers are kept apart here, so that no mistake in
 // working out what a message means can run two of them together.
 import unicode
+import ./numbers
 import ./tokens { Digit }
 
 pub type Part =
-  | word(Text)           // A word that a listener can't take for a part of a number.
-  | faint(Text)          // A letter, a symbol or a word such as "for", which they might.
-  | digit_name(Text)     // A word such as "Seven", which wasn't typed as a digit.
-  | number(List<Digit>)  // A number that was typed in the message.
+  | word(Text)  // A word that a listener can't take for a part of a number.
+  | faint(Text)  // A letter, a symbol or a word such as "for", which they might.
+  | digit_name(Text)  // A word such as "Seven", which wasn't typed as a digit.
+  | number(List<Digit>, is_ordinal: Bool)  // A number that was typed in the message.
   | pause
 
 pub type Speech {
@@ -15,13 +16,9 @@ pub type Speech {
   is_in_number: Bool = false,  // No :word has been said since the last number or digit's name.
 }
 
-const digit_names: [Str; 10] = [
-  "zero", "one", "two", "three", "four", "five", "six", "seven", "eight", "nine",
-]
-
 fn part_for(word: Str) -> Part {
   lower = word.lower_ascii()
-  if digit_names.any(name => name == lower) { return :digit_name(word) }
+  if numbers.is_digit_name(lower) { return :digit_name(word) }
   is_faint = lower is "oh" | "won" | "to" | "too" | "for" | "fore" | "ate"
     or word.char_list().count(c => unicode.is_letter(c)) < 2
   if is_faint { :faint(word) } else { :word(word) }
@@ -40,10 +37,18 @@ pub fn Speech.say(edit self, words: Str) {
   }
 }
 
-pub fn Speech.say_number(edit self, digits: [Digit]) {
+pub fn Speech.say_number(edit self, digits: [Digit], is_ordinal: Bool) {
   @end_number()
-  @parts.push(:number(copy digits))
+  @parts.push(:number(copy digits, is_ordinal))
   @is_in_number = true
+}
+
+pub fn Speech.say_letters(edit self, word: Str) { @say(letters_of(word)) }
+
+// Returns the letters of a word in capitals, with a space between them.
+pub fn letters_of(word: Str) -> Text {
+  letters = unicode.upper(unicode.nfc(word)).char_list().filter(c => unicode.is_letter(c))
+  letters.map(letter => "{letter}").join(" ")
 }
 
 // A pause alone isn't enough between two numbers, since a speech system may hurry over it.
@@ -60,7 +65,7 @@ pub fn Speech.text(self) -> Text {
   for part in @parts {
     words = match part {
       :word(word) | :faint(word) | :digit_name(word) => word
-      :number(digits) => digits.map(digit => digit_names[digit]).join(" ")
+      :number(digits, is_ordinal) => numbers.words(digits, is_ordinal)
       :pause => {
         is_paused = true
         continue

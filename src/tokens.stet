@@ -1,4 +1,5 @@
 // Splits a typed line into words, numbers and marks.
+import text_search
 import unicode
 
 pub type Digit = Int where 0 <= it <= 9
@@ -7,7 +8,17 @@ pub type Content = word(Text) | number(List<Digit>) | mark(Char)
 
 pub data Token {
   content: Content,
-  is_joined: Bool,  // No space was typed before it.
+  is_joined: Bool,           // No space was typed before it.
+  is_ordinal: Bool = false,  // It's a number that was typed with its ending, as 42nd is.
+}
+
+// Returns the token without case, accents or apostrophes, for looking it up.
+pub fn Token.key(self) -> Text {
+  match @content {
+    :word(word) => text_search.fold(word).replace("'", "").replace("’", "")
+    :number(digits) => digits.map(digit => "{digit}").join("")
+    :mark(mark) => "{mark}"
+  }
 }
 
 // Digits of any script count, so that none reaches the speech system unread.
@@ -20,7 +31,11 @@ fn continues_word(c: Char) -> Bool {
   unicode.is_letter(c) or c is '\'' | '’' | '\u{300}'..='\u{36f}'
 }
 
-pub fn split(line: Str) -> List<Token> {
+fn plain_mark(c: Char) -> Char {
+  if c is '‐'..='―' | '−' { '-' } else { c }
+}
+
+fn split(line: Str) -> List<Token> {
   chars = line.char_list()
   var tokens = List<Token>(), at = 0
   while at < chars.size {
@@ -43,8 +58,40 @@ pub fn split(line: Str) -> List<Token> {
 
       tokens.push(Token { content: :word(Text.from_chars(chars[start..at])), is_joined })
     } else if not is_gap(first) {
-      tokens.push(Token { content: :mark(first), is_joined })
+      tokens.push(Token { content: :mark(plain_mark(first)), is_joined })
     }
+  }
+
+  tokens
+}
+
+fn ordinal_ending(digits: [Digit]) -> Str {
+  match digits {
+    [.., 1, _] => "th"
+    [.., 1] => "st"
+    [.., 2] => "nd"
+    [.., 3] => "rd"
+    else => "th"
+  }
+}
+
+// The ending has to fit the number, so the St of 12St Marys Rd isn't one.
+fn is_ordinal_ending(tokens: [Token], at: Int) -> Bool {
+  token = tokens.get(at) else return false
+  token.is_joined
+    and token.content is :word(word)
+    and at > 0
+    and tokens[at - 1].content is :number(digits)
+    and word.lower_ascii() == ordinal_ending(digits)
+}
+
+// Returns the tokens of a line, where a number and its ordinal ending are one token.
+pub fn read(line: Str) -> List<Token> {
+  typed = split(line)
+  var tokens = List<Token>()
+  for at, token in typed {
+    if is_ordinal_ending(typed, at) { continue }
+    tokens.push(Token { ..token, is_ordinal: is_ordinal_ending(typed, at + 1) })
   }
 
   tokens

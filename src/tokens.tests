@@ -13,3 +13,13 @@ test "an accent stays in its word" { expect contents("Cafe\u{301}s") == [:word("
 test "control characters and odd spaces only separate" {
   expect contents("\t1\u{0}2\u{a0}3\r") == [:number([1]), :number([2]), :number([3])]
 }
+
+test "an ordinal's ending has to fit its number, and touch it" {
+  for line in ["1st", "22ND", "3rd", "11th", "112th", "40th"] {
+    expect read(line).map(token => token.is_ordinal) == [true]
+  }
+
+  for line in ["12St", "11st", "1 St", "13rd"] {
+    expect read(line).map(token => token.is_ordinal) == [false, false]
+  }
+}

@@ -1,0 +1,58 @@
+// Decides how punctuation and symbols are said.
+import ./message { Message, Role }
+
+// Marks that mean the same wherever they are.
+table name_of(mark: Char) -> Str? {
+  '&'        => "and"
+  '@'        => "at"
+  '+'        => "plus"
+  '%'        => "percent"
+  '='        => "equals"
+  '<'        => "less than"
+  '>'        => "more than"
+  '~'        => "about"
+  '?'        => "query"
+  '$'        => "dollar"
+  '/'        => "slash"
+  '#'        => "hash"
+  '\u{fffd}' => "unreadable character"
+  else       => none
+}
+
+table fraction(mark: Char) -> Str? {
+  '½'  => "a half"
+  '¼'  => "a quarter"
+  '¾'  => "three quarters"
+  else => none
+}
+
+fn role_of(message: Message, at: Int, mark: Char) -> Role {
+  if name_of(mark) is some(name) { return :words(name) }
+  if fraction(mark) is some(name) {
+    return :words(if message.is_number(at - 1) { "and {name}" } else { name })
+  }
+
+  ends_number = message.is_number(at - 1) and message.is_joined(at)
+  starts_number = message.is_number(at + 1) and message.is_joined(at + 1)
+  opens_number = starts_number and (ends_number or not message.is_joined(at))
+  match mark {
+    '.' if opens_number => :words("point")
+    '-' if opens_number => :words("dash")
+    ',' if ends_number and starts_number => :words("comma")
+    ':' if ends_number and starts_number => :words("colon")
+    '*' if ends_number or starts_number => :words("star")  // It may be part of a door code.
+    '"' | '\'' | '‘' | '’' | '“' | '”' => :silent
+
+    // No other ASCII mark is passed on, since a speech system might take it for a command.
+    '!'..='~' => :pause
+    else => :open
+  }
+}
+
+pub fn settle(edit message: Message) {
+  for at in 0..message.tokens.size {
+    if message.is_open(at) and message.tokens[at].content is :mark(mark) {
+      message.cues[at].role = role_of(message, at, mark)
+    }
+  }
+}
