@@ -5,9 +5,11 @@ import ./message { Cue, Message }
 import ./numbers
 import ./speech { Speech }
 import ./tokens { Digit, Token }
+import ./words
 
 fn choose_cues(typed: [Token]) -> List<Cue> {
   var message = Message.new(copy typed)
+  words.settle(edit message)
   marks.settle(edit message)
   message.cues
 }
@@ -22,7 +24,8 @@ fn say_text(edit speech: Speech, text: Str, cue: Cue) {
     :open => speech.say(text)
     :silent => {}
     :pause => speech.pause()
-    :words(words) => speech.say(words)
+    :letters => speech.say_letters(text)
+    :words(expansion) => speech.say(expansion)
   }
 }
 

@@ -45,6 +45,22 @@ test "a mark inside a number is named" {
 
 test "other marks are words or pauses" {
   expect said("fall - 2 hurt (rear) & \"alone\"") == "fall, two hurt, rear, and alone"
-  expect said("<b>[[x]]") == "less than b more than, x"
+  expect said("<b>[[x]]") == "less than B more than, X"
   expect said("20°") == "two zero °"
+}
+
+test "an abbreviation with one meaning is expanded" {
+  expect said("bsmt nr. Mercy Hosp") == "basement near Mercy Hospital"
+}
+
+test "an abbreviation that nothing settles is read letter by letter" {
+  expect said("St") == "S T"
+  expect said("ste") == "S T E"
+  expect said("pt sob, cpr") == "P T S O B, C P R"
+  expect said("meet Ed at the ed") == "meet Ed at the E D"
+}
+
+test "short words in capitals are initials, unless the whole message is in capitals" {
+  expect said("a fall AT the UPS DEPOT") == "a fall at the U P S depot"
+  expect said("MAN HIT BY CAR") == "man hit by car"
 }

@@ -5,6 +5,7 @@ pub type Role =
   | open  // No rule has settled it, so it's said as it was typed.
   | silent
   | pause
+  | letters
   | words(Text)  // These are said in its place.
 
 pub data Cue { role: Role = :open }

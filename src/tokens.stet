@@ -1,6 +1,7 @@
 // Splits a typed line into words, numbers and marks.
 import text_search
 import unicode
+import ./shorthand
 
 pub type Digit = Int where 0 <= it <= 9
 
@@ -85,12 +86,29 @@ fn is_ordinal_ending(tokens: [Token], at: Int) -> Bool {
     and word.lower_ascii() == ordinal_ending(digits)
 }
 
-// Returns the tokens of a line, where a number and its ordinal ending are one token.
+// Returns whether a mark is only a matter of spelling, as in St. Marys, Smith-Jones, I-95 or 4-B.
+fn is_spelling_mark(tokens: [Token], at: Size) -> Bool {
+  token = tokens[at]
+  if at == 0 or not token.is_joined or token.content is not :mark('.' | '-') { return false }
+  before = tokens[at - 1]
+  key = before.key()
+  is_short = before.content is :word(_) and (key.size == 1 or shorthand.is_abbreviation(key))
+  if token.content is :mark('.') { return is_short }
+
+  after = tokens.get(at + 1) else return false
+  after.is_joined and match (before.content, after.content) {
+    (:word(_) | :number(_), :word(_)) => true
+    (:word(_), :number(_)) => is_short and not before.is_joined  // The dash of 4A-12 is kept.
+    else => false
+  }
+}
+
+// Returns the tokens of a line, without ordinal endings or the marks that are only spelling.
 pub fn read(line: Str) -> List<Token> {
   typed = split(line)
   var tokens = List<Token>()
   for at, token in typed {
-    if is_ordinal_ending(typed, at) { continue }
+    if is_ordinal_ending(typed, at) or is_spelling_mark(typed, at) { continue }
     tokens.push(Token { ..token, is_ordinal: is_ordinal_ending(typed, at + 1) })
   }
 

@@ -23,3 +23,9 @@ test "an ordinal's ending has to fit its number, and touch it" {
     expect read(line).map(token => token.is_ordinal) == [false, false]
   }
 }
+
+test "marks that are only spelling are dropped" {
+  keys = read("St. Mary's-on-Sea I-95 4-B").map(token => token.key())
+  expect keys.join(" ") == "st marys on sea i 95 4 b"
+  expect read("fall. 4A-12").map(token => token.key()).join(" ") == "fall . 4 a - 12"
+}

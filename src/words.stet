@@ -1,0 +1,28 @@
+// Settles the words that no rule about streets or numbers has claimed.
+import unicode
+import ./message { Message, Role }
+import ./shorthand
+
+fn is_capitals(word: Str) -> Bool { not word.char_list().any(c => unicode.is_lower(c)) }
+
+// Capitals only stand out, as a sign of initials, if the rest of the message has small letters.
+fn role_of(word: Str, key: Str, do_capitals_stand_out: Bool) -> Role {
+  if shorthand.only_meaning(key) is some(meaning) { return :words(meaning) }
+  if shorthand.needs_letters(key) and word != "Ed" { return :letters }
+  if word.char_count() == 1 and word != "a" { return :letters }
+  if not is_capitals(word) { return :open }
+  if do_capitals_stand_out and key.size <= 3 and not shorthand.is_connector(key) { return :letters }
+
+  // A speech system may spell out whatever is in capitals.
+  :words(unicode.lower(word))
+}
+
+pub fn settle(edit message: Message) {
+  has_small_letters =
+    message.tokens.any(token => token.content is :word(word) and not is_capitals(word))
+  for at in 0..message.tokens.size {
+    if message.is_open(at) and message.tokens[at].content is :word(word) {
+      message.cues[at].role = role_of(word, message.key(at), has_small_letters)
+    }
+  }
+}
