@@ -1,27 +1,34 @@
 // Turns one typed message into speech. The rules only choose a cue for each token, and no cue can
 // drop, move or merge a number.
+import ./highways
 import ./marks
 import ./message { Cue, Message }
 import ./numbers
 import ./speech { Speech }
 import ./tokens { Digit, Token }
+import ./units
 import ./words
 
+// The surer rules go first, and each leaves alone what an earlier one has settled.
 fn choose_cues(typed: [Token]) -> List<Cue> {
   var message = Message.new(copy typed)
+  units.settle(edit message)
+  highways.settle(edit message)
   words.settle(edit message)
   marks.settle(edit message)
   message.cues
 }
 
-fn say_number(edit speech: Speech, digits: [Digit], is_ordinal: Bool) {
+fn say_number(edit speech: Speech, digits: [Digit], is_ordinal: Bool, cue: Cue) {
   speech.say_number(digits, is_ordinal)
-  if is_ordinal and not numbers.can_be_ordinal(digits) { speech.say_letters("th") }
+  if is_ordinal and not numbers.can_be_ordinal(digits) and cue.role is :open {
+    speech.say_letters("th")
+  }
 }
 
 fn say_text(edit speech: Speech, text: Str, cue: Cue) {
   match cue.role {
-    :open => speech.say(text)
+    :open | :number(_) => speech.say(text)
     :silent => {}
     :pause => speech.pause()
     :letters => speech.say_letters(text)
@@ -29,17 +36,22 @@ fn say_text(edit speech: Speech, text: Str, cue: Cue) {
   }
 }
 
+fn say_token(edit speech: Speech, token: Token, cue: Cue) {
+  if cue.pauses_before { speech.pause() }
+  speech.say(cue.lead_in)
+  match token.content {
+    :number(digits) => say_number(edit speech, digits, token.is_ordinal, cue)
+    :word(word) => say_text(edit speech, word, cue)
+    :mark(mark) => say_text(edit speech, "{mark}", cue)
+  }
+
+  if cue.pauses_after { speech.pause() }
+}
+
 pub fn announce(line: Str) -> Speech {
   typed = tokens.read(line)
   cues = choose_cues(typed)
   var speech = Speech.new()
-  for at, token in typed {
-    match token.content {
-      :number(digits) => say_number(edit speech, digits, token.is_ordinal)
-      :word(word) => say_text(edit speech, word, cues[at])
-      :mark(mark) => say_text(edit speech, "{mark}", cues[at])
-    }
-  }
-
+  for at, token in typed { say_token(edit speech, token, cues[at]) }
   speech
 }

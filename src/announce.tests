@@ -64,3 +64,31 @@ test "short words in capitals are initials, unless the whole message is in capit
   expect said("a fall AT the UPS DEPOT") == "a fall at the U P S depot"
   expect said("MAN HIT BY CAR") == "man hit by car"
 }
+
+test "a unit is named, and set apart" {
+  expect said("fall apt. 4b rear") == "fall, apartment four B, rear"
+  expect said("Ste #200") == "suite two zero zero"
+  expect said("Bldg E Rm B12") == "building E, room B one two"
+  expect said("U4 Flat No. 2/1") == "unit four, flat two slash one"
+  expect said("Apt 4 12") == "apartment four, then one two"
+}
+
+test "a floor's number may come first" {
+  expect said("2nd fl 12") == "second floor, one two"
+  expect said("12th flr") == "floor one two"
+}
+
+test "a highway's number isn't a unit or a count" {
+  expect said("Hwy 101 N exit 12") == "Highway one zero one North, exit one two"
+  expect said("I-95 SB") == "Interstate nine five southbound"
+  expect said("nb i95 at Rt. 9W") == "northbound Interstate nine five at Route nine W"
+  expect said("US-1 & SR 520") == "U S Highway one and State Route five two zero"
+  expect said("US HWY 1") == "U S Highway one"
+  expect said("County Rd 12 w/ fire") == "County Road one two, W slash fire"
+}
+
+test "words that only look like a highway's are left alone" {
+  expect said("en route 12") == "en route one two"
+  expect said("give us 2") == "give us two"
+  expect said("Smith Sr 82") == "Smith S R eight two"
+}

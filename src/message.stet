@@ -1,5 +1,8 @@
 // A message whose meaning is being worked out: its tokens, and a cue for saying each of them.
+import ./shorthand
 import ./tokens { Token }
+
+pub type NumberUse = unit | highway | count
 
 pub type Role =
   | open  // No rule has settled it, so it's said as it was typed.
@@ -7,10 +10,25 @@ pub type Role =
   | pause
   | letters
   | words(Text)  // These are said in its place.
+  | number(NumberUse)
 
-pub data Cue { role: Role = :open }
+pub data Cue {
+  role: Role = :open,
+  lead_in: Text = "",  // Words to say first, such as "floor".
+  pauses_before: Bool = false,
+  pauses_after: Bool = false,
+  is_in_street: Bool = false,
+}
 
-pub type Message { pub readonly tokens: List<Token>, keys: List<Text>, pub cues: List<Cue> }
+// The tokens from `start` up to `end` name a street.
+pub data Span { start: Int, end: Int }
+
+pub type Message {
+  pub readonly tokens: List<Token>,
+  keys: List<Text>,
+  pub cues: List<Cue>,
+  pub readonly streets: List<Span> = [],
+}
 
 pub fn Message.new(take tokens: List<Token>) -> Message {
   keys = tokens.map(token => token.key())
@@ -27,3 +45,72 @@ pub fn Message.is_number(self, at: Int) -> Bool { @tokens.get(at)?.content is :n
 pub fn Message.is_joined(self, at: Int) -> Bool { @tokens.get(at)?.is_joined == true }
 
 pub fn Message.is_open(self, at: Int) -> Bool { @cues.get(at)?.role is :open }
+
+pub fn Message.is_word(self, at: Int) -> Bool { @tokens.get(at)?.content is :word(_) }
+
+pub fn Message.is_letter(self, at: Int) -> Bool { @is_word(at) and @key(at).char_count() == 1 }
+
+pub fn Message.is_ordinal(self, at: Int) -> Bool { @is_number(at) and @tokens[at].is_ordinal }
+
+// Returns whether it's a number with no ordinal ending, which no rule has claimed yet.
+pub fn Message.is_cardinal(self, at: Int) -> Bool {
+  @is_number(at) and not @is_ordinal(at) and @is_open(at)
+}
+
+pub fn Message.is_number_sign(self, at: Int) -> Bool {
+  @key(at) is "#" | "no" | "number" and @is_number(at + 1)
+}
+
+// Returns whether it's the letter that ends a number such as 12B.
+pub fn Message.is_number_letter(self, at: Int) -> Bool {
+  @is_letter(at) and @is_joined(at) and @is_number(at - 1)
+}
+
+// Pauses after a token, unless the next one carries on from it, as in 4-6.
+pub fn Message.end_phrase(edit self, last: Int) {
+  @cues[last].pauses_after = not (@key(last + 1) is "-" | "/" | "." | ":" and @is_joined(last + 1))
+}
+
+// Settles a number along with its letter, if it has one, and returns the position of the last.
+pub fn Message.settle_number(edit self, at: Int, use: NumberUse) -> Int {
+  @cues[at].role = :number(use)
+  last = if @is_number_letter(at + 1) { at + 1 } else { at }
+  if last > at { @cues[last].role = :letters }
+  @end_phrase(last)
+  last
+}
+
+// Before a word, a letter may mean something else, as w does in "Main St w chest pain".
+fn Message.is_trailing_direction(self, at: Int) -> Bool {
+  if not @is_open(at) or shorthand.direction(@key(at)) is none { return false }
+  next = @key(at + 1)
+  if next == "/" and @is_joined(at + 1) { return false }
+  not @is_word(at + 1)
+    or not @is_open(at + 1)
+    or shorthand.direction(next) is not none
+    or next is "and" | "at" | "near" | "nr" | "of"
+    or shorthand.is_counter(next)
+}
+
+// Records a street, along with any direction of travel beside it and compass point after it.
+pub fn Message.mark_street(edit self, start: Int, name_end: Int) {
+  if @is_open(start - 1) and shorthand.heading(@key(start - 1)) is some(heading) {
+    @cues[start - 1].role = :words(heading)
+  }
+
+  var end = name_end
+  while end < name_end + 2 and @is_open(end) {
+    compass_point = if @is_trailing_direction(end) { shorthand.direction(@key(end)) } else { none }
+    word = compass_point else shorthand.heading(@key(end)) else break
+    @cues[end].role = :words(word)
+    end += 1
+  }
+
+  for at in start..end {
+    @cues[at].is_in_street = true
+    @cues[at].pauses_after = false
+  }
+
+  if @key(end) != "&" and not shorthand.is_connector(@key(end)) { @end_phrase(end - 1) }
+  @streets.push(Span { start, end })
+}

@@ -2,7 +2,7 @@
 // A word may be in several tables, as St is, and then its context has to choose.
 
 // These end a street's name.
-pub table street_type(key: Str) -> Str? {
+pub table street_type(key: Str) -> Text? {
   "st" or "street"                      => "Street"
   "rd" or "road"                        => "Road"
   "av" or "ave" or "avenue"             => "Avenue"
@@ -31,7 +31,7 @@ pub table street_type(key: Str) -> Str? {
 }
 
 // These come before a name.
-pub table title(key: Str) -> Str? {
+pub table title(key: Str) -> Text? {
   "st" or "saint"   => "Saint"
   "ste" or "sainte" => "Sainte"
   "dr" or "doctor"  => "Doctor"
@@ -40,7 +40,7 @@ pub table title(key: Str) -> Str? {
   else              => none
 }
 
-pub table direction(key: Str) -> Str? {
+pub table direction(key: Str) -> Text? {
   "n" or "north"      => "North"
   "s" or "south"      => "South"
   "e" or "east"       => "East"
@@ -52,8 +52,40 @@ pub table direction(key: Str) -> Str? {
   else                => none
 }
 
+// The direction of travel on a road.
+pub table heading(key: Str) -> Text? {
+  "nb" or "northbound" => "northbound"
+  "sb" or "southbound" => "southbound"
+  "eb" or "eastbound"  => "eastbound"
+  "wb" or "westbound"  => "westbound"
+  else                 => none
+}
+
+// These come before the number or the letter of a part of a building.
+pub table unit(key: Str) -> Text? {
+  "apt" or "apartment"     => "apartment"
+  "bldg" or "building"     => "building"
+  "fl" or "flr" or "floor" => "floor"
+  "flt" or "flat"          => "flat"
+  "lot"                    => "lot"
+  "lvl" or "level"         => "level"
+  "rm" or "room"           => "room"
+  "ste" or "suite"         => "suite"
+  "trlr" or "trailer"      => "trailer"
+  "u" or "unit"            => "unit"
+  else                     => none
+}
+
+// The number after one of these isn't taken for a house's, even if a street comes next.
+const counters = word_set("""
+  age aged ambulance bed box code door engine exit female gate jct junction km male marker medic
+  mile mm platform priority station stn zone
+  """)
+
+pub fn is_counter(key: Str) -> Bool { counters.has(key) }
+
 // These have one meaning, wherever they are.
-pub table only_meaning(key: Str) -> Str? {
+pub table only_meaning(key: Str) -> Text? {
   "approx" => "approximately"
   "apt"    => "apartment"
   "apts"   => "apartments"
@@ -82,7 +114,7 @@ pub table only_meaning(key: Str) -> Str? {
 }
 
 // Returns every word that the key could stand for as a part of a place's name.
-pub fn meanings(key: Str) -> List<Str> {
+pub fn meanings(key: Str) -> List<Text> {
   if key == "cr" { return ["Crescent", "Creek"] }
   if key == "pt" { return ["Point", "Port"] }
   [street_type(key), title(key), direction(key), only_meaning(key)].filter_map(word => word)

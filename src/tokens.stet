@@ -92,8 +92,11 @@ fn is_spelling_mark(tokens: [Token], at: Size) -> Bool {
   if at == 0 or not token.is_joined or token.content is not :mark('.' | '-') { return false }
   before = tokens[at - 1]
   key = before.key()
-  is_short = before.content is :word(_) and (key.size == 1 or shorthand.is_abbreviation(key))
-  if token.content is :mark('.') { return is_short }
+  is_short = before.content is :word(_)
+    and (key.size == 1 or shorthand.is_abbreviation(key) or key is "fl" | "rt" | "sr" | "us")
+  if token.content is :mark('.') {
+    return is_short or (key == "no" and tokens.get(at + 1)?.content is :number(_))
+  }
 
   after = tokens.get(at + 1) else return false
   after.is_joined and match (before.content, after.content) {
