@@ -5,6 +5,7 @@ import ./marks
 import ./message { Cue, Message }
 import ./numbers
 import ./speech { Speech }
+import ./street_context
 import ./tokens { Digit, Token }
 import ./units
 import ./words
@@ -14,6 +15,7 @@ fn choose_cues(typed: [Token]) -> List<Cue> {
   var message = Message.new(copy typed)
   units.settle(edit message)
   highways.settle(edit message)
+  street_context.settle(edit message)
   words.settle(edit message)
   marks.settle(edit message)
   message.cues

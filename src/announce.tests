@@ -92,3 +92,51 @@ test "words that only look like a highway's are left alone" {
   expect said("give us 2") == "give us two"
   expect said("Smith Sr 82") == "Smith S R eight two"
 }
+
+test "St is Saint before a name, and Street after one" {
+  expect said("St. Mary's St.") == "Saint Mary's Street"
+  expect said("ST NINIANS RD") == "Saint Ninians Road"
+  expect said("fall at St Lukes Hosp") == "fall at Saint Lukes Hospital"
+  expect said("Oak St & St Johns Rd") == "Oak Street and Saint Johns Road"
+  expect said("Oak St St Johns Rd") == "Oak Street, Saint Johns Road"
+  expect said("Oak St chest pain") == "Oak Street, chest pain"
+  expect said("Old St Johns Rd") == "Old Saint Johns Road"
+  expect said("Mt St Helens Ave") == "Mount Saint Helens Avenue"
+}
+
+test "St between two names is read letter by letter" {
+  expect said("Oak St Johns Rd") == "Oak S T Johns Road"
+  expect said("Oak St Elm Ave") == "Oak S T Elm Avenue"
+  expect said("Bury St Edmunds") == "Bury S T Edmunds"
+  expect said("Oak St Ninians") == "Oak S T Ninians"
+}
+
+test "Dr is Doctor or Drive in the same way" {
+  expect said("see Dr Patel at Oak Dr") == "see Doctor Patel at Oak Drive"
+  expect said("Dr M L King Jr Dr") == "Doctor M L King Junior Drive"
+  expect said("needs Dr") == "needs D R"
+}
+
+test "a letter is a compass point only where it can't be anything else" {
+  expect said("N Main St") == "North Main Street"
+  expect said("Main St N.W.") == "Main Street North West"
+  expect said("E St NE") == "E Street Northeast"
+  expect said("Ave N") == "Avenue N"
+  expect said("Apt E Main St") == "apartment E, Main Street"
+  expect said("Main St w chest pain") == "Main Street, W chest pain"
+  expect said("S of the bridge") == "South of the bridge"
+}
+
+test "a number may be a street's name" {
+  expect said("W 42nd St") == "West forty second Street"
+  expect said("W 42 St") == "West four two Street"
+  expect said("13th Ave") == "one three Avenue"
+}
+
+test "a type that has other meanings needs more evidence" {
+  expect said("Oak Ct") == "Oak Court"
+  expect said("head CT") == "head C T"
+  expect said("Oak Cr") == "Oak C R"
+  expect said("Oak Grove Rd") == "Oak Grove Road"
+  expect said("Ft Hill Rd, 20 ft fall") == "Fort Hill Road, two zero F T fall"
+}

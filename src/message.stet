@@ -2,7 +2,7 @@
 import ./shorthand
 import ./tokens { Token }
 
-pub type NumberUse = unit | highway | count
+pub type NumberUse = unit | highway | street_name | count
 
 pub type Role =
   | open  // No rule has settled it, so it's said as it was typed.
@@ -49,6 +49,11 @@ pub fn Message.is_open(self, at: Int) -> Bool { @cues.get(at)?.role is :open }
 pub fn Message.is_word(self, at: Int) -> Bool { @tokens.get(at)?.content is :word(_) }
 
 pub fn Message.is_letter(self, at: Int) -> Bool { @is_word(at) and @key(at).char_count() == 1 }
+
+// Returns whether it was typed as a name is: Ct, and not CT or ct.
+pub fn Message.is_capitalized(self, at: Int) -> Bool {
+  @tokens.get(at)?.content is :word(word) and word.bytes is ['A'..='Z', 'a'..='z', ..]
+}
 
 pub fn Message.is_ordinal(self, at: Int) -> Bool { @is_number(at) and @tokens[at].is_ordinal }
 

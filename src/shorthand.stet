@@ -30,6 +30,14 @@ pub table street_type(key: Str) -> Text? {
   else                                  => none
 }
 
+// Returns whether it's a type that's seldom part of a name, as Grove is, or a word for something
+// else, as Close and CT are.
+pub fn is_firm_type(key: Str) -> Bool {
+  street_type(key) is "Street" | "Road" | "Avenue" | "Boulevard" | "Drive" | "Highway" | "Freeway"
+      | "Expressway" | "Parkway" | "Turnpike"
+    or key is "ln" | "cres" | "crt" | "gdns" | "pl" | "sq" | "tce" | "trl"
+}
+
 // These come before a name.
 pub table title(key: Str) -> Text? {
   "st" or "saint"   => "Saint"
@@ -129,19 +137,51 @@ const initialisms = word_set(
 )
 
 // Returns whether the key can't be read aloud as it stands.
-pub fn needs_letters(key: Str) -> Bool {
-  has_no_vowel = key.bytes.all(c => c is 'a'..='z' and not "aeiouy".has(c))
-  has_no_vowel or is_abbreviation(key) or initialisms.has(key)
+pub fn is_unreadable(key: Str) -> Bool {
+  is_abbreviation(key) or key.bytes.all(c => c is 'a'..='z' and not "aeiouy".has(c))
 }
+
+pub fn needs_letters(key: Str) -> Bool { is_unreadable(key) or initialisms.has(key) }
 
 // These join the parts of a message, and are never taken for a part of a name.
 const connectors = word_set("""
-  a across after an and at before behind beside between by cnr corner for from front her his in
-  inside into is near next no not nr of off on onto opp opposite or out outside over past rear
-  see the then to toward towards under via with x
+  a across after an and ask at before behind beside between by call called cnr corner for from
+  her his in inside into is near need needs next no not nr number of off on onto opp opposite or
+  out outside over past per see the then to toward towards under via wants with x
   """)
 
 pub fn is_connector(key: Str) -> Bool { connectors.has(key) }
+
+// These say what has happened, so one that's beside a street's name isn't a part of it.
+const incident_words = word_set("""
+  accident arrest assault bleeding blocked blocking breathing car cardiac cars chest child choking
+  closed collapse collapsed collision crash difficulty down elderly fall fallen female fire hurt
+  injured injuries injury male man mva mvc od overdose pain patient patients people person rta
+  seizure sick sob stroke trapped trauma unconscious unresponsive vehicle vehicles woman yo
+  """)
+
+pub fn is_incident_word(key: Str) -> Bool { incident_words.has(key) }
+
+// These may name a street, as in School Rd, but not a saint or a doctor.
+const landmarks = word_set("""
+  back bridge church clinic downstairs entrance front hospital library mall market park ramp rear
+  school side upstairs
+  """)
+
+pub fn is_landmark(key: Str) -> Bool { landmarks.has(key) }
+
+pub fn is_name_prefix(key: Str) -> Bool {
+  key is "old" | "new" | "upper" | "lower" | "great" | "little"
+}
+
+const saints = word_set("""
+  agnes alban andrew ann anne anthony augustine barnabas bernard catherine charles christopher
+  clair clare david edmund edward elizabeth francis george giles helen james john joseph jude
+  kilda laurent lawrence leonard louis luke margaret marie mark martin mary matthew michael
+  nicholas patrick paul peter philip stephen teresa thomas vincent
+  """)
+
+pub fn is_saint(key: Str) -> Bool { saints.has(key) or saints.has(key.trim_suffix("s")) }
 
 fn word_set(words: Str) -> Set<Text> {
   var set = Set<Text>()

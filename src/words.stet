@@ -5,6 +5,22 @@ import ./shorthand
 
 fn is_capitals(word: Str) -> Bool { not word.char_list().any(c => unicode.is_lower(c)) }
 
+// Returns the word as a name is written, if it was typed all in capitals.
+pub fn as_name(word: Str) -> Text {
+  if not is_capitals(word) { return word }
+  first = word.first_chars(1)
+  "{first}{unicode.lower(word[first.size..])}"
+}
+
+fn role_in_street(word: Str, key: Str) -> Role {
+  if shorthand.only_meaning(key) is some(meaning) { return :words(meaning) }
+  if word.char_count() == 1 or shorthand.is_unreadable(key) {
+    :letters
+  } else {
+    :words(as_name(word))
+  }
+}
+
 // Capitals only stand out, as a sign of initials, if the rest of the message has small letters.
 fn role_of(word: Str, key: Str, do_capitals_stand_out: Bool) -> Role {
   if shorthand.only_meaning(key) is some(meaning) { return :words(meaning) }
@@ -17,12 +33,24 @@ fn role_of(word: Str, key: Str, do_capitals_stand_out: Bool) -> Role {
   :words(unicode.lower(word))
 }
 
+fn is_bearing(message: Message, at: Int) -> Bool {
+  not message.is_number_letter(at)
+    and message.key(at + 1) is "of" | "side" | "end" | "corner" | "entrance"
+}
+
 pub fn settle(edit message: Message) {
   has_small_letters =
     message.tokens.any(token => token.content is :word(word) and not is_capitals(word))
   for at in 0..message.tokens.size {
     if message.is_open(at) and message.tokens[at].content is :word(word) {
-      message.cues[at].role = role_of(word, message.key(at), has_small_letters)
+      key = message.key(at)
+      message.cues[at].role = if message.cues[at].is_in_street {
+        role_in_street(word, key)
+      } else if shorthand.direction(key) is some(direction) and is_bearing(message, at) {
+        :words(direction)
+      } else {
+        role_of(word, key, has_small_letters)
+      }
     }
   }
 }

@@ -1,0 +1,184 @@
+// Finds streets from the words alone, and so decides between Saint and Street, or Doctor and Drive.
+import ./message { Message }
+import ./shorthand
+
+const max_name_words = 4  // How far the rules look for the other end of a street's name.
+
+// What comes before a word such as St.
+type Before =
+  | nothing  // Nothing that could be a street's name.
+  | number   // A number by itself, which may be a house's or the street's own.
+  | prefix   // It may be a whole name or only the start of one, as with K, North, Old or W 42.
+  | name
+  | address  // A house number and a name, or an ordinal.
+
+// What comes after it.
+type After =
+  | nothing
+  | saint   // A well-known saint's name.
+  | street  // A name and a type, as in Ninians Rd.
+  | name
+
+type Verdict = street_type | title | unsettled
+
+table verdict(before: Before, after: After) -> Verdict {
+  :nothing | :nothing          => :unsettled
+  :nothing | _                 => :title
+  _        | :nothing          => :street_type
+  :number  | :saint or :street => :title
+  :prefix  | :saint            => :title
+  :address | :name             => :street_type
+  _        | _                 => :unsettled
+}
+
+// Returns whether the token could be one word of a street's name.
+fn is_name(message: Message, at: Int) -> Bool {
+  if not message.is_open(at) or message.is_number_letter(at) { return false }
+  key = message.key(at)
+  message.is_ordinal(at)
+    or (message.is_word(at)
+      and not shorthand.is_firm_type(key)
+      and (key == "a" or not shorthand.is_connector(key)))
+}
+
+// Returns where the name that ends before `end` starts, which is `end` if there's no name.
+fn name_start(message: Message, end: Int) -> Int {
+  // A number without its ending is a name after a compass point or a house number: W 42 St.
+  if message.is_cardinal(end - 1) and message.is_open(end - 2) {
+    if shorthand.direction(message.key(end - 2)) is not none { return end - 2 }
+    if message.is_number(end - 2) { return end - 1 }
+  }
+
+  var start = end
+  while end - start < max_name_words {
+    at = start - 1
+    is_title = shorthand.title(message.key(at)) is not none
+      and message.cues[at].role is :words(_)
+      and not message.cues[at].is_in_street
+    is_extra =
+      start < end and (shorthand.is_incident_word(message.key(at)) or message.key(at) == "a")
+    if not is_title and (not is_name(message, at) or is_extra) { break }
+    start = at
+    if message.is_ordinal(at) and shorthand.direction(message.key(at - 1)) is none { break }
+    if start < end - 1 and shorthand.direction(message.key(at)) is not none { break }
+  }
+
+  start
+}
+
+fn has_house(message: Message, start: Int) -> Bool {
+  message.is_cardinal(if message.is_number_letter(start - 1) { start - 2 } else { start - 1 })
+}
+
+fn what_is_before(message: Message, at: Int) -> Before {
+  start = name_start(message, at)
+  if start == at {
+    return if has_house(message, at) { :number } else { :nothing }
+  }
+
+  if message.is_ordinal(at - 1) { return :address }
+
+  key = message.key(at - 1)
+  is_prefix = message.is_number(at - 1)
+    or message.is_letter(at - 1)
+    or shorthand.direction(key) is not none
+    or shorthand.title(key) is not none
+    or shorthand.is_name_prefix(key)
+    or shorthand.is_incident_word(key)
+  if is_prefix { :prefix } else if has_house(message, start) { :address } else { :name }
+}
+
+// Returns whether a name starts here and is followed by a street's type.
+fn starts_street(message: Message, at: Int) -> Bool {
+  for end in at + 1..=at + max_name_words {
+    if not is_name(message, end - 1) or shorthand.is_incident_word(message.key(end - 1)) { break }
+    if shorthand.street_type(message.key(end)) is not none { return true }
+  }
+
+  false
+}
+
+fn what_is_after(message: Message, at: Int) -> After {
+  next = at + 1
+  key = message.key(next)
+  if not message.is_word(next) or not is_name(message, next) { return :nothing }
+  if shorthand.direction(key) is not none or key == "a" { return :nothing }
+  if message.key(at) is "st" | "ste" and shorthand.is_saint(key) { return :saint }
+  if starts_street(message, next) { return :street }
+
+  is_common_word = shorthand.is_incident_word(key)
+    or shorthand.is_landmark(key)
+    or shorthand.unit(key) is not none
+    or shorthand.is_counter(key)
+    or (key.size > 1 and shorthand.needs_letters(key))
+  if is_common_word { :nothing } else { :name }
+}
+
+// Returns whether a word that isn't also a title ends a street's name here.
+fn ends_street(message: Message, at: Int) -> Bool {
+  start = name_start(message, at)
+  if start == at { return false }
+  if shorthand.is_firm_type(message.key(at)) { return true }
+
+  // It may be a part of the name, as in Oak Grove Rd, or no street at all, as in "head CT".
+  next = message.key(at + 1)
+  if shorthand.is_firm_type(next)
+      and (shorthand.title(next) is none or what_is_after(message, at + 1) is :nothing) {
+    return false
+  }
+
+  has_house(message, start) or message.is_capitalized(at)
+}
+
+// Returns whether a title that isn't also a street's type, such as Mt, has a name to go with it.
+fn is_title_here(message: Message, at: Int) -> Bool {
+  if message.key(at + 1) == "st" { return what_is_after(message, at + 1) is :saint }
+  match what_is_after(message, at) {
+    :saint | :street => true
+    :name => not message.is_number(at - 1)  // There, Ft may be feet.
+    :nothing => false
+  }
+}
+
+fn settle_street(edit message: Message, type_at: Int, street_type: Str) {
+  start = name_start(message, type_at)
+  is_creek_too = message.key(type_at) == "cr"
+  message.cues[type_at].role = if is_creek_too { :letters } else { :words(street_type) }
+  if start == type_at { return }
+
+  // In E St, the letter is the name. In 12 E Main St, it's the compass point.
+  if type_at - start > 1 and shorthand.direction(message.key(start)) is some(direction) {
+    message.cues[start].role = :words(direction)
+  }
+
+  for at in start..type_at {
+    if message.is_number(at) { message.cues[at].role = :number(:street_name) }
+  }
+
+  message.mark_street(start, type_at + 1)
+}
+
+pub fn settle(edit message: Message) {
+  for at in 0..message.tokens.size {
+    if not message.is_open(at) { continue }
+    match (shorthand.title(message.key(at)), shorthand.street_type(message.key(at))) {
+      (some(title), some(street_type)) => match verdict(
+        what_is_before(message, at),
+        what_is_after(message, at),
+      ) {
+        :street_type => settle_street(edit message, at, street_type)
+        :title => message.cues[at].role = :words(title)
+        :unsettled => message.cues[at].role = :letters
+      }
+      (some(title), none) => {
+        if is_title_here(message, at) { message.cues[at].role = :words(title) }
+      }
+      (none, some(street_type)) => {
+        if ends_street(message, at) or shorthand.is_firm_type(message.key(at)) {
+          settle_street(edit message, at, street_type)
+        }
+      }
+      (none, none) => {}
+    }
+  }
+}
