@@ -1,6 +1,7 @@
 // Turns one typed message into speech. The rules only choose a cue for each token, and no cue can
 // drop, move or merge a number.
 import ./highways
+import ./houses
 import ./marks
 import ./message { Cue, Message }
 import ./numbers
@@ -16,6 +17,7 @@ fn choose_cues(typed: [Token]) -> List<Cue> {
   units.settle(edit message)
   highways.settle(edit message)
   street_context.settle(edit message)
+  houses.settle(edit message)
   words.settle(edit message)
   marks.settle(edit message)
   message.cues

@@ -140,3 +140,46 @@ test "a type that has other meanings needs more evidence" {
   expect said("Oak Grove Rd") == "Oak Grove Road"
   expect said("Ft Hill Rd, 20 ft fall") == "Fort Hill Road, two zero F T fall"
 }
+
+test "the number before a street is the house's" {
+  expect said("12 Oak St") == "number one two, Oak Street"
+  expect said("fall 12b N Oak St") == "fall, number one two B, North Oak Street"
+  expect said("No. 12, St Ninians Rd") == "number one two, Saint Ninians Road"
+  expect said("#12 OAK CT") == "number one two, Oak Court"
+  expect said("1200 Hwy 9") == "number one two zero zero, Highway nine"
+  expect said("12 Oak St Ninians") == "number one two, Oak Street, Ninians"
+  expect said("12E Oak St") == "number one two E, Oak Street"
+}
+
+test "a house number never runs into a unit's" {
+  for message in [
+    "4/12 Oak St", "#4 12 Oak St", "#4, 12 Oak St", "Unit 4/12 Oak St", "U4 12 Oak St",
+  ] {
+    expect said(message) == "unit four, number one two, Oak Street"
+  }
+
+  for message in ["12 Oak St #4", "12 Oak St, #4", "12 Oak St 4", "12 Oak St unit 4"] {
+    expect said(message) == "number one two, Oak Street, unit four"
+  }
+
+  expect said("12 Oak St 4B, fall") == "number one two, Oak Street, unit four B, fall"
+  expect said("Flat 2/1 14 Oak St") == "flat two slash one, number one four, Oak Street"
+  expect said("4 12 Oak St") == "four, number one two, Oak Street"
+}
+
+test "a house number never runs into the street's" {
+  expect said("40 2nd St") == "number four zero, on second Street"
+  expect said("4 12 St") == "number four, on one two Street"
+  expect said("12 Seven Sisters Rd") == "number one two, on Seven Sisters Road"
+}
+
+test "a number that could be something else isn't named" {
+  expect said("4-12 Oak St") == "four dash one two, Oak Street"
+  expect said("12 1/2 Oak St") == "number one two, then one slash two, Oak Street"
+  expect said("45M Oak St") == "four five M, Oak Street"
+  expect said("P1 Oak St") == "P one, Oak Street"
+  expect said("2 cars Oak St") == "two cars Oak Street"
+  expect said("code 3 Oak St") == "code three, Oak Street"
+  expect said("9 Oak St 45 yo") == "number nine, Oak Street, four five Y O"
+  expect said("9 Oak St 2000") == "number nine, Oak Street, two zero zero zero"
+}

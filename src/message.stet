@@ -2,7 +2,7 @@
 import ./shorthand
 import ./tokens { Token }
 
-pub type NumberUse = unit | highway | street_name | count
+pub type NumberUse = house | unit | highway | street_name | count
 
 pub type Role =
   | open  // No rule has settled it, so it's said as it was typed.

@@ -1,0 +1,99 @@
+// Decides which of the numbers beside a street is the house's, and which is a unit's.
+import ./message { Message, NumberUse, Span }
+import ./numbers
+
+// Returns the position of the number that ends at `last`, which may be the letter of 12B.
+fn number_ending_at(message: Message, last: Int) -> Int? {
+  at = if message.is_number_letter(last) { last - 1 } else { last }
+  if message.is_number(at) { at } else { none }
+}
+
+// 45M and 45F are how a patient's age and sex are written.
+fn may_be_age(message: Message, at: Int) -> Bool {
+  message.is_number_letter(at + 1) and message.key(at + 1) is "m" | "f"
+}
+
+// Names a number, in place of any # or No before it.
+fn name_number(edit message: Message, at: Int, use: NumberUse) {
+  if message.is_number_sign(at - 1) { message.cues[at - 1].role = :silent }
+  message.cues[at].pauses_before = true
+  message.cues[at].lead_in = if use is :house { "number" } else { "unit" }
+  _ = message.settle_number(at, use)
+}
+
+// Returns the position of the number before a street, if that's likely to be a house's.
+fn find_house(message: Message, street: Span) -> Int? {
+  has_comma = message.key(street.start - 1) == ","
+  at = try number_ending_at(message, street.start - if has_comma { 2 } else { 1 })
+  if not message.is_cardinal(at) or may_be_age(message, at) { return none }
+  if message.is_number_sign(at - 1) { return at }
+
+  // It's a part of something else in "P1 Oak St", "4-12 Oak St" and "fell at 10, Oak St".
+  follows_word = message.is_word(at - 1) and not message.is_number_letter(at - 1)
+  ends_number = number_ending_at(message, at - 2) is not none
+    and message.is_joined(at - 1)
+    and message.key(at - 1) is "-" | "." | "," | ":"
+  is_attached = message.is_joined(at) and (message.is_word(at - 1) or ends_number)
+  if is_attached or (follows_word and has_comma) { none } else { at }
+}
+
+// Settles the two numbers around a slash, and returns where the house's is.
+fn settle_slash(edit message: Message, first: Int, second: Int) -> Int? {
+  // In "12 1/2 Oak St", the slash makes a fraction.
+  if message.is_cardinal(first) and message.is_number(first - 1) {
+    return if message.is_cardinal(first - 1) { first - 1 } else { none }
+  }
+
+  if message.is_cardinal(first) { name_number(edit message, first, :unit) }
+  message.cues[second - 1].role = :silent
+  second
+}
+
+// Returns whether the street has a house number.
+fn settle_house(edit message: Message, street: Span) -> Bool {
+  var house = find_house(message, street) else return false
+  if message.key(house - 1) == "/" and number_ending_at(message, house - 2) is some(first) {
+    house = settle_slash(edit message, first, house) else return false
+  }
+
+  // Two numbers come first in "#4 12 Oak St", and the sign marks the unit's.
+  previous = house - if message.key(house - 1) == "," { 2 } else { 1 }
+  if number_ending_at(message, previous) is some(unit)
+      and message.is_cardinal(unit)
+      and message.key(unit - 1) == "#" {
+    name_number(edit message, unit, :unit)
+  }
+
+  name_number(edit message, house, :house)
+  if message.is_number(street.start) or numbers.is_digit_name(message.key(street.start)) {
+    message.cues[street.start].lead_in = "on"
+  }
+
+  true
+}
+
+// A bare number is only taken for a unit if it ends an address, and is too short for a postcode.
+fn settle_trailing_unit(edit message: Message, street: Span, has_house: Bool) {
+  sign = street.end + if message.key(street.end) == "," { 1 } else { 0 }
+  if message.key(sign) == "#" and message.is_cardinal(sign + 1) {
+    name_number(edit message, sign + 1, :unit)
+    return
+  }
+
+  at = street.end
+  if not has_house or not message.is_cardinal(at) or may_be_age(message, at) { return }
+  next = at + if message.is_number_letter(at + 1) { 2 } else { 1 }
+  ends_clause = message.key(next) is "" | "," | ";" and not message.is_number(next + 1)
+  if ends_clause and message.key(at).size <= 3 { name_number(edit message, at, :unit) }
+}
+
+pub fn settle(edit message: Message) {
+  for street in message.streets.sorted_by(span => span.start) {
+    if number_ending_at(message, street.start - 1) is not none {
+      message.cues[street.start].pauses_before = true
+    }
+
+    has_house = settle_house(edit message, street)
+    settle_trailing_unit(edit message, street, has_house)
+  }
+}
