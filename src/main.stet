@@ -1,18 +1,33 @@
-// speakable
+// speakable STREETS
 //
 // Rewrites each line of standard input as words for a loudspeaker.
 import cli
+import csv
 import io
 import system
 import ./announce { announce }
+import ./street { Street }
+import ./street_file
 
 // Rewrites each dispatch message on standard input as words for a loudspeaker.
-data Options {}
+data Options {
+  streets: cli.File,  // the local street list: CSV with the columns street and district
+}
 
-Options is cli.Cli
+Options is cli.Cli { streets as "STREETS" }
 
 // The ways that a run can fail. Each one holds the message for the user.
 type Failure = read_failed(Text) | write_failed(Text)
+
+fn read_streets(file: cli.File) -> List<Street> {
+  text = io.read_text(file.path()) catch e { fail Failure.read_failed("{e}") }
+  street_file.parse(text) catch e {
+    fail Failure.read_failed(match e {
+      street_file.BadRow(row) => "{file.text()}: line {row.line}: {row.problem.message}"
+      csv.ParseError(error) => "{file.text()}: line {error.line}: {error.kind.message()}"
+    })
+  }
+}
 
 fn relay_messages() {
   var input = io.stdin()
@@ -28,14 +43,19 @@ fn relay_messages() {
   }
 }
 
+fn run(options: Options) {
+  _ = read_streets(options.streets)
+  relay_messages()
+}
+
 // Prints the message on standard error, with any control characters escaped, and returns the code.
 fn report_error(exit_code: u8, message: Str) -> u8 {
   io.report(exit_code, "speakable: {system.unquoted_line(message)}")
 }
 
 fn main() -> u8 {
-  _ = cli.read<Options>("speakable") catch e { return cli.report(e) }
-  relay_messages() catch failure {
+  options = cli.read<Options>("speakable") catch e { return cli.report(e) }
+  run(options) catch failure {
     return match failure {
       :read_failed(message) => report_error(2, message)
       :write_failed(message) => report_error(3, message)

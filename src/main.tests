@@ -1,18 +1,26 @@
 // These tests run the real main on a simulated machine.
 import server/scenarios { CommandResult, becomes_true, run_command, start_command }
 
-fn with_tool(scene: fn()) { scenarios.run(main, autostart: false, scene) }
+fn with_tool(scene: fn()) {
+  files = [
+    ("streets.csv", "street,district\nMain St,Northside\nMaine St,Docks\n"),
+    ("short.csv", "street,district\nMain St\n"),
+    ("blank.csv", "street,district\nMain St,\n"),
+  ]
+  scenarios.run(main, autostart: false, files: files.map(x => (x.0, x.1.bytes)), scene)
+}
 
 test "each line in gives one line out" with scenarios {
   with_tool(() => {
-    expect run_command("", input: "12\r\n\n4") == CommandResult { stdout: "one two\n\nfour\n" }
-    expect run_command("", input: "") == CommandResult {}
+    expect run_command("streets.csv", input: "12\r\n\n4")
+      == CommandResult { stdout: "one two\n\nfour\n" }
+    expect run_command("streets.csv", input: "") == CommandResult {}
   })
 }
 
 test "each message goes out without waiting for the next" with scenarios {
   with_tool(() => {
-    process = start_command("")
+    process = start_command("streets.csv")
     process.type_text("1\n")
     expect becomes_true(1s, () => process.stdout() == "one\n")
     process.type_text("2\n3")
@@ -26,17 +34,35 @@ test "each message goes out without waiting for the next" with scenarios {
 
 test "a damaged byte is announced, and the rest is still said" with scenarios {
   with_tool(() => {
-    expect run_command("", input: concat(["1", [0xff], "2\n3\n"]))
+    expect run_command("streets.csv", input: concat(["1", [0xff], "2\n3\n"]))
       == CommandResult { stdout: "one unreadable character two\nthree\n" }
   })
 }
 
 test "a message that can't go out is reported" with scenarios {
   with_tool(() => {
-    process = start_command("")
+    process = start_command("streets.csv")
     process.close_output()
     process.type_text("1\n")
     expect process.wait_for_exit(1s) == 3
     expect process.stderr().starts_with("speakable: a message was lost")
+  })
+}
+
+test "without a good street list, it refuses to start" with scenarios {
+  with_tool(() => {
+    expect run_command("missing.csv", input: "1\n") == CommandResult {
+      exit_code: 2,
+      stderr: "speakable: \"missing.csv\": no such file or folder\n",
+    }
+
+    expect run_command("blank.csv", input: "1\n") == CommandResult {
+      exit_code: 2,
+      stderr: "speakable: blank.csv: line 2: the district is missing\n",
+    }
+
+    short = run_command("short.csv", input: "1\n")
+    expect short.exit_code == 2 and short.stderr.starts_with("speakable: short.csv: line 2: ")
+    expect run_command("").exit_code == 2
   })
 }

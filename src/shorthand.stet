@@ -60,6 +60,12 @@ pub table direction(key: Str) -> Text? {
   else                => none
 }
 
+pub const ordinal_words: List<Text> = [
+  "first", "second", "third", "fourth", "fifth", "sixth", "seventh", "eighth", "ninth", "tenth",
+  "eleventh", "twelfth", "thirteenth", "fourteenth", "fifteenth", "sixteenth", "seventeenth",
+  "eighteenth", "nineteenth", "twentieth",
+]
+
 // The direction of travel on a road.
 pub table heading(key: Str) -> Text? {
   "nb" or "northbound" => "northbound"

@@ -3,8 +3,9 @@
 # message is sent, so a program that held its output back would time out.
 set -eu
 
+printf 'street,district\nMain St,Northside\nMaine St,Docks\n' > streets.csv
 mkfifo messages speech
-timeout 20 "$PROGRAM" < messages > speech &
+timeout 20 "$PROGRAM" streets.csv < messages > speech &
 exec 3> messages 4< speech
 
 expect_answer() {

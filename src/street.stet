@@ -1,0 +1,91 @@
+// One street of the local list, with its name taken apart. A whole name is easier to read than a
+// message, since there's no doubt about where it starts and ends.
+import ./shorthand
+import ./tokens { Token }
+import ./words { as_name }
+
+pub data Word {
+  key: Text,    // What it's looked up by, which is the key of its full form.
+  full: Text?,  // Its full form. A number, a letter or an unsettled abbreviation has none.
+  token: Token,
+}
+
+// In "N St Johns Rd W", the name is St Johns, Rd is the type, and the rest are compass points.
+pub data Street {
+  words: List<Word>,
+  name_start: Size,
+  name_end: Size,
+  type_end: Size,
+  district: Text,
+} where name_start < name_end <= type_end <= words.size
+
+// Returns the key that a street's word is looked up by, so that Fifth and 5th are the same.
+pub fn lookup_key(key: Str) -> Text {
+  position = shorthand.ordinal_words.find_where(word => word == key) else return key
+  "{position + 1}"
+}
+
+// Returns the full form of a word inside a name, where `next` is the key after it in that name.
+fn name_word(word: Str, key: Str, is_first: Bool, next: Str?) -> Text? {
+  if not shorthand.is_unreadable(key) and key.size > 1 { return as_name(word) }
+  if key is "st" | "dr" {
+    following = next else return shorthand.street_type(key)
+    if is_first or shorthand.is_saint(following) { return shorthand.title(key) }
+    if shorthand.is_landmark(following) or following is "ext" | "extension" {
+      return shorthand.street_type(key)
+    }
+  }
+
+  if key.size > 1 and shorthand.meanings(key) is [meaning] { meaning } else { none }
+}
+
+// Returns none if there are no words or numbers in the name.
+pub fn parse(name: Str, district: Str) -> Street? {
+  typed =
+    tokens.read(name).filter(token => token.content is :word(_) | :number(_) | :mark('&' | '/'))
+  if typed.all(token => token.content is :mark(_)) { return none }
+  keys = typed.map(token => token.key())
+
+  // The N of "Ave N" and the E of "E St" are names.
+  shortest = if shorthand.street_type(keys[0]) is none { 1 } else { 2 }
+  var type_end = keys.size
+  while type_end > max(shortest, keys.size - 2)
+      and shorthand.direction(keys[type_end - 1]) is not none {
+    type_end -= 1
+  }
+
+  has_type = type_end > 1 and shorthand.street_type(keys[type_end - 1]) is not none
+  name_end = if has_type { type_end - 1 } else { type_end }
+  name_start = if name_end > 1 and shorthand.direction(keys[0]) is not none { 1 } else { 0 }
+
+  var words = List<Word>()
+  for at, token in typed {
+    key = keys[at]
+    full = if at < name_start or at >= type_end {
+      shorthand.direction(key)
+    } else if at == name_end {
+      if key == "cr" { none } else { shorthand.street_type(key) }
+    } else if token.content is :word(word) {
+      name_word(word, key, at == name_start, keys[..name_end].get(at + 1))
+    } else {
+      none
+    }
+
+    full_key = if full is some(text) and shorthand.is_abbreviation(key) {
+      text.lower_ascii()
+    } else {
+      key
+    }
+
+    words.push(Word { key: lookup_key(full_key), full, token })
+  }
+
+  Street { words, name_start, name_end, type_end, district }
+}
+
+pub fn Street.name(self) -> [Word] { @words[@name_start..@name_end] }
+
+// Returns the keys of the compass points around the name.
+pub fn Street.directions(self) -> List<Text> {
+  @words[..@name_start].map(word => word.key) + @words[@type_end..].map(word => word.key)
+}

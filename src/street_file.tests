@@ -1,0 +1,19 @@
+import csv
+
+test "columns are found by name, as a spreadsheet would save them" {
+  streets =
+    parse("\u{feff}id, District,STREET\r\n1, Docks ,Oak St\r\n\r\n2,\"Hill, East\",Elm Rd\r\n")
+  expect streets.map(street => street.district) == ["Docks", "Hill, East"]
+  expect streets.map(street => street.words[0].key) == ["oak", "elm"]
+}
+
+test "a bad row is refused, with its line" {
+  expect parse(each("", "Oak St,Docks\n")) fails BadRow { line: 1, problem: :no_columns }
+  expect parse("street,district\nOak St,Docks\n,Docks") fails BadRow {
+    line: 3,
+    problem: :no_street,
+  }
+
+  expect parse("street,district\nOak St, - ") fails BadRow { line: 2, problem: :no_district }
+  expect parse("street,district\nOak St") fails csv.ParseError { line: 2, .. }
+}
