@@ -1,7 +1,9 @@
 // Turns one typed message into speech. The rules only choose a cue for each token, and no cue can
 // drop, move or merge a number.
+import ./directory { Directory }
 import ./highways
 import ./houses
+import ./listed_streets
 import ./marks
 import ./message { Cue, Message }
 import ./numbers
@@ -12,9 +14,10 @@ import ./units
 import ./words
 
 // The surer rules go first, and each leaves alone what an earlier one has settled.
-fn choose_cues(typed: [Token]) -> List<Cue> {
+fn choose_cues(typed: [Token], directory: Directory) -> List<Cue> {
   var message = Message.new(copy typed)
   units.settle(edit message)
+  listed_streets.settle(edit message, directory)
   highways.settle(edit message)
   street_context.settle(edit message)
   houses.settle(edit message)
@@ -52,9 +55,9 @@ fn say_token(edit speech: Speech, token: Token, cue: Cue) {
   if cue.pauses_after { speech.pause() }
 }
 
-pub fn announce(line: Str) -> Speech {
+pub fn announce(line: Str, directory: Directory) -> Speech {
   typed = tokens.read(line)
-  cues = choose_cues(typed)
+  cues = choose_cues(typed, directory)
   var speech = Speech.new()
   for at, token in typed { say_token(edit speech, token, cues[at]) }
   speech

@@ -1,4 +1,7 @@
-fn said(message: Str) -> Text { announce(message).text() }
+import ./sample { said_with }
+
+// These tests have no street list, so that only the context decides.
+fn said(message: Str) -> Text { said_with([], message) }
 
 test "each digit gets a word of its own" {
   expect said("1050 Broadway") == "one zero five zero Broadway"

@@ -25,6 +25,10 @@ fn designation(message: Message, at: Int) -> Role? {
   }
 }
 
+pub fn starts_highway(message: Message, at: Int) -> Bool {
+  message.is_cardinal(at + 1) and designation(message, at) is not none
+}
+
 pub fn settle(edit message: Message) {
   for at in 0..message.tokens.size {
     if not (message.is_open(at) and message.is_cardinal(at + 1)) { continue }

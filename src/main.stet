@@ -6,6 +6,7 @@ import csv
 import io
 import system
 import ./announce { announce }
+import ./directory { Directory }
 import ./street { Street }
 import ./street_file
 
@@ -29,24 +30,21 @@ fn read_streets(file: cli.File) -> List<Street> {
   }
 }
 
-fn relay_messages() {
+fn relay_messages(directory: Directory) {
   var input = io.stdin()
   loop {
     next = input.read_line() catch e { fail Failure.read_failed("{e}") }
     line = next else return
 
     // A damaged byte mustn't cost the crew the rest of the message.
-    speech = announce(line.utf8_lossy())
+    speech = announce(line.utf8_lossy(), directory)
     io.write_stdout("{speech.text()}\n") catch e {
       fail Failure.write_failed("a message was lost: {e}")
     }
   }
 }
 
-fn run(options: Options) {
-  _ = read_streets(options.streets)
-  relay_messages()
-}
+fn run(options: Options) { relay_messages(Directory.new(read_streets(options.streets))) }
 
 // Prints the message on standard error, with any control characters escaped, and returns the code.
 fn report_error(exit_code: u8, message: Str) -> u8 {

@@ -21,7 +21,11 @@ pub data Cue {
 }
 
 // The tokens from `start` up to `end` name a street.
-pub data Span { start: Int, end: Int }
+pub data Span {
+  start: Int,
+  end: Int,
+  listed: List<Size>,  // The streets of the list that it may be.
+}
 
 pub type Message {
   pub readonly tokens: List<Token>,
@@ -39,6 +43,10 @@ pub fn Message.new(take tokens: List<Token>) -> Message {
 // These take any position, since the rules look to both sides of a token. Nothing is off the ends.
 
 pub fn Message.key(self, at: Int) -> Str { @keys.get(at) else "" }
+
+pub fn Message.keys_from(self, at: Int) -> [Text] { @keys[at.clamp(0, @keys.size)..] }
+
+pub fn Message.is_in_street(self, at: Int) -> Bool { @cues.get(at)?.is_in_street == true }
 
 pub fn Message.is_number(self, at: Int) -> Bool { @tokens.get(at)?.content is :number(_) }
 
@@ -86,7 +94,7 @@ pub fn Message.settle_number(edit self, at: Int, use: NumberUse) -> Int {
 }
 
 // Before a word, a letter may mean something else, as w does in "Main St w chest pain".
-fn Message.is_trailing_direction(self, at: Int) -> Bool {
+pub fn Message.is_trailing_direction(self, at: Int) -> Bool {
   if not @is_open(at) or shorthand.direction(@key(at)) is none { return false }
   next = @key(at + 1)
   if next == "/" and @is_joined(at + 1) { return false }
@@ -98,7 +106,7 @@ fn Message.is_trailing_direction(self, at: Int) -> Bool {
 }
 
 // Records a street, along with any direction of travel beside it and compass point after it.
-pub fn Message.mark_street(edit self, start: Int, name_end: Int) {
+pub fn Message.mark_street(edit self, start: Int, name_end: Int, take listed: List<Size> = []) {
   if @is_open(start - 1) and shorthand.heading(@key(start - 1)) is some(heading) {
     @cues[start - 1].role = :words(heading)
   }
@@ -117,5 +125,5 @@ pub fn Message.mark_street(edit self, start: Int, name_end: Int) {
   }
 
   if @key(end) != "&" and not shorthand.is_connector(@key(end)) { @end_phrase(end - 1) }
-  @streets.push(Span { start, end })
+  @streets.push(Span { start, end, listed })
 }

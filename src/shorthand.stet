@@ -156,6 +156,8 @@ const connectors = word_set("""
   out outside over past per see the then to toward towards under via wants with x
   """)
 
+pub fn is_crossing(key: Str) -> Bool { key is "&" | "/" | "@" | "and" | "at" | "x" }
+
 pub fn is_connector(key: Str) -> Bool { connectors.has(key) }
 
 // These say what has happened, so one that's beside a street's name isn't a part of it.

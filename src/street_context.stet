@@ -32,8 +32,11 @@ table verdict(before: Before, after: After) -> Verdict {
 }
 
 // Returns whether the token could be one word of a street's name.
-fn is_name(message: Message, at: Int) -> Bool {
-  if not message.is_open(at) or message.is_number_letter(at) { return false }
+pub fn is_name(message: Message, at: Int) -> Bool {
+  if not message.is_open(at) or message.is_in_street(at) or message.is_number_letter(at) {
+    return false
+  }
+
   key = message.key(at)
   message.is_ordinal(at)
     or (message.is_word(at)
@@ -66,7 +69,7 @@ fn name_start(message: Message, end: Int) -> Int {
   start
 }
 
-fn has_house(message: Message, start: Int) -> Bool {
+pub fn has_house(message: Message, start: Int) -> Bool {
   message.is_cardinal(if message.is_number_letter(start - 1) { start - 2 } else { start - 1 })
 }
 
@@ -89,7 +92,7 @@ fn what_is_before(message: Message, at: Int) -> Before {
 }
 
 // Returns whether a name starts here and is followed by a street's type.
-fn starts_street(message: Message, at: Int) -> Bool {
+pub fn starts_street(message: Message, at: Int) -> Bool {
   for end in at + 1..=at + max_name_words {
     if not is_name(message, end - 1) or shorthand.is_incident_word(message.key(end - 1)) { break }
     if shorthand.street_type(message.key(end)) is not none { return true }
@@ -121,13 +124,36 @@ fn ends_street(message: Message, at: Int) -> Bool {
   if shorthand.is_firm_type(message.key(at)) { return true }
 
   // It may be a part of the name, as in Oak Grove Rd, or no street at all, as in "head CT".
-  next = message.key(at + 1)
-  if shorthand.is_firm_type(next)
-      and (shorthand.title(next) is none or what_is_after(message, at + 1) is :nothing) {
-    return false
+  not is_type_here(message, at + 1) and (has_house(message, start) or message.is_capitalized(at))
+}
+
+// Returns whether it's a word that can only be a street's type, given what follows it.
+fn is_type_here(message: Message, at: Int) -> Bool {
+  key = message.key(at)
+  shorthand.is_firm_type(key)
+    and (shorthand.title(key) is none or what_is_after(message, at) is :nothing)
+}
+
+// Returns whether a number with no ordinal ending may be a street's name, as in "W 42 St".
+pub fn may_be_street_number(message: Message, at: Int) -> Bool {
+  is_type_here(message, at + 1) and not is_type_here(message, at + 2)
+}
+
+// Returns whether the words on either side suggest a longer name, of which these are only a part.
+pub fn is_inside_longer_name(message: Message, start: Int, end: Int) -> Bool {
+  if not shorthand.is_firm_type(message.key(end - 1)) and is_type_here(message, end) { return true }
+  previous = start - 1
+  key = message.key(previous)
+  if not message.is_open(previous) or message.is_in_street(previous) { return false }
+  if shorthand.title(key) is none {
+    return shorthand.is_name_prefix(key)
+      or (message.is_word(previous) and what_is_before(message, start) is :address)
   }
 
-  has_house(message, start) or message.is_capitalized(at)
+  after = what_is_after(message, previous)
+  shorthand.street_type(key) is none
+    or after is :saint
+    or verdict(what_is_before(message, previous), after) is :title
 }
 
 // Returns whether a title that isn't also a street's type, such as Mt, has a name to go with it.
@@ -160,7 +186,7 @@ fn settle_street(edit message: Message, type_at: Int, street_type: Str) {
 
 pub fn settle(edit message: Message) {
   for at in 0..message.tokens.size {
-    if not message.is_open(at) { continue }
+    if not message.is_open(at) or message.is_in_street(at) { continue }
     match (shorthand.title(message.key(at)), shorthand.street_type(message.key(at))) {
       (some(title), some(street_type)) => match verdict(
         what_is_before(message, at),

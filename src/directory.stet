@@ -1,0 +1,83 @@
+// The street list, indexed by the ways that a dispatcher might type each street.
+import ./shorthand
+import ./street { Street, lookup_key }
+
+// One way to type a street: its words from `from` up to `to`. The rest may be left out.
+pub data Form { street: Size, from: Size, to: Size }
+
+pub fn Form.size(self) -> Int { @to - @from }
+
+// A node of a tree that has a step for each word.
+type Node { next: Map<Text, Size> = Map(), forms: List<Form> = [] }
+
+pub type Directory { pub readonly streets: List<Street> = [], nodes: List<Node> = [Node {}] }
+
+pub fn Directory.new(take streets: List<Street>) -> Directory {
+  var directory = Directory { streets }
+  for index in 0..directory.streets.size {
+    for form in forms_of(directory.streets[index], index) { directory.add(form) }
+  }
+
+  directory
+}
+
+fn forms_of(street: Street, index: Size) -> List<Form> {
+  var forms = List<Form>()
+  for from in [0, street.name_start] {
+    for to in [street.words.size, street.type_end, street.name_end] {
+      forms.push_unique(Form { street: index, from, to })
+    }
+  }
+
+  forms
+}
+
+fn Directory.add(edit self, form: Form) {
+  var node: Size = 0
+  for at in form.from..form.to {
+    key = @streets[form.street].words[at].key
+    new_node = @nodes.size
+    node = @nodes[node].next.get_or_insert(key, new_node)
+    if node == new_node { @nodes.push(Node {}) }
+  }
+
+  @nodes[node].forms.push(form)
+}
+
+// Returns the keys of the listed words that a typed word could be.
+fn candidate_keys(key: Str) -> List<Text> {
+  var keys: List<Text> = [lookup_key(key)]
+  for meaning in shorthand.meanings(key) { keys.push_unique(meaning.lower_ascii()) }
+
+  // The list itself may have left one of these unsettled.
+  for short in ["st", "dr", "cr", "pt"] {
+    if shorthand.meanings(short).any(meaning => keys.has(meaning.lower_ascii())) {
+      keys.push_unique(short)
+    }
+  }
+
+  keys
+}
+
+// Returns the forms that these typed keys start with.
+pub fn Directory.forms_at(self, keys: [Text]) -> List<Form> {
+  var forms = List<Form>(), nodes: List<Size> = [0]
+  for key in keys {
+    candidates = candidate_keys(key)
+    nodes = nodes.flat_map(node => candidates.filter_map(word => @nodes[node].next.get(word)))
+    if nodes.is_empty() { break }
+    for node in nodes { forms.extend(@nodes[node].forms) }
+  }
+
+  forms
+}
+
+// Returns how many of the street's words the form leaves out.
+pub fn Directory.omissions(self, form: Form) -> Int {
+  @streets[form.street].words.size - form.size()
+}
+
+// Returns whether it's only a part of what's listed, with no type to show that it's a street.
+pub fn Directory.is_bare(self, form: Form) -> Bool {
+  form.to == @streets[form.street].name_end and @omissions(form) > 0
+}

@@ -1,0 +1,158 @@
+// Finds the streets of the local list in a message, and lets the list settle their abbreviations.
+// A match decides which district the crew hears, so one that may be another street is refused.
+import ./directory { Directory, Form }
+import ./highways
+import ./message { Message, Role }
+import ./shorthand
+import ./street_context
+
+// Returns the compass points that are typed beside the tokens from `start` up to `end`.
+fn directions_beside(message: Message, start: Int, end: Int) -> List<Text> {
+  var positions = List<Int>()
+  if message.is_open(start - 1) and not message.is_number_letter(start - 1) {
+    positions.push(start - 1)
+  }
+
+  if message.is_trailing_direction(end) and message.key(end + 1) != "of" { positions.push(end) }
+  positions.filter_map(at => shorthand.direction(message.key(at))).map(word => word.lower_ascii())
+}
+
+// A name without its type needs a house number or a crossing, or else "at school" is School Rd.
+fn is_bare_street(message: Message, directory: Directory, start: Int, end: Int) -> Bool {
+  key = message.key(start)
+  next = message.key(end)
+  is_too_plain = end == start + 1
+    and (message.is_letter(start)
+      or message.is_cardinal(start)
+      or shorthand.is_connector(key)
+      or shorthand.is_incident_word(key)
+      or shorthand.direction(key) is not none)
+  if is_too_plain
+      or shorthand.street_type(next) is not none
+      or street_context.starts_street(message, end) {
+    return false
+  }
+
+  is_crossed_before = shorthand.is_crossing(message.key(start - 1))
+    and (message.key(start - 1) == "&" or message.is_in_street(start - 2))
+  is_crossed_after = shorthand.is_crossing(next)
+    and (next == "&" or not directory.forms_at(message.keys_from(end + 1)).is_empty())
+  opens_with_house = street_context.has_house(message, start)
+    and (start == 1 or (start == 2 and message.is_number_letter(1)))
+  is_complete =
+    not street_context.is_name(message, end) or shorthand.is_incident_word(next) or is_crossed_after
+  opens_with_house
+    or (is_complete
+      and (street_context.has_house(message, start) or is_crossed_before or is_crossed_after))
+}
+
+// Returns whether the form, whose words were typed at `start`, is the street that's meant there.
+fn fits(message: Message, directory: Directory, form: Form, start: Int) -> Bool {
+  street = directory.streets[form.street]
+  end = start + form.size()
+  for at in start..end {
+    if at > start and not message.is_open(at) { return false }
+    is_own_type =
+      at == end - 1 and at > start and shorthand.street_type(message.key(at)) is "Highway"
+    if highways.starts_highway(message, at) and not is_own_type { return false }
+  }
+
+  if message.is_cardinal(start)
+      and not street_context.may_be_street_number(message, start)
+      and street.words[form.from].token.is_ordinal {
+    return false
+  }
+
+  if street_context.is_inside_longer_name(message, start, end) { return false }
+
+  // S Main St isn't N Main St, though each may be typed as Main St.
+  directions = street.directions()
+  is_other_half = directory.omissions(form) > 0
+    and not directions.is_empty()
+    and directions_beside(message, start, end).any(typed => not directions.has(typed))
+  not is_other_half
+    and (not directory.is_bare(form) or is_bare_street(message, directory, start, end))
+}
+
+// Returns the longest forms that fit here. A street that's typed in full hides any that aren't.
+fn best_forms(message: Message, directory: Directory, start: Int) -> List<Form> {
+  if not message.is_open(start) or message.is_number_letter(start) { return [] }
+  forms = directory.forms_at(message.keys_from(start))
+    .filter(form => fits(message, directory, form, start))
+  longest = forms.map(form => form.size()).max() else return []
+  has_exact = forms.any(form => form.size() == longest and directory.omissions(form) == 0)
+  forms.filter(form => form.size() == longest and (directory.omissions(form) == 0 or not has_exact))
+}
+
+// Returns the role of the token that's `offset` words into the forms. If they differ about what an
+// abbreviation stands for, the list hasn't settled it.
+fn role_of(message: Message, directory: Directory, forms: [Form], start: Int, offset: Int) -> Role {
+  at = start + offset
+  if message.is_number(at) { return :number(:street_name) }
+  if not shorthand.is_abbreviation(message.key(at)) { return :open }
+  meanings = forms.map(form => directory.streets[form.street].words[form.from + offset].full)
+  if meanings[0] is some(full) and meanings.all(other => other == full) {
+    :words(full)
+  } else {
+    :letters
+  }
+}
+
+// Settles a compass point that the list doesn't have, and returns where the street then starts.
+// An E may as well be the letter of a house or a unit, as in "12 E Oak St" or "12 Oak St E".
+fn settle_directions(edit message: Message, start: Int, end: Int) -> Int {
+  if message.key(end) == "e" and message.is_open(end) { message.cues[end].role = :letters }
+  before = start - 1
+  direction = shorthand.direction(message.key(before)) else return start
+  if not message.is_open(before) or message.is_number_letter(before) { return start }
+  is_unsure = message.key(before) == "e" and message.is_number(before - 1)
+  message.cues[before].role = if is_unsure { :letters } else { :words(direction) }
+  before
+}
+
+fn settle_street(edit message: Message, directory: Directory, forms: [Form], start: Int) {
+  size = forms[0].size()
+  for offset in 0..size {
+    if message.is_open(start + offset) {
+      message.cues[start + offset].role = role_of(message, directory, forms, start, offset)
+    }
+  }
+
+  first = settle_directions(edit message, start, start + size)
+  message.mark_street(first, start + size, forms.map(form => form.street))
+}
+
+pub fn settle(edit message: Message, directory: Directory) {
+  var start = 0
+  while start < message.tokens.size {
+    forms = best_forms(message, directory, start)
+    if forms.is_empty() or message.is_in_street(start) {
+      start += 1
+      continue
+    }
+
+    // In "Oak St Johns Rd", two listed streets may both want the St.
+    last = start + forms[0].size() - 1
+    rivals = if last > start and message.key(last) is "st" | "dr" {
+      rival_forms(message, directory, last)
+    } else {
+      []
+    }
+
+    if not rivals.is_empty() { message.cues[last].role = :letters }
+    settle_street(edit message, directory, forms, start)
+    start = last + 1
+    if not rivals.is_empty() {
+      others = best_forms(message, directory, start).filter(form => form.size() == rivals[0].size())
+      settle_street(edit message, directory, rivals + others, start)
+    }
+  }
+}
+
+// Returns the streets that begin with the title at `at`, as forms that begin after it.
+fn rival_forms(message: Message, directory: Directory, at: Int) -> List<Form> {
+  forms = directory.forms_at(message.keys_from(at))
+    .filter(form => form.size() > 1 and not directory.is_bare(form))
+  longest = forms.map(form => form.size()).max() else return []
+  forms.filter(form => form.size() == longest).map(form => Form { ..form, from: form.from + 1 })
+}

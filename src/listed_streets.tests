@@ -1,0 +1,60 @@
+import ./sample { directory_of, said_with }
+import ./tokens
+
+// Returns the rows that each street in the message was matched with.
+fn matched(rows: [Str], line: Str) -> List<List<Size>> {
+  var message = Message.new(tokens.read(line))
+  settle(edit message, directory_of(rows))
+  message.streets.map(span => span.listed)
+}
+
+test "the list settles what context alone can't" {
+  expect said_with(["Oak St"], "Oak St Johns Rd") == "Oak Street, Johns Road"
+  expect said_with(["Saint Johns Road"], "fall St Johns Rd") == "fall Saint Johns Road"
+  expect said_with(["Oak Creek"], "OAK CR") == "Oak Creek"
+  expect said_with(["Point Reyes Rd"], "Pt. Reyes Rd") == "Point Reyes Road"
+  expect said_with(["North St"], "12 N St") == "number one two, North Street"
+  expect said_with(["Pacific Hwy"], "9 Pacific Hwy 4") == "number nine, Pacific Highway, unit four"
+  expect said_with(["Hwy 9"], "4 Hwy 9") == "number four, Highway nine"
+}
+
+test "what the list leaves open is read letter by letter" {
+  expect said_with(["Oak St", "St Johns Rd"], "Oak St Johns Rd") == "Oak S T, Johns Road"
+  expect said_with(["Oak Creek", "Oak Cres"], "Oak Cr") == "Oak C R"
+  expect said_with(["North St", "N St"], "N St") == "N Street"
+  expect said_with(["Oak St"], "12 E Oak St") == "number one two, E Oak Street"
+  expect said_with(["E Oak St"], "12 E Oak St") == "number one two, East Oak Street"
+}
+
+test "spelling doesn't hide a street" {
+  expect matched(["St Mary's Rd"], each("saint marys road", "ST. MARY’S RD.")) == [[0]]
+  expect matched(["Côte-Verte Ave"], "Cote Verte Av") == [[0]]
+  expect matched(["Fifth Ave"], each("5th Ave", "W 5 Ave")) == [[0]]
+  expect matched(["Oak Cr"], "Oak Crescent") == [[0]]
+}
+
+test "a compass point may be left out, but not changed" {
+  rows = ["N Oak St", "S Oak St"]
+  expect matched(rows, "Oak St") == [[0, 1]]
+  expect matched(rows, each("S Oak St", "Oak St S")) == [[1]]
+  expect matched(rows, "W Oak St") == []
+}
+
+test "a name without its type needs a house number or a crossing" {
+  rows = ["Oak St", "School Rd"]
+  expect matched(rows, each("12 Oak", "12 Oak diabetic", "fall at 12 Oak, rear")) == [[0]]
+  expect matched(rows, each("Oak & School", "Oak and School", "Oak/School")) == [[0], [1]]
+  expect matched(
+    rows,
+    each("at school", "hit by 2 school buses", "pt 9 school trip", "12 Oak Ave", "12 Oak Hill Rd"),
+  ) == []
+}
+
+test "a part of a longer name isn't matched" {
+  rows = ["Hill Rd", "Johns Rd", "Oak Grove", "5th St"]
+  expect matched(
+    rows,
+    each("Old Hill Rd", "12 Spring Hill Rd", "St Johns Rd", "Oak Grove Rd", "5 St Marys Rd"),
+  ) == []
+  expect matched(rows, each("smoke Hill Rd", "2 cars Hill Rd", "Elm St Hill Rd")) == [[0]]
+}

@@ -1,0 +1,14 @@
+// Helpers that the tests share.
+import ./announce { announce }
+import ./directory { Directory }
+import ./street
+
+// Each row is a street, a comma and its district.
+pub fn directory_of(rows: [Str]) -> Directory {
+  Directory.new(rows.map(row => {
+    (name, district) = row.cut(',')
+    street.parse(name, district else "Docks") else panic("a test's street has a name")
+  }))
+}
+
+pub fn said_with(rows: [Str], message: Str) -> Text { announce(message, directory_of(rows)).text() }
