@@ -1,5 +1,6 @@
 // Turns one typed message into speech. The rules only choose a cue for each token, and no cue can
 // drop, move or merge a number.
+import ./asides
 import ./directory { Directory }
 import ./highways
 import ./houses
@@ -21,6 +22,7 @@ fn choose_cues(typed: [Token], directory: Directory) -> List<Cue> {
   highways.settle(edit message)
   street_context.settle(edit message)
   houses.settle(edit message)
+  asides.settle(edit message, directory)
   words.settle(edit message)
   marks.settle(edit message)
   message.cues
@@ -52,7 +54,12 @@ fn say_token(edit speech: Speech, token: Token, cue: Cue) {
     :mark(mark) => say_text(edit speech, "{mark}", cue)
   }
 
-  if cue.pauses_after { speech.pause() }
+  for phrase in cue.aside {
+    speech.pause()
+    speech.say(phrase)
+  }
+
+  if cue.pauses_after or not cue.aside.is_empty() { speech.pause() }
 }
 
 pub fn announce(line: Str, directory: Directory) -> Speech {

@@ -1,4 +1,5 @@
-// The street list, indexed by the ways that a dispatcher might type each street.
+// The street list, indexed by the ways that a dispatcher might type each street, and by
+// the ways that a crew might hear it.
 import ./shorthand
 import ./street { Street, lookup_key }
 
@@ -10,16 +11,38 @@ pub fn Form.size(self) -> Int { @to - @from }
 // A node of a tree that has a step for each word.
 type Node { next: Map<Text, Size> = Map(), forms: List<Form> = [] }
 
-pub type Directory { pub readonly streets: List<Street> = [], nodes: List<Node> = [Node {}] }
+pub type Directory {
+  pub readonly streets: List<Street> = [],
+  nodes: List<Node> = [Node {}],
+  heard_as: Map<Text, List<Size>> = Map(),  // The streets that may be heard in each way.
+}
 
+// A list that's taken from a map may repeat a street for each block, and only the first is kept.
 pub fn Directory.new(take streets: List<Street>) -> Directory {
-  var directory = Directory { streets }
-  for index in 0..directory.streets.size {
+  var directory = Directory {}, seen = Set<(List<Text>, List<Text>)>()
+  for street in take streets {
+    row = (street.words.map(word => word.key), street.district_keys)
+    if seen.has(row) { continue }
+    seen.add(row)
+
+    index = directory.streets.size
+    for heard in street.hearings() { directory.heard_as.get_or_insert(heard, []).push(index) }
+    directory.streets.push(street)
     for form in forms_of(directory.streets[index], index) { directory.add(form) }
   }
 
   directory
 }
+
+// Returns whether the list has a different street that sounds like this one.
+pub fn Directory.has_sound_alike(self, street: Street) -> Bool {
+  street.hearings().any(heard => {
+    @heard_as.get(heard) is some(others)
+      and others.any(other => not @streets[other].is_same_as(street))
+  })
+}
+
+pub fn Directory.is_mistakable(self, index: Size) -> Bool { @has_sound_alike(@streets[index]) }
 
 fn forms_of(street: Street, index: Size) -> List<Form> {
   var forms = List<Form>()

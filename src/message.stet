@@ -18,6 +18,7 @@ pub data Cue {
   pauses_before: Bool = false,
   pauses_after: Bool = false,
   is_in_street: Bool = false,
+  aside: List<Text> = [],  // Phrases to say afterward, each between pauses.
 }
 
 // The tokens from `start` up to `end` name a street.

@@ -1,6 +1,7 @@
 // One street of the local list, with its name taken apart. A whole name is easier to read than a
 // message, since there's no doubt about where it starts and ends.
 import ./shorthand
+import ./sounds
 import ./tokens { Token }
 import ./words { as_name }
 
@@ -17,6 +18,7 @@ pub data Street {
   name_end: Size,
   type_end: Size,
   district: Text,
+  district_keys: List<Text>,
 } where name_start < name_end <= type_end <= words.size
 
 // Returns the key that a street's word is looked up by, so that Fifth and 5th are the same.
@@ -80,7 +82,9 @@ pub fn parse(name: Str, district: Str) -> Street? {
     words.push(Word { key: lookup_key(full_key), full, token })
   }
 
-  Street { words, name_start, name_end, type_end, district }
+  district_keys =
+    tokens.read(district).filter(token => token.content is not :mark(_)).map(token => token.key())
+  Street { words, name_start, name_end, type_end, district, district_keys }
 }
 
 pub fn Street.name(self) -> [Word] { @words[@name_start..@name_end] }
@@ -88,4 +92,21 @@ pub fn Street.name(self) -> [Word] { @words[@name_start..@name_end] }
 // Returns the keys of the compass points around the name.
 pub fn Street.directions(self) -> List<Text> {
   @words[..@name_start].map(word => word.key) + @words[@type_end..].map(word => word.key)
+}
+
+// Returns the name without a title such as Saint, which is easily missed and needs no spelling.
+pub fn Street.distinctive_words(self) -> [Word] {
+  name = @name()
+  if name.size > 1 and shorthand.title(name[0].key) is not none { name[1..] } else { name }
+}
+
+pub fn Street.hearings(self) -> List<Text> {
+  sounds.hearings(sounds.pronounce(@distinctive_words().map(word => word.key)))
+}
+
+// Returns whether the two differ in nothing but their compass points.
+pub fn Street.is_same_as(self, other: Street) -> Bool {
+  keys = @words[@name_start..@type_end].map(word => word.key)
+  other_keys = other.words[other.name_start..other.type_end].map(word => word.key)
+  keys == other_keys and @district_keys == other.district_keys
 }

@@ -15,6 +15,7 @@ expect_answer() {
 }
 
 expect_answer '1' 'one'
+expect_answer '4/12 Main St' 'unit four, number one two, Main Street, spelled M A I N, in Northside'
 expect_answer '12 4' 'one two, then four'
 
 exec 3>&-

@@ -1,0 +1,77 @@
+// Follows each street that could be mistaken for another with its spelling and its district.
+import ./directory { Directory }
+import ./message { Message, Span }
+import ./numbers
+import ./speech { letters_of }
+import ./street { Street, Word }
+
+// Returns the letters of each word in the name. A letter or a number is already as plain as it
+// gets.
+fn spelling(street: Street) -> List<Text> {
+  street.distinctive_words().filter_map(word => {
+    :word(typed) = word.token.content else return none
+    if word.key.char_count() == 1 and typed.char_count() == 1 { return none }
+    letters_of(word.full else typed)
+  })
+}
+
+fn spoken_word(word: Word, next: Word?) -> Text {
+  match word.token.content {
+    :number(digits) => numbers.words(digits, word.token.is_ordinal)
+    :mark(_) => "and"
+    :word(typed) => {
+      // The SW of SW1 isn't a compass point.
+      is_code = next is some(after)
+        and after.token.is_joined
+        and after.token.content is :number(_)
+        and typed.size <= 2
+      if word.full is some(full) and not is_code { full } else { letters_of(typed) }
+    }
+  }
+}
+
+// A district's name is made like a street's, as in N Docks or St Kilda.
+fn spoken_district(district: Str) -> Text {
+  name = street.parse(district, "") else panic("the list has a word or a number for each district")
+  var spoken = List<Text>()
+  for at, word in name.words { spoken.push(spoken_word(word, name.words.get(at + 1))) }
+  spoken.join(" ")
+}
+
+// Returns whether the dispatcher typed this street's district straight after it.
+fn is_district_typed(message: Message, span: Span, street: Street) -> Bool {
+  var at = span.end
+  if message.key(at) == "," { at += 1 }
+  if message.key(at) == "in" { at += 1 }
+  for key in street.district_keys {
+    if message.key(at) != key or message.is_in_street(at) { return false }
+    at += 1
+  }
+
+  true
+}
+
+// Returns the phrases to say after a street, which are none if it can't be mistaken.
+fn aside_for(message: Message, directory: Directory, span: Span) -> List<Text> {
+  mistakable = span.listed.first_where(index => directory.is_mistakable(index)) else return []
+  var phrases = spelling(directory.streets[mistakable])
+  if not phrases.is_empty() { phrases[0] = "spelled {phrases[0]}" }
+  if span.listed.any(index => is_district_typed(message, span, directory.streets[index])) {
+    return phrases
+  }
+
+  var districts = Map<List<Text>, Text>()
+  for index in span.listed {
+    listed = directory.streets[index]
+    _ = districts.get_or_insert_by(listed.district_keys, () => spoken_district(listed.district))
+  }
+
+  phrases.push("in {districts.values().join(" or ")}")
+  phrases
+}
+
+pub fn settle(edit message: Message, directory: Directory) {
+  for span in copy message.streets {
+    message.cues[span.end - 1].aside = aside_for(message, directory, span)
+  }
+}

@@ -1,0 +1,54 @@
+import ./sample { said_with }
+
+const town: [Str] = [
+  "Main St,Northside", "Maine Ave,Docks", "Oak St,Docks", "High St,Eastfield", "High St,West End",
+]
+
+test "a street that sounds like another is spelled out, and followed by its district" {
+  expect said_with(town, "12 Main St Apt 4")
+    == "number one two, Main Street, spelled M A I N, in Northside, apartment four"
+  expect said_with(town, "MAINE AVE & OAK ST")
+    == "Maine Avenue, spelled M A I N E, in Docks, and Oak Street"
+  expect said_with(town, "9 Maine") == "number nine, Maine, spelled M A I N E, in Docks"
+}
+
+test "a street that sounds like no other is only said" {
+  expect said_with(town, "Oak St") == "Oak Street"
+  expect said_with(["Oak St,Docks", "OAK STREET,DOCKS", "N Oak St,Docks"], "Oak St") == "Oak Street"
+}
+
+test "the same name with another type could be mistaken" {
+  expect said_with(["Oak St,Docks", "Oak Ave,Hill"], "Oak Ave")
+    == "Oak Avenue, spelled O A K, in Hill"
+}
+
+test "a street in several districts gets them all, unless one was typed" {
+  expect said_with(town, "High St") == "High Street, spelled H I G H, in Eastfield or West End"
+  expect said_with(town, "High St, West End") == "High Street, spelled H I G H, West End"
+  expect said_with(town, "High St Eastfield Rd")
+    == "High Street, spelled H I G H, in Eastfield or West End, Eastfield Road"
+}
+
+test "each half of a street has its own district" {
+  halves: [Str] = ["N Oak St,Hill", "S Oak St,Docks"]
+  expect said_with(halves, "S Oak St") == "South Oak Street, spelled O A K, in Docks"
+  expect said_with(halves, "Oak St") == "Oak Street, spelled O A K, in Hill or Docks"
+}
+
+test "titles, letters and numbers aren't spelled" {
+  rows: [Str] = [
+    "St Anne's Rd,Hill", "St Anns Rd,Docks", "B St,Hill", "D St,Docks", "4th St,Hill",
+    "Forth St,Docks",
+  ]
+  expect said_with(rows, "St Annes Rd") == "Saint Annes Road, spelled A N N E S, in Hill"
+  expect said_with(rows, "B St") == "B Street, in Hill"
+  expect said_with(rows, "12 4th St") == "number one two, on fourth Street, in Hill"
+}
+
+test "a district is made speakable too, and its number is kept from the message's" {
+  rows: [Str] = ["Beach Rd,Zone 12", "Beech Rd,ST KILDA", "Peach Rd,SW1"]
+  expect said_with(rows, "Beach Rd 4")
+    == "Beach Road, spelled B E A C H, in Zone one two, then four"
+  expect said_with(rows, "Beech Rd") == "Beech Road, spelled B E E C H, in Saint Kilda"
+  expect said_with(rows, "Peach Rd") == "Peach Road, spelled P E A C H, in S W one"
+}

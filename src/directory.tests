@@ -1,0 +1,34 @@
+import ./sample { directory_of }
+
+// Names with the same letter sound alike. These were grouped by ear, and not by the code.
+table Name | typed: Str | group: Char {
+  main     | "Main"     | 'a'
+  maine    | "Maine"    | 'a'
+  mayne    | "MAYNE"    | 'a'
+  beach    | "Beach"    | 'b'
+  beech    | "Beech"    | 'b'
+  oak      | "Oak"      | 'c'
+  oaks     | "Oaks"     | 'c'
+  willow   | "Willow"   | 'd'
+}
+
+data Row { name: Name, is_avenue: Bool, is_north: Bool, is_in_docks: Bool }
+
+fn Row.text(self) -> Text {
+  name = "{if @is_north { "N " } else { "" }}{@name.typed} {if @is_avenue { "Ave" } else { "St" }}"
+  "{name},{if @is_in_docks { "Docks" } else { "Hill" }}"
+}
+
+test "a street is mistakable just when a different one sounds like it" (rows: List<Row>) {
+  texts = rows.map(row => row.text())
+  directory = directory_of(texts.map(text => text[..]))
+  var distinct = List<Row>()
+  for row in rows { distinct.push_unique(row) }
+
+  expect directory.streets.size == distinct.size
+  for index, row in distinct {
+    expect directory.is_mistakable(index) == distinct.any(other => {
+      other.name.group == row.name.group and Row { ..other, is_north: row.is_north } != row
+    })
+  }
+}
