@@ -5,14 +5,17 @@ import ./numbers
 import ./speech { letters_of }
 import ./street { Street, Word }
 
-// Returns the letters of each word in the name. A letter or a number is already as plain as it
-// gets.
+// Returns a phrase for each word of the name. A single letter or a number needs no spelling.
 fn spelling(street: Street) -> List<Text> {
-  street.distinctive_words().filter_map(word => {
-    :word(typed) = word.token.content else return none
-    if word.key.char_count() == 1 and typed.char_count() == 1 { return none }
-    letters_of(word.full else typed)
-  })
+  var phrases = List<Text>()
+  for word in street.distinctive_words() {
+    if word.token.content is :word(typed) and typed.char_count() > 1 {
+      letters = letters_of(word.full else typed)
+      phrases.push(if phrases.is_empty() { "spelled {letters}" } else { letters })
+    }
+  }
+
+  phrases
 }
 
 fn spoken_word(word: Word, next: Word?) -> Text {
@@ -52,10 +55,9 @@ fn is_district_typed(message: Message, span: Span, street: Street) -> Bool {
 }
 
 // Returns the phrases to say after a street, which are none if it can't be mistaken.
-fn aside_for(message: Message, directory: Directory, span: Span) -> List<Text> {
+fn listed_aside(message: Message, directory: Directory, span: Span) -> List<Text> {
   mistakable = span.listed.first_where(index => directory.is_mistakable(index)) else return []
   var phrases = spelling(directory.streets[mistakable])
-  if not phrases.is_empty() { phrases[0] = "spelled {phrases[0]}" }
   if span.listed.any(index => is_district_typed(message, span, directory.streets[index])) {
     return phrases
   }
@@ -70,8 +72,24 @@ fn aside_for(message: Message, directory: Directory, span: Span) -> List<Text> {
   phrases
 }
 
+// The crew would take a new or mistyped street for the listed one that it sounds like. Words that
+// aren't its name may have been typed before it, so each shorter ending is tried too.
+fn unlisted_aside(message: Message, directory: Directory, span: Span) -> List<Text> {
+  if message.cues[span.start..span.end].any(cue => cue.role is :number(:highway)) { return [] }
+  for start in span.start..span.name_end - 1 {
+    typed = street.of_tokens(message.tokens[start..span.name_end], "") else continue
+    if directory.has_sound_alike(typed) { return spelling(typed) + ["district unknown"] }
+  }
+
+  []
+}
+
 pub fn settle(edit message: Message, directory: Directory) {
   for span in copy message.streets {
-    message.cues[span.end - 1].aside = aside_for(message, directory, span)
+    message.cues[span.end - 1].aside = if span.listed.is_empty() {
+      unlisted_aside(message, directory, span)
+    } else {
+      listed_aside(message, directory, span)
+    }
   }
 }

@@ -52,3 +52,12 @@ test "a district is made speakable too, and its number is kept from the message'
   expect said_with(rows, "Beech Rd") == "Beech Road, spelled B E E C H, in Saint Kilda"
   expect said_with(rows, "Peach Rd") == "Peach Road, spelled P E A C H, in S W one"
 }
+
+test "an unlisted street that sounds like a listed one is spelled, and gets no district" {
+  expect said_with(town, "7 Mayne St")
+    == "number seven, Mayne Street, spelled M A Y N E, district unknown"
+  expect said_with(town, "smoke Oak Rd NB")
+    == "smoke Oak Road northbound, spelled O A K, district unknown"
+  expect said_with(town, "Old Main St") == "Old Main Street, spelled M A I N, district unknown"
+  expect said_with(town, "Willow Rd") == "Willow Road"
+}

@@ -25,6 +25,7 @@ pub data Cue {
 pub data Span {
   start: Int,
   end: Int,
+  name_end: Int,       // Its end without any direction that was added to the name.
   listed: List<Size>,  // The streets of the list that it may be.
 }
 
@@ -126,5 +127,5 @@ pub fn Message.mark_street(edit self, start: Int, name_end: Int, take listed: Li
   }
 
   if @key(end) != "&" and not shorthand.is_connector(@key(end)) { @end_phrase(end - 1) }
-  @streets.push(Span { start, end, listed })
+  @streets.push(Span { start, end, name_end, listed })
 }

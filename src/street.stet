@@ -42,9 +42,10 @@ fn name_word(word: Str, key: Str, is_first: Bool, next: Str?) -> Text? {
 }
 
 // Returns none if there are no words or numbers in the name.
-pub fn parse(name: Str, district: Str) -> Street? {
-  typed =
-    tokens.read(name).filter(token => token.content is :word(_) | :number(_) | :mark('&' | '/'))
+pub fn parse(name: Str, district: Str) -> Street? { of_tokens(tokens.read(name), district) }
+
+pub fn of_tokens(name: [Token], district: Str) -> Street? {
+  typed = name.filter(token => token.content is :word(_) | :number(_) | :mark('&' | '/'))
   if typed.all(token => token.content is :mark(_)) { return none }
   keys = typed.map(token => token.key())
 
