@@ -17,6 +17,7 @@ import ./words
 // The surer rules go first, and each leaves alone what an earlier one has settled.
 fn choose_cues(typed: [Token], directory: Directory) -> List<Cue> {
   var message = Message.new(copy typed)
+  marks.settle_with(edit message)
   units.settle(edit message)
   listed_streets.settle(edit message, directory)
   highways.settle(edit message)

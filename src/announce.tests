@@ -17,7 +17,7 @@ test "a word stands between any two numbers" {
 
 test "a letter, or a word that sounds like a digit, doesn't keep two numbers apart" {
   expect said("4A12") == "four A, then one two"
-  expect said("12 for 4") == "one two for, then four"
+  expect said("12 for 4") == "one two, for, then four"
   expect said("four 12 nine one") == "four, then one two, then nine one"
 }
 
@@ -87,7 +87,7 @@ test "a highway's number isn't a unit or a count" {
   expect said("nb i95 at Rt. 9W") == "northbound Interstate nine five at Route nine W"
   expect said("US-1 & SR 520") == "U S Highway one and State Route five two zero"
   expect said("US HWY 1") == "U S Highway one"
-  expect said("County Rd 12 w/ fire") == "County Road one two, W slash fire"
+  expect said("County Rd 12 w/ fire") == "County Road one two, with fire"
 }
 
 test "words that only look like a highway's are left alone" {
@@ -185,4 +185,12 @@ test "a number that could be something else isn't named" {
   expect said("code 3 Oak St") == "code three, Oak Street"
   expect said("9 Oak St 45 yo") == "number nine, Oak Street, four five Y O"
   expect said("9 Oak St 2000") == "number nine, Oak Street, two zero zero zero"
+}
+
+test "to between two numbers isn't heard as two" {
+  expect said("12 to 14 Oak St") == "one two up to, number one four, Oak Street"
+}
+
+test "a slash between two streets is a crossing" {
+  expect said("Oak Rd/Elm Ave") == "Oak Road and Elm Avenue"
 }

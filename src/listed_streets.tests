@@ -1,9 +1,11 @@
+import ./marks
 import ./sample { directory_of, said_with }
 import ./tokens
 
 // Returns the rows that each street in the message was matched with.
 fn matched(rows: [Str], line: Str) -> List<List<Size>> {
   var message = Message.new(tokens.read(line))
+  marks.settle_with(edit message)
   settle(edit message, directory_of(rows))
   message.streets.map(span => span.listed)
 }
@@ -57,4 +59,8 @@ test "a part of a longer name isn't matched" {
     each("Old Hill Rd", "12 Spring Hill Rd", "St Johns Rd", "Oak Grove Rd", "5 St Marys Rd"),
   ) == []
   expect matched(rows, each("smoke Hill Rd", "2 cars Hill Rd", "Elm St Hill Rd")) == [[0]]
+}
+
+test "the w of w/ doesn't choose the west half of a street" {
+  expect matched(["Oak St E", "Oak St W"], each("Oak St w/ fall", "Oak St W/fall")) == [[0, 1]]
 }

@@ -27,6 +27,10 @@ table fraction(mark: Char) -> Str? {
 }
 
 fn role_of(message: Message, at: Int, mark: Char) -> Role {
+  if mark == '/' and message.is_in_street(at - 1) and message.is_in_street(at + 1) {
+    return :words("and")
+  }
+
   if name_of(mark) is some(name) { return :words(name) }
   if fraction(mark) is some(name) {
     return :words(if message.is_number(at - 1) { "and {name}" } else { name })
@@ -46,6 +50,23 @@ fn role_of(message: Message, at: Int, mark: Char) -> Role {
     // No other ASCII mark is passed on, since a speech system might take it for a command.
     '!'..='~' => :pause
     else => :open
+  }
+}
+
+// This has to come before the rules about streets, which would take the w of "w/" for West. With no
+// space after it, as in "Oak St W/Elm Ave", it could be either.
+pub fn settle_with(edit message: Message) {
+  for at in 0..message.tokens.size {
+    if message.key(at) != "w" or message.key(at + 1) != "/" or not message.is_joined(at + 1) {
+      continue
+    }
+
+    if message.is_joined(at + 2) or message.is_number_letter(at) {
+      message.cues[at].role = :letters
+    } else {
+      message.cues[at].role = :words("with")
+      message.cues[at + 1].role = :silent
+    }
   }
 }
 

@@ -99,7 +99,6 @@ pub fn Message.settle_number(edit self, at: Int, use: NumberUse) -> Int {
 pub fn Message.is_trailing_direction(self, at: Int) -> Bool {
   if not @is_open(at) or shorthand.direction(@key(at)) is none { return false }
   next = @key(at + 1)
-  if next == "/" and @is_joined(at + 1) { return false }
   not @is_word(at + 1)
     or not @is_open(at + 1)
     or shorthand.direction(next) is not none

@@ -16,11 +16,13 @@ pub type Speech {
   is_in_number: Bool = false,  // No :word has been said since the last number or digit's name.
 }
 
+fn sounds_like_digit(word: Str) -> Bool {
+  word.lower_ascii() is "oh" | "won" | "to" | "too" | "for" | "fore" | "ate"
+}
+
 fn part_for(word: Str) -> Part {
-  lower = word.lower_ascii()
-  if numbers.is_digit_name(lower) { return :digit_name(word) }
-  is_faint = lower is "oh" | "won" | "to" | "too" | "for" | "fore" | "ate"
-    or word.char_list().count(c => unicode.is_letter(c)) < 2
+  if numbers.is_digit_name(word.lower_ascii()) { return :digit_name(word) }
+  is_faint = sounds_like_digit(word) or word.char_list().count(c => unicode.is_letter(c)) < 2
   if is_faint { :faint(word) } else { :word(word) }
 }
 
@@ -32,6 +34,7 @@ pub fn Speech.say(edit self, words: Str) {
   for word in words.words() {
     part = part_for(word)
     if part is :digit_name(_) and @parts.last() is not :digit_name(_) { @end_number() }
+    if sounds_like_digit(word) and @parts.last() is :number(..) { @pause() }
     @is_in_number = part is :digit_name(_) or (@is_in_number and part is not :word(_))
     @parts.push(part)
   }
