@@ -194,3 +194,9 @@ test "to between two numbers isn't heard as two" {
 test "a slash between two streets is a crossing" {
   expect said("Oak Rd/Elm Ave") == "Oak Road and Elm Avenue"
 }
+
+test "a unit that's described doesn't take the house's number" {
+  expect said("ground fl 12 Oak St") == "ground floor, number one two, Oak Street"
+  expect said("rear apt 4 12 Oak St") == "rear apartment four, number one two, Oak Street"
+  expect said("parking lot a man down") == "parking lot a man down"
+}

@@ -1,6 +1,7 @@
 // Decides which of the numbers beside a street is the house's, and which is a unit's.
 import ./message { Message, NumberUse, Span }
 import ./numbers
+import ./shorthand
 
 // Returns the position of the number that ends at `last`, which may be the letter of 12B.
 fn number_ending_at(message: Message, last: Int) -> Int? {
@@ -81,6 +82,7 @@ fn settle_trailing_unit(edit message: Message, street: Span, has_house: Bool) {
   }
 
   at = street.end
+  if shorthand.street_type(message.key(at - 1)) is "Highway" { return }  // It may be the highway's.
   if not has_house or not message.is_cardinal(at) or may_be_age(message, at) { return }
   next = at + if message.is_number_letter(at + 1) { 2 } else { 1 }
   ends_clause = message.key(next) is "" | "," | ";" and not message.is_number(next + 1)

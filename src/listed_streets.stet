@@ -41,7 +41,9 @@ fn is_bare_street(message: Message, directory: Directory, start: Int, end: Int) 
     and (start == 1 or (start == 2 and message.is_number_letter(1)))
   is_complete =
     not street_context.is_name(message, end) or shorthand.is_incident_word(next) or is_crossed_after
+  is_whole_message = start == 0 and end == message.tokens.size
   opens_with_house
+    or is_whole_message
     or (is_complete
       and (street_context.has_house(message, start) or is_crossed_before or is_crossed_after))
 }
@@ -139,7 +141,8 @@ pub fn settle(edit message: Message, directory: Directory) {
       []
     }
 
-    if not rivals.is_empty() { message.cues[last].role = :letters }
+    may_be_saint = last > start and street_context.may_be_saint(message, start, last)
+    if may_be_saint or not rivals.is_empty() { message.cues[last].role = :letters }
     settle_street(edit message, directory, forms, start)
     start = last + 1
     if not rivals.is_empty() {

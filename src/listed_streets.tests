@@ -16,12 +16,13 @@ test "the list settles what context alone can't" {
   expect said_with(["Oak Creek"], "OAK CR") == "Oak Creek"
   expect said_with(["Point Reyes Rd"], "Pt. Reyes Rd") == "Point Reyes Road"
   expect said_with(["North St"], "12 N St") == "number one two, North Street"
-  expect said_with(["Pacific Hwy"], "9 Pacific Hwy 4") == "number nine, Pacific Highway, unit four"
+  expect said_with(["Pacific Hwy"], "9 Pacific Hwy 4") == "number nine, Pacific Highway, four"
   expect said_with(["Hwy 9"], "4 Hwy 9") == "number four, Highway nine"
 }
 
 test "what the list leaves open is read letter by letter" {
   expect said_with(["Oak St", "St Johns Rd"], "Oak St Johns Rd") == "Oak S T, Johns Road"
+  expect said_with(["Church St"], "Church St Marys Hosp") == "Church S T, Marys Hospital"
   expect said_with(["Oak Creek", "Oak Cres"], "Oak Cr") == "Oak C R"
   expect said_with(["North St", "N St"], "N St") == "N Street"
   expect said_with(["Oak St"], "12 E Oak St") == "number one two, E Oak Street"
@@ -44,7 +45,7 @@ test "a compass point may be left out, but not changed" {
 
 test "a name without its type needs a house number or a crossing" {
   rows = ["Oak St", "School Rd"]
-  expect matched(rows, each("12 Oak", "12 Oak diabetic", "fall at 12 Oak, rear")) == [[0]]
+  expect matched(rows, each("Oak", "12 Oak", "12 Oak diabetic", "fall at 12 Oak, rear")) == [[0]]
   expect matched(rows, each("Oak & School", "Oak and School", "Oak/School")) == [[0], [1]]
   expect matched(
     rows,

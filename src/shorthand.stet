@@ -90,6 +90,15 @@ pub table unit(key: Str) -> Text? {
   else                     => none
 }
 
+const unit_descriptions = word_set("""
+  back basement bottom bsmt dining downstairs front ground living lower parking rear top upper
+  upstairs waiting
+  """)
+
+pub fn is_unit_description(key: Str) -> Bool {
+  unit_descriptions.has(key) or ordinal_words.has(key)
+}
+
 // The number after one of these isn't taken for a house's, even if a street comes next.
 const counters = word_set("""
   age aged ambulance bed box code door engine exit female gate jct junction km male marker medic

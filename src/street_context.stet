@@ -156,6 +156,14 @@ pub fn is_inside_longer_name(message: Message, start: Int, end: Int) -> Bool {
     or verdict(what_is_before(message, previous), after) is :title
 }
 
+// Returns whether the St that ends a listed street may belong to a place instead, as it may in
+// "Church St Marys Hospital".
+pub fn may_be_saint(message: Message, start: Int, at: Int) -> Bool {
+  what_is_after(message, at) is :saint
+    and not starts_street(message, at + 1)
+    and not has_house(message, start)
+}
+
 // Returns whether a title that isn't also a street's type, such as Mt, has a name to go with it.
 fn is_title_here(message: Message, at: Int) -> Bool {
   if message.key(at + 1) == "st" { return what_is_after(message, at + 1) is :saint }

@@ -6,10 +6,15 @@ import ./shorthand
 fn settle_unit(edit message: Message, at: Int, name: Str) {
   has_sign = message.is_number_sign(at + 1)
   first = if has_sign { at + 2 } else { at + 1 }
-  is_lettered = message.is_letter(first) and message.key(at) != "u"
+  is_article = message.tokens.get(first)?.content is :word("a") and message.is_word(first + 1)
+  is_lettered = message.is_letter(first) and not is_article and message.key(at) != "u"
   if not (message.is_cardinal(first) or is_lettered) { return }
 
   message.cues[at].role = :words(name)
+
+  // In "top floor 12 Oak St", the floor is already described, and the number may be the house's.
+  if shorthand.is_unit_description(message.key(at - 1)) and not is_lettered { return }
+
   message.cues[at].pauses_before = true
   if has_sign { message.cues[at + 1].role = :silent }
   var number = first
