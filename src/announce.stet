@@ -47,6 +47,8 @@ fn say_text(edit speech: Speech, text: Str, cue: Cue) {
 }
 
 fn say_token(edit speech: Speech, token: Token, cue: Cue) {
+  claim speech.numbers() == (old speech).numbers() + token.numbers()
+
   if cue.pauses_before { speech.pause() }
   speech.say(cue.lead_in)
   match token.content {
@@ -56,6 +58,8 @@ fn say_token(edit speech: Speech, token: Token, cue: Cue) {
   }
 
   for phrase in cue.aside {
+    invariant speech.numbers() == (old speech).numbers() + token.numbers()
+
     speech.pause()
     speech.say(phrase)
   }
@@ -64,9 +68,17 @@ fn say_token(edit speech: Speech, token: Token, cue: Cue) {
 }
 
 pub fn announce(line: Str, directory: Directory) -> Speech {
+  // Every digit is spoken once, in its original order, and in the same number as it was typed.
+  claim result.numbers() == tokens.typed_numbers(line.char_list())
+
   typed = tokens.read(line)
   cues = choose_cues(typed, directory)
   var speech = Speech.new()
-  for at, token in typed { say_token(edit speech, token, cues[at]) }
+  for at, token in typed {
+    invariant speech.numbers() == tokens.numbers_in(typed[..at])
+
+    say_token(edit speech, token, cues[at])
+  }
+
   speech
 }

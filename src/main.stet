@@ -31,6 +31,11 @@ fn read_streets(file: cli.File) -> List<Street> {
 }
 
 fn relay_messages(directory: Directory) {
+  // Each message has gone out before the next is read.
+  claim before io.Reader.read_line(_, _) {
+    io.write_stdout.calls.size == io.Reader.read_line.calls.size
+  }
+
   var input = io.stdin()
   loop {
     next = input.read_line() catch e { fail Failure.read_failed("{e}") }

@@ -15,6 +15,27 @@ pub type Speech {
   pub readonly parts: List<Part> = [],
   is_in_number: Bool = false,  // No :word has been said since the last number or digit's name.
 }
+  // Numbers never run together: there's a whole word between any two.
+  claim every first in 0..@parts.size {
+    every second in first + 1..@parts.size {
+      if @parts[first] is :number(..) | :digit_name(_) and @parts[second] is :number(..) {
+        @parts[first + 1..second].any(part => part is :word(_))
+      }
+    }
+  }
+
+  claim every at in 0..@parts.size {
+    if not @is_in_number and @parts[at] is :number(..) | :digit_name(_) {
+      @parts[at + 1..].any(part => part is :word(_))
+    }
+  }
+
+spec fn Part.numbers(self) -> [List<Digit>] {
+  if self is :number(digits, _) { [digits] } else { [] }
+}
+
+// The digits of each of the message's numbers, in the order that they're said.
+pub spec fn Speech.numbers(self) -> [List<Digit>] { @parts.flat_map(part => part.numbers()) }
 
 fn sounds_like_digit(word: Str) -> Bool {
   word.lower_ascii() is "oh" | "won" | "to" | "too" | "for" | "fore" | "ate"
@@ -31,7 +52,11 @@ pub fn Speech.new() -> Speech { Speech {} }
 pub fn Speech.pause(edit self) { @parts.push(:pause) }
 
 pub fn Speech.say(edit self, words: Str) {
+  claim @numbers() == (old self).numbers()
+
   for word in words.words() {
+    invariant @numbers() == (old self).numbers()
+
     part = part_for(word)
     if part is :digit_name(_) and @parts.last() is not :digit_name(_) { @end_number() }
     if sounds_like_digit(word) and @parts.last() is :number(..) { @pause() }
@@ -41,6 +66,8 @@ pub fn Speech.say(edit self, words: Str) {
 }
 
 pub fn Speech.say_number(edit self, digits: [Digit], is_ordinal: Bool) {
+  claim @numbers() == (old self).numbers() + [digits]
+
   @end_number()
   @parts.push(:number(copy digits, is_ordinal))
   @is_in_number = true

@@ -22,6 +22,29 @@ pub fn Token.key(self) -> Text {
   }
 }
 
+// The numbers in some text, in order. A number is a run of digits that's as long as it can be.
+pub spec fn typed_numbers(chars: [Char]) -> [List<Digit>] {
+  last = chars.last() else return []
+  rest = chars[..chars.size - 1]
+  earlier = typed_numbers(rest)
+  digit = unicode.digit_value(last) else return earlier
+  if rest.last() is some(c)
+      and unicode.digit_value(c) is not none
+      and earlier.last() is some(number) {
+    earlier[..earlier.size - 1] + [number + [digit]]
+  } else {
+    earlier + [[digit]]
+  }
+}
+
+pub spec fn Token.numbers(self) -> [List<Digit>] {
+  if @content is :number(digits) { [digits] } else { [] }
+}
+
+pub spec fn numbers_in(tokens: [Token]) -> [List<Digit>] {
+  tokens.flat_map(token => token.numbers())
+}
+
 // Digits of any script count, so that none reaches the speech system unread.
 fn digit_of(c: Char) -> Digit? { try unicode.digit_value(c) }
 
@@ -37,9 +60,17 @@ fn plain_mark(c: Char) -> Char {
 }
 
 fn split(line: Str) -> List<Token> {
+  claim numbers_in(result) == typed_numbers(line.char_list())
+
   chars = line.char_list()
   var tokens = List<Token>(), at = 0
   while at < chars.size {
+    invariant 0 <= at <= chars.size
+    invariant numbers_in(tokens) == typed_numbers(chars[..at])
+    invariant if 0 < at < chars.size {
+      digit_of(chars[at - 1]) is none or digit_of(chars[at]) is none
+    }
+
     start = at
     first = chars[at]
     is_joined = start > 0 and not is_gap(chars[start - 1])
@@ -47,6 +78,9 @@ fn split(line: Str) -> List<Token> {
     if digit_of(first) is some(digit) {
       var digits: List<Digit> = [digit]
       while at < chars.size and digit_of(chars[at]) is some(next) {
+        invariant start < at <= chars.size and digit_of(chars[at - 1]) is not none
+        invariant numbers_in(tokens) + [digits] == typed_numbers(chars[..at])
+
         digits.push(next)
         at += 1
       }
@@ -54,6 +88,9 @@ fn split(line: Str) -> List<Token> {
       tokens.push(Token { content: :number(digits), is_joined })
     } else if unicode.is_letter(first) {
       while at < chars.size and digit_of(chars[at]) is none and continues_word(chars[at]) {
+        invariant start < at <= chars.size and digit_of(chars[at - 1]) is none
+        invariant numbers_in(tokens) == typed_numbers(chars[..at])
+
         at += 1
       }
 
@@ -108,9 +145,13 @@ fn is_spelling_mark(tokens: [Token], at: Size) -> Bool {
 
 // Returns the tokens of a line, without ordinal endings or the marks that are only spelling.
 pub fn read(line: Str) -> List<Token> {
+  claim numbers_in(result) == typed_numbers(line.char_list())
+
   typed = split(line)
   var tokens = List<Token>()
   for at, token in typed {
+    invariant numbers_in(tokens) == numbers_in(typed[..at])
+
     if is_ordinal_ending(typed, at) or is_spelling_mark(typed, at) { continue }
     tokens.push(Token { ..token, is_ordinal: is_ordinal_ending(typed, at + 1) })
   }
