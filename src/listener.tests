@@ -1,0 +1,102 @@
+// Checks the rules on generated messages, by listening to the final text as a crew would.
+import ./sample { said_with }
+
+const town: [Str] = [
+  "Main St,Northside", "Maine Ave,Harbor", "St Johns Rd,Uptown", "Johns Rd,Riverside",
+  "N Oak Dr,Hilltop", "S Oak Dr,Harbor", "42nd St,Uptown", "Pacific Hwy,Harbor", "Broadway,Uptown",
+]
+
+// None of these has a word for a number, so each such word that's heard came from a digit.
+const vocabulary: [Str] = [
+  "4", "12", "007", "13th", "42nd", "1st", "12B", "45M", "Main", "Maine", "Oak", "Johns", "Pacific",
+  "Broadway", "Elm", "St", "St.", "Dr", "Rd", "Ave", "Ct", "Cr", "Hwy", "I", "US", "County", "Mt",
+  "N", "E", "w", "NB", "Apt", "Ste", "fl", "No", "exit", "top", "fall", "at", "to", "a", "in",
+  "Old", "Uptown", "#", "/", "-", ",", ".", "&", "½", "'",
+]
+
+type Pick = Int where 0 <= it < vocabulary.size
+
+fn typed(picks: [(Pick, Bool)]) -> Text {
+  var message = ""
+  for (pick, is_joined) in picks {
+    message.add("{if is_joined { "" } else { " " }}{vocabulary[pick]}")
+  }
+
+  message
+}
+
+table digit_heard(word: Str) -> Char? {
+  "zero"                            => '0'
+  "one" or "first"                  => '1'
+  "two" or "second" or "twenty"     => '2'
+  "three" or "third" or "thirty"    => '3'
+  "four" or "fourth" or "forty"     => '4'
+  "five" or "fifth" or "fifty"      => '5'
+  "six" or "sixth" or "sixty"       => '6'
+  "seven" or "seventh" or "seventy" => '7'
+  "eight" or "eighth" or "eighty"   => '8'
+  "nine" or "ninth" or "ninety"     => '9'
+  else                              => none
+}
+
+// This listener misses pauses, letters and "to", so only a whole word ends a number.
+fn numbers_heard(speech: Str) -> List<Text> {
+  var heard = ""
+  for word in speech.replace(",", "").words() {
+    if digit_heard(word) is some(digit) {
+      heard.push_char(digit)
+    } else if word.char_count() > 1 and word != "to" {
+      heard.add(" ")
+    }
+  }
+
+  heard.words().map(number => Text(number))
+}
+
+fn numbers_typed(message: Str) -> List<Text> {
+  spaced = Text.from_chars(message.char_list().map(c => if c is '0'..='9' { c } else { ' ' }))
+  spaced.words().map(number => Text(number))
+}
+
+test "the numbers that are heard are the numbers that were typed" (picks: List<(Pick, Bool)>) {
+  message = typed(picks)
+  expect numbers_heard(said_with(town, message)) == numbers_typed(message)
+}
+
+test "every ordinal is heard as its digits" {
+  for n in 0..1200 {
+    for ending in ["st", "nd", "rd", "th"] {
+      expect numbers_heard(said_with([], "{n}{ending} Ave")) == ["{n}"]
+    }
+  }
+}
+
+test "no shorthand reaches the speech system" (picks: List<(Pick, Bool)>) {
+  for word in said_with(town, typed(picks)).replace(",", "").lower_ascii().words() {
+    expect word is not "st" | "dr" | "rd" | "ave" | "ct" | "cr" | "hwy" | "mt" | "nb" | "apt"
+      | "ste" | "fl"
+  }
+}
+
+test "a district is only given for a street that was typed" (picks: List<(Pick, Bool)>) {
+  message = typed(picks)
+  speech = said_with(town, message)
+  if speech.contains("Northside") { expect message.contains("Main") }
+  if speech.contains("Hilltop") { expect message.contains("Oak") }
+  if speech.contains("Riverside") { expect message.contains("Johns") }
+}
+
+test "an address is heard in full, whatever is typed around it" (
+  before: List<(Pick, Bool)>,
+  after: List<(Pick, Bool)>,
+) {
+  speech = said_with(town, "{typed(before)}; 12 Main St Apt 4; {typed(after)}")
+  expect speech.contains(
+    "number one two, Main Street, spelled M A I N, in Northside, apartment four"
+  )
+}
+
+test "any text becomes one line, with no digits left in it" (message: Text) {
+  speech = said_with(town, message)
+  expect not speech.has_controls() and not speech.bytes.any(byte => byte.is_digit())
+}
