@@ -61,3 +61,7 @@ test "an unlisted street that sounds like a listed one is spelled, and gets no d
   expect said_with(town, "Old Main St") == "Old Main Street, spelled M A I N, district unknown"
   expect said_with(town, "Willow Rd") == "Willow Road"
 }
+
+test "an unlisted street may be a sound longer than any that's listed" {
+  expect said_with(["Oak St"], "Oaks Rd") == "Oaks Road, spelled O A K S, district unknown"
+}

@@ -1,6 +1,7 @@
 // The street list, indexed by the ways that a dispatcher might type each street, and by
 // the ways that a crew might hear it.
 import ./shorthand
+import ./sounds
 import ./street { Street, lookup_key }
 
 // One way to type a street: its words from `from` up to `to`. The rest may be left out.
@@ -15,6 +16,7 @@ pub type Directory {
   pub readonly streets: List<Street> = [],
   nodes: List<Node> = [Node {}],
   heard_as: Map<Text, List<Size>> = Map(),  // The streets that may be heard in each way.
+  most_sounds: Size = 0,                    // The size of the longest pronunciation.
 }
 
 // A list that's taken from a map may repeat a street for each block, and only the first is kept.
@@ -26,7 +28,12 @@ pub fn Directory.new(take streets: List<Street>) -> Directory {
     seen.add(row)
 
     index = directory.streets.size
-    for heard in street.hearings() { directory.heard_as.get_or_insert(heard, []).push(index) }
+    pronunciation = street.pronunciation()
+    directory.most_sounds = max(directory.most_sounds, pronunciation.size)
+    for heard in sounds.hearings(pronunciation) {
+      directory.heard_as.get_or_insert(heard, []).push(index)
+    }
+
     directory.streets.push(street)
     for form in forms_of(directory.streets[index], index) { directory.add(form) }
   }
@@ -36,7 +43,11 @@ pub fn Directory.new(take streets: List<Street>) -> Directory {
 
 // Returns whether the list has a different street that sounds like this one.
 pub fn Directory.has_sound_alike(self, street: Street) -> Bool {
-  street.hearings().any(heard => {
+  // A hearing drops one sound at most, so a huge word in a message needn't hold up the next one.
+  pronunciation = street.pronunciation()
+  if pronunciation.size > @most_sounds + 1 { return false }
+
+  sounds.hearings(pronunciation).any(heard => {
     @heard_as.get(heard) is some(others)
       and others.any(other => not @streets[other].is_same_as(street))
   })

@@ -101,8 +101,8 @@ pub fn Street.distinctive_words(self) -> [Word] {
   if name.size > 1 and shorthand.title(name[0].key) is not none { name[1..] } else { name }
 }
 
-pub fn Street.hearings(self) -> List<Text> {
-  sounds.hearings(sounds.pronounce(@distinctive_words().map(word => word.key)))
+pub fn Street.pronunciation(self) -> List<Char> {
+  sounds.pronounce(@distinctive_words().map(word => word.key))
 }
 
 // Returns whether the two differ in nothing but their compass points.

@@ -23,3 +23,7 @@ awk 'BEGIN { for (i = 0; i < 50000; i++) printf "4/12 Main St "; print "" }' > l
 timeout 60 "$PROGRAM" streets.csv < long > speech
 [ "$(wc -l < speech)" -eq 1 ]
 [ "$(grep -o 'unit four, number one two, Main Street, spelled M A I N' speech | wc -l)" -eq 50000 ]
+
+awk 'BEGIN { for (i = 0; i < 100000; i++) printf "bad"; print " Rd"; print "7" }' > word
+timeout 20 "$PROGRAM" streets.csv < word > speech
+[ "$(tail -n 1 speech)" = seven ]
