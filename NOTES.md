@@ -14,3 +14,36 @@
 4. A street that could be mistaken for another is spelled out and followed by its district.
 5. The crew is never given a district that the list doesn't have for that street.
 6. Each message goes out without waiting for the next, and nothing that I type stops the filter.
+
+## Other rules
+**Numbers**
+- "Then" is put between two numbers that have no word between them. A letter, or a word that sounds
+  like a digit, doesn't count as one, so 4A12 is "four A, then one two".
+- An ordinal is said as one if each digit keeps its word: "forty second". Otherwise it's digits,
+  followed by "T H" unless it names a street or a floor.
+- A number just before a street is a house's, unless a word such as code, exit or male comes before
+  it, or it may be an age, as 45M may. A street whose name starts with a number follows "on".
+- A bare number of up to three digits that ends an address is a unit's, except after a highway.
+- A number that may be something else is read with no label.
+- A mark inside a number is named: point, dash, slash, colon, comma or star.
+
+**Words**
+- Clinical shorthand, such as pt or SOB, is never expanded.
+- A word with no vowel is read as letters. So is one of up to three capitals, in a message that
+  also has small letters. Other words in capitals are lowered, so that they aren't spelled.
+- Letters are written as capitals with spaces between, and not in a radio alphabet.
+- A blank line gives a blank line. A damaged byte is said as "unreadable character".
+
+**Streets**
+- Two streets could be confused if their names sound the same, or differ by one similar sound (Bell
+  and Pell), an opening h or a closing s. The type and a title such as Saint aren't compared, so
+  Oak St and Oak Ave count. So does one street in two districts, but not N and S Oak St in one.
+- A title, a single letter or a number isn't spelled. A numbered highway never gets a district.
+- If a street may be in several districts, all are said, joined by "or". If one of them was typed
+  straight after the street, none is added.
+- A street may be typed without its compass point. It may be typed without its type after a house
+  number, at a crossing, or as the whole message.
+- A listed name isn't matched inside what looks like a longer one, as in "Old Hill Rd" or
+  "12 Spring Hill Rd". With no house number, "Spring Hill Rd" can't be told from "smoke Hill Rd",
+  so if only Hill Rd is listed, both are taken for it.
+- A street list with a bad row is refused whole, since a skipped street would never be spelled.
