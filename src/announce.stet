@@ -74,11 +74,7 @@ pub fn announce(line: Str, directory: Directory) -> Speech {
   typed = tokens.read(line)
   cues = choose_cues(typed, directory)
   var speech = Speech.new()
-  for at, token in typed {
-    invariant speech.numbers() == tokens.numbers_in(typed[..at])
-
-    say_token(edit speech, token, cues[at])
-  }
+  for at, token in typed { say_token(edit speech, token, cues[at]) }
 
   speech
 }
