@@ -6,6 +6,8 @@
 - **Is 4/12 High St unit 4 of house 12?** We assume so, though some towns put the house first.
   4-12 High St could also be a range, so it's read with "dash", and neither number is named.
 - **What does the street list look like?** We assume CSV, with the columns `street` and `district`.
+- **Is the list complete?** Rule 5 needs it to be. With no house number, "Spring Hill Rd" can't be
+  told from "smoke Hill Rd", so if only Hill Rd is listed, both are taken for it.
 
 ## Rules that must always hold
 1. The crew hears every digit that I typed, once and in the order that I typed it.
@@ -44,6 +46,5 @@
 - A street may be typed without its compass point. It may be typed without its type after a house
   number, at a crossing, or as the whole message.
 - A listed name isn't matched inside what looks like a longer one, as in "Old Hill Rd" or
-  "12 Spring Hill Rd". With no house number, "Spring Hill Rd" can't be told from "smoke Hill Rd",
-  so if only Hill Rd is listed, both are taken for it.
+  "12 Spring Hill Rd".
 - A street list with a bad row is refused whole, since a skipped street would never be spelled.
