@@ -12,3 +12,17 @@ pub fn directory_of(rows: [Str]) -> Directory {
 }
 
 pub fn said_with(rows: [Str], message: Str) -> Text { announce(message, directory_of(rows)).text() }
+
+// A town in which one half of a street, or one more word in its name, changes the district.
+pub const split_town: [Str] = [
+  "Main St,Northside",
+  "Maine St,Docks",
+  "N Willow Dr,Northside",
+  "S Willow Dr,Southside",
+  "Elm St,Docks",
+  "St Johns Rd,Old Town",
+  "Hill Rd,Northside",
+  "Hall Rd,Docks",
+  "Ash St N,Uptown",
+  "Ash St S,Downtown",
+]
