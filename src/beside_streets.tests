@@ -30,3 +30,48 @@ test "a compass point that belongs to nothing else is the street's" {
   expect said("12 Willow Dr S 4") == "number one two, {south_willow}, unit four"
   expect said("W42nd St") == "West forty second Street"
 }
+
+// Streets that are listed with a compass point in front, behind or not at all, and unlisted ones.
+const streets: [Str] = ["Willow Dr", "Ash St", "Main St", "Oak Rd", "Hwy 9"]
+
+// The compass points, the letters that other rules look for, and one that none does.
+const letters: [Str] = ["n", "S", "E", "w", "a", "I", "u", "p"]
+
+test "a street is said as it is alone, whichever two letters are tied beside it" {
+  street = each(streets)
+  alone = said(street)
+  for first in letters {
+    for second in letters {
+      pair = "{first.upper_ascii()} slash {second.upper_ascii()}"
+      expect said("{street} {first}/{second} fall") == "{alone}, {pair} fall"
+      expect said("{first}/{second} {street}") == "{pair} {alone}"
+    }
+  }
+
+  for (tied, spoken) in [("N&V", "N and V"), ("s+s", "S plus S"), ("A&E", "A and E")] {
+    expect said("{street} {tied}") == "{alone}, {spoken}"
+    expect said("{tied} {street}") == "{spoken} {alone}"
+  }
+}
+
+test "a street is said as it is alone, whichever letters follow it against a number" {
+  street = each(streets)
+  code = each("n", "S", "E", "w", "NE", "se", "NB", "B", "a", "ec", "PL", "St")
+  spelled = code.upper_ascii().char_list().map(letter => "{letter}").join(" ")
+  speech = said("{street} {code}4")
+  expect speech.replace(" then", "").replace(",", "")
+    == "{said(street)} {spelled} four".replace(",", "")
+}
+
+test "a compass point that belongs to what follows is said as it is after a comma" {
+  street = each(streets)
+  point = each("N", "s", "E", "w", "SE", "south", "S.E.", "north-west")
+  rest = "{point}{each(" of Elm St", "42nd St")}"
+  expect said("{street} {rest}") == said("{street}, {rest}")
+}
+
+test "a half that was typed is kept, whatever shorthand follows it" {
+  half = each("Willow Dr S", "S Willow Dr", "Ash St N")
+  expect said("{half} {each("s/p fall", "n/v", "c/o pain", "N4", "W of Elm St")}")
+    .starts_with("{said(half)}, ")
+}
