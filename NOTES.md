@@ -16,6 +16,8 @@
 4. A street that could be mistaken for another is spelled out and followed by its district.
 5. The crew is never given a district that the list doesn't have for that street.
 6. Each message goes out without waiting for the next, and nothing that I type stops the filter.
+7. A street's compass point, and the district chosen by it, never come from a letter that belongs to
+   other shorthand.
 
 ## Other rules
 **Numbers**
@@ -45,6 +47,13 @@
   straight after the street, none is added.
 - A street may be typed without its compass point. It may be typed without its type after a house
   number, at a crossing, or as the whole message.
+- Two single letters joined by a slash, as in s/p, are read as letters with "slash" between, and
+  neither is a compass point. Nor is a letter of N&V or N+V. They may still be a street's name, as
+  in "Ave A/B St" or a listed L&N Dr.
+- After a street, one or two letters typed against a plain number (S4, SE1) are read as letters,
+  unless they name a unit or a highway (U4, I95) or are a word such as "at".
+- A compass point before "of" belongs to "of", and one typed against an ordinal (W42nd St) belongs
+  to that street. Neither is given to the street before it.
 - A listed name isn't matched inside what looks like a longer one, as in "Old Hill Rd" or
   "12 Spring Hill Rd".
 - A street list with a bad row is refused whole, since a skipped street would never be spelled.

@@ -4,6 +4,7 @@ import ./asides
 import ./directory { Directory }
 import ./highways
 import ./houses
+import ./letter_pairs
 import ./listed_streets
 import ./marks
 import ./message { Cue, Message }
@@ -18,6 +19,7 @@ import ./words
 fn choose_cues(typed: [Token], directory: Directory) -> List<Cue> {
   var message = Message.new(copy typed)
   marks.settle_with(edit message)
+  letter_pairs.settle(edit message, directory)
   units.settle(edit message)
   listed_streets.settle(edit message, directory)
   highways.settle(edit message)

@@ -31,11 +31,37 @@ test "a compass point that belongs to nothing else is the street's" {
   expect said("W42nd St") == "West forty second Street"
 }
 
+test "a w before a pair of letters may mean with" {
+  expect said("Oak Rd w c/o pain") == "Oak Road, W C slash O pain"
+  expect said("Oak Rd w n/v") == "Oak Road, W N slash V"
+}
+
+test "a street whose name is a letter, or a pair of them, keeps its district" {
+  rows: [Str] = [
+    "Ave A,Hill", "Ave A,Docks", "B St,Hill", "D St,Docks", "L&N Dr,Hill", "L&N Ave,Docks",
+  ]
+  expect said_with(rows, "Ave A/B St")
+    == "Avenue A, spelled A V E N U E, in Hill or Docks, slash B Street, in Hill"
+  expect said_with(rows, "9 L&N Dr smoke") == "number nine, L and N Drive, in Hill, smoke"
+  expect said_with(rows, "Oak Ave a/b") == "Oak Avenue A slash B"
+  expect said_with(rows, "S/B St Johns Rd") == "S slash B Saint Johns Road"
+}
+
+test "a unit or a highway may be typed against its number after a street" {
+  expect said("Elm St U4") == "Elm Street, unit four"
+  expect said("Elm St I95") == "Elm Street, Interstate nine five"
+}
+
 // Streets that are listed with a compass point in front, behind or not at all, and unlisted ones.
 const streets: [Str] = ["Willow Dr", "Ash St", "Main St", "Oak Rd", "Hwy 9"]
 
 // The compass points, the letters that other rules look for, and one that none does.
 const letters: [Str] = ["n", "S", "E", "w", "a", "I", "u", "p"]
+
+// A street runs on into an "a" with no pause, unless it was spelled.
+fn gap(street: Str, next: Str) -> Str {
+  if next is "a" | "A" and not street.contains("spelled") { " " } else { ", " }
+}
 
 test "a street is said as it is alone, whichever two letters are tied beside it" {
   street = each(streets)
@@ -43,13 +69,13 @@ test "a street is said as it is alone, whichever two letters are tied beside it"
   for first in letters {
     for second in letters {
       pair = "{first.upper_ascii()} slash {second.upper_ascii()}"
-      expect said("{street} {first}/{second} fall") == "{alone}, {pair} fall"
+      expect said("{street} {first}/{second} fall") == "{alone}{gap(alone, first)}{pair} fall"
       expect said("{first}/{second} {street}") == "{pair} {alone}"
     }
   }
 
   for (tied, spoken) in [("N&V", "N and V"), ("s+s", "S plus S"), ("A&E", "A and E")] {
-    expect said("{street} {tied}") == "{alone}, {spoken}"
+    expect said("{street} {tied}") == "{alone}{gap(alone, tied[..1])}{spoken}"
     expect said("{tied} {street}") == "{spoken} {alone}"
   }
 }

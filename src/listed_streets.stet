@@ -13,7 +13,7 @@ fn directions_beside(message: Message, start: Int, end: Int) -> List<Text> {
     positions.push(start - 1)
   }
 
-  if message.is_trailing_direction(end) and message.key(end + 1) != "of" { positions.push(end) }
+  if message.is_trailing_direction(end) { positions.push(end) }
   positions.filter_map(at => shorthand.direction(message.key(at))).map(word => word.lower_ascii())
 }
 
@@ -57,6 +57,8 @@ fn fits(message: Message, directory: Directory, form: Form, start: Int) -> Bool 
     is_own_type =
       at == end - 1 and at > start and shorthand.street_type(message.key(at)) is "Highway"
     if highways.starts_highway(message, at) and not is_own_type { return false }
+    is_compass_point = form.from + (at - start) >= street.type_end
+    if is_compass_point and message.belongs_to_next(at) { return false }
   }
 
   if message.is_cardinal(start)
@@ -103,7 +105,10 @@ fn role_of(message: Message, directory: Directory, forms: [Form], start: Int, of
 // Settles a compass point that the list doesn't have, and returns where the street then starts.
 // An E may as well be the letter of a house or a unit, as in "12 E Oak St" or "12 Oak St E".
 fn settle_directions(edit message: Message, start: Int, end: Int) -> Int {
-  if message.key(end) == "e" and message.is_open(end) { message.cues[end].role = :letters }
+  if message.key(end) == "e" and message.is_open(end) and not message.belongs_to_next(end) {
+    message.cues[end].role = :letters
+  }
+
   before = start - 1
   direction = shorthand.direction(message.key(before)) else return start
   if not message.is_open(before) or message.is_number_letter(before) { return start }

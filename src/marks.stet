@@ -27,7 +27,8 @@ table fraction(mark: Char) -> Str? {
 }
 
 fn role_of(message: Message, at: Int, mark: Char) -> Role {
-  if mark == '/' and message.is_in_street(at - 1) and message.is_in_street(at + 1) {
+  is_between_streets = message.is_in_street(at - 1) and message.is_in_street(at + 1)
+  if mark == '/' and is_between_streets and not message.starts_letter_pair(at - 1) {
     return :words("and")
   }
 

@@ -81,6 +81,38 @@ pub fn Message.is_number_letter(self, at: Int) -> Bool {
   @is_letter(at) and @is_joined(at) and @is_number(at - 1)
 }
 
+// Returns whether it's the first letter of s/p. With & or +, as in N&V, one of the two has to look
+// like a compass point.
+pub fn Message.starts_letter_pair(self, at: Int) -> Bool {
+  if not (@is_joined(at + 1) and @is_joined(at + 2) and @is_letter(at) and @is_letter(at + 2)) {
+    return false
+  }
+
+  @key(at + 1) == "/"
+    or (@key(at + 1) is "&" | "+"
+      and [at, at + 2].any(letter => shorthand.direction(@key(letter)) is not none))
+}
+
+// Returns whether it's the letters that open a code such as S4 or SE1, and not a word, as in at4.
+pub fn Message.starts_code(self, at: Int) -> Bool {
+  @is_word(at)
+    and @is_number(at + 1)
+    and @is_joined(at + 1)
+    and not @is_ordinal(at + 1)
+    and (@is_letter(at) or (@key(at).size == 2 and not shorthand.is_connector(@key(at))))
+}
+
+// Returns whether what looks like a compass point goes with the tokens after it, and so not with a
+// street before it: S4, W42nd St, "S of Elm St" or "S.E. of Elm St".
+pub fn Message.belongs_to_next(self, at: Int) -> Bool {
+  next = at + 1
+  is_half_point = @is_joined(next) and shorthand.direction(@key(next)) is not none
+  last = if is_half_point { next } else { at }
+  @key(last + 1) == "of"
+    or @starts_code(last)
+    or (@is_ordinal(last + 1) and @is_joined(last + 1) and @is_open(last + 1))
+}
+
 // Pauses after a token, unless the next one carries on from it, as in 4-6.
 pub fn Message.end_phrase(edit self, last: Int) {
   @cues[last].pauses_after = not (@key(last + 1) is "-" | "/" | "." | ":" and @is_joined(last + 1))
@@ -98,11 +130,12 @@ pub fn Message.settle_number(edit self, at: Int, use: NumberUse) -> Int {
 // Before a word, a letter may mean something else, as w does in "Main St w chest pain".
 pub fn Message.is_trailing_direction(self, at: Int) -> Bool {
   if not @is_open(at) or shorthand.direction(@key(at)) is none { return false }
+  if @belongs_to_next(at) or (@key(at) == "w" and @starts_letter_pair(at + 1)) { return false }
   next = @key(at + 1)
   not @is_word(at + 1)
     or not @is_open(at + 1)
     or shorthand.direction(next) is not none
-    or next is "and" | "at" | "near" | "nr" | "of"
+    or next is "and" | "at" | "near" | "nr"
     or shorthand.is_counter(next)
 }
 
@@ -113,7 +146,7 @@ pub fn Message.mark_street(edit self, start: Int, name_end: Int, take listed: Li
   }
 
   var end = name_end
-  while end < name_end + 2 and @is_open(end) {
+  while end < name_end + 2 and @is_open(end) and not @starts_code(end) {
     compass_point = if @is_trailing_direction(end) { shorthand.direction(@key(end)) } else { none }
     word = compass_point else shorthand.heading(@key(end)) else break
     @cues[end].role = :words(word)

@@ -134,6 +134,14 @@ fn is_type_here(message: Message, at: Int) -> Bool {
     and (shorthand.title(key) is none or what_is_after(message, at) is :nothing)
 }
 
+// Returns whether it's a street's type that doesn't open a name, as in Ave C or Hwy 9.
+pub fn is_final_type(message: Message, at: Int) -> Bool {
+  shorthand.is_firm_type(message.key(at))
+    and what_is_after(message, at) is :nothing
+    and not message.is_number(at + 1)
+    and not message.is_letter(at + 1)
+}
+
 // Returns whether a number with no ordinal ending may be a street's name, as in "W 42 St".
 pub fn may_be_street_number(message: Message, at: Int) -> Bool {
   is_type_here(message, at + 1) and not is_type_here(message, at + 2)
@@ -195,6 +203,11 @@ fn settle_street(edit message: Message, type_at: Int, street_type: Str) {
 pub fn settle(edit message: Message) {
   for at in 0..message.tokens.size {
     if not message.is_open(at) or message.is_in_street(at) { continue }
+    if message.is_in_street(at - 1) and message.starts_code(at) {
+      message.cues[at].role = :letters
+      continue
+    }
+
     match (shorthand.title(message.key(at)), shorthand.street_type(message.key(at))) {
       (some(title), some(street_type)) => match verdict(
         what_is_before(message, at),

@@ -1,0 +1,22 @@
+// Settles shorthand such as s/p and N&V, before a street can take a letter for its compass point.
+import ./directory { Directory }
+import ./message { Message }
+import ./shorthand
+import ./street_context
+
+pub fn settle(edit message: Message, directory: Directory) {
+  for first in 0..message.tokens.size {
+    if not message.starts_letter_pair(first) { continue }
+
+    // It may open a listed name, as in L&N Dr.
+    if directory.forms_at(message.keys_from(first)).any(form => form.size() >= 3) { continue }
+
+    // In "Ave A/B St" the letters are names, which their streets need.
+    second = first + 2
+    is_name = street_context.is_final_type(message, second + 1)
+    if not is_name { message.cues[second].role = :letters }
+    if not is_name or shorthand.direction(message.key(first)) is not none {
+      message.cues[first].role = :letters
+    }
+  }
+}
