@@ -4,6 +4,7 @@ import ./sample { said_with, split_town }
 fn said(message: Str) -> Text { said_with(split_town, message) }
 
 const either_willow = "Willow Drive, spelled W I L L O W, in Northside or Southside"
+const main_street = "Main Street, spelled M A I N, in Northside"
 const south_willow = "Willow Drive South, spelled W I L L O W, in Southside"
 
 test "two letters around a slash aren't compass points" {
@@ -100,4 +101,19 @@ test "a half that was typed is kept, whatever shorthand follows it" {
   half = each("Willow Dr S", "S Willow Dr", "Ash St N")
   expect said("{half} {each("s/p fall", "n/v", "c/o pain", "N4", "W of Elm St")}")
     .starts_with("{said(half)}, ")
+}
+
+test "a block, an age or a count isn't a house on a longer street" {
+  expect said("100 blk Main St") == "one zero zero block {main_street}"
+  expect said("100 block St Johns Rd") == "one zero zero block Saint Johns Road"
+  expect said("45 yom Main St") == "four five Y O M {main_street}"
+  expect said("2 pts Main St") == "two P T S {main_street}"
+}
+
+test "only a house number is a sign of a longer name" {
+  expect said("M4 respond Main St") == "M four respond {main_street}"
+  expect said("45M CP Main St") == "four five M C P {main_street}"
+  expect said("12 Spring Hill Rd")
+    == "number one two, Spring Hill Road, spelled H I L L, district unknown"
+  expect said("12 MLK Blvd") == "number one two, M L K Boulevard"
 }
