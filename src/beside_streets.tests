@@ -117,3 +117,39 @@ test "only a house number is a sign of a longer name" {
     == "number one two, Spring Hill Road, spelled H I L L, district unknown"
   expect said("12 MLK Blvd") == "number one two, M L K Boulevard"
 }
+
+const not_houses: [Str] = ["M4", "P1", "p-1", "45M", "82f", "14:30", "1.5", "code 3", "Apt 4"]
+const other_words: [Str] = ["respond", "CP", "crew attend", "Spring"]
+
+test "a listed street is said as it is alone, after a number that isn't a house's and any words" {
+  street = each("Main St", "Hill Rd", "Willow Dr", "S Willow Dr", "Ash St N", "St Johns Rd")
+  for number in not_houses {
+    expect not said("{number} {street}").contains("number")
+    for words in other_words {
+      speech = said("{number} {words} {street}")
+      expect speech.ends_with(" {said(street)}") and not speech.contains("number")
+    }
+  }
+}
+
+test "any street is said as it is alone, after a number and the word for what it counts" {
+  street = each("Main St", "S Willow Dr", "St Johns Rd", "Oak Rd", "St Ninians Rd", "Hwy 9")
+  for (word, spoken) in [
+    ("blk", "block"),
+    ("BLOCK", "block"),
+    ("yom", "Y O M"),
+    ("Yof", "Y O F"),
+    ("pts", "P T S"),
+    ("veh", "V E H"),
+  ] {
+    for number in ["2 ", "45", "12B "] {
+      expect said("{number}{word} {street}") == "{said(number)} {spoken} {said(street)}"
+    }
+  }
+}
+
+test "a longer name after what may be a house number never gets the listed street's district" {
+  house = each("12", "12B", "#12", "No12", "4/12", "12-14", "1,200", "12 1/2", "P1 12", "2 pts 12")
+  expect said("{house} Spring Hill Rd").ends_with("spelled H I L L, district unknown")
+  expect said("{house} Spring, Hill Rd").ends_with("spelled H I L L, in Northside")
+}
