@@ -32,7 +32,8 @@
 - A mark inside a number is named: point, dash, slash, colon, comma or star.
 
 **Words**
-- Clinical shorthand, such as pt or SOB, is never expanded.
+- Clinical shorthand, such as pt or SOB, is never expanded. Yom, yof and veh are read as letters,
+  except in a street's name.
 - A word with no vowel is read as letters. So is one of up to three capitals, in a message that
   also has small letters. Other words in capitals are lowered, so that they aren't spelled.
 - Letters are written as capitals with spaces between, and not in a radio alphabet.
@@ -55,5 +56,8 @@
 - A compass point before "of" belongs to "of", and one typed against an ordinal (W42nd St) belongs
   to that street. Neither is given to the street before it.
 - A listed name isn't matched inside what looks like a longer one, as in "Old Hill Rd" or
-  "12 Spring Hill Rd".
+  "12 Spring Hill Rd". A number that can't be a house's, as in M4, P1, 45M or 14:30, is no sign of a
+  longer name. One that may be, as in 12-14, still is.
+- Straight after a number, blk, block, yom, yof, pts and veh are no part of a street's name, unless
+  a listed name has them, and that number isn't a house's. There blk is said "block".
 - A street list with a bad row is refused whole, since a skipped street would never be spelled.

@@ -21,6 +21,12 @@ With that street list:
 The list has both Church St and St Johns Rd, so nothing settles that St. It has no Mayne St, but
 the crew would hear Main or Maine.
 
+## Typing a street
+Straight after a number, blk, block, yom, yof, pts and veh are no part of a street's name, unless a
+listed name has them. Any other word between a number and a street may be taken for part of its
+name, so `2 dogs Main St` is heard as house 2 of a street whose district is unknown. A comma before
+the street prevents this: `2 dogs, Main St`.
+
 ## The street list
 It's a UTF-8 CSV file whose first row names the columns `street` and `district`. Other columns are
 ignored. Give a street a row for each district that it's in. Names may be abbreviated, but write

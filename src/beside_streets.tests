@@ -118,6 +118,17 @@ test "only a house number is a sign of a longer name" {
   expect said("12 MLK Blvd") == "number one two, M L K Boulevard"
 }
 
+test "a listed name may have a word such as block in it" {
+  rows: [Str] = ["Block Rd", "Yom Tov Ave", "Oak St"]
+  expect said_with(rows, "12 Block Rd") == "number one two, Block Road"
+  expect said_with(rows, "12 Yom Tov Ave") == "number one two, Yom Tov Avenue"
+  expect said_with(rows, "12 Block Apt 4") == "number one two, Block, apartment four"
+  expect said_with(rows, "100 block of Oak St") == "one zero zero block of Oak Street"
+  expect said_with(rows, "Oak St 100 block") == "Oak Street, one zero zero block"
+}
+
+test "blk is only a block after a number" { expect said("blk veh") == "B L K V E H" }
+
 const not_houses: [Str] = ["M4", "P1", "p-1", "45M", "82f", "14:30", "1.5", "code 3", "Apt 4"]
 const other_words: [Str] = ["respond", "CP", "crew attend", "Spring"]
 

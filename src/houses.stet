@@ -3,15 +3,27 @@ import ./message { Message, NumberUse, Span }
 import ./numbers
 import ./shorthand
 
-// Returns the position of the number that ends at `last`, which may be the letter of 12B.
-fn number_ending_at(message: Message, last: Int) -> Int? {
-  at = if message.is_number_letter(last) { last - 1 } else { last }
-  if message.is_number(at) { at } else { none }
-}
-
 // 45M and 45F are how a patient's age and sex are written.
 fn may_be_age(message: Message, at: Int) -> Bool {
   message.is_number_letter(at + 1) and message.key(at + 1) is "m" | "f"
+}
+
+// Returns the mark that ties a number to the one before it, as in 4-12 or 14:30, or else "".
+fn tying_mark(message: Message, at: Int) -> Str {
+  is_tied = message.is_joined(at)
+    and message.is_joined(at - 1)
+    and message.number_ending_at(at - 2) is not none
+  if is_tied { message.key(at - 1) } else { "" }
+}
+
+// Returns whether it may be a house number or the end of one, as it isn't in P1, 45M or 14:30.
+pub fn may_be_house(message: Message, at: Int) -> Bool {
+  is_in_code =
+    message.is_joined(at) and message.is_word(at - 1) and not message.is_number_sign(at - 1)
+  message.is_cardinal(at)
+    and not may_be_age(message, at)
+    and not is_in_code
+    and tying_mark(message, at) is not "." | ":"
 }
 
 // Names a number, in place of any # or No before it.
@@ -25,17 +37,13 @@ fn name_number(edit message: Message, at: Int, use: NumberUse) {
 // Returns the position of the number before a street, if that's likely to be a house's.
 fn find_house(message: Message, street: Span) -> Int? {
   has_comma = message.key(street.start - 1) == ","
-  at = try number_ending_at(message, street.start - if has_comma { 2 } else { 1 })
-  if not message.is_cardinal(at) or may_be_age(message, at) { return none }
+  at = try message.number_ending_at(street.start - if has_comma { 2 } else { 1 })
+  if not may_be_house(message, at) { return none }
   if message.is_number_sign(at - 1) { return at }
 
-  // It's a part of something else in "P1 Oak St", "4-12 Oak St" and "fell at 10, Oak St".
+  // It's a part of something else in "4-12 Oak St" and "fell at 10, Oak St".
   follows_word = message.is_word(at - 1) and not message.is_number_letter(at - 1)
-  ends_number = number_ending_at(message, at - 2) is not none
-    and message.is_joined(at - 1)
-    and message.key(at - 1) is "-" | "." | "," | ":"
-  is_attached = message.is_joined(at) and (message.is_word(at - 1) or ends_number)
-  if is_attached or (follows_word and has_comma) { none } else { at }
+  if tying_mark(message, at) is "-" | "," or (follows_word and has_comma) { none } else { at }
 }
 
 // Settles the two numbers around a slash, and returns where the house's is.
@@ -53,13 +61,13 @@ fn settle_slash(edit message: Message, first: Int, second: Int) -> Int? {
 // Returns whether the street has a house number.
 fn settle_house(edit message: Message, street: Span) -> Bool {
   var house = find_house(message, street) else return false
-  if message.key(house - 1) == "/" and number_ending_at(message, house - 2) is some(first) {
+  if message.key(house - 1) == "/" and message.number_ending_at(house - 2) is some(first) {
     house = settle_slash(edit message, first, house) else return false
   }
 
   // Two numbers come first in "#4 12 Oak St", and the sign marks the unit's.
   previous = house - if message.key(house - 1) == "," { 2 } else { 1 }
-  if number_ending_at(message, previous) is some(unit)
+  if message.number_ending_at(previous) is some(unit)
       and message.is_cardinal(unit)
       and message.key(unit - 1) == "#" {
     name_number(edit message, unit, :unit)
@@ -91,7 +99,7 @@ fn settle_trailing_unit(edit message: Message, street: Span, has_house: Bool) {
 
 pub fn settle(edit message: Message) {
   for street in message.streets.sorted_by(span => span.start) {
-    if number_ending_at(message, street.start - 1) is not none {
+    if message.number_ending_at(street.start - 1) is not none {
       message.cues[street.start].pauses_before = true
     }
 

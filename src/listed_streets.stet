@@ -21,9 +21,13 @@ fn directions_beside(message: Message, start: Int, end: Int) -> List<Text> {
 fn is_bare_street(message: Message, directory: Directory, start: Int, end: Int) -> Bool {
   key = message.key(start)
   next = message.key(end)
+
+  // Block Rd may be listed, but "100 block of Oak St" isn't on it, as "12 Block Apt 4" is.
+  is_measure = message.is_measure(start) and (start > 1 or message.is_open(end))
   is_too_plain = end == start + 1
     and (message.is_letter(start)
       or message.is_cardinal(start)
+      or is_measure
       or shorthand.is_connector(key)
       or shorthand.is_incident_word(key)
       or shorthand.direction(key) is not none)

@@ -81,6 +81,17 @@ pub fn Message.is_number_letter(self, at: Int) -> Bool {
   @is_letter(at) and @is_joined(at) and @is_number(at - 1)
 }
 
+// Returns the position of the number that ends at `last`, which may be the letter of 12B.
+pub fn Message.number_ending_at(self, last: Int) -> Int? {
+  at = if @is_number_letter(last) { last - 1 } else { last }
+  if @is_number(at) { at } else { none }
+}
+
+// Returns whether it says what the number before it is, as in 100 blk or 45 yom.
+pub fn Message.is_measure(self, at: Int) -> Bool {
+  shorthand.is_measure(@key(at)) and @number_ending_at(at - 1) is not none
+}
+
 // Returns whether it's the first letter of s/p. With & or +, as in N&V, one of the two has to look
 // like a compass point.
 pub fn Message.starts_letter_pair(self, at: Int) -> Bool {

@@ -107,6 +107,9 @@ const counters = word_set("""
 
 pub fn is_counter(key: Str) -> Bool { counters.has(key) }
 
+// These say what the number before them is: a block, a patient's age or a count.
+pub fn is_measure(key: Str) -> Bool { key is "blk" | "block" | "yom" | "yof" | "pts" | "veh" }
+
 // These have one meaning, wherever they are.
 pub table only_meaning(key: Str) -> Text? {
   "approx" => "approximately"
@@ -147,9 +150,10 @@ pub fn is_abbreviation(key: Str) -> Bool { meanings(key).any(word => word.lower_
 
 // Clinical shorthand is left as letters, since a wrong guess at it would be dangerous. These are
 // the ones that have a vowel, and would otherwise be read as words.
-const initialisms = word_set(
-  "aed als aloc copd cva dib doa ed ems emt er eta icu iv loc mi mva od pea rta sob tia uti yo"
-)
+const initialisms = word_set("""
+  aed als aloc copd cva dib doa ed ems emt er eta icu iv loc mi mva od pea rta sob tia uti veh yo
+  yof yom
+  """)
 
 // Returns whether the key can't be read aloud as it stands.
 pub fn is_unreadable(key: Str) -> Bool {

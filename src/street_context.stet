@@ -1,4 +1,5 @@
 // Finds streets from the words alone, and so decides between Saint and Street, or Doctor and Drive.
+import ./houses
 import ./message { Message }
 import ./shorthand
 
@@ -40,6 +41,7 @@ pub fn is_name(message: Message, at: Int) -> Bool {
   key = message.key(at)
   message.is_ordinal(at)
     or (message.is_word(at)
+      and not message.is_measure(at)
       and not shorthand.is_firm_type(key)
       and (key == "a" or not shorthand.is_connector(key)))
 }
@@ -147,6 +149,14 @@ pub fn may_be_street_number(message: Message, at: Int) -> Bool {
   is_type_here(message, at + 1) and not is_type_here(message, at + 2)
 }
 
+// Returns whether the words before `at` are a house number and the start of a name.
+fn continues_address(message: Message, at: Int) -> Bool {
+  message.is_word(at - 1)
+    and what_is_before(message, at) is :address
+    and message.number_ending_at(name_start(message, at) - 1) is some(number)
+    and houses.may_be_house(message, number)
+}
+
 // Returns whether the words on either side suggest a longer name, of which these are only a part.
 pub fn is_inside_longer_name(message: Message, start: Int, end: Int) -> Bool {
   if not shorthand.is_firm_type(message.key(end - 1)) and is_type_here(message, end) { return true }
@@ -154,8 +164,7 @@ pub fn is_inside_longer_name(message: Message, start: Int, end: Int) -> Bool {
   key = message.key(previous)
   if not message.is_open(previous) or message.is_in_street(previous) { return false }
   if shorthand.title(key) is none {
-    return shorthand.is_name_prefix(key)
-      or (message.is_word(previous) and what_is_before(message, start) is :address)
+    return shorthand.is_name_prefix(key) or continues_address(message, start)
   }
 
   after = what_is_after(message, previous)

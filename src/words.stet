@@ -48,6 +48,8 @@ pub fn settle(edit message: Message) {
         role_in_street(word, key)
       } else if shorthand.direction(key) is some(direction) and is_bearing(message, at) {
         :words(direction)
+      } else if key is "blk" | "block" and message.is_measure(at) {
+        :words("block")
       } else if key == "to" and message.is_number(at - 1) and message.is_number(at + 1) {
         :words("up to")
       } else {
