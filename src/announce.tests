@@ -21,6 +21,12 @@ test "a letter, or a word that sounds like a digit, doesn't keep two numbers apa
   expect said("four 12 nine one") == "four, then one two, then nine one"
 }
 
+test "letters that open a number stay with it" {
+  expect said("12 Elm St Apt 4 P1") == "number one two, Elm Street, apartment four, then P one"
+  expect said("M4 P1 12 Elm St") == "M four, then P one, number one two, Elm Street"
+  expect said("M25 J12") == "M two five, then J one two"
+}
+
 test "pauses never double up, open a message or close it" {
   expect said(", side door,, rear,") == "side door, rear"
   expect said("") == ""
