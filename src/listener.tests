@@ -63,6 +63,49 @@ test "the numbers that are heard are the numbers that were typed" (picks: List<(
   expect numbers_heard(said_with(town, message)) == numbers_typed(message)
 }
 
+const fronts: [Str] = ["", "P", "a", "x", "SE", "n.w.", "J-"]
+const backs: [Str] = ["", "B", "a", "PB"]
+const gaps: [Str] = [" ", ", ", ",", ";", " (", " - ", " / ", " at "]
+
+// A number with any letters on either side of it, and what's typed before the next.
+data Code { front: Front, number: u8, back: Back, gap: Gap }
+
+type Front = Int where 0 <= it < fronts.size
+type Back = Int where 0 <= it < backs.size
+type Gap = Int where 0 <= it < gaps.size
+
+// This listener misses pauses, and joins up all the letters and digits between two whole words.
+fn codes_heard(speech: Str) -> List<Text> {
+  var heard = ""
+  for word in speech.replace(",", "").words() {
+    if digit_heard(word) is some(digit) {
+      heard.push_char(digit)
+    } else {
+      heard.add(if word.char_count() == 1 { word } else { " " })
+    }
+  }
+
+  heard.upper_ascii().words().map(code => Text(code))
+}
+
+test "each letter is heard with the number that it was typed against" (codes: List<Code>) {
+  var message = "fall ", expected = List<Text>()
+  for code in codes {
+    typed_code = "{fronts[code.front]}{code.number}{backs[code.back]}"
+    message.add("{typed_code}{gaps[code.gap]}")
+    expected.push(typed_code.replace(".", "").replace("-", "").upper_ascii())
+  }
+
+  expect codes_heard(said_with(town, message)) == expected
+}
+
+test "a letter is heard with its own number after any part of an address" {
+  address = each("Apt 4", "Apt 4B", "Hwy 9", "exit 3", "12 Elm St 4", "Elm St #4", "13th", "four")
+  for code in ["P1", "S4", "SE1"] {
+    expect codes_heard(said_with(town, "{address} {code}")).last() == code
+  }
+}
+
 test "every ordinal is heard as its digits" {
   for n in 0..1200 {
     for ending in ["st", "nd", "rd", "th"] {
