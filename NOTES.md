@@ -18,11 +18,13 @@
 6. Each message goes out without waiting for the next, and nothing that I type stops the filter.
 7. A street's compass point, and the district chosen by it, never come from a letter that belongs to
    other shorthand.
+8. A letter typed as part of one number is never heard as part of another.
 
 ## Other rules
 **Numbers**
 - "Then" is put between two numbers that have no word between them. A letter, or a word that sounds
-  like a digit, doesn't count as one, so 4A12 is "four A, then one two".
+  like a digit, doesn't count as one, so 4A12 is "four A, then one two". It goes before letters that
+  touch only the second number, so "4 P1" and "4,P1" are "four, then P one".
 - An ordinal is said as one if each digit keeps its word: "forty second". Otherwise it's digits,
   followed by "T H" unless it names a street or a floor.
 - A number just before a street is a house's, unless a word such as code, exit or male comes before

@@ -27,6 +27,7 @@ fn choose_cues(typed: [Token], directory: Directory) -> List<Cue> {
   houses.settle(edit message)
   asides.settle(edit message, directory)
   words.settle(edit message)
+  words.find_opening_letters(edit message)
   marks.settle(edit message)
   message.cues
 }
@@ -53,6 +54,7 @@ fn say_token(edit speech: Speech, token: Token, cue: Cue) {
 
   if cue.pauses_before { speech.pause() }
   speech.say(cue.lead_in)
+  if cue.opens_number { speech.end_number() }
   match token.content {
     :number(digits) => say_number(edit speech, digits, token.is_ordinal, cue)
     :word(word) => say_text(edit speech, word, cue)

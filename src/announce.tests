@@ -25,6 +25,8 @@ test "letters that open a number stay with it" {
   expect said("12 Elm St Apt 4 P1") == "number one two, Elm Street, apartment four, then P one"
   expect said("M4 P1 12 Elm St") == "M four, then P one, number one two, Elm Street"
   expect said("M25 J12") == "M two five, then J one two"
+  expect said("0,J-0") == "zero, then J, zero"
+  expect said("4A-12") == "four A, then one two"
 }
 
 test "pauses never double up, open a message or close it" {

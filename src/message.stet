@@ -17,6 +17,7 @@ pub data Cue {
   lead_in: Text = "",  // Words to say first, such as "floor".
   pauses_before: Bool = false,
   pauses_after: Bool = false,
+  opens_number: Bool = false,  // It's the first letter of a number such as P1.
   is_in_street: Bool = false,
   aside: List<Text> = [],  // Phrases to say afterward, each between pauses.
 }

@@ -82,7 +82,9 @@ pub fn letters_of(word: Str) -> Text {
 }
 
 // A pause alone isn't enough between two numbers, since a speech system may hurry over it.
-fn Speech.end_number(edit self) {
+pub fn Speech.end_number(edit self) {
+  claim @numbers() == (old self).numbers()
+
   if not @is_in_number { return }
   @parts.push(:pause)
   @parts.push(:word("then"))

@@ -58,3 +58,21 @@ pub fn settle(edit message: Message) {
     }
   }
 }
+
+fn is_said_as_letters(message: Message, at: Int) -> Bool {
+  message.cues.get(at)?.role is :letters or (message.is_letter(at) and message.is_open(at))
+}
+
+// Finds the letters that are typed against the front of a number, as in P1 or P-1, so that they
+// aren't heard as the end of the one before. Those of 4A12 touch both, and stay with the first.
+pub fn find_opening_letters(edit message: Message) {
+  for at in 0..message.tokens.size {
+    if not message.is_number(at) { continue }
+    front = if message.key(at - 1) == "-" and message.is_joined(at) { at - 1 } else { at }
+    var first = front
+    while message.is_joined(first) and is_said_as_letters(message, first - 1) { first -= 1 }
+
+    ends_number = message.is_joined(first) and message.is_number(first - 1)
+    if first < front and not ends_number { message.cues[first].opens_number = true }
+  }
+}
