@@ -1,13 +1,10 @@
 # Notes
 
 ## Open questions
-- **Does "every digit is spoken" rule out "thirteen" and "thirty"?** We assume so. Each digit gets
-  a word of its own, so 13 is "one three", and 13th Street is "one three Street".
-- **Is 4/12 High St unit 4 of house 12?** We assume so, though some towns put the house first.
-  4-12 High St could also be a range, so it's read with "dash", and neither number is named.
-- **What does the street list look like?** We assume CSV, with the columns `street` and `district`.
-- **Is the list complete?** Rule 5 needs it to be. With no house number, "Spring Hill Rd" can't be
-  told from "smoke Hill Rd", so if only Hill Rd is listed, both are taken for it.
+- **Is the w of "Ash St w chest pain" West, if the list has Ash St W?** We assume so, since it's the
+  listed name as typed, though it may mean "with". "w/" is never West.
+- **Is "Willow Dr S E of Elm St" southeast of Elm St?** We assume not: with a space between them,
+  only the E belongs to "of". Both letters of "S.E. of" do.
 
 ## Rules that must always hold
 1. The crew hears every digit that I typed, once and in the order that I typed it.
@@ -22,6 +19,9 @@
 
 ## Other rules
 **Numbers**
+- Numbers are read digit by digit, so 13 is "one three", and 13th Street is "one three Street".
+- 4/12 High St is unit 4 of house 12. 4-12 High St could also be a range, so it's read with "dash",
+  and neither number is named.
 - "Then" is put between two numbers that have no word between them. A letter, or a word that sounds
   like a digit, doesn't count as one, so 4A12 is "four A, then one two". It goes before letters that
   touch only the second number, so "4 P1" and "4,P1" are "four, then P one".
@@ -42,6 +42,8 @@
 - A blank line gives a blank line. A damaged byte is said as "unreadable character".
 
 **Streets**
+- The street list is CSV, with the columns `street` and `district`.
+- The list is taken to be complete, which rule 5 relies on. README.md gives the limit.
 - Two streets could be confused if their names sound the same, or differ by one similar sound (Bell
   and Pell), an opening h or a closing s. The type and a title such as Saint aren't compared, so
   Oak St and Oak Ave count. So does one street in two districts, but not N and S Oak St in one.

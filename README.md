@@ -32,6 +32,10 @@ It's a UTF-8 CSV file whose first row names the columns `street` and `district`.
 ignored. Give a street a row for each district that it's in. Names may be abbreviated, but write
 out Pt and Cr, which have two meanings. The list is read once, at the start.
 
+The list is taken to be complete. With no house number, `Spring Hill Rd` can't be told from
+`smoke Hill Rd`, so if only Hill Rd is listed, both are taken for it and may get its district.
+`12 Spring Hill Rd` isn't taken for Hill Rd.
+
 The exit code is 0 when the input ends, 2 if the command line or the list is wrong or the input
 can't be read, and 3 if a message couldn't be written.
 
@@ -50,6 +54,8 @@ tested, and so is judging which words are clear enough to stand between numbers,
   letter. These are rules of thumb for English addresses.
 - Matching a message with the list, finding the streets that sound alike, and giving their
   districts. The pronunciations are rough, and miss names that aren't said as they're spelled.
+- That shorthand such as s/p, S4 or "S of" doesn't choose one half of a street, and that a letter is
+  heard with the number that it was typed against.
 - That no message stops the filter, and that it keeps up with a list of 50,000 streets.
 
 ## The code
