@@ -11,6 +11,7 @@ import ./message { Cue, Message }
 import ./numbers
 import ./speech { Speech }
 import ./street_context
+import ./tied_letters
 import ./tokens { Digit, Token }
 import ./units
 import ./words
@@ -18,6 +19,7 @@ import ./words
 // The surer rules go first, and each leaves alone what an earlier one has settled.
 fn choose_cues(typed: [Token], directory: Directory) -> List<Cue> {
   var message = Message.new(copy typed)
+  tied_letters.find(edit message, directory)
   marks.settle_with(edit message)
   letter_pairs.settle(edit message, directory)
   units.settle(edit message)

@@ -112,6 +112,7 @@ test "a block, an age or a count isn't a house on a longer street" {
 
 test "only a house number is a sign of a longer name" {
   expect said("M4 respond Main St") == "M four respond {main_street}"
+  expect said("Hwy 9 smoke Main St") == "Highway nine, smoke {main_street}"
   expect said("45M CP Main St") == "four five M C P {main_street}"
   expect said("12 Spring Hill Rd")
     == "number one two, Spring Hill Road, spelled H I L L, district unknown"

@@ -6,7 +6,7 @@ import ./shorthand
 fn designation(message: Message, at: Int) -> Role? {
   previous = message.key(at - 1)
   touches_number = message.is_joined(at + 1)
-  is_capital = message.tokens[at].content is :word(word) and word == word.upper_ascii()
+  is_capital = message.tokens.get(at)?.content is :word(word) and word == word.upper_ascii()
   follows_name = message.is_word(at - 1)
     and not shorthand.is_connector(previous)
     and shorthand.heading(previous) is none
@@ -25,6 +25,9 @@ fn designation(message: Message, at: Int) -> Role? {
   }
 }
 
+// These may come before a highway's own word, as in State Hwy 9.
+pub fn is_owner(key: Str) -> Bool { key is "us" | "state" | "county" | "old" }
+
 pub fn starts_highway(message: Message, at: Int) -> Bool {
   message.is_cardinal(at + 1) and designation(message, at) is not none
 }
@@ -36,7 +39,7 @@ pub fn settle(edit message: Message) {
     message.cues[at].role = role
     last = message.settle_number(at + 1, :highway)
 
-    has_owner = message.is_open(at - 1) and message.key(at - 1) is "us" | "state" | "county" | "old"
+    has_owner = message.is_open(at - 1) and is_owner(message.key(at - 1))
     if has_owner and message.key(at - 1) == "us" { message.cues[at - 1].role = :letters }
     message.mark_street(if has_owner { at - 1 } else { at }, last + 1)
   }

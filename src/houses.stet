@@ -1,4 +1,5 @@
 // Decides which of the numbers beside a street is the house's, and which is a unit's.
+import ./highways
 import ./message { Message, NumberUse, Span }
 import ./numbers
 import ./shorthand
@@ -16,13 +17,15 @@ fn tying_mark(message: Message, at: Int) -> Str {
   if is_tied { message.key(at - 1) } else { "" }
 }
 
-// Returns whether it may be a house number or the end of one, as it isn't in P1, 45M or 14:30.
+// Returns whether it may be a house number or the end of one, as it isn't in P1, 45M, 14:30 or
+// Hwy 9.
 pub fn may_be_house(message: Message, at: Int) -> Bool {
   is_in_code =
     message.is_joined(at) and message.is_word(at - 1) and not message.is_number_sign(at - 1)
   message.is_cardinal(at)
     and not may_be_age(message, at)
     and not is_in_code
+    and not highways.starts_highway(message, at - 1)
     and tying_mark(message, at) is not "." | ":"
 }
 

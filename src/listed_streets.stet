@@ -14,7 +14,7 @@ fn directions_beside(message: Message, start: Int, end: Int) -> List<Text> {
   }
 
   if message.is_trailing_direction(end) { positions.push(end) }
-  positions.filter_map(at => shorthand.direction(message.key(at))).map(word => word.lower_ascii())
+  positions.filter_map(at => message.compass_point(at)).map(word => word.lower_ascii())
 }
 
 // A name without its type needs a house number or a crossing, or else "at school" is School Rd.
@@ -61,6 +61,12 @@ fn fits(message: Message, directory: Directory, form: Form, start: Int) -> Bool 
     is_own_type =
       at == end - 1 and at > start and shorthand.street_type(message.key(at)) is "Highway"
     if highways.starts_highway(message, at) and not is_own_type { return false }
+
+    // A tied letter may be a part of a name, as in Ave N, but then it only stands for itself.
+    if message.is_tied(at) and street.words[form.from + (at - start)].key != message.key(at) {
+      return false
+    }
+
     is_compass_point = form.from + (at - start) >= street.type_end
     if is_compass_point and message.belongs_to_next(at) { return false }
   }
@@ -114,7 +120,7 @@ fn settle_directions(edit message: Message, start: Int, end: Int) -> Int {
   }
 
   before = start - 1
-  direction = shorthand.direction(message.key(before)) else return start
+  direction = message.compass_point(before) else return start
   if not message.is_open(before) or message.is_number_letter(before) { return start }
   is_unsure = message.key(before) == "e" and message.is_number(before - 1)
   message.cues[before].role = if is_unsure { :letters } else { :words(direction) }

@@ -19,6 +19,7 @@ pub data Cue {
   pauses_after: Bool = false,
   opens_number: Bool = false,  // It's the first letter of a number such as P1.
   is_in_street: Bool = false,
+  is_tied: Bool = false,  // It looks like a compass point, but is a part of shorthand such as 80's.
   aside: List<Text> = [],  // Phrases to say afterward, each between pauses.
 }
 
@@ -50,6 +51,18 @@ pub fn Message.key(self, at: Int) -> Str { @keys.get(at) else "" }
 pub fn Message.keys_from(self, at: Int) -> [Text] { @keys[at.clamp(0, @keys.size)..] }
 
 pub fn Message.is_in_street(self, at: Int) -> Bool { @cues.get(at)?.is_in_street == true }
+
+pub fn Message.is_tied(self, at: Int) -> Bool { @cues.get(at)?.is_tied == true }
+
+// Returns the compass point that the token may stand for.
+pub fn Message.compass_point(self, at: Int) -> Text? {
+  if @is_tied(at) { none } else { shorthand.direction(@key(at)) }
+}
+
+// Returns whether it and the next token make one compass point, as N.W. and "north west" do.
+pub fn Message.starts_double_point(self, at: Int) -> Bool {
+  @key(at) is "n" | "s" | "north" | "south" and @key(at + 1) is "e" | "w" | "east" | "west"
+}
 
 pub fn Message.is_number(self, at: Int) -> Bool { @tokens.get(at)?.content is :number(_) }
 
@@ -141,8 +154,8 @@ pub fn Message.settle_number(edit self, at: Int, use: NumberUse) -> Int {
 
 // Before a word, a letter may mean something else, as w does in "Main St w chest pain".
 pub fn Message.is_trailing_direction(self, at: Int) -> Bool {
-  if not @is_open(at) or shorthand.direction(@key(at)) is none { return false }
-  if @belongs_to_next(at) or (@key(at) == "w" and @starts_letter_pair(at + 1)) { return false }
+  if not @is_open(at) or @compass_point(at) is none or @belongs_to_next(at) { return false }
+  if @key(at) == "w" and (@starts_letter_pair(at + 1) or @is_tied(at + 1)) { return false }
   next = @key(at + 1)
   not @is_word(at + 1)
     or not @is_open(at + 1)
@@ -159,7 +172,7 @@ pub fn Message.mark_street(edit self, start: Int, name_end: Int, take listed: Li
 
   var end = name_end
   while end < name_end + 2 and @is_open(end) and not @starts_code(end) {
-    compass_point = if @is_trailing_direction(end) { shorthand.direction(@key(end)) } else { none }
+    compass_point = if @is_trailing_direction(end) { @compass_point(end) } else { none }
     word = compass_point else shorthand.heading(@key(end)) else break
     @cues[end].role = :words(word)
     end += 1

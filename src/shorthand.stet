@@ -60,6 +60,10 @@ pub table direction(key: Str) -> Text? {
   else                => none
 }
 
+pub fn is_compass_letters(key: Str) -> Bool {
+  key is "n" | "s" | "e" | "w" | "ne" | "nw" | "se" | "sw"
+}
+
 pub const ordinal_words: List<Text> = [
   "first", "second", "third", "fourth", "fifth", "sixth", "seventh", "eighth", "ninth", "tenth",
   "eleventh", "twelfth", "thirteenth", "fourteenth", "fifteenth", "sixteenth", "seventeenth",

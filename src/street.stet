@@ -41,6 +41,21 @@ fn name_word(word: Str, key: Str, is_first: Bool, next: Str?) -> Text? {
   if key.size > 1 and shorthand.meanings(key) is [meaning] { meaning } else { none }
 }
 
+// The letters of "S&W Rd", "E-Z Way" and "Pier 9W" are a part of the name.
+fn is_compass_point(name: [Token], at: Size) -> Bool {
+  key = name[at].key()
+  if not shorthand.is_compass_letters(key) { return shorthand.direction(key) is not none }
+  is_tied_to_previous = name.get(at - 1) is some(previous)
+    and (previous.content is :mark(_) or (previous.content is :number(_) and name[at].is_joined))
+  is_tied_to_next = name.get(at + 1) is some(next)
+    and (next.content is :mark(_)
+      or (next.is_joined
+        and next.content is :word(word)
+        and word.size == 1
+        and shorthand.direction(next.key()) is none))
+  not is_tied_to_previous and not is_tied_to_next
+}
+
 // Returns none if there are no words or numbers in the name.
 pub fn parse(name: Str, district: Str) -> Street? { of_tokens(tokens.read(name), district) }
 
@@ -52,14 +67,13 @@ pub fn of_tokens(name: [Token], district: Str) -> Street? {
   // The N of "Ave N" and the E of "E St" are names.
   shortest = if shorthand.street_type(keys[0]) is none { 1 } else { 2 }
   var type_end = keys.size
-  while type_end > max(shortest, keys.size - 2)
-      and shorthand.direction(keys[type_end - 1]) is not none {
+  while type_end > max(shortest, keys.size - 2) and is_compass_point(typed, type_end - 1) {
     type_end -= 1
   }
 
   has_type = type_end > 1 and shorthand.street_type(keys[type_end - 1]) is not none
   name_end = if has_type { type_end - 1 } else { type_end }
-  name_start = if name_end > 1 and shorthand.direction(keys[0]) is not none { 1 } else { 0 }
+  name_start = if name_end > 1 and is_compass_point(typed, 0) { 1 } else { 0 }
 
   var words = List<Word>()
   for at, token in typed {

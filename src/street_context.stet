@@ -198,7 +198,7 @@ fn settle_street(edit message: Message, type_at: Int, street_type: Str) {
   if start == type_at { return }
 
   // In E St, the letter is the name. In 12 E Main St, it's the compass point.
-  if type_at - start > 1 and shorthand.direction(message.key(start)) is some(direction) {
+  if type_at - start > 1 and message.compass_point(start) is some(direction) {
     message.cues[start].role = :words(direction)
   }
 

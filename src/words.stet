@@ -46,7 +46,7 @@ pub fn settle(edit message: Message) {
       key = message.key(at)
       message.cues[at].role = if message.cues[at].is_in_street {
         role_in_street(word, key)
-      } else if shorthand.direction(key) is some(direction) and is_bearing(message, at) {
+      } else if message.compass_point(at) is some(direction) and is_bearing(message, at) {
         :words(direction)
       } else if key is "blk" | "block" and message.is_measure(at) {
         :words("block")

@@ -1,0 +1,117 @@
+// Finds the letters that look like a compass point but are a part of other shorthand, as in 80's,
+// e.m.s., s/sx or "n & v". The shorthand has no end, so this goes by its shape: whatever touches a
+// letter ties it, except for plain punctuation or a street.
+import ./directory { Directory, Form }
+import ./highways
+import ./message { Message }
+import ./shorthand
+import ./street_context
+
+const max_listed_words = 8  // How far back to look for the start of a listed name.
+
+// These only separate the parts of a message.
+fn is_punctuation(key: Str) -> Bool {
+  key is "," | ";" | ":" | "." | "!" | "?" | "-" | "@" | "(" | ")" | "[" | "]" | "\"" | "“" | "”"
+}
+
+// These join two things, even with spaces around them. The two may be streets that cross.
+fn is_link(key: Str) -> Bool { key is "/" | "&" | "+" | "=" | "and" }
+
+// Returns whether it's a letter that's no part of a number such as 4B or P1.
+fn is_lone_letter(message: Message, at: Int) -> Bool {
+  message.is_letter(at) and not message.is_number_letter(at) and not message.starts_code(at)
+}
+
+// Returns the listed names that start here. If A St or Fall Rd is listed, "a" or "fall" still
+// isn't a sign of it.
+fn names_at(message: Message, directory: Directory, at: Int) -> List<Form> {
+  key = message.key(at)
+  is_too_plain = message.is_letter(at)
+    or message.is_cardinal(at)
+    or shorthand.is_connector(key)
+    or shorthand.is_incident_word(key)
+  directory.forms_at(message.keys_from(at)).filter(form => form.size() > 1 or not is_too_plain)
+}
+
+// An unlisted name may only be one word long, or "s/sx Elm St" would be a crossing with Sx Elm St.
+fn is_street_name(message: Message, directory: Directory, at: Int) -> Bool {
+  message.is_ordinal(at)
+    or highways.starts_highway(message, at)
+    or street_context.is_final_type(message, at + 1)
+    or not names_at(message, directory, at).is_empty()
+}
+
+fn starts_street(message: Message, directory: Directory, at: Int) -> Bool {
+  key = message.key(at)
+  may_open_name = shorthand.direction(key) is not none
+    or shorthand.title(key) is not none
+    or highways.is_owner(key)
+  is_street_name(message, directory, at)
+    or (may_open_name and is_street_name(message, directory, at + 1))
+}
+
+fn ends_street(message: Message, directory: Directory, at: Int) -> Bool {
+  last = if shorthand.direction(message.key(at)) is none { at } else { at - 1 }
+  if shorthand.is_firm_type(message.key(last)) { return true }
+  if highways.starts_highway(message, last - 1) { return true }
+  for start in max(at + 1 - max_listed_words, 0)..=at {
+    if names_at(message, directory, start).any(form => start + form.size() == at + 1) {
+      return true
+    }
+  }
+
+  false
+}
+
+fn is_tied_to_previous(message: Message, directory: Directory, at: Int) -> Bool {
+  previous = at - 1
+  key = message.key(previous)
+  follows_letter = is_lone_letter(message, previous - 1)
+  if is_link(key) and (follows_letter or message.is_joined(at)) {
+    return message.starts_letter_pair(at - 2) or not ends_street(message, directory, at - 2)
+  }
+
+  if not message.is_joined(at) { return false }
+  if message.is_word(previous) { return not ends_street(message, directory, previous) }
+  not is_punctuation(key)
+    or (follows_letter
+      and message.is_joined(previous)
+      and not ends_street(message, directory, at - 2))
+}
+
+fn is_tied_to_next(message: Message, directory: Directory, at: Int) -> Bool {
+  next = at + 1
+  key = message.key(next)
+  if is_link(key) {
+    return message.starts_letter_pair(at) or not starts_street(message, directory, at + 2)
+  }
+
+  // The W of W42nd St is a compass point, though not of the street before it.
+  if not message.is_joined(next) or message.is_number(next) or message.is_number_sign(next) {
+    return false
+  }
+
+  if message.is_word(next) {
+    return shorthand.unit(key) is none and not starts_street(message, directory, next)
+  }
+
+  not is_punctuation(key)
+    or (is_lone_letter(message, at + 2)
+      and message.is_joined(at + 2)
+      and not starts_street(message, directory, at + 2))
+}
+
+// The two letters of N.W. don't tie each other.
+fn is_tied(message: Message, directory: Directory, at: Int) -> Bool {
+  first = if message.is_joined(at) and message.starts_double_point(at - 1) { at - 1 } else { at }
+  last = if message.is_joined(at + 1) and message.starts_double_point(at) { at + 1 } else { at }
+  is_tied_to_previous(message, directory, first) or is_tied_to_next(message, directory, last)
+}
+
+pub fn find(edit message: Message, directory: Directory) {
+  for at in 0..message.tokens.size {
+    if shorthand.is_compass_letters(message.key(at)) and is_tied(message, directory, at) {
+      message.cues[at].is_tied = true
+    }
+  }
+}

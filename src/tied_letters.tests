@@ -1,0 +1,157 @@
+// Checks that a letter of other shorthand never becomes a compass point, whatever the shorthand.
+import ./announce { announce }
+import ./sample { directory_of, said_with, split_town }
+
+fn said(message: Str) -> Text { said_with(split_town, message) }
+
+const either_willow = "Willow Drive, spelled W I L L O W, in Northside or Southside"
+const either_ash = "Ash Street, spelled A S H, in Uptown or Downtown"
+
+test "a letter of other shorthand doesn't choose one half of a street" {
+  expect said("male 80's Willow Dr") == "male eight zero, S {either_willow}"
+  expect said("12 Willow Dr s/sx stroke") == "number one two, {either_willow}, S slash S X stroke"
+  expect said("12 Willow Dr n & v") == "number one two, {either_willow}, N and V"
+  expect said("e.m.s. Willow Dr") == "E M S {either_willow}"
+  expect said("Ash St s.o.b.") == "{either_ash}, S O B"
+  expect said("s.o.b. Birch Rd") == "S O B Birch Road"
+}
+
+const points: [Str] = ["n", "S", "e", "W", "NE", "nw", "se", "SW"]
+
+// Any compass point would choose a district here, whether it's listed in front or behind.
+fn compass_town() -> Directory {
+  var rows: List<Text> = ["Elm St,Docks", "Broadway,Docks", "A St,Docks", "Fall Rd,Docks"]
+  for at, point in points {
+    rows.extend(["{point} Willow Dr,Ward {at}", "Ash St {point},Ward {at}"])
+  }
+
+  directory_of(rows.map(row => row[..]))
+}
+
+const streets: [Str] = ["Willow Dr", "Ash St", "Elm St", "Oak Rd", "Hwy 9"]
+
+// Every mark on a keyboard that isn't plain punctuation, and a few that aren't on one.
+const tying_marks = "$%&'*+/<=>\\^_`\{|}~’´→"
+
+// Returns shorthand that starts with the letter.
+fn shorthand_from(letter: Str) -> List<Text> {
+  var typed = List<Text>()
+  for other in ["v", "a", "sx", "fall", "vomiting", "2"] {
+    for mark in tying_marks.chars { typed.push("{letter}{mark}{other}") }
+    for link in ["/", "&", "+", "=", "and"] { typed.push("{letter} {link} {other}") }
+    if other != "2" { typed.extend(["{letter}.{other}", "{letter}-{other}"]) }
+  }
+
+  for mark in ",;:".chars { typed.push("{letter}{mark}v") }
+  typed
+}
+
+// Returns shorthand that ends with the letter.
+fn shorthand_to(letter: Str) -> List<Text> {
+  var typed: List<Text> = ["7{letter}", "#{letter}", "type-{letter}", "v.f.{letter}."]
+  for other in ["v", "a", "sx", "fall", "80"] {
+    for mark in tying_marks.chars { typed.push("{other}{mark}{letter}") }
+  }
+
+  for link in [" / ", " & ", " + ", " and ", "& ", " &", ",", ";", "-"] {
+    typed.push("v{link}{letter}")
+  }
+
+  typed
+}
+
+// Returns the compass points and the districts that are heard.
+fn bearings_heard(message: Str, town: Directory) -> List<Text> {
+  words = announce(message, town).text().replace(",", "").lower_ascii().words().list()
+  var heard = List<Text>()
+  for at, word in words {
+    if ["north", "south", "east", "west"].any(point => word.starts_with(point)) { heard.push(word) }
+    if word is "ward" | "district" { heard.push(words[at + 1]) }
+  }
+
+  heard
+}
+
+test "no shorthand after a street gives it a compass point, or changes its districts" {
+  town = compass_town()
+  street = each(streets)
+  alone = bearings_heard(street, town)
+  for typed in shorthand_from(each(points)) {
+    for rest in ["", " stroke", " Elm St"] {
+      message = "{street} {typed}{rest}"
+      expect (message, bearings_heard(message, town)) == (message, alone)
+    }
+  }
+}
+
+test "no shorthand before a street gives it a compass point, or changes its districts" {
+  town = compass_town()
+  street = each(streets)
+  alone = bearings_heard(street, town)
+  for typed in shorthand_to(each(points)) {
+    for opening in ["", "male ", "Elm St "] {
+      message = "{opening}{typed} {street}"
+      expect (message, bearings_heard(message, town)) == (message, alone)
+    }
+  }
+}
+
+const cross_streets: [Str] = [
+  "Elm St", "Elm", "Broadway", "A St", "Oak Rd", "St Ninians Rd", "42nd St", "Hwy 9",
+  "County Rd 12",
+]
+
+test "a compass point at a crossing still chooses its half" {
+  town = compass_town()
+  half = each("Willow Dr S", "S Willow Dr", "Ash St S", "S Ash St", "Willow Dr NE", "NE Ash St")
+  alone = bearings_heard(half, town)
+  expect alone.size == 2
+  for other in cross_streets {
+    for link in ["/", "&", " / ", " & ", " and ", " at ", "@"] {
+      for message in ["{half}{link}{other}", "{other}{link}{half}"] {
+        is_letter_pair = ["S/A", "S&A"].any(pair => message.contains(pair))
+        if not is_letter_pair {
+          expect (message, bearings_heard(message, town)) == (message, alone)
+        }
+      }
+    }
+  }
+}
+
+test "two streets that cross may each have a compass point beside the sign" {
+  expect said("Ash St N {each("&", "/", "and")} S Willow Dr")
+    == "{said("Ash St N")}, and {said("S Willow Dr")}"
+}
+
+test "punctuation doesn't tie a compass point" {
+  for mark in [",", ", ", ";", ":", "! ", "?", " - ", " (", ")", "\""] {
+    expect said("fall{mark}S Willow Dr").contains(said("S Willow Dr"))
+    expect said("Willow Dr S{mark}fall").starts_with(said("Willow Dr S"))
+  }
+
+  for message in [
+    "S.Willow Dr",
+    "S-Willow Dr",
+    "Willow Dr.S",
+    "Willow Dr S#4",
+    "Willow Dr S-Apt 4",
+    "Willow Dr S,P1",
+    "Apt 4B,S Willow Dr",
+    "45 M, S Willow Dr",
+    "Willow Dr S, R leg pain",
+  ] {
+    expect said(message).contains("W I L L O W, in Southside")
+  }
+}
+
+test "a tied letter may still be a part of a listed name" {
+  for (name, spoken) in [
+    ("S&W Rd", "S and W Road"),
+    ("E-Z Way", "E Z Way"),
+    ("Pier 9W", "Pier nine W"),
+    ("Ave N", "Avenue N"),
+  ] {
+    speech = said_with(["{name},Hill", "{name},Docks"], "{name} & fall")
+    expect speech.starts_with("{spoken}, ") and speech.contains("in Hill or Docks")
+  }
+}
