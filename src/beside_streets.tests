@@ -29,6 +29,7 @@ test "a compass point that belongs to nothing else is the street's" {
   expect said("Willow Dr S") == south_willow
   expect said("Willow Dr S/Elm St") == "{south_willow}, and Elm Street"
   expect said("12 Willow Dr S 4") == "number one two, {south_willow}, unit four"
+  expect said("Willow Dr S gate 4") == "{south_willow}, gate four"
   expect said("W42nd St") == "West forty second Street"
 }
 
@@ -93,7 +94,7 @@ test "a street is said as it is alone, whichever letters follow it against a num
 test "a compass point that belongs to what follows is said as it is after a comma" {
   street = each(streets)
   point = each("N", "s", "E", "w", "SE", "south", "S.E.", "north-west")
-  rest = "{point}{each(" of Elm St", "42nd St")}"
+  rest = "{point}{each(" of Elm St", "42nd St", " side", " end", " entrance", " gate", " door")}"
   expect said("{street} {rest}") == said("{street}, {rest}")
 }
 

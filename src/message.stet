@@ -128,12 +128,13 @@ pub fn Message.starts_code(self, at: Int) -> Bool {
 }
 
 // Returns whether what looks like a compass point goes with the tokens after it, and so not with a
-// street before it: S4, W42nd St, "S of Elm St" or "S.E. of Elm St".
+// street before it: S4, W42nd St, "S gate", "S of Elm St" or "S.E. of Elm St".
 pub fn Message.belongs_to_next(self, at: Int) -> Bool {
   next = at + 1
   is_half_point = @is_joined(next) and shorthand.direction(@key(next)) is not none
   last = if is_half_point { next } else { at }
-  @key(last + 1) == "of"
+  shorthand.takes_bearing(@key(last + 1))
+    or (shorthand.is_way_in(@key(last + 1)) and not @is_number(last + 2))
     or @starts_code(last)
     or (@is_ordinal(last + 1) and @is_joined(last + 1) and @is_open(last + 1))
 }

@@ -64,6 +64,12 @@ pub fn is_compass_letters(key: Str) -> Bool {
   key is "n" | "s" | "e" | "w" | "ne" | "nw" | "se" | "sw"
 }
 
+// A compass point before one of these says where it is, as in "S of Elm St" or "S side".
+pub fn takes_bearing(key: Str) -> Bool { key is "of" | "side" | "end" | "corner" | "entrance" }
+
+// So does one before these, unless they have a number of their own, as in "Hwy 9 N exit 12".
+pub fn is_way_in(key: Str) -> Bool { key is "door" | "exit" | "gate" | "platform" }
+
 pub const ordinal_words: List<Text> = [
   "first", "second", "third", "fourth", "fifth", "sixth", "seventh", "eighth", "ninth", "tenth",
   "eleventh", "twelfth", "thirteenth", "fourteenth", "fifteenth", "sixteenth", "seventeenth",

@@ -34,8 +34,7 @@ fn role_of(word: Str, key: Str, do_capitals_stand_out: Bool) -> Role {
 }
 
 fn is_bearing(message: Message, at: Int) -> Bool {
-  not message.is_number_letter(at)
-    and message.key(at + 1) is "of" | "side" | "end" | "corner" | "entrance"
+  not message.is_number_letter(at) and shorthand.takes_bearing(message.key(at + 1))
 }
 
 pub fn settle(edit message: Message) {
