@@ -35,6 +35,13 @@ test "each half of a street has its own district" {
   expect said_with(halves, "Oak St") == "Oak Street, spelled O A K, in Hill or Docks"
 }
 
+test "a compass point chooses its half from either side, even if the whole street is listed too" {
+  rows: [Str] = ["Oak St,Hill", "N Oak St,Docks", "E Oak St,Uptown"]
+  expect said_with(rows, "Oak St N") == "Oak Street North, spelled O A K, in Docks"
+  expect said_with(rows, "Oak St E") == "Oak Street East, spelled O A K, in Uptown"
+  expect said_with(rows, "Oak St") == "Oak Street, spelled O A K, in Hill"
+}
+
 test "titles, letters and numbers aren't spelled" {
   rows: [Str] = [
     "St Anne's Rd,Hill", "St Anns Rd,Docks", "B St,Hill", "D St,Docks", "4th St,Hill",

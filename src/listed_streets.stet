@@ -88,14 +88,27 @@ fn fits(message: Message, directory: Directory, form: Form, start: Int) -> Bool 
     and (not directory.is_bare(form) or is_bare_street(message, directory, start, end))
 }
 
-// Returns the longest forms that fit here. A street that's typed in full hides any that aren't.
+// Returns the forms that are wanted, or all of them if none is.
+fn prefer(forms: [Form], is_wanted: fn(Form) -> Bool) -> List<Form> {
+  has_wanted = forms.any(form => is_wanted(form))
+  forms.filter(form => is_wanted(form) or not has_wanted)
+}
+
+// Returns the longest of the forms. A half whose compass point was typed, on either side, hides the
+// street that has none. Then a street that's typed in full hides any that aren't.
+fn closest(message: Message, directory: Directory, forms: [Form], start: Int) -> List<Form> {
+  size = forms.map(form => form.size()).max() else return []
+  has_point = not directions_beside(message, start, start + size).is_empty()
+  longest = forms.filter(form => form.size() == size)
+  halves = prefer(longest, form => has_point and directory.streets[form.street].has_directions())
+  prefer(halves, form => directory.omissions(form) == 0)
+}
+
 fn best_forms(message: Message, directory: Directory, start: Int) -> List<Form> {
   if not message.is_open(start) or message.is_number_letter(start) { return [] }
   forms = directory.forms_at(message.keys_from(start))
     .filter(form => fits(message, directory, form, start))
-  longest = forms.map(form => form.size()).max() else return []
-  has_exact = forms.any(form => form.size() == longest and directory.omissions(form) == 0)
-  forms.filter(form => form.size() == longest and (directory.omissions(form) == 0 or not has_exact))
+  closest(message, directory, forms, start)
 }
 
 // Returns the role of the token that's `offset` words into the forms. If they differ about what an
@@ -112,17 +125,21 @@ fn role_of(message: Message, directory: Directory, forms: [Form], start: Int, of
   }
 }
 
-// Settles a compass point that the list doesn't have, and returns where the street then starts.
-// An E may as well be the letter of a house or a unit, as in "12 E Oak St" or "12 Oak St E".
-fn settle_directions(edit message: Message, start: Int, end: Int) -> Int {
-  if message.key(end) == "e" and message.is_open(end) and not message.belongs_to_next(end) {
+// Settles a compass point that's beside the listed name, and returns where the street then starts.
+// Unless it's the east half, an E may as well be the letter of a house or a unit, as in
+// "12 E Oak St" or "12 Oak St E".
+fn settle_directions(edit message: Message, start: Int, end: Int, is_east: Bool) -> Int {
+  if not is_east
+      and message.key(end) == "e"
+      and message.is_open(end)
+      and not message.belongs_to_next(end) {
     message.cues[end].role = :letters
   }
 
   before = start - 1
   direction = message.compass_point(before) else return start
   if not message.is_open(before) or message.is_number_letter(before) { return start }
-  is_unsure = message.key(before) == "e" and message.is_number(before - 1)
+  is_unsure = not is_east and message.key(before) == "e" and message.is_number(before - 1)
   message.cues[before].role = if is_unsure { :letters } else { :words(direction) }
   before
 }
@@ -135,7 +152,12 @@ fn settle_street(edit message: Message, directory: Directory, forms: [Form], sta
     }
   }
 
-  first = settle_directions(edit message, start, start + size)
+  is_east = forms.all(form => {
+    street = directory.streets[form.street]
+    directory.omissions(form) > 0 and street.directions().has("east")
+  })
+
+  first = settle_directions(edit message, start, start + size, is_east)
   message.mark_street(first, start + size, forms.map(form => form.street))
 }
 

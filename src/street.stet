@@ -109,6 +109,8 @@ pub fn Street.directions(self) -> List<Text> {
   @words[..@name_start].map(word => word.key) + @words[@type_end..].map(word => word.key)
 }
 
+pub fn Street.has_directions(self) -> Bool { @name_start > 0 or @type_end < @words.size }
+
 // Returns the name without a title such as Saint, which is easily missed and needs no spelling.
 pub fn Street.distinctive_words(self) -> [Word] {
   name = @name()
