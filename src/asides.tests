@@ -42,6 +42,13 @@ test "a compass point chooses its half from either side, even if the whole stree
   expect said_with(rows, "Oak St") == "Oak Street, spelled O A K, in Hill"
 }
 
+test "a compass point that's typed in two parts is neither of them" {
+  rows: [Str] = ["N Oak St,Hill", "W Oak St,Docks", "NW Oak St,Uptown"]
+  expect said_with(rows, "Oak St N.W.") == "Oak Street North West, spelled O A K, in Uptown"
+  expect said_with(rows, "North West Oak St") == "North West Oak Street, spelled O A K, in Uptown"
+  expect said_with(rows, "S.W. Oak St") == "South West Oak Street, spelled O A K, district unknown"
+}
+
 test "titles, letters and numbers aren't spelled" {
   rows: [Str] = [
     "St Anne's Rd,Hill", "St Anns Rd,Docks", "B St,Hill", "D St,Docks", "4th St,Hill",

@@ -16,11 +16,15 @@ table Kind | typed: Str | spoken: Str {
   avenue   | "Ave"      | "Avenue"
 }
 
-table Point | typed: Str | spoken: Str {
-  missing   | ""         | ""
-  north     | "N"        | "North"
-  south     | "S"        | "South"
-  east      | "E"        | "East"
+// There are three ways to write northeast.
+table Point | typed: Str   | spoken: Str  | bearing: Str {
+  missing   | ""           | ""           | ""
+  north     | "N"          | "North"      | "N"
+  south     | "S"          | "South"      | "S"
+  east      | "E"          | "East"       | "E"
+  northeast | "NE"         | "Northeast"  | "NE"
+  dotted    | "N.E."       | "North East" | "NE"
+  in_words  | "North East" | "North East" | "NE"
 }
 
 table District | typed: Str | spoken: Str {
@@ -38,12 +42,15 @@ fn Place.around(self, point: Str, middle: Str) -> Text {
 
 fn Place.typed(self) -> Text { @around(@point.typed, "{@name.typed} {@kind.typed}") }
 
+// A word is the same as its abbreviation.
+fn Place.written(self) -> Text { @around(@point.spoken, "{@name.spoken} {@kind.spoken}") }
+
 // Returns the rows that a typed place may mean. The first of these that has any wins: the place as
 // it's typed, its half written another way, and the street as a whole.
 fn rows_meant(rows: [Row], typed: Place) -> List<Row> {
   street = rows.filter(row => row.place.name == typed.name and row.place.kind == typed.kind)
-  half = street.filter(row => row.place.point == typed.point)
-  as_typed = half.filter(row => row.place.typed() == typed.typed())
+  half = street.filter(row => row.place.point.bearing == typed.point.bearing)
+  as_typed = half.filter(row => row.place.written() == typed.written())
   whole = street.filter(row => typed.point is :missing or row.place.point is :missing)
   if not as_typed.is_empty() { as_typed } else if not half.is_empty() { half } else { whole }
 }

@@ -4,17 +4,40 @@ import ./directory { Directory, Form }
 import ./highways
 import ./message { Message, Role }
 import ./shorthand
+import ./street { Street }
 import ./street_context
+
+// Returns the compass point that's typed just before `start`.
+fn direction_before(message: Message, start: Int) -> Text? {
+  if not message.is_leading_direction(start - 1) { return none }
+  double = shorthand.double_point(message.key(start - 2), message.key(start - 1))
+  if double is not none and message.is_leading_direction(start - 2) { return double }
+  message.compass_point(start - 1)
+}
+
+// Returns the compass point that's typed at `end`.
+fn direction_after(message: Message, end: Int) -> Text? {
+  if not message.is_trailing_direction(end) { return none }
+  double = shorthand.double_point(message.key(end), message.key(end + 1))
+  if double is not none and message.is_trailing_direction(end + 1) { return double }
+  message.compass_point(end)
+}
 
 // Returns the compass points that are typed beside the tokens from `start` up to `end`.
 fn directions_beside(message: Message, start: Int, end: Int) -> List<Text> {
-  var positions = List<Int>()
-  if message.is_open(start - 1) and not message.is_number_letter(start - 1) {
-    positions.push(start - 1)
-  }
+  [direction_before(message, start), direction_after(message, end)].filter_map(point => point)
+}
 
-  if message.is_trailing_direction(end) { positions.push(end) }
-  positions.filter_map(at => message.compass_point(at)).map(word => word.lower_ascii())
+// Returns whether the form has only one half of a compass point, as W Oak St has of "N.W. Oak St".
+fn splits_double_point(message: Message, street: Street, form: Form, start: Int) -> Bool {
+  end = start + form.size()
+  splits_first = form.from < street.name_start
+    and message.starts_double_point(start - 1)
+    and message.is_leading_direction(start - 1)
+  splits_last = form.to > street.type_end
+    and message.starts_double_point(end - 1)
+    and (message.is_joined(end) or message.is_trailing_direction(end))
+  splits_first or splits_last
 }
 
 // A name without its type needs a house number or a crossing, or else "at school" is School Rd.
@@ -77,6 +100,7 @@ fn fits(message: Message, directory: Directory, form: Form, start: Int) -> Bool 
     return false
   }
 
+  if splits_double_point(message, street, form, start) { return false }
   if street_context.is_inside_longer_name(message, start, end) { return false }
 
   // S Main St isn't N Main St, though each may be typed as Main St.
@@ -138,7 +162,7 @@ fn settle_directions(edit message: Message, start: Int, end: Int, is_east: Bool)
 
   before = start - 1
   direction = message.compass_point(before) else return start
-  if not message.is_open(before) or message.is_number_letter(before) { return start }
+  if not message.is_leading_direction(before) { return start }
   is_unsure = not is_east and message.key(before) == "e" and message.is_number(before - 1)
   message.cues[before].role = if is_unsure { :letters } else { :words(direction) }
   before
@@ -154,7 +178,7 @@ fn settle_street(edit message: Message, directory: Directory, forms: [Form], sta
 
   is_east = forms.all(form => {
     street = directory.streets[form.street]
-    directory.omissions(form) > 0 and street.directions().has("east")
+    directory.omissions(form) > 0 and street.directions().has("East")
   })
 
   first = settle_directions(edit message, start, start + size, is_east)

@@ -61,7 +61,15 @@ pub fn Message.compass_point(self, at: Int) -> Text? {
 
 // Returns whether it and the next token make one compass point, as N.W. and "north west" do.
 pub fn Message.starts_double_point(self, at: Int) -> Bool {
-  @key(at) is "n" | "s" | "north" | "south" and @key(at + 1) is "e" | "w" | "east" | "west"
+  shorthand.double_point(@key(at), @key(at + 1)) is not none
+}
+
+// Returns whether it may be the compass point of a street that follows it.
+pub fn Message.is_leading_direction(self, at: Int) -> Bool {
+  @is_open(at)
+    and not @is_in_street(at)
+    and not @is_number_letter(at)
+    and @compass_point(at) is not none
 }
 
 pub fn Message.is_number(self, at: Int) -> Bool { @tokens.get(at)?.content is :number(_) }
@@ -157,16 +165,29 @@ pub fn Message.settle_number(edit self, at: Int, use: NumberUse) -> Int {
 pub fn Message.is_trailing_direction(self, at: Int) -> Bool {
   if not @is_open(at) or @compass_point(at) is none or @belongs_to_next(at) { return false }
   if @key(at) == "w" and (@starts_letter_pair(at + 1) or @is_tied(at + 1)) { return false }
-  next = @key(at + 1)
-  not @is_word(at + 1)
-    or not @is_open(at + 1)
+
+  // The two letters of N.W. go together.
+  after = if @starts_double_point(at) and @is_joined(at + 1) { at + 2 } else { at + 1 }
+  next = @key(after)
+  not @is_word(after)
+    or not @is_open(after)
     or shorthand.direction(next) is not none
     or next is "and" | "at" | "near" | "nr"
     or shorthand.is_counter(next)
 }
 
-// Records a street, along with any direction of travel beside it and compass point after it.
-pub fn Message.mark_street(edit self, start: Int, name_end: Int, take listed: List<Size> = []) {
+// Records a street, along with any direction of travel beside it, any compass point after it, and
+// the N of an N.W. before it.
+pub fn Message.mark_street(edit self, first: Int, name_end: Int, take listed: List<Size> = []) {
+  var start = first
+  if @starts_double_point(first - 1)
+      and @cues[first].role is :words(_)
+      and @is_leading_direction(first - 1)
+      and @compass_point(first - 1) is some(half) {
+    start -= 1
+    @cues[start].role = :words(half)
+  }
+
   if @is_open(start - 1) and shorthand.heading(@key(start - 1)) is some(heading) {
     @cues[start - 1].role = :words(heading)
   }

@@ -60,6 +60,19 @@ pub table direction(key: Str) -> Text? {
   else                => none
 }
 
+// Two words may make one compass point, as N.W. and "north west" do.
+pub table double_point(first: Str, second: Str) -> Text? {
+  "n"     | "e"    => "Northeast"
+  "n"     | "w"    => "Northwest"
+  "s"     | "e"    => "Southeast"
+  "s"     | "w"    => "Southwest"
+  "north" | "east" => "Northeast"
+  "north" | "west" => "Northwest"
+  "south" | "east" => "Southeast"
+  "south" | "west" => "Southwest"
+  _       | _      => none
+}
+
 pub fn is_compass_letters(key: Str) -> Bool {
   key is "n" | "s" | "e" | "w" | "ne" | "nw" | "se" | "sw"
 }

@@ -73,7 +73,13 @@ pub fn of_tokens(name: [Token], district: Str) -> Street? {
 
   has_type = type_end > 1 and shorthand.street_type(keys[type_end - 1]) is not none
   name_end = if has_type { type_end - 1 } else { type_end }
-  name_start = if name_end > 1 and is_compass_point(typed, 0) { 1 } else { 0 }
+  name_start = if name_end == 1 or not is_compass_point(typed, 0) {
+    0
+  } else if name_end > 2 and shorthand.double_point(keys[0], keys[1]) is not none {
+    2
+  } else {
+    1
+  }
 
   var words = List<Word>()
   for at, token in typed {
@@ -104,9 +110,17 @@ pub fn of_tokens(name: [Token], district: Str) -> Street? {
 
 pub fn Street.name(self) -> [Word] { @words[@name_start..@name_end] }
 
-// Returns the keys of the compass points around the name.
+fn directions_of(words: [Word]) -> List<Text> {
+  if words is [first, second] and shorthand.double_point(first.key, second.key) is some(point) {
+    return [point]
+  }
+
+  words.filter_map(word => word.full)
+}
+
+// Returns the compass points around the name, in full.
 pub fn Street.directions(self) -> List<Text> {
-  @words[..@name_start].map(word => word.key) + @words[@type_end..].map(word => word.key)
+  directions_of(@words[..@name_start]) + directions_of(@words[@type_end..])
 }
 
 pub fn Street.has_directions(self) -> Bool { @name_start > 0 or @type_end < @words.size }
