@@ -41,8 +41,14 @@ fn spoken_district(district: Str) -> Text {
   spoken.join(" ")
 }
 
+// A number or a letter alone is more likely something else, as the 4 of "12 Main St 4" is a unit.
+fn is_plainly_district(keys: [Text]) -> Bool {
+  keys.any(key => key.char_count() > 1 and not key.bytes.all(byte => byte.is_digit()))
+}
+
 // Returns whether the dispatcher typed this street's district straight after it.
 fn is_district_typed(message: Message, span: Span, street: Street) -> Bool {
+  if not is_plainly_district(street.district_keys) { return false }
   var at = span.end
   if message.key(at) == "," { at += 1 }
   if message.key(at) == "in" { at += 1 }

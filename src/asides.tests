@@ -29,6 +29,11 @@ test "a street in several districts gets them all, unless one was typed" {
     == "High Street, spelled H I G H, in Eastfield or West End, Eastfield Road"
 }
 
+test "a unit's number isn't taken for a district that has the same one" {
+  expect said_with(["Main St,4", "Maine St,5"], "12 Main St 4")
+    == "number one two, Main Street, spelled M A I N, in four, unit four"
+}
+
 test "each half of a street has its own district" {
   halves: [Str] = ["N Oak St,Hill", "S Oak St,Docks"]
   expect said_with(halves, "S Oak St") == "South Oak Street, spelled O A K, in Docks"

@@ -31,6 +31,8 @@ table District | typed: Str | spoken: Str {
   hill         | "Hill"     | "Hill"
   docks        | "Docks"    | "Docks"
   old_town     | "Old Town" | "Old Town"
+  numbered     | "4"        | "four"
+  lettered     | "A"        | "A"
 }
 
 data Place { name: Name, kind: Kind, point: Point, is_point_last: Bool }
@@ -65,7 +67,7 @@ fn is_mistakable(rows: [Row], row: Row) -> Bool {
 }
 
 // Returns what has to follow the street, which is nothing if it can't be mistaken.
-fn aside(rows: [Row], typed: Place) -> Text {
+fn aside(rows: [Row], typed: Place, is_old_town_typed: Bool) -> Text {
   meant = rows_meant(rows, typed)
   spelled = ", spelled {typed.name.letters}"
   if meant.is_empty() {
@@ -74,6 +76,7 @@ fn aside(rows: [Row], typed: Place) -> Text {
   }
 
   if not meant.any(row => is_mistakable(rows, row)) { return "" }
+  if is_old_town_typed and meant.any(row => row.district is :old_town) { return spelled }
   var districts = List<Text>()
   for row in meant { districts.push_unique(row.district.spoken) }
   "{spelled}, in {districts.join(" or ")}"
@@ -90,17 +93,20 @@ table Opening | typed: Str      | spoken: Str {
 table Closing | typed: Str     | spoken: Str {
   nothing     | ""             | ""
   unit        | " Apt 4"       | ", apartment four"
+  bare_number | ", 4 hurt"     | ", four hurt"
+  article     | ", a fall"     | ", a fall"
+  district    | ", Old Town"   | ", Old Town"
   complaint   | ", chest pain" | ", chest pain"
   shorthand   | " s/sx stroke" | ", S slash S X stroke"
 }
 
 fn expected_speech(rows: [Row], opening: Opening, place: Place, closing: Closing) -> Text {
   name = "{place.name.spoken} {place.kind.spoken}"
-  after = aside(rows, place)
 
   // An E that the list doesn't have for the street may be the letter of a house or a unit.
   meant = rows_meant(rows, place)
   is_unsure = place.point is :east and meant.any(row => row.place.point is :missing)
+  after = aside(rows, place, closing is :district and not (is_unsure and place.is_point_last))
   street = if is_unsure and place.is_point_last {
     "{name}{after}, E"
   } else if is_unsure and opening is :house {
@@ -111,7 +117,8 @@ fn expected_speech(rows: [Row], opening: Opening, place: Place, closing: Closing
 
   // Only a street ends in a pause of its own.
   runs_on = street.ends_with(", E") and closing is :shorthand
-  "{opening.spoken}{street}{if runs_on { closing.spoken[1..] } else { closing.spoken }}"
+  line = "{opening.spoken}{street}{if runs_on { closing.spoken[1..] } else { closing.spoken }}"
+  line.replace("four, four", "four, then four").replace("four, E, four", "four, E, then four")
 }
 
 fn all_places() -> List<Place> {
