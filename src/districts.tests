@@ -149,3 +149,25 @@ test "every street is heard with just the spelling and the districts that its li
       == "{message}: {expected_speech(rows, opening, place, closing)}"
   }
 }
+
+// Nothing settles the St of "Church St Johns Rd", so the second street may be either.
+test "a street whose St is shared gets the districts of both readings, and no others" (
+  rows: List<Row>,
+  closing: Closing,
+) {
+  texts = rows.map(row => "{row.place.typed()},{row.district.typed}") + ["Church St,Uptown"]
+  town = directory_of(texts.map(text => text[..]))
+  for place in all_places().filter(place => place.name is :johns and place.is_point_last) {
+    meant = rows_meant(rows, place) + rows_meant(rows, Place { ..place, name: :st_johns })
+    is_mistaken = meant.any(row => is_mistakable(rows, row))
+    message = "Church St {place.typed()}{closing.typed}"
+    speech = announce(message, town).text()
+    for district in [District.hill, :docks] {
+      is_due = is_mistaken and meant.any(row => row.district == district)
+      is_typed = closing is :district and meant.any(row => row.district is :old_town)
+      if not is_typed {
+        expect "{message}: {speech.contains(district.spoken)}" == "{message}: {is_due}"
+      }
+    }
+  }
+}

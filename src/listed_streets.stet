@@ -75,40 +75,52 @@ fn is_bare_street(message: Message, directory: Directory, start: Int, end: Int) 
       and (street_context.has_house(message, start) or is_crossed_before or is_crossed_after))
 }
 
-// Returns whether the form, whose words were typed at `start`, is the street that's meant there.
-fn fits(message: Message, directory: Directory, form: Form, start: Int) -> Bool {
-  street = directory.streets[form.street]
+// Returns whether the form, whose words were typed at `start`, is the half that's meant there.
+fn is_right_half(message: Message, street: Street, form: Form, start: Int) -> Bool {
+  for offset in 0..form.size() {
+    at = start + offset
+    position = form.from + offset
+
+    // A tied letter may be a part of a name, as in Ave N, but then it only stands for itself.
+    if message.is_tied(at) and street.words[position].key != message.key(at) { return false }
+    if position >= street.type_end and message.belongs_to_next(at) { return false }
+  }
+
+  if splits_double_point(message, street, form, start) { return false }
+
+  // S Main St isn't N Main St, though each may be typed as Main St.
+  directions = street.directions()
+  form.size() == street.words.size
+    or directions.is_empty()
+    or directions_beside(message, start, start + form.size()).all(typed => directions.has(typed))
+}
+
+// Returns whether no other rule has a better claim to the form's tokens.
+fn is_free(message: Message, form: Form, start: Int) -> Bool {
   end = start + form.size()
   for at in start..end {
     if at > start and not message.is_open(at) { return false }
     is_own_type =
       at == end - 1 and at > start and shorthand.street_type(message.key(at)) is "Highway"
     if highways.starts_highway(message, at) and not is_own_type { return false }
-
-    // A tied letter may be a part of a name, as in Ave N, but then it only stands for itself.
-    if message.is_tied(at) and street.words[form.from + (at - start)].key != message.key(at) {
-      return false
-    }
-
-    is_compass_point = form.from + (at - start) >= street.type_end
-    if is_compass_point and message.belongs_to_next(at) { return false }
   }
 
+  true
+}
+
+// Returns whether the form, whose words were typed at `start`, is the street that's meant there.
+fn fits(message: Message, directory: Directory, form: Form, start: Int) -> Bool {
+  street = directory.streets[form.street]
+  end = start + form.size()
   if message.is_cardinal(start)
       and not street_context.may_be_street_number(message, start)
       and street.words[form.from].token.is_ordinal {
     return false
   }
 
-  if splits_double_point(message, street, form, start) { return false }
-  if street_context.is_inside_longer_name(message, start, end) { return false }
-
-  // S Main St isn't N Main St, though each may be typed as Main St.
-  directions = street.directions()
-  is_other_half = directory.omissions(form) > 0
-    and not directions.is_empty()
-    and directions_beside(message, start, end).any(typed => not directions.has(typed))
-  not is_other_half
+  is_free(message, form, start)
+    and is_right_half(message, street, form, start)
+    and not street_context.is_inside_longer_name(message, start, end)
     and (not directory.is_bare(form) or is_bare_street(message, directory, start, end))
 }
 
@@ -141,7 +153,9 @@ fn role_of(message: Message, directory: Directory, forms: [Form], start: Int, of
   at = start + offset
   if message.is_number(at) { return :number(:street_name) }
   if not shorthand.is_abbreviation(message.key(at)) { return :open }
-  meanings = forms.map(form => directory.streets[form.street].words[form.from + offset].full)
+  meanings = forms
+    .filter(form => offset < form.size())
+    .map(form => directory.streets[form.street].words[form.from + offset].full)
   if meanings[0] is some(full) and meanings.all(other => other == full) {
     :words(full)
   } else {
@@ -169,7 +183,7 @@ fn settle_directions(edit message: Message, start: Int, end: Int, is_east: Bool)
 }
 
 fn settle_street(edit message: Message, directory: Directory, forms: [Form], start: Int) {
-  size = forms[0].size()
+  size = forms.map(form => form.size()).max() else return
   for offset in 0..size {
     if message.is_open(start + offset) {
       message.cues[start + offset].role = role_of(message, directory, forms, start, offset)
@@ -207,16 +221,20 @@ pub fn settle(edit message: Message, directory: Directory) {
     settle_street(edit message, directory, forms, start)
     start = last + 1
     if not rivals.is_empty() {
-      others = best_forms(message, directory, start).filter(form => form.size() == rivals[0].size())
-      settle_street(edit message, directory, rivals + others, start)
+      settle_street(edit message, directory, rivals + best_forms(message, directory, start), start)
     }
   }
 }
 
 // Returns the streets that begin with the title at `at`, as forms that begin after it.
 fn rival_forms(message: Message, directory: Directory, at: Int) -> List<Form> {
-  forms = directory.forms_at(message.keys_from(at))
-    .filter(form => form.size() > 1 and not directory.is_bare(form))
-  longest = forms.map(form => form.size()).max() else return []
-  forms.filter(form => form.size() == longest).map(form => Form { ..form, from: form.from + 1 })
+  forms = directory.forms_at(message.keys_from(at)).filter(form => {
+    form.size() > 1
+      and not directory.is_bare(form)
+      and is_free(message, form, at)
+      and is_right_half(message, directory.streets[form.street], form, at)
+      and not street_context.runs_into_type(message, at + form.size())
+  })
+
+  closest(message, directory, forms, at).map(form => Form { ..form, from: form.from + 1 })
 }

@@ -43,6 +43,13 @@ test "a compass point may be left out, but not changed" {
   expect matched(rows, "W Oak St") == []
 }
 
+test "a street whose St is shared is matched with the right half" {
+  rows = ["Church St", "St Johns Rd N", "St Johns Rd S"]
+  expect matched(rows, "Church St Johns Rd S") == [[0], [2]]
+  expect matched(rows, "Church St Johns Rd S of Elm St") == [[0], [1, 2]]
+  expect matched(rows, "Church St Johns Rd W") == [[0]]
+}
+
 test "a name without its type needs a house number or a crossing" {
   rows = ["Oak St", "School Rd"]
   expect matched(rows, each("Oak", "12 Oak", "12 Oak diabetic", "fall at 12 Oak, rear")) == [[0]]

@@ -157,9 +157,14 @@ fn continues_address(message: Message, at: Int) -> Bool {
     and houses.may_be_house(message, number)
 }
 
+// Returns whether a type follows, as it does the Oak Grove of "Oak Grove Rd".
+pub fn runs_into_type(message: Message, end: Int) -> Bool {
+  not shorthand.is_firm_type(message.key(end - 1)) and is_type_here(message, end)
+}
+
 // Returns whether the words on either side suggest a longer name, of which these are only a part.
 pub fn is_inside_longer_name(message: Message, start: Int, end: Int) -> Bool {
-  if not shorthand.is_firm_type(message.key(end - 1)) and is_type_here(message, end) { return true }
+  if runs_into_type(message, end) { return true }
   previous = start - 1
   key = message.key(previous)
   if not message.is_open(previous) or message.is_in_street(previous) { return false }
