@@ -106,6 +106,38 @@ test "a letter is heard with its own number after any part of an address" {
   }
 }
 
+type Letter = Int where 0 <= it < 26
+
+// Returns what's heard together with the number 66, which the vocabulary doesn't have.
+fn code_with_66(message: Str) -> Text {
+  rows = town + ["Pier 66,Harbor", "Peer 66,Uptown"]
+  codes_heard(said_with(rows, message)).first_where(code => code.contains("66")) else "nothing"
+}
+
+test "a letter that ends a number is heard with it, whatever is typed around them" (
+  before: List<(Pick, Bool)>,
+  letter: Letter,
+  after: List<(Pick, Bool)>,
+) {
+  code = "66{Char(u8(65 + letter))}"
+  expect code_with_66("{typed(before)} {code} {typed(after)}").contains(code)
+}
+
+test "no letter is moved from the end of a number to the next one" {
+  opening = each("", "Apt ", "Hwy ", "Pier ", "12 Main St ")
+  for letter in "ABCDEFGHIJKLMNOPQRSTUVWXYZ".chars {
+    for rest in ["12", "12 Main St", "#12", "P1", "42nd St"] {
+      expect code_with_66("{opening}66{letter} {rest}").starts_with("66{letter}")
+    }
+  }
+}
+
+test "a letter stays with its number before a street's spelling, and before another number" {
+  expect said_with(["Pier 9,Harbor", "Peer 9,Uptown"], "Pier 9B 12")
+    == "Pier nine B, spelled P I E R, in Harbor, one two"
+  expect said_with(town, "4U 12 Elm St") == "four U, number one two, Elm Street"
+}
+
 test "every ordinal is heard as its digits" {
   for n in 0..1200 {
     for ending in ["st", "nd", "rd", "th"] {

@@ -192,7 +192,8 @@ pub fn Message.mark_street(edit self, first: Int, name_end: Int, take listed: Li
     @cues[start - 1].role = :words(heading)
   }
 
-  var end = name_end
+  // Nothing may be said between a number and its letter, as in Pier 9B.
+  var end = if @is_number_letter(name_end) { name_end + 1 } else { name_end }
   while end < name_end + 2 and @is_open(end) and not @starts_code(end) {
     compass_point = if @is_trailing_direction(end) { @compass_point(end) } else { none }
     word = compass_point else shorthand.heading(@key(end)) else break

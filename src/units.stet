@@ -4,6 +4,7 @@ import ./numbers
 import ./shorthand
 
 fn settle_unit(edit message: Message, at: Int, name: Str) {
+  if message.is_number_letter(at) and not message.is_joined(at + 1) { return }  // 4U is a number.
   has_sign = message.is_number_sign(at + 1)
   first = if has_sign { at + 2 } else { at + 1 }
   is_article = message.tokens.get(first)?.content is :word("a") and message.is_word(first + 1)
