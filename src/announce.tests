@@ -21,6 +21,12 @@ test "a letter, or a word that sounds like a digit, doesn't keep two numbers apa
   expect said("four 12 nine one") == "four, then one two, then nine one"
 }
 
+test "a typed word that numbers are said with isn't heard as one more digit" {
+  expect said("10 Fifth Ave") == "number one zero, on Fifth Avenue"
+  expect said("20 twenty 1st") == "two zero, then twenty, then first"
+  expect said("Apt 4 Second St") == "apartment four, then Second Street"
+}
+
 test "letters that open a number stay with it" {
   expect said("12 Elm St Apt 4 P1") == "number one two, Elm Street, apartment four, then P one"
   expect said("M4 P1 12 Elm St") == "M four, then P one, number one two, Elm Street"

@@ -22,9 +22,22 @@ const ordinals_from_first: [Str; 9] = [
   "first", "second", "third", "fourth", "fifth", "sixth", "seventh", "eighth", "ninth",
 ]
 
-pub fn is_digit_name(word: Str) -> Bool {
-  word is "zero" | "one" | "two" | "three" | "four" | "five" | "six" | "seven" | "eight" | "nine"
+// Returns the digit that a word stands for, if it's one of those that numbers are said with.
+pub table digit_named(word: Str) -> Digit? {
+  "zero"                            => 0
+  "one" or "first"                  => 1
+  "two" or "second" or "twenty"     => 2
+  "three" or "third" or "thirty"    => 3
+  "four" or "fourth" or "forty"     => 4
+  "five" or "fifth" or "fifty"      => 5
+  "six" or "sixth" or "sixty"       => 6
+  "seven" or "seventh" or "seventy" => 7
+  "eight" or "eighth" or "eighty"   => 8
+  "nine" or "ninth" or "ninety"     => 9
+  else                              => none
 }
+
+pub fn is_digit_name(word: Str) -> Bool { digit_named(word) is not none }
 
 // Returns whether the ordinal has a word for each digit, as forty second does and twelfth doesn't.
 pub fn can_be_ordinal(digits: [Digit]) -> Bool { digits is not [] | [.., 0] | [.., 1, _] }
