@@ -1,4 +1,5 @@
 // The words for numbers. Each digit gets one word, so thirteen is never misheard as thirty.
+import ./crew
 import ./tokens { Digit }
 
 table digit_name(digit: Digit) -> Str {
@@ -43,6 +44,9 @@ pub fn is_digit_name(word: Str) -> Bool { digit_named(word) is not none }
 pub fn can_be_ordinal(digits: [Digit]) -> Bool { digits is not [] | [.., 0] | [.., 1, _] }
 
 pub fn words(digits: [Digit], is_ordinal: Bool) -> Text {
+  // The crew hears just these digits, in this order.
+  claim crew.sounds(result) == crew.digit_sounds(digits)
+
   var names = digits.map(digit => digit_name(digit))
   if is_ordinal and can_be_ordinal(digits) {
     last = digits.size - 1
@@ -50,5 +54,34 @@ pub fn words(digits: [Digit], is_ordinal: Bool) -> Text {
     if digits is [.., tens, _] and tens >= 2 { names[last - 1] = tens_from_twenty[tens - 2] }
   }
 
+  prove every at in 0..digits.size { names_digit(names[at], digits[at]) }
+  proof hears_names(names.map(name => name.bytes), digits)
   names.join(" ")
+}
+
+spec fn names_digit(name: [u8], digit: Digit) -> Bool { crew.digit_heard(name) == digit }
+
+proof fn hears_name(name: [u8], digit: Digit) {
+  require names_digit(name, digit)
+  claim crew.sounds(name) == [crew.Sound.digit(digit)]
+
+  prove every byte in name { 'a' <= byte <= 'z' }
+  prove crew.lowered(name) == name
+
+  crew.hears_one_word(name)
+}
+
+proof fn hears_names(names: [[u8]], digits: [Digit]) {
+  require names.size == digits.size
+  require every at in 0..digits.size { names_digit(names[at], digits[at]) }
+  claim crew.sounds(names.join(" ")) == crew.digit_sounds(digits)
+  decreases names.size
+
+  last = names.size - 1
+  if last < 0 { crew.hears_one_word([]) }
+  if last >= 0 { hears_name(names[last], digits[last]) }
+  if last > 0 {
+    hears_names(names[..last], digits[..last])
+    crew.hears_both(names[..last].join(" "), names[last])
+  }
 }
