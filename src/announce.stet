@@ -12,7 +12,7 @@ import ./numbers
 import ./speech { Speech }
 import ./street_context
 import ./tied_letters
-import ./tokens { Digit, Token }
+import ./tokens { Digits, Token }
 import ./units
 import ./words
 
@@ -34,7 +34,7 @@ fn choose_cues(typed: [Token], directory: Directory) -> List<Cue> {
   message.cues
 }
 
-fn say_number(edit speech: Speech, digits: [Digit], is_ordinal: Bool, cue: Cue) {
+fn say_number(edit speech: Speech, digits: Digits, is_ordinal: Bool, cue: Cue) {
   speech.say_number(digits, is_ordinal)
   if is_ordinal and not numbers.can_be_ordinal(digits) and cue.role is :open {
     speech.say_letters("th")

@@ -36,6 +36,15 @@ fn relay_messages(directory: Directory) {
     io.write_stdout.calls.size == io.Reader.read_line.calls.size
   }
 
+  // What goes out is the speech for the message that was just read, as it's proved to be heard.
+  claim before io.write_stdout(written) {
+    last io.Reader.read_line returned some(line)
+      and written == "{announce(line.utf8_lossy(), directory).text()}\n"
+  }
+
+  // It only stops without a failure when the input ends.
+  claim if succeeds { last io.Reader.read_line returned none }
+
   var input = io.stdin()
   loop {
     next = input.read_line() catch e { fail Failure.read_failed("{e}") }

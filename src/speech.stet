@@ -1,8 +1,9 @@
 // What the loudspeaker says for one message. Numbers are kept apart here, so that no mistake in
 // working out what a message means can run two of them together.
 import unicode
+import ./crew { Sound }
 import ./numbers
-import ./tokens { Digit }
+import ./tokens { Digit, Digits }
 
 pub type Part =
   | word(Text)  // A word that a listener can't take for a part of a number.
@@ -30,6 +31,46 @@ pub type Speech {
     }
   }
 
+  // A crew that hears these parts tells the numbers apart just as they were said.
+  claim crew.numbers_in(sounds_of(@parts)) == numbers_said(@parts).map(said => said.digits)
+  claim @is_in_number == crew.ends_in_digit(sounds_of(@parts))
+  claim if @parts.last() is some(:digit_name(_)) { @is_in_number }
+
+spec fn Part.sounds(self) -> [Sound] {
+  match self {
+    :word(word) | :faint(word) | :digit_name(word) => crew.sounds(word)
+    :number(digits, _) => crew.digit_sounds(digits)
+    :pause => []
+  }
+}
+
+spec fn sounds_of(parts: [Part]) -> [Sound] { parts.flat_map(part => part.sounds()) }
+
+// A number in the speech. If it wasn't typed in digits, it's a district's, or was typed in words.
+pub spec data Said { digits: List<Digit>, is_typed: Bool }
+
+pub spec fn numbers_said(parts: [Part]) -> [Said] {
+  claim if parts.last() is some(:digit_name(_)) {
+    result.last() is some(said) and not said.is_typed
+  }
+
+  // Those that were typed in digits are the message's numbers, as `Speech.numbers` gives them.
+  claim result.filter(said => said.is_typed).map(said => said.digits)
+    == parts.flat_map(part => part.numbers())
+
+  last = parts.last() else return []
+  rest = parts[..parts.size - 1]
+  earlier = numbers_said(rest)
+  if last is :number(digits, _) { return earlier + [Said { digits, is_typed: true }] }
+  :digit_name(word) = last else return earlier
+  digit = crew.digit_heard(crew.lowered(word)) else 0
+  if rest.last() is some(:digit_name(_)) and earlier.last() is some(said) {
+    earlier[..earlier.size - 1] + [Said { digits: said.digits + [digit], is_typed: false }]
+  } else {
+    earlier + [Said { digits: [digit], is_typed: false }]
+  }
+}
+
 spec fn Part.numbers(self) -> [List<Digit>] {
   if self is :number(digits, _) { [digits] } else { [] }
 }
@@ -42,6 +83,18 @@ fn sounds_like_digit(word: Str) -> Bool {
 }
 
 fn part_for(word: Str) -> Part {
+  proved require crew.is_one_word(word)
+  claim match result {
+    :word(_) => result.sounds() == [Sound.whole_word]
+    :faint(_) => result.sounds() == []
+    :digit_name(name) => crew.digit_heard(crew.lowered(name)) is some(digit)
+      and result.sounds() == [Sound.digit(digit)]
+    else => false
+  }
+
+  proof crew.hears_one_word(word)
+  prove word.lower_ascii() == crew.lowered(word)
+  prove word.char_list().count(c => unicode.is_letter(c)) == crew.letter_count(word)
   if numbers.is_digit_name(word.lower_ascii()) { return :digit_name(word) }
   is_faint = sounds_like_digit(word) or word.char_list().count(c => unicode.is_letter(c)) < 2
   if is_faint { :faint(word) } else { :word(word) }
@@ -49,26 +102,43 @@ fn part_for(word: Str) -> Part {
 
 pub fn Speech.new() -> Speech { Speech {} }
 
-pub fn Speech.pause(edit self) { @parts.push(:pause) }
+pub fn Speech.pause(edit self) {
+  claim @numbers() == (old self).numbers()
+
+  @parts.push(:pause)
+}
 
 pub fn Speech.say(edit self, words: Str) {
   claim @numbers() == (old self).numbers()
 
-  for word in words.words() {
+  for phrase in words.split(',') {
     invariant @numbers() == (old self).numbers()
 
-    part = part_for(word)
-    if part is :digit_name(_) and @parts.last() is not :digit_name(_) { @end_number() }
-    if sounds_like_digit(word) and @parts.last() is :number(..) { @pause() }
-    @is_in_number = part is :digit_name(_) or (@is_in_number and part is not :word(_))
-    @parts.push(part)
+    for word in phrase.words() {
+      invariant @numbers() == (old self).numbers()
+
+      @say_word(word)
+    }
   }
 }
 
-pub fn Speech.say_number(edit self, digits: [Digit], is_ordinal: Bool) {
+fn Speech.say_word(edit self, word: Str) {
+  proved require crew.is_one_word(word)
+  claim @numbers() == (old self).numbers()
+
+  part = part_for(word)
+  if part is :digit_name(_) and @parts.last() is not :digit_name(_) { @end_number() }
+  if sounds_like_digit(word) and @parts.last() is :number(..) { @pause() }
+  prove @numbers() == (old self).numbers() and part.numbers() == []
+  @is_in_number = part is :digit_name(_) or (@is_in_number and part is not :word(_))
+  @parts.push(part)
+}
+
+pub fn Speech.say_number(edit self, digits: Digits, is_ordinal: Bool) {
   claim @numbers() == (old self).numbers() + [digits]
 
   @end_number()
+  proof crew.hears_new_number(sounds_of(@parts), digits)
   @parts.push(:number(copy digits, is_ordinal))
   @is_in_number = true
 }
@@ -84,17 +154,27 @@ pub fn letters_of(word: Str) -> Text {
 // A pause alone isn't enough between two numbers, since a speech system may hurry over it.
 pub fn Speech.end_number(edit self) {
   claim @numbers() == (old self).numbers()
+  claim not @is_in_number
 
   if not @is_in_number { return }
-  @parts.push(:pause)
+  @pause()
+  proof crew.hears_one_word("then")
+  prove crew.sounds("then") == [Sound.whole_word]
   @parts.push(:word("then"))
   @is_in_number = false
 }
 
 // Returns the line for the speech system, in which a comma is a pause.
 pub fn Speech.text(self) -> Text {
+  // The crew hears each number of the speech in this line, whole, in order and apart from the
+  // others, and hears no other digit.
+  claim crew.numbers_heard(result) == numbers_said(@parts).map(said => said.digits)
+
   var text = "", is_paused = false
-  for part in @parts {
+  proof crew.hears_one_word([])
+  for at, part in @parts {
+    invariant crew.sounds(text) == sounds_of(@parts[..at])
+
     words = match part {
       :word(word) | :faint(word) | :digit_name(word) => word
       :number(digits, is_ordinal) => numbers.words(digits, is_ordinal)
@@ -104,6 +184,7 @@ pub fn Speech.text(self) -> Text {
       }
     }
 
+    proof crew.hears_both(text, words)
     if not text.is_empty() {
       text.add(if is_paused { ", " } else { " " })
     }

@@ -5,7 +5,9 @@ import ./shorthand
 
 pub type Digit = Int where 0 <= it <= 9
 
-pub type Content = word(Text) | number(List<Digit>) | mark(Char)
+pub type Digits = List<Digit> where it.size > 0
+
+pub type Content = word(Text) | number(Digits) | mark(Char)
 
 pub data Token {
   content: Content,
