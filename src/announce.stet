@@ -17,7 +17,14 @@ import ./units
 import ./words
 
 // The surer rules go first, and each leaves alone what an earlier one has settled.
-fn choose_cues(typed: [Token], directory: Directory) -> List<Cue> {
+fn choose_cues(typed: [Token], directory: Directory) -> Message {
+  claim result.tokens == typed
+
+  // A letter that's a part of other shorthand is still tied at the end, so it's never expanded.
+  claim every at in 0..typed.size {
+    if tied_letters.is_plainly_tied(result, at) { result.is_tied(at) }
+  }
+
   var message = Message.new(copy typed)
   tied_letters.find(edit message, directory)
   marks.settle_with(edit message)
@@ -27,11 +34,10 @@ fn choose_cues(typed: [Token], directory: Directory) -> List<Cue> {
   highways.settle(edit message)
   street_context.settle(edit message)
   houses.settle(edit message)
-  asides.settle(edit message, directory)
   words.settle(edit message)
   words.find_opening_letters(edit message)
   marks.settle(edit message)
-  message.cues
+  message
 }
 
 fn say_number(edit speech: Speech, digits: Digits, is_ordinal: Bool, cue: Cue) {
@@ -51,7 +57,7 @@ fn say_text(edit speech: Speech, text: Str, cue: Cue) {
   }
 }
 
-fn say_token(edit speech: Speech, token: Token, cue: Cue) {
+fn say_token(edit speech: Speech, token: Token, cue: Cue, aside: [Text]) {
   claim speech.numbers() == (old speech).numbers() + token.numbers()
 
   if cue.pauses_before { speech.pause() }
@@ -63,14 +69,14 @@ fn say_token(edit speech: Speech, token: Token, cue: Cue) {
     :mark(mark) => say_text(edit speech, "{mark}", cue)
   }
 
-  for phrase in cue.aside {
+  for phrase in aside {
     invariant speech.numbers() == (old speech).numbers() + token.numbers()
 
     speech.pause()
     speech.say(phrase)
   }
 
-  if cue.pauses_after or not cue.aside.is_empty() { speech.pause() }
+  if cue.pauses_after or not aside.is_empty() { speech.pause() }
 }
 
 pub fn announce(line: Str, directory: Directory) -> Speech {
@@ -78,9 +84,10 @@ pub fn announce(line: Str, directory: Directory) -> Speech {
   claim result.numbers() == tokens.typed_numbers(line.char_list())
 
   typed = tokens.read(line)
-  cues = choose_cues(typed, directory)
+  message = choose_cues(typed, directory)
+  phrases = asides.after_each_token(message, directory)
   var speech = Speech.new()
-  for at, token in typed { say_token(edit speech, token, cues[at]) }
+  for at, token in typed { say_token(edit speech, token, message.cues[at], phrases[at]) }
 
   speech
 }

@@ -90,12 +90,17 @@ fn unlisted_aside(message: Message, directory: Directory, span: Span) -> List<Te
   []
 }
 
-pub fn settle(edit message: Message, directory: Directory) {
-  for span in copy message.streets {
-    message.cues[span.end - 1].aside = if span.listed.is_empty() {
-      unlisted_aside(message, directory, span)
-    } else {
-      listed_aside(message, directory, span)
-    }
+fn aside(message: Message, directory: Directory, span: Span) -> List<Text> {
+  if span.listed.is_empty() {
+    unlisted_aside(message, directory, span)
+  } else {
+    listed_aside(message, directory, span)
   }
+}
+
+// Returns the phrases to say after each token, each between pauses.
+pub fn after_each_token(message: Message, directory: Directory) -> List<List<Text>> {
+  var asides = List.filled(message.tokens.size, List<Text>())
+  for span in message.streets { asides[span.end - 1].append(aside(message, directory, span)) }
+  asides
 }

@@ -37,11 +37,11 @@ pub fn settle(edit message: Message) {
   for at in 0..message.tokens.size {
     if not (message.is_open(at) and message.is_cardinal(at + 1)) { continue }
     role = designation(message, at) else continue
-    message.cues[at].role = role
+    message.set_role(at, role)
     last = message.settle_number(at + 1, :highway)
 
     has_owner = message.is_open(at - 1) and is_owner(message.key(at - 1))
-    if has_owner and message.key(at - 1) == "us" { message.cues[at - 1].role = :letters }
+    if has_owner and message.key(at - 1) == "us" { message.set_role(at - 1, :letters) }
     message.mark_street(if has_owner { at - 1 } else { at }, last + 1)
   }
 }

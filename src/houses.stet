@@ -31,9 +31,11 @@ pub fn may_be_house(message: Message, at: Int) -> Bool {
 
 // Names a number, in place of any # or No before it.
 fn name_number(edit message: Message, at: Int, use: NumberUse) {
-  if message.is_number_sign(at - 1) { message.cues[at - 1].role = :silent }
-  message.cues[at].pauses_before = true
-  message.cues[at].lead_in = if use is :house { "number" } else { "unit" }
+  proved require message.is_number(at)
+
+  if message.is_number_sign(at - 1) { message.set_role(at - 1, :silent) }
+  message.pause_before(at)
+  message.lead_in(at, if use is :house { "number" } else { "unit" })
   _ = message.settle_number(at, use)
 }
 
@@ -51,13 +53,15 @@ fn find_house(message: Message, street: Span) -> Int? {
 
 // Settles the two numbers around a slash, and returns where the house's is.
 fn settle_slash(edit message: Message, first: Int, second: Int) -> Int? {
+  proved require message.key(second - 1) == "/"
+
   // In "12 1/2 Oak St", the slash makes a fraction.
   if message.is_cardinal(first) and message.is_number(first - 1) {
     return if message.is_cardinal(first - 1) { first - 1 } else { none }
   }
 
   if message.is_cardinal(first) { name_number(edit message, first, :unit) }
-  message.cues[second - 1].role = :silent
+  message.set_role(second - 1, :silent)
   second
 }
 
@@ -78,7 +82,7 @@ fn settle_house(edit message: Message, street: Span) -> Bool {
 
   name_number(edit message, house, :house)
   if message.is_number(street.start) or numbers.is_digit_name(message.key(street.start)) {
-    message.cues[street.start].lead_in = "on"
+    message.lead_in(street.start, "on")
   }
 
   true
@@ -102,9 +106,7 @@ fn settle_trailing_unit(edit message: Message, street: Span, has_house: Bool) {
 
 pub fn settle(edit message: Message) {
   for street in message.streets.sorted_by(span => span.start) {
-    if message.number_ending_at(street.start - 1) is not none {
-      message.cues[street.start].pauses_before = true
-    }
+    if message.number_ending_at(street.start - 1) is not none { message.pause_before(street.start) }
 
     has_house = settle_house(edit message, street)
     settle_trailing_unit(edit message, street, has_house)

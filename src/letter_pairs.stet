@@ -14,9 +14,9 @@ pub fn settle(edit message: Message, directory: Directory) {
     // In "Ave A/B St" the letters are names, which their streets need.
     second = first + 2
     is_name = street_context.is_final_type(message, second + 1)
-    if not is_name { message.cues[second].role = :letters }
+    if not is_name { message.set_role(second, :letters) }
     if not is_name or shorthand.direction(message.key(first)) is not none {
-      message.cues[first].role = :letters
+      message.set_role(first, :letters)
     }
   }
 }

@@ -75,14 +75,40 @@ fn is_bare_street(message: Message, directory: Directory, start: Int, end: Int) 
       and (street_context.has_house(message, start) or is_crossed_before or is_crossed_after))
 }
 
+// No compass point of the listed name is matched with a tied letter, and none at its end with one
+// that goes with what follows, as in S4 or "S of Elm St".
+spec fn has_own_points(message: Message, street: Street, form: Form, start: Int) -> Bool {
+  every offset in 0..form.to - form.from {
+    (if form.from + offset < street.name_start { not message.is_tied(start + offset) })
+      and (if form.from + offset >= street.type_end {
+        not message.is_tied(start + offset) and not message.belongs_to_next(start + offset)
+      })
+  }
+}
+
 // Returns whether the form, whose words were typed at `start`, is the half that's meant there.
-fn is_right_half(message: Message, street: Street, form: Form, start: Int) -> Bool {
+fn is_right_half(message: Message, street: Street, form: Form, start: Size) -> Bool {
+  claim if result { has_own_points(message, street, form, start) }
+
+  // Nor is a half ruled out by a tied letter beside it, which would leave the other.
+  claim if street.name_start <= form.from < form.to <= street.type_end
+      and (every at in start..start + form.size() { not message.is_tied(at) })
+      and every at in [start - 1, start + form.size()] {
+        message.is_tied(at) or shorthand.direction(message.key(at)) is none
+      } {
+    result
+  }
+
   for offset in 0..form.size() {
     at = start + offset
     position = form.from + offset
 
     // A tied letter may be a part of a name, as in Ave N, but then it only stands for itself.
-    if message.is_tied(at) and street.words[position].key != message.key(at) { return false }
+    is_point = position < street.name_start or position >= street.type_end
+    if message.is_tied(at) and (is_point or street.words[position].key != message.key(at)) {
+      return false
+    }
+
     if position >= street.type_end and message.belongs_to_next(at) { return false }
   }
 
@@ -152,6 +178,7 @@ fn best_forms(message: Message, directory: Directory, start: Int) -> List<Form> 
 fn role_of(message: Message, directory: Directory, forms: [Form], start: Int, offset: Int) -> Role {
   at = start + offset
   if message.is_number(at) { return :number(:street_name) }
+  if message.is_tied(at) { return :letters }
   if not shorthand.is_abbreviation(message.key(at)) { return :open }
   meanings = forms
     .filter(form => offset < form.size())
@@ -171,14 +198,14 @@ fn settle_directions(edit message: Message, start: Int, end: Int, is_east: Bool)
       and message.key(end) == "e"
       and message.is_open(end)
       and not message.belongs_to_next(end) {
-    message.cues[end].role = :letters
+    message.set_role(end, :letters)
   }
 
   before = start - 1
   direction = message.compass_point(before) else return start
   if not message.is_leading_direction(before) { return start }
   is_unsure = not is_east and message.key(before) == "e" and message.is_number(before - 1)
-  message.cues[before].role = if is_unsure { :letters } else { :words(direction) }
+  message.set_role(before, if is_unsure { :letters } else { :words(direction) })
   before
 }
 
@@ -186,7 +213,7 @@ fn settle_street(edit message: Message, directory: Directory, forms: [Form], sta
   size = forms.map(form => form.size()).max() else return
   for offset in 0..size {
     if message.is_open(start + offset) {
-      message.cues[start + offset].role = role_of(message, directory, forms, start, offset)
+      message.set_role(start + offset, role_of(message, directory, forms, start, offset))
     }
   }
 
@@ -217,7 +244,7 @@ pub fn settle(edit message: Message, directory: Directory) {
     }
 
     may_be_saint = last > start and street_context.may_be_saint(message, start, last)
-    if may_be_saint or not rivals.is_empty() { message.cues[last].role = :letters }
+    if may_be_saint or not rivals.is_empty() { message.set_role(last, :letters) }
     settle_street(edit message, directory, forms, start)
     start = last + 1
     if not rivals.is_empty() {

@@ -63,10 +63,10 @@ pub fn settle_with(edit message: Message) {
     }
 
     if message.is_joined(at + 2) or message.is_number_letter(at) {
-      message.cues[at].role = :letters
+      message.set_role(at, :letters)
     } else {
-      message.cues[at].role = :words("with")
-      message.cues[at + 1].role = :silent
+      message.set_role(at, :words("with"))
+      message.set_role(at + 1, :silent)
     }
   }
 }
@@ -74,7 +74,7 @@ pub fn settle_with(edit message: Message) {
 pub fn settle(edit message: Message) {
   for at in 0..message.tokens.size {
     if message.is_open(at) and message.tokens[at].content is :mark(mark) {
-      message.cues[at].role = role_of(message, at, mark)
+      message.set_role(at, role_of(message, at, mark))
     }
   }
 }

@@ -19,8 +19,6 @@ pub data Cue {
   pauses_after: Bool = false,
   opens_number: Bool = false,  // It's the first letter of a number such as P1.
   is_in_street: Bool = false,
-  is_tied: Bool = false,  // It looks like a compass point, but is a part of shorthand such as 80's.
-  aside: List<Text> = [],  // Phrases to say afterward, each between pauses.
 }
 
 // The tokens from `start` up to `end` name a street.
@@ -33,16 +31,57 @@ pub data Span {
 
 pub type Message {
   pub readonly tokens: List<Token>,
-  keys: List<Text>,
-  pub cues: List<Cue>,
+  pub readonly keys: List<Text>,
+  pub readonly cues: List<Cue>,
   pub readonly streets: List<Span> = [],
+
+  // The tokens that look like a compass point, but are a part of shorthand such as 80's.
+  pub readonly ties: List<Bool>,
 }
+  claim @keys.size == @tokens.size and @cues.size == @tokens.size and @ties.size == @tokens.size
+  claim every at, is_tied in @ties {
+    if is_tied {
+      @tokens[at].content is :word(_) and shorthand.is_compass_letters(@keys[at])
+    }
+  }
+
+  // No rule turns a tied letter into a compass point.
+  claim every at, is_tied in @ties {
+    if is_tied { keeps_letter(@cues[at].role) }
+  }
+
+// The w of "w/" is the only tied letter that's said as a word.
+pub spec fn keeps_letter(role: Role) -> Bool { role is :open | :letters or role is :words("with") }
 
 pub fn Message.new(take tokens: List<Token>) -> Message {
   keys = tokens.map(token => token.key())
   cues = List.filled(tokens.size, Cue {})
-  Message { tokens, keys, cues }
+  ties = List.filled(tokens.size, false)
+  Message { tokens, keys, cues, ties }
 }
+
+pub fn Message.tie(edit self, take ties: List<Bool>) {
+  proved require ties.size == @tokens.size
+  proved require every at, is_tied in ties {
+    if is_tied {
+      @is_open(at) and @is_word(at) and shorthand.is_compass_letters(@key(at))
+    }
+  }
+
+  @ties = ties
+}
+
+pub fn Message.set_role(edit self, at: Int, take role: Role) {
+  proved require if @is_tied(at) { keeps_letter(role) }
+
+  @cues[at].role = role
+}
+
+pub fn Message.pause_before(edit self, at: Int) { @cues[at].pauses_before = true }
+
+pub fn Message.lead_in(edit self, at: Int, words: Str) { @cues[at].lead_in = words }
+
+pub fn Message.open_number(edit self, at: Int) { @cues[at].opens_number = true }
 
 // These take any position, since the rules look to both sides of a token. Nothing is off the ends.
 
@@ -52,7 +91,7 @@ pub fn Message.keys_from(self, at: Int) -> [Text] { @keys[at.clamp(0, @keys.size
 
 pub fn Message.is_in_street(self, at: Int) -> Bool { @cues.get(at)?.is_in_street == true }
 
-pub fn Message.is_tied(self, at: Int) -> Bool { @cues.get(at)?.is_tied == true }
+pub fn Message.is_tied(self, at: Int) -> Bool { @ties.get(at) == true }
 
 // Returns the compass point that the token may stand for.
 pub fn Message.compass_point(self, at: Int) -> Text? {
@@ -154,6 +193,8 @@ pub fn Message.end_phrase(edit self, last: Int) {
 
 // Settles a number along with its letter, if it has one, and returns the position of the last.
 pub fn Message.settle_number(edit self, at: Int, use: NumberUse) -> Int {
+  proved require @is_number(at)
+
   @cues[at].role = :number(use)
   last = if @is_number_letter(at + 1) { at + 1 } else { at }
   if last > at { @cues[last].role = :letters }

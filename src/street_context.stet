@@ -197,18 +197,20 @@ fn is_title_here(message: Message, at: Int) -> Bool {
 }
 
 fn settle_street(edit message: Message, type_at: Int, street_type: Str) {
+  proved require shorthand.street_type(message.key(type_at)) is not none
+
   start = name_start(message, type_at)
   is_creek_too = message.key(type_at) == "cr"
-  message.cues[type_at].role = if is_creek_too { :letters } else { :words(street_type) }
+  message.set_role(type_at, if is_creek_too { :letters } else { :words(street_type) })
   if start == type_at { return }
 
   // In E St, the letter is the name. In 12 E Main St, it's the compass point.
   if type_at - start > 1 and message.compass_point(start) is some(direction) {
-    message.cues[start].role = :words(direction)
+    message.set_role(start, :words(direction))
   }
 
   for at in start..type_at {
-    if message.is_number(at) { message.cues[at].role = :number(:street_name) }
+    if message.is_number(at) { message.set_role(at, :number(:street_name)) }
   }
 
   message.mark_street(start, type_at + 1)
@@ -218,7 +220,7 @@ pub fn settle(edit message: Message) {
   for at in 0..message.tokens.size {
     if not message.is_open(at) or message.is_in_street(at) { continue }
     if message.is_in_street(at - 1) and message.starts_code(at) {
-      message.cues[at].role = :letters
+      message.set_role(at, :letters)
       continue
     }
 
@@ -228,11 +230,11 @@ pub fn settle(edit message: Message) {
         what_is_after(message, at),
       ) {
         :street_type => settle_street(edit message, at, street_type)
-        :title => message.cues[at].role = :words(title)
-        :unsettled => message.cues[at].role = :letters
+        :title => message.set_role(at, :words(title))
+        :unsettled => message.set_role(at, :letters)
       }
       (some(title), none) => {
-        if is_title_here(message, at) { message.cues[at].role = :words(title) }
+        if is_title_here(message, at) { message.set_role(at, :words(title)) }
       }
       (none, some(street_type)) => {
         if ends_street(message, at) or shorthand.is_firm_type(message.key(at)) {

@@ -101,17 +101,43 @@ fn is_tied_to_next(message: Message, directory: Directory, at: Int) -> Bool {
       and not starts_street(message, directory, at + 2))
 }
 
-// The two letters of N.W. don't tie each other.
-fn is_tied(message: Message, directory: Directory, at: Int) -> Bool {
+// These shapes are shorthand whatever streets are listed: 80's, #S, s/p and o/s.
+pub spec fn is_plainly_tied(message: Message, at: Size) -> Bool {
+  before = message.key(at - 1)
+  after = message.key(at + 1)
+  is_slashed_before = before == "/" and message.is_joined(at - 1) and message.is_letter(at - 2)
+  is_slashed_after = after == "/" and message.is_joined(at + 2) and message.is_letter(at + 2)
+  is_tied_before = message.is_joined(at)
+    and not message.is_word(at - 1)
+    and (before is "'" | "’" | "#" or (is_slashed_before and message.is_letter(at)))
+  is_tied_after = message.is_joined(at + 1)
+    and not message.is_word(at + 1)
+    and not message.is_number(at + 1)
+    and (after is "'" | "’" or (is_slashed_after and message.is_letter(at)))
+  message.is_word(at)
+    and shorthand.is_compass_letters(message.key(at))
+    and (is_tied_before or is_tied_after)
+}
+
+fn is_tied(message: Message, directory: Directory, at: Size) -> Bool {
+  claim if is_plainly_tied(message, at) { result }
+  claim if result {
+    message.is_word(at) and shorthand.is_compass_letters(message.key(at))
+  }
+
+  if not message.is_word(at) or not shorthand.is_compass_letters(message.key(at)) { return false }
+
+  // The two letters of N.W. don't tie each other.
   first = if message.is_joined(at) and message.starts_double_point(at - 1) { at - 1 } else { at }
   last = if message.is_joined(at + 1) and message.starts_double_point(at) { at + 1 } else { at }
   is_tied_to_previous(message, directory, first) or is_tied_to_next(message, directory, last)
 }
 
 pub fn find(edit message: Message, directory: Directory) {
-  for at in 0..message.tokens.size {
-    if shorthand.is_compass_letters(message.key(at)) and is_tied(message, directory, at) {
-      message.cues[at].is_tied = true
-    }
+  proved require every cue in message.cues { cue.role is :open }
+  claim every at in 0..message.tokens.size {
+    if is_plainly_tied(message, at) { message.is_tied(at) }
   }
+
+  message.tie(List.filled_by(message.tokens.size, at => is_tied(message, directory, at)))
 }

@@ -4,6 +4,8 @@ import ./numbers
 import ./shorthand
 
 fn settle_unit(edit message: Message, at: Int, name: Str) {
+  proved require shorthand.unit(message.key(at)) is not none
+
   if message.is_number_letter(at) and not message.is_joined(at + 1) { return }  // 4U is a number.
   has_sign = message.is_number_sign(at + 1)
   first = if has_sign { at + 2 } else { at + 1 }
@@ -11,16 +13,16 @@ fn settle_unit(edit message: Message, at: Int, name: Str) {
   is_lettered = message.is_letter(first) and not is_article and message.key(at) != "u"
   if not (message.is_cardinal(first) or is_lettered) { return }
 
-  message.cues[at].role = :words(name)
+  message.set_role(at, :words(name))
 
   // In "top floor 12 Oak St", the floor is already described, and the number may be the house's.
   if shorthand.is_unit_description(message.key(at - 1)) and not is_lettered { return }
 
-  message.cues[at].pauses_before = true
-  if has_sign { message.cues[at + 1].role = :silent }
+  message.pause_before(at)
+  if has_sign { message.set_role(at + 1, :silent) }
   var number = first
   if is_lettered {
-    message.cues[first].role = :letters
+    message.set_role(first, :letters)
     if not (message.is_cardinal(first + 1) and message.is_joined(first + 1)) {
       message.end_phrase(first)
       return
@@ -34,11 +36,13 @@ fn settle_unit(edit message: Message, at: Int, name: Str) {
 
 // "Twelfth floor" has no word for each digit, so it's turned round to "floor one two".
 fn settle_floor(edit message: Message, at: Int, name: Str) {
+  proved require message.is_number(at) and shorthand.unit(message.key(at + 1)) is not none
+
   is_turned = message.tokens[at].content is :number(digits) and not numbers.can_be_ordinal(digits)
-  message.cues[at].role = :number(:unit)
-  message.cues[at].pauses_before = true
-  if is_turned { message.cues[at].lead_in = name }
-  message.cues[at + 1].role = if is_turned { :silent } else { :words(name) }
+  message.set_role(at, :number(:unit))
+  message.pause_before(at)
+  if is_turned { message.lead_in(at, name) }
+  message.set_role(at + 1, if is_turned { :silent } else { :words(name) })
   message.end_phrase(at + 1)
 }
 

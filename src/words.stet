@@ -43,7 +43,9 @@ pub fn settle(edit message: Message) {
   for at in 0..message.tokens.size {
     if message.is_open(at) and message.tokens[at].content is :word(word) {
       key = message.key(at)
-      message.cues[at].role = if message.cues[at].is_in_street {
+      role: Role = if message.is_tied(at) {
+        :letters
+      } else if message.cues[at].is_in_street {
         role_in_street(word, key)
       } else if message.compass_point(at) is some(direction) and is_bearing(message, at) {
         :words(direction)
@@ -54,6 +56,8 @@ pub fn settle(edit message: Message) {
       } else {
         role_of(word, key, has_small_letters)
       }
+
+      message.set_role(at, role)
     }
   }
 }
@@ -72,6 +76,6 @@ pub fn find_opening_letters(edit message: Message) {
     while message.is_joined(first) and is_said_as_letters(message, first - 1) { first -= 1 }
 
     ends_number = message.is_joined(first) and message.is_number(first - 1)
-    if first < front and not ends_number { message.cues[first].opens_number = true }
+    if first < front and not ends_number { message.open_number(first) }
   }
 }
