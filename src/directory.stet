@@ -10,7 +10,11 @@ pub data Form { street: Size, from: Size, to: Size }
 pub fn Form.size(self) -> Int { @to - @from }
 
 // A node of a tree that has a step for each word.
-type Node { next: Map<Text, Size> = Map(), forms: List<Form> = [] }
+type Node {
+  next: Map<Text, Size> = Map(),
+  forms: List<Form> = [],
+  path: ProofOnly<List<Text>> = proof_only([]),  // The words that lead to it.
+}
 
 pub type Directory {
   pub readonly streets: List<Street> = [],
@@ -18,9 +22,50 @@ pub type Directory {
   heard_as: Map<Text, List<Size>> = Map(),  // The streets that may be heard in each way.
   most_sounds: Size = 0,                    // The size of the longest pronunciation.
 }
+  claim @nodes.size > 0 and @nodes[0].path == []
+  claim every node in @nodes {
+    every key, child in node.next {
+      child < @nodes.size and @nodes[child].path == node.path + [key]
+    }
+  }
+
+  // A form is only found by its own words.
+  claim every node in @nodes {
+    every form in node.forms {
+      is_form_of(@streets, form) and keys_of(@streets, form) == node.path
+    }
+  }
+
+// A form has the whole of its street's name.
+pub spec fn is_form_of(streets: [Street], form: Form) -> Bool {
+  streets.get(form.street) is some(street)
+    and form.from <= street.name_start
+    and street.name_end <= form.to <= street.words.size
+}
+
+pub spec fn keys_of(streets: [Street], form: Form) -> [Text] {
+  street = streets.get(form.street) else return []
+  if form.from <= form.to <= street.words.size {
+    street.words[form.from..form.to].map(word => word.key)
+  } else {
+    []
+  }
+}
+
+// Returns whether the typed keys start with these listed ones, written in full or abbreviated.
+pub spec fn starts_with_words(typed: [Text], listed: [Text]) -> Bool {
+  listed.size <= typed.size and every at in 0..listed.size { may_mean(typed[at], listed[at]) }
+}
+
+pub spec fn may_mean(typed: Text, listed: Text) -> Bool {
+  if candidate_keys(typed) returns keys { keys.has(listed) }
+}
 
 // A list that's taken from a map may repeat a street for each block, and only the first is kept.
 pub fn Directory.new(take streets: List<Street>) -> Directory {
+  // Each street keeps its own district.
+  claim every street in result.streets { (old streets).has(street) }
+
   var directory = Directory {}, seen = Set<(List<Text>, List<Text>)>()
   for street in take streets {
     row = (street.words.map(word => word.key), street.district_keys)
@@ -56,6 +101,12 @@ pub fn Directory.has_sound_alike(self, street: Street) -> Bool {
 pub fn Directory.is_mistakable(self, index: Size) -> Bool { @has_sound_alike(@streets[index]) }
 
 fn forms_of(street: Street, index: Size) -> List<Form> {
+  claim every form in result {
+    form.street == index
+      and form.from <= street.name_start
+      and street.name_end <= form.to <= street.words.size
+  }
+
   var forms = List<Form>()
   for from in [0, street.name_start] {
     for to in [street.words.size, street.type_end, street.name_end] {
@@ -66,13 +117,27 @@ fn forms_of(street: Street, index: Size) -> List<Form> {
   forms
 }
 
+// Returns the node that a word leads to, adding it if it's new.
+fn Directory.step(edit self, node: Size, key: Str) -> Size {
+  proved require node < @nodes.size
+  claim result < @nodes.size and @nodes[result].path == (old @nodes)[node].path + [key]
+
+  if @nodes[node].next.get(key) is some(child) { return child }
+  added = @nodes.size
+  @nodes.push(Node { path: proof_only(@nodes[node].path + [key]) })
+  @nodes[node].next[key] = added
+  added
+}
+
 fn Directory.add(edit self, form: Form) {
+  proved require is_form_of(@streets, form)
+
   var node: Size = 0
   for at in form.from..form.to {
-    key = @streets[form.street].words[at].key
-    new_node = @nodes.size
-    node = @nodes[node].next.get_or_insert(key, new_node)
-    if node == new_node { @nodes.push(Node {}) }
+    invariant node < @nodes.size
+    invariant @nodes[node].path == @streets[form.street].words[form.from..at].map(word => word.key)
+
+    node = @step(node, @streets[form.street].words[at].key)
   }
 
   @nodes[node].forms.push(form)
@@ -95,8 +160,22 @@ fn candidate_keys(key: Str) -> List<Text> {
 
 // Returns the forms that these typed keys start with.
 pub fn Directory.forms_at(self, keys: [Text]) -> List<Form> {
+  claim every form in result {
+    is_form_of(@streets, form) and starts_with_words(keys, keys_of(@streets, form))
+  }
+
   var forms = List<Form>(), nodes: List<Size> = [0]
-  for key in keys {
+  for at, key in keys {
+    invariant every node in nodes {
+      node < @nodes.size
+        and @nodes[node].path.size == at
+        and starts_with_words(keys, @nodes[node].path)
+    }
+
+    invariant every form in forms {
+      is_form_of(@streets, form) and starts_with_words(keys, keys_of(@streets, form))
+    }
+
     candidates = candidate_keys(key)
     nodes = nodes.flat_map(node => candidates.filter_map(word => @nodes[node].next.get(word)))
     if nodes.is_empty() { break }
