@@ -20,6 +20,9 @@ import ./words
 fn choose_cues(typed: [Token], directory: Directory) -> Message {
   claim result.tokens == typed
 
+  // A street is only taken for a listed one whose name was typed, and never for a sound-alike.
+  claim listed_streets.are_names_typed(result.keys, result.streets, directory.streets)
+
   // A letter that's a part of other shorthand is still tied at the end, so it's never expanded.
   claim every at in 0..typed.size {
     if tied_letters.is_plainly_tied(result, at) { result.is_tied(at) }

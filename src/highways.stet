@@ -1,5 +1,5 @@
 // Finds numbered highways, such as Hwy 9, I-95 or County Rd 12.
-import ./message { Message, Role }
+import ./message { Message, Role, adds_no_matches }
 import ./shorthand
 
 // Returns how to say the word before a number, if it makes that number a highway's.
@@ -34,7 +34,11 @@ pub fn starts_highway(message: Message, at: Int) -> Bool {
 }
 
 pub fn settle(edit message: Message) {
+  claim adds_no_matches((old message).streets, message.streets)
+
   for at in 0..message.tokens.size {
+    invariant adds_no_matches((old message).streets, message.streets)
+
     if not (message.is_open(at) and message.is_cardinal(at + 1)) { continue }
     role = designation(message, at) else continue
     message.set_role(at, role)

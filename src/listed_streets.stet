@@ -1,11 +1,64 @@
 // Finds the streets of the local list in a message, and lets the list settle their abbreviations.
 // A match decides which district the crew hears, so one that may be another street is refused.
-import ./directory { Directory, Form }
+import ./directory { Directory, Form, is_form_of, keys_of, starts_with_words }
 import ./highways
-import ./message { Message, Role }
+import ./message { Message, Role, Span }
 import ./shorthand
 import ./street { Street }
 import ./street_context
+
+// The form is a fair reading of the tokens at `start`.
+spec fn is_match(message: Message, directory: Directory, form: Form, start: Size) -> Bool {
+  street = directory.streets.get(form.street) else return false
+  end = start + form.to - form.from
+  is_form_of(directory.streets, form)
+    and end <= message.keys.size
+    and starts_with_words(message.keys[start..], keys_of(directory.streets, form))
+    and has_own_points(message, street, form, start)
+    and (if form.to < street.type_end and form.to == street.name_end {
+      shorthand.street_type(message.key(end)) is none
+    })
+    and (if form.to - form.from < street.words.size { is_half_typed(message, street, start, end) })
+}
+
+// If the street has a compass point, no other is typed beside it.
+spec fn is_half_typed(message: Message, street: Street, start: Int, end: Int) -> Bool {
+  if street.directions() returns listed {
+    if directions_beside(message, start, end) returns typed {
+      listed.is_empty() or every point in typed { listed.has(point) }
+    }
+  }
+}
+
+spec fn has_name_at(keys: [Text], street: Street, at: Int) -> Bool {
+  0 <= at <= keys.size and starts_with_words(keys[at..], street.name().map(word => word.key))
+}
+
+// Each listed street that a span may be had its whole name typed there. The name may begin with the
+// St that ends the street before.
+pub spec fn are_names_typed(keys: [Text], spans: [Span], streets: [Street]) -> Bool {
+  every span in spans {
+    every index in span.listed {
+      index < streets.size
+        and any at in span.start - 1..span.name_end { has_name_at(keys, streets[index], at) }
+    }
+  }
+}
+
+// The same, for a form that's about to be settled at `start`.
+spec fn is_name_typed(keys: [Text], streets: [Street], form: Form, start: Int) -> Bool {
+  streets.get(form.street) is some(street)
+    and form.from <= street.name_start + 1
+    and form.from < form.to
+    and street.name_end <= form.to <= street.words.size
+    and start + form.to - form.from <= keys.size
+    and has_name_at(keys, street, start + street.name_start - form.from)
+}
+
+proof fn match_has_name(message: Message, directory: Directory, form: Form, start: Size) {
+  require is_match(message, directory, form, start)
+  claim is_name_typed(message.keys, directory.streets, form, start)
+}
 
 // Returns the compass point that's typed just before `start`.
 fn direction_before(message: Message, start: Int) -> Text? {
@@ -89,6 +142,9 @@ spec fn has_own_points(message: Message, street: Street, form: Form, start: Int)
 // Returns whether the form, whose words were typed at `start`, is the half that's meant there.
 fn is_right_half(message: Message, street: Street, form: Form, start: Size) -> Bool {
   claim if result { has_own_points(message, street, form, start) }
+  claim if result and form.to - form.from < street.words.size {
+    is_half_typed(message, street, start, start + form.to - form.from)
+  }
 
   // Nor is a half ruled out by a tied letter beside it, which would leave the other.
   claim if street.name_start <= form.from < form.to <= street.type_end
@@ -135,7 +191,7 @@ fn is_free(message: Message, form: Form, start: Int) -> Bool {
 }
 
 // Returns whether the form, whose words were typed at `start`, is the street that's meant there.
-fn fits(message: Message, directory: Directory, form: Form, start: Int) -> Bool {
+fn fits(message: Message, directory: Directory, form: Form, start: Size) -> Bool {
   street = directory.streets[form.street]
   end = start + form.size()
   if message.is_cardinal(start)
@@ -152,6 +208,8 @@ fn fits(message: Message, directory: Directory, form: Form, start: Int) -> Bool 
 
 // Returns the forms that are wanted, or all of them if none is.
 fn prefer(forms: [Form], is_wanted: fn(Form) -> Bool) -> List<Form> {
+  claim every form in result { forms.has(form) }
+
   has_wanted = forms.any(form => is_wanted(form))
   forms.filter(form => is_wanted(form) or not has_wanted)
 }
@@ -159,6 +217,8 @@ fn prefer(forms: [Form], is_wanted: fn(Form) -> Bool) -> List<Form> {
 // Returns the longest of the forms. A half whose compass point was typed, on either side, hides the
 // street that has none. Then a street that's typed in full hides any that aren't.
 fn closest(message: Message, directory: Directory, forms: [Form], start: Int) -> List<Form> {
+  claim every form in result { forms.has(form) }
+
   size = forms.map(form => form.size()).max() else return []
   has_point = not directions_beside(message, start, start + size).is_empty()
   longest = forms.filter(form => form.size() == size)
@@ -166,7 +226,9 @@ fn closest(message: Message, directory: Directory, forms: [Form], start: Int) ->
   prefer(halves, form => directory.omissions(form) == 0)
 }
 
-fn best_forms(message: Message, directory: Directory, start: Int) -> List<Form> {
+fn best_forms(message: Message, directory: Directory, start: Size) -> List<Form> {
+  claim every form in result { is_match(message, directory, form, start) }
+
   if not message.is_open(start) or message.is_number_letter(start) { return [] }
   forms = directory.forms_at(message.keys_from(start))
     .filter(form => fits(message, directory, form, start))
@@ -194,6 +256,8 @@ fn role_of(message: Message, directory: Directory, forms: [Form], start: Int, of
 // Unless it's the east half, an E may as well be the letter of a house or a unit, as in
 // "12 E Oak St" or "12 Oak St E".
 fn settle_directions(edit message: Message, start: Int, end: Int, is_east: Bool) -> Int {
+  claim start - 1 <= result <= start
+
   if not is_east
       and message.key(end) == "e"
       and message.is_open(end)
@@ -209,7 +273,12 @@ fn settle_directions(edit message: Message, start: Int, end: Int, is_east: Bool)
   before
 }
 
-fn settle_street(edit message: Message, directory: Directory, forms: [Form], start: Int) {
+fn settle_street(edit message: Message, directory: Directory, forms: [Form], start: Size) {
+  proved require every form in forms { is_name_typed(message.keys, directory.streets, form, start) }
+  claim if are_names_typed(message.keys, (old message).streets, directory.streets) {
+    are_names_typed(message.keys, message.streets, directory.streets)
+  }
+
   size = forms.map(form => form.size()).max() else return
   for offset in 0..size {
     if message.is_open(start + offset) {
@@ -227,12 +296,21 @@ fn settle_street(edit message: Message, directory: Directory, forms: [Form], sta
 }
 
 pub fn settle(edit message: Message, directory: Directory) {
-  var start = 0
+  proved require message.streets.is_empty()
+  claim are_names_typed(message.keys, message.streets, directory.streets)
+
+  var start: Size = 0
   while start < message.tokens.size {
+    invariant are_names_typed(message.keys, message.streets, directory.streets)
+
     forms = best_forms(message, directory, start)
     if forms.is_empty() or message.is_in_street(start) {
       start += 1
       continue
+    }
+
+    prove every form in forms { is_name_typed(message.keys, directory.streets, form, start) } by {
+      match_has_name(message, directory, form, start)
     }
 
     // In "Oak St Johns Rd", two listed streets may both want the St.
@@ -243,18 +321,34 @@ pub fn settle(edit message: Message, directory: Directory) {
       []
     }
 
+    prove every form in rivals {
+      form.size() > 1 and is_name_typed(message.keys, directory.streets, form, last)
+    } by {
+      match_has_name(message, directory, form, last)
+    }
+
     may_be_saint = last > start and street_context.may_be_saint(message, start, last)
     if may_be_saint or not rivals.is_empty() { message.set_role(last, :letters) }
     settle_street(edit message, directory, forms, start)
     start = last + 1
     if not rivals.is_empty() {
-      settle_street(edit message, directory, rivals + best_forms(message, directory, start), start)
+      after_title = rivals.map(form => Form { ..form, from: form.from + 1 })
+      others = best_forms(message, directory, start)
+      prove every form in others {
+        is_name_typed(message.keys, directory.streets, form, start)
+      } by {
+        match_has_name(message, directory, form, start)
+      }
+
+      settle_street(edit message, directory, after_title + others, start)
     }
   }
 }
 
-// Returns the streets that begin with the title at `at`, as forms that begin after it.
-fn rival_forms(message: Message, directory: Directory, at: Int) -> List<Form> {
+// Returns the streets that begin with the title at `at`.
+fn rival_forms(message: Message, directory: Directory, at: Size) -> List<Form> {
+  claim every form in result { form.size() > 1 and is_match(message, directory, form, at) }
+
   forms = directory.forms_at(message.keys_from(at)).filter(form => {
     form.size() > 1
       and not directory.is_bare(form)
@@ -263,5 +357,5 @@ fn rival_forms(message: Message, directory: Directory, at: Int) -> List<Form> {
       and not street_context.runs_into_type(message, at + form.size())
   })
 
-  closest(message, directory, forms, at).map(form => Form { ..form, from: form.from + 1 })
+  closest(message, directory, forms, at)
 }

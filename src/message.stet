@@ -50,6 +50,11 @@ pub type Message {
     if is_tied { keeps_letter(@cues[at].role) }
   }
 
+// Any streets that were added aren't matched with the list, so they can't be given a district.
+pub spec fn adds_no_matches(before: [Span], after: [Span]) -> Bool {
+  every span in after { span.listed.is_empty() or before.has(span) }
+}
+
 // The w of "w/" is the only tied letter that's said as a word.
 pub spec fn keeps_letter(role: Role) -> Bool { role is :open | :letters or role is :words("with") }
 
@@ -220,6 +225,12 @@ pub fn Message.is_trailing_direction(self, at: Int) -> Bool {
 // Records a street, along with any direction of travel beside it, any compass point after it, and
 // the N of an N.W. before it.
 pub fn Message.mark_street(edit self, first: Int, name_end: Int, take listed: List<Size> = []) {
+  claim @streets.last() is some(span)
+    and @streets == (old self).streets + [span]
+    and span.listed == old listed
+    and span.name_end == name_end
+    and first - 1 <= span.start <= first
+
   var start = first
   if @starts_double_point(first - 1)
       and @cues[first].role is :words(_)

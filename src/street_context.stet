@@ -1,6 +1,6 @@
 // Finds streets from the words alone, and so decides between Saint and Street, or Doctor and Drive.
 import ./houses
-import ./message { Message }
+import ./message { Message, adds_no_matches }
 import ./shorthand
 
 const max_name_words = 4  // How far the rules look for the other end of a street's name.
@@ -198,6 +198,7 @@ fn is_title_here(message: Message, at: Int) -> Bool {
 
 fn settle_street(edit message: Message, type_at: Int, street_type: Str) {
   proved require shorthand.street_type(message.key(type_at)) is not none
+  claim adds_no_matches((old message).streets, message.streets)
 
   start = name_start(message, type_at)
   is_creek_too = message.key(type_at) == "cr"
@@ -217,7 +218,11 @@ fn settle_street(edit message: Message, type_at: Int, street_type: Str) {
 }
 
 pub fn settle(edit message: Message) {
+  claim adds_no_matches((old message).streets, message.streets)
+
   for at in 0..message.tokens.size {
+    invariant adds_no_matches((old message).streets, message.streets)
+
     if not message.is_open(at) or message.is_in_street(at) { continue }
     if message.is_in_street(at - 1) and message.starts_code(at) {
       message.set_role(at, :letters)
