@@ -60,37 +60,90 @@ fn is_district_typed(message: Message, span: Span, street: Street) -> Bool {
   true
 }
 
-// Returns the phrases to say after a street, which are none if it can't be mistaken.
-fn listed_aside(message: Message, directory: Directory, span: Span) -> List<Text> {
-  mistakable = span.listed.first_where(index => directory.is_mistakable(index)) else return []
-  var phrases = spelling(directory.streets[mistakable])
+// What follows a street that could be mistaken.
+data Aside {
+  spelled: List<Text> = [],
+  districts: List<Size> = [],  // A listed street for each district to say.
+  is_district_unknown: Bool = false,
+}
+
+// Returns the first of these listed streets in each district.
+fn one_for_each_district(directory: Directory, listed: [Size]) -> List<Size> {
+  proved require every index in listed { index < directory.streets.size }
+  claim every index in result { listed.has(index) }
+  claim has_every_district(directory, result, listed)
+
+  var firsts = List<Size>(), seen = Set<List<Text>>()
+  for at, index in listed {
+    invariant every first in firsts { listed.has(first) }
+    invariant every keys in seen {
+      any first in firsts { directory.streets[first].district_keys == keys }
+    }
+
+    invariant has_every_district(directory, firsts, listed[..at])
+
+    keys = directory.streets[index].district_keys
+    if seen.has(keys) { continue }
+    seen.add(keys)
+    firsts.push(index)
+  }
+
+  firsts
+}
+
+spec fn has_every_district(directory: Directory, said: [Size], listed: [Size]) -> Bool {
+  every index in listed {
+    any other in said {
+      directory.streets.get(other)?.district_keys == directory.streets.get(index)?.district_keys
+    }
+  }
+}
+
+fn listed_aside(message: Message, directory: Directory, span: Span) -> Aside {
+  proved require every index in span.listed { index < directory.streets.size }
+
+  mistakable = span.listed.first_where(index => directory.is_mistakable(index)) else return Aside {}
+  spelled = spelling(directory.streets[mistakable])
   if span.listed.any(index => is_district_typed(message, span, directory.streets[index])) {
-    return phrases
+    return Aside { spelled }
   }
 
-  var districts = Map<List<Text>, Text>()
-  for index in span.listed {
-    listed = directory.streets[index]
-    _ = districts.get_or_insert_by(listed.district_keys, () => spoken_district(listed.district))
-  }
-
-  phrases.push("in {districts.values().join(" or ")}")
-  phrases
+  Aside { spelled, districts: one_for_each_district(directory, span.listed) }
 }
 
 // The crew would take a new or mistyped street for the listed one that it sounds like. Words that
 // aren't its name may have been typed before it, so each shorter ending is tried too.
-fn unlisted_aside(message: Message, directory: Directory, span: Span) -> List<Text> {
-  if message.cues[span.start..span.end].any(cue => cue.role is :number(:highway)) { return [] }
-  for start in span.start..span.name_end - 1 {
-    typed = street.of_tokens(message.tokens[start..span.name_end], "") else continue
-    if directory.has_sound_alike(typed) { return spelling(typed) + ["district unknown"] }
+fn unlisted_aside(message: Message, directory: Directory, span: Span) -> Aside {
+  if message.cues[span.start..span.end].any(cue => cue.role is :number(:highway)) {
+    return Aside {}
   }
 
-  []
+  for start in span.start..span.name_end - 1 {
+    typed = street.of_tokens(message.tokens[start..span.name_end], "") else continue
+    if directory.has_sound_alike(typed) {
+      return Aside { spelled: spelling(typed), is_district_unknown: true }
+    }
+  }
+
+  Aside {}
 }
 
-fn aside(message: Message, directory: Directory, span: Span) -> List<Text> {
+fn aside(message: Message, directory: Directory, span: Span) -> Aside {
+  proved require every index in span.listed { index < directory.streets.size }
+
+  // The only districts that are given are those of the listed streets that it may be.
+  claim every index in result.districts { span.listed.has(index) }
+
+  // If one of those could be mistaken, it's spelled, and all their districts are given, unless one
+  // was typed. The crew is never told that a listed street's district is unknown.
+  claim if any index in span.listed { directory.is_mistakable(index) } {
+    (any index in span.listed { result.spelled == spelling(directory.streets[index]) })
+      and (has_every_district(directory, result.districts, span.listed)
+        or any index in span.listed { is_district_typed(message, span, directory.streets[index]) })
+  }
+
+  claim if result.is_district_unknown { span.listed.is_empty() }
+
   if span.listed.is_empty() {
     unlisted_aside(message, directory, span)
   } else {
@@ -98,9 +151,45 @@ fn aside(message: Message, directory: Directory, span: Span) -> List<Text> {
   }
 }
 
+fn Aside.phrases(self, directory: Directory) -> List<Text> {
+  var phrases = copy @spelled
+  if @is_district_unknown { phrases.push("district unknown") }
+  if not @districts.is_empty() {
+    names = @districts.map(index => spoken_district(directory.streets[index].district))
+    phrases.push("in {names.join(" or ")}")
+  }
+
+  phrases
+}
+
 // Returns the phrases to say after each token, each between pauses.
 pub fn after_each_token(message: Message, directory: Directory) -> List<List<Text>> {
+  proved require every span in message.streets {
+    every index in span.listed { index < directory.streets.size }
+  }
+
+  claim result.size == message.tokens.size
+
+  // Each street is followed by its own aside, and nothing else is followed by any.
+  claim every span in message.streets {
+    if aside(message, directory, span).phrases(directory) returns phrases {
+      every phrase in phrases { result[span.end - 1].has(phrase) }
+    }
+  }
+
+  claim every at, phrases in result {
+    every phrase in phrases {
+      any span in message.streets {
+        span.end == at + 1
+          and if aside(message, directory, span).phrases(directory) returns own { own.has(phrase) }
+      }
+    }
+  }
+
   var asides = List.filled(message.tokens.size, List<Text>())
-  for span in message.streets { asides[span.end - 1].append(aside(message, directory, span)) }
+  for span in message.streets {
+    asides[span.end - 1].append(aside(message, directory, span).phrases(directory))
+  }
+
   asides
 }
