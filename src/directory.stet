@@ -36,6 +36,26 @@ pub type Directory {
     }
   }
 
+  // Each street can be found by each way that it may be heard.
+  claim every index, street in @streets { is_indexed(@heard_as, @most_sounds, street, index) }
+  claim every _, indexes in @heard_as {
+    every index in indexes { index < @streets.size }
+  }
+
+spec fn is_indexed(
+  heard_as: Map<Text, List<Size>>,
+  most_sounds: Int,
+  street: Street,
+  index: Int,
+) -> Bool {
+  if street.pronunciation() returns pronunciation {
+    pronunciation.size <= most_sounds
+      and if sounds.hearings(pronunciation) returns hearings {
+        every heard in hearings { files(heard_as, heard, index) }
+      }
+  }
+}
+
 // A form has the whole of its street's name.
 pub spec fn is_form_of(streets: [Street], form: Form) -> Bool {
   streets.get(form.street) is some(street)
@@ -72,18 +92,38 @@ pub fn Directory.new(take streets: List<Street>) -> Directory {
     if seen.has(row) { continue }
     seen.add(row)
 
-    index = directory.streets.size
-    pronunciation = street.pronunciation()
-    directory.most_sounds = max(directory.most_sounds, pronunciation.size)
-    for heard in sounds.hearings(pronunciation) {
-      directory.heard_as.get_or_insert(heard, []).push(index)
-    }
-
-    directory.streets.push(street)
-    for form in forms_of(directory.streets[index], index) { directory.add(form) }
+    directory.add_street(street)
   }
 
   directory
+}
+
+spec fn files(heard_as: Map<Text, List<Size>>, heard: Text, index: Int) -> Bool {
+  heard_as.get(heard) is some(indexes) and any other in indexes { other == index }
+}
+
+fn file_under(edit heard_as: Map<Text, List<Size>>, hearings: [Text], index: Size) {
+  claim every heard in hearings { files(heard_as, heard, index) }
+  claim every heard, indexes in old heard_as {
+    every other in indexes { files(heard_as, heard, other) }
+  }
+
+  claim every heard, indexes in heard_as {
+    every other in indexes { other == index or files(old heard_as, heard, other) }
+  }
+
+  for heard in hearings { heard_as.get_or_insert(heard, []).push(index) }
+}
+
+fn Directory.add_street(edit self, take street: Street) {
+  claim @streets == old @streets + [old street]
+
+  index = @streets.size
+  pronunciation = street.pronunciation()
+  @most_sounds = max(@most_sounds, pronunciation.size)
+  file_under(edit @heard_as, sounds.hearings(pronunciation), index)
+  @streets.push(street)
+  for form in forms_of(@streets[index], index) { @add(form) }
 }
 
 // Returns whether the list has a different street that sounds like this one.
@@ -98,7 +138,22 @@ pub fn Directory.has_sound_alike(self, street: Street) -> Bool {
   })
 }
 
-pub fn Directory.is_mistakable(self, index: Size) -> Bool { @has_sound_alike(@streets[index]) }
+pub fn Directory.is_mistakable(self, index: Size) -> Bool {
+  proved require index < @streets.size
+
+  // No sound-alike is missed, wherever it is in the list.
+  claim every other in @streets {
+    if sounds.hearings(@streets[index].pronunciation()) returns ours {
+      if sounds.hearings(other.pronunciation()) returns theirs {
+        if not other.is_same_as(@streets[index]) and any heard in ours { theirs.has(heard) } {
+          result
+        }
+      }
+    }
+  }
+
+  @has_sound_alike(@streets[index])
+}
 
 fn forms_of(street: Street, index: Size) -> List<Form> {
   claim every form in result {

@@ -66,7 +66,7 @@ fn spoken_word(key: Str) -> Text {
 
 fn word_sounds(key: Str) -> List<Char> {
   spelled = respell(respell("^{spoken_word(key)}$", consonant_spellings), vowel_spellings)
-  letters = spelled[1..spelled.size - 1].char_list()
+  letters = spelled.trim_prefix("^").trim_suffix("$").char_list()
   var sounds = List<Char>(), has_vowel = false
   for at, letter in letters {
     // An e lengthens the vowel two places before it, and is silent at the end: Pine, Pines.

@@ -132,6 +132,8 @@ pub fn Street.distinctive_words(self) -> [Word] {
 }
 
 pub fn Street.pronunciation(self) -> List<Char> {
+  claim never panics
+
   sounds.pronounce(@distinctive_words().map(word => word.key))
 }
 
