@@ -9,6 +9,7 @@ import ./listed_streets
 import ./marks
 import ./message { Cue, Message }
 import ./numbers
+import ./shorthand
 import ./speech { Speech }
 import ./street_context
 import ./tied_letters
@@ -22,6 +23,11 @@ fn choose_cues(typed: [Token], directory: Directory) -> Message {
 
   // A street is only taken for a listed one whose name was typed, and never for a sound-alike.
   claim listed_streets.are_names_typed(result.keys, result.streets, directory.streets)
+
+  // An abbreviation with two meanings is never left for the speech system to guess at.
+  claim every at in 0..typed.size {
+    if result.is_word(at) and shorthand.is_ambiguous(result.key(at)) { not result.is_open(at) }
+  }
 
   // A letter that's a part of other shorthand is still tied at the end, so it's never expanded.
   claim every at in 0..typed.size {
@@ -37,9 +43,9 @@ fn choose_cues(typed: [Token], directory: Directory) -> Message {
   highways.settle(edit message)
   street_context.settle(edit message)
   houses.settle(edit message)
+  marks.settle(edit message)
   words.settle(edit message)
   words.find_opening_letters(edit message)
-  marks.settle(edit message)
   message
 }
 
@@ -51,6 +57,11 @@ fn say_number(edit speech: Speech, digits: Digits, is_ordinal: Bool, cue: Cue) {
 }
 
 fn say_text(edit speech: Speech, text: Str, cue: Cue) {
+  // What's left as letters is said as letters, and in no other way.
+  claim if cue.role is :letters {
+    any Speech.say_letters(_, word) returned _ { word == text }
+  }
+
   match cue.role {
     :open | :number(_) => speech.say(text)
     :silent => {}

@@ -238,6 +238,14 @@ fn best_forms(message: Message, directory: Directory, start: Size) -> List<Form>
 // Returns the role of the token that's `offset` words into the forms. If they differ about what an
 // abbreviation stands for, the list hasn't settled it.
 fn role_of(message: Message, directory: Directory, forms: [Form], start: Int, offset: Int) -> Role {
+  claim if result is :words(said) {
+    every form in forms {
+      if offset < form.size() {
+        directory.streets[form.street].words[form.from + offset].full == said
+      }
+    }
+  }
+
   at = start + offset
   if message.is_number(at) { return :number(:street_name) }
   if message.is_tied(at) { return :letters }

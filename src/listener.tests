@@ -153,6 +153,29 @@ test "no shorthand reaches the speech system" (picks: List<(Pick, Bool)>) {
   }
 }
 
+test "an abbreviation with no context is heard as letters, whatever else is in the message" (
+  before: List<(Pick, Bool)>,
+  after: List<(Pick, Bool)>,
+) {
+  for (short, letters) in [
+    ("St", "S T"),
+    ("dr", "D R"),
+    ("Ste", "S T E"),
+    ("Cr", "C R"),
+    ("Ct", "C T"),
+    ("pt", "P T"),
+    ("Ft", "F T"),
+    ("Mt", "M T"),
+    ("Rt", "R T"),
+    ("Sr", "S R"),
+    ("n", "N"),
+    ("se", "S E"),
+  ] {
+    speech = said_with(town, "{typed(before)}; quote, {short}, unquote; {typed(after)}")
+    expect speech.contains("quote, {letters}, unquote")
+  }
+}
+
 test "a district is only given for a street that was typed" (picks: List<(Pick, Bool)>) {
   message = typed(picks)
   speech = said_with(town, message)

@@ -169,6 +169,13 @@ pub fn meanings(key: Str) -> List<Text> {
   [street_type(key), title(key), direction(key), only_meaning(key)].filter_map(word => word)
 }
 
+// The abbreviations that have more than one meaning. This is for the claims, so it's written out
+// and not worked out from the tables.
+pub spec fn is_ambiguous(key: Str) -> Bool {
+  key is "st" | "ste" | "dr" | "cr" | "ct" | "pt" | "ft" | "mt" | "rt" | "sr" | "n" | "s" | "e"
+    | "w" | "ne" | "nw" | "se" | "sw"
+}
+
 pub fn is_abbreviation(key: Str) -> Bool { meanings(key).any(word => word.lower_ascii() != key) }
 
 // Clinical shorthand is left as letters, since a wrong guess at it would be dangerous. These are
@@ -180,6 +187,8 @@ const initialisms = word_set("""
 
 // Returns whether the key can't be read aloud as it stands.
 pub fn is_unreadable(key: Str) -> Bool {
+  claim if is_ambiguous(key) { result }
+
   is_abbreviation(key) or key.bytes.all(c => c is 'a'..='z' and not "aeiouy".has(c))
 }
 

@@ -32,6 +32,18 @@ table verdict(before: Before, after: After) -> Verdict {
   _        | _                 => :unsettled
 }
 
+// St is never Street with no name before it, or with what may be a saint's after it. It's never
+// Saint with no name after it, or with a whole name before it.
+claim every before: Before {
+  every after: After {
+    match verdict(before, after) {
+      :street_type => before is not :nothing and after is not :saint | :street
+      :title => after is not :nothing and before is not :name | :address
+      :unsettled => true
+    }
+  }
+}
+
 // Returns whether the token could be one word of a street's name.
 pub fn is_name(message: Message, at: Int) -> Bool {
   if not message.is_open(at) or message.is_in_street(at) or message.is_number_letter(at) {

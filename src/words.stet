@@ -24,7 +24,7 @@ fn role_in_street(word: Str, key: Str) -> Role {
 // Capitals only stand out, as a sign of initials, if the rest of the message has small letters.
 fn role_of(word: Str, key: Str, do_capitals_stand_out: Bool) -> Role {
   if shorthand.only_meaning(key) is some(meaning) { return :words(meaning) }
-  if shorthand.needs_letters(key) and word != "Ed" { return :letters }
+  if shorthand.needs_letters(key) and not (key == "ed" and word == "Ed") { return :letters }
   if word.char_count() == 1 and word != "a" { return :letters }
   if not is_capitals(word) { return :open }
   if do_capitals_stand_out and key.size <= 3 and not shorthand.is_connector(key) { return :letters }
@@ -37,10 +37,27 @@ fn is_bearing(message: Message, at: Int) -> Bool {
   not message.is_number_letter(at) and shorthand.takes_bearing(message.key(at + 1))
 }
 
+// Nothing is left to settle an abbreviation by now, except that a compass point may be a bearing.
+spec fn is_left_as_letters(before: Message, after: Message, at: Size) -> Bool {
+  if before.is_open(at) and before.is_word(at) and shorthand.is_ambiguous(before.key(at)) {
+    after.cues.get(at)?.role is :letters
+      or (after.cues.get(at)?.role is :words(_)
+        and shorthand.is_compass_letters(before.key(at))
+        and shorthand.takes_bearing(before.key(at + 1)))
+  } else {
+    before.is_open(at) or after.cues.get(at)?.role == before.cues.get(at)?.role
+  }
+}
+
 pub fn settle(edit message: Message) {
+  claim every at in 0..message.tokens.size { is_left_as_letters(old message, message, at) }
+
   has_small_letters =
     message.tokens.any(token => token.content is :word(word) and not is_capitals(word))
   for at in 0..message.tokens.size {
+    invariant every done in 0..at { is_left_as_letters(old message, message, done) }
+    invariant message.cues[at..] == (old message).cues[at..]
+
     if message.is_open(at) and message.tokens[at].content is :word(word) {
       key = message.key(at)
       role: Role = if message.is_tied(at) {
