@@ -7,7 +7,7 @@ import ./houses
 import ./letter_pairs
 import ./listed_streets
 import ./marks
-import ./message { Cue, Message }
+import ./message { Cue, Message, ends_number }
 import ./numbers
 import ./shorthand
 import ./speech { Speech }
@@ -32,6 +32,10 @@ fn choose_cues(typed: [Token], directory: Directory) -> Message {
   // A letter that's a part of other shorthand is still tied at the end, so it's never expanded.
   claim every at in 0..typed.size {
     if tied_letters.is_plainly_tied(result, at) { result.is_tied(at) }
+  }
+
+  claim every at in 0..typed.size {
+    if words.opens_code(result, at) { result.cues[at].opens_number }
   }
 
   var message = Message.new(copy typed)
@@ -71,20 +75,48 @@ fn say_text(edit speech: Speech, text: Str, cue: Cue) {
   }
 }
 
-fn say_token(edit speech: Speech, token: Token, cue: Cue, aside: [Text]) {
-  claim speech.numbers() == (old speech).numbers() + token.numbers()
+fn say_content(edit speech: Speech, message: Message, at: Size) {
+  // The letter of 12B is heard while the crew still takes it for a part of the 12.
+  proved require if follows_cardinal(message, at) { speech.is_in_number }
 
-  if cue.pauses_before { speech.pause() }
-  speech.say(cue.lead_in)
-  if cue.opens_number { speech.end_number() }
+  // The letters of P1 are heard after a word has ended any number before them.
+  proved require if words.opens_code(message, at) { not speech.is_in_number }
+  claim speech.numbers() == (old speech).numbers() + message.tokens[at].numbers()
+  claim if message.is_number(at) and not message.is_ordinal(at) { speech.is_in_number }
+
+  token = message.tokens[at]
+  cue = message.cues[at]
   match token.content {
     :number(digits) => say_number(edit speech, digits, token.is_ordinal, cue)
     :word(word) => say_text(edit speech, word, cue)
     :mark(mark) => say_text(edit speech, "{mark}", cue)
   }
+}
+
+spec fn follows_cardinal(message: Message, at: Size) -> Bool {
+  ends_number(message.tokens, message.keys, at) and not message.is_ordinal(at - 1)
+}
+
+fn say_token(edit speech: Speech, message: Message, at: Size, aside: [Text]) {
+  proved require at < message.tokens.size
+  proved require if follows_cardinal(message, at) { speech.is_in_number }
+  proved require if words.opens_code(message, at) { message.cues[at].opens_number }
+  claim speech.numbers() == (old speech).numbers() + message.tokens[at].numbers()
+  claim if aside.is_empty() and message.is_number(at) and not message.is_ordinal(at) {
+    speech.is_in_number
+  }
+
+  cue = message.cues[at]
+  if cue.pauses_before { speech.pause() }
+  if not cue.lead_in.is_empty() { speech.say(cue.lead_in) }
+  if cue.opens_number { speech.end_number() }
+  say_content(edit speech, message, at)
 
   for phrase in aside {
-    invariant speech.numbers() == (old speech).numbers() + token.numbers()
+    invariant speech.numbers() == (old speech).numbers() + message.tokens[at].numbers()
+    invariant if aside.is_empty() and message.is_number(at) and not message.is_ordinal(at) {
+      speech.is_in_number
+    }
 
     speech.pause()
     speech.say(phrase)
@@ -101,7 +133,13 @@ pub fn announce(line: Str, directory: Directory) -> Speech {
   message = choose_cues(typed, directory)
   phrases = asides.after_each_token(message, directory)
   var speech = Speech.new()
-  for at, token in typed { say_token(edit speech, token, message.cues[at], phrases[at]) }
+  for at in 0..typed.size {
+    invariant speech.numbers() == tokens.numbers_in(typed[..at])
+    invariant if follows_cardinal(message, at) { speech.is_in_number }
+
+    prove if follows_cardinal(message, at + 1) { phrases[at].is_empty() }
+    say_token(edit speech, message, at, phrases[at])
+  }
 
   speech
 }

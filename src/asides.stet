@@ -186,6 +186,10 @@ pub fn after_each_token(message: Message, directory: Directory) -> List<List<Tex
     }
   }
 
+  claim every at, phrases in result {
+    phrases.is_empty() or any span in message.streets { span.end == at + 1 }
+  }
+
   var asides = List.filled(message.tokens.size, List<Text>())
   for span in message.streets {
     asides[span.end - 1].append(aside(message, directory, span).phrases(directory))

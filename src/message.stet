@@ -50,6 +50,22 @@ pub type Message {
     if is_tied { keeps_letter(@cues[at].role) }
   }
 
+  // No word or aside is put between a number and the letter that ends it.
+  claim every at, cue in @cues {
+    if ends_number(@tokens, @keys, at) { cue.lead_in == "" and not cue.opens_number }
+  }
+  claim every span in @streets { not ends_number(@tokens, @keys, span.end) }
+
+// It's a single letter that was typed against the end of a number, as in 12B.
+pub spec fn ends_number(tokens: [Token], keys: [Text], at: Int) -> Bool {
+  tokens.get(at) is some(token)
+    and token.is_joined
+    and token.content is :word(_)
+    and keys.get(at) is some(key)
+    and key.char_count() == 1
+    and tokens.get(at - 1)?.content is :number(_)
+}
+
 // Any streets that were added aren't matched with the list, so they can't be given a district.
 pub spec fn adds_no_matches(before: [Span], after: [Span]) -> Bool {
   every span in after { span.listed.is_empty() or before.has(span) }
@@ -84,9 +100,17 @@ pub fn Message.set_role(edit self, at: Int, take role: Role) {
 
 pub fn Message.pause_before(edit self, at: Int) { @cues[at].pauses_before = true }
 
-pub fn Message.lead_in(edit self, at: Int, words: Str) { @cues[at].lead_in = words }
+pub fn Message.lead_in(edit self, at: Int, words: Str) {
+  proved require not ends_number(@tokens, @keys, at)
 
-pub fn Message.open_number(edit self, at: Int) { @cues[at].opens_number = true }
+  @cues[at].lead_in = words
+}
+
+pub fn Message.open_number(edit self, at: Int) {
+  proved require not ends_number(@tokens, @keys, at)
+
+  @cues[at].opens_number = true
+}
 
 // These take any position, since the rules look to both sides of a token. Nothing is off the ends.
 
@@ -246,7 +270,9 @@ pub fn Message.mark_street(edit self, first: Int, name_end: Int, take listed: Li
 
   // Nothing may be said between a number and its letter, as in Pier 9B.
   var end = if @is_number_letter(name_end) { name_end + 1 } else { name_end }
-  while end < name_end + 2 and @is_open(end) and not @starts_code(end) {
+  while end < name_end + 2 and @is_word(end) and @is_open(end) and not @starts_code(end) {
+    invariant not ends_number(@tokens, @keys, end)
+
     compass_point = if @is_trailing_direction(end) { @compass_point(end) } else { none }
     word = compass_point else shorthand.heading(@key(end)) else break
     @cues[end].role = :words(word)

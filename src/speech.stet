@@ -14,7 +14,8 @@ pub type Part =
 
 pub type Speech {
   pub readonly parts: List<Part> = [],
-  is_in_number: Bool = false,  // No :word has been said since the last number or digit's name.
+  // No :word has been said since the last number or digit's name.
+  pub readonly is_in_number: Bool = false,
 }
   // Numbers never run together: there's a whole word between any two.
   claim every first in 0..@parts.size {

@@ -83,12 +83,35 @@ fn is_said_as_letters(message: Message, at: Int) -> Bool {
   message.cues.get(at)?.role is :letters or (message.is_letter(at) and message.is_open(at))
 }
 
+spec fn is_letters(message: Message, at: Int) -> Bool {
+  message.cues.get(at) is some(cue)
+    and (cue.role is :letters or (cue.role is :open and message.is_letter(at)))
+}
+
+// It's said as letters, and was typed against the front of a number and no other, as in P1 or SE1.
+pub spec fn opens_code(message: Message, at: Size) -> Bool {
+  message.is_word(at)
+    and is_letters(message, at)
+    and message.is_number(at + 1)
+    and message.is_joined(at + 1)
+    and not (message.is_joined(at) and (message.is_number(at - 1) or is_letters(message, at - 1)))
+}
+
 // Finds the letters that are typed against the front of a number, as in P1 or P-1, so that they
 // aren't heard as the end of the one before. Those of 4A12 touch both, and stay with the first.
 pub fn find_opening_letters(edit message: Message) {
+  claim every at in 0..message.tokens.size {
+    if opens_code(message, at) { message.cues[at].opens_number }
+  }
+
   for at in 0..message.tokens.size {
     if not message.is_number(at) { continue }
-    front = if message.key(at - 1) == "-" and message.is_joined(at) { at - 1 } else { at }
+    front = if message.tokens.get(at - 1)?.content is :mark('-') and message.is_joined(at) {
+      at - 1
+    } else {
+      at
+    }
+
     var first = front
     while message.is_joined(first) and is_said_as_letters(message, first - 1) { first -= 1 }
 
