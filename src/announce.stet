@@ -76,6 +76,8 @@ fn say_text(edit speech: Speech, text: Str, cue: Cue) {
 }
 
 fn say_content(edit speech: Speech, message: Message, at: Size) {
+  proved require at < message.tokens.size
+
   // The letter of 12B is heard while the crew still takes it for a part of the 12.
   proved require if follows_cardinal(message, at) { speech.is_in_number }
 
@@ -128,6 +130,10 @@ fn say_token(edit speech: Speech, message: Message, at: Size, aside: [Text]) {
 pub fn announce(line: Str, directory: Directory) -> Speech {
   // Every digit is spoken once, in its original order, and in the same number as it was typed.
   claim result.numbers() == tokens.typed_numbers(line.char_list())
+
+  // Nothing that's typed stops the filter.
+  claim never panics except [asides.spoken_district]
+  claim terminates
 
   typed = tokens.read(line)
   message = choose_cues(typed, directory)

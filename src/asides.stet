@@ -100,6 +100,7 @@ spec fn has_every_district(directory: Directory, said: [Size], listed: [Size]) -
 }
 
 fn listed_aside(message: Message, directory: Directory, span: Span) -> Aside {
+  proved require message.streets.has(span)
   proved require every index in span.listed { index < directory.streets.size }
 
   mistakable = span.listed.first_where(index => directory.is_mistakable(index)) else return Aside {}
@@ -114,6 +115,8 @@ fn listed_aside(message: Message, directory: Directory, span: Span) -> Aside {
 // The crew would take a new or mistyped street for the listed one that it sounds like. Words that
 // aren't its name may have been typed before it, so each shorter ending is tried too.
 fn unlisted_aside(message: Message, directory: Directory, span: Span) -> Aside {
+  proved require message.streets.has(span)
+
   if message.cues[span.start..span.end].any(cue => cue.role is :number(:highway)) {
     return Aside {}
   }
@@ -129,6 +132,7 @@ fn unlisted_aside(message: Message, directory: Directory, span: Span) -> Aside {
 }
 
 fn aside(message: Message, directory: Directory, span: Span) -> Aside {
+  proved require message.streets.has(span)
   proved require every index in span.listed { index < directory.streets.size }
 
   // The only districts that are given are those of the listed streets that it may be.
@@ -152,6 +156,8 @@ fn aside(message: Message, directory: Directory, span: Span) -> Aside {
 }
 
 fn Aside.phrases(self, directory: Directory) -> List<Text> {
+  proved require every index in @districts { index < directory.streets.size }
+
   var phrases = copy @spelled
   if @is_district_unknown { phrases.push("district unknown") }
   if not @districts.is_empty() {

@@ -5,7 +5,7 @@ import ./sounds
 import ./street { Street, lookup_key }
 
 // One way to type a street: its words from `from` up to `to`. The rest may be left out.
-pub data Form { street: Size, from: Size, to: Size }
+pub data Form { street: Size, from: Size, to: Size } where from < to
 
 pub fn Form.size(self) -> Int { @to - @from }
 
@@ -133,8 +133,9 @@ pub fn Directory.has_sound_alike(self, street: Street) -> Bool {
   if pronunciation.size > @most_sounds + 1 { return false }
 
   sounds.hearings(pronunciation).any(heard => {
-    @heard_as.get(heard) is some(others)
-      and others.any(other => not @streets[other].is_same_as(street))
+    others = @heard_as.get(heard) else return false
+    prove every other in others { other < @streets.size }
+    others.any(other => not @streets[other].is_same_as(street))
   })
 }
 
@@ -242,10 +243,14 @@ pub fn Directory.forms_at(self, keys: [Text]) -> List<Form> {
 
 // Returns how many of the street's words the form leaves out.
 pub fn Directory.omissions(self, form: Form) -> Int {
+  proved require form.street < @streets.size
+
   @streets[form.street].words.size - form.size()
 }
 
 // Returns whether it's only a part of what's listed, with no type to show that it's a street.
 pub fn Directory.is_bare(self, form: Form) -> Bool {
+  proved require form.street < @streets.size
+
   form.to == @streets[form.street].name_end and @omissions(form) > 0
 }

@@ -41,6 +41,8 @@ fn name_number(edit message: Message, at: Int, use: NumberUse) {
 
 // Returns the position of the number before a street, if that's likely to be a house's.
 fn find_house(message: Message, street: Span) -> Int? {
+  proved require 0 <= street.start < street.end <= message.tokens.size
+
   has_comma = message.key(street.start - 1) == ","
   at = try message.number_ending_at(street.start - if has_comma { 2 } else { 1 })
   if not may_be_house(message, at) { return none }
@@ -53,7 +55,9 @@ fn find_house(message: Message, street: Span) -> Int? {
 
 // Settles the two numbers around a slash, and returns where the house's is.
 fn settle_slash(edit message: Message, first: Int, second: Int) -> Int? {
-  proved require message.key(second - 1) == "/"
+  proved require message.is_number(first)
+    and message.is_number(second)
+    and message.key(second - 1) == "/"
 
   // In "12 1/2 Oak St", the slash makes a fraction.
   if message.is_cardinal(first) and message.is_number(first - 1) {
@@ -67,6 +71,8 @@ fn settle_slash(edit message: Message, first: Int, second: Int) -> Int? {
 
 // Returns whether the street has a house number.
 fn settle_house(edit message: Message, street: Span) -> Bool {
+  proved require 0 <= street.start < street.end <= message.tokens.size
+
   var house = find_house(message, street) else return false
   if message.key(house - 1) == "/" and message.number_ending_at(house - 2) is some(first) {
     house = settle_slash(edit message, first, house) else return false
@@ -90,6 +96,8 @@ fn settle_house(edit message: Message, street: Span) -> Bool {
 
 // A bare number is only taken for a unit if it ends an address, and is too short for a postcode.
 fn settle_trailing_unit(edit message: Message, street: Span, has_house: Bool) {
+  proved require 0 <= street.start < street.end <= message.tokens.size
+
   sign = street.end + if message.key(street.end) == "," { 1 } else { 0 }
   if message.key(sign) == "#" and message.is_cardinal(sign + 1) {
     name_number(edit message, sign + 1, :unit)

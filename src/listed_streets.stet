@@ -11,8 +11,7 @@ import ./street_context
 spec fn is_match(message: Message, directory: Directory, form: Form, start: Size) -> Bool {
   street = directory.streets.get(form.street) else return false
   end = start + form.to - form.from
-  is_form_of(directory.streets, form)
-    and end <= message.keys.size
+  has_room(message, directory, form, start)
     and starts_with_words(message.keys[start..], keys_of(directory.streets, form))
     and has_own_points(message, street, form, start)
     and (if form.to < street.type_end and form.to == street.name_end {
@@ -21,8 +20,13 @@ spec fn is_match(message: Message, directory: Directory, form: Form, start: Size
     and (if form.to - form.from < street.words.size { is_half_typed(message, street, start, end) })
 }
 
+// The form is one of the directory's, and the message has room for it at `start`.
+spec fn has_room(message: Message, directory: Directory, form: Form, start: Size) -> Bool {
+  is_form_of(directory.streets, form) and start + form.to - form.from <= message.keys.size
+}
+
 // If the street has a compass point, no other is typed beside it.
-spec fn is_half_typed(message: Message, street: Street, start: Int, end: Int) -> Bool {
+spec fn is_half_typed(message: Message, street: Street, start: Size, end: Size) -> Bool {
   if street.directions() returns listed {
     if directions_beside(message, start, end) returns typed {
       listed.is_empty() or every point in typed { listed.has(point) }
@@ -61,7 +65,7 @@ proof fn match_has_name(message: Message, directory: Directory, form: Form, star
 }
 
 // Returns the compass point that's typed just before `start`.
-fn direction_before(message: Message, start: Int) -> Text? {
+fn direction_before(message: Message, start: Size) -> Text? {
   if not message.is_leading_direction(start - 1) { return none }
   double = shorthand.double_point(message.key(start - 2), message.key(start - 1))
   if double is not none and message.is_leading_direction(start - 2) { return double }
@@ -69,7 +73,7 @@ fn direction_before(message: Message, start: Int) -> Text? {
 }
 
 // Returns the compass point that's typed at `end`.
-fn direction_after(message: Message, end: Int) -> Text? {
+fn direction_after(message: Message, end: Size) -> Text? {
   if not message.is_trailing_direction(end) { return none }
   double = shorthand.double_point(message.key(end), message.key(end + 1))
   if double is not none and message.is_trailing_direction(end + 1) { return double }
@@ -77,12 +81,14 @@ fn direction_after(message: Message, end: Int) -> Text? {
 }
 
 // Returns the compass points that are typed beside the tokens from `start` up to `end`.
-fn directions_beside(message: Message, start: Int, end: Int) -> List<Text> {
+fn directions_beside(message: Message, start: Size, end: Size) -> List<Text> {
   [direction_before(message, start), direction_after(message, end)].filter_map(point => point)
 }
 
 // Returns whether the form has only one half of a compass point, as W Oak St has of "N.W. Oak St".
-fn splits_double_point(message: Message, street: Street, form: Form, start: Int) -> Bool {
+fn splits_double_point(message: Message, street: Street, form: Form, start: Size) -> Bool {
+  proved require start + form.to - form.from <= message.keys.size
+
   end = start + form.size()
   splits_first = form.from < street.name_start
     and message.starts_double_point(start - 1)
@@ -94,7 +100,7 @@ fn splits_double_point(message: Message, street: Street, form: Form, start: Int)
 }
 
 // A name without its type needs a house number or a crossing, or else "at school" is School Rd.
-fn is_bare_street(message: Message, directory: Directory, start: Int, end: Int) -> Bool {
+fn is_bare_street(message: Message, directory: Directory, start: Size, end: Size) -> Bool {
   key = message.key(start)
   next = message.key(end)
 
@@ -141,6 +147,7 @@ spec fn has_own_points(message: Message, street: Street, form: Form, start: Int)
 
 // Returns whether the form, whose words were typed at `start`, is the half that's meant there.
 fn is_right_half(message: Message, street: Street, form: Form, start: Size) -> Bool {
+  proved require start + form.to - form.from <= message.keys.size and form.to <= street.words.size
   claim if result { has_own_points(message, street, form, start) }
   claim if result and form.to - form.from < street.words.size {
     is_half_typed(message, street, start, start + form.to - form.from)
@@ -178,7 +185,9 @@ fn is_right_half(message: Message, street: Street, form: Form, start: Size) -> B
 }
 
 // Returns whether no other rule has a better claim to the form's tokens.
-fn is_free(message: Message, form: Form, start: Int) -> Bool {
+fn is_free(message: Message, form: Form, start: Size) -> Bool {
+  proved require start + form.to - form.from <= message.keys.size
+
   end = start + form.size()
   for at in start..end {
     if at > start and not message.is_open(at) { return false }
@@ -192,6 +201,8 @@ fn is_free(message: Message, form: Form, start: Int) -> Bool {
 
 // Returns whether the form, whose words were typed at `start`, is the street that's meant there.
 fn fits(message: Message, directory: Directory, form: Form, start: Size) -> Bool {
+  proved require has_room(message, directory, form, start)
+
   street = directory.streets[form.street]
   end = start + form.size()
   if message.is_cardinal(start)
@@ -216,7 +227,8 @@ fn prefer(forms: [Form], is_wanted: fn(Form) -> Bool) -> List<Form> {
 
 // Returns the longest of the forms. A half whose compass point was typed, on either side, hides the
 // street that has none. Then a street that's typed in full hides any that aren't.
-fn closest(message: Message, directory: Directory, forms: [Form], start: Int) -> List<Form> {
+fn closest(message: Message, directory: Directory, forms: [Form], start: Size) -> List<Form> {
+  proved require every form in forms { has_room(message, directory, form, start) }
   claim every form in result { forms.has(form) }
 
   size = forms.map(form => form.size()).max() else return []
@@ -230,14 +242,20 @@ fn best_forms(message: Message, directory: Directory, start: Size) -> List<Form>
   claim every form in result { is_match(message, directory, form, start) }
 
   if not message.is_open(start) or message.is_number_letter(start) { return [] }
-  forms = directory.forms_at(message.keys_from(start))
-    .filter(form => fits(message, directory, form, start))
+  var forms = List<Form>()
+  for form in directory.forms_at(message.keys_from(start)) {
+    if fits(message, directory, form, start) { forms.push(form) }
+  }
+
   closest(message, directory, forms, start)
 }
 
 // Returns the role of the token that's `offset` words into the forms. If they differ about what an
 // abbreviation stands for, the list hasn't settled it.
 fn role_of(message: Message, directory: Directory, forms: [Form], start: Int, offset: Int) -> Role {
+  proved require 0 <= offset
+    and (any form in forms { offset < form.size() })
+    and every form in forms { is_name_typed(message.keys, directory.streets, form, start) }
   claim if result is :words(said) {
     every form in forms {
       if offset < form.size() {
@@ -264,7 +282,8 @@ fn role_of(message: Message, directory: Directory, forms: [Form], start: Int, of
 // Unless it's the east half, an E may as well be the letter of a house or a unit, as in
 // "12 E Oak St" or "12 Oak St E".
 fn settle_directions(edit message: Message, start: Int, end: Int, is_east: Bool) -> Int {
-  claim start - 1 <= result <= start
+  proved require 0 <= start < end <= message.tokens.size
+  claim 0 <= result and start - 1 <= result <= start
 
   if not is_east
       and message.key(end) == "e"
@@ -307,15 +326,12 @@ pub fn settle(edit message: Message, directory: Directory) {
   proved require message.streets.is_empty()
   claim are_names_typed(message.keys, message.streets, directory.streets)
 
-  var start: Size = 0
-  while start < message.tokens.size {
+  for start in 0..message.tokens.size {
     invariant are_names_typed(message.keys, message.streets, directory.streets)
 
+    if message.is_in_street(start) { continue }
     forms = best_forms(message, directory, start)
-    if forms.is_empty() or message.is_in_street(start) {
-      start += 1
-      continue
-    }
+    if forms.is_empty() { continue }
 
     prove every form in forms { is_name_typed(message.keys, directory.streets, form, start) } by {
       match_has_name(message, directory, form, start)
@@ -338,17 +354,16 @@ pub fn settle(edit message: Message, directory: Directory) {
     may_be_saint = last > start and street_context.may_be_saint(message, start, last)
     if may_be_saint or not rivals.is_empty() { message.set_role(last, :letters) }
     settle_street(edit message, directory, forms, start)
-    start = last + 1
     if not rivals.is_empty() {
       after_title = rivals.map(form => Form { ..form, from: form.from + 1 })
-      others = best_forms(message, directory, start)
+      others = best_forms(message, directory, last + 1)
       prove every form in others {
-        is_name_typed(message.keys, directory.streets, form, start)
+        is_name_typed(message.keys, directory.streets, form, last + 1)
       } by {
-        match_has_name(message, directory, form, start)
+        match_has_name(message, directory, form, last + 1)
       }
 
-      settle_street(edit message, directory, after_title + others, start)
+      settle_street(edit message, directory, after_title + others, last + 1)
     }
   }
 }

@@ -45,6 +45,8 @@ pub type Message {
     }
   }
 
+  claim every span in @streets { 0 <= span.start < span.name_end <= span.end <= @tokens.size }
+
   // No rule turns a tied letter into a compass point.
   claim every at, is_tied in @ties {
     if is_tied { keeps_letter(@cues[at].role) }
@@ -93,20 +95,27 @@ pub fn Message.tie(edit self, take ties: List<Bool>) {
 }
 
 pub fn Message.set_role(edit self, at: Int, take role: Role) {
+  proved require 0 <= at < @tokens.size
   proved require if @is_tied(at) { keeps_letter(role) }
 
   @cues[at].role = role
 }
 
-pub fn Message.pause_before(edit self, at: Int) { @cues[at].pauses_before = true }
+pub fn Message.pause_before(edit self, at: Int) {
+  proved require 0 <= at < @tokens.size
+
+  @cues[at].pauses_before = true
+}
 
 pub fn Message.lead_in(edit self, at: Int, words: Str) {
+  proved require 0 <= at < @tokens.size
   proved require not ends_number(@tokens, @keys, at)
 
   @cues[at].lead_in = words
 }
 
 pub fn Message.open_number(edit self, at: Int) {
+  proved require 0 <= at < @tokens.size
   proved require not ends_number(@tokens, @keys, at)
 
   @cues[at].opens_number = true
@@ -205,7 +214,7 @@ pub fn Message.starts_code(self, at: Int) -> Bool {
 
 // Returns whether what looks like a compass point goes with the tokens after it, and so not with a
 // street before it: S4, W42nd St, "S gate", "S of Elm St" or "S.E. of Elm St".
-pub fn Message.belongs_to_next(self, at: Int) -> Bool {
+pub fn Message.belongs_to_next(self, at: Size) -> Bool {
   next = at + 1
   is_half_point = @is_joined(next) and shorthand.direction(@key(next)) is not none
   last = if is_half_point { next } else { at }
@@ -217,12 +226,15 @@ pub fn Message.belongs_to_next(self, at: Int) -> Bool {
 
 // Pauses after a token, unless the next one carries on from it, as in 4-6.
 pub fn Message.end_phrase(edit self, last: Int) {
+  proved require 0 <= last < @tokens.size
+
   @cues[last].pauses_after = not (@key(last + 1) is "-" | "/" | "." | ":" and @is_joined(last + 1))
 }
 
 // Settles a number along with its letter, if it has one, and returns the position of the last.
 pub fn Message.settle_number(edit self, at: Int, use: NumberUse) -> Int {
   proved require @is_number(at)
+  claim at <= result < @tokens.size
 
   @cues[at].role = :number(use)
   last = if @is_number_letter(at + 1) { at + 1 } else { at }
@@ -249,6 +261,7 @@ pub fn Message.is_trailing_direction(self, at: Int) -> Bool {
 // Records a street, along with any direction of travel beside it, any compass point after it, and
 // the N of an N.W. before it.
 pub fn Message.mark_street(edit self, first: Int, name_end: Int, take listed: List<Size> = []) {
+  proved require 0 <= first < name_end <= @tokens.size
   claim @streets.last() is some(span)
     and @streets == (old self).streets + [span]
     and span.listed == old listed
@@ -271,7 +284,7 @@ pub fn Message.mark_street(edit self, first: Int, name_end: Int, take listed: Li
   // Nothing may be said between a number and its letter, as in Pier 9B.
   var end = if @is_number_letter(name_end) { name_end + 1 } else { name_end }
   while end < name_end + 2 and @is_word(end) and @is_open(end) and not @starts_code(end) {
-    invariant not ends_number(@tokens, @keys, end)
+    invariant name_end <= end <= @tokens.size and not ends_number(@tokens, @keys, end)
 
     compass_point = if @is_trailing_direction(end) { @compass_point(end) } else { none }
     word = compass_point else shorthand.heading(@key(end)) else break

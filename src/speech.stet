@@ -171,6 +171,9 @@ pub fn Speech.text(self) -> Text {
   // others, and hears no other digit.
   claim crew.numbers_heard(result) == numbers_said(@parts).map(said => said.digits)
 
+  claim never panics
+  claim terminates
+
   var text = "", is_paused = false
   proof crew.hears_one_word([])
   for at, part in @parts {

@@ -59,7 +59,9 @@ pub fn is_name(message: Message, at: Int) -> Bool {
 }
 
 // Returns where the name that ends before `end` starts, which is `end` if there's no name.
-fn name_start(message: Message, end: Int) -> Int {
+fn name_start(message: Message, end: Size) -> Int {
+  claim end - max_name_words <= result <= end and (result == end or result >= 0)
+
   // A number without its ending is a name after a compass point or a house number: W 42 St.
   if message.is_cardinal(end - 1) and message.is_open(end - 2) {
     if shorthand.direction(message.key(end - 2)) is not none { return end - 2 }
@@ -83,11 +85,11 @@ fn name_start(message: Message, end: Int) -> Int {
   start
 }
 
-pub fn has_house(message: Message, start: Int) -> Bool {
+pub fn has_house(message: Message, start: Size) -> Bool {
   message.is_cardinal(if message.is_number_letter(start - 1) { start - 2 } else { start - 1 })
 }
 
-fn what_is_before(message: Message, at: Int) -> Before {
+fn what_is_before(message: Message, at: Size) -> Before {
   start = name_start(message, at)
   if start == at {
     return if has_house(message, at) { :number } else { :nothing }
@@ -106,7 +108,7 @@ fn what_is_before(message: Message, at: Int) -> Before {
 }
 
 // Returns whether a name starts here and is followed by a street's type.
-pub fn starts_street(message: Message, at: Int) -> Bool {
+pub fn starts_street(message: Message, at: Size) -> Bool {
   for end in at + 1..=at + max_name_words {
     if not is_name(message, end - 1) or shorthand.is_incident_word(message.key(end - 1)) { break }
     if shorthand.street_type(message.key(end)) is not none { return true }
@@ -115,7 +117,7 @@ pub fn starts_street(message: Message, at: Int) -> Bool {
   false
 }
 
-fn what_is_after(message: Message, at: Int) -> After {
+fn what_is_after(message: Message, at: Size) -> After {
   next = at + 1
   key = message.key(next)
   if not message.is_word(next) or not is_name(message, next) { return :nothing }
@@ -132,7 +134,7 @@ fn what_is_after(message: Message, at: Int) -> After {
 }
 
 // Returns whether a word that isn't also a title ends a street's name here.
-fn ends_street(message: Message, at: Int) -> Bool {
+fn ends_street(message: Message, at: Size) -> Bool {
   start = name_start(message, at)
   if start == at { return false }
   if shorthand.is_firm_type(message.key(at)) { return true }
@@ -157,12 +159,12 @@ pub fn is_final_type(message: Message, at: Int) -> Bool {
 }
 
 // Returns whether a number with no ordinal ending may be a street's name, as in "W 42 St".
-pub fn may_be_street_number(message: Message, at: Int) -> Bool {
+pub fn may_be_street_number(message: Message, at: Size) -> Bool {
   is_type_here(message, at + 1) and not is_type_here(message, at + 2)
 }
 
 // Returns whether the words before `at` are a house number and the start of a name.
-fn continues_address(message: Message, at: Int) -> Bool {
+fn continues_address(message: Message, at: Size) -> Bool {
   message.is_word(at - 1)
     and what_is_before(message, at) is :address
     and message.number_ending_at(name_start(message, at) - 1) is some(number)
@@ -170,12 +172,12 @@ fn continues_address(message: Message, at: Int) -> Bool {
 }
 
 // Returns whether a type follows, as it does the Oak Grove of "Oak Grove Rd".
-pub fn runs_into_type(message: Message, end: Int) -> Bool {
+pub fn runs_into_type(message: Message, end: Size) -> Bool {
   not shorthand.is_firm_type(message.key(end - 1)) and is_type_here(message, end)
 }
 
 // Returns whether the words on either side suggest a longer name, of which these are only a part.
-pub fn is_inside_longer_name(message: Message, start: Int, end: Int) -> Bool {
+pub fn is_inside_longer_name(message: Message, start: Size, end: Size) -> Bool {
   if runs_into_type(message, end) { return true }
   previous = start - 1
   key = message.key(previous)
@@ -192,14 +194,14 @@ pub fn is_inside_longer_name(message: Message, start: Int, end: Int) -> Bool {
 
 // Returns whether the St that ends a listed street may belong to a place instead, as it may in
 // "Church St Marys Hospital".
-pub fn may_be_saint(message: Message, start: Int, at: Int) -> Bool {
+pub fn may_be_saint(message: Message, start: Size, at: Size) -> Bool {
   what_is_after(message, at) is :saint
     and not starts_street(message, at + 1)
     and not has_house(message, start)
 }
 
 // Returns whether a title that isn't also a street's type, such as Mt, has a name to go with it.
-fn is_title_here(message: Message, at: Int) -> Bool {
+fn is_title_here(message: Message, at: Size) -> Bool {
   if message.key(at + 1) == "st" { return what_is_after(message, at + 1) is :saint }
   match what_is_after(message, at) {
     :saint | :street => true
@@ -208,7 +210,7 @@ fn is_title_here(message: Message, at: Int) -> Bool {
   }
 }
 
-fn settle_street(edit message: Message, type_at: Int, street_type: Str) {
+fn settle_street(edit message: Message, type_at: Size, street_type: Str) {
   proved require shorthand.street_type(message.key(type_at)) is not none
   claim adds_no_matches((old message).streets, message.streets)
 

@@ -1,4 +1,6 @@
 import csv
+import ./announce { announce }
+import ./directory { Directory }
 
 test "columns are found by name, as a spreadsheet would save them" {
   streets =
@@ -16,4 +18,17 @@ test "a bad row is refused, with its line" {
 
   expect parse("street,district\nOak St, - ") fails BadRow { line: 2, problem: :no_district }
   expect parse("street,district\nOak St") fails csv.ParseError { line: 2, .. }
+}
+
+// The proof that no message stops the filter leaves this to the check on the list.
+test "any district that's accepted can be said" (district: Text) {
+  quoted = district.replace("\"", "\"\"")
+  streets = parse("street,district\nMain St,\"{quoted}\"\nMaine St,Docks") catch e {
+    expect e is BadRow(_) and not district.char_list().any(c => c is 'a'..='z' | '0'..='9')
+    return
+  }
+
+  expect announce("Main St", Directory.new(streets))
+    .text()
+    .starts_with("Main Street, spelled M A I N, in")
 }
