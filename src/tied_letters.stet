@@ -38,6 +38,8 @@ fn is_street_name(message: Message, directory: Directory, at: Int) -> Bool {
   message.is_ordinal(at)
     or highways.starts_highway(message, at)
     or street_context.is_final_type(message, at + 1)
+    or (shorthand.is_firm_type(message.key(at + 1))
+      and shorthand.is_compass_letters(message.key(at + 2)))
     or not names_at(message, directory, at).is_empty()
 }
 
@@ -48,6 +50,14 @@ fn starts_street(message: Message, directory: Directory, at: Int) -> Bool {
     or highways.is_owner(key)
   is_street_name(message, directory, at)
     or (may_open_name and is_street_name(message, directory, at + 1))
+}
+
+// Returns whether it's the rest of an address, as in Apt 4, #4 or exit 12.
+fn names_number(message: Message, at: Int) -> Bool {
+  key = message.key(at)
+  is_label =
+    key == "#" or shorthand.is_way_in(key) or (key != "u" and shorthand.unit(key) is not none)
+  is_label and message.is_number(at + 1)
 }
 
 fn ends_street(message: Message, directory: Directory, at: Int) -> Bool {
@@ -83,7 +93,8 @@ fn is_tied_to_next(message: Message, directory: Directory, at: Int) -> Bool {
   next = at + 1
   key = message.key(next)
   if is_link(key) {
-    return message.starts_letter_pair(at) or not starts_street(message, directory, at + 2)
+    if message.starts_letter_pair(at) { return true }
+    return not starts_street(message, directory, at + 2) and not names_number(message, at + 2)
   }
 
   // The W of W42nd St is a compass point, though not of the street before it.

@@ -123,6 +123,11 @@ test "two streets that cross may each have a compass point beside the sign" {
     == "{said("Ash St N")}, and {said("S Willow Dr")}"
 }
 
+test "a sign before the rest of an address doesn't tie a compass point" {
+  message = "Willow Dr S{each("/", " / ", " & ")}{each("Apt 4", "#4", "exit 12", "Birch Rd W")}"
+  expect said(message).starts_with(said("Willow Dr S"))
+}
+
 test "punctuation doesn't tie a compass point" {
   for mark in [",", ", ", ";", ":", "! ", "?", " - ", " (", ")", "\""] {
     expect said("fall{mark}S Willow Dr").contains(said("S Willow Dr"))
