@@ -64,6 +64,12 @@ test "titles, letters and numbers aren't spelled" {
   expect said_with(rows, "12 4th St") == "number one two, on fourth Street, in Hill"
 }
 
+test "each word of a name is spelled, and each word of a district is said" {
+  rows: [Str] = ["Pine Hurst Rd,Hill & Dale", "Pinehurst Rd,Docks"]
+  expect said_with(rows, "Pine Hurst Rd")
+    == "Pine Hurst Road, spelled P I N E, H U R S T, in Hill and Dale"
+}
+
 test "a district is made speakable too, and its number is kept from the message's" {
   rows: [Str] = ["Beach Rd,Zone 12", "Beech Rd,ST KILDA", "Peach Rd,SW1"]
   expect said_with(rows, "Beach Rd 4")

@@ -232,8 +232,9 @@ fn closest(message: Message, directory: Directory, forms: [Form], start: Size) -
   claim every form in result { forms.has(form) }
 
   size = forms.map(form => form.size()).max() else return []
-  has_point = not directions_beside(message, start, start + size).is_empty()
   longest = forms.filter(form => form.size() == size)
+  if longest.size == 1 { return longest }
+  has_point = not directions_beside(message, start, start + size).is_empty()
   halves = prefer(longest, form => has_point and directory.streets[form.street].has_directions())
   prefer(halves, form => directory.omissions(form) == 0)
 }

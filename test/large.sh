@@ -27,3 +27,8 @@ timeout 60 "$PROGRAM" streets.csv < long > speech
 awk 'BEGIN { for (i = 0; i < 100000; i++) printf "bad"; print " Rd"; print "7" }' > word
 timeout 20 "$PROGRAM" streets.csv < word > speech
 [ "$(tail -n 1 speech)" = seven ]
+
+# Each letter here has to be checked against the streets on both sides of it.
+awk 'BEGIN { for (i = 0; i < 50000; i++) printf "sx/s Main St n & v "; print "" }' > tied
+timeout 60 "$PROGRAM" streets.csv < tied > speech
+[ "$(grep -o 'S Main Street, spelled M A I N, in Northside, N and V' speech | wc -l)" -eq 50000 ]
