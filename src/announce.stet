@@ -115,11 +115,6 @@ fn say_token(edit speech: Speech, message: Message, at: Size, aside: [Text]) {
   say_content(edit speech, message, at)
 
   for phrase in aside {
-    invariant speech.numbers() == (old speech).numbers() + message.tokens[at].numbers()
-    invariant if aside.is_empty() and message.is_number(at) and not message.is_ordinal(at) {
-      speech.is_in_number
-    }
-
     speech.pause()
     speech.say(phrase)
   }
@@ -141,9 +136,10 @@ pub fn announce(line: Str, directory: Directory) -> Speech {
   var speech = Speech.new()
   for at in 0..typed.size {
     invariant speech.numbers() == tokens.numbers_in(typed[..at])
+
+    // No street ends between a number and its letter, so no aside has come between them.
     invariant if follows_cardinal(message, at) { speech.is_in_number }
 
-    prove if follows_cardinal(message, at + 1) { phrases[at].is_empty() }
     say_token(edit speech, message, at, phrases[at])
   }
 

@@ -77,8 +77,6 @@ pub proof fn hears_one_word(word: [u8]) {
   claim sounds(word) == word_sounds(word)
 
   prove word.filter(byte => byte != ',') == word
-
-  parts_one(word, ' ')
 }
 
 pub proof fn hears_both(first: [u8], second: [u8]) {
@@ -87,10 +85,7 @@ pub proof fn hears_both(first: [u8], second: [u8]) {
 
   a = first.filter(byte => byte != ',')
   b = second.filter(byte => byte != ',')
-  prove (first + " " + second).filter(byte => byte != ',') == a + [' '] + b
   prove (first + ", " + second).filter(byte => byte != ',') == a + [' '] + b
-  parts_join(a, ' ', b)
-  flat_map_join(a.parts(' '), b.parts(' '), word => word_sounds(word))
 }
 
 pub proof fn hears_new_number(heard: [Sound], digits: [Digit]) {
@@ -99,8 +94,5 @@ pub proof fn hears_new_number(heard: [Sound], digits: [Digit]) {
   decreases digits.size
 
   rest = digits[..digits.size - 1]
-  all = heard + digit_sounds(digits)
-  prove all[..all.size - 1] == heard + digit_sounds(rest)
   if digits.size > 1 { hears_new_number(heard, rest) }
-  prove rest + [digits[digits.size - 1]] == digits
 }

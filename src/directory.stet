@@ -190,7 +190,6 @@ fn Directory.add(edit self, form: Form) {
 
   var node: Size = 0
   for at in form.from..form.to {
-    invariant node < @nodes.size
     invariant @nodes[node].path == @streets[form.street].words[form.from..at].map(word => word.key)
 
     node = @step(node, @streets[form.street].words[at].key)

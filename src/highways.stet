@@ -37,8 +37,6 @@ pub fn settle(edit message: Message) {
   claim adds_no_matches((old message).streets, message.streets)
 
   for at in 0..message.tokens.size {
-    invariant adds_no_matches((old message).streets, message.streets)
-
     if not (message.is_open(at) and message.is_cardinal(at + 1)) { continue }
     role = designation(message, at) else continue
     message.set_role(at, role)

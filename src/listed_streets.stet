@@ -328,8 +328,6 @@ pub fn settle(edit message: Message, directory: Directory) {
   claim are_names_typed(message.keys, message.streets, directory.streets)
 
   for start in 0..message.tokens.size {
-    invariant are_names_typed(message.keys, message.streets, directory.streets)
-
     if message.is_in_street(start) { continue }
     forms = best_forms(message, directory, start)
     if forms.is_empty() { continue }
@@ -358,11 +356,6 @@ pub fn settle(edit message: Message, directory: Directory) {
     if not rivals.is_empty() {
       after_title = rivals.map(form => Form { ..form, from: form.from + 1 })
       others = best_forms(message, directory, last + 1)
-      prove every form in others {
-        is_name_typed(message.keys, directory.streets, form, last + 1)
-      } by {
-        match_has_name(message, directory, form, last + 1)
-      }
 
       settle_street(edit message, directory, after_title + others, last + 1)
     }

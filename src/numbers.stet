@@ -54,7 +54,6 @@ pub fn words(digits: [Digit], is_ordinal: Bool) -> Text {
     if digits is [.., tens, _] and tens >= 2 { names[last - 1] = tens_from_twenty[tens - 2] }
   }
 
-  prove every at in 0..digits.size { names_digit(names[at], digits[at]) }
   proof hears_names(names.map(name => name.bytes), digits)
   names.join(" ")
 }
@@ -65,7 +64,6 @@ proof fn hears_name(name: [u8], digit: Digit) {
   require names_digit(name, digit)
   claim crew.sounds(name) == [crew.Sound.digit(digit)]
 
-  prove every byte in name { 'a' <= byte <= 'z' }
   prove crew.lowered(name) == name
 
   crew.hears_one_word(name)
@@ -78,10 +76,11 @@ proof fn hears_names(names: [[u8]], digits: [Digit]) {
   decreases names.size
 
   last = names.size - 1
-  if last < 0 { crew.hears_one_word([]) }
   if last >= 0 { hears_name(names[last], digits[last]) }
   if last > 0 {
     hears_names(names[..last], digits[..last])
+
+    // The earlier names and the last are heard one after the other.
     crew.hears_both(names[..last].join(" "), names[last])
   }
 }

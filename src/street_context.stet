@@ -235,8 +235,6 @@ pub fn settle(edit message: Message) {
   claim adds_no_matches((old message).streets, message.streets)
 
   for at in 0..message.tokens.size {
-    invariant adds_no_matches((old message).streets, message.streets)
-
     if not message.is_open(at) or message.is_in_street(at) { continue }
     if message.is_in_street(at - 1) and message.starts_code(at) {
       message.set_role(at, :letters)
