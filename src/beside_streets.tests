@@ -120,6 +120,14 @@ test "only a house number is a sign of a longer name" {
   expect said("12 MLK Blvd") == "number one two, M L K Boulevard"
 }
 
+test "the letters that end a postcode aren't the start of the next street's name" {
+  street = each("Main St", "Willow Dr", "Ash St N", "St Johns Rd", "Oak Rd")
+  code = each("7PB", "SE1 7PB", "1AA")
+
+  // The "at" makes the capitals stand out, as the street's small letters do.
+  expect said("{code} {street}") == "{said("at {code}").trim_prefix("at ")} {said(street)}"
+}
+
 test "a listed name may have a word such as block in it" {
   rows: [Str] = ["Block Rd", "Yom Tov Ave", "Oak St"]
   expect said_with(rows, "12 Block Rd") == "number one two, Block Road"
