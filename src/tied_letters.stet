@@ -138,6 +138,11 @@ fn is_tied(message: Message, directory: Directory, at: Size) -> Bool {
 
   if not message.is_word(at) or not shorthand.is_compass_letters(message.key(at)) { return false }
 
+  // An apostrophe after a letter is kept in its word.
+  if message.tokens[at].content is :word(word) and (word.contains("'") or word.contains("’")) {
+    return true
+  }
+
   // The two letters of N.W. don't tie each other.
   first = if message.is_joined(at) and message.starts_double_point(at - 1) { at - 1 } else { at }
   last = if message.is_joined(at + 1) and message.starts_double_point(at) { at + 1 } else { at }

@@ -42,13 +42,20 @@ fn shorthand_from(letter: Str) -> List<Text> {
     if other != "2" { typed.extend(["{letter}.{other}", "{letter}-{other}"]) }
   }
 
+  for mark in tying_marks.chars { typed.push("{letter}{mark}") }
   for mark in ",;:".chars { typed.push("{letter}{mark}v") }
   typed
 }
 
 // Returns shorthand that ends with the letter.
 fn shorthand_to(letter: Str) -> List<Text> {
-  var typed: List<Text> = ["7{letter}", "#{letter}", "type-{letter}", "v.f.{letter}."]
+  var typed: List<Text> = [
+    "rock {letter}'",
+    "7{letter}",
+    "#{letter}",
+    "type-{letter}",
+    "v.f.{letter}.",
+  ]
   for other in ["v", "a", "sx", "fall", "80"] {
     for mark in tying_marks.chars { typed.push("{other}{mark}{letter}") }
   }
@@ -77,7 +84,9 @@ test "no shorthand after a street gives it a compass point, or changes its distr
   street = each(streets)
   alone = bearings_heard(street, town)
   for typed in shorthand_from(each(points)) {
-    for rest in ["", " stroke", " Elm St"] {
+    // A sign with a street straight after it is a crossing.
+    is_crossing = "/&+=".chars.any(sign => typed.ends_with("{sign}"))
+    for rest in ["", " stroke", if is_crossing { " stroke Elm St" } else { " Elm St" }] {
       message = "{street} {typed}{rest}"
       expect (message, bearings_heard(message, town)) == (message, alone)
     }
