@@ -5,6 +5,11 @@
   listed name as typed, though it may mean "with". "w/" is never West.
 - **Is "Willow Dr S E of Elm St" southeast of Elm St?** We assume not: with a space between them,
   only the E belongs to "of". Both letters of "S.E. of" do.
+- **Is the S of "Willow Dr S / chest pain" South?** We assume not, since it can't be told from
+  "n / vomiting". Both districts are given, which is safer than the wrong one.
+- **Is a letter with only spaces or a comma around it ever other shorthand?** We assume not, so
+  "Willow Dr n, v" and "hep e Willow Dr" choose a half. In "Ash St N Willow Dr", the N is Ash St's
+  if the list has Ash St N.
 
 ## Rules that must always hold
 1. The crew hears every digit that I typed, once and in the order that I typed it.
@@ -25,6 +30,8 @@
 - "Then" is put between two numbers that have no word between them. A letter, or a word that sounds
   like a digit, doesn't count as one, so 4A12 is "four A, then one two". It goes before letters that
   touch only the second number, so "4 P1" and "4,P1" are "four, then P one".
+- A typed word that numbers are said with, such as seven, fifth or twenty, counts as a number there.
+- The letter of 4U or 4I is no unit or Interstate, unless it touches the next number too.
 - An ordinal is said as one if each digit keeps its word: "forty second". Otherwise it's digits,
   followed by "T H" unless it names a street or a floor.
 - A number just before a street is a house's, unless a word such as code, exit or male comes before
@@ -49,19 +56,30 @@
   Oak St and Oak Ave count. So does one street in two districts, but not N and S Oak St in one.
 - A title, a single letter or a number isn't spelled. A numbered highway never gets a district.
 - If a street may be in several districts, all are said, joined by "or". If one of them was typed
-  straight after the street, none is added.
+  straight after the street, none is added, unless it's only a number or a letter.
+- A compass point chooses its half from either side of the street. If the list has only the street
+  as a whole, any compass point gets that district. N.W., "N W" and "north west" all mean NW.
+- An E beside a listed street is East if the list has that half. If it only has the whole street, an
+  E after it, or after a house number, is read as a letter.
 - A street may be typed without its compass point. It may be typed without its type after a house
   number, at a crossing, or as the whole message.
 - Two single letters joined by a slash, as in s/p, are read as letters with "slash" between, and
   neither is a compass point. Nor is a letter of N&V or N+V. They may still be a street's name, as
   in "Ave A/B St" or a listed L&N Dr.
+- Nor is a letter a compass point if it touches a number before it, a word, or any mark but plain
+  punctuation (7NW, e-bike, 80's, n=2), or if one mark and no space joins it to another letter
+  (n,v).
+- Nor is it before /, &, +, = or "and", or after one that follows a letter, as in "n & v". In all of
+  these it's still one if a street is on the other side, or Apt 4 or the like follows the sign. An
+  unlisted street only counts there if its name is one word, and it has a type such as Rd.
 - After a street, one or two letters typed against a plain number (S4, SE1) are read as letters,
   unless they name a unit or a highway (U4, I95) or are a word such as "at".
-- A compass point before "of" belongs to "of", and one typed against an ordinal (W42nd St) belongs
-  to that street. Neither is given to the street before it.
+- A compass point before of, side, end, corner or entrance belongs to that word, as does one before
+  a door, exit, gate or platform with no number. One typed against an ordinal (W42nd St) belongs to
+  that street. None is given to the street before it.
 - A listed name isn't matched inside what looks like a longer one, as in "Old Hill Rd" or
-  "12 Spring Hill Rd". A number that can't be a house's, as in M4, P1, 45M or 14:30, is no sign of a
-  longer name. One that may be, as in 12-14, still is.
+  "12 Spring Hill Rd". A number that can't be a house's, as in M4, P1, 45M, 14:30 or Hwy 9, is no
+  sign of a longer name, and nor are the two letters that end 7PB. 12-14 may be a house's, so it is.
 - Straight after a number, blk, block, yom, yof, pts and veh are no part of a street's name, unless
   a listed name has them, and that number isn't a house's. There blk is said "block".
 - A street list with a bad row is refused whole, since a skipped street would never be spelled.

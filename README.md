@@ -27,6 +27,10 @@ listed name has them. Any other word between a number and a street may be taken 
 name, so `2 dogs Main St` is heard as house 2 of a street whose district is unknown. A comma before
 the street prevents this: `2 dogs, Main St`.
 
+A compass point that may be a part of other shorthand is read as a letter, and the crew gets the
+districts of both halves. That includes `Willow Dr S / chest pain`, which looks like
+`Willow Dr s/sx`. A comma prevents this too: `Willow Dr S, chest pain`.
+
 ## The street list
 It's a UTF-8 CSV file whose first row names the columns `street` and `district`. Other columns are
 ignored. Give a street a row for each district that it's in. Names may be abbreviated, but write
@@ -40,24 +44,50 @@ The exit code is 0 when the input ends, 2 if the command line or the list is wro
 can't be read, and 3 if a message couldn't be written.
 
 ## What's proved
-- The numbers in the speech are the numbers that were typed: every digit, once and in order, with
-  no number split or joined to another.
-- There's a word between any two of those numbers, so a house's never runs into a unit's.
-- The next message isn't read until this one has been handed to standard output.
+The numbers are those of the rules in NOTES.md. Each entry says where its proof stops.
 
-The first two are about the speech as a list of parts. Turning the parts into English is only
-tested, and so is judging which words are clear enough to stand between numbers, as "unit" is and
-"to" isn't.
+- **Digits (1, 2).** In the line that's written, each typed number is heard whole, once, in order,
+  and apart from the others, by a crew that misses every pause, letter and word such as "to". It may
+  also hear numbers that were words, as in Seven Sisters Rd or a district's name. Those never run
+  into a typed one. That no other such words are added is only tested.
+- **Abbreviations (3).** An ambiguous one, such as St, Dr, Cr or N, is never passed on as it was
+  typed. If the rules for streets and units leave it, it's read as letters, except for a bearing
+  such as "S of". The list only expands one if all the streets that it may be agree. The rules of
+  thumb that judge a context, and the writing of the letters, are only tested.
+- **Spelling (4).** If a street is matched with the list, and a different one shares a rough
+  pronunciation with it, it's given a spelling and the district of every street that it may be. The
+  districts are left out only if one is judged to have been typed. That judgment, finding every
+  listed street in a message, and spelling an unlisted one are only tested.
+- **Districts (5).** A street is only given the districts of listed streets whose whole name was
+  typed there, so never a sound-alike's. If the match leaves out the type, no other type was typed
+  next. If it leaves out a listed compass point, no other was found beside it. Finding those,
+  choosing among the matches, and what each abbreviation may stand for are only tested.
+- **Not stopping (6).** Each message is handed to standard output before the next is read, and the
+  filter only ends without an error when its input does. No message makes the rewriting crash or
+  loop forever, memory permitting. One thing is checked at run time: that a district has a word or a
+  number. A list is refused if one hasn't, which is only tested.
+- **Compass points (7).** A letter that's found to be a part of other shorthand is never said as a
+  compass point or matched with a listed one, and isn't enough to have a half refused. A
+  letter after an apostrophe, or in a pair such as s/p, is always found. Finding the others, as in
+  s/sx or "n & v", is only tested, and so is keeping S4 and "S of" from the street before them.
+- **Letters of numbers (8).** No word is said between a number and a single letter that ends it, as
+  in 12B. A word always ends the number before by the time that letters such as the SE of SE1 are
+  read. Which letters are read as letters, and the cases 7PB, 1stB, P-1 and N.W.4, are only tested.
+
+For all but the digits, the proofs stop at what's chosen to be said. Wording it, as in "spelled
+M A I N, in Northside", and putting those words in the line are only tested.
 
 ## What's only tested
-- Choosing between Saint and Street, or house, unit and highway, and reading what's left letter by
-  letter. These are rules of thumb for English addresses.
-- Matching a message with the list, finding the streets that sound alike, and giving their
-  districts. The pronunciations are rough, and miss names that aren't said as they're spelled.
-- That shorthand such as s/p, S4 or "S of" doesn't choose one half of a street, and that a letter is
-  heard with the number that it was typed against.
-- That no message stops the filter, and that it keeps up with a list of 50,000 streets.
+Besides the above:
+- Choosing between house, unit and highway. These are rules of thumb for English addresses.
+- The pronunciations. They're rough, and miss names that aren't said as they're spelled.
+- Reading the street list, and keeping up with one of 50,000 streets.
+
+src/districts.tests draws street lists, and compares the whole line for each street and half with a
+plain model. src/tied_letters.tests tries each compass point against each mark, on both sides of a
+street.
 
 ## The code
 src/announce.stet runs the rules in order, and is the place to start. The words that they know are
-in src/shorthand.stet. NOTES.md has the open questions, and the smaller rules.
+in src/shorthand.stet, and src/crew.stet says what the proofs take a crew to hear. NOTES.md has the
+open questions, and the smaller rules.
