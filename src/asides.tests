@@ -90,3 +90,12 @@ test "an unlisted street that sounds like a listed one is spelled, and gets no d
 test "an unlisted street may be a sound longer than any that's listed" {
   expect said_with(["Oak St"], "Oaks Rd") == "Oaks Road, spelled O A K S, district unknown"
 }
+
+test "the whole street doesn't hide a half whose compass point may have been typed" {
+  rows: [Str] = ["Oak St,Hill", "N Oak St,Docks"]
+  expect said_with(rows, "12 Oak St N chest pain")
+    == "number one two, Oak Street, spelled O A K, in Hill or Docks, N chest pain"
+  expect said_with(rows, "P1/N Oak St")
+    == "P one slash N Oak Street, spelled O A K, in Hill or Docks"
+  expect said_with(rows, "Oak St n/v") == "Oak Street, spelled O A K, in Hill, N slash V"
+}
