@@ -171,3 +171,27 @@ test "a street whose St is shared gets the districts of both readings, and no ot
     }
   }
 }
+
+// Whatever makes a compass point doubtful, it may still be the street's.
+test "a half that may have been typed never loses its districts" (rows: List<Row>) {
+  texts = rows.map(row => "{row.place.typed()},{row.district.typed}")
+  town = directory_of(texts.map(text => text[..]))
+  for place in all_places() {
+    due = rows_meant(rows, place).filter(row => is_mistakable(rows, row))
+    typed = place.typed()
+    messages: [Text; 4] = if place.is_point_last {
+      ["{typed} diabetic", "{typed} / fall", "{typed} & fall", "{typed}/Spring Lake Blvd"]
+    } else {
+      ["P1/{typed}", "fall/{typed}", "12{typed}", "Apt {typed}"]
+    }
+
+    for message in messages {
+      speech = announce(message, town).text()
+      for row in due {
+        district = row.district.spoken
+        is_said = speech.contains("in {district}") or speech.contains("or {district}")
+        expect (message, speech, is_said) == (message, speech, true)
+      }
+    }
+  }
+}
