@@ -59,6 +59,8 @@
   straight after the street, none is added, unless it's only a number or a letter.
 - A compass point chooses its half from either side of the street. If the list has only the street
   as a whole, any compass point gets that district. N.W., "N W" and "north west" all mean NW.
+- If the list has both a street and a half of it, a compass point that's too doubtful to choose the
+  half gets the districts of both. One in s/p, s/sx, 80's or "S of" gets only the street's.
 - An E beside a listed street is East if the list has that half. If it only has the whole street, an
   E after it, or after a house number, is read as a letter.
 - A street may be typed without its compass point. It may be typed without its type after a house

@@ -85,6 +85,31 @@ fn directions_beside(message: Message, start: Size, end: Size) -> List<Text> {
   [direction_before(message, start), direction_after(message, end)].filter_map(point => point)
 }
 
+// Returns whether a compass point here could be a street's, as it can't in s/p, s/sx or 80's.
+fn may_be_point(message: Message, at: Int) -> Bool {
+  not message.starts_letter_pair(at)
+    and not message.starts_letter_pair(at - 2)
+    and message.keys_from(at) is not ["s", "/", "sx", ..]
+    and message.key(at - 1) is not "'" | "’"
+}
+
+// Returns every compass point that may be meant beside the tokens from `start` up to `end`, even
+// those that are too doubtful to choose a half.
+fn possible_directions(message: Message, start: Size, end: Size) -> List<Text> {
+  var points = List<Text?>()
+  if may_be_point(message, start - 1) {
+    points.push(shorthand.direction(message.key(start - 1)))
+    points.push(shorthand.double_point(message.key(start - 2), message.key(start - 1)))
+  }
+
+  if may_be_point(message, end) and not message.belongs_to_next(end) {
+    points.push(shorthand.direction(message.key(end)))
+    points.push(shorthand.double_point(message.key(end), message.key(end + 1)))
+  }
+
+  points.filter_map(point => point)
+}
+
 // Returns whether the form has only one half of a compass point, as W Oak St has of "N.W. Oak St".
 fn splits_double_point(message: Message, street: Street, form: Form, start: Size) -> Bool {
   proved require start + form.to - form.from <= message.keys.size
@@ -95,7 +120,7 @@ fn splits_double_point(message: Message, street: Street, form: Form, start: Size
     and message.is_leading_direction(start - 1)
   splits_last = form.to > street.type_end
     and message.starts_double_point(end - 1)
-    and (message.is_joined(end) or message.is_trailing_direction(end))
+    and (message.starts_sure_double_point(end - 1) or message.is_trailing_direction(end))
   splits_first or splits_last
 }
 
@@ -226,7 +251,8 @@ fn prefer(forms: [Form], is_wanted: fn(Form) -> Bool) -> List<Form> {
 }
 
 // Returns the longest of the forms. A half whose compass point was typed, on either side, hides the
-// street that has none. Then a street that's typed in full hides any that aren't.
+// street that has none. Then a street that's typed in full hides any that aren't, except for a half
+// whose compass point may have been typed.
 fn closest(message: Message, directory: Directory, forms: [Form], start: Size) -> List<Form> {
   proved require every form in forms { has_room(message, directory, form, start) }
   claim every form in result { forms.has(form) }
@@ -236,7 +262,12 @@ fn closest(message: Message, directory: Directory, forms: [Form], start: Size) -
   if longest.size == 1 { return longest }
   has_point = not directions_beside(message, start, start + size).is_empty()
   halves = prefer(longest, form => has_point and directory.streets[form.street].has_directions())
-  prefer(halves, form => directory.omissions(form) == 0)
+  if halves.all(form => directory.omissions(form) > 0) { return halves }
+  possible = possible_directions(message, start, start + size)
+  halves.filter(form => {
+    directory.omissions(form) == 0
+      or directory.streets[form.street].directions().any(point => possible.has(point))
+  })
 }
 
 fn best_forms(message: Message, directory: Directory, start: Size) -> List<Form> {

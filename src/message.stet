@@ -141,6 +141,11 @@ pub fn Message.starts_double_point(self, at: Int) -> Bool {
   shorthand.double_point(@key(at), @key(at + 1)) is not none
 }
 
+// The same, but not for "N W", whose letters may have nothing to do with each other.
+pub fn Message.starts_sure_double_point(self, at: Int) -> Bool {
+  @starts_double_point(at) and (@is_joined(at + 1) or not @is_letter(at))
+}
+
 // Returns whether it may be the compass point of a street that follows it.
 pub fn Message.is_leading_direction(self, at: Int) -> Bool {
   @is_open(at)
@@ -248,8 +253,7 @@ pub fn Message.is_trailing_direction(self, at: Int) -> Bool {
   if not @is_open(at) or @compass_point(at) is none or @belongs_to_next(at) { return false }
   if @key(at) == "w" and (@starts_letter_pair(at + 1) or @is_tied(at + 1)) { return false }
 
-  // The two letters of N.W. go together.
-  after = if @starts_double_point(at) and @is_joined(at + 1) { at + 2 } else { at + 1 }
+  after = if @starts_sure_double_point(at) { at + 2 } else { at + 1 }
   next = @key(after)
   not @is_word(after)
     or not @is_open(after)

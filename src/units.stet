@@ -10,7 +10,10 @@ fn settle_unit(edit message: Message, at: Int, name: Str) {
   has_sign = message.is_number_sign(at + 1)
   first = if has_sign { at + 2 } else { at + 1 }
   is_article = message.tokens.get(first)?.content is :word("a") and message.is_word(first + 1)
-  is_lettered = message.is_letter(first) and not is_article and message.key(at) != "u"
+  is_lettered = message.is_letter(first)
+    and not is_article
+    and message.key(at) != "u"
+    and not message.starts_sure_double_point(first)
   if not (message.is_cardinal(first) or is_lettered) { return }
 
   message.set_role(at, :words(name))
