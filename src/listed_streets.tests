@@ -72,3 +72,17 @@ test "a part of a longer name isn't matched" {
 test "the w of w/ doesn't choose the west half of a street" {
   expect matched(["Oak St E", "Oak St W"], each("Oak St w/ fall", "Oak St W/fall")) == [[0, 1]]
 }
+
+test "a house number isn't taken for a numbered street" {
+  expect matched(["Second Creek Rd", "Creek Rd"], "2 Creek Rd") == [[1]]
+  expect matched(["First St", "St Johns Rd"], "1 St Johns Rd") == [[1]]
+  expect matched(["12th Ave", "Ave C"], "12 Ave C") == [[1]]
+  expect matched(["12th Ave", "Ave N"], each("40 12 Ave N", "12 Ave")) == [[0]]
+}
+
+test "an avenue's letter isn't taken for a unit, an Interstate or with" {
+  expect said_with(["Ave U"], "9 Ave U 4") == "number nine, Avenue U, unit four"
+  expect said_with(["Ave I"], "Ave I 2 pts") == "Avenue I, two P T S"
+  expect matched(["Ave W", "Elm St"], "Ave W/Elm St") == [[0], [1]]
+  expect said_with(["Ave U"], "9 Oak Ave U 4") == "number nine, Oak Avenue, unit four"
+}
