@@ -1,0 +1,92 @@
+// Checks that each street gets its own district, in a town whose names can be read into each other.
+import ./announce { announce }
+import ./directory { Directory }
+import ./sample { directory_of }
+
+const names: [Str] = [
+  "Main St",
+  "First St",
+  "Second Ave",
+  "Second Creek Rd",
+  "Creek Rd",
+  "5th Ave",
+  "12th Ave",
+  "12th St",
+  "Ave A",
+  "Ave C",
+  "Ave E",
+  "Ave I",
+  "Ave N",
+  "Ave U",
+  "Ave W",
+  "Ave X",
+  "Avenue Rd",
+  "Ave of the Americas",
+  "Broadway",
+  "Broadway Ct",
+  "St Johns Rd",
+  "St Clair St",
+  "Dr King Blvd",
+  "King St",
+  "Ft Hill Rd",
+  "Hill Rd",
+  "Old Mill Rd",
+  "Mill St",
+  "Old St",
+  "North Rd",
+  "E St",
+  "U St",
+  "West End Ave",
+  "The Mall",
+  "Station Rd",
+  "8 Mile Rd",
+  "Seven Sisters Rd",
+  "Level Rd",
+  "Pacific Hwy",
+  "Court St",
+  "Oak St",
+  "Oak Grove",
+  "Oak Grove Rd",
+  "Fall St",
+  "Pier 9",
+  "South Gate",
+  "21st St",
+]
+
+const openings: [Str] = [
+  "", "1 ", "2 ", "5 ", "12 ", "12B ", "4/12 ", "fall 12 ", "fall at ", "Apt 4, ", "P1 ", "45M ",
+  "100 blk ", "MVA ", "Elm Blvd & ",
+]
+
+const closings: [Str] = [
+  "", " 4", " #4", " Apt 4", " 2 pts", ", fall", " diabetic", " w/ fall", " s/p fall", " NB",
+  " & Elm Blvd", "/Elm Blvd",
+]
+
+// No message has this word in it.
+fn district_of(at: Int) -> Text { "Zo{"o".repeat(at)}" }
+
+// Each street is in the Docks too, so that it could be mistaken.
+fn town() -> Directory {
+  var rows = List<Text>()
+  for at, name in names { rows.extend(["{name},{district_of(at)}", "{name},Docks"]) }
+  directory_of(rows.map(row => row[..]))
+}
+
+// Returns the streets whose districts are heard.
+fn streets_heard(message: Str, directory: Directory) -> List<Text> {
+  speech = announce(message, directory).text()
+  districts = speech.words().filter(word => word.starts_with("Zo"))
+  districts.map(district => Text(names[district.size - 2]))
+}
+
+test "a street that's typed as it's listed gets its own district, and no other's" {
+  directory = town()
+  opening = each(openings)
+  for name in names {
+    for closing in closings {
+      message = "{opening}{name}{closing}"
+      expect (message, streets_heard(message, directory)) == (message, [Text(name)])
+    }
+  }
+}
