@@ -36,6 +36,9 @@
   followed by "T H" unless it names a street or a floor.
 - A number just before a street is a house's, unless a word such as code, exit or male comes before
   it, or it may be an age, as 45M may. A street whose name starts with a number follows "on".
+- A number with no ending may name a street, as in "W 42 St", unless a listed street starts straight
+  after it: "12 Ave C" is a house on Ave C. After a house number, a compass point or a crossing, it
+  still names the street. The U of "Ave U 4" is no unit, unless a name comes before the Ave.
 - A bare number of up to three digits that ends an address is a unit's, except after a highway.
 - A number that may be something else is read with no label.
 - A mark inside a number is named: point, dash, slash, colon, comma or star.

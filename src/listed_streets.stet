@@ -224,15 +224,29 @@ fn is_free(message: Message, form: Form, start: Size) -> Bool {
   true
 }
 
+// Returns whether a number with no ordinal ending names a street. In "12 Ave C", it's a house's if
+// Ave C is listed.
+fn is_street_number(message: Message, directory: Directory, at: Size) -> Bool {
+  is_street_due = street_context.has_house(message, at)
+    or message.is_leading_direction(at - 1)
+    or (shorthand.is_crossing(message.key(at - 1)) and message.is_in_street(at - 2))
+  is_street_next = message.is_open(at + 2)
+    and directory.forms_at(message.keys_from(at + 1)).any(form => form.size() > 1)
+  street_context.may_be_street_number(message, at) and (is_street_due or not is_street_next)
+}
+
 // Returns whether the form, whose words were typed at `start`, is the street that's meant there.
 fn fits(message: Message, directory: Directory, form: Form, start: Size) -> Bool {
   proved require has_room(message, directory, form, start)
 
   street = directory.streets[form.street]
   end = start + form.size()
+
+  // The list's 5th or Fifth may be typed as 5, but so may a house.
+  first = street.words[form.from].token
   if message.is_cardinal(start)
-      and not street_context.may_be_street_number(message, start)
-      and street.words[form.from].token.is_ordinal {
+      and (first.is_ordinal or first.content is :word(_))
+      and not is_street_number(message, directory, start) {
     return false
   }
 

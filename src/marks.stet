@@ -62,6 +62,11 @@ pub fn settle_with(edit message: Message) {
       continue
     }
 
+    // It's a crossing in "Ave W/Elm St".
+    if message.is_avenue_letter(at) and message.is_joined(at + 2) and not message.is_tied(at) {
+      continue
+    }
+
     if message.is_joined(at + 2) or message.is_number_letter(at) {
       message.set_role(at, :letters)
     } else {

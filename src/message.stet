@@ -196,6 +196,21 @@ pub fn Message.is_measure(self, at: Int) -> Bool {
   shorthand.is_measure(@key(at)) and @number_ending_at(at - 1) is not none
 }
 
+// Returns whether it's the letter that names Ave U, as it isn't in "Oak Ave U 4" or "Ave U4".
+pub fn Message.is_avenue_letter(self, at: Int) -> Bool {
+  before = @key(at - 2)
+  has_name = @is_ordinal(at - 2)
+    or (@is_word(at - 2)
+      and not @is_number_letter(at - 2)
+      and not @is_measure(at - 2)
+      and not shorthand.is_connector(before)
+      and not shorthand.is_incident_word(before))
+  @is_letter(at)
+    and shorthand.street_type(@key(at - 1)) is "Avenue"
+    and not has_name
+    and not @starts_code(at)
+}
+
 // Returns whether it's the first letter of s/p. With & or +, as in N&V, one of the two has to look
 // like a compass point.
 pub fn Message.starts_letter_pair(self, at: Int) -> Bool {

@@ -7,6 +7,7 @@ fn settle_unit(edit message: Message, at: Int, name: Str) {
   proved require shorthand.unit(message.key(at)) is not none
 
   if message.is_number_letter(at) and not message.is_joined(at + 1) { return }  // 4U is a number.
+  if message.is_avenue_letter(at) { return }
   has_sign = message.is_number_sign(at + 1)
   first = if has_sign { at + 2 } else { at + 1 }
   is_article = message.tokens.get(first)?.content is :word("a") and message.is_word(first + 1)
