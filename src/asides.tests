@@ -99,3 +99,9 @@ test "the whole street doesn't hide a half whose compass point may have been typ
     == "P one slash N Oak Street, spelled O A K, in Hill or Docks"
   expect said_with(rows, "Oak St n/v") == "Oak Street, spelled O A K, in Hill, N slash V"
 }
+
+test "Twenty First St isn't First St" {
+  rows: [Str] = ["1st St,Docks", "1st Ave,Uptown", "21st St,Hill", "21st Ave,Uptown"]
+  expect said_with(rows, "Twenty First St") == "Twenty First Street, in Hill"
+  expect said_with(rows, "12 twenty-first st") == "number one two, on twenty first Street, in Hill"
+}
