@@ -90,3 +90,46 @@ test "a street that's typed as it's listed gets its own district, and no other's
     }
   }
 }
+
+const small_ordinals = """
+  First Second Third Fourth Fifth Sixth Seventh Eighth Ninth Tenth Eleventh Twelfth Thirteenth
+  Fourteenth Fifteenth Sixteenth Seventeenth Eighteenth Nineteenth
+  """
+
+fn ordinal_in_words(n: Int, gap: Str) -> Text {
+  small = small_ordinals.words().list()
+  if n < 20 { return small[n - 1] }
+  stem = ["Twent", "Thirt", "Fort", "Fift", "Sixt", "Sevent", "Eight", "Ninet"][n / 10 - 2]
+  if n % 10 == 0 { "{stem}ieth" } else { "{stem}y{gap}{small[n % 10 - 1]}" }
+}
+
+fn ordinal_in_digits(n: Int) -> Text {
+  ending = if n / 10 == 1 or n % 10 > 3 { "th" } else { ["th", "st", "nd", "rd"][n % 10] }
+  "{n}{ending}"
+}
+
+test "a numbered street gets its own district, whether it's written in words or in digits" {
+  gap = each(" ", "-")
+  is_listed_in_words = each(false, true)
+  var rows = List<Text>()
+  for n in 1..100 {
+    name = if is_listed_in_words { ordinal_in_words(n, gap) } else { ordinal_in_digits(n) }
+    rows.extend(["{name} St,{district_of(n)}", "{name} St,Docks"])
+  }
+
+  directory = directory_of(rows.map(row => row[..]))
+  for n in 1..100 {
+    for name in [ordinal_in_words(n, gap), ordinal_in_digits(n)] {
+      for message in ["{name} St", "12 {name} St", "FALL {name.upper_ascii()} ST"] {
+        speech = announce(message, directory).text()
+        expect (message, speech.ends_with("in {district_of(n)} or Docks")) == (message, true)
+      }
+    }
+
+    // None of these is listed.
+    for hundred in ["One Hundred ", "Hundred and ", if n >= 20 { "One " } else { "Hundred " }] {
+      message = "{hundred}{ordinal_in_words(n, gap)} St"
+      expect (message, announce(message, directory).text().contains("Docks")) == (message, false)
+    }
+  }
+}
