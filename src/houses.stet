@@ -69,6 +69,11 @@ fn settle_slash(edit message: Message, first: Int, second: Int) -> Int? {
   second
 }
 
+fn starts_with_number(message: Message, street: Span) -> Bool {
+  (first_word, _) = message.key(street.start).cut(' ')
+  message.is_number(street.start) or numbers.is_digit_name(first_word)
+}
+
 // Returns whether the street has a house number.
 fn settle_house(edit message: Message, street: Span) -> Bool {
   proved require 0 <= street.start < street.end <= message.tokens.size
@@ -87,9 +92,7 @@ fn settle_house(edit message: Message, street: Span) -> Bool {
   }
 
   name_number(edit message, house, :house)
-  if message.is_number(street.start) or numbers.is_digit_name(message.key(street.start)) {
-    message.lead_in(street.start, "on")
-  }
+  if starts_with_number(message, street) { message.lead_in(street.start, "on") }
 
   true
 }

@@ -89,6 +89,24 @@ pub const ordinal_words: List<Text> = [
   "eighteenth", "nineteenth", "twentieth",
 ]
 
+// These go from twenty to ninety, with "y" or "ieth" after them.
+const tens_stems: List<Text> = [
+  "twent", "thirt", "fort", "fift", "sixt", "sevent", "eight", "ninet",
+]
+
+fn tens_value(key: Str, ending: Str) -> Int? {
+  stem = try key.strip_suffix(ending)
+  20 + 10 * try tens_stems.find_where(other => other == stem)
+}
+
+// Returns the number that fifth, thirtieth or "twenty first" stands for.
+pub fn ordinal_value(key: Str) -> Int? {
+  if ordinal_words.find_where(word => word == key) is some(position) { return position + 1 }
+  (first, some(second)) = key.cut(' ') else return tens_value(key, "ieth")
+  tens = try tens_value(first, "y")
+  tens + 1 + try ordinal_words[..9].find_where(word => word == second)
+}
+
 // The direction of travel on a road.
 pub table heading(key: Str) -> Text? {
   "nb" or "northbound" => "northbound"

@@ -23,8 +23,8 @@ pub data Street {
 
 // Returns the key that a street's word is looked up by, so that Fifth and 5th are the same.
 pub fn lookup_key(key: Str) -> Text {
-  position = shorthand.ordinal_words.find_where(word => word == key) else return key
-  "{position + 1}"
+  value = shorthand.ordinal_value(key) else return key
+  "{value}"
 }
 
 // Returns the full form of a word inside a name, where `next` is the key after it in that name.

@@ -181,9 +181,16 @@ pub fn runs_into_type(message: Message, end: Size) -> Bool {
   not shorthand.is_firm_type(message.key(end - 1)) and is_type_here(message, end)
 }
 
+// Returns whether it's the end of an ordinal such as "Hundred and First" or "One Twenty Fifth".
+fn ends_larger_ordinal(message: Message, at: Size) -> Bool {
+  value = shorthand.ordinal_value(message.key(at)) else return false
+  previous = message.key(if message.key(at - 1) == "and" { at - 2 } else { at - 1 })
+  previous == "hundred" or (value >= 20 and message.key(at - 1) is "one" | "two")
+}
+
 // Returns whether the words on either side suggest a longer name, of which these are only a part.
 pub fn is_inside_longer_name(message: Message, start: Size, end: Size) -> Bool {
-  if runs_into_type(message, end) { return true }
+  if runs_into_type(message, end) or ends_larger_ordinal(message, start) { return true }
   previous = start - 1
   key = message.key(previous)
   if not message.is_open(previous) or message.is_in_street(previous) { return false }

@@ -145,6 +145,32 @@ fn is_spelling_mark(tokens: [Token], at: Size) -> Bool {
   }
 }
 
+// Returns the two words at `at` as one, if they make an ordinal such as Twenty First.
+fn long_ordinal(tokens: [Token], at: Int) -> Text? {
+  :word(tens) = (try tokens.get(at)).content else return none
+  :word(ones) = (try tokens.get(at + 1)).content else return none
+  both = "{tens} {ones}"
+  if shorthand.ordinal_value(both.lower_ascii()) is none { none } else { both }
+}
+
+// An ordinal is one token, as it is in digits, so that no rule takes the First for the whole.
+fn join_ordinals(typed: [Token]) -> List<Token> {
+  claim numbers_in(result) == numbers_in(typed)
+
+  var tokens = List<Token>()
+  for at, token in typed {
+    invariant numbers_in(tokens) == numbers_in(typed[..at])
+
+    if long_ordinal(typed, at) is some(ordinal) {
+      tokens.push(Token { ..token, content: :word(ordinal) })
+    } else if long_ordinal(typed, at - 1) is none {
+      tokens.push(token)
+    }
+  }
+
+  tokens
+}
+
 // Returns the tokens of a line, without ordinal endings or the marks that are only spelling.
 pub fn read(line: Str) -> List<Token> {
   claim numbers_in(result) == typed_numbers(line.char_list())
@@ -158,5 +184,5 @@ pub fn read(line: Str) -> List<Token> {
     tokens.push(Token { ..token, is_ordinal: is_ordinal_ending(typed, at + 1) })
   }
 
-  tokens
+  join_ordinals(tokens)
 }
