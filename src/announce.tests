@@ -214,3 +214,11 @@ test "a unit that's described doesn't take the house's number" {
   expect said("rear apt 4 12 Oak St") == "rear apartment four, number one two, Oak Street"
   expect said("parking lot a man down") == "parking lot a man down"
 }
+
+test "ten and the teens are numbers too" {
+  expect said("20 Eleventh Ave") == "number two zero, on Eleventh Avenue"
+  expect said("Apt 4 Tenth St") == "apartment four, then Tenth Street"
+  expect said("Apt twelve 4 Broadway") == "apartment twelve, then four Broadway"
+  expect said_with(["Thousand Oaks Blvd"], "12 Thousand Oaks Blvd")
+    == "number one two, on Thousand Oaks Boulevard"
+}
