@@ -5,18 +5,26 @@ import ./tokens { Digit }
 
 pub type Sound = digit(Digit) | whole_word
 
+// A word such as twelve or fortieth is heard as a number too, and goes by its first digit.
 pub spec fn digit_heard(word: [u8]) -> Digit? {
   if word == "zero" { return 0 }
   if word == "one" or word == "first" { return 1 }
-  if word == "two" or word == "second" or word == "twenty" { return 2 }
-  if word == "three" or word == "third" or word == "thirty" { return 3 }
-  if word == "four" or word == "fourth" or word == "forty" { return 4 }
-  if word == "five" or word == "fifth" or word == "fifty" { return 5 }
-  if word == "six" or word == "sixth" or word == "sixty" { return 6 }
-  if word == "seven" or word == "seventh" or word == "seventy" { return 7 }
-  if word == "eight" or word == "eighth" or word == "eighty" { return 8 }
-  if word == "nine" or word == "ninth" or word == "ninety" { return 9 }
+  if word == "two" or word == "second" or word == "twenty" or word == "twentieth" { return 2 }
+  if word == "three" or word == "third" or word == "thirty" or word == "thirtieth" { return 3 }
+  if word == "four" or word == "fourth" or word == "forty" or word == "fortieth" { return 4 }
+  if word == "five" or word == "fifth" or word == "fifty" or word == "fiftieth" { return 5 }
+  if word == "six" or word == "sixth" or word == "sixty" or word == "sixtieth" { return 6 }
+  if word == "seven" or word == "seventh" or word == "seventy" or word == "seventieth" { return 7 }
+  if word == "eight" or word == "eighth" or word == "eighty" or word == "eightieth" { return 8 }
+  if word == "nine" or word == "ninth" or word == "ninety" or word == "ninetieth" { return 9 }
+  if is_ten_to_nineteen(word) { return 1 }
   none
+}
+
+spec fn is_ten_to_nineteen(word: [u8]) -> Bool {
+  word is "ten" | "eleven" | "twelve" | "thirteen" | "fourteen" | "fifteen" | "sixteen"
+    | "seventeen" | "eighteen" | "nineteen" | "tenth" | "eleventh" | "twelfth" | "thirteenth"
+    | "fourteenth" | "fifteenth" | "sixteenth" | "seventeenth" | "eighteenth" | "nineteenth"
 }
 
 // These aren't digits, but are too like one to end a number.
