@@ -30,7 +30,8 @@
 - "Then" is put between two numbers that have no word between them. A letter, or a word that sounds
   like a digit, doesn't count as one, so 4A12 is "four A, then one two". It goes before letters that
   touch only the second number, so "4 P1" and "4,P1" are "four, then P one".
-- A typed word that numbers are said with, such as seven, fifth or twenty, counts as a number there.
+- A typed word for a number, such as seven, twelve or fortieth, counts as a number there. Hundred and
+  thousand don't, since "4 hundred" is one number.
 - The letter of 4U or 4I is no unit or Interstate, unless it touches the next number too.
 - An ordinal is said as one if each digit keeps its word: "forty second". Otherwise it's digits,
   followed by "T H" unless it names a street or a floor.

@@ -71,7 +71,11 @@ fn settle_slash(edit message: Message, first: Int, second: Int) -> Int? {
 
 fn starts_with_number(message: Message, street: Span) -> Bool {
   (first_word, _) = message.key(street.start).cut(' ')
-  message.is_number(street.start) or numbers.is_digit_name(first_word)
+
+  // Unless it's listed, the hundred of "12 hundred Oak St" is more likely the house's.
+  message.is_number(street.start)
+    or numbers.is_digit_name(first_word)
+    or (first_word is "hundred" | "thousand" and not street.listed.is_empty())
 }
 
 // Returns whether the street has a house number.

@@ -23,19 +23,23 @@ const ordinals_from_first: [Str; 9] = [
   "first", "second", "third", "fourth", "fifth", "sixth", "seventh", "eighth", "ninth",
 ]
 
-// Returns the digit that a word stands for, if it's one of those that numbers are said with.
+// Returns the first digit of the number that a word stands for.
 pub table digit_named(word: Str) -> Digit? {
-  "zero"                            => 0
-  "one" or "first"                  => 1
-  "two" or "second" or "twenty"     => 2
-  "three" or "third" or "thirty"    => 3
-  "four" or "fourth" or "forty"     => 4
-  "five" or "fifth" or "fifty"      => 5
-  "six" or "sixth" or "sixty"       => 6
-  "seven" or "seventh" or "seventy" => 7
-  "eight" or "eighth" or "eighty"   => 8
-  "nine" or "ninth" or "ninety"     => 9
-  else                              => none
+  "zero"                                       => 0
+  "one" or "first"                             => 1
+  "two" or "second" or "twenty" or "twentieth" => 2
+  "three" or "third" or "thirty" or "thirtieth" => 3
+  "four" or "fourth" or "forty" or "fortieth"  => 4
+  "five" or "fifth" or "fifty" or "fiftieth"   => 5
+  "six" or "sixth" or "sixty" or "sixtieth"    => 6
+  "seven" or "seventh" or "seventy" or "seventieth" => 7
+  "eight" or "eighth" or "eighty" or "eightieth" => 8
+  "nine" or "ninth" or "ninety" or "ninetieth" => 9
+  "ten" or "eleven" or "twelve" or "thirteen" or "fourteen" => 1
+  "fifteen" or "sixteen" or "seventeen" or "eighteen" or "nineteen" => 1
+  "tenth" or "eleventh" or "twelfth" or "thirteenth" or "fourteenth" => 1
+  "fifteenth" or "sixteenth" or "seventeenth" or "eighteenth" or "nineteenth" => 1
+  else                                         => none
 }
 
 pub fn is_digit_name(word: Str) -> Bool { digit_named(word) is not none }
