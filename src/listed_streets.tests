@@ -86,3 +86,11 @@ test "an avenue's letter isn't taken for a unit, an Interstate or with" {
   expect matched(["Ave W", "Elm St"], "Ave W/Elm St") == [[0], [1]]
   expect said_with(["Ave U"], "9 Oak Ave U 4") == "number nine, Oak Avenue, unit four"
 }
+
+test "a name isn't matched before the word that ends a longer one" {
+  rows = ["Broadway", "Oak St", "Grove St"]
+  expect matched(rows, each("12 Broadway Ct", "12 Oak Ridge", "12 OAK LOOP")) == []
+  expect matched(rows, "Pine Grove & Oak St") == [[1]]
+  expect matched(rows, each("12 Broadway close to school", "Broadway lane blocked")) == [[0]]
+  expect matched(rows, "Broadway Grove St") == [[0], [2]]
+}
