@@ -133,3 +133,22 @@ test "a numbered street gets its own district, whether it's written in words or 
     }
   }
 }
+
+const name_endings = """
+  Alley Ave Bend Blvd Cir Close Court Cove Creek Crest Crossing Ct Gdns Grove Heights Hill Hts Lane
+  Ln Loop Mews Parade Park Path Place Plaza Point Rd Rdg Ridge Row Run Sq Terrace Trail View Walk Way
+  """
+
+test "an unlisted street never gets the district of one that its name starts with" {
+  directory = town()
+  start = each("Main", "Broadway", "St Johns", "King", "Oak Grove", "South Gate", "Seven Sisters")
+  for ending in name_endings.words() {
+    name = "{start} {ending}"
+    if names.any(listed => listed == name) or name == "Broadway Court" { continue }
+    for typed in ["12 {name}", "12 {name} Apt 4", "fall at 12 {name}", "{name} & Elm Blvd"] {
+      for message in [typed, typed.upper_ascii(), typed.lower_ascii()] {
+        expect (message, streets_heard(message, directory)) == (message, List<Text>())
+      }
+    }
+  }
+}
