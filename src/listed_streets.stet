@@ -131,10 +131,17 @@ fn is_bare_street(message: Message, directory: Directory, start: Size, end: Size
 
   // Block Rd may be listed, but "100 block of Oak St" isn't on it, as "12 Block Apt 4" is.
   is_measure = message.is_measure(start) and (start > 1 or message.is_open(end))
+
+  // Grove St may be listed, but "Pine Grove & Oak St" isn't on it.
+  is_type = shorthand.may_end_name(key)
+    and street_context.is_name(message, start - 1)
+    and not shorthand.is_incident_word(message.key(start - 1))
+    and shorthand.direction(message.key(start - 1)) is none
   is_too_plain = end == start + 1
     and (message.is_letter(start)
       or message.is_cardinal(start)
       or is_measure
+      or is_type
       or shorthand.is_connector(key)
       or shorthand.is_incident_word(key)
       or shorthand.direction(key) is not none)

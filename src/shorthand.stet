@@ -38,6 +38,22 @@ pub fn is_firm_type(key: Str) -> Bool {
     or key is "ln" | "cres" | "crt" | "gdns" | "pl" | "sq" | "tce" | "trl"
 }
 
+// These are types too, but they're too often plain words for a street to be found by them.
+pub fn is_rare_type(key: Str) -> Bool {
+  key is "bypass" | "circuit" | "esplanade" | "loop" | "mews" | "path" | "pike" | "plaza" | "quay"
+    | "rise" | "row" | "run" | "walk"
+}
+
+const name_endings = word_set("""
+  bend cove creek crest crk crossing glen green heights hill hills hollow hts landing meadow meadows
+  park point rdg ridge vale valley view vista xing
+  """)
+
+// Returns whether it's often the last word of a street's name.
+pub fn may_end_name(key: Str) -> Bool {
+  street_type(key) is not none or is_rare_type(key) or name_endings.has(key)
+}
+
 // These come before a name.
 pub table title(key: Str) -> Text? {
   "st" or "saint"   => "Saint"

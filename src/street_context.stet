@@ -176,9 +176,31 @@ fn continues_address(message: Message, at: Size) -> Bool {
     and houses.may_be_house(message, number)
 }
 
-// Returns whether a type follows, as it does the Oak Grove of "Oak Grove Rd".
+// Returns whether a word such as Ct or Ridge ends the name before it. It doesn't in "Broadway lane
+// blocked", "close to school" or "Broadway Grove St".
+fn ends_longer_name(message: Message, at: Size) -> Bool {
+  key = message.key(at)
+  is_name_open = message.is_word(at - 1)
+    and not message.is_letter(at - 1)
+    and shorthand.street_type(message.key(at - 1)) is none | "Grove" | "Gardens"
+  starts_next_name = is_type_here(message, at + 1)
+    or (shorthand.street_type(message.key(at + 1)) is not none
+      and shorthand.title(message.key(at + 1)) is none)
+  is_plain_word = message.is_capitalized(at - 1)
+    and not message.is_capitalized(at)
+    and not shorthand.is_unreadable(key)
+  is_name_open
+    and shorthand.may_end_name(key)
+    and not shorthand.is_firm_type(key)
+    and not is_plain_word
+    and not (key == "close" and message.key(at + 1) is "to" | "by")
+    and not starts_next_name
+}
+
+// Returns whether a type or the like follows, as it does the Oak Grove of "Oak Grove Rd".
 pub fn runs_into_type(message: Message, end: Size) -> Bool {
-  not shorthand.is_firm_type(message.key(end - 1)) and is_type_here(message, end)
+  not shorthand.is_firm_type(message.key(end - 1))
+    and (is_type_here(message, end) or ends_longer_name(message, end))
 }
 
 // Returns whether it's the end of an ordinal such as "Hundred and First" or "One Twenty Fifth".
