@@ -105,3 +105,11 @@ test "Twenty First St isn't First St" {
   expect said_with(rows, "Twenty First St") == "Twenty First Street, in Hill"
   expect said_with(rows, "12 twenty-first st") == "number one two, on twenty first Street, in Hill"
 }
+
+test "a street could be mistaken whichever part of it is taken for its type" {
+  expect said_with(["Kings Way,Hill", "Kingsway,Docks"], "Kingsway")
+    == "Kingsway, spelled K I N G S W A Y, in Docks"
+  expect said_with(["Oak St,Hill", "Oak Row,Docks"], "Oak St")
+    == "Oak Street, spelled O A K, in Hill"
+  expect said_with(["Ave B,Hill", "B St,Docks"], "Ave B") == "Avenue B, in Hill"
+}
