@@ -32,3 +32,24 @@ test "a street is mistakable just when a different one sounds like it" (rows: Li
     })
   }
 }
+
+fn are_both_mistakable(first: Str, second: Str) -> Bool {
+  directory = directory_of([first, second])
+  directory.streets.size == 2 and directory.is_mistakable(0) and directory.is_mistakable(1)
+}
+
+test "two streets could be mistaken if their names are the same, wherever each has its type" {
+  name = each("Oak", "Kings", "Broad", "Willow")
+  for word in "Way Lane Grove Court Place Gardens Row Walk Loop Mews Run".words() {
+    typed = "{name} {word}"
+    joined = "{name}{word.lower_ascii()}"
+    for other in [joined, "{joined} Rd", "{typed} Rd", "{name} St"] {
+      expect (typed, other, are_both_mistakable(typed, other)) == (typed, other, true)
+    }
+
+    expect not are_both_mistakable(typed, "Magnolia {word}")
+  }
+
+  letter = each("A", "J", "N", "5")
+  expect are_both_mistakable("Ave {letter}", "{letter} St")
+}
