@@ -58,6 +58,8 @@
 - Two streets could be confused if their names sound the same, or differ by one similar sound (Bell
   and Pell), an opening h or a closing s. The type and a title such as Saint aren't compared, so
   Oak St and Oak Ave count. So does one street in two districts, but not N and S Oak St in one.
+- A type that's also a plain word is compared both ways, so Kings Way counts with Kingsway and with
+  Kings St. Ave B is compared as B.
 - Up to the 99th, a street is the same in words as in digits: Twenty First St is 21st St. Only
   ordinals are, so Seven Mile Rd isn't 7 Mile Rd.
 - A title, a single letter or a number isn't spelled. A numbered highway never gets a district.

@@ -42,8 +42,7 @@ test "a street whose name is a letter, or a pair of them, keeps its district" {
   rows: [Str] = [
     "Ave A,Hill", "Ave A,Docks", "B St,Hill", "D St,Docks", "L&N Dr,Hill", "L&N Ave,Docks",
   ]
-  expect said_with(rows, "Ave A/B St")
-    == "Avenue A, spelled A V E N U E, in Hill or Docks, slash B Street, in Hill"
+  expect said_with(rows, "Ave A/B St") == "Avenue A, in Hill or Docks, slash B Street, in Hill"
   expect said_with(rows, "9 L&N Dr smoke") == "number nine, L and N Drive, in Hill, smoke"
   expect said_with(rows, "Oak Ave a/b") == "Oak Avenue A slash B"
   expect said_with(rows, "S/B St Johns Rd") == "S slash B Saint Johns Road"

@@ -1,7 +1,6 @@
 // The street list, indexed by the ways that a dispatcher might type each street, and by
 // the ways that a crew might hear it.
 import ./shorthand
-import ./sounds
 import ./street { Street, lookup_key }
 
 // One way to type a street: its words from `from` up to `to`. The rest may be left out.
@@ -20,7 +19,7 @@ pub type Directory {
   pub readonly streets: List<Street> = [],
   nodes: List<Node> = [Node {}],
   heard_as: Map<Text, List<Size>> = Map(),  // The streets that may be heard in each way.
-  most_sounds: Size = 0,                    // The size of the longest pronunciation.
+  most_sounds: Size = 0,                    // No pronunciation or hearing is longer.
 }
   claim @nodes.size > 0 and @nodes[0].path == []
   claim every node in @nodes {
@@ -48,12 +47,10 @@ spec fn is_indexed(
   street: Street,
   index: Int,
 ) -> Bool {
-  if street.pronunciation() returns pronunciation {
-    pronunciation.size <= most_sounds
-      and if sounds.hearings(pronunciation) returns hearings {
-        every heard in hearings { files(heard_as, heard, index) }
-      }
-  }
+  (if street.pronunciation() returns pronunciation { pronunciation.size <= most_sounds })
+    and if street.hearings() returns hearings {
+      every heard in hearings { files(heard_as, heard, index) }
+    }
 }
 
 // A form has the whole of its street's name.
@@ -119,9 +116,10 @@ fn Directory.add_street(edit self, take street: Street) {
   claim @streets == old @streets + [old street]
 
   index = @streets.size
-  pronunciation = street.pronunciation()
-  @most_sounds = max(@most_sounds, pronunciation.size)
-  file_under(edit @heard_as, sounds.hearings(pronunciation), index)
+  hearings = street.hearings()
+  longest = hearings.map(heard => heard.size).max() else panic("a name is heard as it is")
+  @most_sounds = max(@most_sounds, max(street.pronunciation().size, longest))
+  file_under(edit @heard_as, hearings, index)
   @streets.push(street)
   for form in forms_of(@streets[index], index) { @add(form) }
 }
@@ -129,10 +127,9 @@ fn Directory.add_street(edit self, take street: Street) {
 // Returns whether the list has a different street that sounds like this one.
 pub fn Directory.has_sound_alike(self, street: Street) -> Bool {
   // A hearing drops one sound at most, so a huge word in a message needn't hold up the next one.
-  pronunciation = street.pronunciation()
-  if pronunciation.size > @most_sounds + 1 { return false }
+  if street.pronunciation().size > @most_sounds + 1 { return false }
 
-  sounds.hearings(pronunciation).any(heard => {
+  street.hearings().any(heard => {
     others = @heard_as.get(heard) else return false
     prove every other in others { other < @streets.size }
     others.any(other => not @streets[other].is_same_as(street))
@@ -144,8 +141,8 @@ pub fn Directory.is_mistakable(self, index: Size) -> Bool {
 
   // No sound-alike is missed, wherever it is in the list.
   claim every other in @streets {
-    if sounds.hearings(@streets[index].pronunciation()) returns ours {
-      if sounds.hearings(other.pronunciation()) returns theirs {
+    if @streets[index].hearings() returns ours {
+      if other.hearings() returns theirs {
         if not other.is_same_as(@streets[index]) and any heard in ours { theirs.has(heard) } {
           result
         }

@@ -127,3 +127,11 @@ pub fn hearings(sounds: [Char]) -> List<Text> {
   if sounds is [.., _, 's'] { heard.push(Text.from_chars(sounds[..sounds.size - 1])) }
   heard
 }
+
+// The same, for a name's keys. It's tried as one word too, since the dg of Woodgreen is misread.
+pub fn name_hearings(keys: [Text]) -> List<Text> {
+  apart = pronounce(keys)
+  if keys.size == 1 { return hearings(apart) }
+  together = pronounce([keys.join("")])
+  if together == apart { hearings(apart) } else { hearings(apart) + hearings(together) }
+}

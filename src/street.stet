@@ -125,16 +125,38 @@ pub fn Street.directions(self) -> List<Text> {
 
 pub fn Street.has_directions(self) -> Bool { @name_start > 0 or @type_end < @words.size }
 
-// Returns the name without a title such as Saint, which is easily missed and needs no spelling.
+// Returns the name without a title such as Saint, or the Ave of Ave B. Those are easily missed, and
+// need no spelling.
 pub fn Street.distinctive_words(self) -> [Word] {
   name = @name()
-  if name.size > 1 and shorthand.title(name[0].key) is not none { name[1..] } else { name }
+  is_lettered = name is [first, second] and first.key == "avenue" and second.full is none
+  has_title = name.size > 1 and shorthand.title(name[0].key) is not none
+  if is_lettered or has_title { name[1..] } else { name }
 }
 
 pub fn Street.pronunciation(self) -> List<Char> {
   claim never panics
 
   sounds.pronounce(@distinctive_words().map(word => word.key))
+}
+
+// Returns the ways that the name may be heard. The Way of Kings Way may be heard as a part of it,
+// and the Row of Oak Row as its type.
+pub fn Street.hearings(self) -> List<Text> {
+  claim never panics
+
+  keys = @distinctive_words().map(word => word.key)
+  var heard = sounds.name_hearings(keys)
+  if @name_end < @type_end {
+    type_key = @words[@name_end].key
+    if not shorthand.is_firm_type(type_key) {
+      heard.append(sounds.name_hearings(keys + [type_key]))
+    }
+  } else if keys is [_, .., last] and shorthand.is_rare_type(last) {
+    heard.append(sounds.name_hearings(keys[..keys.size - 1]))
+  }
+
+  heard
 }
 
 // Returns whether the two differ in nothing but their compass points.
