@@ -169,3 +169,18 @@ test "a tied letter may still be a part of a listed name" {
     expect speech.starts_with("{spoken}, ") and speech.contains("in Hill or Docks")
   }
 }
+
+test "a letter that goes with the word beside it doesn't choose one half of a street" {
+  expect said("Tower N Willow Dr") == "Tower N {either_willow}"
+  expect said("hep e Willow Dr") == "hep E {either_willow}"
+  expect said("Willow Dr n, v") == "{either_willow}, N, V"
+  expect said("Ash St S bound") == "{either_ash}, South bound"
+  expect said_with(["Ash St E,Hill", "Ash St W,Docks"], "Ash St w chest pain")
+    == "Ash Street, spelled A S H, in Hill or Docks, W chest pain"
+}
+
+test "a word such as block or gate may have nothing to do with the compass point after it" {
+  expect said("{each("100 block", "2nd fl", "Gate 4")} S Willow Dr").ends_with(said("S Willow Dr"))
+  expect said_with(["South Gate N,Hill", "South Gate S,Docks"], "South Gate S")
+    .ends_with("in Docks")
+}
