@@ -93,7 +93,20 @@ test "a street is said as it is alone, whichever letters follow it against a num
 test "a compass point that belongs to what follows is said as it is after a comma" {
   street = each(streets)
   point = each("N", "s", "E", "w", "SE", "south", "S.E.", "north-west")
-  rest = "{point}{each(" of Elm St", "42nd St", " side", " end", " entrance", " gate", " door")}"
+  next = each(
+    " of Elm St",
+    "42nd St",
+    " side",
+    " end",
+    " entrance",
+    " gate",
+    " door",
+    " bound",
+    " wing",
+    " stairwell",
+    " shoulder",
+  )
+  rest = "{point}{next}"
   expect said("{street} {rest}") == said("{street}, {rest}")
 }
 

@@ -33,6 +33,9 @@ const streets: [Str] = ["Willow Dr", "Ash St", "Elm St", "Oak Rd", "Hwy 9"]
 // Every mark on a keyboard that isn't plain punctuation, and a few that aren't on one.
 const tying_marks = "$%&'*+/<=>\\^_`\{|}~’´→"
 
+// A letter after one of these names a part of a building, or an illness or the like.
+const labels = "Apt Bldg Block Gate Platform Rm Stairwell Tower Ward Wing Zone heading hep vitamin"
+
 // Returns shorthand that starts with the letter.
 fn shorthand_from(letter: Str) -> List<Text> {
   var typed = List<Text>()
@@ -44,6 +47,11 @@ fn shorthand_from(letter: Str) -> List<Text> {
 
   for mark in tying_marks.chars { typed.push("{letter}{mark}") }
   for mark in ",;:".chars { typed.push("{letter}{mark}v") }
+  if letter == "n" { typed.extend(["n v", "n, v", "N, V"]) }
+  if letter == "W" {
+    typed.extend(["w chest pain", "w injuries", "W DIFFICULTY BREATHING"])
+  }
+
   typed
 }
 
@@ -63,6 +71,9 @@ fn shorthand_to(letter: Str) -> List<Text> {
   for link in [" / ", " & ", " + ", " and ", "& ", " &", ",", ";", "-"] {
     typed.push("v{link}{letter}")
   }
+
+  for label in labels.words() { typed.push("{label} {letter}") }
+  typed.push("N or {letter}")
 
   typed
 }
