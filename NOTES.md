@@ -1,15 +1,17 @@
 # Notes
 
 ## Open questions
-- **Is the w of "Ash St w chest pain" West, if the list has Ash St W?** We assume so, since it's the
-  listed name as typed, though it may mean "with". "w/" is never West.
+- **Is the w of "Ash St w nosebleed" West, if the list has Ash St W?** We assume so, since it's the
+  listed name as typed, though it may mean "with". Before a word that we know for an incident, as in
+  "w chest pain", it's a letter, and both districts are given. "w/" is never West.
 - **Is "Willow Dr S E of Elm St" southeast of Elm St?** We assume not: with a space between them,
   only the E belongs to "of". Both letters of "S.E. of" do.
 - **Is the S of "Willow Dr S / chest pain" South?** We assume not, since it can't be told from
   "n / vomiting". Both districts are given, which is safer than the wrong one.
-- **Is a letter with only spaces or a comma around it ever other shorthand?** We assume not, so
-  "Willow Dr n, v" and "hep e Willow Dr" choose a half. In "Ash St N Willow Dr", the N is Ash St's
-  if the list has Ash St N.
+- **Is a letter with only spaces around it other shorthand?** We assume so only beside the words
+  that are listed below, so "Door S Willow Dr" and "2 mi S Willow Dr" choose a half. Between two
+  streets it goes to the one that's listed with it on that side, the first if both are: the N of
+  "Ash St N Willow Dr" is Ash St's. The alternative is to give both districts of both streets.
 
 ## Rules that must always hold
 1. The crew hears every digit that I typed, once and in the order that I typed it.
@@ -79,14 +81,16 @@
 - Nor is a letter a compass point if it touches a number before it, a word, or any mark but plain
   punctuation (7NW, e-bike, 80's, n=2), or if one mark and no space joins it to another letter
   (n,v).
-- Nor is it before /, &, +, = or "and", or after one that follows a letter, as in "n & v". In all of
-  these it's still one if a street is on the other side, or Apt 4 or the like follows the sign. An
-  unlisted street only counts there if its name is one word, and it has a type such as Rd.
+- Nor is it before /, &, +, =, "and" or "or", or after one that follows a letter, as in "n & v". In
+  all of these it's still one if a street is on the other side, or Apt 4 or the like follows the
+  sign. An unlisted street only counts there if its name is one word, and it has a type such as Rd.
+- Nor is it in "n, v", or after Apt or the like, block, gate, platform, stairwell, tower, ward, wing,
+  zone, heading, hep or vitamin. It still is after "100 block" or "2nd fl".
 - After a street, one or two letters typed against a plain number (S4, SE1) are read as letters,
   unless they name a unit or a highway (U4, I95) or are a word such as "at".
-- A compass point before of, side, end, corner or entrance belongs to that word, as does one before
-  a door, exit, gate or platform with no number. One typed against an ordinal (W42nd St) belongs to
-  that street. None is given to the street before it.
+- A compass point before of, side, end, corner, entrance, bound, shoulder, stairwell or wing belongs
+  to that word, as does one before a door, exit, gate or platform with no number. One typed against
+  an ordinal (W42nd St) belongs to that street. None is given to the street before it.
 - A listed name isn't matched inside what looks like a longer one, as in "Old Hill Rd" or
   "12 Spring Hill Rd". A number that can't be a house's, as in M4, P1, 45M, 14:30 or Hwy 9, is no
   sign of a longer name, and nor are the two letters that end 7PB. 12-14 may be a house's, so it is.

@@ -94,7 +94,16 @@ pub fn is_compass_letters(key: Str) -> Bool {
 }
 
 // A compass point before one of these says where it is, as in "S of Elm St" or "S side".
-pub fn takes_bearing(key: Str) -> Bool { key is "of" | "side" | "end" | "corner" | "entrance" }
+pub fn takes_bearing(key: Str) -> Bool {
+  key is "of" | "side" | "end" | "corner" | "entrance" | "bound" | "shoulder" | "stairwell" | "wing"
+}
+
+// A letter after one of these may go with it, as in "Tower N" or "hep E".
+pub fn takes_letter(key: Str) -> Bool {
+  key is "blk" | "block" | "gate" | "platform" | "stairwell" | "tower" | "ward" | "wing" | "zone"
+      | "heading" | "hep" | "hepatitis" | "vit" | "vitamin"
+    or (key != "u" and unit(key) is not none)
+}
 
 // So does one before these, unless they have a number of their own, as in "Hwy 9 N exit 12".
 pub fn is_way_in(key: Str) -> Bool { key is "door" | "exit" | "gate" | "platform" }

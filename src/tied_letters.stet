@@ -1,6 +1,6 @@
 // Finds the letters that look like a compass point but are a part of other shorthand, as in 80's,
 // e.m.s., s/sx or "n & v". The shorthand has no end, so this goes by its shape: whatever touches a
-// letter ties it, except for plain punctuation or a street.
+// letter ties it, except for plain punctuation or a street. A few words, such as Tower, tie it too.
 import ./directory { Directory, Form }
 import ./highways
 import ./message { Message }
@@ -15,7 +15,7 @@ fn is_punctuation(key: Str) -> Bool {
 }
 
 // These join two things, even with spaces around them. The two may be streets that cross.
-fn is_link(key: Str) -> Bool { key is "/" | "&" | "+" | "=" | "and" }
+fn is_link(key: Str) -> Bool { key is "/" | "&" | "+" | "=" | "and" | "or" }
 
 // Returns whether it's a letter that's no part of a number such as 4B or P1.
 fn is_lone_letter(message: Message, at: Int) -> Bool {
@@ -64,13 +64,44 @@ fn ends_street(message: Message, directory: Directory, at: Int) -> Bool {
   last = if shorthand.direction(message.key(at)) is none { at } else { at - 1 }
   if shorthand.is_firm_type(message.key(last)) { return true }
   if highways.starts_highway(message, last - 1) { return true }
+  listed_name_size(message, directory, at) > 0
+}
+
+// Returns the size of the longest listed name that ends here, which is 0 if none does.
+fn listed_name_size(message: Message, directory: Directory, at: Int) -> Int {
   for start in max(at + 1 - max_listed_words, 0)..=at {
-    if names_at(message, directory, start).any(form => start + form.size() == at + 1) {
-      return true
-    }
+    size = at + 1 - start
+    if names_at(message, directory, start).any(form => form.size() == size) { return size }
   }
 
-  false
+  0
+}
+
+// Returns whether it's the N of "Tower N", as it isn't in "100 block N", "2nd fl N" or a listed
+// "South Gate N".
+fn follows_label(message: Message, directory: Directory, at: Int) -> Bool {
+  label = at - 1
+  shorthand.takes_letter(message.key(label))
+    and not message.is_measure(label)
+    and not message.is_ordinal(label - 1)
+    and listed_name_size(message, directory, label) < 2
+}
+
+// Returns whether it's the n of "n, v" or the w of "Oak St w chest pain".
+fn opens_complaint(message: Message, directory: Directory, at: Int) -> Bool {
+  next = at + 1
+  match message.key(at) {
+    "n" => message.keys_from(next) is ["v", ..] | [",", "v", ..]
+      and not starts_street(
+        message,
+        directory,
+        if message.key(next) == "," { at + 2 } else { next },
+      )
+    "w" => shorthand.is_incident_word(message.key(next))
+      and not starts_street(message, directory, next)
+      and ends_street(message, directory, at - 1)
+    else => false
+  }
 }
 
 fn is_tied_to_previous(message: Message, directory: Directory, at: Int) -> Bool {
@@ -146,7 +177,10 @@ fn is_tied(message: Message, directory: Directory, at: Size) -> Bool {
   // The two letters of N.W. don't tie each other.
   first = if message.is_joined(at) and message.starts_double_point(at - 1) { at - 1 } else { at }
   last = if message.is_joined(at + 1) and message.starts_double_point(at) { at + 1 } else { at }
-  is_tied_to_previous(message, directory, first) or is_tied_to_next(message, directory, last)
+  is_tied_to_previous(message, directory, first)
+    or is_tied_to_next(message, directory, last)
+    or follows_label(message, directory, first)
+    or opens_complaint(message, directory, at)
 }
 
 pub fn find(edit message: Message, directory: Directory) {

@@ -22,7 +22,7 @@ const points: [Str] = ["n", "S", "e", "W", "NE", "nw", "se", "SW"]
 fn compass_town() -> Directory {
   var rows: List<Text> = ["Elm St,Docks", "Broadway,Docks", "A St,Docks", "Fall Rd,Docks"]
   for at, point in points {
-    rows.extend(["{point} Willow Dr,Ward {at}", "Ash St {point},Ward {at}"])
+    rows.extend(["{point} Willow Dr,Sector {at}", "Ash St {point},Sector {at}"])
   }
 
   directory_of(rows.map(row => row[..]))
@@ -73,7 +73,7 @@ fn shorthand_to(letter: Str) -> List<Text> {
   }
 
   for label in labels.words() { typed.push("{label} {letter}") }
-  typed.push("N or {letter}")
+  typed.extend(["v or {letter}", "at N or {letter}"])
 
   typed
 }
@@ -84,7 +84,7 @@ fn bearings_heard(message: Str, town: Directory) -> List<Text> {
   var heard = List<Text>()
   for at, word in words {
     if ["north", "south", "east", "west"].any(point => word.starts_with(point)) { heard.push(word) }
-    if word is "ward" | "district" { heard.push(words[at + 1]) }
+    if word is "sector" | "district" { heard.push(words[at + 1]) }
   }
 
   heard
