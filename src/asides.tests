@@ -113,3 +113,8 @@ test "a street could be mistaken whichever part of it is taken for its type" {
     == "Oak Street, spelled O A K, in Hill"
   expect said_with(["Ave B,Hill", "B St,Docks"], "Ave B") == "Avenue B, in Hill"
 }
+
+test "a place that's named after a district isn't that district" {
+  expect said_with(town, "High St, Eastfield Hospital")
+    == "High Street, spelled H I G H, in Eastfield or West End, Eastfield Hospital"
+}
