@@ -118,3 +118,16 @@ test "a place that's named after a district isn't that district" {
   expect said_with(town, "High St, Eastfield Hospital")
     == "High Street, spelled H I G H, in Eastfield or West End, Eastfield Hospital"
 }
+
+test "districts are only left out when one of them was typed, and is all of its phrase" {
+  typed = "High St{each(" ", ", ", " in ")}{each("Eastfield", "West End")}"
+  for rest in ["", ", fall", ". Fall", " chest pain", " Apt 4", " 2 pts", " near the school"] {
+    expect not said_with(town, "{typed}{rest}").contains("Eastfield or West End")
+  }
+
+  for rest in [
+    " Hosp", " Medical Centre", " school", " Mall", " bound", " Heights", "-Docks line",
+  ] {
+    expect said_with(town, "{typed}{rest}").contains("in Eastfield or West End")
+  }
+}
