@@ -66,7 +66,8 @@
   ordinals are, so Seven Mile Rd isn't 7 Mile Rd.
 - A title, a single letter or a number isn't spelled. A numbered highway never gets a district.
 - If a street may be in several districts, all are said, joined by "or". If one of them was typed
-  straight after the street, none is added, unless it's only a number or a letter.
+  straight after the street, none is added, unless it's only a number or a letter, or may open a
+  longer name, as in Eastfield Hospital.
 - A compass point chooses its half from either side of the street. If the list has only the street
   as a whole, any compass point gets that district. N.W., "N W" and "north west" all mean NW.
 - If the list has both a street and a half of it, a compass point that's too doubtful to choose the

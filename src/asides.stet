@@ -2,6 +2,7 @@
 import ./directory { Directory }
 import ./message { Message, Span }
 import ./numbers
+import ./shorthand
 import ./speech { letters_of }
 import ./street { Street, Word }
 
@@ -57,7 +58,12 @@ fn is_district_typed(message: Message, span: Span, street: Street) -> Bool {
     at += 1
   }
 
-  true
+  // Any other word may make it a place that's only named after the district: Eastfield Hospital.
+  next = message.key(at)
+  not message.is_word(at)
+    or shorthand.is_connector(next)
+    or shorthand.is_incident_word(next)
+    or shorthand.unit(next) is not none
 }
 
 // What follows a street that could be mistaken.
