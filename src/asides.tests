@@ -131,3 +131,9 @@ test "districts are only left out when one of them was typed, and is all of its 
     expect said_with(town, "{typed}{rest}").contains("in Eastfield or West End")
   }
 }
+
+test "the numbers in a district's name don't run together" {
+  rows: [Str] = ["Beach Rd,Zone 1-2", "Beech Rd,Zone 12", "Peach Rd,N.E."]
+  expect said_with(rows, "Beach Rd") == "Beach Road, spelled B E A C H, in Zone one dash two"
+  expect said_with(rows, "Peach Rd") == "Peach Road, spelled P E A C H, in North East"
+}
