@@ -198,3 +198,17 @@ test "any text becomes one line, with no digits left in it" (message: Text) {
   speech = said_with(town, message)
   expect not speech.has_controls() and not speech.bytes.any(byte => byte.is_digit())
 }
+
+const number_gaps: [Str] = [" ", "-", ".", ":", "/", " & ", ", ", " - ", "A", "B-", " (", "_"]
+
+type NumberGap = Int where 0 <= it < number_gaps.size
+
+test "the numbers that are heard in a district are the numbers that were listed" (
+  first: u8,
+  rest: List<(NumberGap, u8)>,
+) {
+  var district = "Zone {first}"
+  for (gap, number) in rest { district.add("{number_gaps[gap]}{number}") }
+  speech = said_with(["Main St,{district}", "Maine St,Docks"], "Main St")
+  expect numbers_heard(speech) == numbers_typed(district)
+}
