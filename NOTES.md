@@ -44,7 +44,8 @@
   still names the street. The U of "Ave U 4" is no unit, unless a name comes before the Ave.
 - A bare number of up to three digits that ends an address is a unit's, except after a highway.
 - A number that may be something else is read with no label.
-- A mark inside a number is named: point, dash, slash, colon, comma or star.
+- A mark inside a number is named: point, dash, slash, colon, comma or star. In a district's name
+  only point and dash are, and a slash is "and".
 
 **Words**
 - Clinical shorthand, such as pt or SOB, is never expanded. Yom, yof and veh are read as letters,

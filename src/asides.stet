@@ -3,8 +3,9 @@ import ./directory { Directory }
 import ./message { Message, Span }
 import ./numbers
 import ./shorthand
-import ./speech { letters_of }
+import ./speech { Speech, letters_of }
 import ./street { Street, Word }
+import ./tokens { Token }
 
 // Returns a phrase for each word of the name. A single letter or a number needs no spelling.
 fn spelling(street: Street) -> List<Text> {
@@ -24,6 +25,13 @@ fn spoken_word(word: Word, next: Word?) -> Text {
     :number(digits) => numbers.words(digits, word.token.is_ordinal)
     :mark(_) => "and"
     :word(typed) => {
+      // The N of N.E. is a compass point, even where it's all of the name.
+      if next is some(after)
+          and shorthand.double_point(word.key, after.token.key()) is not none
+          and shorthand.direction(word.key) is some(half) {
+        return half
+      }
+
       // The SW of SW1 isn't a compass point.
       is_code = next is some(after)
         and after.token.is_joined
@@ -34,12 +42,33 @@ fn spoken_word(word: Word, next: Word?) -> Text {
   }
 }
 
-// A district's name is made like a street's, as in N Docks or St Kilda.
+// Returns the token, or a word for it if it's the mark of 1-2 or 1.5.
+fn with_mark_named(typed: [Token], at: Size) -> Token {
+  token = typed[at]
+  if typed.get(at - 1)?.content is not :number(_) or typed.get(at + 1)?.content is not :number(_) {
+    return token
+  }
+
+  match token.content {
+    :mark('-') => Token { ..token, content: :word("dash") }
+    :mark('.') => Token { ..token, content: :word("point") }
+    else => token
+  }
+}
+
+// A district's name is made like a street's, as in N Docks or St Kilda. Its numbers are kept apart
+// as a message's are.
 fn spoken_district(district: Str) -> Text {
-  name = street.parse(district, "") else panic("the list has a word or a number for each district")
-  var spoken = List<Text>()
-  for at, word in name.words { spoken.push(spoken_word(word, name.words.get(at + 1))) }
-  spoken.join(" ")
+  typed = tokens.read(district)
+  name = street.of_tokens(List.filled_by(typed.size, at => with_mark_named(typed, at)), "")
+    else panic("the list has a word or a number for each district")
+  var speech = Speech.new()
+  for at, word in name.words {
+    if word.token.content is :number(_) { speech.end_number() }
+    speech.say(spoken_word(word, name.words.get(at + 1)))
+  }
+
+  speech.text()
 }
 
 // A number or a letter alone is more likely something else, as the 4 of "12 Main St 4" is a unit.
