@@ -222,3 +222,7 @@ test "ten and the teens are numbers too" {
   expect said_with(["Thousand Oaks Blvd"], "12 Thousand Oaks Blvd")
     == "number one two, on Thousand Oaks Boulevard"
 }
+
+test "both letters of a bearing are said in full" {
+  expect said("S.E. of Elm St") == "South East of Elm Street"
+}
