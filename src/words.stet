@@ -34,7 +34,8 @@ fn role_of(word: Str, key: Str, do_capitals_stand_out: Bool) -> Role {
 }
 
 fn is_bearing(message: Message, at: Int) -> Bool {
-  not message.is_number_letter(at) and shorthand.takes_bearing(message.key(at + 1))
+  last = if message.starts_sure_double_point(at) { at + 1 } else { at }
+  not message.is_number_letter(at) and shorthand.takes_bearing(message.key(last + 1))
 }
 
 // Nothing is left to settle an abbreviation by now, except that a compass point may be a bearing.
@@ -43,7 +44,8 @@ spec fn is_left_as_letters(before: Message, after: Message, at: Size) -> Bool {
     after.cues.get(at)?.role is :letters
       or (after.cues.get(at)?.role is :words(_)
         and shorthand.is_compass_letters(before.key(at))
-        and shorthand.takes_bearing(before.key(at + 1)))
+        and (shorthand.takes_bearing(before.key(at + 1))
+          or (before.starts_double_point(at) and shorthand.takes_bearing(before.key(at + 2)))))
   } else {
     before.is_open(at) or after.cues.get(at)?.role == before.cues.get(at)?.role
   }
