@@ -226,3 +226,13 @@ test "ten and the teens are numbers too" {
 test "both letters of a bearing are said in full" {
   expect said("S.E. of Elm St") == "South East of Elm Street"
 }
+
+test "a unit's letter stays in front of its number" {
+  expect said("G01/12 Oak St") == "unit G zero one, number one two, Oak Street"
+}
+
+test "a letter or two that end a number are read as letters, in any case" {
+  expect said("SE1 7EA") == "S E one, then seven E A"
+  expect said("12a Broadway") == "one two A Broadway"
+  expect said("fall 12at rear") == "fall one two at rear"
+}
