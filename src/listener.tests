@@ -212,3 +212,17 @@ test "the numbers that are heard in a district are the numbers that were listed"
   speech = said_with(["Main St,{district}", "Maine St,Docks"], "Main St")
   expect numbers_heard(speech) == numbers_typed(district)
 }
+
+test "a unit's letters are heard with its number, however the unit is marked" {
+  front = each("", "B", "g", "LG")
+  back = each("", "a", "C", "ea", "AB")
+  for address in [
+    "{front}66{back}/12 Main St",
+    "{front}66{back} 12 Elm St",
+    "Apt {front}66{back}",
+  ] {
+    for message in [address, address.upper_ascii(), address.lower_ascii()] {
+      expect (message, code_with_66(message)) == (message, "{front}66{back}".upper_ascii())
+    }
+  }
+}
