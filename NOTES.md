@@ -34,6 +34,8 @@
   touch only the second number, so "4 P1" and "4,P1" are "four, then P one".
 - A typed word for a number, such as seven, twelve or fortieth, counts as a number there. Hundred and
   thousand don't, since "4 hundred" is one number.
+- One or two letters against a number are read as letters, in any case, unless they're a word such as
+  "at". G01/12 is "unit G zero one".
 - The letter of 4U or 4I is no unit or Interstate, unless it touches the next number too.
 - An ordinal is said as one if each digit keeps its word: "forty second". Otherwise it's digits,
   followed by "T H" unless it names a street or a floor.

@@ -34,8 +34,14 @@ fn name_number(edit message: Message, at: Int, use: NumberUse) {
   proved require message.is_number(at)
 
   if message.is_number_sign(at - 1) { message.set_role(at - 1, :silent) }
-  message.pause_before(at)
-  message.lead_in(at, if use is :house { "number" } else { "unit" })
+
+  // The name goes before the G of G01. The A of 4A12 is the 4's.
+  has_letters =
+    message.starts_code(at - 1) and message.is_open(at - 1) and not message.is_number_letter(at - 1)
+  first = if has_letters { at - 1 } else { at }
+  if has_letters { message.set_role(first, :letters) }
+  message.pause_before(first)
+  message.lead_in(first, if use is :house { "number" } else { "unit" })
   _ = message.settle_number(at, use)
 }
 

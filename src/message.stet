@@ -185,6 +185,16 @@ pub fn Message.is_number_letter(self, at: Int) -> Bool {
   @is_letter(at) and @is_joined(at) and @is_number(at - 1)
 }
 
+// Returns whether it's the two letters that end a code such as 7PB. The St of "12St Johns Rd"
+// isn't.
+pub fn Message.ends_code(self, at: Int) -> Bool {
+  @is_word(at)
+    and @is_joined(at)
+    and @is_number(at - 1)
+    and @key(at).size == 2
+    and not shorthand.is_abbreviation(@key(at))
+}
+
 // Returns the position of the number that ends at `last`, which may be the letter of 12B.
 pub fn Message.number_ending_at(self, last: Int) -> Int? {
   at = if @is_number_letter(last) { last - 1 } else { last }

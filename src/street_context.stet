@@ -50,12 +50,9 @@ pub fn is_name(message: Message, at: Int) -> Bool {
     return false
   }
 
-  // The PB of 7PB belongs to its number, but the St of "12St Johns Rd" doesn't.
-  key = message.key(at)
-  ends_code =
-    message.is_word(at) and message.is_joined(at) and message.is_number(at - 1) and key.size == 2
-  if ends_code and not shorthand.is_abbreviation(key) { return false }
+  if message.ends_code(at) { return false }
 
+  key = message.key(at)
   message.is_ordinal(at)
     or (message.is_word(at)
       and not message.is_measure(at)

@@ -33,6 +33,17 @@ fn role_of(word: Str, key: Str, do_capitals_stand_out: Bool) -> Role {
   :words(unicode.lower(word))
 }
 
+// Returns whether it's the a of 12a, the EA of 7EA or the EC of EC1, and not a word, as in 12at.
+fn is_part_of_number(message: Message, at: Int) -> Bool {
+  key = message.key(at)
+  is_pair = message.ends_code(at) or message.starts_code(at)
+  message.is_number_letter(at)
+    or (is_pair
+      and not message.is_in_street(at)
+      and not shorthand.is_connector(key)
+      and not shorthand.is_abbreviation(key))
+}
+
 fn is_bearing(message: Message, at: Int) -> Bool {
   last = if message.starts_sure_double_point(at) { at + 1 } else { at }
   not message.is_number_letter(at) and shorthand.takes_bearing(message.key(last + 1))
@@ -62,7 +73,7 @@ pub fn settle(edit message: Message) {
 
     if message.is_open(at) and message.tokens[at].content is :word(word) {
       key = message.key(at)
-      role: Role = if message.is_tied(at) {
+      role: Role = if message.is_tied(at) or is_part_of_number(message, at) {
         :letters
       } else if message.cues[at].is_in_street {
         role_in_street(word, key)
