@@ -236,3 +236,9 @@ test "a letter or two that end a number are read as letters, in any case" {
   expect said("12a Broadway") == "one two A Broadway"
   expect said("fall 12at rear") == "fall one two at rear"
 }
+
+test "clinical shorthand isn't taken for a part of an address" {
+  expect said("chest pain, ST elevation") == "chest pain, S T elevation"
+  expect said("pt's Dr on scene") == "P T S D R on scene"
+  expect said("BP 120/80, Oak St") == "B P one two zero slash eight zero, Oak Street"
+}
