@@ -186,3 +186,26 @@ test "a longer name after what may be a house number never gets the listed stree
   expect said("{house} Spring Hill Rd").ends_with("spelled H I L L, district unknown")
   expect said("{house} Spring, Hill Rd").ends_with("spelled H I L L, in Northside")
 }
+
+const details: [Str] = [
+  "ST elevation", "ST changes", "St light down", "on st parking", "pt's Dr on scene",
+  "family Dr at scene", "own Dr", "patient's Dr", "BP 120/80", "bp 90/60", "GCS 15", "HR 120",
+  "RR 8", "BGL 2", "sats 88", "temp 39",
+]
+
+test "a patient's details add no saint, street, house or unit, on either side of an address" {
+  detail = each(details)
+  for address in ["Main St", "12 Elm St", "Oak Rd"] {
+    for typed in ["{detail}, {address}", "{address}, {detail}"] {
+      for message in [typed, typed.upper_ascii(), typed.lower_ascii()] {
+        for word in ["Saint", "Drive", "unit", "number"] {
+          expect (message, word, said(message).count(word))
+            == (message, word, said(address).count(word))
+        }
+      }
+    }
+  }
+
+  speech = said("{detail} Main St")
+  expect not speech.contains("number") and not speech.contains("unit")
+}
