@@ -39,8 +39,9 @@
 - The letter of 4U or 4I is no unit or Interstate, unless it touches the next number too.
 - An ordinal is said as one if each digit keeps its word: "forty second". Otherwise it's digits,
   followed by "T H" unless it names a street or a floor.
-- A number just before a street is a house's, unless a word such as code, exit or male comes before
-  it, or it may be an age, as 45M may. A street whose name starts with a number follows "on".
+- A number just before a street is a house's, unless a word such as code, exit, male or BP comes
+  before it, or it may be an age, as 45M may. A street whose name starts with a number follows "on".
+- "Low BP" and "no pulse" don't take the number after them, as BP and pulse alone do.
 - A number with no ending may name a street, as in "W 42 St", unless a listed street starts straight
   after it: "12 Ave C" is a house on Ave C. After a house number, a compass point or a crossing, it
   still names the street. The U of "Ave U 4" is no unit, unless a name comes before the Ave.
@@ -52,6 +53,8 @@
 **Words**
 - Clinical shorthand, such as pt or SOB, is never expanded. Yom, yof and veh are read as letters,
   except in a street's name.
+- Outside a street's name, St is only Saint before a well-known saint or a capitalized word, so
+  "ST elevation" is read with letters. So is a Dr after pt, family, own or the like, unless it's listed.
 - A word with no vowel is read as letters. So is one of up to three capitals, in a message that
   also has small letters. Other words in capitals are lowered, so that they aren't spelled.
 - Letters are written as capitals with spaces between, and not in a radio alphabet.

@@ -242,3 +242,8 @@ test "clinical shorthand isn't taken for a part of an address" {
   expect said("pt's Dr on scene") == "P T S D R on scene"
   expect said("BP 120/80, Oak St") == "B P one two zero slash eight zero, Oak Street"
 }
+
+test "a vital sign that's already described doesn't take the house's number" {
+  expect said("no pulse 12 Oak St") == "no pulse, number one two, Oak Street"
+  expect said("low BP 4/12 Oak St") == "low B P, unit four, number one two, Oak Street"
+}

@@ -17,16 +17,20 @@ fn tying_mark(message: Message, at: Int) -> Str {
   if is_tied { message.key(at - 1) } else { "" }
 }
 
-// Returns whether it may be a house number or the end of one, as it isn't in P1, 45M, 14:30 or
-// Hwy 9.
+// Returns whether it may be a house number or the end of one, as it isn't in P1, 45M, 14:30, Hwy 9
+// or BP 120/80.
 pub fn may_be_house(message: Message, at: Int) -> Bool {
   is_in_code =
     message.is_joined(at) and message.is_word(at - 1) and not message.is_number_sign(at - 1)
+  is_reading = message.key(at - 1) == "/"
+    and shorthand.is_vital_sign(message.key(at - 3))
+    and not message.is_open(at - 2)
   message.is_cardinal(at)
     and not may_be_age(message, at)
     and not is_in_code
     and not highways.starts_highway(message, at - 1)
     and tying_mark(message, at) is not "." | ":"
+    and not is_reading
 }
 
 // Names a number, in place of any # or No before it.

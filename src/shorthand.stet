@@ -171,7 +171,16 @@ const counters = word_set("""
   mile mm platform priority station stn zone
   """)
 
-pub fn is_counter(key: Str) -> Bool { counters.has(key) }
+pub fn is_counter(key: Str) -> Bool { counters.has(key) or is_vital_sign(key) }
+
+pub fn is_vital_sign(key: Str) -> Bool {
+  key is "bgl" | "bp" | "gcs" | "hr" | "pulse" | "rr" | "sats" | "temp"
+}
+
+// A Dr after one of these may be someone's doctor.
+pub fn has_doctor(key: Str) -> Bool {
+  key is "family" | "my" | "own" | "patient" | "patients" | "pt" | "pts" | "their"
+}
 
 // These say what the number before them is: a block, a patient's age or a count.
 pub fn is_measure(key: Str) -> Bool { key is "blk" | "block" | "yom" | "yof" | "pts" | "veh" }

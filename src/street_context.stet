@@ -241,6 +241,20 @@ fn is_title_here(message: Message, at: Size) -> Bool {
   }
 }
 
+// Judges a St or a Dr. It leaves those of "ST elevation" and "family Dr", where the word beside it
+// only stands where a name would.
+fn judge(message: Message, at: Size) -> Verdict {
+  before = what_is_before(message, at)
+  after = what_is_after(message, at)
+  is_doubtful = if message.key(at) == "st" {
+    before is :nothing and after is :name and not message.is_capitalized(at + 1)
+  } else {
+    message.key(at) == "dr" and before is not :address and shorthand.has_doctor(message.key(at - 1))
+  }
+
+  if is_doubtful { :unsettled } else { verdict(before, after) }
+}
+
 fn settle_street(edit message: Message, type_at: Size, street_type: Str) {
   proved require shorthand.street_type(message.key(type_at)) is not none
   claim adds_no_matches((old message).streets, message.streets)
@@ -273,10 +287,7 @@ pub fn settle(edit message: Message) {
     }
 
     match (shorthand.title(message.key(at)), shorthand.street_type(message.key(at))) {
-      (some(title), some(street_type)) => match verdict(
-        what_is_before(message, at),
-        what_is_after(message, at),
-      ) {
+      (some(title), some(street_type)) => match judge(message, at) {
         :street_type => settle_street(edit message, at, street_type)
         :title => message.set_role(at, :words(title))
         :unsettled => message.set_role(at, :letters)

@@ -50,6 +50,14 @@ fn settle_floor(edit message: Message, at: Int, name: Str) {
   message.end_phrase(at + 1)
 }
 
+// Returns whether it names the number after it, as BP doesn't in "low BP 12 Oak St".
+fn is_counter_here(message: Message, at: Int) -> Bool {
+  key = message.key(at)
+  is_described =
+    shorthand.is_vital_sign(key) and message.key(at - 1) is "high" | "low" | "no" | "weak"
+  shorthand.is_counter(key) and not is_described
+}
+
 pub fn settle(edit message: Message) {
   for at in 0..message.tokens.size {
     if not message.is_open(at) { continue }
@@ -59,7 +67,7 @@ pub fn settle(edit message: Message) {
       settle_floor(edit message, at, name)
     } else if shorthand.unit(message.key(at)) is some(name) {
       settle_unit(edit message, at, name)
-    } else if shorthand.is_counter(message.key(at)) and message.is_cardinal(at + 1) {
+    } else if is_counter_here(message, at) and message.is_cardinal(at + 1) {
       _ = message.settle_number(at + 1, :count)
     }
   }
