@@ -138,7 +138,7 @@ pub fn Message.compass_point(self, at: Int) -> Text? {
 
 // Returns whether it and the next token make one compass point, as N.W. and "north west" do.
 pub fn Message.starts_double_point(self, at: Int) -> Bool {
-  shorthand.double_point(@key(at), @key(at + 1)) is not none
+  @is_word(at) and shorthand.double_point(@key(at), @key(at + 1)) is not none
 }
 
 // The same, but not for "N W", whose letters may have nothing to do with each other.
