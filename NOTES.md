@@ -103,7 +103,7 @@
   sign of a longer name, and nor are the two letters that end 7PB. 12-14 may be a house's, so it is.
 - Nor is it matched before a word that often ends a name, as in "Broadway Ct" or "12 Oak Ridge",
   unless it ends in a type such as St or Ct. A word in small letters after a capitalized name doesn't
-  count, as in "Broadway lane blocked", and nor does "close to".
+  count, as in "Broadway lane blocked", and nor does "close to", "walk in" or "run over".
 - Straight after a number, blk, block, yom, yof, pts and veh are no part of a street's name, unless
   a listed name has them, and that number isn't a house's. There blk is said "block".
 - A street list with a bad row is refused whole, since a skipped street would never be spelled.

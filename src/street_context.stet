@@ -190,7 +190,7 @@ fn ends_longer_name(message: Message, at: Size) -> Bool {
     and shorthand.may_end_name(key)
     and not shorthand.is_firm_type(key)
     and not is_plain_word
-    and not (key == "close" and message.key(at + 1) is "to" | "by")
+    and (key, message.key(at + 1)) is not ("close", "to" | "by") | ("walk", "in") | ("run", "over")
     and not starts_next_name
 }
 
