@@ -247,3 +247,10 @@ test "a vital sign that's already described doesn't take the house's number" {
   expect said("no pulse 12 Oak St") == "no pulse, number one two, Oak Street"
   expect said("low BP 4/12 Oak St") == "low B P, unit four, number one two, Oak Street"
 }
+
+test "clinical initials are read as letters before an unlisted street, as they are anywhere" {
+  initials = each("CVA", "DOA", "EMS", "COPD", "TIA", "UTI", "AED", "ALOC")
+  letters = initials.char_list().map(letter => "{letter}").join(" ")
+  expect said("{initials} Birch Rd") == "{letters} Birch Road"
+  expect said("12 {each("Pea Ridge", "PEA RIDGE")} RD") == "number one two, Pea Ridge Road"
+}
