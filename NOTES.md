@@ -52,7 +52,7 @@
 
 **Words**
 - Clinical shorthand, such as pt or SOB, is never expanded. Yom, yof and veh are read as letters,
-  except in a street's name.
+  except in a street's name. Even there, initials such as CVA are if their capitals stand out.
 - Outside a street's name, St is only Saint before a well-known saint or a capitalized word, so
   "ST elevation" is read with letters. So is a Dr after pt, family, own or the like, unless it's listed.
 - A word with no vowel is read as letters. So is one of up to three capitals, in a message that

@@ -12,9 +12,12 @@ pub fn as_name(word: Str) -> Text {
   "{first}{unicode.lower(word[first.size..])}"
 }
 
-fn role_in_street(word: Str, key: Str) -> Role {
+fn role_in_street(word: Str, key: Str, do_capitals_stand_out: Bool) -> Role {
   if shorthand.only_meaning(key) is some(meaning) { return :words(meaning) }
-  if word.char_count() == 1 or shorthand.is_unreadable(key) {
+
+  // The CVA of "CVA Birch Rd" may have been taken for a part of the name.
+  is_initials = do_capitals_stand_out and is_capitals(word) and shorthand.needs_letters(key)
+  if word.char_count() == 1 or shorthand.is_unreadable(key) or is_initials {
     :letters
   } else {
     :words(as_name(word))
@@ -76,7 +79,7 @@ pub fn settle(edit message: Message) {
       role: Role = if message.is_tied(at) or is_part_of_number(message, at) {
         :letters
       } else if message.cues[at].is_in_street {
-        role_in_street(word, key)
+        role_in_street(word, key, has_small_letters)
       } else if message.compass_point(at) is some(direction) and is_bearing(message, at) {
         :words(direction)
       } else if key is "blk" | "block" and message.is_measure(at) {
