@@ -133,7 +133,7 @@ fn is_bare_street(message: Message, directory: Directory, start: Size, end: Size
   is_measure = message.is_measure(start) and (start > 1 or message.is_open(end))
 
   // Grove St may be listed, but "Pine Grove & Oak St" isn't on it.
-  is_type = shorthand.may_end_name(key)
+  is_type = shorthand.street_type(key) is not none
     and street_context.is_name(message, start - 1)
     and not shorthand.is_incident_word(message.key(start - 1))
     and shorthand.direction(message.key(start - 1)) is none

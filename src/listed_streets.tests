@@ -93,6 +93,7 @@ test "a name isn't matched before the word that ends a longer one" {
   expect matched(rows, "Pine Grove & Oak St") == [[1]]
   expect matched(rows, each("12 Broadway close to school", "Broadway lane blocked")) == [[0]]
   expect matched(rows, each("BROADWAY WALK IN", "12 broadway run over")) == [[0]]
+  expect matched(["Park Ave", "Oak St"], "RESPOND PARK & OAK ST") == [[0], [1]]
   expect matched(rows, "Broadway Grove St") == [[0], [2]]
   expect matched(["Oak Ct", "Ave C"], each("12 OAK CT WALK IN", "ave c park gate")).size == 1
 }
