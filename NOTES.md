@@ -12,6 +12,17 @@
   that are listed below, so "Door S Willow Dr" and "2 mi S Willow Dr" choose a half. Between two
   streets it goes to the one that's listed with it on that side, the first if both are: the N of
   "Ash St N Willow Dr" is Ash St's. The alternative is to give both districts of both streets.
+- **Should an unlisted street be spelled when nothing shows that it's a street?** We assume not, so
+  "12 Mayne", "Mayne St smoke" and "12 Main Loop" get no spelling, though the crew may hear Main St.
+  The alternative is to spell any word after a number that sounds like a listed name.
+- **Is "12 Main St Ext" or "12 Main St Ct" on Main St, if only that is listed?** We assume so, since
+  Ext may be a phone's and CT a scan. So is "12, Spring Hill Rd" on Hill Rd, and so are the same
+  with 12F or 12½. The alternative is "district unknown", for these and for the messages that look
+  alike.
+- **Are ², ④ and ⅓ digits?** We assume not. They go to the speech system as typed, and aren't kept
+  apart from a number. A street or a district in the list loses them, so 5½ St is taken for 5th St.
+- **Can a message end with a carriage return alone?** We assume not: it waits for a line feed.
+- **Should a street list with no streets be refused?** We assume not, so nothing is then spelled.
 
 ## Rules that must always hold
 1. The crew hears every digit that I typed, once and in the order that I typed it.
@@ -32,10 +43,10 @@
 - "Then" is put between two numbers that have no word between them. A letter, or a word that sounds
   like a digit, doesn't count as one, so 4A12 is "four A, then one two". It goes before letters that
   touch only the second number, so "4 P1" and "4,P1" are "four, then P one".
-- A typed word for a number, such as seven, twelve or fortieth, counts as a number there. Hundred and
-  thousand don't, since "4 hundred" is one number.
-- One or two letters against a number are read as letters, in any case, unless they're a word such as
-  "at". G01/12 is "unit G zero one".
+- A typed word for a number, such as seven, twelve or fortieth, counts as a number there. Hundred
+  and thousand don't, since "4 hundred" is one number.
+- One or two letters against a number are read as letters, in any case, unless they're a word such
+  as "at". G01/12 is "unit G zero one".
 - The letter of 4U or 4I is no unit or Interstate, unless it touches the next number too.
 - An ordinal is said as one if each digit keeps its word: "forty second". Otherwise it's digits,
   followed by "T H" unless it names a street or a floor.
@@ -53,8 +64,8 @@
 **Words**
 - Clinical shorthand, such as pt or SOB, is never expanded. Yom, yof and veh are read as letters,
   except in a street's name. Even there, initials such as CVA are if their capitals stand out.
-- Outside a street's name, St is only Saint before a well-known saint or a capitalized word, so
-  "ST elevation" is read with letters. So is a Dr after pt, family, own or the like, unless it's listed.
+- Outside a street's name, St is only Saint before a well-known saint or a capitalized word, so "ST
+  elevation" is read with letters. So is a Dr after pt, family, own or the like, unless it's listed.
 - A word with no vowel is read as letters. So is one of up to three capitals, in a message that
   also has small letters. Other words in capitals are lowered, so that they aren't spelled.
 - Letters are written as capitals with spaces between, and not in a radio alphabet.
@@ -91,8 +102,8 @@
 - Nor is it before /, &, +, =, "and" or "or", or after one that follows a letter, as in "n & v". In
   all of these it's still one if a street is on the other side, or Apt 4 or the like follows the
   sign. An unlisted street only counts there if its name is one word, and it has a type such as Rd.
-- Nor is it in "n, v", or after Apt or the like, block, gate, platform, stairwell, tower, ward, wing,
-  zone, heading, hep or vitamin. It still is after "100 block" or "2nd fl".
+- Nor is it in "n, v", or after Apt or the like, block, gate, platform, stairwell, tower, ward,
+  wing, zone, heading, hep or vitamin. It still is after "100 block" or "2nd fl".
 - After a street, one or two letters typed against a plain number (S4, SE1) are read as letters,
   unless they name a unit or a highway (U4, I95) or are a word such as "at".
 - A compass point before of, side, end, corner, entrance, bound, shoulder, stairwell or wing belongs
@@ -102,8 +113,8 @@
   "12 Spring Hill Rd". A number that can't be a house's, as in M4, P1, 45M, 14:30 or Hwy 9, is no
   sign of a longer name, and nor are the two letters that end 7PB. 12-14 may be a house's, so it is.
 - Nor is it matched before a word that often ends a name, as in "Broadway Ct" or "12 Oak Ridge",
-  unless it ends in a type such as St or Ct. A word in small letters after a capitalized name doesn't
-  count, as in "Broadway lane blocked", and nor does "close to", "walk in" or "run over".
+  unless it ends in a type such as St or Ct. A word in small letters after a capitalized name
+  doesn't count, as in "Broadway lane blocked", and nor does "close to", "walk in" or "run over".
 - Straight after a number, blk, block, yom, yof, pts and veh are no part of a street's name, unless
   a listed name has them, and that number isn't a house's. There blk is said "block".
 - A street list with a bad row is refused whole, since a skipped street would never be spelled.

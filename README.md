@@ -49,7 +49,8 @@ The numbers are those of the rules in NOTES.md. Each entry says where its proof 
 - **Digits (1, 2).** In the line that's written, each typed number is heard whole, once, in order,
   and apart from the others, by a crew that misses every pause, letter and word such as "to". It may
   also hear numbers that were words, as in Seven Sisters Rd or a district's name. Those never run
-  into a typed one. That no other such words are added is only tested.
+  into a typed one, though "hundred" and "thousand" count as plain words, and ² or ⅓ as no digit.
+  That no other such words are added, and that a district's own numbers stay apart, are only tested.
 - **Abbreviations (3).** An ambiguous one, such as St, Dr, Cr or N, is never passed on as it was
   typed. If the rules for streets and units leave it, it's read as letters, except for a bearing
   such as "S of". The list only expands one if all the streets that it may be agree. The rules of
@@ -59,20 +60,23 @@ The numbers are those of the rules in NOTES.md. Each entry says where its proof 
   districts are left out only if one is judged to have been typed. That judgment, finding every
   listed street in a message, and spelling an unlisted one are only tested.
 - **Districts (5).** A street is only given the districts of listed streets whose whole name was
-  typed there, so never a sound-alike's. If the match leaves out the type, no other type was typed
-  next. If it leaves out a listed compass point, no other was found beside it. Finding those,
-  choosing among the matches, and what each abbreviation may stand for are only tested.
+  typed there, so never a sound-alike's. If the match leaves out a listed type, no other type that
+  the program knows was typed next. If it leaves out a listed compass point, no other was found
+  beside it. Finding those, choosing among the matches, what each abbreviation may stand for, and
+  that the words aren't a part of a longer name or a house number are only tested.
 - **Not stopping (6).** Each message is handed to standard output before the next is read, and the
   filter only ends without an error when its input does. No message makes the rewriting crash or
   loop forever, memory permitting. One thing is checked at run time: that a district has a word or a
   number. A list is refused if one hasn't, which is only tested.
 - **Compass points (7).** A letter that's found to be a part of other shorthand is never said as a
-  compass point or matched with a listed one, and isn't enough to have a half refused. A
-  letter after an apostrophe, or in a pair such as s/p, is always found. Finding the others, as in
-  s/sx or "n & v", is only tested, and so is keeping S4 and "S of" from the street before them.
+  compass point or matched with a listed one, and isn't enough to have a half refused. A letter
+  after an apostrophe, or in a pair such as s/p, is always found. Finding the others, as in s/sx, "n
+  & v" or "Tower N", is only tested, and so are keeping S4 and "S of" from the street before them,
+  and adding a doubtful half's district to the whole street's.
 - **Letters of numbers (8).** No word is said between a number and a single letter that ends it, as
   in 12B. A word always ends the number before by the time that letters such as the SE of SE1 are
-  read. Which letters are read as letters, and the cases 7PB, 1stB, P-1 and N.W.4, are only tested.
+  read. Which letters are read as letters, and the cases 7PB, 1stB, P-1, N.W.4 and G01/12, are only
+  tested.
 
 For all but the digits, the proofs stop at what's chosen to be said. Wording it, as in "spelled
 M A I N, in Northside", and putting those words in the line are only tested.
@@ -85,7 +89,7 @@ Besides the above:
 
 src/districts.tests draws street lists, and compares the whole line for each street and half with a
 plain model. src/tied_letters.tests tries each compass point against each mark, on both sides of a
-street.
+street. src/own_districts.tests types each street of a town whose names can be read into each other.
 
 ## The code
 src/announce.stet runs the rules in order, and is the place to start. The words that they know are
