@@ -70,9 +70,9 @@ The numbers are those of the rules in NOTES.md. Each entry says where its proof 
   number. A list is refused if one hasn't, which is only tested.
 - **Compass points (7).** A letter that's found to be a part of other shorthand is never said as a
   compass point or matched with a listed one, and isn't enough to have a half refused. A letter
-  after an apostrophe, or in a pair such as s/p, is always found. Finding the others, as in s/sx, "n
-  & v" or "Tower N", is only tested, and so are keeping S4 and "S of" from the street before them,
-  and adding a doubtful half's district to the whole street's.
+  after an apostrophe, or in a pair such as s/p, is always found. Finding the others, as in s/sx,
+  "n & v" or "Tower N", is only tested, and so are keeping S4 and "S of" from the street before
+  them, and adding a doubtful half's district to the whole street's.
 - **Letters of numbers (8).** No word is said between a number and a single letter that ends it, as
   in 12B. A word always ends the number before by the time that letters such as the SE of SE1 are
   read. Which letters are read as letters, and the cases 7PB, 1stB, P-1, N.W.4 and G01/12, are only
