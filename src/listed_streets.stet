@@ -396,12 +396,6 @@ pub fn settle(edit message: Message, directory: Directory) {
       []
     }
 
-    prove every form in rivals {
-      form.size() > 1 and is_name_typed(message.keys, directory.streets, form, last)
-    } by {
-      match_has_name(message, directory, form, last)
-    }
-
     may_be_saint = last > start and street_context.may_be_saint(message, start, last)
     if may_be_saint or not rivals.is_empty() { message.set_role(last, :letters) }
     settle_street(edit message, directory, forms, start)
