@@ -88,9 +88,25 @@ fn starts_with_number(message: Message, street: Span) -> Bool {
     or (first_word is "hundred" | "thousand" and not street.listed.is_empty())
 }
 
+spec fn is_unit(message: Message, at: Int) -> Bool { message.cues.get(at)?.role is :number(:unit) }
+
+// It has a # before it, or a slash after it with no space on either side.
+spec fn is_typed_as_unit(message: Message, at: Int) -> Bool {
+  slash = if message.is_number_letter(at + 1) { at + 2 } else { at + 1 }
+  message.key(at - 1) == "#"
+    or (message.key(slash) == "/" and message.is_joined(slash) and message.is_joined(slash + 1))
+}
+
 // Returns whether the street has a house number.
 fn settle_house(edit message: Message, street: Span) -> Bool {
   proved require 0 <= street.start < street.end <= message.tokens.size
+
+  // A slash with a space beside it never makes a number into a unit.
+  claim every at in 0..message.tokens.size {
+    if is_unit(message, at) {
+      is_unit(old message, at) or is_typed_as_unit(old message, at)
+    }
+  }
 
   var house = find_house(message, street) else return false
   if message.key(house - 1) == "/" and message.number_ending_at(house - 2) is some(first) {

@@ -33,3 +33,40 @@ test "a fraction or a blood pressure keeps its slash, with or without spaces" {
   expect said("BP 120{slash}80 Church St")
     == "B P one two zero{pause} slash eight zero, Church Street"
 }
+
+// Any of these may be the part of a message that comes before its address.
+const parts: [Str] = [
+  "4", "4B", "45", "P1", "G01", "M4", "Cat 1", "45M", "45 yom", "14:30", "555-1234", "1.5",
+  "SE1 7PB", "2nd", "#4", "Apt 4", "code 3", "Hwy 9", "BP 120/80", "chest pain", "Elm Rd",
+]
+
+type Part = Int where 0 <= it < parts.size
+
+const addresses: [Str] = [
+  "12 Church St", "12B Main St", "107 Oak Rd Apt 4", "40 2nd St", "12 Main", "#12 Church St",
+  "12 1/2 Church St",
+]
+
+test "a slash with a space beside it is read as a space before a house, whatever it follows" (
+  earlier: List<Part>,
+  last: Part,
+) {
+  before = (earlier + [last]).map(part => parts[part]).join(" ")
+  for address in addresses {
+    for slash in [" / ", " /", "/ "] {
+      message = "{before}{slash}{address}"
+      expect (message, said(message)) == (message, said("{before} {address}"))
+    }
+  }
+}
+
+test "a slash after the end of a longer number is read as a space" (first: u8, second: u8) {
+  for mark in ":-.".chars {
+    for before in ["{first}{mark}{second}", "Cat 1 {first}{mark}{second}B"] {
+      for address in addresses[..5] {
+        message = "{before}/{address}"
+        expect (message, said(message)) == (message, said("{before} {address}"))
+      }
+    }
+  }
+}
