@@ -63,18 +63,38 @@ fn find_house(message: Message, street: Span) -> Int? {
   if tying_mark(message, at) is "-" | "," or (follows_word and has_comma) { none } else { at }
 }
 
+// Returns whether it's a slash that can't mark a unit, as in "P1 / 12" or 14:30/12.
+fn is_divider(message: Message, at: Int) -> Bool {
+  is_spaced = not (message.is_joined(at) and message.is_joined(at + 1))
+  ends_longer_number = message.number_ending_at(at - 1) is some(number)
+    and tying_mark(message, number) is ":" | "-" | "."
+  message.key(at) == "/" and (is_spaced or ends_longer_number)
+}
+
+// Returns whether it's one digit over a larger one after a whole number, as in "12 1/2".
+fn is_fraction(message: Message, first: Int, second: Int) -> Bool {
+  whole = first - 1
+  (top, bottom) = (message.key(first), message.key(second))
+  is_proper = second == first + 2 and top.size == 1 and bottom.size == 1 and top < bottom
+  is_proper and (may_be_house(message, whole) or not message.is_cardinal(whole))
+}
+
 // Settles the two numbers around a slash, and returns where the house's is.
 fn settle_slash(edit message: Message, first: Int, second: Int) -> Int? {
   proved require message.is_number(first)
     and message.is_number(second)
     and message.key(second - 1) == "/"
 
+  divides = is_divider(message, second - 1)
+
   // In "12 1/2 Oak St", the slash makes a fraction.
-  if message.is_cardinal(first) and message.is_number(first - 1) {
+  if message.is_cardinal(first)
+      and message.is_number(first - 1)
+      and (is_fraction(message, first, second) or not divides) {
     return if message.is_cardinal(first - 1) { first - 1 } else { none }
   }
 
-  if message.is_cardinal(first) { name_number(edit message, first, :unit) }
+  if message.is_cardinal(first) and not divides { name_number(edit message, first, :unit) }
   message.set_role(second - 1, :silent)
   second
 }
@@ -113,8 +133,13 @@ fn settle_house(edit message: Message, street: Span) -> Bool {
     house = settle_slash(edit message, first, house) else return false
   }
 
+  // A slash that only divides the message is read as a space.
+  slash = house - if message.is_number_sign(house - 1) { 2 } else { 1 }
+  if is_divider(message, slash) { message.set_role(slash, :silent) }
+
   // Two numbers come first in "#4 12 Oak St", and the sign marks the unit's.
-  previous = house - if message.key(house - 1) == "," { 2 } else { 1 }
+  previous = house
+    - if message.key(house - 1) == "," or is_divider(message, house - 1) { 2 } else { 1 }
   if message.number_ending_at(previous) is some(unit)
       and message.is_cardinal(unit)
       and message.key(unit - 1) == "#" {

@@ -15,6 +15,13 @@ test "a slash that divides a message makes no unit" {
   expect said("4 /12 Church St") == "four, {house}"
   expect said("14:30{each(" / ", "/")}12 Church St") == "one four colon three zero, {house}"
   expect said("555-1234/12 Church St") == "five five five dash one two three four, {house}"
+  expect said("chest pain / 12 Church St") == "chest pain, {house}"
+}
+
+test "a slash that divides a message makes no fraction of the numbers before it" {
+  expect said("P1 45M / 12 Church St") == "P one, then four five M, {house}"
+  expect said("Cat 1 45 / 12 Church St") == "Cat one, then four five, {house}"
+  expect said("P1 2 / 5 Church St") == "P one, then two, number five, Church Street"
 }
 
 test "a slash between a unit and its house still marks them" {
@@ -53,9 +60,12 @@ test "a slash with a space beside it is read as a space before a house, whatever
 ) {
   before = (earlier + [last]).map(part => parts[part]).join(" ")
   for address in addresses {
+    // With only a space, the #12 of "Elm Rd #12 Church St" would be a unit on Elm Rd.
+    is_sign_dropped = parts[last] is "Elm Rd" | "Hwy 9"
+    spaced = "{before} {if is_sign_dropped { address.trim_prefix("#") } else { address }}"
     for slash in [" / ", " /", "/ "] {
       message = "{before}{slash}{address}"
-      expect (message, said(message)) == (message, said("{before} {address}"))
+      expect (message, said(message)) == (message, said(spaced))
     }
   }
 }
