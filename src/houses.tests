@@ -80,3 +80,11 @@ test "a slash after the end of a longer number is read as a space" (first: u8, s
     }
   }
 }
+
+test "the number before a unit's isn't taken for the house's" {
+  expect said("P1 4/12 Church St") == "P one, unit four, {house}"
+  expect said("14:30 4/12 Church St") == "one four colon three zero, unit four, {house}"
+
+  // The 1 may be a house's, so none of these is named.
+  expect said("Cat 1 4/12 Church St") == "Cat one, then four slash one two, Church Street"
+}
