@@ -88,3 +88,18 @@ test "the number before a unit's isn't taken for the house's" {
   // The 1 may be a house's, so none of these is named.
   expect said("Cat 1 4/12 Church St") == "Cat one, then four slash one two, Church Street"
 }
+
+test "whatever comes before a unit and its house, no other number is called the house's" (
+  before: List<Part>,
+  unit: u8,
+  number: u8,
+) {
+  opening = before.map(part => parts[part]).join(" ")
+  address = "{10 + Int(number)} Church St"  // With one digit, it may end a fraction.
+  for letter in ["", "B"] {
+    message = "{opening} {unit}{letter}/{address}"
+    speech = said(message)
+    houses = said(opening).count("number") + speech.count(said(address))
+    expect (message, speech.count("number")) == (message, houses)
+  }
+}
