@@ -71,12 +71,10 @@ fn is_divider(message: Message, at: Int) -> Bool {
   message.key(at) == "/" and (is_spaced or ends_longer_number)
 }
 
-// Returns whether it's one digit over a larger one after a whole number, as in "12 1/2".
+// Returns whether it's one digit over a larger one, as 1/2 is.
 fn is_fraction(message: Message, first: Int, second: Int) -> Bool {
-  whole = first - 1
   (top, bottom) = (message.key(first), message.key(second))
-  is_proper = second == first + 2 and top.size == 1 and bottom.size == 1 and top < bottom
-  is_proper and (may_be_house(message, whole) or not message.is_cardinal(whole))
+  second == first + 2 and top.size == 1 and bottom.size == 1 and top < bottom
 }
 
 // Settles the two numbers around a slash, and returns where the house's is.
@@ -87,11 +85,16 @@ fn settle_slash(edit message: Message, first: Int, second: Int) -> Int? {
 
   divides = is_divider(message, second - 1)
 
-  // In "12 1/2 Oak St", the slash makes a fraction.
-  if message.is_cardinal(first)
-      and message.is_number(first - 1)
-      and (is_fraction(message, first, second) or not divides) {
-    return if message.is_cardinal(first - 1) { first - 1 } else { none }
+  // The slash makes a fraction in "12 1/2 Oak St" or "Apt 3 1/2 Oak St", but never after P1. Any
+  // number of "Cat 1 4/12 Oak St" may be the house's.
+  whole = first - 1
+  is_whole_named = message.is_number(whole) and not message.is_cardinal(whole)
+  if message.is_cardinal(first) and (is_whole_named or may_be_house(message, whole)) {
+    if is_fraction(message, first, second) {
+      return if is_whole_named { none } else { whole }
+    }
+
+    if not divides { return none }
   }
 
   if message.is_cardinal(first) and not divides { name_number(edit message, first, :unit) }
