@@ -103,3 +103,11 @@ test "whatever comes before a unit and its house, no other number is called the 
     expect (message, speech.count("number")) == (message, houses)
   }
 }
+
+test "an age such as 80s is no house or unit" {
+  expect said("F 80s Church St") == "F eight zero S, Church Street"
+  expect said("MALE IN 40S CHURCH ST") == "male in four zero S, Church Street"
+  expect said("12 Church St 80s") == "{house}, eight zero S"
+  expect said("12S Church St") == "number one two S, Church Street"
+  expect said("12 Church St Apt 20S") == "{house}, apartment two zero S"
+}
