@@ -111,3 +111,29 @@ test "an age such as 80s is no house or unit" {
   expect said("12S Church St") == "number one two S, Church Street"
   expect said("12 Church St Apt 20S") == "{house}, apartment two zero S"
 }
+
+// The _ is where a number goes.
+const number_places: [Str] = [
+  "_ Church St",
+  "fall _, Church St",
+  "_ respond Main St",
+  "_ / 12 Church St",
+  "4/_ Church St",
+  "#_ Church St",
+  "12 Church St _",
+  "12 Church St _, fall",
+  "12 Church St Apt _",
+  "12 Church St #_",
+]
+
+test "20s to 90s are read as 80M is, and any other number with an S as 12B is, wherever they are" {
+  place = each(number_places)
+  for number in 0..=200 {
+    is_age = [20, 30, 40, 50, 60, 70, 80, 90].has(number)
+    model = "{number}{if is_age { "M" } else { "B" }}"
+    expected = said(place.replace("_", model)).replace(said(model), said("{number}S"))
+    for message in [place.replace("_", "{number}s"), place.replace("_", "{number}S")] {
+      expect (message, said(message)) == (message, expected)
+    }
+  }
+}
