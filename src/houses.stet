@@ -4,9 +4,11 @@ import ./message { Message, NumberUse, Span }
 import ./numbers
 import ./shorthand
 
-// 45M and 45F are how a patient's age and sex are written.
+// 45M and 45F are how a patient's age and sex are written, and 80s is a rough age.
 fn may_be_age(message: Message, at: Int) -> Bool {
-  message.is_number_letter(at + 1) and message.key(at + 1) is "m" | "f"
+  letter = message.key(at + 1)
+  is_decade = letter == "s" and message.key(at).bytes is ['2'..='9', '0']
+  message.is_number_letter(at + 1) and (letter is "m" | "f" or is_decade)
 }
 
 // Returns the mark that ties a number to the one before it, as in 4-12 or 14:30, or else "".
