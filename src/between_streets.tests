@@ -1,5 +1,7 @@
 // Checks that a compass point between two streets goes to the one that's listed with it.
-import ./sample { said_with }
+import ./announce { announce }
+import ./directory { Directory }
+import ./sample { directory_of, said_with }
 
 test "a numbered street keeps its compass point after another street" {
   rows: [Str] = ["Church St,Old Town", "W 42nd St,West End", "E 42nd St,Eastfield"]
@@ -7,4 +9,56 @@ test "a numbered street keeps its compass point after another street" {
     == "Church Street, West forty second Street, in West End"
   expect said_with(rows, "Church St E 42nd St")
     == "Church Street, East forty second Street, in Eastfield"
+}
+
+const points: [Str] = ["N", "S", "E", "W", "NE", "SW"]
+
+table Listing | row: Str {
+  whole       | "NAME,Docks"
+  in_front    | "POINT NAME,Front POINT"
+  behind      | "NAME POINT,Back POINT"
+}
+
+// The first street is listed in the given way, and the second with each point in front of it.
+fn town(first: Str, listing: Listing, second: Str) -> Directory {
+  var rows = List<Text>()
+  for point in points {
+    rows.push(listing.row.replace("POINT", point).replace("NAME", first))
+    rows.push("{point} {second},Sector {point}")
+  }
+
+  directory_of(rows.map(row => row[..]))
+}
+
+test "a compass point goes to the street that's listed with it on that side, the first if both are" {
+  first = each("Church St", "Oak Rd", "Broadway", "5th Ave")
+  second =
+    each("42nd St", "42 St", "Forty Second St", "8 Mile Rd", "Station Rd", "Willow Dr", "Strand")
+  listing = each(Listing.all)
+  directory = town(first, listing, second)
+  for point in points
+      + (if listing is :behind { [] } else { ["West", "e", "N.E.", "south west"] }) {
+    for opening in ["", "12 ", "fall at "] {
+      message = "{opening}{first} {point} {second}"
+      divided = if listing is :behind {
+        "{opening}{first} {point}, {second}"
+      } else {
+        "{opening}{first}, {point} {second}"
+      }
+
+      expect (message, announce(message, directory).text())
+        == (message, announce(divided, directory).text())
+    }
+  }
+}
+
+test "a compass point stays with the first street if the second isn't listed with it in front" {
+  rows: [Str] = ["Church St,Old Town", each("42nd St", "42nd St W", "W 42nd Ave", "W 43rd St")]
+  expect said_with(rows, "Church St W 42nd St")
+    .starts_with("Church Street West, forty second Street")
+}
+
+test "a street that's named by a compass letter keeps it after another street" {
+  expect said_with(["Church St", "E St,Hill", "E St,Docks"], "Church St E St")
+    == "Church Street, E Street, in Hill or Docks"
 }
