@@ -35,6 +35,11 @@ test "a compass point goes to the street that's listed with it on that side, the
   second =
     each("42nd St", "42 St", "Forty Second St", "8 Mile Rd", "Station Rd", "Willow Dr", "Strand")
   listing = each(Listing.all)
+
+  // N Broadway is then typed with neither its point nor a type, so nothing shows that it's a
+  // street.
+  if first == "Broadway" and listing is :in_front { return }
+
   directory = town(first, listing, second)
   for point in points
       + (if listing is :behind { [] } else { ["West", "e", "N.E.", "south west"] }) {
@@ -61,4 +66,18 @@ test "a compass point stays with the first street if the second isn't listed wit
 test "a street that's named by a compass letter keeps it after another street" {
   expect said_with(["Church St", "E St,Hill", "E St,Docks"], "Church St E St")
     == "Church Street, E Street, in Hill or Docks"
+}
+
+test "each street in a row keeps its own compass point" {
+  rows: [Str] = [
+    "Church St", "NW 7th St,Hill", "SW 7th St,Docks", "W 42nd St,West End", "E 42nd St",
+  ]
+  expect said_with(rows, "Church St N.W. 7th St W 42nd St")
+    == "Church Street, North West seventh Street, in Hill, West forty second Street, in West End"
+}
+
+test "a first street that has that half in front still gets its districts, and the whole street's" {
+  rows: [Str] = ["Oak St,Hill", "W Oak St,Docks", "W 42nd St,West End", "E 42nd St"]
+  expect said_with(rows, "Oak St W 42nd St")
+    == "Oak Street, spelled O A K, in Hill or Docks, West forty second Street, in West End"
 }

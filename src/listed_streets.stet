@@ -341,7 +341,8 @@ fn settle_directions(edit message: Message, start: Int, end: Int, is_east: Bool)
   if not is_east
       and message.key(end) == "e"
       and message.is_open(end)
-      and not message.belongs_to_next(end) {
+      and not message.belongs_to_next(end)
+      and not message.opens_street(end) {
     message.set_role(end, :letters)
   }
 
@@ -375,9 +376,26 @@ fn settle_street(edit message: Message, directory: Directory, forms: [Form], sta
   message.mark_street(first, start + size, forms.map(form => form.street))
 }
 
+// Returns whether it's a compass point that a listed street starts with, as in W 42nd St or E St.
+fn opens_listed_street(message: Message, directory: Directory, at: Size) -> Bool {
+  if not message.is_leading_direction(at) { return false }
+  if not rival_forms(message, directory, at).is_empty() { return true }
+
+  // The list may have NW where N.W. was typed, or the other way round.
+  name = at + if message.starts_double_point(at) { 2 } else { 1 }
+  message.is_leading_direction(name - 1)
+    and rival_forms(message, directory, name).any(form => form.from > 0)
+}
+
 pub fn settle(edit message: Message, directory: Directory) {
   proved require message.streets.is_empty()
   claim are_names_typed(message.keys, message.streets, directory.streets)
+
+  // The street before one of these only gets it by having it in its own listed name. This goes
+  // backward, since a street's half depends on the point after it.
+  for at in reverse 0..message.tokens.size {
+    if opens_listed_street(message, directory, at) { message.open_street(at) }
+  }
 
   for start in 0..message.tokens.size {
     if message.is_in_street(start) { continue }
@@ -408,7 +426,7 @@ pub fn settle(edit message: Message, directory: Directory) {
   }
 }
 
-// Returns the streets that begin with the title at `at`.
+// Returns the streets that begin at `at`, with a word that the street before may want too.
 fn rival_forms(message: Message, directory: Directory, at: Size) -> List<Form> {
   claim every form in result { form.size() > 1 and is_match(message, directory, form, at) }
 

@@ -18,6 +18,7 @@ pub data Cue {
   pauses_before: Bool = false,
   pauses_after: Bool = false,
   opens_number: Bool = false,  // It's the first letter of a number such as P1.
+  opens_street: Bool = false,  // It's a compass point that the street after it is listed with.
   is_in_street: Bool = false,
 }
 
@@ -121,6 +122,12 @@ pub fn Message.open_number(edit self, at: Int) {
   @cues[at].opens_number = true
 }
 
+pub fn Message.open_street(edit self, at: Int) {
+  proved require 0 <= at < @tokens.size
+
+  @cues[at].opens_street = true
+}
+
 // These take any position, since the rules look to both sides of a token. Nothing is off the ends.
 
 pub fn Message.key(self, at: Int) -> Str { @keys.get(at) else "" }
@@ -128,6 +135,8 @@ pub fn Message.key(self, at: Int) -> Str { @keys.get(at) else "" }
 pub fn Message.keys_from(self, at: Int) -> [Text] { @keys[at.clamp(0, @keys.size)..] }
 
 pub fn Message.is_in_street(self, at: Int) -> Bool { @cues.get(at)?.is_in_street == true }
+
+pub fn Message.opens_street(self, at: Int) -> Bool { @cues.get(at)?.opens_street == true }
 
 pub fn Message.is_tied(self, at: Int) -> Bool { @ties.get(at) == true }
 
@@ -276,6 +285,7 @@ pub fn Message.settle_number(edit self, at: Int, use: NumberUse) -> Int {
 // Before a word, a letter may mean something else, as w does in "Main St w chest pain".
 pub fn Message.is_trailing_direction(self, at: Int) -> Bool {
   if not @is_open(at) or @compass_point(at) is none or @belongs_to_next(at) { return false }
+  if @opens_street(at) { return false }
   if @key(at) == "w" and (@starts_letter_pair(at + 1) or @is_tied(at + 1)) { return false }
 
   after = if @starts_sure_double_point(at) { at + 2 } else { at + 1 }
