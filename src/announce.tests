@@ -254,3 +254,9 @@ test "clinical initials are read as letters before an unlisted street, as they a
   expect said("{initials} Birch Rd") == "{letters} Birch Road"
   expect said("12 {each("Pea Ridge", "PEA RIDGE")} RD") == "number one two, Pea Ridge Road"
 }
+
+test "FL before a ZIP code isn't a floor" {
+  expect said("12 Church St, Miami, FL 33101")
+    == "number one two, Church Street, Miami, F L three three one zero one"
+  expect said("12 Church St FL 3") == "number one two, Church Street, floor three"
+}
