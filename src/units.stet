@@ -17,6 +17,12 @@ fn settle_unit(edit message: Message, at: Int, name: Str) {
     and not message.starts_sure_double_point(first)
   if not (message.is_cardinal(first) or is_lettered) { return }
 
+  // It's more likely Florida and a ZIP code.
+  if message.key(at) == "fl" and message.key(first).size >= 5 {
+    message.set_role(at, :letters)
+    return
+  }
+
   message.set_role(at, :words(name))
 
   // In "top floor 12 Oak St", the floor is already described, and the number may be the house's.
