@@ -136,3 +136,13 @@ test "a name without its type is matched after any house that opens the message,
     expect (opening, matched(rows, "{opening} Oak {rest}")) == (opening, [])
   }
 }
+
+test "a name without its type is matched after a house anywhere, if an incident follows it" {
+  expect matched(["Oak St"], "P1 {each("12", "12B")} Oak {each("chest pain", "fall")}") == [[0]]
+}
+
+test "a shared St doesn't bring in a street whose last word names a unit" {
+  rows: [Str] = ["Church St", "St Johns Lot,Hill", "St Johns Lot,Docks"]
+  expect said_with(rows, "Church St Johns Lot").ends_with("in Hill or Docks")
+  expect said_with(rows, "Church St Johns Lot 4") == "Church S T, Johns, lot four"
+}
