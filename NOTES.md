@@ -22,7 +22,6 @@
 - **Are ², ④ and ⅓ digits?** We assume not. They go to the speech system as typed, and aren't kept
   apart from a number. A street or a district in the list loses them, so 5½ St is taken for 5th St.
 - **Can a message end with a carriage return alone?** We assume not: it waits for a line feed.
-- **Should a street list with no streets be refused?** We assume not, so nothing is then spelled.
 
 ## Rules that must always hold
 1. The crew hears every digit that I typed, once and in the order that I typed it.

@@ -34,7 +34,8 @@ districts of both halves. That includes `Willow Dr S / chest pain`, which looks 
 ## The street list
 It's a UTF-8 CSV file whose first row names the columns `street` and `district`. Other columns are
 ignored. Give a street a row for each district that it's in. Names may be abbreviated, but write
-out Pt and Cr, which have two meanings. The list is read once, at the start.
+out Pt and Cr, which have two meanings. The list is read once, at the start. One with no streets
+is refused, since it means a failed export.
 
 The list is taken to be complete. With no house number, `Spring Hill Rd` can't be told from
 `smoke Hill Rd`, so if only Hill Rd is listed, both are taken for it and may get its district.

@@ -25,6 +25,7 @@ fn read_streets(file: cli.File) -> List<Street> {
   street_file.parse(text) catch e {
     fail Failure.read_failed(match e {
       street_file.BadRow(row) => "{file.text()}: line {row.line}: {row.problem.message}"
+      street_file.NoStreets(_) => "{file.text()}: the list has no streets"
       csv.ParseError(error) => "{file.text()}: line {error.line}: {error.kind.message()}"
     })
   }

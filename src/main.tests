@@ -6,6 +6,7 @@ fn with_tool(scene: fn()) {
     ("streets.csv", "street,district\nMain St,Northside\nMaine St,Docks\n"),
     ("short.csv", "street,district\nMain St\n"),
     ("blank.csv", "street,district\nMain St,\n"),
+    ("empty.csv", "street,district\n"),
   ]
   scenarios.run(main, autostart: false, files: files.map(x => (x.0, x.1.bytes)), scene)
 }
@@ -60,6 +61,9 @@ test "without a good street list, it refuses to start" with scenarios {
       exit_code: 2,
       stderr: "speakable: blank.csv: line 2: the district is missing\n",
     }
+
+    expect run_command("empty.csv", input: "12 Main St\n")
+      == CommandResult { exit_code: 2, stderr: "speakable: empty.csv: the list has no streets\n" }
 
     short = run_command("short.csv", input: "1\n")
     expect short.exit_code == 2 and short.stderr.starts_with("speakable: short.csv: line 2: ")

@@ -11,8 +11,14 @@ pub table Problem | message: LogLine {
 
 pub data BadRow { line: Int, problem: Problem }
 
+// It means a failed export, and nothing would ever be spelled out.
+pub data NoStreets {}
+
 // A bad row refuses the whole list, since a street that was skipped would never be spelled out.
 pub fn parse(text: Str) -> List<Street> {
+  claim if succeeds { not result.is_empty() }
+
+  if text.trim_prefix("\u{feff}").is_blank() { fail NoStreets {} }
   var rows = csv.named_reader(text, ',')
   rows.rename_columns(name => name.trim().lower_ascii())
   if not (rows.names.has("street") and rows.names.has("district")) {
@@ -31,5 +37,6 @@ pub fn parse(text: Str) -> List<Street> {
     streets.push(parsed else fail BadRow { line: rows.line, problem: :no_street })
   }
 
+  if streets.is_empty() { fail NoStreets {} }
   streets
 }

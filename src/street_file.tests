@@ -10,7 +10,7 @@ test "columns are found by name, as a spreadsheet would save them" {
 }
 
 test "a bad row is refused, with its line" {
-  expect parse(each("", "Oak St,Docks\n")) fails BadRow { line: 1, problem: :no_columns }
+  expect parse("Oak St,Docks\n") fails BadRow { line: 1, problem: :no_columns }
   expect parse("street,district\nOak St,Docks\n,Docks") fails BadRow {
     line: 3,
     problem: :no_street,
@@ -18,6 +18,11 @@ test "a bad row is refused, with its line" {
 
   expect parse("street,district\nOak St, - ") fails BadRow { line: 2, problem: :no_district }
   expect parse("street,district\nOak St") fails csv.ParseError { line: 2, .. }
+}
+
+test "a list with no streets is refused, with or without its first row" {
+  text = "{each("", "\u{feff}")}{each("", "street,district")}{each("", "\n", "\r\n\r\n")}"
+  expect parse(text) fails NoStreets {}
 }
 
 // The proof that no message stops the filter leaves this to the check on the list.
