@@ -1,27 +1,7 @@
 # Notes
 
 ## Open questions
-- **Is the w of "Ash St w nosebleed" West, if the list has Ash St W?** We assume so, since it's the
-  listed name as typed, though it may mean "with". Before a word that we know for an incident, as in
-  "w chest pain", it's a letter, and both districts are given. "w/" is never West.
-- **Is "Willow Dr S E of Elm St" southeast of Elm St?** We assume not: with a space between them,
-  only the E belongs to "of". Both letters of "S.E. of" do.
-- **Is the S of "Willow Dr S / chest pain" South?** We assume not, since it can't be told from
-  "n / vomiting". Both districts are given, which is safer than the wrong one.
-- **Is a letter with only spaces around it other shorthand?** We assume so only beside the words
-  that are listed below, so "Door S Willow Dr" and "2 mi S Willow Dr" choose a half. Between two
-  streets it goes to the one that's listed with it on that side, the first if both are: the N of
-  "Ash St N Willow Dr" is Ash St's. The alternative is to give both districts of both streets.
-- **Should an unlisted street be spelled when nothing shows that it's a street?** We assume not, so
-  "12 Mayne", "Mayne St smoke" and "12 Main Loop" get no spelling, though the crew may hear Main St.
-  The alternative is to spell any word after a number that sounds like a listed name.
-- **Is "12 Main St Ext" or "12 Main St Ct" on Main St, if only that is listed?** We assume so, since
-  Ext may be a phone's and CT a scan. So is "12, Spring Hill Rd" on Hill Rd, and so are the same
-  with 12F or 12½. The alternative is "district unknown", for these and for the messages that look
-  alike.
-- **Are ², ④ and ⅓ digits?** We assume not. They go to the speech system as typed, and aren't kept
-  apart from a number. A street or a district in the list loses them, so 5½ St is taken for 5th St.
-- **Can a message end with a carriage return alone?** We assume not: it waits for a line feed.
+None.
 
 ## Rules that must always hold
 1. The crew hears every digit that I typed, once and in the order that I typed it.
@@ -57,6 +37,8 @@
   still names the street. The U of "Ave U 4" is no unit, unless a name comes before the Ave.
 - A bare number of up to three digits that ends an address is a unit's, except after a highway.
 - A number that may be something else is read with no label.
+- ², ④ and ⅓ aren't digits. They go to the speech system as typed, and aren't kept apart from a
+  number. A street or a district in the list loses them, so 5½ St is taken for 5th St.
 - A mark inside a number is named: point, dash, slash, colon, comma or star. In a district's name
   only point and dash are, and a slash is "and".
 
@@ -69,6 +51,7 @@
   also has small letters. Other words in capitals are lowered, so that they aren't spelled.
 - Letters are written as capitals with spaces between, and not in a radio alphabet.
 - A blank line gives a blank line. A damaged byte is said as "unreadable character".
+- A message ends with a line feed. A carriage return alone doesn't end one.
 
 **Streets**
 - The street list is CSV, with the columns `street` and `district`.
@@ -88,10 +71,18 @@
   as a whole, any compass point gets that district. N.W., "N W" and "north west" all mean NW.
 - If the list has both a street and a half of it, a compass point that's too doubtful to choose the
   half gets the districts of both. One in s/p, s/sx, 80's or "S of" gets only the street's.
+- A letter with only spaces around it is other shorthand only beside the words that are listed
+  below, so "Door S Willow Dr" and "2 mi S Willow Dr" choose a half.
+- Between two streets, a compass point goes to the one that's listed with it on that side, and to
+  the first if both are: the N of "Ash St N Willow Dr" is Ash St's.
+- The w of "Ash St w nosebleed" is West if the list has Ash St W. Before a word that's known for an
+  incident, as in "w chest pain", it's a letter, and both districts are given. "w/" is never West.
 - An E beside a listed street is East if the list has that half. If it only has the whole street, an
   E after it, or after a house number, is read as a letter.
 - A street may be typed without its compass point. It may be typed without its type after a house
   number, at a crossing, or as the whole message.
+- An unlisted street is only spelled if something shows that it's a street, so "12 Mayne",
+  "Mayne St smoke" and "12 Main Loop" get no spelling.
 - Two single letters joined by a slash, as in s/p, are read as letters with "slash" between, and
   neither is a compass point. Nor is a letter of N&V or N+V. They may still be a street's name, as
   in "Ave A/B St" or a listed L&N Dr.
@@ -101,19 +92,24 @@
 - Nor is it before /, &, +, =, "and" or "or", or after one that follows a letter, as in "n & v". In
   all of these it's still one if a street is on the other side, or Apt 4 or the like follows the
   sign. An unlisted street only counts there if its name is one word, and it has a type such as Rd.
+  So "Willow Dr S / chest pain" gets both districts, since it can't be told from "n / vomiting".
 - Nor is it in "n, v", or after Apt or the like, block, gate, platform, stairwell, tower, ward,
   wing, zone, heading, hep or vitamin. It still is after "100 block" or "2nd fl".
 - After a street, one or two letters typed against a plain number (S4, SE1) are read as letters,
   unless they name a unit or a highway (U4, I95) or are a word such as "at".
 - A compass point before of, side, end, corner, entrance, bound, shoulder, stairwell or wing belongs
   to that word, as does one before a door, exit, gate or platform with no number. One typed against
-  an ordinal (W42nd St) belongs to that street. None is given to the street before it.
+  an ordinal (W42nd St) belongs to that street. None is given to the street before it. Both letters
+  of "S.E. of" belong to "of", but with a space, as in "Willow Dr S E of Elm St", only the E does.
 - A listed name isn't matched inside what looks like a longer one, as in "Old Hill Rd" or
   "12 Spring Hill Rd". A number that can't be a house's, as in M4, P1, 45M, 14:30 or Hwy 9, is no
   sign of a longer name, and nor are the two letters that end 7PB. 12-14 may be a house's, so it is.
 - Nor is it matched before a word that often ends a name, as in "Broadway Ct" or "12 Oak Ridge",
   unless it ends in a type such as St or Ct. A word in small letters after a capitalized name
   doesn't count, as in "Broadway lane blocked", and nor does "close to", "walk in" or "run over".
+- "12 Main St Ext" and "12 Main St Ct" are on Main St if only that is listed, since Ext may be a
+  phone's and CT a scan. "12, Spring Hill Rd" is on Hill Rd in the same way, and so it is with 12F
+  or 12½ for its number.
 - Straight after a number, blk, block, yom, yof, pts and veh are no part of a street's name, unless
   a listed name has them, and that number isn't a house's. There blk is said "block".
 - A street list with a bad row is refused whole, since a skipped street would never be spelled.

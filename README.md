@@ -31,6 +31,14 @@ A compass point that may be a part of other shorthand is read as a letter, and t
 districts of both halves. That includes `Willow Dr S / chest pain`, which looks like
 `Willow Dr s/sx`. A comma prevents this too: `Willow Dr S, chest pain`.
 
+There are other limits that you can avoid:
+- Type `w/` for "with". The w of `Ash St w nosebleed` may be taken for West.
+- A lone N, S, E or W beside a street is taken for its compass point, even in `Door S Willow Dr`.
+  Put a comma between them.
+- Type a street's type, or an unlisted one may not be spelled. `12 Mayne St` is, but not `12 Mayne`.
+- `12 Main St Ext` and `12, Spring Hill Rd` are taken for Main St and Hill Rd if only those are
+  listed.
+
 ## The street list
 It's a UTF-8 CSV file whose first row names the columns `street` and `district`. Other columns are
 ignored. Give a street a row for each district that it's in. Names may be abbreviated, but write
