@@ -1,7 +1,11 @@
 # Notes
 
 ## Open questions
-None.
+- **Is the slash of "chest pain / 12 Oak St" said, with no number before it?** We assume not, since
+  any slash with a space beside it is read as a space before a house number.
+- **Is the 12 of "HR 120 / 12 Oak St" a house?** We assume that every vital sign is read as
+  "BP 120 / 80" is, so the slash is said and the 12 has no label.
+- **Is the FL of "2nd FL 33101" read as letters?** We assume not, since that floor was typed.
 
 ## Rules that must always hold
 1. The crew hears every digit that I typed, once and in the order that I typed it.
@@ -13,12 +17,20 @@ None.
 7. A street's compass point, and the district chosen by it, never come from a letter that belongs to
    other shorthand.
 8. A letter typed as part of one number is never heard as part of another.
+9. A slash with a space beside it never makes a number into a unit.
 
 ## Other rules
 **Numbers**
 - Numbers are read digit by digit, so 13 is "one three", and 13th Street is "one three Street".
 - 4/12 High St is unit 4 of house 12. 4-12 High St could also be a range, so it's read with "dash",
   and neither number is named.
+- A slash before a house number is read as a space if it has a space on either side, or if the
+  number before it follows a colon, dash or point inside a number, as in 14:30/12 or 555-1234/12.
+  That of "12 1/2" or "BP 120/80" is said, with or without spaces.
+- A house number's fraction is one digit over a larger one. Any other such pair is a unit and a
+  house after a number that can't be a house's, as in "P1 4/12", and has no label in "Cat 1 4/12".
+- 20s, 30s and so on up to 90s may be an age, as 80M may. 12S is a house, and Apt 20S an apartment.
+- FL is read as letters before a number of five digits or more.
 - "Then" is put between two numbers that have no word between them. A letter, or a word that sounds
   like a digit, doesn't count as one, so 4A12 is "four A, then one two". It goes before letters that
   touch only the second number, so "4 P1" and "4,P1" are "four, then P one".
@@ -74,7 +86,8 @@ None.
 - A letter with only spaces around it is other shorthand only beside the words that are listed
   below, so "Door S Willow Dr" and "2 mi S Willow Dr" choose a half.
 - Between two streets, a compass point goes to the one that's listed with it on that side, and to
-  the first if both are: the N of "Ash St N Willow Dr" is Ash St's.
+  the first if both are: the N of "Ash St N Willow Dr" is Ash St's. One that goes to the second
+  leaves the first with the districts of each half that it may be.
 - The w of "Ash St w nosebleed" is West if the list has Ash St W. Before a word that's known for an
   incident, as in "w chest pain", it's a letter, and both districts are given. "w/" is never West.
 - An E beside a listed street is East if the list has that half. If it only has the whole street, an

@@ -32,6 +32,8 @@ districts of both halves. That includes `Willow Dr S / chest pain`, which looks 
 `Willow Dr s/sx`. A comma prevents this too: `Willow Dr S, chest pain`.
 
 There are other limits that you can avoid:
+- Type spaces around a slash that divides a message: `P1 / 12 Church St`. `P1/12` can't be told from
+  `G01/12`, so it's read as a unit and a house.
 - Type `w/` for "with". The w of `Ash St w nosebleed` may be taken for West.
 - A lone N, S, E or W beside a street is taken for its compass point, even in `Door S Willow Dr`.
   Put a comma between them.
@@ -86,6 +88,11 @@ The numbers are those of the rules in NOTES.md. Each entry says where its proof 
   in 12B. A word always ends the number before by the time that letters such as the SE of SE1 are
   read. Which letters are read as letters, and the cases 7PB, 1stB, P-1, N.W.4 and G01/12, are only
   tested.
+- **Slashes (9).** The rule that finds a street's house number only makes a unit of a number that
+  follows a #, or that has a slash after it with no space on either side. That the rules for Apt 4
+  and "12 Oak St 4" make none from a slash is only tested, and so is reading a slash as a space.
+- **An empty list.** A street list is only accepted if it has a street. The exit code and the
+  message are only tested.
 
 For all but the digits, the proofs stop at what's chosen to be said. Wording it, as in "spelled
 M A I N, in Northside", and putting those words in the line are only tested.
@@ -99,6 +106,8 @@ Besides the above:
 src/districts.tests draws street lists, and compares the whole line for each street and half with a
 plain model. src/tied_letters.tests tries each compass point against each mark, on both sides of a
 street. src/own_districts.tests types each street of a town whose names can be read into each other.
+src/houses.tests draws the parts of a message before a slash, and src/between_streets.tests tries
+each compass point between two streets.
 
 ## The code
 src/announce.stet runs the rules in order, and is the place to start. The words that they know are
