@@ -1,15 +1,17 @@
 # Notes
 
 ## Open questions
-- **Is the slash of "chest pain / 12 Oak St" said, with no number before it?** We assume not, since
-  any slash with a space beside it is read as a space before a house number.
-- **Is the 12 of "HR 120 / 12 Oak St" a house?** We assume that every vital sign is read as
-  "BP 120 / 80" is, so the slash is said and the 12 has no label.
-- **Is the FL of "2nd FL 33101" read as letters?** We assume not, since that floor was typed.
+- **Does another name apply where the message has a digit, as a taught Sixth Ave would in
+  "12 6th Ave"?** We assume not, since the crew would lose the 6 (rule 1).
+- **Whose is the S of "Ash St S B", if Ash St S is listed and "S B" is taught?** We assume the
+  entry's (rule 7), so the crew gets the districts of both halves.
+- **Is a `said` such as N Willow Dr refused?** We assume so. West End Ave is accepted, since a
+  compass point that's written in full, on a street with no other half, is a part of its name.
 
 ## Rules that must always hold
 1. The crew hears every digit that I typed, once and in the order that I typed it.
-2. A house number never runs into a unit number: there's a word between any two numbers.
+2. A house number never runs into a unit number: there's a word between any two numbers. This and
+   rule 1 hold whatever the station has taught.
 3. An abbreviation that context can't settle is read letter by letter, and never guessed.
 4. A street that could be mistaken for another is spelled out and followed by its district.
 5. The crew is never given a district that the list doesn't have for that street.
@@ -18,6 +20,8 @@
    other shorthand.
 8. A letter typed as part of one number is never heard as part of another.
 9. A slash with a space beside it never makes a number into a unit.
+10. What a word, unit or label is taught to mean is never taken for a street, a compass point or a
+    district.
 
 ## Other rules
 **Numbers**
@@ -26,11 +30,13 @@
   and neither number is named.
 - A slash before a house number is read as a space if it has a space on either side, or if the
   number before it follows a colon, dash or point inside a number, as in 14:30/12 or 555-1234/12.
-  That of "12 1/2" or "BP 120/80" is said, with or without spaces.
+  It needs no number before it, so that of "chest pain / 12 Oak St" is a space too. That of "12 1/2"
+  or "BP 120/80" is said, with or without spaces. So is one after any other vital sign, and the 12
+  of "HR 120 / 12 Oak St" has no label.
 - A house number's fraction is one digit over a larger one. Any other such pair is a unit and a
   house after a number that can't be a house's, as in "P1 4/12", and has no label in "Cat 1 4/12".
 - 20s, 30s and so on up to 90s may be an age, as 80M may. 12S is a house, and Apt 20S an apartment.
-- FL is read as letters before a number of five digits or more.
+- FL is read as letters before a number of five digits or more, except as a floor in "2nd FL 33101".
 - "Then" is put between two numbers that have no word between them. A letter, or a word that sounds
   like a digit, doesn't count as one, so 4A12 is "four A, then one two". It goes before letters that
   touch only the second number, so "4 P1" and "4,P1" are "four, then P one".
@@ -126,3 +132,23 @@
 - Straight after a number, blk, block, yom, yof, pts and veh are no part of a street's name, unless
   a listed name has them, and that number isn't a house's. There blk is said "block".
 - A street list with a bad row is refused whole, since a skipped street would never be spelled.
+
+**A station's shorthand**
+- Spaces around a slash are ignored, so n/o is found in "n / o". An entry such as w/ isn't found in
+  w/o, where it would leave a letter behind.
+- A label doesn't apply before an ordinal, as in "cat 42nd St", or with a mark before its number.
+- A unit that has no number is said, but is never a part of a street's name, as Apt may be.
+- N, S or E between a street and a taught word is the street's compass point. W may be "with", so it
+  only is if the list has that half and it's a capital.
+- An entry that replaces a word such as SOB, side or Tower still keeps the letter beside it from
+  being a compass point. One that replaces x or "at" still shows a crossing, and a label that
+  replaces BP still keeps the 80 of 120/80 from being a house's.
+- A meaning's commas are pauses. One that ends with a number word, as twenty-one does, loses the
+  marks in that word, so that it's kept apart from a number after it.
+- Another name wins over a word, unit or label that has just the same words.
+- If the words may be other names for two different streets, they're left as they were typed.
+- Whether capitals stand out goes by the message as it was typed, and not by the file.
+- MLK Boulevard repeats MLK Blvd if both are streets. Willow Dr is listed if any half of it is.
+- N.W. and "north west" are compass points, so they can't be taught. A type that's often a plain
+  word, such as Bypass or Walk, can.
+- A shorthand file with no first row is refused, since its columns are missing.
