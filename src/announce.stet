@@ -2,6 +2,7 @@
 // drop, move or merge a number.
 import ./asides
 import ./directory { Directory }
+import ./glossary { Glossary }
 import ./highways
 import ./houses
 import ./letter_pairs
@@ -12,13 +13,14 @@ import ./numbers
 import ./shorthand
 import ./speech { Speech }
 import ./street_context
+import ./taught
 import ./tied_letters
 import ./tokens { Digits, Token }
 import ./units
 import ./words
 
 // The surer rules go first, and each leaves alone what an earlier one has settled.
-fn choose_cues(typed: [Token], directory: Directory) -> Message {
+fn choose_cues(typed: [Token], directory: Directory, do_capitals_stand_out: Bool) -> Message {
   claim result.tokens == typed
 
   // A street is only taken for a listed one whose name was typed, and never for a sound-alike.
@@ -48,7 +50,7 @@ fn choose_cues(typed: [Token], directory: Directory) -> Message {
   street_context.settle(edit message)
   houses.settle(edit message)
   marks.settle(edit message)
-  words.settle(edit message)
+  words.settle(edit message, do_capitals_stand_out)
   words.find_opening_letters(edit message)
   message
 }
@@ -90,6 +92,7 @@ fn say_content(edit speech: Speech, message: Message, at: Size) {
   cue = message.cues[at]
   match token.content {
     :number(digits) => say_number(edit speech, digits, token.is_ordinal, cue)
+    :word(_) if token.entry is some(entry) => speech.say(entry.said)
     :word(word) => say_text(edit speech, word, cue)
     :mark(mark) => say_text(edit speech, "{mark}", cue)
   }
@@ -122,7 +125,7 @@ fn say_token(edit speech: Speech, message: Message, at: Size, aside: [Text]) {
   if cue.pauses_after or not aside.is_empty() { speech.pause() }
 }
 
-pub fn announce(line: Str, directory: Directory) -> Speech {
+pub fn announce(line: Str, directory: Directory, glossary: Glossary = Glossary.new()) -> Speech {
   // Every digit is spoken once, in its original order, and in the same number as it was typed.
   claim result.numbers() == tokens.typed_numbers(line.char_list())
 
@@ -130,8 +133,10 @@ pub fn announce(line: Str, directory: Directory) -> Speech {
   claim never panics except [asides.spoken_district]
   claim terminates
 
-  typed = tokens.read(line)
-  message = choose_cues(typed, directory)
+  as_typed = tokens.read(line)
+  do_capitals_stand_out = words.has_small_letters(as_typed)
+  typed = taught.apply(as_typed, glossary)
+  message = choose_cues(typed, directory, do_capitals_stand_out)
   phrases = asides.after_each_token(message, directory)
   var speech = Speech.new()
   for at in 0..typed.size {

@@ -10,6 +10,7 @@ fn designation(message: Message, at: Int) -> Role? {
   if message.is_avenue_letter(at) { return none }
   is_capital = message.tokens.get(at)?.content is :word(word) and word == word.upper_ascii()
   follows_name = message.is_word(at - 1)
+    and not message.is_taught(at - 1)
     and not shorthand.is_connector(previous)
     and shorthand.heading(previous) is none
   match message.key(at) {

@@ -7,6 +7,9 @@ fn with_tool(scene: fn()) {
     ("short.csv", "street,district\nMain St\n"),
     ("blank.csv", "street,district\nMain St,\n"),
     ("empty.csv", "street,district\n"),
+    ("taught.csv", "typed,said,kind\nCP,chest pain,word\n"),
+    ("kind.csv", "typed,said,kind\nCP,chest pain,word\nXST,cross street,phrase\n"),
+    ("cells.csv", "typed,said,kind\nCP,chest pain\n"),
   ]
   scenarios.run(main, autostart: false, files: files.map(x => (x.0, x.1.bytes)), scene)
 }
@@ -68,5 +71,29 @@ test "without a good street list, it refuses to start" with scenarios {
     short = run_command("short.csv", input: "1\n")
     expect short.exit_code == 2 and short.stderr.starts_with("speakable: short.csv: line 2: ")
     expect run_command("").exit_code == 2
+  })
+}
+
+test "the station's shorthand is read from the file that's named" with scenarios {
+  with_tool(() => {
+    expect run_command("streets.csv --shorthand taught.csv", input: "CP\n")
+      == CommandResult { stdout: "chest pain\n" }
+  })
+}
+
+test "without a good shorthand file, it refuses to start" with scenarios {
+  with_tool(() => {
+    expect run_command("streets.csv --shorthand missing.csv", input: "1\n") == CommandResult {
+      exit_code: 2,
+      stderr: "speakable: \"missing.csv\": no such file or folder\n",
+    }
+
+    expect run_command("streets.csv --shorthand kind.csv", input: "1\n") == CommandResult {
+      exit_code: 2,
+      stderr: "speakable: kind.csv: line 3: the kind has to be word\n",
+    }
+
+    short = run_command("streets.csv --shorthand cells.csv", input: "1\n")
+    expect short.exit_code == 2 and short.stderr.starts_with("speakable: cells.csv: line 2: ")
   })
 }

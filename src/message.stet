@@ -171,6 +171,11 @@ pub fn Message.is_open(self, at: Int) -> Bool { @cues.get(at)?.role is :open }
 
 pub fn Message.is_word(self, at: Int) -> Bool { @tokens.get(at)?.content is :word(_) }
 
+// Returns whether it's an entry of the station's shorthand.
+pub fn Message.is_taught(self, at: Int) -> Bool {
+  @tokens.get(at) is some(token) and token.entry is not none
+}
+
 pub fn Message.is_letter(self, at: Int) -> Bool { @is_word(at) and @key(at).char_count() == 1 }
 
 // Returns whether it was typed as a name is: Ct, and not CT or ct.
@@ -222,6 +227,7 @@ pub fn Message.is_avenue_letter(self, at: Int) -> Bool {
     or (@is_word(at - 2)
       and not @is_number_letter(at - 2)
       and not @is_measure(at - 2)
+      and not @is_taught(at - 2)
       and not shorthand.is_connector(before)
       and not shorthand.is_incident_word(before))
   @is_letter(at)

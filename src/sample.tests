@@ -1,6 +1,7 @@
 // Helpers that the tests share.
 import ./announce { announce }
 import ./directory { Directory }
+import ./glossary_file
 import ./street
 
 // Each row is a street, a comma and its district.
@@ -12,6 +13,12 @@ pub fn directory_of(rows: [Str]) -> Directory {
 }
 
 pub fn said_with(rows: [Str], message: Str) -> Text { announce(message, directory_of(rows)).text() }
+
+// Each entry is a row of a shorthand file: what's typed, what's said and the kind.
+pub fn said_with_shorthand(rows: [Str], entries: [Str], message: Str) -> Text {
+  glossary = glossary_file.parse("typed,said,kind\n{entries.join("\n")}")
+  announce(message, directory_of(rows), glossary).text()
+}
 
 // A town in which one half of a street, or one more word in its name, changes the district.
 pub const split_town: [Str] = [

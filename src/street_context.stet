@@ -50,7 +50,7 @@ pub fn is_name(message: Message, at: Int) -> Bool {
     return false
   }
 
-  if message.ends_code(at) { return false }
+  if message.ends_code(at) or message.is_taught(at) { return false }
 
   key = message.key(at)
   message.is_ordinal(at)

@@ -1,6 +1,7 @@
 // Splits a typed line into words, numbers and marks.
 import text_search
 import unicode
+import ./glossary { Entry }
 import ./shorthand
 
 pub type Digit = Int where 0 <= it <= 9
@@ -13,10 +14,13 @@ pub data Token {
   content: Content,
   is_joined: Bool,           // No space was typed before it.
   is_ordinal: Bool = false,  // It's a number that was typed with its ending, as 42nd is.
+  // It stands for the words of this entry of the station's shorthand.
+  entry: Frozen<Entry>? = none,
 }
 
 // Returns the token without case, accents or apostrophes, for looking it up.
 pub fn Token.key(self) -> Text {
+  if @entry is some(entry) { return entry.kind.key }
   match @content {
     :word(word) => text_search.fold(word).replace("'", "").replace("’", "")
     :number(digits) => digits.map(digit => "{digit}").join("")

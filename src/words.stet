@@ -2,8 +2,13 @@
 import unicode
 import ./message { Message, Role }
 import ./shorthand
+import ./tokens { Token }
 
 fn is_capitals(word: Str) -> Bool { not word.char_list().any(c => unicode.is_lower(c)) }
+
+pub fn has_small_letters(typed: [Token]) -> Bool {
+  typed.any(token => token.content is :word(word) and not is_capitals(word))
+}
 
 // Returns the word as a name is written, if it was typed all in capitals.
 pub fn as_name(word: Str) -> Text {
@@ -65,11 +70,9 @@ spec fn is_left_as_letters(before: Message, after: Message, at: Size) -> Bool {
   }
 }
 
-pub fn settle(edit message: Message) {
+pub fn settle(edit message: Message, do_capitals_stand_out: Bool) {
   claim every at in 0..message.tokens.size { is_left_as_letters(old message, message, at) }
 
-  has_small_letters =
-    message.tokens.any(token => token.content is :word(word) and not is_capitals(word))
   for at in 0..message.tokens.size {
     invariant every done in 0..at { is_left_as_letters(old message, message, done) }
     invariant message.cues[at..] == (old message).cues[at..]
@@ -79,7 +82,7 @@ pub fn settle(edit message: Message) {
       role: Role = if message.is_tied(at) or is_part_of_number(message, at) {
         :letters
       } else if message.cues[at].is_in_street {
-        role_in_street(word, key, has_small_letters)
+        role_in_street(word, key, do_capitals_stand_out)
       } else if message.compass_point(at) is some(direction) and is_bearing(message, at) {
         :words(direction)
       } else if key is "blk" | "block" and message.is_measure(at) {
@@ -87,7 +90,7 @@ pub fn settle(edit message: Message) {
       } else if key == "to" and message.is_number(at - 1) and message.is_number(at + 1) {
         :words("up to")
       } else {
-        role_of(word, key, has_small_letters)
+        role_of(word, key, do_capitals_stand_out)
       }
 
       message.set_role(at, role)

@@ -1,0 +1,30 @@
+import csv
+
+test "columns are found by name, as a spreadsheet would save them" {
+  glossary = parse("\u{feff}note, Kind,SAID,typed\r\n\r\nnew,word,chest pain,CP\r\n")
+  expect glossary.entries_at(["cp"]).map(entry => entry.said) == ["chest pain"]
+}
+
+test "a file may have no entries, but needs its columns" {
+  expect parse("typed,said,kind{each("", "\n")}").is_empty()
+  expect parse(
+    each("", "\n", "typed,said\n", "typed,kind\n", "said,kind\n", "CP,chest pain,word")
+  ) fails BadRow { line: 1, problem: :no_columns }
+  expect parse("typed,said,kind\nCP,chest pain") fails csv.ParseError { line: 2, .. }
+}
+
+// Returns what's wrong with a row that follows a good one and a blank line.
+fn problem_with(row: Str) -> Problem? {
+  _ = parse("typed,said,kind\nXST,cross street,word\n\n{row}\n") catch BadRow(bad) {
+    expect bad.line == 4
+    return bad.problem
+  }
+
+  none
+}
+
+test "a row needs its words and a known kind" {
+  expect problem_with("{each("", " ", "/", "@")},at,word") == :no_typed
+  expect problem_with("CP,{each("", " ", "-")},word") == :no_said
+  expect problem_with("CP,chest pain,{each("", "words", "phrase")}") == :unknown_kind
+}
