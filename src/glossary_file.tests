@@ -28,3 +28,29 @@ test "a row needs its words and a known kind" {
   expect problem_with("CP,{each("", " ", "-")},word") == :no_said
   expect problem_with("CP,chest pain,{each("", "words", "phrase")}") == :unknown_kind
 }
+
+test "a digit is refused, in any script" {
+  digit = each("4", "4th", "٤")
+  expect problem_with("HQ,Station {digit},word") == :has_digit
+  expect problem_with("P{digit},urgent,word") == :has_digit
+}
+
+test "a row can't repeat what an earlier one has typed" {
+  expect problem_with("{each("XST", "xst", " Xst ")},crossing,word") == :repeated
+  expect problem_with("XST N,cross street,word") is none
+}
+
+test "a street type or a compass point can't be taught by itself" {
+  for typed in ["St", "st.", "Ct", "Road", "Road.", "N", "sw", "West", "N.W.", "north west"] {
+    expect (typed, problem_with("{typed},something,word")) == (typed, :needs_context)
+  }
+
+  expect problem_with("{each("n/o", "S/W", "w/", "St V", "ft", "NB")},something,word") is none
+}
+
+test "a meaning can't have an abbreviation with two meanings" {
+  short = each("St", "st.", "Ste", "Dr", "Cr", "CT", "pt", "Ft", "Mt", "Rt", "Sr", "NE", "sw")
+  expect problem_with("zz,{short}{each("", " Vincent", "-Jean", "/ward")},word") == :two_meanings
+  expect problem_with("zz,near {short},word") == :two_meanings
+  expect problem_with("zz,{each("E R", "N", "first stop", "Mercy Hosp")},word") is none
+}

@@ -228,6 +228,14 @@ pub spec fn is_ambiguous(key: Str) -> Bool {
     | "w" | "ne" | "nw" | "se" | "sw"
 }
 
+// Returns whether a speech system would have to guess at it, as it needn't at a single letter.
+pub fn has_two_meanings(key: Str) -> Bool {
+  claim result == (is_ambiguous(key) and key.size > 1)
+
+  key is "cr" | "ct" | "dr" | "ft" | "mt" | "pt" | "rt" | "sr" | "st" | "ste"
+    or (key.size > 1 and is_compass_letters(key))
+}
+
 pub fn is_abbreviation(key: Str) -> Bool { meanings(key).any(word => word.lower_ascii() != key) }
 
 // Clinical shorthand is left as letters, since a wrong guess at it would be dangerous. These are

@@ -70,7 +70,7 @@ test "the entry that starts first wins, and then the longer" {
 
 test "a meaning is said as the file has it, and is never looked up again" {
   expect said("fire FD") == "blaze fire department"
-  expect said_with_shorthand(town, ["zz,EMS Apt Rd ft,word"], "ZZ") == "EMS Apt Rd ft"
+  expect said_with_shorthand(town, ["zz,EMS Apt Rd,word"], "ZZ") == "EMS Apt Rd"
 }
 
 test "whether capitals stand out goes by what was typed" {
