@@ -5,7 +5,6 @@ import ./directory { Directory }
 import ./glossary { Glossary }
 import ./highways
 import ./houses
-import ./letter_pairs
 import ./listed_streets
 import ./marks
 import ./message { Cue, Message, ends_number }
@@ -16,7 +15,6 @@ import ./street_context
 import ./taught
 import ./tied_letters
 import ./tokens { Digits, Token }
-import ./units
 import ./words
 
 // The surer rules go first, and each leaves alone what an earlier one has settled.
@@ -40,12 +38,7 @@ fn choose_cues(typed: [Token], directory: Directory, do_capitals_stand_out: Bool
     if words.opens_code(result, at) { result.cues[at].opens_number }
   }
 
-  var message = Message.new(copy typed)
-  tied_letters.find(edit message, directory)
-  marks.settle_with(edit message)
-  letter_pairs.settle(edit message, directory)
-  units.settle(edit message)
-  listed_streets.settle(edit message, directory)
+  var message = listed_streets.find(typed, directory)
   highways.settle(edit message)
   street_context.settle(edit message)
   houses.settle(edit message)
@@ -135,7 +128,7 @@ pub fn announce(line: Str, directory: Directory, glossary: Glossary = Glossary.n
 
   as_typed = tokens.read(line)
   do_capitals_stand_out = words.has_small_letters(as_typed)
-  typed = taught.apply(as_typed, glossary)
+  typed = taught.apply(as_typed, directory, glossary)
   message = choose_cues(typed, directory, do_capitals_stand_out)
   phrases = asides.after_each_token(message, directory)
   var speech = Speech.new()

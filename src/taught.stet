@@ -1,8 +1,10 @@
 // Finds a station's shorthand in a message, before the program's own rules read it. An entry
 // becomes one token that carries its meaning.
+import ./directory { Directory }
 import ./glossary { Entry, Glossary }
 import ./message { Message }
 import ./tokens { Token, numbers_in }
+import ./typed_names { Name }
 
 // These tokens stand in for some that were typed.
 data Replacement { size: Size, tokens: List<Token> } where size > 0
@@ -57,13 +59,70 @@ fn longest(message: Message, entries: [Frozen<Entry>], start: Size) -> Replaceme
   Replacement { size: entry.typed.size, tokens: [token] }
 }
 
-pub fn apply(take typed: List<Token>, glossary: Glossary) -> List<Token> {
+fn has_entry(message: Message, glossary: Glossary) -> Bool {
+  for at in 0..message.tokens.size {
+    if not entries_at(message, glossary, at).is_empty() { return true }
+  }
+
+  false
+}
+
+// Replaces the entries that none of these names could take a word from. One that overlaps an entry
+// that has to wait has to wait too.
+fn replace_undisputed(message: Message, glossary: Glossary, names: [Name]) -> Message {
+  claim numbers_in(result.tokens) == numbers_in(message.tokens)
+
+  var is_disputed = typed_names.sizes(message, names).map(size => size > 0)
+  var proposals = List<Replacement?>.filled(message.tokens.size, none)
+  for at in 0..message.tokens.size {
+    proposal = longest(message, entries_at(message, glossary, at), at) else continue
+    edit words = is_disputed[at..at + proposal.size]
+    if words.has(true) { words.fill(true) } else { proposals[at] = proposal }
+  }
+
+  Message.new(replaced(message.tokens, proposals))
+}
+
+// Replaces the entries that take no word from a listed street.
+fn replace_rest(message: Message, directory: Directory, glossary: Glossary) -> List<Token> {
+  claim numbers_in(result) == numbers_in(message.tokens)
+
+  plain =
+    typed_names.possible(message, directory).filter(name => typed_names.is_plain(message, name))
+  listed_sizes = typed_names.sizes(message, plain + typed_names.found(message, directory))
+  proposals = List.filled_by(message.tokens.size, at => {
+    entries = entries_at(message, glossary, at).filter(entry => {
+      listed_sizes[at..at + entry.typed.size].all(size => size == 0)
+    })
+
+    longest(message, entries, at)
+  })
+
+  replaced(message.tokens, proposals)
+}
+
+// A street is found by the words around it, and those may be entries, as in "12 Ft Hamilton XST
+// Main St". So the entries that are least likely to be a part of a name are replaced first.
+pub fn apply(take typed: List<Token>, directory: Directory, glossary: Glossary) -> List<Token> {
   // Whatever is taught, no number is lost, added or moved.
   claim numbers_in(result) == numbers_in(old typed)
 
   if glossary.is_empty() { return typed }
-  message = Message.new(typed)
-  replaced(message.tokens, List.filled_by(message.tokens.size, at => {
-    longest(message, entries_at(message, glossary, at), at)
-  }))
+  var message = Message.new(typed)
+  if has_entry(message, glossary) {
+    message = replace_undisputed(message, glossary, typed_names.possible(message, directory))
+  }
+
+  // A large list has a street named after almost any one word.
+  if has_entry(message, glossary) {
+    likely =
+      typed_names.possible(message, directory).filter(name => name.size() > 1 or not name.is_bare)
+    message = replace_undisputed(message, glossary, likely + typed_names.found(message, directory))
+  }
+
+  if has_entry(message, glossary) {
+    replace_rest(message, directory, glossary)
+  } else {
+    message.tokens
+  }
 }

@@ -100,3 +100,44 @@ test "a message that uses no entry is spoken as it is without the file" {
   message = each("", "4/12 Willow Dr s/p fall", "12 Main St Apt 4", "CPR loft n/v")
   expect said(message) == said_with(town, message)
 }
+
+test "an entry takes no word from a listed street" {
+  fort = "Fort Hamilton Parkway"
+  expect said("12 Ft Hamilton Pkwy") == "number one two, {fort}"
+  expect said("200 ft n/o Ft Hamilton Pkwy") == "two zero zero feet north of {fort}"
+  expect said("12 CP Ft Hamilton Pkwy") == "one two chest pain {fort}"
+  expect said("2 dogs Ft Hamilton Pkwy") == said_with(town, "2 dogs Ft Hamilton Pkwy")
+
+  rows = ["at church,at mass,word", "at,by,word", "King,royalty,word", "St CP,pain,word"]
+  expect said_with_shorthand(town, rows, "at Church St CP") == "by Church Street, C P"
+  expect said_with_shorthand(town, rows, "at church") == "at mass"
+  expect said_with_shorthand(town, rows, "King Martin Luther King Blvd")
+    == "royalty Martin Luther King Boulevard"
+}
+
+test "a name without its type only keeps its words where it's taken for a street" {
+  expect said("12 Ft Hamilton") == "number one two, Fort Hamilton"
+  expect said("fall 12 Ft Hamilton XST Main St")
+    == "fall, number one two, Fort Hamilton, cross street {main_st}"
+
+  rows = town + ["Os Rd,Docks"]
+  expect said_with_shorthand(rows, word_rows, "12 Os") == "number one two, Os"
+  expect said_with_shorthand(rows, word_rows, "12 Church St OS") == "{church}, outside"
+  expect said_with_shorthand(rows, word_rows, "fall 12 Ft Hamilton OS")
+    == "fall, number one two, Fort Hamilton, outside"
+}
+
+test "a street that's listed but isn't meant doesn't change which entry wins" {
+  rows = town + ["{each("OS", "FD")} Rd,Docks"]
+  expect said_with_shorthand(rows, word_rows, "12 Church St FD OS")
+    == "{church}, fire crew on scene"
+}
+
+test "a letter of an entry isn't taken for a listed street's" {
+  rows = town + ["O St,Docks", "St Johns Rd,Docks", "Ash St N,Uptown", "Ash St S,Downtown"]
+  entries = ["n/o,north of,word", "S B,southbound,word"]
+  either_ash = "Ash Street, spelled A S H, in Uptown or Downtown"
+  expect said_with_shorthand(rows, entries, "Ash St N/O St Johns Rd")
+    == "{either_ash}, north of Saint Johns Road"
+  expect said_with_shorthand(rows, entries, "Ash St S B") == "{either_ash}, southbound"
+}

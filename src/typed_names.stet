@@ -1,0 +1,76 @@
+// Finds the words of a message that belong to a street's name, so that the station's shorthand can
+// leave them alone.
+import ./directory { Directory, Form }
+import ./listed_streets
+import ./message { Message, Span }
+import ./shorthand
+
+// The tokens from `start` up to `end` are one way to type a street of the directory.
+pub data Name {
+  start: Int,
+  end: Int,
+  street: Size,
+  is_bare: Bool,           // It lacks its type, so it may be a plain word.
+  has_point_letter: Bool,  // It has a compass point such as S, which may be other shorthand's.
+}
+
+pub fn Name.size(self) -> Int { @end - @start }
+
+fn name_of(message: Message, directory: Directory, form: Form, start: Size) -> Name {
+  proved require form.street < directory.streets.size
+
+  street = directory.streets[form.street]
+  end = start + form.size()
+  has_point_letter = (form.from < street.name_start
+      and shorthand.is_compass_letters(message.key(start)))
+    or (form.to > street.type_end and shorthand.is_compass_letters(message.key(end - 1)))
+  Name { start, end, street: form.street, is_bare: directory.is_bare(form), has_point_letter }
+}
+
+fn starting_at(message: Message, directory: Directory, start: Size) -> List<Name> {
+  directory.forms_at(message.keys_from(start)).map(form => name_of(message, directory, form, start))
+}
+
+// Returns every name whose words are in the message, whether or not a street is meant by them.
+pub fn possible(message: Message, directory: Directory) -> List<Name> {
+  var names = List<Name>()
+  for start in 0..message.tokens.size { names.append(starting_at(message, directory, start)) }
+  names
+}
+
+fn inside(message: Message, directory: Directory, span: Span) -> List<Name> {
+  var names = List<Name>()
+  for start in max(span.start, 0)..span.name_end {
+    names.append(starting_at(message, directory, start))
+  }
+
+  names.filter(name => name.end <= span.name_end and span.listed.has(name.street))
+}
+
+// Returns the names that are taken for streets.
+pub fn found(message: Message, directory: Directory) -> List<Name> {
+  spans = listed_streets.find(message.tokens, directory).streets
+  spans.flat_map(span => inside(message, directory, span))
+}
+
+// Returns whether it's a street's name in any context, as it is in "2 dogs Ft Hamilton Pkwy". The O
+// St of "n/o St Johns Rd" isn't.
+pub fn is_plain(message: Message, name: Name) -> Bool {
+  not name.is_bare
+    and not message.starts_letter_pair(name.start - 2)
+    and not message.starts_letter_pair(name.end - 1)
+}
+
+// Returns the size of the longest name that each token is a part of, which is 0 if it's in none. A
+// name with a compass letter is also there without it, which leaves that letter free.
+pub fn sizes(message: Message, names: [Name]) -> List<Int> {
+  claim result.size == message.tokens.size
+
+  var longest = List.filled(message.tokens.size, 0)
+  for name in names {
+    if name.has_point_letter { continue }
+    for at in name.start..name.end { longest[at] = max(longest[at], name.size()) }
+  }
+
+  longest
+}
