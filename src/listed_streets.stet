@@ -94,7 +94,7 @@ fn directions_beside(message: Message, start: Size, end: Size) -> List<Text> {
 fn may_be_point(message: Message, at: Int) -> Bool {
   not message.starts_letter_pair(at)
     and not message.starts_letter_pair(at - 2)
-    and message.keys_from(at) is not ["s", "/", "sx", ..]
+    and (message.key(at), message.key(at + 1), message.first_typed(at + 2)) is not ("s", "/", "sx")
     and message.key(at - 1) is not "'" | "’"
 }
 
@@ -156,9 +156,9 @@ fn is_bare_street(message: Message, directory: Directory, start: Size, end: Size
     return false
   }
 
-  is_crossed_before = shorthand.is_crossing(message.key(start - 1))
+  is_crossed_before = shorthand.is_crossing(message.last_typed(start - 1))
     and (message.key(start - 1) == "&" or message.is_in_street(start - 2))
-  is_crossed_after = shorthand.is_crossing(next)
+  is_crossed_after = shorthand.is_crossing(message.first_typed(end))
     and (next == "&" or not directory.forms_at(message.keys_from(end + 1)).is_empty())
   opens_with_house = street_context.has_house(message, start)
     and (start == 1 or (start == 2 and message.is_number_letter(1)))
@@ -241,7 +241,7 @@ fn is_free(message: Message, form: Form, start: Size) -> Bool {
 fn is_street_number(message: Message, directory: Directory, at: Size) -> Bool {
   is_street_due = street_context.has_house(message, at)
     or message.is_leading_direction(at - 1)
-    or (shorthand.is_crossing(message.key(at - 1)) and message.is_in_street(at - 2))
+    or (shorthand.is_crossing(message.last_typed(at - 1)) and message.is_in_street(at - 2))
   is_street_next = message.is_open(at + 2)
     and directory.forms_at(message.keys_from(at + 1)).any(form => form.size() > 1)
   street_context.may_be_street_number(message, at) and (is_street_due or not is_street_next)

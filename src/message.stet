@@ -176,6 +176,27 @@ pub fn Message.is_taught(self, at: Int) -> Bool {
   @tokens.get(at) is some(token) and token.entry is not none
 }
 
+pub fn Message.is_taught_word(self, at: Int) -> Bool { @tokens.get(at)?.entry?.kind is some(:word) }
+
+// These see through an entry, to the first or the last word that was typed for it. They're for the
+// rules in which a word only shows what its neighbor is, as Tower does in "Tower N".
+
+pub fn Message.first_typed(self, at: Int) -> Str {
+  if @tokens.get(at) is some(token) and token.entry is some(entry) {
+    entry.typed[0]
+  } else {
+    @key(at)
+  }
+}
+
+pub fn Message.last_typed(self, at: Int) -> Str {
+  if @tokens.get(at) is some(token) and token.entry is some(entry) {
+    entry.typed[entry.typed.size - 1]
+  } else {
+    @key(at)
+  }
+}
+
 pub fn Message.is_letter(self, at: Int) -> Bool { @is_word(at) and @key(at).char_count() == 1 }
 
 // Returns whether it was typed as a name is: Ct, and not CT or ct.
@@ -217,7 +238,7 @@ pub fn Message.number_ending_at(self, last: Int) -> Int? {
 
 // Returns whether it says what the number before it is, as in 100 blk or 45 yom.
 pub fn Message.is_measure(self, at: Int) -> Bool {
-  shorthand.is_measure(@key(at)) and @number_ending_at(at - 1) is not none
+  shorthand.is_measure(@first_typed(at)) and @number_ending_at(at - 1) is not none
 }
 
 // Returns whether it's the letter that names Ave U, as it isn't in "Oak Ave U 4" or "Ave U4".
@@ -263,8 +284,8 @@ pub fn Message.belongs_to_next(self, at: Size) -> Bool {
   next = at + 1
   is_half_point = @is_joined(next) and shorthand.direction(@key(next)) is not none
   last = if is_half_point { next } else { at }
-  shorthand.takes_bearing(@key(last + 1))
-    or (shorthand.is_way_in(@key(last + 1)) and not @is_number(last + 2))
+  shorthand.takes_bearing(@first_typed(last + 1))
+    or (shorthand.is_way_in(@first_typed(last + 1)) and not @is_number(last + 2))
     or @starts_code(last)
     or (@is_ordinal(last + 1) and @is_joined(last + 1) and @is_open(last + 1))
 }
@@ -296,8 +317,10 @@ pub fn Message.is_trailing_direction(self, at: Int) -> Bool {
 
   after = if @starts_sure_double_point(at) { at + 2 } else { at + 1 }
   next = @key(after)
+  may_be_with = @key(at) == "w" and not @starts_sure_double_point(at - 1)
   not @is_word(after)
     or not @is_open(after)
+    or (@is_taught_word(after) and not may_be_with)
     or shorthand.direction(next) is not none
     or next is "and" | "at" | "near" | "nr"
     or shorthand.is_counter(next)

@@ -141,3 +141,59 @@ test "a letter of an entry isn't taken for a listed street's" {
     == "{either_ash}, north of Saint Johns Road"
   expect said_with_shorthand(rows, entries, "Ash St S B") == "{either_ash}, southbound"
 }
+
+const halved_town: [Str] = [
+  "N Willow Dr,Northside",
+  "S Willow Dr,Southside",
+  "Ash St S,Uptown",
+  "Ash St W,Downtown",
+  "Elm St,Docks",
+  "S Elm St,Harbor",
+  "Elm Rd,Docks",
+]
+
+fn districts_in(speech: Str) -> List<Str> {
+  ["Northside", "Southside", "Uptown", "Downtown", "Docks", "Harbor"].filter(
+    district => speech.contains(district)
+  )
+}
+
+test "a compass point before a taught word chooses a half, unless it may be a w for with" {
+  expect said("Willow Dr S {each("XST", "n/o")} Church St")
+    .starts_with("Willow Drive South, spelled W I L L O W, in Southside, ")
+  expect said("Church St N.W. CP") == "Church Street North West, chest pain"
+  expect said("Church St {each("w", "W")} CP") == "Church Street, W chest pain"
+  expect said_with_shorthand(halved_town, word_rows, "Ash St w CP")
+    == "Ash Street, spelled A S H, in Uptown or Downtown, W chest pain"
+  expect said_with_shorthand(halved_town, word_rows, "Ash St W XST")
+    == "Ash Street West, spelled A S H, in Downtown, cross street"
+}
+
+test "teaching a word doesn't change whether the letter that goes with it chooses a half" {
+  for (typed, message) in [
+    ("sob", "ASH ST W SOB"),
+    ("chest pain", "ASH ST W CHEST PAIN"),
+    ("side", "Willow Dr S side"),
+    ("side door", "Ash St S side door"),
+    ("gate", "Ash St S gate"),
+    ("tower", "Tower N Willow Dr"),
+    ("main gate", "main gate N Willow Dr"),
+    ("blk", "blk N Willow Dr"),
+    ("blk", "100 blk N Willow Dr"),
+    ("v", "Willow Dr n, v"),
+    ("v", "v & n Willow Dr"),
+    ("p", "Willow Dr s/p"),
+    ("o", "o/s Willow Dr"),
+    ("sx", "Willow Dr s/sx"),
+    ("sx", "Elm St s/sx"),
+  ] {
+    speech = said_with_shorthand(halved_town, ["{typed},something,word"], message)
+    expect (message, speech.contains("something"), districts_in(speech))
+      == (message, true, districts_in(said_with(halved_town, message)))
+  }
+}
+
+test "a word for a crossing still shows one when it's taught" {
+  expect said_with_shorthand(town, ["x,crossing,word"], "Main x High")
+    == "Main, spelled M A I N, in Northside, crossing High, spelled H I G H, in Eastfield or West End"
+}

@@ -19,7 +19,8 @@ fn is_link(key: Str) -> Bool { key is "/" | "&" | "+" | "=" | "and" | "or" }
 
 // Returns whether it's a letter that's no part of a number such as 4B or P1.
 fn is_lone_letter(message: Message, at: Int) -> Bool {
-  message.is_letter(at) and not message.is_number_letter(at) and not message.starts_code(at)
+  is_letter = message.is_word(at) and message.last_typed(at).char_count() == 1
+  is_letter and not message.is_number_letter(at) and not message.starts_code(at)
 }
 
 // Returns the listed names that start here. If A St or Fall Rd is listed, "a" or "fall" still
@@ -81,25 +82,28 @@ fn listed_name_size(message: Message, directory: Directory, at: Int) -> Int {
 // "South Gate N".
 fn follows_label(message: Message, directory: Directory, at: Int) -> Bool {
   label = at - 1
-  shorthand.takes_letter(message.key(label))
+  shorthand.takes_letter(message.last_typed(label))
     and not message.is_measure(label)
     and not message.is_ordinal(label - 1)
     and listed_name_size(message, directory, label) < 2
 }
 
-// Returns whether it's the n of "n, v" or the w of "Oak St w chest pain".
+// Returns whether it's the n of "n, v" or the w of "Oak St w chest pain". Any word that the
+// station has taught may be a complaint.
 fn opens_complaint(message: Message, directory: Directory, at: Int) -> Bool {
   next = at + 1
   match message.key(at) {
-    "n" => message.keys_from(next) is ["v", ..] | [",", "v", ..]
-      and not starts_street(
-        message,
-        directory,
-        if message.key(next) == "," { at + 2 } else { next },
-      )
-    "w" => shorthand.is_incident_word(message.key(next))
-      and not starts_street(message, directory, next)
-      and ends_street(message, directory, at - 1)
+    "n" => {
+      second = if message.key(next) == "," { at + 2 } else { next }
+      message.first_typed(second) == "v" and not starts_street(message, directory, second)
+    }
+    "w" => {
+      is_small = message.tokens.get(at)?.content is :word("w")
+      (shorthand.is_incident_word(message.first_typed(next))
+          or (is_small and message.is_taught_word(next)))
+        and not starts_street(message, directory, next)
+        and ends_street(message, directory, at - 1)
+    }
     else => false
   }
 }
