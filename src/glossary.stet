@@ -4,6 +4,8 @@
 // can't be matched with a street, a compass point or a district.
 pub table Kind | key: Str {
   word         | "<word>"
+  unit         | "<unit>"
+  label        | "<label>"
 }
 
 pub data Entry {

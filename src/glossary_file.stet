@@ -9,7 +9,7 @@ pub table Problem | message: LogLine {
   no_columns      | "the first row has to name the columns typed, said and kind"
   no_typed        | "typed has no word"
   no_said         | "said has no word"
-  unknown_kind    | "the kind has to be word"
+  unknown_kind    | "the kind has to be word, unit or label"
   has_digit       | "typed and said can't have a digit"
   repeated        | "typed repeats an earlier row's"
   needs_context   | "typed is only a street type or a compass point, which context has to settle"

@@ -25,7 +25,7 @@ pub fn may_be_house(message: Message, at: Int) -> Bool {
   is_in_code =
     message.is_joined(at) and message.is_word(at - 1) and not message.is_number_sign(at - 1)
   is_reading = message.key(at - 1) == "/"
-    and shorthand.is_vital_sign(message.key(at - 3))
+    and shorthand.is_vital_sign(message.last_typed(at - 3))
     and not message.is_open(at - 2)
   message.is_cardinal(at)
     and not may_be_age(message, at)

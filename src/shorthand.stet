@@ -153,6 +153,7 @@ pub table unit(key: Str) -> Text? {
   "ste" or "suite"         => "suite"
   "trlr" or "trailer"      => "trailer"
   "u" or "unit"            => "unit"
+  "<unit>"                 => "unit"  // A station has taught it, and its own meaning is said.
   else                     => none
 }
 
@@ -165,13 +166,14 @@ pub fn is_unit_description(key: Str) -> Bool {
   unit_descriptions.has(key) or ordinal_words.has(key)
 }
 
-// The number after one of these isn't taken for a house's, even if a street comes next.
+// The number after one of these isn't taken for a house's, even if a street comes next. Nor is one
+// after a label that a station has taught.
 const counters = word_set("""
   age aged ambulance bed box code door engine exit female gate jct junction km male marker medic
   mile mm platform priority station stn zone
   """)
 
-pub fn is_counter(key: Str) -> Bool { counters.has(key) or is_vital_sign(key) }
+pub fn is_counter(key: Str) -> Bool { counters.has(key) or is_vital_sign(key) or key == "<label>" }
 
 pub fn is_vital_sign(key: Str) -> Bool {
   key is "bgl" | "bp" | "gcs" | "hr" | "pulse" | "rr" | "sats" | "temp"

@@ -39,7 +39,15 @@ fn replaced(typed: [Token], proposals: [Replacement?]) -> List<Token> {
 // isn't in w/o.
 fn applies(message: Message, entry: Entry, start: Size) -> Bool {
   last = start + entry.typed.size - 1
-  message.is_word(last) or not message.starts_letter_pair(last - 1)
+  splits_pair = not message.is_word(last) and message.starts_letter_pair(last - 1)
+  not splits_pair and (entry.kind is not :label or message.is_cardinal(last + 1))
+}
+
+// Returns whether it's the mark of "Spc. 44" or Spc-44, which is only spelling, as it is after Apt.
+fn is_spelling_mark(message: Message, at: Int) -> Bool {
+  joins_number =
+    message.is_number(at + 1) and message.is_joined(at + 1) and not message.is_joined(at - 1)
+  message.is_joined(at) and (message.key(at) == "." or (message.key(at) == "-" and joins_number))
 }
 
 fn entries_at(message: Message, glossary: Glossary, start: Size) -> List<Frozen<Entry>> {
@@ -56,7 +64,8 @@ fn longest(message: Message, entries: [Frozen<Entry>], start: Size) -> Replaceme
     entry,
   }
 
-  Replacement { size: entry.typed.size, tokens: [token] }
+  has_mark = entry.kind is :unit and is_spelling_mark(message, start + entry.typed.size)
+  Replacement { size: entry.typed.size + if has_mark { 1 } else { 0 }, tokens: [token] }
 }
 
 fn has_entry(message: Message, glossary: Glossary) -> Bool {

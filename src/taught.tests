@@ -197,3 +197,95 @@ test "a word for a crossing still shows one when it's taught" {
   expect said_with_shorthand(town, ["x,crossing,word"], "Main x High")
     == "Main, spelled M A I N, in Northside, crossing High, spelled H I G H, in Eastfield or West End"
 }
+
+const number_rows: [Str] = [
+  "Spc,space,unit",
+  "mobile home,mobile home,unit",
+  "Cat,category,label",
+  "MM,mile marker,label",
+  "BP,blood pressure,label",
+]
+
+fn said_with_numbers(message: Str) -> Text { said_with_shorthand(town, number_rows, message) }
+
+test "a unit names the number or the letter after it" {
+  expect said_with_numbers("12 Church St {each("Spc 44", "Spc. 44", "spc-44", "Spc #44")}")
+    == "{church}, space four four"
+  expect said_with_numbers("spc44/12 Church St") == "space four four, {church}"
+  expect said_with_numbers("12 Church St Spc B") == "{church}, space B"
+  expect said_with_numbers("fall mobile home 4 12 Church St") == "fall, mobile home four, {church}"
+}
+
+test "a unit with no number is no part of a street's name" {
+  expect said_with_numbers("12 Spc Main St") == "one two space {main_st}"
+}
+
+test "a label's number is neither a house's nor a unit's" {
+  expect said_with_numbers("Cat 2 Main St") == "category two, {main_st}"
+  expect said_with_numbers("CAT 1 12 Church St") == "category one, {church}"
+  expect said_with_numbers("cat1/12 Church St") == "category one, {church}"
+  expect said_with_numbers("I-95 NB MM 42.5")
+    == "Interstate nine five northbound, mile marker four two point five"
+  expect said_with_numbers("BP 120/80 Church St")
+    == "blood pressure one two zero slash eight zero, Church Street"
+}
+
+test "a label only applies straight before a number" {
+  expect said_with_numbers("cat bite 12 Church St") == "cat bite, {church}"
+  message = each("Cat", "cat, 12 Church St", "cat 42nd St", "Cat #2", "12 Cat Rd")
+  expect said_with_numbers(message) == said_with(town, message)
+  expect said_with_shorthand(town, ["big,large,word", "big cat,lion,label"], "big cat, big cat 2")
+    == "large cat, lion two"
+}
+
+const befores: [Str] = [
+  "", "fall ", "12 Church St ", "Willow Dr S ", "Willow Dr S/", "4", "4/", "top ",
+  "High St Eastfield ", "12 Oak Rd, ", "2nd ", "Hwy 9 N ",
+]
+
+const afters: [Str] = [
+  "", " Main St", "/12 Church St", " / 12 Church St", " 12 Willow Dr", " N Willow Dr", "-6",
+  " Oak Rd",
+]
+
+test "a unit is treated just as Apt is" {
+  number = each(
+    " 4",
+    "4",
+    ". 4",
+    "-4",
+    ".4",
+    " #4",
+    " No. 4",
+    " 4B",
+    " B",
+    "-B",
+    " B12",
+    " N",
+    " NE,",
+    " a,",
+    ",",
+  )
+  for before in befores {
+    for after in afters {
+      expect (
+        before,
+        after,
+        said_with_shorthand(town, ["Spc,apartment,unit"], "{before}Spc{number}{after}"),
+      ) == (before, after, said_with(town, "{before}Apt{number}{after}"))
+    }
+  }
+}
+
+test "a label is treated just as priority is" {
+  number = each(" 2", "2", " 2B", " 2.5", " 1 1/2")
+  for before in befores {
+    for after in afters {
+      expect (
+        before,
+        after,
+        said_with_shorthand(town, ["cat,priority,label"], "{before}cat{number}{after}"),
+      ) == (before, after, said_with(town, "{before}priority{number}{after}"))
+    }
+  }
+}

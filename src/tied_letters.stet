@@ -82,7 +82,7 @@ fn listed_name_size(message: Message, directory: Directory, at: Int) -> Int {
 // "South Gate N".
 fn follows_label(message: Message, directory: Directory, at: Int) -> Bool {
   label = at - 1
-  shorthand.takes_letter(message.last_typed(label))
+  (shorthand.takes_letter(message.key(label)) or shorthand.takes_letter(message.last_typed(label)))
     and not message.is_measure(label)
     and not message.is_ordinal(label - 1)
     and listed_name_size(message, directory, label) < 2

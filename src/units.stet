@@ -26,7 +26,7 @@ fn settle_unit(edit message: Message, at: Int, name: Str) {
   message.set_role(at, :words(name))
 
   // In "top floor 12 Oak St", the floor is already described, and the number may be the house's.
-  if shorthand.is_unit_description(message.key(at - 1)) and not is_lettered { return }
+  if shorthand.is_unit_description(message.last_typed(at - 1)) and not is_lettered { return }
 
   message.pause_before(at)
   if has_sign { message.set_role(at + 1, :silent) }
