@@ -85,7 +85,7 @@ fn say_content(edit speech: Speech, message: Message, at: Size) {
   cue = message.cues[at]
   match token.content {
     :number(digits) => say_number(edit speech, digits, token.is_ordinal, cue)
-    :word(_) if token.entry is some(entry) => speech.say(entry.said)
+    :word(_) if token.entry is some(entry) => speech.say_as_written(entry.said)
     :word(word) => say_text(edit speech, word, cue)
     :mark(mark) => say_text(edit speech, "{mark}", cue)
   }

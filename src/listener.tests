@@ -1,5 +1,6 @@
 // Checks the rules on generated messages, by listening to the final text as a crew would.
-import ./sample { said_with }
+import ./glossary { Kind }
+import ./sample { said_with, said_with_shorthand }
 
 const town: [Str] = [
   "Main St,Northside", "Maine Ave,Harbor", "St Johns Rd,Uptown", "Johns Rd,Riverside",
@@ -61,6 +62,36 @@ fn numbers_typed(message: Str) -> List<Text> {
 test "the numbers that are heard are the numbers that were typed" (picks: List<(Pick, Bool)>) {
   message = typed(picks)
   expect numbers_heard(said_with(town, message)) == numbers_typed(message)
+}
+
+// Each of these may be taught, and none is heard as a word that would keep two numbers apart.
+const faint_meanings: [Str] = ["to", "a", "E R", "E.R.", "a/c", "(to)", "to-a"]
+const teachable: [Str] = ["Elm", "Main", "Apt", "fall at", "I", "B", "w/", "St Johns", "Oak &", "M"]
+
+type Meaning = Int where 0 <= it < faint_meanings.size
+type Teachable = Int where 0 <= it < teachable.size
+
+fn without_marks(speech: Str) -> Text {
+  Text.from_chars(speech.char_list()
+    .map(c => if c is '.' | '/' | '(' | ')' | '-' { ' ' } else { c }))
+}
+
+test "the numbers that are heard are the numbers that were typed, whatever is taught" (
+  picks: List<(Pick, Bool)>,
+  entries: Map<Teachable, (Meaning, Kind)>,
+) {
+  rows = entries.map((at, entry) => "{teachable[at]},{faint_meanings[entry.0]},{entry.1.name}")
+  message = typed(picks)
+  speech = said_with_shorthand(town, rows.map(row => row[..]), message)
+  expect numbers_heard(without_marks(speech)) == numbers_typed(message)
+}
+
+test "no faint meaning is left alone between two numbers" {
+  row = "zz,{each(faint_meanings)},{each(Kind.all).name}"
+  for message in ["4 zz 12", "4zz12", "Apt 4 zz 12", "zz 4 zz zz 12 Main St", "4 zz 42nd St"] {
+    heard = numbers_heard(without_marks(said_with_shorthand(town, [row], message)))
+    expect (message, heard) == (message, numbers_typed(message))
+  }
 }
 
 const fronts: [Str] = ["", "P", "a", "x", "SE", "n.w.", "J-"]

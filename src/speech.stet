@@ -123,6 +123,49 @@ pub fn Speech.say(edit self, words: Str) {
   }
 }
 
+// Says words as a station wrote them, with a pause for each comma.
+pub fn Speech.say_as_written(edit self, written: Str) {
+  claim @numbers() == (old self).numbers()
+
+  printable =
+    Text.from_chars(written.char_list().map(c => if unicode.is_printable(c) { c } else { ' ' }))
+  var is_first = true
+  for phrase in printable.split(',') {
+    invariant @numbers() == (old self).numbers()
+
+    if not is_first { @pause() }
+    is_first = false
+    for word in phrase.words() {
+      invariant @numbers() == (old self).numbers()
+
+      if word.char_list().all(c => unicode.is_letter(c)) {
+        @say(word)
+      } else {
+        @say_with_marks(word)
+      }
+    }
+  }
+}
+
+// A word with marks in it may be heard as a number or as letters, as one-way and E.R. are, and then
+// it can't be left to keep two numbers apart.
+fn Speech.say_with_marks(edit self, word: Str) {
+  claim @numbers() == (old self).numbers()
+
+  pieces = tokens.read(word).filter(token => token.content is :word(_))
+  unmarked = pieces.map(token => token.key()).join(" ")
+  var alone = Speech.new()
+  alone.say(unmarked)
+  if alone.is_in_number {
+    @say(unmarked)
+    return
+  }
+
+  opens_with_word = alone.parts.first_where(part => part is not :faint(_)) is some(:word(_))
+  if unmarked.char_count() > 1 and not opens_with_word { @end_number() }
+  @say(word)
+}
+
 fn Speech.say_word(edit self, word: Str) {
   proved require crew.is_one_word(word)
   claim @numbers() == (old self).numbers()

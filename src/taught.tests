@@ -289,3 +289,30 @@ test "a label is treated just as priority is" {
     }
   }
 }
+
+fn said_for(meaning: Str, message: Str) -> Text {
+  said_with_shorthand(town, ["zz,\"{meaning}\",word"], message)
+}
+
+test "a meaning keeps its marks and its pauses, on one line" {
+  meaning =
+    each("one-way street", "the E.R.", "no one's home", "fall, no injury", "drop-off & pick-up")
+  expect said_for(meaning, "Church St zz") == "Church Street, {meaning}"
+  expect said_for("chest\r\n\u{1b}pain\u{2028}now", "zz") == "chest pain now"
+}
+
+test "a meaning never lets two numbers run together" {
+  expect said_for("to", "4 zz 6") == "four, to, then six"
+  expect said_for("E R", "4 zz 6") == "four E R, then six"
+  expect said_for("E.R.", "4 zz 6") == "four, then E.R. six"
+  expect said_for("ward one", "4 zz 6") == "four ward one, then six"
+  expect said_for("one-way", "4 zz 6") == "four, then one-way six"
+  expect said_for("twenty-one", "4 zz 6") == "four, then twenty one, then six"
+  expect said_for("ward (two)", "4 zz 6") == "four ward two, then six"
+}
+
+test "a meaning that's only letters stays with the number that it was typed against" {
+  expect said_for("E R", "4 zz6") == "four, then E R six"
+  expect said_for("E R", "4zz 6") == "four E R, then six"
+  expect said_for("room", "4 zz6") == "four room six"
+}

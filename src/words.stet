@@ -41,6 +41,15 @@ fn role_of(word: Str, key: Str, do_capitals_stand_out: Bool) -> Role {
   :words(unicode.lower(word))
 }
 
+// A meaning such as "E R" belongs to a number that it was typed against, as any letters do.
+fn role_of_meaning(said: Str) -> Role {
+  if tokens.read(said).all(token => token.key().char_count() == 1) {
+    :letters
+  } else {
+    :words(said)
+  }
+}
+
 // Returns whether it's the a of 12a, the EA of 7EA or the EC of EC1, and not a word, as in 12at.
 fn is_part_of_number(message: Message, at: Int) -> Bool {
   key = message.key(at)
@@ -79,7 +88,9 @@ pub fn settle(edit message: Message, do_capitals_stand_out: Bool) {
 
     if message.is_open(at) and message.tokens[at].content is :word(word) {
       key = message.key(at)
-      role: Role = if message.is_tied(at) or is_part_of_number(message, at) {
+      role: Role = if message.tokens[at].entry is some(entry) {
+        role_of_meaning(entry.said)
+      } else if message.is_tied(at) or is_part_of_number(message, at) {
         :letters
       } else if message.cues[at].is_in_street {
         role_in_street(word, key, do_capitals_stand_out)
