@@ -112,7 +112,7 @@ fn file_under(edit heard_as: Map<Text, List<Size>>, hearings: [Text], index: Siz
   for heard in hearings { heard_as.get_or_insert(heard, []).push(index) }
 }
 
-fn Directory.add_street(edit self, take street: Street) {
+pub fn Directory.add_street(edit self, take street: Street) {
   claim @streets == old @streets + [old street]
 
   index = @streets.size

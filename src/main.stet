@@ -34,9 +34,9 @@ fn read_streets(file: cli.File) -> List<Street> {
   }
 }
 
-fn read_glossary(file: cli.File) -> Glossary {
+fn read_glossary(file: cli.File, directory: Directory) -> Glossary {
   text = io.read_text(file.path()) catch e { fail Failure.read_failed("{e}") }
-  glossary_file.parse(text) catch e {
+  glossary_file.parse(text, directory) catch e {
     fail Failure.read_failed(match e {
       glossary_file.BadRow(row) => "{file.text()}: line {row.line}: {row.problem.message}"
       csv.ParseError(error) => "{file.text()}: line {error.line}: {error.kind.message()}"
@@ -74,7 +74,12 @@ fn relay_messages(directory: Directory, glossary: Glossary) {
 
 fn run(options: Options) {
   directory = Directory.new(read_streets(options.streets))
-  glossary = if options.shorthand is some(file) { read_glossary(file) } else { Glossary.new() }
+  glossary = if options.shorthand is some(file) {
+    read_glossary(file, directory)
+  } else {
+    Glossary.new()
+  }
+
   relay_messages(directory, glossary)
 }
 

@@ -90,7 +90,7 @@ test "without a good shorthand file, it refuses to start" with scenarios {
 
     expect run_command("streets.csv --shorthand kind.csv", input: "1\n") == CommandResult {
       exit_code: 2,
-      stderr: "speakable: kind.csv: line 3: the kind has to be word, unit or label\n",
+      stderr: "speakable: kind.csv: line 3: the kind has to be word, unit, label or street\n",
     }
 
     short = run_command("streets.csv --shorthand cells.csv", input: "1\n")

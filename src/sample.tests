@@ -16,8 +16,9 @@ pub fn said_with(rows: [Str], message: Str) -> Text { announce(message, director
 
 // Each entry is a row of a shorthand file: what's typed, what's said and the kind.
 pub fn said_with_shorthand(rows: [Str], entries: [Str], message: Str) -> Text {
-  glossary = glossary_file.parse("typed,said,kind\n{entries.join("\n")}")
-  announce(message, directory_of(rows), glossary).text()
+  directory = directory_of(rows)
+  glossary = glossary_file.parse("typed,said,kind\n{entries.join("\n")}", directory)
+  announce(message, directory, glossary).text()
 }
 
 // A town in which one half of a street, or one more word in its name, changes the district.

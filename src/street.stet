@@ -110,6 +110,8 @@ pub fn of_tokens(name: [Token], district: Str) -> Street? {
 
 pub fn Street.name(self) -> [Word] { @words[@name_start..@name_end] }
 
+pub fn Street.keys(self) -> List<Text> { @words.map(word => word.key) }
+
 fn directions_of(words: [Word]) -> List<Text> {
   if words is [first, second] and shorthand.double_point(first.key, second.key) is some(point) {
     return [point]

@@ -1,8 +1,9 @@
 // Finds a station's shorthand in a message, before the program's own rules read it. An entry
-// becomes one token that carries its meaning.
+// becomes one token that carries its meaning, and another name for a street becomes its real one.
 import ./directory { Directory }
 import ./glossary { Entry, Glossary }
-import ./message { Message }
+import ./listed_streets
+import ./message { Message, Span }
 import ./tokens { Token, numbers_in }
 import ./typed_names { Name }
 
@@ -92,20 +93,63 @@ fn replace_undisputed(message: Message, glossary: Glossary, names: [Name]) -> Me
   Message.new(replaced(message.tokens, proposals))
 }
 
-// Replaces the entries that take no word from a listed street.
+fn has_other_name(message: Message, directory: Directory, glossary: Glossary) -> Bool {
+  glossary.has_other_names()
+    and typed_names.possible(message, glossary.extend(directory))
+      .any(name => glossary.real_street(name.street) is not none)
+}
+
+// Returns the words of the real street, if the span can only be another name for that one.
+fn real_name(span: Span, glossary: Glossary) -> List<Token>? {
+  real = try glossary.real_street(try span.listed.first())
+  is_sure = span.listed.all(
+    index => glossary.real_street(index) is some(other) and other.keys() == real.keys()
+  )
+  if is_sure { real.words.map(word => word.token) } else { none }
+}
+
+// Returns the size of the longest listed name that each token is a part of. The spans are what the
+// extended list finds, since a listed street may only be shown by another name that it crosses.
+fn listed_sizes(message: Message, directory: Directory, spans: [Span]) -> List<Int> {
+  claim result.size == message.tokens.size
+
+  var names =
+    typed_names.possible(message, directory).filter(name => typed_names.is_plain(message, name))
+  names.append(typed_names.found(message, directory))
+  for span in spans { names.append(typed_names.inside(message, directory, span)) }
+  typed_names.sizes(message, names)
+}
+
+// Replaces the entries that take no word from a listed street, and the other names that are longer
+// than any listed one that they overlap.
 fn replace_rest(message: Message, directory: Directory, glossary: Glossary) -> List<Token> {
   claim numbers_in(result) == numbers_in(message.tokens)
 
-  plain =
-    typed_names.possible(message, directory).filter(name => typed_names.is_plain(message, name))
-  listed_sizes = typed_names.sizes(message, plain + typed_names.found(message, directory))
-  proposals = List.filled_by(message.tokens.size, at => {
-    entries = entries_at(message, glossary, at).filter(entry => {
-      listed_sizes[at..at + entry.typed.size].all(size => size == 0)
-    })
+  extended = glossary.extend(directory)
+  spans = listed_streets.find(message.tokens, extended).streets
+  listed = listed_sizes(message, directory, spans)
+  var proposals = List.filled_by(message.tokens.size, at => {
+    entries = entries_at(message, glossary, at)
+      .filter(entry => { listed[at..at + entry.typed.size].all(size => size == 0) })
 
     longest(message, entries, at)
   })
+
+  for span in spans {
+    var tokens = real_name(span, glossary) else continue
+
+    // A compass point beside the name stays. So does a St that it shares with the street before.
+    start =
+      typed_names.inside(message, extended, span).map(name => name.start).min() else span.start
+    size = span.name_end - start
+    is_beaten = listed[start..span.name_end].any(other => other >= size)
+      or (proposals[start] is some(entry) and entry.size > size)
+
+    // A taught Sixth Ave is found in "6th Ave", but the crew has to hear the 6.
+    if is_beaten or has_number(message.tokens[start..span.name_end]) { continue }
+    tokens[0].is_joined = message.is_joined(start)
+    proposals[start] = Replacement { size, tokens }
+  }
 
   replaced(message.tokens, proposals)
 }
@@ -117,19 +161,20 @@ pub fn apply(take typed: List<Token>, directory: Directory, glossary: Glossary) 
   claim numbers_in(result) == numbers_in(old typed)
 
   if glossary.is_empty() { return typed }
+  extended = glossary.extend(directory)
   var message = Message.new(typed)
   if has_entry(message, glossary) {
-    message = replace_undisputed(message, glossary, typed_names.possible(message, directory))
+    message = replace_undisputed(message, glossary, typed_names.possible(message, extended))
   }
 
   // A large list has a street named after almost any one word.
   if has_entry(message, glossary) {
     likely =
-      typed_names.possible(message, directory).filter(name => name.size() > 1 or not name.is_bare)
-    message = replace_undisputed(message, glossary, likely + typed_names.found(message, directory))
+      typed_names.possible(message, extended).filter(name => name.size() > 1 or not name.is_bare)
+    message = replace_undisputed(message, glossary, likely + typed_names.found(message, extended))
   }
 
-  if has_entry(message, glossary) {
+  if has_entry(message, glossary) or has_other_name(message, directory, glossary) {
     replace_rest(message, directory, glossary)
   } else {
     message.tokens

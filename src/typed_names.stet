@@ -38,7 +38,8 @@ pub fn possible(message: Message, directory: Directory) -> List<Name> {
   names
 }
 
-fn inside(message: Message, directory: Directory, span: Span) -> List<Name> {
+// Returns the ways that the span has of typing the streets that it may be.
+pub fn inside(message: Message, directory: Directory, span: Span) -> List<Name> {
   var names = List<Name>()
   for start in max(span.start, 0)..span.name_end {
     names.append(starting_at(message, directory, start))
