@@ -32,3 +32,25 @@ timeout 20 "$PROGRAM" streets.csv < word > speech
 awk 'BEGIN { for (i = 0; i < 50000; i++) printf "sx/s Main St n & v "; print "" }' > tied
 timeout 60 "$PROGRAM" streets.csv < tied > speech
 [ "$(grep -o 'S Main Street, spelled M A I N, in Northside, N and V' speech | wc -l)" -eq 50000 ]
+
+# A station's 5,000 entries, of every kind. Many of the words are also streets' names.
+awk -F, 'BEGIN { print "typed,said,kind"; print "XST,cross street,word"; print "Spc,space,unit" }
+NR > 1 && NR < 5000 {
+  split($1, word, " ")
+  if (NR % 4 == 0) print "Former " word[1] " Way,Main St,street"
+  else print word[1] ",taught," (NR % 4 == 1 ? "word" : NR % 4 == 2 ? "unit" : "label")
+}' streets.csv > shorthand.csv
+
+awk -F, '$3 == "street" { for (i = 0; i < 20; i++) print "12 " $1 " Spc 4 XST Maine St" }' \
+  shorthand.csv > taught
+timeout 60 "$PROGRAM" streets.csv --shorthand shorthand.csv < taught > speech
+[ "$(grep -c '^number one two, Main Street, .*, space four, cross street Maine' speech)" = 24980 ]
+
+# Each of these is a listed street, so it keeps its words.
+head -n 5000 messages > listed
+timeout 60 "$PROGRAM" streets.csv --shorthand shorthand.csv < listed > speech
+[ "$(grep -v taught speech | grep -c '^fall, number .*, apartment four$')" = 5000 ]
+
+tr '\n' ' ' < taught > long
+timeout 60 "$PROGRAM" streets.csv --shorthand shorthand.csv < long > speech
+[ "$(grep -o 'Main Street, spelled M A I N, in Northside, space four' speech | wc -l)" -eq 24980 ]
