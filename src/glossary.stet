@@ -1,5 +1,6 @@
 // The shorthand that a station has taught, indexed by the words that are typed for it.
 import ./directory { Directory }
+import ./shorthand
 import ./street { Street }
 
 // The rules see an entry only by its kind's key. No word can be typed with such a key, so an entry
@@ -8,6 +9,12 @@ pub table Kind | key: Str {
   word         | "<word>"
   unit         | "<unit>"
   label        | "<label>"
+}
+
+claim every kind: Kind {
+  shorthand.direction(kind.key) is none
+    and shorthand.street_type(kind.key) is none
+    and shorthand.title(kind.key) is none
 }
 
 pub data Entry {
@@ -24,6 +31,7 @@ pub type Glossary {
   extended: Directory? = none,
   real_streets: Map<Size, Street> = Map(),  // What's said for each street that was added to it.
 }
+  claim every keys, entry in @entries { entry.typed == keys }
 
 pub fn Glossary.new() -> Glossary { Glossary {} }
 
@@ -58,6 +66,8 @@ pub fn Glossary.real_street(self, index: Size) -> read Street? { @real_streets.g
 
 // Returns the entries that these typed keys start with.
 pub fn Glossary.entries_at(self, keys: [Text]) -> List<Frozen<Entry>> {
+  claim every entry in result { entry.typed.size <= keys.size }
+
   first = keys.first() else return []
   sizes = @sizes.get(first) else return []
   sizes.filter_map(size => @entries.get(try keys.slice(0, size)))

@@ -46,6 +46,11 @@ pub type Message {
     }
   }
 
+  // The rules get an entry's kind for its key, and never its meaning.
+  claim every at, token in @tokens {
+    if token.entry is some(entry) { @keys[at] == entry.kind.key }
+  }
+
   claim every span in @streets { 0 <= span.start < span.name_end <= span.end <= @tokens.size }
 
   // No rule turns a tied letter into a compass point.

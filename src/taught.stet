@@ -13,8 +13,13 @@ data Replacement { size: Size, tokens: List<Token> } where size > 0
 fn has_number(tokens: [Token]) -> Bool { tokens.any(token => token.content is :number(_)) }
 
 // Makes the replacement that's proposed at each position, unless an earlier one overlaps it.
+// Whatever is proposed, one with a number on either side is never made.
 fn replaced(typed: [Token], proposals: [Replacement?]) -> List<Token> {
   proved require proposals.size == typed.size
+  proved require every at, proposal in proposals {
+    if proposal is some(replacement) { at + replacement.size <= typed.size }
+  }
+
   claim numbers_in(result) == numbers_in(typed)
 
   var tokens = List<Token>(), at = 0
@@ -22,7 +27,6 @@ fn replaced(typed: [Token], proposals: [Replacement?]) -> List<Token> {
     invariant 0 <= at <= typed.size and numbers_in(tokens) == numbers_in(typed[..at])
 
     if proposals[at] is some(proposal)
-        and proposal.size <= typed.size - at
         and not has_number(typed[at..at + proposal.size])
         and not has_number(proposal.tokens) {
       tokens.extend(proposal.tokens)
@@ -52,12 +56,18 @@ fn is_spelling_mark(message: Message, at: Int) -> Bool {
 }
 
 fn entries_at(message: Message, glossary: Glossary, start: Size) -> List<Frozen<Entry>> {
+  proved require start < message.tokens.size
+  claim every entry in result { start + entry.typed.size <= message.tokens.size }
+
   glossary.entries_at(message.keys_from(start))
     .filter(entry => applies(message, entry.value, start))
 }
 
 // Returns the longest of the entries, as one token.
 fn longest(message: Message, entries: [Frozen<Entry>], start: Size) -> Replacement? {
+  proved require every entry in entries { start + entry.typed.size <= message.tokens.size }
+  claim if result is some(proposal) { start + proposal.size <= message.tokens.size }
+
   entry = try entries.max_by(entry => entry.typed.size)
   token = Token {
     content: :word(entry.typed.join(" ")),
@@ -80,6 +90,7 @@ fn has_entry(message: Message, glossary: Glossary) -> Bool {
 // Replaces the entries that none of these names could take a word from. One that overlaps an entry
 // that has to wait has to wait too.
 fn replace_undisputed(message: Message, glossary: Glossary, names: [Name]) -> Message {
+  proved require typed_names.are_in(message, names)
   claim numbers_in(result.tokens) == numbers_in(message.tokens)
 
   var is_disputed = typed_names.sizes(message, names).map(size => size > 0)
@@ -101,6 +112,8 @@ fn has_other_name(message: Message, directory: Directory, glossary: Glossary) ->
 
 // Returns the words of the real street, if the span can only be another name for that one.
 fn real_name(span: Span, glossary: Glossary) -> List<Token>? {
+  claim if result is some(tokens) { not tokens.is_empty() }
+
   real = try glossary.real_street(try span.listed.first())
   is_sure = span.listed.all(
     index => glossary.real_street(index) is some(other) and other.keys() == real.keys()
@@ -111,6 +124,7 @@ fn real_name(span: Span, glossary: Glossary) -> List<Token>? {
 // Returns the size of the longest listed name that each token is a part of. The spans are what the
 // extended list finds, since a listed street may only be shown by another name that it crosses.
 fn listed_sizes(message: Message, directory: Directory, spans: [Span]) -> List<Int> {
+  proved require every span in spans { 0 <= span.start and span.name_end <= message.tokens.size }
   claim result.size == message.tokens.size
 
   var names =
@@ -130,7 +144,7 @@ fn replace_rest(message: Message, directory: Directory, glossary: Glossary) -> L
   listed = listed_sizes(message, directory, spans)
   var proposals = List.filled_by(message.tokens.size, at => {
     entries = entries_at(message, glossary, at)
-      .filter(entry => { listed[at..at + entry.typed.size].all(size => size == 0) })
+      .filter(entry => listed[at..at + entry.typed.size].all(size => size == 0))
 
     longest(message, entries, at)
   })
