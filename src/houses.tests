@@ -39,6 +39,7 @@ test "a fraction or a blood pressure keeps its slash, with or without spaces" {
   pause = if slash.starts_with(" ") { "," } else { "" }
   expect said("BP 120{slash}80 Church St")
     == "B P one two zero{pause} slash eight zero, Church Street"
+  expect said("HR 120{slash}12 Church St") == "H R one two zero{pause} slash one two, Church Street"
 }
 
 // Any of these may be the part of a message that comes before its address.

@@ -19,5 +19,6 @@ test "FL is a floor before a number of up to four digits, and letters before a l
 
 test "a floor that was plainly typed stays one before a long number" {
   expect said("2nd FL 12345 Oak Rd") == "second floor, number one two three four five, Oak Road"
+  expect said("2nd FL 33101") == "second floor, three three one zero one"
   expect said("{each("flr", "floor")} 12345") == "floor one two three four five"
 }
