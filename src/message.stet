@@ -183,6 +183,15 @@ pub fn Message.is_taught(self, at: Int) -> Bool {
 
 pub fn Message.is_taught_word(self, at: Int) -> Bool { @tokens.get(at)?.entry?.kind is some(:word) }
 
+// Returns whether it's an entry that was typed as two letters with a slash, as n/o is.
+fn Message.is_taught_pair(self, at: Int) -> Bool {
+  @tokens.get(at) is some(token)
+    and token.entry is some(entry)
+    and entry.typed is [first, "/", second]
+    and first.char_count() == 1
+    and second.char_count() == 1
+}
+
 // These see through an entry, to the first or the last word that was typed for it. They're for the
 // rules in which a word only shows what its neighbor is, as Tower does in "Tower N".
 
@@ -318,17 +327,18 @@ pub fn Message.settle_number(edit self, at: Int, use: NumberUse) -> Int {
 pub fn Message.is_trailing_direction(self, at: Int) -> Bool {
   if not @is_open(at) or @compass_point(at) is none or @belongs_to_next(at) { return false }
   if @opens_street(at) { return false }
-  if @key(at) == "w" and (@starts_letter_pair(at + 1) or @is_tied(at + 1)) { return false }
+  is_pair_next = @starts_letter_pair(at + 1) or @is_taught_pair(at + 1)
+  if @key(at) == "w" and (is_pair_next or @is_tied(at + 1)) { return false }
 
   after = if @starts_sure_double_point(at) { at + 2 } else { at + 1 }
-  next = @key(after)
-  may_be_with = @key(at) == "w" and not @starts_sure_double_point(at - 1)
+  next = @first_typed(after)
   not @is_word(after)
     or not @is_open(after)
-    or (@is_taught_word(after) and not may_be_with)
+    or @is_taught_pair(after)
     or shorthand.direction(next) is not none
     or next is "and" | "at" | "near" | "nr"
     or shorthand.is_counter(next)
+    or shorthand.is_counter(@key(after))
 }
 
 // Records a street, along with any direction of travel beside it, any compass point after it, and

@@ -158,10 +158,11 @@ fn districts_in(speech: Str) -> List<Str> {
   )
 }
 
-test "a compass point before a taught word chooses a half, unless it may be a w for with" {
-  expect said("Willow Dr S {each("XST", "n/o")} Church St")
-    .starts_with("Willow Drive South, spelled W I L L O W, in Southside, ")
-  expect said("Church St N.W. CP") == "Church Street North West, chest pain"
+test "a letter before a taught word may belong to it, as it may to any word" {
+  expect said_with_shorthand(town, ["ent,entrance,word"], "Willow Dr S ent")
+    == "{either_willow}, S entrance"
+  expect said("Willow Dr S n/o Church St")
+    == "Willow Drive South, spelled W I L L O W, in Southside, north of Church Street"
   expect said("Church St {each("w", "W")} CP") == "Church Street, W chest pain"
   expect said_with_shorthand(halved_town, word_rows, "Ash St w CP")
     == "Ash Street, spelled A S H, in Uptown or Downtown, W chest pain"
@@ -175,6 +176,10 @@ test "teaching a word doesn't change whether the letter that goes with it choose
     ("chest pain", "ASH ST W CHEST PAIN"),
     ("side", "Willow Dr S side"),
     ("side door", "Ash St S side door"),
+    ("shldr", "Willow Dr S shldr"),
+    ("nr", "Willow Dr S nr Church St"),
+    ("c/o", "Willow Dr S c/o pain"),
+    ("c/o", "WILLOW DR W C/O PAIN"),
     ("gate", "Ash St S gate"),
     ("tower", "Tower N Willow Dr"),
     ("main gate", "main gate N Willow Dr"),
