@@ -139,7 +139,8 @@
 - A label doesn't apply before an ordinal, as in "cat 42nd St", or with a mark before its number.
 - A unit that has no number is said, but is never a part of a street's name, as Apt may be.
 - A compass letter before a taught word is judged as it is before any word, so "Willow Dr S XST"
-  gets both districts, since it can't be told from "Willow Dr S ent". A small w there is never West.
+  gets both districts, since it can't be told from "Willow Dr S ent".
+  After a listed street, a small w there is read as that of "w chest pain" is.
 - An entry that replaces a word such as SOB, side or Tower still keeps the letter beside it from
   being a compass point. One that replaces x or "at" still shows a crossing, and a label that
   replaces BP still keeps the 80 of 120/80 from being a house's.

@@ -51,8 +51,58 @@ The list is taken to be complete. With no house number, `Spring Hill Rd` can't b
 `smoke Hill Rd`, so if only Hill Rd is listed, both are taken for it and may get its district.
 `12 Spring Hill Rd` isn't taken for Hill Rd.
 
-The exit code is 0 when the input ends, 2 if the command line or the list is wrong or the input
-can't be read, and 3 if a message couldn't be written.
+## A station's own shorthand
+    tmp/main examples/streets.csv --shorthand examples/shorthand.csv
+
+The file is CSV, read as the street list is, with the columns `typed`, `said` and `kind`. It may
+have no entries. This is examples/shorthand.csv:
+
+    typed,said,kind
+    XST,cross street,word
+    n/o,north of,word
+    ft,feet,word
+    Spc,space,unit
+    Cat,category,label
+    Old Post Rd,Main St,street
+    Quarry Rd,Willow Dr,street
+
+| Kind | Typed | Spoken |
+|-|-|-|
+| word | `200ft n/o Church St` | two zero zero feet north of Church Street |
+| unit | `12 Church St Spc 44` | number one two, Church Street, space four four |
+| label | `Cat 2 Church St` | category two, Church Street |
+| street | `12 Old Post Rd` | number one two, Main Street, spelled M A I N, in Northside |
+
+- A `word` is never a part of a street's name, so the number before it isn't a house's.
+- A `unit` is treated as Apt is.
+- A `label` only applies straight before a number, which is then neither a house's nor a unit's.
+  Teach BP or "exit" as a label, since as a word it would no longer claim its number.
+- A `street` is another name for a listed street, which `said` gives without a compass point. It's
+  found wherever it would be if it were listed, and the crew hears the listed street in its place.
+
+The meaning of a word, unit or label is said as the file has it, and is never looked up again.
+
+Case and extra spaces are ignored, and only whole words match, though one may touch a number. Where
+entries overlap, the one that starts first wins, and then the longer. An entry goes before the
+program's own shorthand, but takes no word from a listed street. Only a longer `street` entry beats
+a listed name.
+
+**An unlisted street can lose a word to an entry.** With the file above, `12 Ft Myers Rd` is heard
+as "one two feet Myers Road" unless Ft Myers Rd is listed. So can a listed one that's typed without
+its type, where nothing shows that it's a street.
+
+The whole file is refused, with the line and the reason, if:
+- a column is missing, `typed` or `said` has no word or has a digit, or the kind is unknown;
+- `typed` repeats an earlier row's, or is only a street type or a compass point;
+- the meaning of a word, unit or label has an abbreviation with two meanings, such as St. Single
+  letters, as in "E R", are fine;
+- a `street` row's `said` isn't listed, or its `typed` is.
+
+So a street that's listed as 5th Ave has to be written Fifth Ave here.
+
+## Exit codes
+The exit code is 0 when the input ends, 2 if the command line, the list or the shorthand file is
+wrong or the input can't be read, and 3 if a message couldn't be written.
 
 ## What's proved
 The numbers are those of the rules in NOTES.md. Each entry says where its proof stops.
@@ -62,6 +112,8 @@ The numbers are those of the rules in NOTES.md. Each entry says where its proof 
   also hear numbers that were words, as in Seven Sisters Rd or a district's name. Those never run
   into a typed one, though "hundred" and "thousand" count as plain words, and ² or ⅓ as no digit.
   That no other such words are added, and that a district's own numbers stay apart, are only tested.
+  This holds whatever is taught, because each replacement is checked for numbers before it's made.
+  Hearing the marks in a meaning, so that one-way starts with a number, is only tested.
 - **Abbreviations (3).** An ambiguous one, such as St, Dr, Cr or N, is never passed on as it was
   typed. If the rules for streets and units leave it, it's read as letters, except for a bearing
   such as "S of". The list only expands one if all the streets that it may be agree. The rules of
@@ -91,6 +143,13 @@ The numbers are those of the rules in NOTES.md. Each entry says where its proof 
 - **Slashes (9).** The rule that finds a street's house number only makes a unit of a number that
   follows a #, or that has a slash after it with no space on either side. That the rules for Apt 4
   and "12 Oak St 4" make none from a slash is only tested, and so is reading a slash as a space.
+- **A station's shorthand (10).** A word, unit or label is only accepted if its meaning has no
+  digit, and none of the ambiguous abbreviations but a single letter. The rules look it up by a
+  stand-in for its kind, which is no compass point, street type or title. That it's never taken for
+  a street's name or a district is only tested. So are finding the entries, leaving a listed street
+  its words, and the other refusals. Apart from the digits and not stopping, the entries above are
+  about the message once its shorthand is replaced, so putting the right street for another name is
+  only tested too.
 - **An empty list.** A street list is only accepted if it has a street. The exit code and the
   message are only tested.
 
@@ -101,15 +160,16 @@ M A I N, in Northside", and putting those words in the line are only tested.
 Besides the above:
 - Choosing between house, unit and highway. These are rules of thumb for English addresses.
 - The pronunciations. They're rough, and miss names that aren't said as they're spelled.
-- Reading the street list, and keeping up with one of 50,000 streets.
+- Reading the street list, and keeping up with one of 50,000 streets and 5,000 taught entries.
 
 src/districts.tests draws street lists, and compares the whole line for each street and half with a
 plain model. src/tied_letters.tests tries each compass point against each mark, on both sides of a
 street. src/own_districts.tests types each street of a town whose names can be read into each other.
 src/houses.tests draws the parts of a message before a slash, and src/between_streets.tests tries
-each compass point between two streets.
+each compass point between two streets. src/taught.tests compares a taught unit with Apt and a label
+with "priority", and src/other_names.tests compares another name with the same name listed.
 
 ## The code
 src/announce.stet runs the rules in order, and is the place to start. The words that they know are
-in src/shorthand.stet, and src/crew.stet says what the proofs take a crew to hear. NOTES.md has the
-open questions, and the smaller rules.
+in src/shorthand.stet, and src/taught.stet replaces a station's own before they run. src/crew.stet
+says what the proofs take a crew to hear. NOTES.md has the open questions, and the smaller rules.
