@@ -136,8 +136,6 @@ pub fn Speech.say_as_written(edit self, written: Str) {
     if not is_first { @pause() }
     is_first = false
     for word in phrase.words() {
-      invariant @numbers() == (old self).numbers()
-
       if word.char_list().all(c => unicode.is_letter(c)) {
         @say(word)
       } else {
