@@ -1,12 +1,12 @@
 # Notes
 
 ## Open questions
-- **Does another name apply where the message has a digit, as a taught Sixth Ave would in
-  "12 6th Ave"?** We assume not, since the crew would lose the 6 (rule 1).
-- **Whose is the S of "Ash St S B", if Ash St S is listed and "S B" is taught?** We assume the
-  entry's (rule 7), so the crew gets the districts of both halves.
-- **Is a `said` such as N Willow Dr refused?** We assume so. West End Ave is accepted, since a
-  compass point that's written in full, on a street with no other half, is a part of its name.
+- **Does "High St & Main St" get Main St's district, if the list doesn't have High St there?** The
+  ticket reads that way, but rule 5 forbids it. We assume not, so all of High St's are said.
+- **Is "12 High St at school" a crossing, if School Rd is listed?** We assume so, since it can't be
+  told from "High St at Church". The crew may then be given School Rd's district alone.
+- **Is "High St NB at Church St" a crossing?** We assume so, since that NB is said as a part of the
+  street, before its spelling. One in front isn't, so "High St at NB Church St" is no crossing.
 
 ## Rules that must always hold
 1. The crew hears every digit that I typed, once and in the order that I typed it.
@@ -22,6 +22,8 @@
 9. A slash with a space beside it never makes a number into a unit.
 10. What a word, unit or label is taught to mean is never taken for a street, a compass point or a
     district.
+11. A cross street only changes the districts that follow a street, and no other word or spelling.
+12. A street that's at no crossing never has its district chosen by another street.
 
 ## Other rules
 **Numbers**
@@ -82,9 +84,9 @@
 - Up to the 99th, a street is the same in words as in digits: Twenty First St is 21st St. Only
   ordinals are, so Seven Mile Rd isn't 7 Mile Rd.
 - A title, a single letter or a number isn't spelled. A numbered highway never gets a district.
-- If a street may be in several districts, all are said, joined by "or". If one of them was typed
-  straight after the street, none is added, unless it's only a number or a letter, or may open a
-  longer name, as in Eastfield Hospital.
+- If a street may be in several districts, all are said, joined by "or", unless a crossing settles
+  it. If one of them was typed straight after the street, none is added, even at a crossing, unless
+  it's only a number or a letter, or may open a longer name, as in Eastfield Hospital.
 - A compass point chooses its half from either side of the street. If the list has only the street
   as a whole, any compass point gets that district. N.W., "N W" and "north west" all mean NW.
 - If the list has both a street and a half of it, a compass point that's too doubtful to choose the
@@ -133,6 +135,17 @@
   a listed name has them, and that number isn't a house's. There blk is said "block".
 - A street list with a bad row is refused whole, since a skipped street would never be spelled.
 
+**Crossings**
+- A crossing is two streets with only &, /, @, x, "at" or "and" between them. A taught entry only
+  counts if it's typed as just one of those, so a taught "at rear of" doesn't.
+- A street that may be in several districts gets just one of them, if each street that crosses it is
+  listed in that one and no other. The compass point of each counts, but none is added.
+- A street that a crossing has settled is still listed in several districts, so it settles no other.
+- A letter that isn't taken for a compass point stands between the streets, so "Willow Dr S x High
+  St" is no crossing.
+- If a district ends in a number, the "then" that keeps it apart from the next number comes and goes
+  with that district (rule 2).
+
 **A station's shorthand**
 - Spaces around a slash are ignored, so n/o is found in "n / o". An entry such as w/ isn't found in
   w/o, where it would leave a letter behind.
@@ -148,6 +161,12 @@
   marks in that word, so that it's kept apart from a number after it.
 - Another name wins over a word, unit or label that has just the same words.
 - If the words may be other names for two different streets, they're left as they were typed.
+- Another name doesn't apply where the message has a digit, as a taught Sixth Ave would in "12 6th
+  Ave", since the crew would lose the 6 (rule 1).
+- If Ash St S is listed and "S B" is taught, the S of "Ash St S B" is the entry's (rule 7), so the
+  crew gets the districts of both halves.
+- A `said` such as N Willow Dr is refused. West End Ave is accepted, since a compass point that's
+  written in full, on a street with no other half, is a part of its name.
 - Whether capitals stand out goes by the message as it was typed, and not by the file.
 - MLK Boulevard repeats MLK Blvd if both are streets. Willow Dr is listed if any half of it is.
 - N.W. and "north west" are compass points, so they can't be taught. A type that's often a plain
