@@ -1,4 +1,5 @@
 // Follows each street that could be mistaken for another with its spelling and its district.
+import ./crossings
 import ./directory { Directory }
 import ./message { Message, Span }
 import ./numbers
@@ -190,6 +191,19 @@ fn aside(message: Message, directory: Directory, span: Span) -> Aside {
   }
 }
 
+// Returns the street's aside, with only one district if the streets that cross it settle that.
+fn settled_aside(message: Message, directory: Directory, span: Span, crossing: [Span]) -> Aside {
+  proved require message.streets.has(span)
+  proved require every index in span.listed { index < directory.streets.size }
+
+  // The only districts that are given are those of the listed streets that it may be.
+  claim every index in result.districts { span.listed.has(index) }
+
+  alone = aside(message, directory, span)
+  district = crossings.settled(directory, alone.districts, crossing) else return alone
+  Aside { ..alone, districts: [district] }
+}
+
 fn Aside.phrases(self, directory: Directory) -> List<Text> {
   proved require every index in @districts { index < directory.streets.size }
 
@@ -212,17 +226,24 @@ pub fn after_each_token(message: Message, directory: Directory) -> List<List<Tex
   claim result.size == message.tokens.size
 
   // Each street is followed by its own aside, and nothing else is followed by any.
-  claim every span in message.streets {
-    if aside(message, directory, span).phrases(directory) returns phrases {
-      every phrase in phrases { result[span.end - 1].has(phrase) }
+  claim if crossings.cross_streets(message) returns crossing {
+    every nth, span in message.streets {
+      if settled_aside(message, directory, span, crossing[nth]).phrases(directory) returns phrases {
+        every phrase in phrases { result[span.end - 1].has(phrase) }
+      }
     }
   }
 
-  claim every at, phrases in result {
-    every phrase in phrases {
-      any span in message.streets {
-        span.end == at + 1
-          and if aside(message, directory, span).phrases(directory) returns own { own.has(phrase) }
+  claim if crossings.cross_streets(message) returns crossing {
+    every at, phrases in result {
+      every phrase in phrases {
+        any nth, span in message.streets {
+          span.end == at + 1
+            and if settled_aside(message, directory, span, crossing[nth])
+                .phrases(directory) returns own {
+                  own.has(phrase)
+                }
+        }
       }
     }
   }
@@ -232,8 +253,10 @@ pub fn after_each_token(message: Message, directory: Directory) -> List<List<Tex
   }
 
   var asides = List.filled(message.tokens.size, List<Text>())
-  for span in message.streets {
-    asides[span.end - 1].append(aside(message, directory, span).phrases(directory))
+  crossing = crossings.cross_streets(message)
+  for nth, span in message.streets {
+    own = settled_aside(message, directory, span, crossing[nth])
+    asides[span.end - 1].append(own.phrases(directory))
   }
 
   asides

@@ -42,7 +42,9 @@ test "a street whose name is a letter, or a pair of them, keeps its district" {
   rows: [Str] = [
     "Ave A,Hill", "Ave A,Docks", "B St,Hill", "D St,Docks", "L&N Dr,Hill", "L&N Ave,Docks",
   ]
-  expect said_with(rows, "Ave A/B St") == "Avenue A, in Hill or Docks, slash B Street, in Hill"
+  expect said_with(rows, "Ave A/B St") == "Avenue A, in Hill, slash B Street, in Hill"
+  expect said_with(rows + ["B St,Docks"], "Ave A/B St")
+    == "Avenue A, in Hill or Docks, slash B Street, in Hill or Docks"
   expect said_with(rows, "9 L&N Dr smoke") == "number nine, L and N Drive, in Hill, smoke"
   expect said_with(rows, "Oak Ave a/b") == "Oak Avenue A slash B"
   expect said_with(rows, "S/B St Johns Rd") == "S slash B Saint Johns Road"

@@ -211,6 +211,15 @@ pub fn Message.last_typed(self, at: Int) -> Str {
   }
 }
 
+// Returns whether it was typed as a crossing's sign, such as & or x, and with no other word.
+pub fn Message.is_crossing(self, at: Int) -> Bool {
+  if @tokens.get(at) is some(token) and token.entry is some(entry) {
+    entry.typed is [only] and shorthand.is_crossing(only)
+  } else {
+    shorthand.is_crossing(@key(at))
+  }
+}
+
 pub fn Message.is_letter(self, at: Int) -> Bool { @is_word(at) and @key(at).char_count() == 1 }
 
 // Returns whether it was typed as a name is: Ct, and not CT or ct.

@@ -1,0 +1,158 @@
+// Checks which districts a street is given at a crossing.
+import ./sample { said_with, said_with_shorthand }
+
+const town: [Str] = [
+  "High St,Eastfield",
+  "High St,West End",
+  "Church St,Eastfield",
+  "Station Rd,West End",
+  "N Willow Dr,Northside",
+  "S Willow Dr,Southside",
+  "Main St,Northside",
+  "Maine St,Harborview",
+  "Orchard Ct,Southside",
+  "Canal St,West End",
+  "Canal St,Docks",
+  "N Ferry Rd,Eastfield",
+  "S Ferry Rd,West End",
+  "W 42nd St,West End",
+]
+
+const high = "High Street, spelled H I G H"
+const either_high = "{high}, in Eastfield or West End"
+const willow = "Willow Drive, spelled W I L L O W"
+const ferry = "Ferry Road, spelled F E R R Y"
+const canal = "Canal Street, spelled C A N A L"
+const main_st = "Main Street, spelled M A I N, in Northside"
+
+// These rows are listed as well as the town's.
+fn said(message: Str, rows: [Str] = []) -> Text { said_with(town + rows, message) }
+
+test "a street in several districts gets that of the street that crosses it" {
+  expect said("High St & Church St") == "{high}, in Eastfield, and Church Street"
+  expect said("Station Rd & High St") == "Station Road and {high}, in West End"
+  expect said("High St at Church St") == "{high}, in Eastfield, at Church Street"
+  expect said("High St @ Station Rd") == "{high}, in West End, at Station Road"
+  expect said("High St/Church St") == "{high}, in Eastfield, and Church Street"
+  expect said("High St and Station Rd") == "{high}, in West End, and Station Road"
+  expect said("12 High St x Church St") == "number one two, {high}, in Eastfield, X Church Street"
+  expect said("MVA HIGH ST AT STATION RD") == "M V A {high}, in West End, at Station Road"
+  expect said("High & Church") == "High, spelled H I G H, in Eastfield, and Church"
+}
+
+test "a crossing adds no compass point" {
+  expect said("Willow Dr & Main St") == "{willow}, in Northside, and {main_st}"
+  expect said("Orchard Ct & Willow Dr") == "Orchard Court and {willow}, in Southside"
+}
+
+test "the other street's compass point counts" {
+  expect said("High St & S Ferry Rd") == "{high}, in West End, and South {ferry}, in West End"
+  expect said("N Ferry Rd & High St") == "North {ferry}, in Eastfield, and {high}, in Eastfield"
+  expect said("High St & W 42nd St") == "{high}, in West End, and West forty second Street"
+  expect said("High St & Elm St", ["N Elm St,West End", "S Elm St,WEST END"])
+    == "{high}, in West End, and Elm Street"
+}
+
+test "a letter of other shorthand settles neither street" {
+  typed = each("s/p fall", "N/V", "S of Elm St", "S4", "n & v", "S / chest pain")
+  expect said("High St & Ferry Rd {typed}")
+    .starts_with("{either_high}, and {ferry}, in Eastfield or West End")
+}
+
+test "a street that's unlisted, a highway or in several districts settles nothing" {
+  expect said("High St & Ferry Rd") == "{either_high}, and {ferry}, in Eastfield or West End"
+  expect said("High St & Canal St") == "{either_high}, and {canal}, in West End or Docks"
+  expect said("High St & Quarry Ln") == "{either_high}, and Quarry Lane"
+  expect said("High St & Hwy 9") == "{either_high}, and Highway nine"
+  expect said("High St & Hwy 9", ["Hwy 9,Eastfield"]) == "{either_high}, and Highway nine"
+  expect said("High St & Station", ["Station Ave,Eastfield"])
+    == "{either_high}, and Station, spelled S T A T I O N, in West End or Eastfield"
+}
+
+test "a street is never given a district that the list doesn't have for it" {
+  expect said("High St & Main St") == "{either_high}, and {main_st}"
+  expect said("Orchard Ct & High St & Orchard Ct")
+    == "Orchard Court and {either_high}, and Orchard Court"
+  expect said("N Ferry Rd & Station Rd") == "North {ferry}, in Eastfield, and Station Road"
+  expect said("N Ferry Rd & Station Rd", ["N Ferry Rd,Docks"])
+    == "North {ferry}, in Eastfield or Docks, and Station Road"
+  expect said("Mayne St & Church St")
+    == "Mayne Street, spelled M A Y N E, district unknown, and Church Street"
+}
+
+test "anything else between two streets makes no crossing" {
+  expect said("12 High St") == "number one two, {either_high}"
+  expect said("High St, Church St") == "{either_high}, Church Street"
+  expect said("High St Church St") == "{either_high}, Church Street"
+  expect said("High St, at Church St") == "{either_high}, at Church Street"
+  expect said("High St to Church St") == "{either_high}, to Church Street"
+  expect said("High St near Church St") == "{either_high}, near Church Street"
+  expect said("High St w/ Church St") == "{either_high}, with Church Street"
+  expect said("High St at the church") == "{either_high}, at the church"
+  expect said("12 High St and 14 Church St")
+    == "number one two, {either_high}, and, number one four, Church Street"
+  expect said("Ferry Rd S x Station Rd") == "{ferry}, in Eastfield or West End, S X Station Road"
+}
+
+test "a direction of travel is only a part of the street that it follows" {
+  expect said("High St NB at Church St")
+    == "High Street northbound, spelled H I G H, in Eastfield, at Church Street"
+  expect said("High St at NB Church St") == "{either_high}, at northbound Church Street"
+}
+
+test "no district is added to one that was typed" {
+  expect said("Station Rd & High St West End") == "Station Road and {high}, West End"
+  expect said("Church St & High St West End") == "Church Street and {high}, West End"
+}
+
+test "a street between two others only changes if both have the same one district" {
+  expect said("Church St & High St & N Ferry Rd")
+    == "Church Street and {high}, in Eastfield, and North {ferry}, in Eastfield"
+  expect said("Church St & High St & Station Rd")
+    == "Church Street and {either_high}, and Station Road"
+  expect said("Station Rd & High St & Canal St")
+    == "Station Road and {either_high}, and {canal}, in West End or Docks"
+  expect said("High St & Station Rd & Canal St")
+    == "{high}, in West End, and Station Road and {canal}, in West End"
+  expect said("Station Rd & High St & Quarry Ln")
+    == "Station Road and {either_high}, and Quarry Lane"
+  expect said("Hwy 9 & High St & Station Rd") == "Highway nine and {either_high}, and Station Road"
+}
+
+test "a street keeps its spelling, whichever of its rows the crossing chooses" {
+  rows = ["Fifth Ave,Docks", "5th Ave,Eastfield"]
+  fifth = "Fifth Avenue, spelled F I F T H"
+  expect said("Fifth Ave", rows) == "{fifth}, in Docks or Eastfield"
+  expect said("Fifth Ave & Church St", rows) == "{fifth}, in Eastfield, and Church Street"
+}
+
+test "a settled district's number is kept apart from the next" {
+  rows = ["Elm St,Zone 4", "Elm St,Docks", "5th Ave,Zone 4"]
+  expect said("Elm St x 5th Ave", rows)
+    == "Elm Street, spelled E L M, in Zone four, X, then fifth Avenue"
+}
+
+const entries: [Str] = [
+  "Old Post Rd,Church St,street",
+  "Kings Rd,High St,street",
+  "XST,cross street,word",
+  "x,crossing,word",
+  "at rear of,behind,word",
+  "o/s at,outside,word",
+  "cw,and,word",
+]
+
+fn said_taught(message: Str) -> Text { said_with_shorthand(town, entries, message) }
+
+test "another name for a street counts as that street" {
+  expect said_taught("High St & Old Post Rd") == "{high}, in Eastfield, and Church Street"
+  expect said_taught("Kings Rd & Station Rd") == "{high}, in West End, and Station Road"
+}
+
+test "a taught word only makes a crossing if it's typed as one" {
+  expect said_taught("High St x Church St") == "{high}, in Eastfield, crossing Church Street"
+  expect said_taught("High St XST Church St") == "{either_high}, cross street Church Street"
+  expect said_taught("High St at rear of Church St") == "{either_high}, behind Church Street"
+  expect said_taught("High St o/s at Church St") == "{either_high}, outside Church Street"
+  expect said_taught("High St cw Church St") == "{either_high}, and Church Street"
+}
