@@ -156,3 +156,102 @@ test "a taught word only makes a crossing if it's typed as one" {
   expect said_taught("High St o/s at Church St") == "{either_high}, outside Church Street"
   expect said_taught("High St cw Church St") == "{either_high}, and Church Street"
 }
+
+table Name | typed: Str {
+  oak      | "Oak St"
+  elm      | "Elm Ave"
+  fifth    | "5th Ave"
+}
+
+table Point | typed: Str {
+  missing   | ""
+  north     | "N "
+  south     | "S "
+}
+
+type District = hill | docks | uptown
+
+data Place { point: Point, name: Name }
+data Row { place: Place, district: District }
+
+fn Place.typed(self) -> Text { "{@point.typed}{@name.typed}" }
+
+table Link  | typed: Str | is_crossing: Bool {
+  ampersand | " & "      | true
+  slash     | "/"        | true
+  spaced    | " / "      | true
+  at_sign   | " @ "      | true
+  x         | " x "      | true
+  at        | " AT "     | true
+  and_word  | " and "    | true
+  comma     | ", "       | false
+  to        | " to "     | false
+  near      | " near "   | false
+  house     | " & 14 "   | false
+}
+
+// A street, and what's typed between it and the one before.
+data Step { link: Link, place: Place }
+
+// A place that's listed as it's typed hides the rest. Otherwise a half is the whole street, and a
+// whole street is all its halves.
+fn districts_of(rows: [Row], place: Place) -> List<District> {
+  street = rows.filter(row => row.place.name == place.name)
+  as_typed = street.filter(row => row.place.point == place.point)
+  others = street.filter(row => place.point is :missing or row.place.point is :missing)
+  var districts = List<District>()
+  for row in if as_typed.is_empty() { others } else { as_typed } {
+    districts.push_unique(row.district)
+  }
+
+  districts
+}
+
+// Returns the districts that the ticket and rule 5 leave for a street of the message.
+fn districts_due(rows: [Row], steps: [Step], at: Size) -> List<District> {
+  own = districts_of(rows, steps[at].place)
+  var across = List<List<District>>()
+  if at > 0 and steps[at].link.is_crossing { across.push(districts_of(rows, steps[at - 1].place)) }
+  if steps.get(at + 1) is some(next) and next.link.is_crossing {
+    across.push(districts_of(rows, next.place))
+  }
+
+  across.dedup()
+  if across is [[only]] and own.has(only) { [only] } else { own }
+}
+
+// Returns a line with a ? in place of each street's districts, and then those districts.
+fn split_districts(speech: Str) -> (Text, List<Text>) {
+  phrases = speech.split_text(", ").list()
+  rest = phrases.map(phrase => if phrase.starts_with("in ") { "?" } else { phrase })
+  (rest.join(", "), phrases.filter_map(phrase => Text(try phrase.strip_prefix("in "))))
+}
+
+test "each street of a chain gets the districts of a plain model, and no other word changes" (
+  drawn_rows: List<Row>,
+  steps: List<Step>,
+  has_house: Bool,
+) {
+  rows = drawn_rows.first_items(8)  // With many more, few streets would be in just one district.
+
+  // Each name has a sound-alike, so that its districts are always said.
+  texts = rows.map(row => "{row.place.typed()},{row.district.name}")
+    + ["Oak Ln,Far", "Elm Ln,Far", "5th Ln,Far"]
+  listed = texts.map(text => text[..])
+  var message = if has_house { "12 " } else { "" }, due = List<Text>()
+  for at, step in steps {
+    message.add("{if at > 0 { step.link.typed } else { "" }}{step.place.typed()}")
+    districts = districts_due(rows, steps, at)
+    if not districts.is_empty() {
+      due.push(districts.map(district => district.name).join(" or "))
+    }
+  }
+
+  (words, districts) = split_districts(said_with(listed, message))
+  expect (message, districts) == (message, due)
+
+  // Nothing is settled if every street is in one more district.
+  doubled = texts + rows.map(row => "{row.place.typed()},Beyond")
+  (unsettled, _) = split_districts(said_with(doubled.map(text => text[..]), message))
+  expect (message, words) == (message, unsettled)
+}

@@ -33,6 +33,12 @@ awk 'BEGIN { for (i = 0; i < 50000; i++) printf "sx/s Main St n & v "; print "" 
 timeout 60 "$PROGRAM" streets.csv < tied > speech
 [ "$(grep -o 'S Main Street, spelled M A I N, in Northside, N and V' speech | wc -l)" -eq 50000 ]
 
+# Each street here has a crossing on both sides, and every other one is settled by them.
+{ cat streets.csv; echo 'High St,Docks'; echo 'High St,Northside'; } > crossed.csv
+awk 'BEGIN { for (i = 0; i < 50000; i++) printf "Main St & High St & "; print "Main St" }' > chain
+timeout 60 "$PROGRAM" crossed.csv < chain > speech
+[ "$(grep -o 'H I G H, in Northside, and Main Street' speech | wc -l)" -eq 50000 ]
+
 # A station's 5,000 entries, of every kind. Many of the words are also streets' names.
 awk -F, 'BEGIN { print "typed,said,kind"; print "XST,cross street,word"; print "Spc,space,unit" }
 NR > 1 && NR < 5000 {
