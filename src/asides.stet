@@ -1,5 +1,5 @@
 // Follows each street that could be mistaken for another with its spelling and its district.
-import ./crossings
+import ./crossings { crosses, is_settled_on, share_district }
 import ./directory { Directory }
 import ./message { Message, Span }
 import ./numbers
@@ -194,12 +194,49 @@ fn aside(message: Message, directory: Directory, span: Span) -> Aside {
 // Returns the street's aside, with only one district if the streets that cross it settle that.
 fn settled_aside(message: Message, directory: Directory, span: Span, crossing: [Span]) -> Aside {
   proved require message.streets.has(span)
-  proved require every index in span.listed { index < directory.streets.size }
+  proved require crossings.are_all_crossing(message, span, crossing)
+  proved require every other in message.streets {
+    every index in other.listed { index < directory.streets.size }
+  }
 
   // The only districts that are given are those of the listed streets that it may be.
   claim every index in result.districts { span.listed.has(index) }
 
+  // If its cross streets settle on one of its districts, that's the only one. Nothing else changes.
+  claim if aside(message, directory, span) returns own {
+    result.spelled == own.spelled
+      and result.is_district_unknown == own.is_district_unknown
+      and if any index in own.districts { is_settled_on(message, directory.streets, span, index) } {
+        result.districts is [only] and is_settled_on(message, directory.streets, span, only)
+      } else {
+        result.districts == own.districts
+      }
+  }
+
+  // The crew is never left with no district, and never loses one unless the street is crossed.
+  // Nor do they lose one that any of its cross streets is listed in.
+  claim if aside(message, directory, span) returns own {
+    every index in own.districts {
+      if every said in result.districts { not share_district(directory.streets, said, index) } {
+        not result.districts.is_empty()
+          and (any other in message.streets { crosses(message, span, other) })
+          and every other in message.streets {
+            every row in other.listed {
+              if crosses(message, span, other) { not share_district(directory.streets, row, index) }
+            }
+          }
+      }
+    }
+  }
+
   alone = aside(message, directory, span)
+  prove every index in alone.districts {
+    is_settled_on(message, directory.streets, span, index)
+      == crossings.agree_on(directory.streets, crossing, index)
+  } by {
+    crossings.list_is_enough(message, directory.streets, span, crossing, index)
+  }
+
   district = crossings.settled(directory, alone.districts, crossing) else return alone
   Aside { ..alone, districts: [district] }
 }
