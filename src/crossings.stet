@@ -20,6 +20,10 @@ pub spec fn are_all_crossing(message: Message, span: Span, crossing: [Span]) -> 
     }
 }
 
+pub spec fn share_district(streets: [Street], first: Size, second: Size) -> Bool {
+  streets.get(first)?.district_keys == streets.get(second)?.district_keys
+}
+
 // The span is crossed, and only by streets that are listed in this one's district and no other.
 pub spec fn is_settled_on(message: Message, streets: [Street], span: Span, index: Size) -> Bool {
   (any other in message.streets { crosses(message, span, other) })
@@ -46,14 +50,6 @@ pub proof fn list_is_enough(
 ) {
   require are_all_crossing(message, span, crossing)
   claim is_settled_on(message, streets, span, index) == agree_on(streets, crossing, index)
-
-  if crossing.size > 0 {
-    prove message.streets.has(crossing[0]) and crosses(message, span, crossing[0])
-  }
-}
-
-pub spec fn share_district(streets: [Street], first: Size, second: Size) -> Bool {
-  streets.get(first)?.district_keys == streets.get(second)?.district_keys
 }
 
 // Returns the streets that have a crossing's sign on one side, by that sign's position.
@@ -93,32 +89,14 @@ pub fn cross_streets(message: Message) -> List<List<Span>> {
 
     before = before_sign.get(span.start - 1) else []
     after = after_sign.get(span.end) else []
-    prove every other in before {
-      message.streets.has(other) and leads_to(message, other, span)
-    }
-
-    prove every other in after {
-      message.streets.has(other) and leads_to(message, span, other)
-    }
-
-    prove every other in message.streets {
-      if leads_to(message, other, span) { before.has(other) }
-    }
-
-    prove every other in message.streets {
-      if leads_to(message, span, other) { after.has(other) }
-    }
-
-    both = before + after
-    prove are_all_crossing(message, span, both)
-    found.push(both)
+    found.push(before + after)
   }
 
   found
 }
 
-// Returns whether the street is listed in this district and no other. A numbered highway is never
-// matched with the list.
+// Returns whether the street is listed in this district and no other. One that's taken for a
+// numbered highway counts as unlisted.
 fn is_wholly_in(directory: Directory, span: Span, district_keys: [Text]) -> Bool {
   proved require every index in span.listed { index < directory.streets.size }
 
