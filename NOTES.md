@@ -143,6 +143,8 @@
 - A street that a crossing has settled is still listed in several districts, so it settles no other.
 - A letter that isn't taken for a compass point stands between the streets, so "Willow Dr S x High
   St" is no crossing.
+- A listed highway that's typed so that it isn't taken for one, as "us 101" is in small letters,
+  settles a district as any listed street does.
 - If a district ends in a number, the "then" that keeps it apart from the next number comes and goes
   with that district (rule 2).
 

@@ -41,6 +41,24 @@ There are other limits that you can avoid:
 - `12 Main St Ext` and `12, Spring Hill Rd` are taken for Main St and Hill Rd if only those are
   listed.
 
+## Crossings
+A street that's in several districts gets just one if the street that crosses it is listed in that
+one and no other. The sample list has High St in Eastfield and West End:
+
+| Typed | Spoken |
+|-|-|
+| `High St & Orchard Ct` | High Street, spelled H I G H, in Eastfield, and Orchard Court |
+| `High St near Orchard Ct` | High Street, spelled H I G H, in Eastfield or West End, near Orchard Court |
+| `High St & Church St` | High Street, spelled H I G H, in Eastfield or West End, and Church Street |
+
+Church St is in Old Town, where the list has no High St, so it settles nothing.
+
+A crossing is two streets with only &, /, @, x, "at" or "and" between them. A street with a crossing
+on each side is only settled if both of those streets have the same one district.
+
+**A place may be taken for a cross street.** If School Rd is listed, `12 High St at school` is a
+crossing with it, and may get its district. Type `at the school`.
+
 ## The street list
 It's a UTF-8 CSV file whose first row names the columns `street` and `district`. Other columns are
 ignored. Give a street a row for each district that it's in. Names may be abbreviated, but write
@@ -120,8 +138,9 @@ The numbers are those of the rules in NOTES.md. Each entry says where its proof 
   thumb that judge a context, and the writing of the letters, are only tested.
 - **Spelling (4).** If a street is matched with the list, and a different one shares a rough
   pronunciation with it, it's given a spelling and the district of every street that it may be. The
-  districts are left out only if one is judged to have been typed. That judgment, finding every
-  listed street in a message, and spelling an unlisted one are only tested.
+  districts are left out only if one is judged to have been typed, and only a crossing narrows them.
+  That judgment, finding every listed street in a message, and spelling an unlisted one are only
+  tested.
 - **Districts (5).** A street is only given the districts of listed streets whose whole name was
   typed there, so never a sound-alike's. If the match leaves out a listed type, no other type that
   the program knows was typed next. If it leaves out a listed compass point, no other was found
@@ -150,6 +169,11 @@ The numbers are those of the rules in NOTES.md. Each entry says where its proof 
   its words, and the other refusals. Apart from the digits and not stopping, the entries above are
   about the message once its shorthand is replaced, so putting the right street for another name is
   only tested too.
+- **Crossings (5, 11, 12).** A street's districts are narrowed to one just when it's crossed, and
+  every street that crosses it is listed in that one of them and no other. So it never gains a
+  district, is never left with none, and never loses one that a cross street is listed in. Its
+  spelling stays the same. Which words make a crossing, where each street starts and ends, that a
+  numbered highway settles nothing, and that the rest of the line stays the same are only tested.
 - **An empty list.** A street list is only accepted if it has a street. The exit code and the
   message are only tested.
 
@@ -168,6 +192,7 @@ street. src/own_districts.tests types each street of a town whose names can be r
 src/houses.tests draws the parts of a message before a slash, and src/between_streets.tests tries
 each compass point between two streets. src/taught.tests compares a taught unit with Apt and a label
 with "priority", and src/other_names.tests compares another name with the same name listed.
+src/crossings.tests draws chains of streets, and compares their districts with a plain model.
 
 ## The code
 src/announce.stet runs the rules in order, and is the place to start. The words that they know are
