@@ -123,62 +123,68 @@ The exit code is 0 when the input ends, 2 if the command line, the list or the s
 wrong or the input can't be read, and 3 if a message couldn't be written.
 
 ## What's proved
-The numbers are those of the rules in NOTES.md. Each entry says where its proof stops.
+The numbers are those of the rules in NOTES.md.
 
-- **Digits (1, 2).** In the line that's written, each typed number is heard whole, once, in order,
-  and apart from the others, by a crew that misses every pause, letter and word such as "to". It may
-  also hear numbers that were words, as in Seven Sisters Rd or a district's name. Those never run
-  into a typed one, though "hundred" and "thousand" count as plain words, and ² or ⅓ as no digit.
-  That no other such words are added, and that a district's own numbers stay apart, are only tested.
-  This holds whatever is taught, because each replacement is checked for numbers before it's made.
-  Hearing the marks in a meaning, so that one-way starts with a number, is only tested.
-- **Abbreviations (3).** An ambiguous one, such as St, Dr, Cr or N, is never passed on as it was
-  typed. If the rules for streets and units leave it, it's read as letters, except for a bearing
-  such as "S of". The list only expands one if all the streets that it may be agree. The rules of
-  thumb that judge a context, and the writing of the letters, are only tested.
-- **Spelling (4).** If a street is matched with the list, and a different one shares a rough
-  pronunciation with it, it's given a spelling and the district of every street that it may be. The
-  districts are left out only if one is judged to have been typed, and only a crossing narrows them.
-  That judgment, finding every listed street in a message, and spelling an unlisted one are only
-  tested.
-- **Districts (5).** A street is only given the districts of listed streets whose whole name was
-  typed there, so never a sound-alike's. If the match leaves out a listed type, no other type that
-  the program knows was typed next. If it leaves out a listed compass point, no other was found
-  beside it. Finding those, choosing among the matches, what each abbreviation may stand for, and
-  that the words aren't a part of a longer name or a house number are only tested.
+These two are proved of the line that's written, whatever the station has taught:
+
+- **Digits (1, 2).** Each typed number is heard whole, once, in order, and with a word between it
+  and any other number. That holds even for a crew that misses pauses, single letters and words such
+  as "to". The other number may be a word, as in Seven Sisters Rd, but "hundred", "thousand", ² and
+  ⅓ don't count as numbers. Each taught replacement is checked as it's made, and skipped if it has a
+  digit. Three things are only tested: that no number word is added, that a district's own numbers
+  stay apart, and that a taught meaning such as one-way counts as a number.
 - **Not stopping (6).** Each message is handed to standard output before the next is read, and the
   filter only ends without an error when its input does. No message makes the rewriting crash or
-  loop forever, memory permitting. One thing is checked at run time: that a district has a word or a
-  number. A list is refused if one hasn't, which is only tested.
-- **Compass points (7).** A letter that's found to be a part of other shorthand is never said as a
-  compass point or matched with a listed one, and isn't enough to have a half refused. A letter
-  after an apostrophe, or in a pair such as s/p, is always found. Finding the others, as in s/sx,
-  "n & v" or "Tower N", is only tested, and so are keeping S4 and "S of" from the street before
-  them, and adding a doubtful half's district to the whole street's.
-- **Letters of numbers (8).** No word is said between a number and a single letter that ends it, as
-  in 12B. A word always ends the number before by the time that letters such as the SE of SE1 are
-  read. Which letters are read as letters, and the cases 7PB, 1stB, P-1, N.W.4 and G01/12, are only
-  tested.
-- **Slashes (9).** The rule that finds a street's house number only makes a unit of a number that
-  follows a #, or that has a slash after it with no space on either side. That the rules for Apt 4
-  and "12 Oak St 4" make none from a slash is only tested, and so is reading a slash as a space.
-- **A station's shorthand (10).** A word, unit or label is only accepted if its meaning has no
-  digit, and none of the ambiguous abbreviations but a single letter. The rules look it up by a
-  stand-in for its kind, which is no compass point, street type or title. That it's never taken for
-  a street's name or a district is only tested. So are finding the entries, leaving a listed street
-  its words, and the other refusals. Apart from the digits and not stopping, the entries above are
-  about the message once its shorthand is replaced, so putting the right street for another name is
-  only tested too.
+  loop forever, memory permitting. A district with no word or number would crash it, and that a list
+  with one is refused is only tested.
+
+The rest are about what the program chooses to say, and they share these gaps:
+
+- **Finding the streets is only tested.** That includes keeping every row of the list, where a name
+  starts and ends, and which listed streets it may be. A street that's missed may get no spelling,
+  or the district of a shorter name inside its own, and a crossing may pass that district on.
+  REVIEWS.md has examples.
+- **The wording is only tested,** as in "spelled M A I N, in Northside". That includes how a
+  district's name is said, and any abbreviation in it.
+- **Replacing a station's shorthand is only tested.** The proofs start from the message as it is
+  after that.
+
+Within those limits:
+
+- **Abbreviations (3).** St, Ste, Dr, Cr, Ct, Pt, Ft, Mt, Rt, Sr and compass letters are never left
+  for the speech system to guess at. One that no rule settles is read as letters, except in a
+  bearing such as "S of". If a name is matched with several listed streets, the list only expands an
+  abbreviation that they all agree on. That a rule picks the right meaning is only tested.
+- **Spelling (4).** If a listed street is found, and a different one has a like pronunciation, it's
+  spelled and given the district of every street that it may be. The districts are only left out if
+  one was typed after it, and only a crossing narrows them. Seeing that a district was typed, which
+  streets count as different, and spelling an unlisted street are only tested.
+- **Districts (5).** A street is only given the districts of listed streets whose name was typed
+  there, so Main St never gets Maine St's. A listed street isn't matched if another type or compass
+  point was found in place of its own, as Oak Ave has for Oak St. Finding the compass point, and
+  what each abbreviation may stand for, are only tested.
 - **Crossings (5, 11, 12).** A street's districts are narrowed to one just when it's crossed, and
-  every street that crosses it is listed in that one of them and no other. So it never gains a
-  district, is never left with none, and never loses one that a cross street is listed in. Its
-  spelling stays the same. Which words make a crossing, where each street starts and ends, that a
-  numbered highway settles nothing, and that the rest of the line stays the same are only tested.
+  every street that crosses it is listed in that one of them and no other. So a crossing never adds
+  a district, leaves none, drops one that a cross street is listed in, or changes the spelling.
+  Which words make a crossing, that a numbered highway settles nothing, and that the rest of the
+  line stays the same are only tested.
+- **Compass points (7).** A letter that's found to be a part of other shorthand is never said as a
+  compass point, or matched with a listed one. The S of 80's, or a letter in a pair such as s/p, is
+  always found. Finding the others, as in s/sx, "n & v", "Tower N", S4 or "S of", is only tested. So
+  is the choice between a whole street and its half, where such a letter can still add the half's
+  district.
+- **Letters of numbers (8).** No word is said between a number and a single letter that ends it, as
+  in 12B. Letters that open a number, as in SE1, are kept from the number before by a word. Which
+  letters are read as letters, and the cases 7PB, 1stB, P-1, N.W.4 and G01/12, are only tested.
+- **Slashes (9).** A number in front of a house number is only made a unit if it follows a #, or has
+  a slash after it with no space on either side. That the rules for Apt 4 and "12 Oak St 4" make no
+  unit from a slash is only tested, and so is reading a slash as a space.
+- **A station's shorthand (10).** A word, unit or label is only accepted if its meaning has no
+  digit, and none of the abbreviations above but a single letter. The rules for streets look it up
+  by its kind, which is never a compass point, a street type or a title. That it's never taken for a
+  street's name or a district is only tested, and so are the other refusals.
 - **An empty list.** A street list is only accepted if it has a street. The exit code and the
   message are only tested.
-
-For all but the digits, the proofs stop at what's chosen to be said. Wording it, as in "spelled
-M A I N, in Northside", and putting those words in the line are only tested.
 
 ## What's only tested
 Besides the above:
