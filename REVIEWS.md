@@ -106,3 +106,123 @@ No warning of a street that sounds alike:
 - Fifteenth St and Fiftieth St, typed in words, get no district. Nor do Lewis and Louis, Paul and
   Pall, Johnson and Johnston, or Marshall and Martial.
 - `12 Mayne` isn't spelled, and a listed `5½ St` is never found.
+
+## 2027-01-07, a second look, of commit 4cf1815
+The code is the same as above, so those six bugs are still open, and aren't repeated. I read it
+again, and ran the built program on about 500 hand-written messages: clinical text beside an
+address, districts named by plain words, types that the list and the message write differently,
+lettered streets with quadrants, and other names among other streets. Those found the bugs below.
+
+I also drew 150 towns with names such as Court, Fall and Mile, and typed each street in 21 settings,
+in capitals and small letters, abbreviated and in full (437,000 lines). Each got just its own
+districts, unless the words also spelled another listed street. Nothing was slow with one street in
+3,000 districts, or with lines of 20,000 repeats. Files read from pipes work. Swapped files, a
+repeated column and a list with only carriage returns are refused with the reason.
+
+### Bugs, worst first
+
+**7. A listed street gets another street's district if its last word is abbreviated in only one of
+the list and the message, as with Ext or Plz.**
+
+    Oak St,Docks
+    Oak Plaza,Old Town
+    Ash St,Docks
+    Ash St Extension,Old Town
+    Ashe St,Hilltop
+    High St,Docks
+    High St,Old Town
+
+| Typed | Spoken | Right |
+|-|-|-|
+| `12 Oak Plz` | number one two, Oak, spelled O A K, in Docks, P L Z | In Old Town, as for `12 Oak Plaza` |
+| `12 Ash St Ext` | number one two, Ash Street, spelled A S H, in Docks, Ext | Not Docks |
+| `High St & Ash St Ext` | High Street, spelled H I G H, in Docks, and Ash Street, spelled A S H, in Docks, Ext | High St in Old Town, as for `High St & Ash St Extension` |
+
+Both streets are only listed in Old Town, and the crew is sent to Docks with no warning (rule 5).
+NOTES.md only takes `Ash St Ext` for Ash St if nothing else is listed. It goes the other way too:
+with `Ash St Ext` listed, `12 Ash St Extension` gets Docks. `12 Oak Cv` and `12 Oak Trce` get Oak
+St's district where Oak Cove and Oak Trace are listed.
+
+**8. A compass point typed as "N. W." or "N W" is cut in two if a word follows it, and the wrong
+half is announced.**
+
+    5th St NW,Alpha
+    5th St N,Charlie
+    High St,Alpha
+    High St,Charlie
+
+`12 5th St N. W. fall` is spoken as "number one two, on fifth Street North, in Charlie, W fall", and
+`High St & 5th St N. W. fall` puts both streets in Charlie. NOTES.md says that "N W" means NW, and
+`12 5th St N. W.` does get Alpha. So the crew should hear Alpha, or at worst both districts, as they
+do for `12 5th St N.W. fall`. If only 5th St NW and 5th St SE are listed, they hear "fifth Street
+North, district unknown".
+
+**9. A street gets no district if the next word of the message happens to be a district's name.**
+
+    High St,Central
+    High St,North
+    High St,West
+    Church St,West
+
+| Typed | Spoken |
+|-|-|
+| `12 High St, central chest pain` | number one two, High Street, spelled H I G H, central chest pain |
+| `High St north of Church St` | High Street, spelled H I G H, North of Church Street |
+
+No district was typed, so each should have "in Central or North or West" (rule 4), as
+`12 High St, chest pain` and `High St N of Church St` do. Instead the crew hears Central or North
+just where the district belongs, whichever district the call is in.
+
+**10. Clinical shorthand is expanded into a street, and may get a house number and a spelling.**
+With examples/streets.csv, each of these follows `12 Church St, `:
+
+| Typed | Spoken | Right |
+|-|-|-|
+| `bleeding from AV fistula` | bleeding from Avenue fistula | A V |
+| `high AV block` | high Avenue, spelled H I G H, district unknown, block | A V, and no street |
+| `12 lead shows ST elevation` | number one two, lead shows Street, elevation | S T, and no house |
+| `gave 2 doses epi SQ` | gave, number two, doses epi Square | S Q, and no house |
+| `hx MR` | H X Mister | M R |
+
+NOTES.md says that clinical shorthand is never expanded, and that "ST elevation" is read with
+letters. The AV of the first row has no name before it, so nothing makes it a street's type (rule
+3). A station can't teach AV either, since it's refused as a street type.
+
+**11. Another name for a street is announced as a third street if a St comes before it.**
+
+    Johns Rd,Docks
+    St Johns Rd,Old Town
+    Church St,Eastfield
+
+With the entry `Tanner Ln,Johns Rd,street`, `Elm St Tanner Ln` is spoken as "Elm Saint Johns Road,
+spelled J O H N S, in Old Town". `Church St Tanner Ln` is "Church S T, Johns Road, spelled J O H N
+S, in Old Town or Docks". Nobody typed St Johns Rd, and Johns Rd isn't in Old Town (rule 5). Each
+should have "Street", and then Johns Road in Docks. With Tanner Ln listed instead, that St is
+Street, and README.md says that another name is found as it would be if it were listed.
+
+### For the owner to decide
+I ran each of these too.
+
+One district that may be wrong, with `Shore Dr,Docks` and `N Shore Dr,Old Town`:
+- **A gate or a door takes the street's compass point.** `12 Shore Dr N gate code 1234` gets Docks
+  alone, even with North in full. `12 Shore Dr N fall` gets both.
+- So do `12 Shore Dr (North)`, `12 Shore Dr Nth`, `Nth Shore Dr` and `12 No. Shore Dr`.
+
+A street that nobody typed:
+- **Another name replaces the start of an unlisted one.** If Mount Rd is another name for Hill Rd,
+  `12 Mount Pleasant` is "Hill Road, spelled H I L L, in Docks, Pleasant".
+- If only Canal St W is another name for Church St, `12 Canal St East fall` is "Church Street, East
+  fall".
+- `21St Johns Rd` is "twenty first Johns Road", though `12St Johns Rd` is house 12 of St Johns Rd.
+
+A row of the list that's accepted, but lost:
+- `Main St (north of river)` and `Main St (100-199)` are never matched with `12 Main St`, so their
+  districts aren't said.
+- In an ignored column, a note that opens a quote swallows each row up to one that ends with a
+  quote, as `6 ft"` does.
+
+Words that nobody meant:
+- `found on floor 12 Church St` has "floor one two", and no house number.
+- `80 year old Main St` is house 80, with its district unknown.
+- `pt w shoulder pain` has "West shoulder", `cut rt 2 fingers` "Route two", `SR 80` "State Route
+  eight zero", and `L ft swollen` "Fort swollen".
