@@ -1,5 +1,6 @@
 // Streets with a word that the list or the message has shortened, as Plz is for Plaza.
-import ./sample { said_with }
+import ./announce { announce }
+import ./sample { directory_of, said_with }
 
 const common: [Str] = [
   "Oak St,Docks", "Ash St,Docks", "Ashe St,Hilltop", "High St,Docks", "High St,Old Town",
@@ -40,4 +41,84 @@ test "a shortened last word doesn't send the crew to a shorter street's district
   ] {
     expect said_with(town, message) == speech
   }
+}
+
+const pairs: [(Str, Str)] = [
+  ("Plz", "Plaza"),
+  ("Ext", "Extension"),
+  ("Cv", "Cove"),
+  ("Trce", "Trace"),
+  ("Byp", "Bypass"),
+  ("Holw", "Hollow"),
+  ("Mnr", "Manor"),
+  ("Vw", "View"),
+  ("Lndg", "Landing"),
+  ("Rdg", "Ridge"),
+  ("Mdw", "Meadow"),
+  ("Bnd", "Bend"),
+  ("Gln", "Glen"),
+  ("Hl", "Hill"),
+]
+
+// The word goes in place of the *.
+const shapes: [Str] = [
+  "Oak *", "Ash St *", "N Oak *", "Oak * W", "St Johns *", "5th Ave *", "Oak * Rd", "* Rd", "*",
+]
+
+// The street goes in place of the *.
+const settings: [Str] = [
+  "*", "12 *", "4/12 * Apt 4", "fall at *, rear", "12 * chest pain", "High St & *", "* at High St",
+  "12 * NB", "12 *, Old Town", "12 * 2nd fl",
+]
+
+test "a listed street is heard the same, whichever of the list and the message shortens a word" {
+  (short, long) = each(pairs)
+  for shape in shapes {
+    towns = [long, short, short.upper_ascii()].map(word => {
+      name = if word == short.upper_ascii() { shape.upper_ascii() } else { shape }
+      rows = ["Old Town", "Uptown"].map(district => "{name.replace("*", word)},{district}")
+      directory_of(common + rows.map(row => row[..]))
+    })
+
+    for setting in settings {
+      message = setting.replace("*", shape)
+      expected = announce(message.replace("*", long), towns[0]).text()
+      expect (message, expected.contains("Old Town")) == (message, true)
+      for town in towns {
+        for word in [long, short, short.upper_ascii(), short.lower_ascii()] {
+          typed = message.replace("*", word)
+          expect (typed, announce(typed, town).text()) == (typed, expected)
+        }
+      }
+    }
+  }
+}
+
+test "a shortened word that's no part of a listed street is left alone" {
+  (short, long) = each(pairs)
+  rows = ["Pine {long},Uptown", "{long} Rd,Uptown", "{long} Rd,Hilltop"]
+  small = short.lower_ascii()
+  for message in [
+    "12 Oak {short}",
+    "12 Ash St {short}",
+    "12 Elm {short}",
+    "MVA 2 {small} injuries",
+    "hit by 2 {short.upper_ascii()}",
+    "call 555 1234 {small}",
+    "call 555 1234 Ext 204",
+  ] {
+    expect said_with(common + rows.map(row => row[..]), message) == said_with(common, message)
+  }
+}
+
+test "an Ext before a number gets the districts of both streets, though neither has a sound-alike" {
+  town = [each("Ash St Ext,Old Town", "Ash St Extension,Old Town"), "Ash St,Docks"]
+  for rest in ["ext 204", "EXT 204", "Ext. 204", "ext204", "ext #204", "ext: 204", "ext-204"] {
+    speech = said_with(town, "12 Ash St {rest}")
+    expect (speech, speech.starts_with("number one two, {ash}, in Docks or Old Town, "))
+      == (speech, true)
+  }
+
+  expect said_with(town[..1], "12 Ash St Ext 4")
+    == "number one two, Ash Street Extension, unit four"
 }
