@@ -24,6 +24,8 @@
     district.
 11. A cross street only changes the districts that follow a street, and no other word or spelling.
 12. A street that's at no crossing never has its district chosen by another street.
+13. A listed street sounds the same whether the list shortens Plaza, Extension and the like or writes
+    them out.
 
 ## Other rules
 **Numbers**
@@ -131,6 +133,11 @@
 - "12 Main St Ext" and "12 Main St Ct" are on Main St if only that is listed, since Ext may be a
   phone's and CT a scan. "12, Spring Hill Rd" is on Hill Rd in the same way, and so it is with 12F
   or 12½ for its number.
+- Plz and the like count anywhere in a name. One that's all of a name typed without its type has to
+  be capitalized, so "2 mnr injuries" aren't on Manor Rd. CV, HL or VW is initials if it opens a
+  listed name that has small letters, as in HL Smith Rd.
+- "Ash St ext 204" gets both streets' districts even if neither has a sound-alike, and so do
+  "ext. 204" and "ext #204". It's Ash St Extension if only that is listed, or before an ordinal.
 - Straight after a number, blk, block, yom, yof, pts and veh are no part of a street's name, unless
   a listed name has them, and that number isn't a house's. There blk is said "block".
 - A street list with a bad row is refused whole, since a skipped street would never be spelled.
@@ -171,6 +178,7 @@
   written in full, on a street with no other half, is a part of its name.
 - Whether capitals stand out goes by the message as it was typed, and not by the file.
 - MLK Boulevard repeats MLK Blvd if both are streets. Willow Dr is listed if any half of it is.
+- Pine Plz doesn't repeat Pine Plaza, and a row that gives Oak Plz for a listed Oak Plaza is ignored.
 - N.W. and "north west" are compass points, so they can't be taught. A type that's often a plain
   word, such as Bypass or Walk, can.
 - A shorthand file with no first row is refused, since its columns are missing.

@@ -65,6 +65,20 @@ ignored. Give a street a row for each district that it's in. Names may be abbrev
 out Pt and Cr, which have two meanings. The list is read once, at the start. One with no streets
 is refused, since it means a failed export.
 
+These short forms are known in a street's name, in the list and in a message. **Write out any
+other,** in both, or the street may be taken for a shorter one and get its district.
+
+- Types: Aly, Av, Ave, Blvd, Cir, Cl, Cres, Crt, Ct, Dr, Expy, Fwy, Gdns, Gr, Grv, Hwy, Ln, Pde, Pkwy,
+  Pl, Rd, Sq, St, Tce, Ter, Terr, Tpke, Trl and Wy.
+- Compass points, the titles Dr, Ft, Mt, St and Ste, and Crk, Ctr, Hosp, Hts, Jct, Jr, Mr, Mrs, Mtn,
+  Rte, Sch, Stn and Xing.
+- Only where a listed street has the word: Bnd, Byp, Cv, Ext, Gln, Hl, Holw, Lndg, Mdw, Mnr, Plz,
+  Rdg, Trce and Vw, for Bend, Bypass, Cove, Extension, Glen, Hill, Hollow, Landing, Meadow, Manor,
+  Plaza, Ridge, Trace and View.
+
+Before a number, Ext may be a phone's. If Ash St and Ash St Extension are both listed,
+`12 Ash St ext 204` gets the districts of both. Type `Extension` to choose that street.
+
 The list is taken to be complete. With no house number, `Spring Hill Rd` can't be told from
 `smoke Hill Rd`, so if only Hill Rd is listed, both are taken for it and may get its district.
 `12 Spring Hill Rd` isn't taken for Hill Rd.

@@ -199,6 +199,7 @@ fn Directory.add(edit self, form: Form) {
 fn candidate_keys(key: Str) -> List<Text> {
   var keys: List<Text> = [lookup_key(key)]
   for meaning in shorthand.meanings(key) { keys.push_unique(meaning.lower_ascii()) }
+  if shorthand.long_form(key) is some(word) { keys.push_unique(word.lower_ascii()) }
 
   // The list itself may have left one of these unsettled.
   for short in ["st", "dr", "cr", "pt"] {

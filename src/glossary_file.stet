@@ -109,11 +109,28 @@ fn note(edit earlier: Set<List<Text>>, keys: [Text]) {
 
 data Row { typed: Str, said: Str, kind: Text }
 
+// Returns the keys of a street's name, with Blvd in full but Plz as it is.
+fn keys_as_written(name: Str) -> List<Text> {
+  (street.of_tokens(tokens.read(name), "") else return []).keys()
+}
+
+// A row that gives Oak Plz for Oak Plaza isn't needed, but it mustn't keep the filter from
+// starting.
+fn only_shortens(row: Row) -> Bool {
+  street.parse(row.typed, "")?.keys() == street.parse(row.said, "")?.keys()
+    and keys_as_written(row.typed) != keys_as_written(row.said)
+}
+
 fn add_row(edit glossary: Glossary, edit earlier: Earlier, row: Row, directory: Directory) {
   if row.kind == "street" {
     note(edit earlier.typed, read_keys(row.typed, row.said))
+    if only_shortens(row) {
+      _ = read_real_street(row.said, directory)
+      return
+    }
+
     name = read_other_name(row.typed, directory)
-    note(edit earlier.streets, name.keys())
+    note(edit earlier.streets, keys_as_written(row.typed))
     glossary.add_other_name(directory, name, read_real_street(row.said, directory))
   } else {
     entry = read_entry(row.typed, row.said, row.kind)

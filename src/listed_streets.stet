@@ -142,11 +142,16 @@ fn is_bare_street(message: Message, directory: Directory, start: Size, end: Size
     and street_context.is_name(message, start - 1)
     and not shorthand.is_incident_word(message.key(start - 1))
     and shorthand.direction(message.key(start - 1)) is none
+
+  // Manor Rd may be listed, but "2 mnr injuries" aren't on it.
+  is_other_shorthand = shorthand.long_form(key) is not none
+    and (not message.is_capitalized(start) or message.may_be_phone_extension(start))
   is_too_plain = end == start + 1
     and (message.is_letter(start)
       or message.is_cardinal(start)
       or is_measure
       or is_type
+      or is_other_shorthand
       or shorthand.is_connector(key)
       or shorthand.is_incident_word(key)
       or shorthand.direction(key) is not none)
@@ -296,6 +301,27 @@ fn closest(message: Message, directory: Directory, forms: [Form], start: Size) -
   })
 }
 
+// Returns the closest forms. If they end in an Ext that may be a phone's, those that end just
+// before it come first.
+fn readings(message: Message, directory: Directory, forms: [Form], start: Size) -> List<Form> {
+  proved require every form in forms { has_room(message, directory, form, start) }
+  claim every form in result { forms.has(form) }
+
+  longest = closest(message, directory, forms, start)
+  first = longest.first() else return longest
+  if not message.may_be_phone_extension(start + first.size() - 1) { return longest }
+  shorter = forms.filter(form => form.size() == first.size() - 1)
+  closest(message, directory, shorter, start) + longest
+}
+
+// Returns how many tokens are said as the street, which leaves out an Ext that may be a phone's.
+fn spoken_size(message: Message, forms: [Form], start: Size) -> Int? {
+  size = try forms.map(form => form.size()).max()
+  is_ext_in_doubt =
+    message.may_be_phone_extension(start + size - 1) and forms.any(form => form.size() == size - 1)
+  if is_ext_in_doubt { size - 1 } else { size }
+}
+
 fn best_forms(message: Message, directory: Directory, start: Size) -> List<Form> {
   claim every form in result { is_match(message, directory, form, start) }
 
@@ -305,7 +331,7 @@ fn best_forms(message: Message, directory: Directory, start: Size) -> List<Form>
     if fits(message, directory, form, start) { forms.push(form) }
   }
 
-  closest(message, directory, forms, start)
+  readings(message, directory, forms, start)
 }
 
 // Returns the role of the token that's `offset` words into the forms. If they differ about what an
@@ -325,7 +351,8 @@ fn role_of(message: Message, directory: Directory, forms: [Form], start: Int, of
   at = start + offset
   if message.is_number(at) { return :number(:street_name) }
   if message.is_tied(at) { return :letters }
-  if not shorthand.is_abbreviation(message.key(at)) { return :open }
+  key = message.key(at)
+  if not shorthand.is_abbreviation(key) and shorthand.long_form(key) is none { return :open }
   meanings = forms
     .filter(form => offset < form.size())
     .map(form => directory.streets[form.street].words[form.from + offset].full)
@@ -365,7 +392,7 @@ fn settle_street(edit message: Message, directory: Directory, forms: [Form], sta
     are_names_typed(message.keys, message.streets, directory.streets)
   }
 
-  size = forms.map(form => form.size()).max() else return
+  size = spoken_size(message, forms, start) else return
   for offset in 0..size {
     if message.is_open(start + offset) {
       message.set_role(start + offset, role_of(message, directory, forms, start, offset))
@@ -460,5 +487,5 @@ fn rival_forms(message: Message, directory: Directory, at: Size) -> List<Form> {
       and not street_context.runs_into_type(message, at + form.size())
   })
 
-  closest(message, directory, forms, at)
+  readings(message, directory, forms, at)
 }

@@ -238,6 +238,12 @@ pub fn Message.is_number_sign(self, at: Int) -> Bool {
   @key(at) is "#" | "no" | "number" and @is_number(at + 1)
 }
 
+// Returns whether it's the ext of "ext 204", "ext. 204" or "ext #204".
+pub fn Message.may_be_phone_extension(self, at: Size) -> Bool {
+  number = if @key(at + 1) is "." | ":" | "-" | "#" | "no" { at + 2 } else { at + 1 }
+  @key(at) == "ext" and @is_number(number) and not @is_ordinal(number)
+}
+
 // Returns whether it's the letter that ends a number such as 12B.
 pub fn Message.is_number_letter(self, at: Int) -> Bool {
   @is_letter(at) and @is_joined(at) and @is_number(at - 1)

@@ -1,6 +1,7 @@
 // Streets with a word that the list or the message has shortened, as Plz is for Plaza.
 import ./announce { announce }
-import ./sample { directory_of, said_with }
+import ./glossary_file
+import ./sample { directory_of, said_with, said_with_shorthand }
 
 const common: [Str] = [
   "Oak St,Docks", "Ash St,Docks", "Ashe St,Hilltop", "High St,Docks", "High St,Old Town",
@@ -121,4 +122,32 @@ test "an Ext before a number gets the districts of both streets, though neither 
 
   expect said_with(town[..1], "12 Ash St Ext 4")
     == "number one two, Ash Street Extension, unit four"
+}
+
+test "initials that open a listed name aren't taken for a short form" {
+  expect said_with(["HL Smith Rd"], "12 HL Smith Rd") == "number one two, H L Smith Road"
+}
+
+test "a station's shorthand may have these words, and leaves them to a listed street" {
+  town = common + written_out
+  entries: [Str] = [
+    "Oak Plz,Oak Plaza,street",
+    "Pine Cv,Ash St Ext,street",
+    "Pine Cove,Ash St Extension,street",
+    "Elm Glen,Oak Cv,street",
+    "plz,please,word",
+  ]
+  for (message, meant) in [
+    ("12 Oak Plz", "12 Oak Plaza"),
+    ("12 Pine Cv", "12 Ash St Extension"),
+    ("12 Elm Gln", "12 Oak Cove"),
+    ("12 Oak St plz hurry", "12 Oak St please hurry"),
+  ] {
+    expect said_with_shorthand(town, entries, message) == said_with(town, meant)
+  }
+
+  expect said_with_shorthand(town, ["Oak Plz,Ash St,street"], "") fails glossary_file.BadRow {
+    line: 2,
+    problem: :listed,
+  }
 }

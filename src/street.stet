@@ -3,7 +3,7 @@
 import ./shorthand
 import ./sounds
 import ./tokens { Token }
-import ./words { as_name }
+import ./words { as_name, has_small_letters }
 
 pub data Word {
   key: Text,    // What it's looked up by, which is the key of its full form.
@@ -56,8 +56,20 @@ fn is_compass_point(name: [Token], at: Size) -> Bool {
   not is_tied_to_previous and not is_tied_to_next
 }
 
-// Returns none if there are no words or numbers in the name.
-pub fn parse(name: Str, district: Str) -> Street? { of_tokens(tokens.read(name), district) }
+// Returns the token with Plaza in place of Plz, and so on. The HL of "HL Smith Rd" is initials.
+fn written_out(name: [Token], at: Size) -> Token {
+  token = name[at]
+  :word(word) = token.content else return token
+  full = shorthand.written_out(word.lower_ascii()) else return token
+  is_initials = at == 0 and word is "CV" | "HL" | "VW" and has_small_letters(name)
+  if is_initials { token } else { Token { ..token, content: :word(full) } }
+}
+
+// Reads a name of the list. Returns none if there are no words or numbers in it.
+pub fn parse(name: Str, district: Str) -> Street? {
+  typed = tokens.read(name)
+  of_tokens(List.filled_by(typed.size, at => written_out(typed, at)), district)
+}
 
 pub fn of_tokens(name: [Token], district: Str) -> Street? {
   typed = name.filter(token => token.content is :word(_) | :number(_) | :mark('&' | '/'))
@@ -109,6 +121,8 @@ pub fn of_tokens(name: [Token], district: Str) -> Street? {
 }
 
 pub fn Street.name(self) -> [Word] { @words[@name_start..@name_end] }
+
+pub fn Street.is_extension(self) -> Bool { @words[@name_end - 1].key == "extension" }
 
 pub fn Street.keys(self) -> List<Text> { @words.map(word => word.key) }
 
