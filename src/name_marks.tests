@@ -1,4 +1,5 @@
-import ./sample { said_with }
+import ./announce { announce }
+import ./sample { directory_of, said_with }
 
 const town: [Str] = [
   "Gen. Lee Ave,Fort Hill",
@@ -32,4 +33,83 @@ test "a mark in a name doesn't hide the street" {
   expect said("12 Capt{each(".", "")} Cook Dr") == "number one two, Capt Cook Drive"
   expect said("12 Lee Ave") == "number one two, Lee Avenue, spelled L E E, in Docks"
   expect said("fall in park. Hill Rd") == "fall in park, Hill Road, spelled H I L L, in Docks"
+}
+
+const names: [Str] = [
+  "Gen Lee Ave", "N Wm Penn Way", "Hill n Dale Dr", "Old 2 4 Rd", "St Johns Row W", "5th Ave",
+  "Broadway",
+]
+
+const marks: [Str] = [
+  " ", ". ", ", ", ",", " - ", " '", " (", ") ", " \"", "\" ", ": ", "; ", " #", " + ", "! ", "_",
+  "., ", " · ",
+]
+
+type Name = Int where 0 <= it < names.size
+type Mark = Int where 0 <= it < marks.size
+
+// The street goes in place of the *.
+const settings: [Str] = ["12 *", "4/12 * Apt 4", "fall at *", "* & High St", "High St at *"]
+
+test "a street that's typed with its listed marks is heard as it is without them" (
+  name: Name,
+  picks: [Mark; 5],
+) {
+  plain = names[name]
+  var marked: Text = marks[picks[0]]
+  for at, word in plain.words().list() { marked.add("{word}{marks[picks[at + 1]]}") }
+
+  // The list has it without the marks too, in a row that may come first.
+  rows = ["{plain},Fort Hill", "{marked},Fort Hill", "{marked},Uptown"]
+  directory = directory_of(town + rows.map(row => row[..]))
+  for setting in settings {
+    expected = announce(setting.replace("*", plain), directory).text()
+    message = setting.replace("*", marked)
+    expect (message, expected.contains("Fort Hill or Uptown")) == (message, true)
+    expect (message, announce(message, directory).text()) == (message, expected)
+  }
+}
+
+test "a full stop that the list doesn't have only joins a name straight after a house number" {
+  for house in ["12", "12B", "4/12", "fall at 12", "Apt 4 12", "12-14", "12 N"] {
+    expect said("{house} Park. Hill Rd") == said("{house} Park Hill Rd")
+  }
+
+  unlisted = town.filter(row => not row.starts_with("Park"))
+  for message in [
+    "Park. Hill Rd",
+    "12 Park, Hill Rd",
+    "12 Park... Hill Rd",
+    "12 in park. Hill Rd",
+    "12 Park Hill. Rd",
+    "Apt 4 park. Hill Rd",
+    "code 3 park. Hill Rd",
+    "45M park. Hill Rd",
+    "P1 park. Hill Rd",
+    "14:30 park. Hill Rd",
+    "Hwy 9 park. Hill Rd",
+    "2 dogs. Hill Rd",
+  ] {
+    expect (message, said(message)) == (message, said_with(unlisted, message))
+  }
+}
+
+test "a listed mark is only dropped from its own place in the name" {
+  expect said("fall. Gen Lee Ave") == "fall, Gen Lee Avenue"
+  expect said("Gen, Lee Ave") == "Gen, Lee Avenue, spelled L E E, in Docks"
+  expect said("Gen Lee. Ave") == "Gen Lee, Avenue"
+  expect said("Martin Luther, King Jr Blvd") == "Martin Luther, King Junior Boulevard"
+}
+
+test "a mark that changes a name's number is still said, and tells two streets apart" {
+  rows: [Str] = [
+    "5½ St,Docks", "5½ St,Hill", "5th St,Uptown", "Old 2.5 Rd,Docks", "Old 2.5 Rd,Hill",
+    "½ Mile Rd",
+  ]
+  expect said_with(rows, "12 5½ St")
+    == "number one two, on five and a half Street, in Docks or Hill"
+  expect said_with(rows, "12 5th St") == "number one two, on fifth Street"
+  expect said_with(rows, "12 Old 2.5 Rd")
+    == "number one two, Old two point five Road, spelled O L D, in Docks or Hill"
+  expect said_with(rows, "12 ½ Mile Rd") == "number one two, a half Mile Road"
 }
