@@ -26,6 +26,8 @@
 12. A street that's at no crossing never has its district chosen by another street.
 13. A listed street sounds the same whether the list shortens Plaza, Extension and the like or writes
     them out.
+14. A street that I type after a house number, just as the list has it, is found, whatever marks or
+    numbers its name has.
 
 ## Other rules
 **Numbers**
@@ -60,7 +62,7 @@
 - A bare number of up to three digits that ends an address is a unit's, except after a highway.
 - A number that may be something else is read with no label.
 - ², ④ and ⅓ aren't digits. They go to the speech system as typed, and aren't kept apart from a
-  number. A street or a district in the list loses them, so 5½ St is taken for 5th St.
+  number. A district in the list loses them, and ½ too.
 - A mark inside a number is named: point, dash, slash, colon, comma or star. In a district's name
   only point and dash are, and a slash is "and".
 
@@ -133,6 +135,11 @@
 - "12 Main St Ext" and "12 Main St Ct" are on Main St if only that is listed, since Ext may be a
   phone's and CT a scan. "12, Spring Hill Rd" is on Hill Rd in the same way, and so it is with 12F
   or 12½ for its number.
+- A fraction or a decimal point in a listed name is a part of its number. It's said, and it has to
+  be typed, so 5½ St isn't 5th St. Any other listed mark but & and / is read as a space, even between
+  two numbers.
+- A full stop after a name's first word is also skipped if a compass point follows the house number,
+  as in "12 N Capt. Cook Dr". So is one after Hl or the like later in a name, as in "Oak Hl. Rd".
 - Plz and the like count anywhere in a name. One that's all of a name typed without its type has to
   be capitalized, so "2 mnr injuries" aren't on Manor Rd. CV, HL or VW is initials if it opens a
   listed name that has small letters, as in HL Smith Rd.

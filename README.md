@@ -27,6 +27,11 @@ listed name has them. Any other word between a number and a street may be taken 
 name, so `2 dogs Main St` is heard as house 2 of a street whose district is unknown. A comma before
 the street prevents this: `2 dogs, Main St`.
 
+A street may be typed with or without the marks that the list gives it, as in `Gen. Lee Ave`.
+Straight after a house number, its first word may have a full stop even if the list has none:
+`12 Capt. Cook Dr`. Any other comma or full stop parts two names, unless it ends a known short form,
+so `in park. Hill Rd` isn't Park Hill Rd.
+
 A compass point that may be a part of other shorthand is read as a letter, and the crew gets the
 districts of both halves. That includes `Willow Dr S / chest pain`, which looks like
 `Willow Dr s/sx`. A comma prevents this too: `Willow Dr S, chest pain`.

@@ -8,6 +8,7 @@ import ./houses
 import ./listed_streets
 import ./marks
 import ./message { Cue, Message, ends_number }
+import ./name_marks
 import ./numbers
 import ./shorthand
 import ./speech { Speech }
@@ -128,7 +129,7 @@ pub fn announce(line: Str, directory: Directory, glossary: Glossary = Glossary.n
 
   as_typed = tokens.read(line)
   do_capitals_stand_out = words.has_small_letters(as_typed)
-  typed = taught.apply(as_typed, directory, glossary)
+  typed = taught.apply(name_marks.drop(as_typed, directory, glossary), directory, glossary)
   message = choose_cues(typed, directory, do_capitals_stand_out)
   phrases = asides.after_each_token(message, directory)
   var speech = Speech.new()

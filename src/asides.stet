@@ -60,7 +60,7 @@ fn with_mark_named(typed: [Token], at: Size) -> Token {
 // A district's name is made like a street's, as in N Docks or St Kilda. Its numbers are kept apart
 // as a message's are.
 fn spoken_district(district: Str) -> Text {
-  typed = tokens.read(district)
+  typed = tokens.read(district).filter(token => not token.is_fraction())
   name = street.of_tokens(List.filled_by(typed.size, at => with_mark_named(typed, at)), "")
     else panic("the list has a word or a number for each district")
   var speech = Speech.new()

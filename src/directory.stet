@@ -1,7 +1,7 @@
 // The street list, indexed by the ways that a dispatcher might type each street, and by
 // the ways that a crew might hear it.
 import ./shorthand
-import ./street { Street, lookup_key }
+import ./street { Mark, Street, lookup_key }
 
 // One way to type a street: its words from `from` up to `to`. The rest may be left out.
 pub data Form { street: Size, from: Size, to: Size } where from < to
@@ -83,9 +83,9 @@ pub fn Directory.new(take streets: List<Street>) -> Directory {
   // Each street keeps its own district.
   claim every street in result.streets { (old streets).has(street) }
 
-  var directory = Directory {}, seen = Set<(List<Text>, List<Text>)>()
+  var directory = Directory {}, seen = Set<(List<Text>, List<Mark>, List<Text>)>()
   for street in take streets {
-    row = (street.words.map(word => word.key), street.district_keys)
+    row = (street.words.map(word => word.key), street.marks, street.district_keys)
     if seen.has(row) { continue }
     seen.add(row)
 

@@ -34,7 +34,8 @@ fn role_of(message: Message, at: Int, mark: Char) -> Role {
 
   if name_of(mark) is some(name) { return :words(name) }
   if fraction(mark) is some(name) {
-    return :words(if message.is_number(at - 1) { "and {name}" } else { name })
+    opens_street = message.is_in_street(at) and not message.is_in_street(at - 1)
+    return :words(if message.is_number(at - 1) and not opens_street { "and {name}" } else { name })
   }
 
   ends_number = message.is_number(at - 1) and message.is_joined(at)

@@ -1,5 +1,5 @@
 import ./announce { announce }
-import ./sample { directory_of, said_with }
+import ./sample { directory_of, said_with, said_with_shorthand }
 
 const town: [Str] = [
   "Gen. Lee Ave,Fort Hill",
@@ -7,8 +7,8 @@ const town: [Str] = [
   "Leigh Ave,Old Town",
   "High St,Docks",
   "High St,Fort Hill",
-  "Martin Luther King, Jr. Blvd,Docks",
-  "Martin Luther King, Jr. Blvd,Old Town",
+  "Martin Luther King, Jr. Blvd|Docks",
+  "Martin Luther King, Jr. Blvd|Old Town",
   "Wilkes - Barre Blvd,Docks",
   "Wilkes - Barre Blvd,Old Town",
   "Capt Cook Dr,Fort Hill",
@@ -60,7 +60,7 @@ test "a street that's typed with its listed marks is heard as it is without them
   for at, word in plain.words().list() { marked.add("{word}{marks[picks[at + 1]]}") }
 
   // The list has it without the marks too, in a row that may come first.
-  rows = ["{plain},Fort Hill", "{marked},Fort Hill", "{marked},Uptown"]
+  rows = ["{plain},Fort Hill", "{marked}|Fort Hill", "{marked}|Uptown"]
   directory = directory_of(town + rows.map(row => row[..]))
   for setting in settings {
     expected = announce(setting.replace("*", plain), directory).text()
@@ -75,13 +75,14 @@ test "a full stop that the list doesn't have only joins a name straight after a 
     expect said("{house} Park. Hill Rd") == said("{house} Park Hill Rd")
   }
 
+  expect said("12 Park Hill. Rd") == "number one two, Park Hill, Road"
+
   unlisted = town.filter(row => not row.starts_with("Park"))
   for message in [
     "Park. Hill Rd",
     "12 Park, Hill Rd",
     "12 Park... Hill Rd",
     "12 in park. Hill Rd",
-    "12 Park Hill. Rd",
     "Apt 4 park. Hill Rd",
     "code 3 park. Hill Rd",
     "45M park. Hill Rd",
@@ -112,4 +113,22 @@ test "a mark that changes a name's number is still said, and tells two streets a
   expect said_with(rows, "12 Old 2.5 Rd")
     == "number one two, Old two point five Road, spelled O L D, in Docks or Hill"
   expect said_with(rows, "12 ½ Mile Rd") == "number one two, a half Mile Road"
+}
+
+test "a full stop after a short form doesn't part it from the rest of its name" {
+  expect said("Park Hl. Rd") == "Park Hill Road"
+  expect said_with(["View Park Rd"], "hit by VW. Park Rd") == "hit by V W, Park Road"
+}
+
+test "a name's marks are dropped before a station's shorthand is replaced" {
+  entries: [Str] = [
+    "gen,general,word",
+    "Cat,category,label",
+    "Spc,space,unit",
+    "Wm. Penn Way,Capt Cook Dr,street",
+  ]
+  expect said_with_shorthand(town, entries, "12 Gen. Lee Ave") == "number one two, Gen Lee Avenue"
+  expect said_with_shorthand(town, entries, "fall, Wm. Penn Way") == "fall, Capt Cook Drive"
+  expect said_with_shorthand(town, entries, "{each("Cat", "Spc")} 2 park. Hill Rd")
+    .ends_with("park, Hill Road, spelled H I L L, in Docks")
 }

@@ -4,10 +4,10 @@ import ./directory { Directory }
 import ./glossary_file
 import ./street
 
-// Each row is a street, a comma and its district. The street may have commas too.
+// Each row is a street, a comma and its district. If the street has a comma, a bar follows it.
 pub fn directory_of(rows: [Str]) -> Directory {
   Directory.new(rows.map(row => {
-    (name, district) = row.cut_last(',')
+    (name, district) = row.cut(if row.has('|') { '|' } else { ',' })
     street.parse(name, district else "Docks") else panic("a test's street has a name")
   }))
 }

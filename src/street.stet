@@ -11,9 +11,16 @@ pub data Word {
   token: Token,
 }
 
+// A mark that's no word of the name, as the full stop of Gen. Lee Ave isn't.
+pub data Mark {
+  position: Size,  // How many words come before it.
+  key: Text,
+}
+
 // In "N St Johns Rd W", the name is St Johns, Rd is the type, and the rest are compass points.
 pub data Street {
   words: List<Word>,
+  marks: List<Mark>,
   name_start: Size,
   name_end: Size,
   type_end: Size,
@@ -71,8 +78,33 @@ pub fn parse(name: Str, district: Str) -> Street? {
   of_tokens(List.filled_by(typed.size, at => written_out(typed, at)), district)
 }
 
+// Returns whether it would be one of a name's words. Those include the marks that can't go unsaid,
+// as in L&N Dr, 5½ St and Mile 2.5 Rd.
+pub fn is_name_token(typed: [Token], at: Size) -> Bool {
+  proved require at < typed.size
+
+  token = typed[at]
+  is_decimal_point = token.content is :mark('.')
+    and token.is_joined
+    and typed.get(at - 1)?.content is :number(_)
+    and typed.get(at + 1) is some(next)
+    and next.content is :number(_)
+    and next.is_joined
+  token.content is :word(_) | :number(_) | :mark('&' | '/')
+    or token.is_fraction()
+    or is_decimal_point
+}
+
 pub fn of_tokens(name: [Token], district: Str) -> Street? {
-  typed = name.filter(token => token.content is :word(_) | :number(_) | :mark('&' | '/'))
+  var typed = List<Token>(), marks = List<Mark>()
+  for at, token in name {
+    if is_name_token(name, at) {
+      typed.push(token)
+    } else {
+      marks.push(Mark { position: typed.size, key: token.key() })
+    }
+  }
+
   if typed.all(token => token.content is :mark(_)) { return none }
   keys = typed.map(token => token.key())
 
@@ -117,10 +149,14 @@ pub fn of_tokens(name: [Token], district: Str) -> Street? {
 
   district_keys =
     tokens.read(district).filter(token => token.content is not :mark(_)).map(token => token.key())
-  Street { words, name_start, name_end, type_end, district, district_keys }
+  Street { words, marks, name_start, name_end, type_end, district, district_keys }
 }
 
 pub fn Street.name(self) -> [Word] { @words[@name_start..@name_end] }
+
+pub fn Street.has_mark(self, position: Int, key: Str) -> Bool {
+  @marks.any(mark => mark.position == position and mark.key == key)
+}
 
 pub fn Street.is_extension(self) -> Bool { @words[@name_end - 1].key == "extension" }
 

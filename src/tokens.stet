@@ -28,6 +28,8 @@ pub fn Token.key(self) -> Text {
   }
 }
 
+pub fn Token.is_fraction(self) -> Bool { @content is :mark('¼'..='¾' | '⅐'..='⅞') }
+
 // The numbers in some text, in order. A number is a run of digits that's as long as it can be.
 pub spec fn typed_numbers(chars: [Char]) -> [List<Digit>] {
   last = chars.last() else return []
