@@ -7,6 +7,9 @@
   told from "High St at Church". The crew may then be given School Rd's district alone.
 - **Is "High St NB at Church St" a crossing?** We assume so, since that NB is said as a part of the
   street, before its spelling. One in front isn't, so "High St at NB Church St" is no crossing.
+- **Should a listed name that's only a highway, such as Hwy 9 or Old Route 66, get its districts?**
+  Rule 14 could be read that way. We assume not, since a numbered highway has never had one. Its
+  house is named, and Hwy 9 Frontage Rd does get them.
 
 ## Rules that must always hold
 1. The crew hears every digit that I typed, once and in the order that I typed it.
@@ -135,6 +138,11 @@
 - "12 Main St Ext" and "12 Main St Ct" are on Main St if only that is listed, since Ext may be a
   phone's and CT a scan. "12, Spring Hill Rd" is on Hill Rd in the same way, and so it is with 12F
   or 12½ for its number.
+- A listed name takes its number back from a unit, a label or a highway, so a listed Gate 2 Rd is
+  found in "High St at gate 2". It isn't in "Hwy 9 mile 2" or "P1 gate 2", which have no house.
+- A highway in a longer listed name is said as one: I-95 Service Rd is "Interstate nine five Service
+  Road". That street is spelled, and given its districts, as any other is.
+- Rule 7 goes before rule 14, so a name that's listed as "Lot W" isn't found in "12 Lot W".
 - A fraction or a decimal point in a listed name is a part of its number. It's said, and it has to
   be typed, so 5½ St isn't 5th St. Any other listed mark but & and / is read as a space, even between
   two numbers.

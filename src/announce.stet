@@ -40,7 +40,7 @@ fn choose_cues(typed: [Token], directory: Directory, do_capitals_stand_out: Bool
   }
 
   var message = listed_streets.find(typed, directory)
-  highways.settle(edit message)
+  highways.settle(edit message, directory)
   street_context.settle(edit message)
   houses.settle(edit message)
   marks.settle(edit message)

@@ -1,4 +1,5 @@
 // Finds numbered highways, such as Hwy 9, I-95 or County Rd 12.
+import ./directory { Directory }
 import ./message { Message, Role, adds_no_matches }
 import ./shorthand
 
@@ -35,7 +36,55 @@ pub fn starts_highway(message: Message, at: Int) -> Bool {
   message.is_cardinal(at + 1) and designation(message, at) is not none
 }
 
-pub fn settle(edit message: Message) {
+fn may_open_highway(key: Str) -> Bool { is_owner(key) or shorthand.direction(key) is not none }
+
+// Returns whether the tokens from `start` up to `end` are no more than a highway, as N Hwy 9 is and
+// Hwy 9 Frontage Rd isn't.
+pub fn is_all_highway(message: Message, start: Size, end: Size) -> Bool {
+  var at = start
+  while at < end and not starts_highway(message, at) {
+    if not may_open_highway(message.key(at)) { return false }
+    at += 1
+  }
+
+  for after in at + 2..end {
+    key = message.key(after)
+    is_direction = shorthand.direction(key) is not none or shorthand.heading(key) is not none
+    if not is_direction and not message.is_letter(after) { return false }
+  }
+
+  at + 1 < end
+}
+
+// Returns how to say a word of a listed name that ends at `end`, if it's a highway's, as the I of
+// I-95 Service Rd is.
+pub fn role_in_name(message: Message, at: Size, end: Int) -> Role? {
+  if at + 1 < end and starts_highway(message, at) { return designation(message, at) }
+  if message.key(at) == "us" and starts_highway(message, at + 1) { :letters } else { none }
+}
+
+// Returns where the highway whose own word is at `at` starts. The list may give it more than an
+// owner, as in N Hwy 9.
+fn first_word(message: Message, directory: Directory, at: Size) -> Int {
+  claim 0 <= result <= at
+
+  var first: Int = if message.is_open(at - 1) and is_owner(message.key(at - 1)) {
+    at - 1
+  } else {
+    at
+  }
+
+  for start in reverse 0..at {
+    if not message.is_open(start) or not may_open_highway(message.key(start)) { break }
+    if directory.forms_at(message.keys_from(start)).any(form => start + form.size() > at + 1) {
+      first = start
+    }
+  }
+
+  first
+}
+
+pub fn settle(edit message: Message, directory: Directory) {
   claim adds_no_matches((old message).streets, message.streets)
 
   for at in 0..message.tokens.size {
@@ -44,8 +93,12 @@ pub fn settle(edit message: Message) {
     message.set_role(at, role)
     last = message.settle_number(at + 1, :highway)
 
-    has_owner = message.is_open(at - 1) and is_owner(message.key(at - 1))
-    if has_owner and message.key(at - 1) == "us" { message.set_role(at - 1, :letters) }
-    message.mark_street(if has_owner { at - 1 } else { at }, last + 1)
+    first = first_word(message, directory, at)
+    for word in first..at {
+      if message.key(word) == "us" { message.set_role(word, :letters) }
+      if message.compass_point(word) is some(point) { message.set_role(word, :words(point)) }
+    }
+
+    message.mark_street(first, last + 1)
   }
 }

@@ -2,6 +2,7 @@
 // A match decides which district the crew hears, so one that may be another street is refused.
 import ./directory { Directory, Form, is_form_of, keys_of, starts_with_words }
 import ./highways
+import ./houses
 import ./letter_pairs
 import ./marks
 import ./message { Message, Role, Span }
@@ -165,15 +166,18 @@ fn is_bare_street(message: Message, directory: Directory, start: Size, end: Size
     and (message.key(start - 1) == "&" or message.is_in_street(start - 2))
   is_crossed_after = shorthand.is_crossing(message.first_typed(end))
     and (next == "&" or not directory.forms_at(message.keys_from(end + 1)).is_empty())
-  opens_with_house = street_context.has_house(message, start)
-    and (start == 1 or (start == 2 and message.is_number_letter(1)))
+
+  // Mile 2 Rd may be listed, but "Hwy 9 mile 2" isn't on it.
+  has_house = street_context.has_house(message, start)
+    and message.number_ending_at(start - 1) is some(number)
+    and (houses.may_be_house(message, number) or not has_claimed_number(message, start, end))
+  opens_with_house = has_house and (start == 1 or (start == 2 and message.is_number_letter(1)))
   is_complete =
     not street_context.is_name(message, end) or shorthand.is_incident_word(next) or is_crossed_after
   is_whole_message = start == 0 and end == message.tokens.size
   opens_with_house
     or is_whole_message
-    or (is_complete
-      and (street_context.has_house(message, start) or is_crossed_before or is_crossed_after))
+    or (is_complete and (has_house or is_crossed_before or is_crossed_after))
 }
 
 // No compass point of the listed name is matched with a tied letter, and none at its end with one
@@ -226,19 +230,44 @@ fn is_right_half(message: Message, street: Street, form: Form, start: Size) -> B
     or directions_beside(message, start, start + form.size()).all(typed => directions.has(typed))
 }
 
+// A listed name may have words that an earlier rule has settled, as Lot 5 Rd has. It takes them
+// back if it has the whole of their phrase, so these two say where a name may start and end.
+
+fn may_start_name(message: Message, at: Size) -> Bool {
+  is_unit = shorthand.unit(message.key(at)) is not none and not message.is_ordinal(at - 1)
+  opens_phrase =
+    is_unit or message.is_ordinal(at) or (message.key(at), message.key(at + 1)) is ("w", "/")
+  (message.is_open(at) or opens_phrase) and not message.is_number_letter(at)
+}
+
+fn may_end_name(message: Message, start: Size, last: Int) -> Bool {
+  if message.is_open(last) { return true }
+  is_number = message.number_ending_at(last) is some(number) and not message.is_ordinal(number)
+  is_floor = message.is_ordinal(last - 1) and shorthand.unit(message.key(last)) is not none
+  is_unit_letter = message.is_letter(last) and shorthand.unit(message.key(last - 1)) is not none
+  last > start
+    and (is_number or is_floor or is_unit_letter or message.starts_letter_pair(last - 2))
+    and not (message.is_joined(last + 1) and not message.is_open(last + 1))
+}
+
 // Returns whether no other rule has a better claim to the form's tokens.
 fn is_free(message: Message, form: Form, start: Size) -> Bool {
   proved require start + form.to - form.from <= message.keys.size
 
-  end = start + form.size()
+  last = start + form.size() - 1
+  is_own_type = last > start and shorthand.street_type(message.key(last)) is "Highway"
+  may_end_name(message, start, last)
+    and (is_own_type or not highways.starts_highway(message, last))
+    and not highways.is_all_highway(message, start, last + 1)
+}
+
+// Returns whether a number among these tokens is also a unit's, a label's or a highway's.
+fn has_claimed_number(message: Message, start: Size, end: Size) -> Bool {
   for at in start..end {
-    if at > start and not message.is_open(at) { return false }
-    is_own_type =
-      at == end - 1 and at > start and shorthand.street_type(message.key(at)) is "Highway"
-    if highways.starts_highway(message, at) and not is_own_type { return false }
+    if not message.is_open(at) or highways.starts_highway(message, at) { return true }
   }
 
-  true
+  false
 }
 
 // Returns whether a number with no ordinal ending names a street. In "12 Ave C", it's a house's if
@@ -325,7 +354,7 @@ fn spoken_size(message: Message, forms: [Form], start: Size) -> Int? {
 fn best_forms(message: Message, directory: Directory, start: Size) -> List<Form> {
   claim every form in result { is_match(message, directory, form, start) }
 
-  if not message.is_open(start) or message.is_number_letter(start) { return [] }
+  if not may_start_name(message, start) { return [] }
   var forms = List<Form>()
   for form in directory.forms_at(message.keys_from(start)) {
     if fits(message, directory, form, start) { forms.push(form) }
@@ -393,9 +422,15 @@ fn settle_street(edit message: Message, directory: Directory, forms: [Form], sta
   }
 
   size = spoken_size(message, forms, start) else return
+  for at in start..start + size {
+    if not message.is_in_street(at) { message.reopen(at) }
+  }
+
   for offset in 0..size {
-    if message.is_open(start + offset) {
-      message.set_role(start + offset, role_of(message, directory, forms, start, offset))
+    at = start + offset
+    if message.is_open(at) {
+      highway = highways.role_in_name(message, at, start + size)
+      message.set_role(at, highway else role_of(message, directory, forms, start, offset))
     }
   }
 
@@ -447,8 +482,8 @@ fn settle(edit message: Message, directory: Directory) {
     }
 
     may_be_saint = last > start and street_context.may_be_saint(message, start, last)
-    if may_be_saint or not rivals.is_empty() { message.set_role(last, :letters) }
     settle_street(edit message, directory, forms, start)
+    if may_be_saint or not rivals.is_empty() { message.set_role(last, :letters) }
     if not rivals.is_empty() {
       after_title = rivals.map(form => Form { ..form, from: form.from + 1 })
       others = best_forms(message, directory, last + 1)

@@ -107,6 +107,15 @@ pub fn Message.set_role(edit self, at: Int, take role: Role) {
   @cues[at].role = role
 }
 
+// Takes a token back from the rule that has settled it.
+pub fn Message.reopen(edit self, at: Int) {
+  proved require 0 <= at < @tokens.size
+
+  @cues[at].role = :open
+  @cues[at].lead_in = ""
+  @cues[at].pauses_before = false
+}
+
 pub fn Message.pause_before(edit self, at: Int) {
   proved require 0 <= at < @tokens.size
 

@@ -100,6 +100,10 @@ test "a listed name that's no more than a highway has its house, but no district
   }
 }
 
+test "a street whose type is Hwy doesn't take the number after it" {
+  expect said_with(["Old Hwy"], "9 Old Hwy 4") == "number nine, Old Highway, four"
+}
+
 const pieces: [Str] = [
   "Oak", "Gen", "Mile", "Lot", "Apt", "Top", "Floor", "Fl", "Gate", "No", "Hwy", "Rte", "US", "I",
   "County", "Rd", "Ave", "St", "Ext", "A", "B", "W", "N", "2", "9", "9W", "2nd", "12th", "33101",
