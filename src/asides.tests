@@ -137,3 +137,22 @@ test "the numbers in a district's name don't run together" {
   expect said_with(rows, "Beach Rd") == "Beach Road, spelled B E A C H, in Zone one dash two"
   expect said_with(rows, "Peach Rd") == "Peach Road, spelled P E A C H, in North East"
 }
+
+test "a plain word after a street isn't taken for its district" {
+  rows: [Str] = [
+    "High St,Central", "High St,North", "High St,West", "Church St,West", "Canal St,Docks",
+    "Canal St,Eastfield",
+  ]
+  high = "High Street, spelled H I G H"
+  all = "{high}, in Central or North or West"
+  expect said_with(rows, each("12 High St, central chest pain", "12 HIGH ST, CENTRAL CHEST PAIN"))
+    == "number one two, {all}, central chest pain"
+  expect said_with(rows, "High St north of Church St") == "{all}, North of Church Street"
+  expect said_with(rows, "12 High St Central chest pain")
+    == "number one two, {all}, Central chest pain"
+  expect said_with(rows, "12 High St, Central") == "number one two, {high}, Central"
+  expect said_with(rows, "12 High St Central, chest pain")
+    == "number one two, {high}, Central, chest pain"
+  expect said_with(rows, "12 Canal St Eastfield chest pain")
+    == "number one two, Canal Street, spelled C A N A L, Eastfield chest pain"
+}
