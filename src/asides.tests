@@ -156,3 +156,38 @@ test "a plain word after a street isn't taken for its district" {
   expect said_with(rows, "12 Canal St Eastfield chest pain")
     == "number one two, Canal Street, spelled C A N A L, Eastfield chest pain"
 }
+
+test "a district that's a plain word only counts as typed where its phrase ends" {
+  district =
+    each("Central", "North", "south", "EAST", "West", "Northeast", "NW", "South West", "North-East")
+  rows = ["High St,{district}", "High St,Docks"]
+  town_rows = rows.map(row => row[..])
+  for typed in ["12 High St, {district}", "12 High St in {district.lower_ascii()}"] {
+    for (rest, is_typed) in [
+      ("", true),
+      (".", true),
+      (", chest pain", true),
+      (". Chest pain", true),
+      (" chest pain", false),
+      (" of Elm St", false),
+      (" at Elm St", false),
+      (" Apt 4", false),
+      (" 2 pts", false),
+      (" - fall", false),
+      ("; fall", false),
+      ("/rear", false),
+      (" & rear", false),
+      (" (rear)", false),
+    ] {
+      message = "{typed}{rest}"
+      expect (message, said_with(town_rows, message).contains(" or Docks"))
+        == (message, not is_typed)
+    }
+  }
+}
+
+test "a district that only starts or ends with a plain word counts as any other does" {
+  district = each("North End", "Central Park", "Upper West", "North Central")
+  expect not said_with(["High St,{district}", "High St,Docks"], "12 High St, {district} chest pain")
+    .contains("Docks")
+}
