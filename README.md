@@ -46,6 +46,14 @@ There are other limits that you can avoid:
 - `12 Main St Ext` and `12, Spring Hill Rd` are taken for Main St and Hill Rd if only those are
   listed.
 
+## Typing a district
+If one of a street's districts is typed straight after it, none is added. A district whose whole
+name is Central or a compass point only counts if a comma, a full stop or the message's end follows
+it, so `12 High St, central chest pain` gets all of High St's.
+
+**Any other district that's also a plain word may be taken as typed.** If High St is in Upper and
+Lower, `12 High St, upper chest pain` gets neither. Type `chest pain, upper`.
+
 ## Crossings
 A street that's in several districts gets just one if the street that crosses it is listed in that
 one and no other. The sample list has High St in Eastfield and West End:

@@ -191,3 +191,8 @@ test "a district that only starts or ends with a plain word counts as any other 
   expect not said_with(["High St,{district}", "High St,Docks"], "12 High St, {district} chest pain")
     .contains("Docks")
 }
+
+test "the full stop of an abbreviated bearing doesn't make it a district" {
+  expect said_with(["High St,NE", "High St,Docks"], "High St, NE. of Elm St")
+    == "High Street, spelled H I G H, in Northeast or Docks, Northeast of Elm Street"
+}

@@ -14,6 +14,7 @@ pub data Token {
   content: Content,
   is_joined: Bool,           // No space was typed before it.
   is_ordinal: Bool = false,  // It's a number that was typed with its ending, as 42nd is.
+  has_stop: Bool = false,    // A full stop was typed after it, even if that's only spelling.
   // It stands for the words of this entry of the station's shorthand.
   entry: Frozen<Entry>? = none,
 }
@@ -187,7 +188,8 @@ pub fn read(line: Str) -> List<Token> {
     invariant numbers_in(tokens) == numbers_in(typed[..at])
 
     if is_ordinal_ending(typed, at) or is_spelling_mark(typed, at) { continue }
-    tokens.push(Token { ..token, is_ordinal: is_ordinal_ending(typed, at + 1) })
+    has_stop = typed.get(at + 1)?.content is :mark('.') and typed[at + 1].is_joined
+    tokens.push(Token { ..token, is_ordinal: is_ordinal_ending(typed, at + 1), has_stop })
   }
 
   join_ordinals(tokens)
