@@ -196,3 +196,25 @@ test "the full stop of an abbreviated bearing doesn't make it a district" {
   expect said_with(["High St,NE", "High St,Docks"], "High St, NE. of Elm St")
     == "High Street, spelled H I G H, in Northeast or Docks, Northeast of Elm Street"
 }
+
+test "a district that ends in a letter or Ct isn't renamed" {
+  rows: [Str] = [
+    "Main St,Zone E",
+    "Maine St,Zone D",
+    "Oak St,Ward S",
+    "Oak Ave,Hartford CT",
+    "Ash St,N Docks",
+    "Ashe St,St Albans",
+  ]
+  for (message, speech) in [
+    ("12 Main St", "Main Street, spelled M A I N, in Zone E"),
+    ("12 Maine St", "Maine Street, spelled M A I N E, in Zone D"),
+    ("12 Oak St", "Oak Street, spelled O A K, in Ward S"),
+    ("12 Oak Ave", "Oak Avenue, spelled O A K, in Hartford C T"),
+    ("12 Ash St", "Ash Street, spelled A S H, in North Docks"),
+    ("12 Ashe St", "Ashe Street, spelled A S H E, in Saint Albans"),
+    ("12 Main St, Zone E", "Main Street, spelled M A I N, Zone E"),
+  ] {
+    expect said_with(rows, message) == "number one two, {speech}"
+  }
+}
