@@ -218,3 +218,33 @@ test "a district that ends in a letter or Ct isn't renamed" {
     expect said_with(rows, message) == "number one two, {speech}"
   }
 }
+
+fn district_heard(district: Str) -> Text {
+  said_with(["B St,{district}", "D St,Docks"], "B St").trim_prefix("B Street, in ")
+}
+
+test "whichever letter ends a district is heard as that letter, and so is Ct" {
+  (front, spoken) = each(
+    ("", ""),
+    ("Zone ", "Zone "),
+    ("Zone-", "Zone "),
+    ("Hartford, ", "Hartford "),
+    ("Ward 4 ", "Ward four "),
+    ("Ward 4", "Ward four "),
+    ("N Docks ", "North Docks "),
+    ("St Kilda ", "Saint Kilda "),
+    ("Oak Rd ", "Oak Road "),
+    ("Zone N ", "Zone N "),
+  )
+  for ending in "A B C D E F G H I J K L M N O P Q R S T U V W X Y Z CT".words() {
+    letters = ending.char_list().map(letter => "{letter}").join(" ")
+    for typed in [ending, ending.lower_ascii(), "{ending}."] {
+      expect district_heard("{front}{typed}") == "{spoken}{letters}"
+    }
+  }
+}
+
+test "a compass point of two letters that ends a district is still said in full" {
+  expect district_heard("Docks NE") == "Docks Northeast"
+  expect district_heard("Docks N.E.") == "Docks North East"
+}
