@@ -94,6 +94,8 @@
 - If a street may be in several districts, all are said, joined by "or", unless a crossing settles
   it. If one of them was typed straight after the street, none is added, even at a crossing, unless
   it's only a number or a letter, or may open a longer name, as in Eastfield Hospital.
+- All the single letters that end a district's name are read as letters, as in "Zone N E". NE and
+  N.E. are still said in full.
 - NE and North East are compass points when they name a district, and North Central isn't one. The
   stop of "NE. of Elm St" doesn't make NE a typed district.
 - A compass point chooses its half from either side of the street. If the list has only the street

@@ -92,6 +92,9 @@ other,** in both, or the street may be taken for a shorter one and get its distr
 Before a number, Ext may be a phone's. If Ash St and Ash St Extension are both listed,
 `12 Ash St ext 204` gets the districts of both. Type `Extension` to choose that street.
 
+A single letter or Ct that ends a district's name is read as letters, as in Zone E or Hartford CT, so
+write out East or Court if that's meant. N Docks is "North Docks".
+
 The list is taken to be complete. With no house number, `Spring Hill Rd` can't be told from
 `smoke Hill Rd`, so if only Hill Rd is listed, both are taken for it and may get its district.
 `12 Spring Hill Rd` isn't taken for Hill Rd.

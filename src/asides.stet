@@ -57,16 +57,37 @@ fn with_mark_named(typed: [Token], at: Size) -> Token {
   }
 }
 
+// Returns where the letters that end a district's name start, as in Zone E or Hartford CT. N.E. is
+// one compass point, and not two letters.
+fn start_of_letters(name: [Word]) -> Int {
+  if name is [.., first, second]
+      and second.token.is_joined
+      and shorthand.double_point(first.token.key(), second.token.key()) is not none {
+    return name.size
+  }
+
+  end = if name.last()?.token.key() == "ct" { name.size - 1 } else { name.size }
+  last_word = name[..end].find_last_where(
+    word => word.token.content is not :word(_) or word.token.key().char_count() > 1
+  )
+  if last_word is some(at) { at + 1 } else { 0 }
+}
+
 // A district's name is made like a street's, as in N Docks or St Kilda. Its numbers are kept apart
 // as a message's are.
 fn spoken_district(district: Str) -> Text {
   typed = tokens.read(district).filter(token => not token.is_fraction())
   name = street.of_tokens(List.filled_by(typed.size, at => with_mark_named(typed, at)), "")
     else panic("the list has a word or a number for each district")
+  letters = start_of_letters(name.words)
   var speech = Speech.new()
   for at, word in name.words {
     if word.token.content is :number(_) { speech.end_number() }
-    speech.say(spoken_word(word, name.words.get(at + 1)))
+    if at >= letters and word.token.content is :word(written) {
+      speech.say_letters(written)
+    } else {
+      speech.say(spoken_word(word, name.words.get(at + 1)))
+    }
   }
 
   speech.text()
