@@ -132,6 +132,27 @@ test "a settled district's number is kept apart from the next" {
     == "Elm Street, spelled E L M, in Zone four, X, then fifth Avenue"
 }
 
+const places: [Str] = ["School Rd,West End", "Broadway,West End", "Park Rd,West End"]
+
+test "a place after at, @ or / doesn't settle a district" {
+  expect said("12 High St at school", places) == "number one two, {either_high}, at school"
+  expect said("High St @ church") == "{either_high}, at church"
+  expect said("12 High St / school", places) == "number one two, {either_high}, and school"
+  expect said("school at High St", places) == "school at {either_high}"
+  expect said("12 High St at School Rd", places)
+    == "number one two, {high}, in West End, at School Road"
+  expect said("High St at Broadway", places) == "{high}, in West End, at Broadway"
+  expect said("High St & Church") == "{high}, in Eastfield, and Church"
+  expect said("High at Church St") == "High, spelled H I G H, in Eastfield, at Church Street"
+}
+
+test "the two streets that a place is between don't cross" {
+  expect said("Park Rd between High St and Church St", places)
+    == "Park Road between {either_high}, and Church Street"
+  expect said("Park Rd btwn High St & Church St", places)
+    == "Park Road, B T W N {either_high}, and Church Street"
+}
+
 const entries: [Str] = [
   "Old Post Rd,Church St,street",
   "Kings Rd,High St,street",
