@@ -178,6 +178,62 @@ test "a taught word only makes a crossing if it's typed as one" {
   expect said_taught("High St cw Church St") == "{either_high}, and Church Street"
 }
 
+// Returns whether High St is given one district, and not both.
+fn is_high_settled(message: Str) -> Bool {
+  rows = town + places + ["N Esplanade,West End"]
+  not said_with_shorthand(rows, entries + ["btwn,between,word"], message)
+    .contains("Eastfield or West End")
+}
+
+test "a street that lacks its listed type only settles a district across &, x or and" {
+  (sign, is_loose) = each(
+    (" at ", true),
+    (" AT ", true),
+    (" @ ", true),
+    ("/", true),
+    (" / ", true),
+    (" & ", false),
+    (" x ", false),
+    (" and ", false),
+  )
+  for (other, lacks_type) in [
+    ("School Rd", false),
+    ("School", true),
+    ("school", true),
+    ("S Ferry Rd", false),
+    ("Old Post Rd", false),
+    ("Old Post", true),
+    ("Broadway", false),
+    ("Esplanade", false),
+  ] {
+    for message in ["High St{sign}{other}", "12 High St{sign}{other}", "{other}{sign}High St"] {
+      expect (message, is_high_settled(message)) == (message, not (is_loose and lacks_type))
+    }
+  }
+}
+
+test "a place on one side of a street only lets the other side settle it if they agree" {
+  expect is_high_settled("Station Rd & High St at school")
+  expect not is_high_settled("Church St & High St at school")
+  expect not is_high_settled("park at High St at school")
+}
+
+test "no sign makes a crossing of the two streets after between" {
+  word = each("between", "BETWEEN", "btwn", "Btwn.")
+  for sign in [" and ", " & ", "/", " x ", " @ ", " at "] {
+    for pair in ["High St{sign}Church St", "N Ferry Rd{sign}High St", "Old Post Rd{sign}High St"] {
+      for message in ["{word} {pair}", "12 Main St {word} {pair}"] {
+        expect (message, is_high_settled(message)) == (message, false)
+        expect (message, said(message).contains("Eastfield or West End")) == (message, true)
+      }
+
+      expect is_high_settled("trapped {word} cars, {pair}")
+    }
+  }
+
+  expect is_high_settled("Main St {word} Station Rd and High St at Church St")
+}
+
 table Name | typed: Str {
   oak      | "Oak St"
   elm      | "Elm Ave"
