@@ -1,12 +1,9 @@
 # Notes
 
 ## Open questions
-- **Does "High St & Main St" get Main St's district, if the list doesn't have High St there?** The
-  ticket reads that way, but rule 5 forbids it. We assume not, so all of High St's are said.
-- **Is "12 High St at school" a crossing, if School Rd is listed?** We assume so, since it can't be
-  told from "High St at Church". The crew may then be given School Rd's district alone.
-- **Is "High St NB at Church St" a crossing?** We assume so, since that NB is said as a part of the
-  street, before its spelling. One in front isn't, so "High St at NB Church St" is no crossing.
+- **Is High St settled in "Station Rd & High St at school"?** The school settles nothing, but the
+  ticket doesn't say whether it stops Station Rd from doing so. We assume that High St is settled
+  only if School Rd has the same one district as Station Rd.
 - **Should a listed name that's only a highway, such as Hwy 9 or Old Route 66, get its districts?**
   Rule 14 could be read that way. We assume not, since a numbered highway has never had one. Its
   house is named, and Hwy 9 Frontage Rd does get them.
@@ -166,6 +163,12 @@
   counts if it's typed as just one of those, so a taught "at rear of" doesn't.
 - A street that may be in several districts gets just one of them, if each street that crosses it is
   listed in that one and no other. The compass point of each counts, but none is added.
+- "High St & Main St" gets all of High St's districts if the list doesn't have it in Main St's.
+- "High St NB at Church St" is a crossing, since that NB is said as a part of the street. One in
+  front isn't, so "High St at NB Church St" is no crossing.
+- Another name that's typed without its type settles nothing across "at", @ or /, as a listed one
+  doesn't. "Between" and btwn count even if they're taught, but no other word that means them does.
+- Only the first two streets after "between" are no crossing, so the second may cross a third.
 - A street that a crossing has settled is still listed in several districts, so it settles no other.
 - A letter that isn't taken for a compass point stands between the streets, so "Willow Dr S x High
   St" is no crossing.

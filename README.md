@@ -69,8 +69,12 @@ Church St is in Old Town, where the list has no High St, so it settles nothing.
 A crossing is two streets with only &, /, @, x, "at" or "and" between them. A street with a crossing
 on each side is only settled if both of those streets have the same one district.
 
-**A place may be taken for a cross street.** If School Rd is listed, `12 High St at school` is a
-crossing with it, and may get its district. Type `at the school`.
+Where "at", @ or / joins two streets, one that's typed without its listed type settles nothing,
+since it may be a place. So `12 High St at school` gets both of High St's districts, even if School
+Rd is listed. `High St at School Rd`, `High St & School` and `High St at Broadway` all settle.
+
+Two streets straight after "between" or btwn are no crossing, so in `Broadway between High St and
+Orchard Ct`, High St gets both of its districts.
 
 ## The street list
 It's a UTF-8 CSV file whose first row names the columns `street` and `district`. Other columns are

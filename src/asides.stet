@@ -1,5 +1,5 @@
 // Follows each street that could be mistaken for another with its spelling and its district.
-import ./crossings { crosses, is_settled_on, share_district }
+import ./crossings { crosses, is_settled_on, may_be_place, share_district }
 import ./directory { Directory }
 import ./message { Message, Span }
 import ./numbers
@@ -285,11 +285,13 @@ fn settled_aside(message: Message, directory: Directory, span: Span, crossing: [
   alone = aside(message, directory, span)
   prove every index in alone.districts {
     is_settled_on(message, directory.streets, span, index)
-      == crossings.agree_on(directory.streets, crossing, index)
+      == (crossings.agree_on(directory.streets, crossing, index)
+        and any other in crossing { not may_be_place(message, span, other) })
   } by {
     crossings.list_is_enough(message, directory.streets, span, crossing, index)
   }
 
+  if crossing.all(other => may_be_place(message, span, other)) { return alone }
   district = crossings.settled(directory, alone.districts, crossing) else return alone
   Aside { ..alone, districts: [district] }
 }

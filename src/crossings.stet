@@ -3,9 +3,12 @@ import ./directory { Directory }
 import ./message { Message, Span }
 import ./street { Street }
 
-// The first street is followed by a sign such as &, and then at once by the second.
+// The first street is followed by a sign such as &, and then at once by the second. Two streets
+// that a place is between don't cross.
 spec fn leads_to(message: Message, first: Span, second: Span) -> Bool {
-  message.is_crossing(first.end) and second.start == first.end + 1
+  message.is_crossing(first.end)
+    and second.start == first.end + 1
+    and not message.follows_between(first.start)
 }
 
 pub spec fn crosses(message: Message, span: Span, other: Span) -> Bool {
@@ -24,9 +27,18 @@ pub spec fn share_district(streets: [Street], first: Size, second: Size) -> Bool
   streets.get(first)?.district_keys == streets.get(second)?.district_keys
 }
 
-// The span is crossed, and only by streets that are listed in this one's district and no other.
+// Returns whether the street that crosses the span may only be a place, as in "High St at school".
+pub fn may_be_place(message: Message, span: Span, other: Span) -> Bool {
+  other.lacks_type
+    and message.is_loose_sign(if other.start > span.end { span.end } else { other.end })
+}
+
+// The span is crossed by what can only be a street, and only by streets that are listed in this
+// one's district and no other.
 pub spec fn is_settled_on(message: Message, streets: [Street], span: Span, index: Size) -> Bool {
-  (any other in message.streets { crosses(message, span, other) })
+  (any other in message.streets {
+    crosses(message, span, other) and not may_be_place(message, span, other)
+  })
     and every other in message.streets {
       if crosses(message, span, other) {
         other.listed.size > 0 and every row in other.listed { share_district(streets, row, index) }
@@ -49,7 +61,9 @@ pub proof fn list_is_enough(
   index: Size,
 ) {
   require are_all_crossing(message, span, crossing)
-  claim is_settled_on(message, streets, span, index) == agree_on(streets, crossing, index)
+  claim is_settled_on(message, streets, span, index)
+    == (agree_on(streets, crossing, index)
+      and any other in crossing { not may_be_place(message, span, other) })
 }
 
 // Returns the streets that have a crossing's sign on one side, by that sign's position.
@@ -89,7 +103,10 @@ pub fn cross_streets(message: Message) -> List<List<Span>> {
 
     before = before_sign.get(span.start - 1) else []
     after = after_sign.get(span.end) else []
-    found.push(before + after)
+    found.push(
+      before.filter(first => not message.follows_between(first.start))
+        + after.filter(_ => not message.follows_between(span.start))
+    )
   }
 
   found

@@ -439,8 +439,10 @@ fn settle_street(edit message: Message, directory: Directory, forms: [Form], sta
     directory.omissions(form) > 0 and street.directions().has("East")
   })
 
+  lacks_type = message.tokens[start + size - 1].lacks_type
+    or forms.any(form => form.to < directory.streets[form.street].type_end)
   first = settle_directions(edit message, start, start + size, is_east)
-  message.mark_street(first, start + size, forms.map(form => form.street))
+  message.mark_street(first, start + size, forms.map(form => form.street), lacks_type)
 }
 
 // Returns whether it's a compass point that a listed street starts with, as in W 42nd St or E St.

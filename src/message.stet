@@ -28,6 +28,7 @@ pub data Span {
   end: Int,
   name_end: Int,       // Its end without any direction that was added to the name.
   listed: List<Size>,  // The streets of the list that it may be.
+  lacks_type: Bool,    // It was typed without the type that one of those has.
 }
 
 pub type Message {
@@ -229,6 +230,13 @@ pub fn Message.is_crossing(self, at: Int) -> Bool {
   }
 }
 
+// Returns whether a crossing's sign is one that may also lead to a place, as in "at school".
+pub fn Message.is_loose_sign(self, at: Int) -> Bool { @first_typed(at) is "at" | "@" | "/" }
+
+pub fn Message.follows_between(self, at: Int) -> Bool {
+  @last_typed(at - 1) is "between" | "btwn" or (@last_typed(at - 2), @key(at - 1)) is ("btwn", ".")
+}
+
 pub fn Message.is_letter(self, at: Int) -> Bool { @is_word(at) and @key(at).char_count() == 1 }
 
 // Returns whether it was typed as a name is: Ct, and not CT or ct.
@@ -367,7 +375,13 @@ pub fn Message.is_trailing_direction(self, at: Int) -> Bool {
 
 // Records a street, along with any direction of travel beside it, any compass point after it, and
 // the N of an N.W. before it.
-pub fn Message.mark_street(edit self, first: Int, name_end: Int, take listed: List<Size> = []) {
+pub fn Message.mark_street(
+  edit self,
+  first: Int,
+  name_end: Int,
+  take listed: List<Size> = [],
+  lacks_type: Bool = false,
+) {
   proved require 0 <= first < name_end <= @tokens.size
   claim @streets.last() is some(span)
     and @streets == (old self).streets + [span]
@@ -405,5 +419,5 @@ pub fn Message.mark_street(edit self, first: Int, name_end: Int, take listed: Li
   }
 
   if @key(end) != "&" and not shorthand.is_connector(@key(end)) { @end_phrase(end - 1) }
-  @streets.push(Span { start, end, name_end, listed })
+  @streets.push(Span { start, end, name_end, listed, lacks_type })
 }

@@ -162,6 +162,7 @@ fn replace_rest(message: Message, directory: Directory, glossary: Glossary) -> L
     // A taught Sixth Ave is found in "6th Ave", but the crew has to hear the 6.
     if is_beaten or has_number(message.tokens[start..span.name_end]) { continue }
     tokens[0].is_joined = message.is_joined(start)
+    tokens[tokens.size - 1].lacks_type = span.lacks_type
     proposals[start] = Replacement { size, tokens }
   }
 

@@ -15,6 +15,7 @@ pub data Token {
   is_joined: Bool,           // No space was typed before it.
   is_ordinal: Bool = false,  // It's a number that was typed with its ending, as 42nd is.
   has_stop: Bool = false,    // A full stop was typed after it, even if that's only spelling.
+  lacks_type: Bool = false,  // It ends a street that replaces another name, typed without its type.
   // It stands for the words of this entry of the station's shorthand.
   entry: Frozen<Entry>? = none,
 }
