@@ -234,7 +234,10 @@ fn is_right_half(message: Message, street: Street, form: Form, start: Size) -> B
 // back if it has the whole of their phrase, so these two say where a name may start and end.
 
 fn may_start_name(message: Message, at: Size) -> Bool {
-  is_unit = shorthand.unit(message.key(at)) is not none and not message.is_ordinal(at - 1)
+  // The floor of "2nd floor" ends its phrase, as does the U of "Apt U".
+  is_unit = shorthand.unit(message.key(at)) is not none
+    and not message.is_ordinal(at - 1)
+    and not (message.is_letter(at) and message.cues[at].role is :letters)
   opens_phrase =
     is_unit or message.is_ordinal(at) or (message.key(at), message.key(at + 1)) is ("w", "/")
   (message.is_open(at) or opens_phrase) and not message.is_number_letter(at)
@@ -344,10 +347,18 @@ fn readings(message: Message, directory: Directory, forms: [Form], start: Size) 
 }
 
 // Returns how many tokens are said as the street, which leaves out an Ext that may be a phone's.
-fn spoken_size(message: Message, forms: [Form], start: Size) -> Int? {
+fn spoken_size(message: Message, directory: Directory, forms: [Form], start: Size) -> Int? {
+  proved require every form in forms { is_name_typed(message.keys, directory.streets, form, start) }
+  claim if result is some(size) {
+    size > 0
+      and (any form in forms { size <= form.size() })
+      and every form in forms { directory.streets[form.street].name_start - form.from < size }
+  }
+
   size = try forms.map(form => form.size()).max()
-  is_ext_in_doubt =
-    message.may_be_phone_extension(start + size - 1) and forms.any(form => form.size() == size - 1)
+  is_ext_in_doubt = message.may_be_phone_extension(start + size - 1)
+    and forms.any(form => form.size() == size - 1)
+    and forms.all(form => directory.streets[form.street].name_start - form.from < size - 1)
   if is_ext_in_doubt { size - 1 } else { size }
 }
 
@@ -421,7 +432,7 @@ fn settle_street(edit message: Message, directory: Directory, forms: [Form], sta
     are_names_typed(message.keys, message.streets, directory.streets)
   }
 
-  size = spoken_size(message, forms, start) else return
+  size = spoken_size(message, directory, forms, start) else return
   for at in start..start + size {
     if not message.is_in_street(at) { message.reopen(at) }
   }

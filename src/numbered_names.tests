@@ -100,6 +100,12 @@ test "a listed name that's no more than a highway has its house, but no district
   }
 }
 
+test "a listed name can't start inside a unit's phrase" {
+  rows: [Str] = ["U St", "U St,Uptown", "Floor Rd", "Floor Rd,Uptown", "2 Rd", "2 Rd,Uptown"]
+  message = each("Apt U St Johns Rd", "2nd Floor Rd", "Mile 2 Rd")
+  expect said_with(rows, message) == said_with([], message)
+}
+
 test "a street whose type is Hwy doesn't take the number after it" {
   expect said_with(["Old Hwy"], "9 Old Hwy 4") == "number nine, Old Highway, four"
 }
