@@ -17,6 +17,7 @@ type Node {
 
 pub type Directory {
   pub readonly streets: List<Street> = [],
+  pub readonly marks: Set<Text> = Set(),  // The keys of the marks that any of them has.
   nodes: List<Node> = [Node {}],
   heard_as: Map<Text, List<Size>> = Map(),  // The streets that may be heard in each way.
   most_sounds: Size = 0,                    // No pronunciation or hearing is longer.
@@ -120,6 +121,7 @@ pub fn Directory.add_street(edit self, take street: Street) {
   longest = hearings.map(heard => heard.size).max() else panic("a name is heard as it is")
   @most_sounds = max(@most_sounds, max(street.pronunciation().size, longest))
   file_under(edit @heard_as, hearings, index)
+  for mark in street.marks { @marks.add(mark.key) }
   @streets.push(street)
   for form in forms_of(@streets[index], index) { @add(form) }
 }

@@ -37,16 +37,29 @@ fn follows_house(message: Message, at: Size) -> Bool {
 // "12 Capt. Cook Dr" or "Oak Hl. Rd".
 fn may_have_stop(message: Message, at: Size, is_first: Bool) -> Bool {
   if is_first {
-    follows_house(message, at)
+    not message.is_cardinal(at) and follows_house(message, at)
   } else {
     shorthand.long_form(message.key(at)) is not none
   }
 }
 
+// Few messages have a mark that could be a name's, and the rest needn't be searched.
+fn has_likely_mark(message: Message, directory: Directory) -> Bool {
+  for at, key in message.keys {
+    is_stop = key == "."
+      and at > 0
+      and [true, false].any(is_first => may_have_stop(message, at - 1, is_first))
+    if is_stop or directory.marks.has(key) { return true }
+  }
+
+  false
+}
+
 // Returns the tokens that the form covers, with any marks that the list has at its ends. It's none
 // if any other mark parts its words, which are at `places`.
 fn extent(message: Message, street: Street, form: Form, places: [Size]) -> (Int, Int)? {
-  proved require places.size == form.size()
+  proved require places.size == form.size() and every at in places { at < message.tokens.size }
+  claim if result is some((start, end)) { 0 <= start and end <= message.tokens.size }
 
   for offset in 1..places.size {
     word = places[offset - 1]
@@ -90,7 +103,7 @@ fn find_names(message: Message, directory: Directory) -> List<Bool> {
       if form.size() == 1 and directory.is_bare(form) { continue }
       words = places[first..first + form.size()]
       (start, end) = extent(message, directory.streets[form.street], form, words) else continue
-      is_in_name[start..end].fill(true)
+      for at in start..end { is_in_name[at] = true }
     }
   }
 
@@ -103,7 +116,10 @@ pub fn drop(take typed: List<Token>, directory: Directory, glossary: Glossary) -
   claim numbers_in(result) == numbers_in(old typed)
 
   if typed.all(token => token.content is not :mark(_)) { return typed }
-  is_in_name = find_names(with_labels_settled(typed, glossary), glossary.extend(directory))
+  message = with_labels_settled(typed, glossary)
+  extended = glossary.extend(directory)
+  if not has_likely_mark(message, extended) { return typed }
+  is_in_name = find_names(message, extended)
   var tokens = List<Token>(), follows_mark = false
   for at, token in typed {
     invariant numbers_in(tokens) == numbers_in(typed[..at])

@@ -77,6 +77,8 @@ test "a full stop that the list doesn't have only joins a name straight after a 
 
   expect said("12 Park Hill. Rd") == "number one two, Park Hill, Road"
 
+  expect said_with(["12th St"], "4 12. St Johns Rd") == said_with([], "4 12. St Johns Rd")
+
   unlisted = town.filter(row => not row.starts_with("Park"))
   for message in [
     "Park. Hill Rd",

@@ -60,3 +60,16 @@ timeout 60 "$PROGRAM" streets.csv --shorthand shorthand.csv < listed > speech
 tr '\n' ' ' < taught > long
 timeout 60 "$PROGRAM" streets.csv --shorthand shorthand.csv < long > speech
 [ "$(grep -o 'Main Street, spelled M A I N, in Northside, space four' speech | wc -l)" -eq 24980 ]
+
+# Each name here has a mark, a short form or a number that the other rules would part it at.
+{
+  cat streets.csv
+  printf '%s,Docks\n' 'Gen. Lee Ave' 'Oak Plaza' 'Hwy 9 Frontage Rd' 'Capt Cook Dr'
+} > named.csv
+awk 'BEGIN {
+  for (i = 0; i < 25000; i++) printf "Gen. Lee Ave, Oak Plz, Hwy 9 Frontage Rd, 4 Capt. Cook Dr, "
+  print ""
+}' > long
+timeout 60 "$PROGRAM" named.csv < long > speech
+names='Gen Lee Avenue, Oak Plaza, Highway nine Frontage Road, number four, Capt Cook Drive'
+[ "$(grep -o "$names" speech | wc -l)" -eq 25000 ]
