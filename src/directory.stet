@@ -219,12 +219,13 @@ pub fn Directory.forms_at(self, keys: [Text]) -> List<Form> {
     is_form_of(@streets, form) and starts_with_words(keys, keys_of(@streets, form))
   }
 
+  claim never panics
+
   var forms = List<Form>(), nodes: List<Size> = [0]
   for at, key in keys {
+    invariant every node in nodes { node < @nodes.size }
     invariant every node in nodes {
-      node < @nodes.size
-        and @nodes[node].path.size == at
-        and starts_with_words(keys, @nodes[node].path)
+      @nodes[node].path.size == at and starts_with_words(keys, @nodes[node].path)
     }
 
     invariant every form in forms {
