@@ -24,8 +24,8 @@
     district.
 11. A cross street only changes the districts that follow a street, and no other word or spelling.
 12. A street that's at no crossing never has its district chosen by another street.
-13. A listed street sounds the same whether the list shortens Plaza, Extension and the like or writes
-    them out.
+13. A listed street sounds the same whether the list shortens Plaza, Extension and the like or
+    writes them out.
 14. A street that I type after a house number, just as the list has it, is found, whatever marks or
     numbers its name has.
 
@@ -145,10 +145,11 @@
   Road". That street is spelled, and given its districts, as any other is.
 - Rule 7 goes before rule 14, so a name that's listed as "Lot W" isn't found in "12 Lot W".
 - A fraction or a decimal point in a listed name is a part of its number. It's said, and it has to
-  be typed, so 5½ St isn't 5th St. Any other listed mark but & and / is read as a space, even between
-  two numbers.
+  be typed, so 5½ St isn't 5th St. Any other listed mark but & and / is read as a space, even
+  between two numbers.
 - A full stop after a name's first word is also skipped if a compass point follows the house number,
-  as in "12 N Capt. Cook Dr". So is one after Hl or the like later in a name, as in "Oak Hl. Rd".
+  as in "12 N Capt. Cook Dr", but not if that word is a plain number. So is one after Hl or the like
+  later in a name, as in "Oak Hl. Rd".
 - Plz and the like count anywhere in a name. One that's all of a name typed without its type has to
   be capitalized, so "2 mnr injuries" aren't on Manor Rd. CV, HL or VW is initials if it opens a
   listed name that has small letters, as in HL Smith Rd.
@@ -200,7 +201,8 @@
   written in full, on a street with no other half, is a part of its name.
 - Whether capitals stand out goes by the message as it was typed, and not by the file.
 - MLK Boulevard repeats MLK Blvd if both are streets. Willow Dr is listed if any half of it is.
-- Pine Plz doesn't repeat Pine Plaza, and a row that gives Oak Plz for a listed Oak Plaza is ignored.
+- Pine Plz doesn't repeat Pine Plaza, and a row that gives Oak Plz for a listed Oak Plaza is
+  ignored.
 - N.W. and "north west" are compass points, so they can't be taught. A type that's often a plain
   word, such as Bypass or Walk, can.
 - A shorthand file with no first row is refused, since its columns are missing.

@@ -27,10 +27,13 @@ listed name has them. Any other word between a number and a street may be taken 
 name, so `2 dogs Main St` is heard as house 2 of a street whose district is unknown. A comma before
 the street prevents this: `2 dogs, Main St`.
 
+A listed street may have any word before a number in its name, as Mile 2 Rd and Hwy 9 Frontage Rd
+do. One that's no more than a numbered highway gets no district.
+
 A street may be typed with or without the marks that the list gives it, as in `Gen. Lee Ave`.
 Straight after a house number, its first word may have a full stop even if the list has none:
-`12 Capt. Cook Dr`. Any other comma or full stop parts two names, unless it ends a known short form,
-so `in park. Hill Rd` isn't Park Hill Rd.
+`12 Capt. Cook Dr`. Any other comma or full stop parts two names, so `in park. Hill Rd` isn't Park
+Hill Rd. One that only marks an abbreviation doesn't, as in `St. Johns Rd` or `Oak Hl. Rd`.
 
 A compass point that may be a part of other shorthand is read as a letter, and the crew gets the
 districts of both halves. That includes `Willow Dr S / chest pain`, which looks like
@@ -85,8 +88,8 @@ is refused, since it means a failed export.
 These short forms are known in a street's name, in the list and in a message. **Write out any
 other,** in both, or the street may be taken for a shorter one and get its district.
 
-- Types: Aly, Av, Ave, Blvd, Cir, Cl, Cres, Crt, Ct, Dr, Expy, Fwy, Gdns, Gr, Grv, Hwy, Ln, Pde, Pkwy,
-  Pl, Rd, Sq, St, Tce, Ter, Terr, Tpke, Trl and Wy.
+- Types: Aly, Av, Ave, Blvd, Cir, Cl, Cres, Crt, Ct, Dr, Expy, Fwy, Gdns, Gr, Grv, Hwy, Ln, Pde,
+  Pkwy, Pl, Rd, Sq, St, Tce, Ter, Terr, Tpke, Trl and Wy.
 - Compass points, the titles Dr, Ft, Mt, St and Ste, and Crk, Ctr, Hosp, Hts, Jct, Jr, Mr, Mrs, Mtn,
   Rte, Sch, Stn and Xing.
 - Only where a listed street has the word: Bnd, Byp, Cv, Ext, Gln, Hl, Holw, Lndg, Mdw, Mnr, Plz,
@@ -96,8 +99,8 @@ other,** in both, or the street may be taken for a shorter one and get its distr
 Before a number, Ext may be a phone's. If Ash St and Ash St Extension are both listed,
 `12 Ash St ext 204` gets the districts of both. Type `Extension` to choose that street.
 
-A single letter or Ct that ends a district's name is read as letters, as in Zone E or Hartford CT, so
-write out East or Court if that's meant. N Docks is "North Docks".
+A single letter or Ct that ends a district's name is read as letters, as in Zone E or Hartford CT,
+so write out East or Court if that's meant. N Docks is "North Docks".
 
 The list is taken to be complete. With no house number, `Spring Hill Rd` can't be told from
 `smoke Hill Rd`, so if only Hill Rd is listed, both are taken for it and may get its district.
@@ -148,7 +151,8 @@ The whole file is refused, with the line and the reason, if:
 - `typed` repeats an earlier row's, or is only a street type or a compass point;
 - the meaning of a word, unit or label has an abbreviation with two meanings, such as St. Single
   letters, as in "E R", are fine;
-- a `street` row's `said` isn't listed, or its `typed` is.
+- a `street` row's `said` isn't listed, or its `typed` is, unless it's only Oak Plz for Oak Plaza or
+  the like.
 
 So a street that's listed as 5th Ave has to be written Fifth Ave here.
 
@@ -175,13 +179,13 @@ These two are proved of the line that's written, whatever the station has taught
 The rest are about what the program chooses to say, and they share these gaps:
 
 - **Finding the streets is only tested.** That includes keeping every row of the list, where a name
-  starts and ends, and which listed streets it may be. A street that's missed may get no spelling,
-  or the district of a shorter name inside its own, and a crossing may pass that district on.
-  REVIEWS.md has examples.
+  starts and ends, which listed streets it may be, and rules 13 and 14. A street that's missed may
+  get no spelling, or the district of a shorter name inside its own, and a crossing may pass that
+  district on. REVIEWS.md has examples.
 - **The wording is only tested,** as in "spelled M A I N, in Northside". That includes how a
   district's name is said, and any abbreviation in it.
-- **Replacing a station's shorthand is only tested.** The proofs start from the message as it is
-  after that.
+- **Dropping a listed name's marks and replacing a station's shorthand are only tested.** The proofs
+  start from the message as it is after that.
 
 Within those limits:
 
@@ -192,16 +196,18 @@ Within those limits:
 - **Spelling (4).** If a listed street is found, and a different one has a like pronunciation, it's
   spelled and given the district of every street that it may be. The districts are only left out if
   one was typed after it, and only a crossing narrows them. Seeing that a district was typed, which
-  streets count as different, and spelling an unlisted street are only tested.
+  streets count as different, both districts for `Ash St ext 204`, and spelling an unlisted street
+  are only tested.
 - **Districts (5).** A street is only given the districts of listed streets whose name was typed
   there, so Main St never gets Maine St's. A listed street isn't matched if another type or compass
   point was found in place of its own, as Oak Ave has for Oak St. Finding the compass point, and
   what each abbreviation may stand for, are only tested.
-- **Crossings (5, 11, 12).** A street's districts are narrowed to one just when it's crossed, and
-  every street that crosses it is listed in that one of them and no other. So a crossing never adds
-  a district, leaves none, drops one that a cross street is listed in, or changes the spelling.
-  Which words make a crossing, that a numbered highway settles nothing, and that the rest of the
-  line stays the same are only tested.
+- **Crossings (5, 11, 12).** A street's districts are narrowed to one just when it's crossed by a
+  street that can't be a place, and every street that crosses it is listed in that one of them and
+  no other. So a crossing never adds a district, leaves none, drops one that a cross street is
+  listed in, or changes the spelling. Which words make a crossing or follow "between", which streets
+  may be places, that a numbered highway settles nothing, and that the rest of the line stays the
+  same are only tested.
 - **Compass points (7).** A letter that's found to be a part of other shorthand is never said as a
   compass point, or matched with a listed one. The S of 80's, or a letter in a pair such as s/p, is
   always found. Finding the others, as in s/sx, "n & v", "Tower N", S4 or "S of", is only tested. So
@@ -233,8 +239,11 @@ src/houses.tests draws the parts of a message before a slash, and src/between_st
 each compass point between two streets. src/taught.tests compares a taught unit with Apt and a label
 with "priority", and src/other_names.tests compares another name with the same name listed.
 src/crossings.tests draws chains of streets, and compares their districts with a plain model.
+src/short_forms.tests compares each short form with its word, src/name_marks.tests a name with and
+without drawn marks, and src/numbered_names.tests draws names that have to be found after a house.
 
 ## The code
 src/announce.stet runs the rules in order, and is the place to start. The words that they know are
-in src/shorthand.stet, and src/taught.stet replaces a station's own before they run. src/crew.stet
-says what the proofs take a crew to hear. NOTES.md has the open questions, and the smaller rules.
+in src/shorthand.stet. Before they run, src/name_marks.stet drops the marks of listed names, and
+src/taught.stet replaces a station's own shorthand. src/crew.stet says what the proofs take a crew
+to hear. NOTES.md has the open questions, and the smaller rules.

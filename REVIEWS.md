@@ -1,5 +1,8 @@
 # Reviews
 
+Bugs 1, 3, 4, 7 and 9 have since been fixed, as have `at school`, `between` and `5½ St`. Bugs 2, 5,
+6, 8, 10 and 11 are open.
+
 ## 2027-01-07, of commit 9749d36
 I read the code, and ran the built program on about 350 hand-written messages: crossings, halves,
 units, highways and taught entries. I also listed about 90 street names and 40 district names as
