@@ -288,6 +288,7 @@ fn settled_aside(message: Message, directory: Directory, span: Span, crossing: [
       == (crossings.agree_on(directory.streets, crossing, index)
         and any other in crossing { not may_be_place(message, span, other) })
   } by {
+    // The list has all of its cross streets, so it can stand in for the whole message.
     crossings.list_is_enough(message, directory.streets, span, crossing, index)
   }
 
