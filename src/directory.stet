@@ -18,6 +18,7 @@ type Node {
 pub type Directory {
   pub readonly streets: List<Street> = [],
   pub readonly marks: Set<Text> = Set(),  // The keys of the marks that any of them has.
+  pub readonly most_words: Size = 0,      // None of them has more.
   nodes: List<Node> = [Node {}],
   heard_as: Map<Text, List<Size>> = Map(),  // The streets that may be heard in each way.
   most_sounds: Size = 0,                    // No pronunciation or hearing is longer.
@@ -122,6 +123,7 @@ pub fn Directory.add_street(edit self, take street: Street) {
   @most_sounds = max(@most_sounds, max(street.pronunciation().size, longest))
   file_under(edit @heard_as, hearings, index)
   for mark in street.marks { @marks.add(mark.key) }
+  @most_words = max(@most_words, street.words.size)
   @streets.push(street)
   for form in forms_of(@streets[index], index) { @add(form) }
 }

@@ -106,6 +106,25 @@ test "a listed name can't start inside a unit's phrase" {
   expect said_with(rows, message) == said_with([], message)
 }
 
+test "two letters that a mark joins in a name aren't its compass points" {
+  for (name, speech) in [
+    ("E-W Hwy", "E W Highway"),
+    ("Elm W-W", "Elm W W, spelled E L M"),
+    ("Elm A-N", "Elm A N, spelled E L M"),
+    ("Elm&N-W", "Elm and N W, spelled E L M"),
+    ("Elm-N-W, N", "Elm N W North, spelled E L M"),
+    ("N W&M Rd", "North W and M Road"),
+  ] {
+    expect said_in_two_districts(name, "12 {name}")
+      == "number one two, {speech}, in Northside or Uptown"
+  }
+}
+
+test "a listed name keeps its compass point however many words and marks it has" {
+  name = "2/2 & Elm & Oak & Gate W"
+  expect said_in_two_districts(name, "12 {name}").ends_with("G A T E, in Northside or Uptown")
+}
+
 test "a street whose type is Hwy doesn't take the number after it" {
   expect said_with(["Old Hwy"], "9 Old Hwy 4") == "number nine, Old Highway, four"
 }

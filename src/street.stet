@@ -48,19 +48,31 @@ fn name_word(word: Str, key: Str, is_first: Bool, next: Str?) -> Text? {
   if key.size > 1 and shorthand.meanings(key) is [meaning] { meaning } else { none }
 }
 
-// The letters of "S&W Rd", "E-Z Way" and "Pier 9W" are a part of the name.
+// Returns whether it and the next token are two letters that touch, as in N.W. or E-Z.
+fn starts_joined_letters(name: [Token], at: Int) -> Bool {
+  first = name.get(at) else return false
+  second = name.get(at + 1) else return false
+  second.is_joined and [first, second].all(token => token.content is :word(word) and word.size == 1)
+}
+
+fn starts_joined_point(name: [Token], at: Int) -> Bool {
+  starts_joined_letters(name, at)
+    and shorthand.double_point(name[at].key(), name[at + 1].key()) is not none
+}
+
+// The letters of "S&W Rd", "E-Z Way", "E-W Hwy" and "Pier 9W" are a part of the name. Those of N.W.
+// are judged together, as they are in a message.
 fn is_compass_point(name: [Token], at: Size) -> Bool {
   key = name[at].key()
   if not shorthand.is_compass_letters(key) { return shorthand.direction(key) is not none }
-  is_tied_to_previous = name.get(at - 1) is some(previous)
-    and (previous.content is :mark(_) or (previous.content is :number(_) and name[at].is_joined))
-  is_tied_to_next = name.get(at + 1) is some(next)
+  first = if starts_joined_point(name, at - 1) { at - 1 } else { at }
+  last = if starts_joined_point(name, at) { at + 1 } else { at }
+  is_tied_to_previous = name.get(first - 1) is some(previous)
+    and (previous.content is :mark(_) or (previous.content is :number(_) and name[first].is_joined))
+  is_tied_to_next = name.get(last + 1) is some(next)
     and (next.content is :mark(_)
-      or (next.is_joined
-        and next.content is :word(word)
-        and word.size == 1
-        and shorthand.direction(next.key()) is none))
-  not is_tied_to_previous and not is_tied_to_next
+      or (next.is_joined and next.content is :word(word) and word.size == 1))
+  not is_tied_to_previous and not starts_joined_letters(name, first - 1) and not is_tied_to_next
 }
 
 // Returns the token with Plaza in place of Plz, and so on. The HL of "HL Smith Rd" is initials.
@@ -115,11 +127,16 @@ pub fn of_tokens(name: [Token], district: Str) -> Street? {
     type_end -= 1
   }
 
+  // If a third compass letter follows N.W., both of its letters stay in the name.
+  if type_end == keys.size - 2 and starts_joined_point(typed, type_end - 1) { type_end += 1 }
+
   has_type = type_end > 1 and shorthand.street_type(keys[type_end - 1]) is not none
   name_end = if has_type { type_end - 1 } else { type_end }
   name_start = if name_end == 1 or not is_compass_point(typed, 0) {
     0
-  } else if name_end > 2 and shorthand.double_point(keys[0], keys[1]) is not none {
+  } else if name_end > 2
+      and shorthand.double_point(keys[0], keys[1]) is not none
+      and is_compass_point(typed, 1) {
     2
   } else {
     1

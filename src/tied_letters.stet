@@ -7,8 +7,6 @@ import ./message { Message }
 import ./shorthand
 import ./street_context
 
-const max_listed_words = 8  // How far back to look for the start of a listed name.
-
 // These only separate the parts of a message.
 fn is_punctuation(key: Str) -> Bool {
   key is "," | ";" | ":" | "." | "!" | "?" | "-" | "@" | "(" | ")" | "[" | "]" | "\"" | "“" | "”"
@@ -70,7 +68,7 @@ fn ends_street(message: Message, directory: Directory, at: Int) -> Bool {
 
 // Returns the size of the longest listed name that ends here, which is 0 if none does.
 fn listed_name_size(message: Message, directory: Directory, at: Int) -> Int {
-  for start in max(at + 1 - max_listed_words, 0)..=at {
+  for start in max(at + 1 - directory.most_words, 0)..=at {
     size = at + 1 - start
     if names_at(message, directory, start).any(form => form.size() == size) { return size }
   }
