@@ -1,13 +1,5 @@
 # Notes
 
-## Open questions
-- **Is High St settled in "Station Rd & High St at school"?** The school settles nothing, but the
-  ticket doesn't say whether it stops Station Rd from doing so. We assume that High St is settled
-  only if School Rd has the same one district as Station Rd.
-- **Should a listed name that's only a highway, such as Hwy 9 or Old Route 66, get its districts?**
-  Rule 14 could be read that way. We assume not, since a numbered highway has never had one. Its
-  house is named, and Hwy 9 Frontage Rd does get them.
-
 ## Rules that must always hold
 1. The crew hears every digit that I typed, once and in the order that I typed it.
 2. A house number never runs into a unit number: there's a word between any two numbers. This and
@@ -87,7 +79,9 @@
   Kings St. Ave B is compared as B.
 - Up to the 99th, a street is the same in words as in digits: Twenty First St is 21st St. Only
   ordinals are, so Seven Mile Rd isn't 7 Mile Rd.
-- A title, a single letter or a number isn't spelled. A numbered highway never gets a district.
+- A title, a single letter or a number isn't spelled.
+- A numbered highway never gets a district, even if it's listed, as Hwy 9 or Old Route 66 may be.
+  Its house is still named. A longer name, such as Hwy 9 Frontage Rd, does get its districts.
 - If a street may be in several districts, all are said, joined by "or", unless a crossing settles
   it. If one of them was typed straight after the street, none is added, even at a crossing, unless
   it's only a number or a letter, or may open a longer name, as in Eastfield Hospital.
@@ -165,6 +159,8 @@
 - A street that may be in several districts gets just one of them, if each street that crosses it is
   listed in that one and no other. The compass point of each counts, but none is added.
 - "High St & Main St" gets all of High St's districts if the list doesn't have it in Main St's.
+- A place settles nothing by itself, but still has to agree: in "Station Rd & High St at school",
+  High St is only settled if School Rd has the same one district as Station Rd.
 - "High St NB at Church St" is a crossing, since that NB is said as a part of the street. One in
   front isn't, so "High St at NB Church St" is no crossing.
 - Another name that's typed without its type settles nothing across "at", @ or /, as a listed one
