@@ -5,6 +5,7 @@ import ./directory { Directory }
 import ./glossary { Glossary }
 import ./highways
 import ./houses
+import ./letter_pairs
 import ./listed_streets
 import ./marks
 import ./message { Cue, Message, ends_number }
@@ -16,9 +17,30 @@ import ./street_context
 import ./taught
 import ./tied_letters
 import ./tokens { Digits, Token }
+import ./units
 import ./words
 
-// The surer rules go first, and each leaves alone what an earlier one has settled.
+// These next two run the rules. The surer ones go first, and each leaves alone what an earlier one
+// has settled.
+
+// Runs the rules as far as the street list. It's a step of its own so that a station's shorthand
+// can ask which words the list would take.
+pub fn find_listed_streets(typed: [Token], directory: Directory) -> Message {
+  claim result.tokens == typed
+  claim listed_streets.are_names_typed(result.keys, result.streets, directory.streets)
+  claim every at in 0..typed.size {
+    if tied_letters.is_plainly_tied(result, at) { result.is_tied(at) }
+  }
+
+  var message = Message.new(copy typed)
+  tied_letters.find(edit message, directory)
+  marks.settle_with(edit message)
+  letter_pairs.settle(edit message, directory)
+  units.settle(edit message)
+  listed_streets.settle(edit message, directory)
+  message
+}
+
 fn choose_cues(typed: [Token], directory: Directory, do_capitals_stand_out: Bool) -> Message {
   claim result.tokens == typed
 
@@ -39,7 +61,7 @@ fn choose_cues(typed: [Token], directory: Directory, do_capitals_stand_out: Bool
     if words.opens_code(result, at) { result.cues[at].opens_number }
   }
 
-  var message = listed_streets.find(typed, directory)
+  var message = find_listed_streets(typed, directory)
   highways.settle(edit message, directory)
   street_context.settle(edit message)
   houses.settle(edit message)

@@ -3,15 +3,10 @@
 import ./directory { Directory, Form, is_form_of, keys_of, starts_with_words }
 import ./highways
 import ./houses
-import ./letter_pairs
-import ./marks
 import ./message { Message, Role, Span }
 import ./shorthand
 import ./street { Street }
 import ./street_context
-import ./tied_letters
-import ./tokens { Token }
-import ./units
 
 // The form is a fair reading of the tokens at `start`.
 spec fn is_match(message: Message, directory: Directory, form: Form, start: Size) -> Bool {
@@ -467,7 +462,7 @@ fn opens_listed_street(message: Message, directory: Directory, at: Size) -> Bool
     and rival_forms(message, directory, name).any(form => form.from > 0)
 }
 
-fn settle(edit message: Message, directory: Directory) {
+pub fn settle(edit message: Message, directory: Directory) {
   proved require message.streets.is_empty()
   claim are_names_typed(message.keys, message.streets, directory.streets)
 
@@ -504,23 +499,6 @@ fn settle(edit message: Message, directory: Directory) {
       settle_street(edit message, directory, after_title + others, last + 1)
     }
   }
-}
-
-// Returns a message with its listed streets settled, after the rules that are surer than the list.
-pub fn find(typed: [Token], directory: Directory) -> Message {
-  claim result.tokens == typed
-  claim are_names_typed(result.keys, result.streets, directory.streets)
-  claim every at in 0..typed.size {
-    if tied_letters.is_plainly_tied(result, at) { result.is_tied(at) }
-  }
-
-  var message = Message.new(copy typed)
-  tied_letters.find(edit message, directory)
-  marks.settle_with(edit message)
-  letter_pairs.settle(edit message, directory)
-  units.settle(edit message)
-  settle(edit message, directory)
-  message
 }
 
 // Returns the streets that begin at `at`, with a word that the street before may want too.

@@ -1,13 +1,10 @@
-import ./marks
+import ./announce { find_listed_streets }
 import ./sample { directory_of, said_with }
 import ./tokens
 
 // Returns the rows that each street in the message was matched with.
 fn matched(rows: [Str], line: Str) -> List<List<Size>> {
-  var message = Message.new(tokens.read(line))
-  marks.settle_with(edit message)
-  settle(edit message, directory_of(rows))
-  message.streets.map(span => span.listed)
+  find_listed_streets(tokens.read(line), directory_of(rows)).streets.map(span => span.listed)
 }
 
 test "the list settles what context alone can't" {

@@ -1,8 +1,8 @@
 // Finds a station's shorthand in a message, before the program's own rules read it. An entry
 // becomes one token that carries its meaning, and another name for a street becomes its real one.
+import ./announce { find_listed_streets }
 import ./directory { Directory }
 import ./glossary { Entry, Glossary }
-import ./listed_streets
 import ./message { Message, Span }
 import ./tokens { Token, numbers_in }
 import ./typed_names { Name }
@@ -140,7 +140,7 @@ fn replace_rest(message: Message, directory: Directory, glossary: Glossary) -> L
   claim numbers_in(result) == numbers_in(message.tokens)
 
   extended = glossary.extend(directory)
-  spans = listed_streets.find(message.tokens, extended).streets
+  spans = find_listed_streets(message.tokens, extended).streets
   listed = listed_sizes(message, directory, spans)
   var proposals = List.filled_by(message.tokens.size, at => {
     entries = entries_at(message, glossary, at)

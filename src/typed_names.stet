@@ -1,7 +1,7 @@
 // Finds the words of a message that belong to a street's name, so that the station's shorthand can
 // leave them alone.
+import ./announce { find_listed_streets }
 import ./directory { Directory, Form }
-import ./listed_streets
 import ./message { Message, Span }
 import ./shorthand
 
@@ -62,7 +62,7 @@ pub fn inside(message: Message, directory: Directory, span: Span) -> List<Name> 
 pub fn found(message: Message, directory: Directory) -> List<Name> {
   claim are_in(message, result)
 
-  spans = listed_streets.find(message.tokens, directory).streets
+  spans = find_listed_streets(message.tokens, directory).streets
   spans.flat_map(span => inside(message, directory, span))
 }
 
