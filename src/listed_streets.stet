@@ -4,6 +4,7 @@ import ./directory { Directory, Form, is_form_of, keys_of, starts_with_words }
 import ./highways
 import ./houses
 import ./message { Message, Role, Span }
+import ./numbered_names
 import ./shorthand
 import ./street { Street }
 import ./street_context
@@ -165,7 +166,8 @@ fn is_bare_street(message: Message, directory: Directory, start: Size, end: Size
   // Mile 2 Rd may be listed, but "Hwy 9 mile 2" isn't on it.
   has_house = street_context.has_house(message, start)
     and message.number_ending_at(start - 1) is some(number)
-    and (houses.may_be_house(message, number) or not has_claimed_number(message, start, end))
+    and (houses.may_be_house(message, number)
+      or not numbered_names.has_claimed_number(message, start, end))
   opens_with_house = has_house and (start == 1 or (start == 2 and message.is_number_letter(1)))
   is_complete =
     not street_context.is_name(message, end) or shorthand.is_incident_word(next) or is_crossed_after
@@ -225,76 +227,14 @@ fn is_right_half(message: Message, street: Street, form: Form, start: Size) -> B
     or directions_beside(message, start, start + form.size()).all(typed => directions.has(typed))
 }
 
-// A listed name may have words that an earlier rule has settled, as Lot 5 Rd has. It takes them
-// back if it has the whole of their phrase, so these two say where a name may start and end.
-
-fn may_start_name(message: Message, at: Size) -> Bool {
-  // The floor of "2nd floor" ends its phrase, as does the U of "Apt U".
-  is_unit = shorthand.unit(message.key(at)) is not none
-    and not message.is_ordinal(at - 1)
-    and not (message.is_letter(at) and message.cues[at].role is :letters)
-  opens_phrase =
-    is_unit or message.is_ordinal(at) or (message.key(at), message.key(at + 1)) is ("w", "/")
-  (message.is_open(at) or opens_phrase) and not message.is_number_letter(at)
-}
-
-fn may_end_name(message: Message, start: Size, last: Int) -> Bool {
-  if message.is_open(last) { return true }
-  is_number = message.number_ending_at(last) is some(number) and not message.is_ordinal(number)
-  is_floor = message.is_ordinal(last - 1) and shorthand.unit(message.key(last)) is not none
-  is_unit_letter = message.is_letter(last) and shorthand.unit(message.key(last - 1)) is not none
-  last > start
-    and (is_number or is_floor or is_unit_letter or message.starts_letter_pair(last - 2))
-    and not (message.is_joined(last + 1) and not message.is_open(last + 1))
-}
-
-// Returns whether no other rule has a better claim to the form's tokens.
-fn is_free(message: Message, form: Form, start: Size) -> Bool {
-  proved require start + form.to - form.from <= message.keys.size
-
-  last = start + form.size() - 1
-  is_own_type = last > start and shorthand.street_type(message.key(last)) is "Highway"
-  may_end_name(message, start, last)
-    and (is_own_type or not highways.starts_highway(message, last))
-    and not highways.is_all_highway(message, start, last + 1)
-}
-
-// Returns whether a number among these tokens is also a unit's, a label's or a highway's.
-fn has_claimed_number(message: Message, start: Size, end: Size) -> Bool {
-  for at in start..end {
-    if not message.is_open(at) or highways.starts_highway(message, at) { return true }
-  }
-
-  false
-}
-
-// Returns whether a number with no ordinal ending names a street. In "12 Ave C", it's a house's if
-// Ave C is listed.
-fn is_street_number(message: Message, directory: Directory, at: Size) -> Bool {
-  is_street_due = street_context.has_house(message, at)
-    or message.is_leading_direction(at - 1)
-    or (shorthand.is_crossing(message.last_typed(at - 1)) and message.is_in_street(at - 2))
-  is_street_next = message.is_open(at + 2)
-    and directory.forms_at(message.keys_from(at + 1)).any(form => form.size() > 1)
-  street_context.may_be_street_number(message, at) and (is_street_due or not is_street_next)
-}
-
 // Returns whether the form, whose words were typed at `start`, is the street that's meant there.
 fn fits(message: Message, directory: Directory, form: Form, start: Size) -> Bool {
   proved require has_room(message, directory, form, start)
 
   street = directory.streets[form.street]
   end = start + form.size()
-
-  // The list's 5th or Fifth may be typed as 5, but so may a house.
-  first = street.words[form.from].token
-  if message.is_cardinal(start)
-      and (first.is_ordinal or first.content is :word(_))
-      and not is_street_number(message, directory, start) {
-    return false
-  }
-
-  is_free(message, form, start)
+  not numbered_names.takes_house_number(message, directory, form, start)
+    and numbered_names.is_free(message, form, start)
     and is_right_half(message, street, form, start)
     and not street_context.is_inside_longer_name(message, start, end)
     and (not directory.is_bare(form) or is_bare_street(message, directory, start, end))
@@ -360,7 +300,7 @@ fn spoken_size(message: Message, directory: Directory, forms: [Form], start: Siz
 fn best_forms(message: Message, directory: Directory, start: Size) -> List<Form> {
   claim every form in result { is_match(message, directory, form, start) }
 
-  if not may_start_name(message, start) { return [] }
+  if not numbered_names.can_start_at(message, start) { return [] }
   var forms = List<Form>()
   for form in directory.forms_at(message.keys_from(start)) {
     if fits(message, directory, form, start) { forms.push(form) }
@@ -508,7 +448,7 @@ fn rival_forms(message: Message, directory: Directory, at: Size) -> List<Form> {
   forms = directory.forms_at(message.keys_from(at)).filter(form => {
     form.size() > 1
       and not directory.is_bare(form)
-      and is_free(message, form, at)
+      and numbered_names.is_free(message, form, at)
       and is_right_half(message, directory.streets[form.street], form, at)
       and not street_context.runs_into_type(message, at + form.size())
   })
