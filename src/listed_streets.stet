@@ -1,8 +1,8 @@
 // Finds the streets of the local list in a message, and lets the list settle their abbreviations.
 // A match decides which district the crew hears, so one that may be another street is refused.
+import ./bare_names
 import ./directory { Directory, Form, is_form_of, keys_of, starts_with_words }
 import ./highways
-import ./houses
 import ./message { Message, Role, Span }
 import ./numbered_names
 import ./shorthand
@@ -126,57 +126,6 @@ fn splits_double_point(message: Message, street: Street, form: Form, start: Size
   splits_first or splits_last
 }
 
-// A name without its type needs a house number or a crossing, or else "at school" is School Rd.
-fn is_bare_street(message: Message, directory: Directory, start: Size, end: Size) -> Bool {
-  key = message.key(start)
-  next = message.key(end)
-
-  // Block Rd may be listed, but "100 block of Oak St" isn't on it, as "12 Block Apt 4" is.
-  is_measure = message.is_measure(start) and (start > 1 or message.is_open(end))
-
-  // Grove St may be listed, but "Pine Grove & Oak St" isn't on it.
-  is_type = shorthand.street_type(key) is not none
-    and street_context.is_name(message, start - 1)
-    and not shorthand.is_incident_word(message.key(start - 1))
-    and shorthand.direction(message.key(start - 1)) is none
-
-  // Manor Rd may be listed, but "2 mnr injuries" aren't on it.
-  is_other_shorthand = shorthand.long_form(key) is not none
-    and (not message.is_capitalized(start) or message.may_be_phone_extension(start))
-  is_too_plain = end == start + 1
-    and (message.is_letter(start)
-      or message.is_cardinal(start)
-      or is_measure
-      or is_type
-      or is_other_shorthand
-      or shorthand.is_connector(key)
-      or shorthand.is_incident_word(key)
-      or shorthand.direction(key) is not none)
-  if is_too_plain
-      or shorthand.street_type(next) is not none
-      or street_context.starts_street(message, end) {
-    return false
-  }
-
-  is_crossed_before = shorthand.is_crossing(message.last_typed(start - 1))
-    and (message.key(start - 1) == "&" or message.is_in_street(start - 2))
-  is_crossed_after = shorthand.is_crossing(message.first_typed(end))
-    and (next == "&" or not directory.forms_at(message.keys_from(end + 1)).is_empty())
-
-  // Mile 2 Rd may be listed, but "Hwy 9 mile 2" isn't on it.
-  has_house = street_context.has_house(message, start)
-    and message.number_ending_at(start - 1) is some(number)
-    and (houses.may_be_house(message, number)
-      or not numbered_names.has_claimed_number(message, start, end))
-  opens_with_house = has_house and (start == 1 or (start == 2 and message.is_number_letter(1)))
-  is_complete =
-    not street_context.is_name(message, end) or shorthand.is_incident_word(next) or is_crossed_after
-  is_whole_message = start == 0 and end == message.tokens.size
-  opens_with_house
-    or is_whole_message
-    or (is_complete and (has_house or is_crossed_before or is_crossed_after))
-}
-
 // No compass point of the listed name is matched with a tied letter, and none at its end with one
 // that goes with what follows, as in S4 or "S of Elm St".
 spec fn has_own_points(message: Message, street: Street, form: Form, start: Int) -> Bool {
@@ -237,7 +186,7 @@ fn fits(message: Message, directory: Directory, form: Form, start: Size) -> Bool
     and numbered_names.is_free(message, form, start)
     and is_right_half(message, street, form, start)
     and not street_context.is_inside_longer_name(message, start, end)
-    and (not directory.is_bare(form) or is_bare_street(message, directory, start, end))
+    and (not directory.is_bare(form) or bare_names.is_street(message, directory, start, end))
 }
 
 // Returns the forms that are wanted, or all of them if none is.

@@ -1,8 +1,9 @@
 // Helpers that the tests share.
-import ./announce { announce }
+import ./announce { announce, find_listed_streets }
 import ./directory { Directory }
 import ./glossary_file
 import ./street
+import ./tokens
 
 // Each row is a street, a comma and its district. If the street has a comma, a bar follows it.
 pub fn directory_of(rows: [Str]) -> Directory {
@@ -19,6 +20,11 @@ pub fn said_with_shorthand(rows: [Str], entries: [Str], message: Str) -> Text {
   directory = directory_of(rows)
   glossary = glossary_file.parse("typed,said,kind\n{entries.join("\n")}", directory)
   announce(message, directory, glossary).text()
+}
+
+// Returns the rows that each street in the message was matched with.
+pub fn matched(rows: [Str], line: Str) -> List<List<Size>> {
+  find_listed_streets(tokens.read(line), directory_of(rows)).streets.map(span => span.listed)
 }
 
 // A town in which one half of a street, or one more word in its name, changes the district.
