@@ -29,7 +29,7 @@ fn spoken_word(word: Word, next: Word?) -> Text {
       // The N of N.E. is a compass point, even where it's all of the name.
       if next is some(after)
           and shorthand.double_point(word.key, after.token.key()) is not none
-          and shorthand.direction(word.key) is some(half) {
+          and shorthand.compass_point(word.key) is some(half) {
         return half
       }
 
@@ -101,7 +101,7 @@ fn is_plainly_district(keys: [Text]) -> Bool {
 // These are also plain words, as in "central chest pain" or "north of Church St".
 fn is_plain_word(keys: [Text]) -> Bool {
   match keys {
-    [key] => key == "central" or shorthand.direction(key) is not none
+    [key] => key == "central" or shorthand.compass_point(key) is not none
     [first, second] => shorthand.double_point(first, second) is not none
     else => false
   }

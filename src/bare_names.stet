@@ -17,7 +17,7 @@ fn is_type_of_other_name(message: Message, at: Size) -> Bool {
   shorthand.street_type(message.key(at)) is not none
     and street_context.is_name(message, at - 1)
     and not shorthand.is_incident_word(message.key(at - 1))
-    and shorthand.direction(message.key(at - 1)) is none
+    and shorthand.compass_point(message.key(at - 1)) is none
 }
 
 // Manor Rd may be listed, but "2 mnr injuries" aren't on it.
@@ -36,7 +36,7 @@ fn is_too_plain(message: Message, at: Size) -> Bool {
     or is_other_shorthand(message, at)
     or shorthand.is_connector(key)
     or shorthand.is_incident_word(key)
-    or shorthand.direction(key) is not none
+    or shorthand.compass_point(key) is not none
 }
 
 // Returns whether the words from `end` on make it another street, as in Oak Ave or Oak Hill Rd.

@@ -12,7 +12,7 @@ pub table Kind | key: Str {
 }
 
 claim every kind: Kind {
-  shorthand.direction(kind.key) is none
+  shorthand.compass_point(kind.key) is none
     and shorthand.street_type(kind.key) is none
     and shorthand.title(kind.key) is none
 }

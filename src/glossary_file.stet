@@ -31,7 +31,7 @@ fn has_digit(text: Str) -> Bool {
 // Returns whether it's only a street type or a compass point, as St, "Road." and N.W. are.
 fn needs_context(typed: [Text]) -> Bool {
   match typed.filter(key => key != ".") {
-    [key] => shorthand.street_type(key) is not none or shorthand.direction(key) is not none
+    [key] => shorthand.street_type(key) is not none or shorthand.compass_point(key) is not none
     [first, second] => shorthand.double_point(first, second) is not none
     else => false
   }
@@ -74,14 +74,14 @@ fn listed_halves(directory: Directory, name: Street) -> List<List<Text>> {
   directory.forms_at(keys).filter_map(form => {
     listed = directory.streets[form.street]
     is_whole = form.size() == keys.size and form.to >= listed.type_end
-    if is_whole { listed.directions() } else { none }
+    if is_whole { listed.compass_points() } else { none }
   })
 }
 
 fn read_other_name(typed: Str, directory: Directory) -> Street {
   name = street.parse(typed, "") else fail Problem.no_typed
   if listed_halves(directory, name)
-      .any(half => not name.has_directions() or half == name.directions()) {
+      .any(half => not name.has_compass_points() or half == name.compass_points()) {
     fail Problem.listed
   }
 
@@ -94,7 +94,7 @@ fn read_real_street(said: Str, directory: Directory) -> Street {
   halves = listed_halves(directory, real)
   points = real.words[..real.name_start] + real.words[real.type_end..]
   has_point = points.any(word => shorthand.is_compass_letters(word.token.key()))
-    or (real.has_directions() and halves.any(half => half != real.directions()))
+    or (real.has_compass_points() and halves.any(half => half != real.compass_points()))
   if halves.is_empty() or has_point { fail Problem.not_listed }
   real
 }

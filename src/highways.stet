@@ -36,7 +36,7 @@ pub fn starts_highway(message: Message, at: Int) -> Bool {
   message.is_cardinal(at + 1) and designation(message, at) is not none
 }
 
-fn may_open_highway(key: Str) -> Bool { is_owner(key) or shorthand.direction(key) is not none }
+fn may_open_highway(key: Str) -> Bool { is_owner(key) or shorthand.compass_point(key) is not none }
 
 // Returns whether the tokens from `start` up to `end` are no more than a highway, as N Hwy 9 is and
 // Hwy 9 Frontage Rd isn't.
@@ -49,8 +49,8 @@ pub fn is_all_highway(message: Message, start: Size, end: Size) -> Bool {
 
   for after in at + 2..end {
     key = message.key(after)
-    is_direction = shorthand.direction(key) is not none or shorthand.heading(key) is not none
-    if not is_direction and not message.is_letter(after) { return false }
+    says_which_way = shorthand.compass_point(key) is not none or shorthand.heading(key) is not none
+    if not says_which_way and not message.is_letter(after) { return false }
   }
 
   at + 1 < end

@@ -15,7 +15,7 @@ pub fn settle(edit message: Message, directory: Directory) {
     second = first + 2
     is_name = street_context.is_final_type(message, second + 1)
     if not is_name { message.set_role(second, :letters) }
-    if not is_name or shorthand.direction(message.key(first)) is not none {
+    if not is_name or shorthand.compass_point(message.key(first)) is not none {
       message.set_role(first, :letters)
     }
   }

@@ -29,8 +29,8 @@ spec fn has_room(message: Message, directory: Directory, form: Form, start: Size
 
 // If the street has a compass point, no other is typed beside it.
 spec fn is_half_typed(message: Message, street: Street, start: Size, end: Size) -> Bool {
-  if street.directions() returns listed {
-    if directions_beside(message, start, end) returns typed {
+  if street.compass_points() returns listed {
+    if points_beside(message, start, end) returns typed {
       listed.is_empty() or every point in typed { listed.has(point) }
     }
   }
@@ -67,24 +67,24 @@ proof fn match_has_name(message: Message, directory: Directory, form: Form, star
 }
 
 // Returns the compass point that's typed just before `start`.
-fn direction_before(message: Message, start: Size) -> Text? {
-  if not message.is_leading_direction(start - 1) { return none }
+fn point_before(message: Message, start: Size) -> Text? {
+  if not message.is_leading_point(start - 1) { return none }
   double = shorthand.double_point(message.key(start - 2), message.key(start - 1))
-  if double is not none and message.is_leading_direction(start - 2) { return double }
+  if double is not none and message.is_leading_point(start - 2) { return double }
   message.compass_point(start - 1)
 }
 
 // Returns the compass point that's typed at `end`.
-fn direction_after(message: Message, end: Size) -> Text? {
-  if not message.is_trailing_direction(end) { return none }
+fn point_after(message: Message, end: Size) -> Text? {
+  if not message.is_trailing_point(end) { return none }
   double = shorthand.double_point(message.key(end), message.key(end + 1))
-  if double is not none and message.is_trailing_direction(end + 1) { return double }
+  if double is not none and message.is_trailing_point(end + 1) { return double }
   message.compass_point(end)
 }
 
 // Returns the compass points that are typed beside the tokens from `start` up to `end`.
-fn directions_beside(message: Message, start: Size, end: Size) -> List<Text> {
-  [direction_before(message, start), direction_after(message, end)].filter_map(point => point)
+fn points_beside(message: Message, start: Size, end: Size) -> List<Text> {
+  [point_before(message, start), point_after(message, end)].filter_map(point => point)
 }
 
 // Returns whether a compass point here could be a street's, as it can't in s/p, s/sx or 80's.
@@ -97,15 +97,15 @@ fn may_be_point(message: Message, at: Int) -> Bool {
 
 // Returns every compass point that may be meant beside the tokens from `start` up to `end`, even
 // those that are too doubtful to choose a half.
-fn possible_directions(message: Message, start: Size, end: Size) -> List<Text> {
+fn possible_points(message: Message, start: Size, end: Size) -> List<Text> {
   var points = List<Text?>()
   if may_be_point(message, start - 1) {
-    points.push(shorthand.direction(message.key(start - 1)))
+    points.push(shorthand.compass_point(message.key(start - 1)))
     points.push(shorthand.double_point(message.key(start - 2), message.key(start - 1)))
   }
 
   if may_be_point(message, end) and not message.belongs_to_next(end) {
-    points.push(shorthand.direction(message.key(end)))
+    points.push(shorthand.compass_point(message.key(end)))
     points.push(shorthand.double_point(message.key(end), message.key(end + 1)))
   }
 
@@ -119,10 +119,10 @@ fn splits_double_point(message: Message, street: Street, form: Form, start: Size
   end = start + form.size()
   splits_first = form.from < street.name_start
     and message.starts_double_point(start - 1)
-    and message.is_leading_direction(start - 1)
+    and message.is_leading_point(start - 1)
   splits_last = form.to > street.type_end
     and message.starts_double_point(end - 1)
-    and (message.starts_sure_double_point(end - 1) or message.is_trailing_direction(end))
+    and (message.starts_sure_double_point(end - 1) or message.is_trailing_point(end))
   splits_first or splits_last
 }
 
@@ -149,7 +149,7 @@ fn is_right_half(message: Message, street: Street, form: Form, start: Size) -> B
   claim if street.name_start <= form.from < form.to <= street.type_end
       and (every at in start..start + form.size() { not message.is_tied(at) })
       and every at in [start - 1, start + form.size()] {
-        message.is_tied(at) or shorthand.direction(message.key(at)) is none
+        message.is_tied(at) or shorthand.compass_point(message.key(at)) is none
       } {
     result
   }
@@ -170,10 +170,10 @@ fn is_right_half(message: Message, street: Street, form: Form, start: Size) -> B
   if splits_double_point(message, street, form, start) { return false }
 
   // S Main St isn't N Main St, though each may be typed as Main St.
-  directions = street.directions()
+  listed = street.compass_points()
   form.size() == street.words.size
-    or directions.is_empty()
-    or directions_beside(message, start, start + form.size()).all(typed => directions.has(typed))
+    or listed.is_empty()
+    or points_beside(message, start, start + form.size()).all(typed => listed.has(typed))
 }
 
 // Returns whether the form, whose words were typed at `start`, is the street that's meant there.
@@ -207,13 +207,14 @@ fn closest(message: Message, directory: Directory, forms: [Form], start: Size) -
   size = forms.map(form => form.size()).max() else return []
   longest = forms.filter(form => form.size() == size)
   if longest.size == 1 { return longest }
-  has_point = not directions_beside(message, start, start + size).is_empty()
-  halves = prefer(longest, form => has_point and directory.streets[form.street].has_directions())
+  has_point = not points_beside(message, start, start + size).is_empty()
+  halves =
+    prefer(longest, form => has_point and directory.streets[form.street].has_compass_points())
   if halves.all(form => directory.omissions(form) > 0) { return halves }
-  possible = possible_directions(message, start, start + size)
+  possible = possible_points(message, start, start + size)
   halves.filter(form => {
     directory.omissions(form) == 0
-      or directory.streets[form.street].directions().any(point => possible.has(point))
+      or directory.streets[form.street].compass_points().any(point => possible.has(point))
   })
 }
 
@@ -290,7 +291,7 @@ fn role_of(message: Message, directory: Directory, forms: [Form], start: Int, of
 // Settles a compass point that's beside the listed name, and returns where the street then starts.
 // Unless it's the east half, an E may as well be the letter of a house or a unit, as in
 // "12 E Oak St" or "12 Oak St E".
-fn settle_directions(edit message: Message, start: Int, end: Int, is_east: Bool) -> Int {
+fn settle_points(edit message: Message, start: Int, end: Int, is_east: Bool) -> Int {
   proved require 0 <= start < end <= message.tokens.size
   claim 0 <= result and start - 1 <= result <= start
 
@@ -303,10 +304,10 @@ fn settle_directions(edit message: Message, start: Int, end: Int, is_east: Bool)
   }
 
   before = start - 1
-  direction = message.compass_point(before) else return start
-  if not message.is_leading_direction(before) { return start }
+  point = message.compass_point(before) else return start
+  if not message.is_leading_point(before) { return start }
   is_unsure = not is_east and message.key(before) == "e" and message.is_number(before - 1)
-  message.set_role(before, if is_unsure { :letters } else { :words(direction) })
+  message.set_role(before, if is_unsure { :letters } else { :words(point) })
   before
 }
 
@@ -331,23 +332,23 @@ fn settle_street(edit message: Message, directory: Directory, forms: [Form], sta
 
   is_east = forms.all(form => {
     street = directory.streets[form.street]
-    directory.omissions(form) > 0 and street.directions().has("East")
+    directory.omissions(form) > 0 and street.compass_points().has("East")
   })
 
   lacks_type = message.tokens[start + size - 1].lacks_type
     or forms.any(form => form.to < directory.streets[form.street].type_end)
-  first = settle_directions(edit message, start, start + size, is_east)
+  first = settle_points(edit message, start, start + size, is_east)
   message.mark_street(first, start + size, forms.map(form => form.street), lacks_type)
 }
 
 // Returns whether it's a compass point that a listed street starts with, as in W 42nd St or E St.
 fn opens_listed_street(message: Message, directory: Directory, at: Size) -> Bool {
-  if not message.is_leading_direction(at) { return false }
+  if not message.is_leading_point(at) { return false }
   if not rival_forms(message, directory, at).is_empty() { return true }
 
   // The list may have NW where N.W. was typed, or the other way round.
   name = at + if message.starts_double_point(at) { 2 } else { 1 }
-  message.is_leading_direction(name - 1)
+  message.is_leading_point(name - 1)
     and rival_forms(message, directory, name).any(form => form.from > 0)
 }
 

@@ -26,7 +26,7 @@ pub data Cue {
 pub data Span {
   start: Int,
   end: Int,
-  name_end: Int,       // Its end without any direction that was added to the name.
+  name_end: Int,       // Its end without any compass point or heading that was added to it.
   listed: List<Size>,  // The streets of the list that it may be.
   lacks_type: Bool,    // It was typed without the type that one of those has.
 }
@@ -157,7 +157,7 @@ pub fn Message.is_tied(self, at: Int) -> Bool { @ties.get(at) == true }
 
 // Returns the compass point that the token may stand for.
 pub fn Message.compass_point(self, at: Int) -> Text? {
-  if @is_tied(at) { none } else { shorthand.direction(@key(at)) }
+  if @is_tied(at) { none } else { shorthand.compass_point(@key(at)) }
 }
 
 // Returns whether it and the next token make one compass point, as N.W. and "north west" do.
@@ -171,7 +171,7 @@ pub fn Message.starts_sure_double_point(self, at: Int) -> Bool {
 }
 
 // Returns whether it may be the compass point of a street that follows it.
-pub fn Message.is_leading_direction(self, at: Int) -> Bool {
+pub fn Message.is_leading_point(self, at: Int) -> Bool {
   @is_open(at)
     and not @is_in_street(at)
     and not @is_number_letter(at)
@@ -312,7 +312,7 @@ pub fn Message.starts_letter_pair(self, at: Int) -> Bool {
 
   @key(at + 1) == "/"
     or (@key(at + 1) is "&" | "+"
-      and [at, at + 2].any(letter => shorthand.direction(@key(letter)) is not none))
+      and [at, at + 2].any(letter => shorthand.compass_point(@key(letter)) is not none))
 }
 
 // Returns whether it's the letters that open a code such as S4 or SE1, and not a word, as in at4.
@@ -328,7 +328,7 @@ pub fn Message.starts_code(self, at: Int) -> Bool {
 // street before it: S4, W42nd St, "S gate", "S of Elm St" or "S.E. of Elm St".
 pub fn Message.belongs_to_next(self, at: Size) -> Bool {
   next = at + 1
-  is_half_point = @is_joined(next) and shorthand.direction(@key(next)) is not none
+  is_half_point = @is_joined(next) and shorthand.compass_point(@key(next)) is not none
   last = if is_half_point { next } else { at }
   shorthand.takes_bearing(@first_typed(last + 1))
     or (shorthand.is_way_in(@first_typed(last + 1)) and not @is_number(last + 2))
@@ -356,7 +356,7 @@ pub fn Message.settle_number(edit self, at: Int, use: NumberUse) -> Int {
 }
 
 // Before a word, a letter may mean something else, as w does in "Main St w chest pain".
-pub fn Message.is_trailing_direction(self, at: Int) -> Bool {
+pub fn Message.is_trailing_point(self, at: Int) -> Bool {
   if not @is_open(at) or @compass_point(at) is none or @belongs_to_next(at) { return false }
   if @opens_street(at) { return false }
   is_pair_next = @starts_letter_pair(at + 1) or @is_taught_pair(at + 1)
@@ -367,7 +367,7 @@ pub fn Message.is_trailing_direction(self, at: Int) -> Bool {
   not @is_word(after)
     or not @is_open(after)
     or @is_taught_pair(after)
-    or shorthand.direction(next) is not none
+    or shorthand.compass_point(next) is not none
     or next is "and" | "at" | "near" | "nr"
     or shorthand.is_counter(next)
     or shorthand.is_counter(@key(after))
@@ -392,7 +392,7 @@ pub fn Message.mark_street(
   var start = first
   if @starts_double_point(first - 1)
       and @cues[first].role is :words(_)
-      and @is_leading_direction(first - 1)
+      and @is_leading_point(first - 1)
       and @compass_point(first - 1) is some(half) {
     start -= 1
     @cues[start].role = :words(half)
@@ -407,7 +407,7 @@ pub fn Message.mark_street(
   while end < name_end + 2 and @is_word(end) and @is_open(end) and not @starts_code(end) {
     invariant name_end <= end <= @tokens.size and not ends_number(@tokens, @keys, end)
 
-    compass_point = if @is_trailing_direction(end) { @compass_point(end) } else { none }
+    compass_point = if @is_trailing_point(end) { @compass_point(end) } else { none }
     word = compass_point else shorthand.heading(@key(end)) else break
     @cues[end].role = :words(word)
     end += 1

@@ -29,7 +29,7 @@ fn with_labels_settled(typed: [Token], glossary: Glossary) -> Message {
 
 // Returns whether only a compass point, if anything, stands between it and a house number.
 fn follows_house(message: Message, at: Size) -> Bool {
-  start = if message.is_leading_direction(at - 1) { at - 1 } else { at }
+  start = if message.is_leading_point(at - 1) { at - 1 } else { at }
   message.number_ending_at(start - 1) is some(number) and houses.may_be_house(message, number)
 }
 

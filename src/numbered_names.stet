@@ -50,7 +50,7 @@ pub fn has_claimed_number(message: Message, start: Size, end: Size) -> Bool {
 // Ave C is listed.
 fn is_street_number(message: Message, directory: Directory, at: Size) -> Bool {
   is_street_due = street_context.has_house(message, at)
-    or message.is_leading_direction(at - 1)
+    or message.is_leading_point(at - 1)
     or (shorthand.is_crossing(message.last_typed(at - 1)) and message.is_in_street(at - 2))
   is_street_next = message.is_open(at + 2)
     and directory.forms_at(message.keys_from(at + 1)).any(form => form.size() > 1)

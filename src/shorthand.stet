@@ -90,7 +90,7 @@ pub table title(key: Str) -> Text? {
   else              => none
 }
 
-pub table direction(key: Str) -> Text? {
+pub table compass_point(key: Str) -> Text? {
   "n" or "north"      => "North"
   "s" or "south"      => "South"
   "e" or "east"       => "East"
@@ -246,7 +246,7 @@ pub table only_meaning(key: Str) -> Text? {
 pub fn meanings(key: Str) -> List<Text> {
   if key == "cr" { return ["Crescent", "Creek"] }
   if key == "pt" { return ["Point", "Port"] }
-  [street_type(key), title(key), direction(key), only_meaning(key)].filter_map(word => word)
+  [street_type(key), title(key), compass_point(key), only_meaning(key)].filter_map(word => word)
 }
 
 // The abbreviations that have more than one meaning. This is for the claims, so it's written out

@@ -64,7 +64,7 @@ fn starts_joined_point(name: [Token], at: Int) -> Bool {
 // are judged together, as they are in a message.
 fn is_compass_point(name: [Token], at: Size) -> Bool {
   key = name[at].key()
-  if not shorthand.is_compass_letters(key) { return shorthand.direction(key) is not none }
+  if not shorthand.is_compass_letters(key) { return shorthand.compass_point(key) is not none }
   first = if starts_joined_point(name, at - 1) { at - 1 } else { at }
   last = if starts_joined_point(name, at) { at + 1 } else { at }
   is_tied_to_previous = name.get(first - 1) is some(previous)
@@ -146,7 +146,7 @@ pub fn of_tokens(name: [Token], district: Str) -> Street? {
   for at, token in typed {
     key = keys[at]
     full = if at < name_start or at >= type_end {
-      shorthand.direction(key)
+      shorthand.compass_point(key)
     } else if at == name_end {
       if key == "cr" { none } else { shorthand.street_type(key) }
     } else if token.content is :word(word) {
@@ -179,7 +179,7 @@ pub fn Street.is_extension(self) -> Bool { @words[@name_end - 1].key == "extensi
 
 pub fn Street.keys(self) -> List<Text> { @words.map(word => word.key) }
 
-fn directions_of(words: [Word]) -> List<Text> {
+fn compass_points_of(words: [Word]) -> List<Text> {
   if words is [first, second] and shorthand.double_point(first.key, second.key) is some(point) {
     return [point]
   }
@@ -188,11 +188,11 @@ fn directions_of(words: [Word]) -> List<Text> {
 }
 
 // Returns the compass points around the name, in full.
-pub fn Street.directions(self) -> List<Text> {
-  directions_of(@words[..@name_start]) + directions_of(@words[@type_end..])
+pub fn Street.compass_points(self) -> List<Text> {
+  compass_points_of(@words[..@name_start]) + compass_points_of(@words[@type_end..])
 }
 
-pub fn Street.has_directions(self) -> Bool { @name_start > 0 or @type_end < @words.size }
+pub fn Street.has_compass_points(self) -> Bool { @name_start > 0 or @type_end < @words.size }
 
 // Returns the name without a title such as Saint, or the Ave of Ave B. Those are easily missed, and
 // need no spelling.

@@ -66,7 +66,7 @@ fn name_start(message: Message, end: Size) -> Int {
 
   // A number without its ending is a name after a compass point or a house number: W 42 St.
   if message.is_cardinal(end - 1) and message.is_open(end - 2) {
-    if shorthand.direction(message.key(end - 2)) is not none { return end - 2 }
+    if shorthand.compass_point(message.key(end - 2)) is not none { return end - 2 }
     if message.is_number(end - 2) { return end - 1 }
   }
 
@@ -80,8 +80,8 @@ fn name_start(message: Message, end: Size) -> Int {
       start < end and (shorthand.is_incident_word(message.key(at)) or message.key(at) == "a")
     if not is_title and (not is_name(message, at) or is_extra) { break }
     start = at
-    if message.is_ordinal(at) and shorthand.direction(message.key(at - 1)) is none { break }
-    if start < end - 1 and shorthand.direction(message.key(at)) is not none { break }
+    if message.is_ordinal(at) and shorthand.compass_point(message.key(at - 1)) is none { break }
+    if start < end - 1 and shorthand.compass_point(message.key(at)) is not none { break }
   }
 
   start
@@ -102,7 +102,7 @@ fn what_is_before(message: Message, at: Size) -> Before {
   key = message.key(at - 1)
   is_prefix = message.is_number(at - 1)
     or message.is_letter(at - 1)
-    or shorthand.direction(key) is not none
+    or shorthand.compass_point(key) is not none
     or shorthand.title(key) is not none
     or shorthand.is_name_prefix(key)
     or shorthand.is_incident_word(key)
@@ -123,7 +123,7 @@ fn what_is_after(message: Message, at: Size) -> After {
   next = at + 1
   key = message.key(next)
   if not message.is_word(next) or not is_name(message, next) { return :nothing }
-  if shorthand.direction(key) is not none or key == "a" { return :nothing }
+  if shorthand.compass_point(key) is not none or key == "a" { return :nothing }
   if message.key(at) is "st" | "ste" and shorthand.is_saint(key) { return :saint }
   if starts_street(message, next) { return :street }
 
@@ -265,8 +265,8 @@ fn settle_street(edit message: Message, type_at: Size, street_type: Str) {
   if start == type_at { return }
 
   // In E St, the letter is the name. In 12 E Main St, it's the compass point.
-  if type_at - start > 1 and message.compass_point(start) is some(direction) {
-    message.set_role(start, :words(direction))
+  if type_at - start > 1 and message.compass_point(start) is some(point) {
+    message.set_role(start, :words(point))
   }
 
   for at in start..type_at {

@@ -44,7 +44,7 @@ fn is_street_name(message: Message, directory: Directory, at: Int) -> Bool {
 
 fn starts_street(message: Message, directory: Directory, at: Int) -> Bool {
   key = message.key(at)
-  may_open_name = shorthand.direction(key) is not none
+  may_open_name = shorthand.compass_point(key) is not none
     or shorthand.title(key) is not none
     or highways.is_owner(key)
   is_street_name(message, directory, at)
@@ -60,7 +60,7 @@ fn names_number(message: Message, at: Int) -> Bool {
 }
 
 fn ends_street(message: Message, directory: Directory, at: Int) -> Bool {
-  last = if shorthand.direction(message.key(at)) is none { at } else { at - 1 }
+  last = if shorthand.compass_point(message.key(at)) is none { at } else { at - 1 }
   if shorthand.is_firm_type(message.key(last)) { return true }
   if highways.starts_highway(message, last - 1) { return true }
   listed_name_size(message, directory, at) > 0

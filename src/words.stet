@@ -94,8 +94,8 @@ pub fn settle(edit message: Message, do_capitals_stand_out: Bool) {
         :letters
       } else if message.cues[at].is_in_street {
         role_in_street(word, key, do_capitals_stand_out)
-      } else if message.compass_point(at) is some(direction) and is_bearing(message, at) {
-        :words(direction)
+      } else if message.compass_point(at) is some(point) and is_bearing(message, at) {
+        :words(point)
       } else if key is "blk" | "block" and message.is_measure(at) {
         :words("block")
       } else if key == "to" and message.is_number(at - 1) and message.is_number(at + 1) {
