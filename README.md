@@ -233,7 +233,7 @@ Besides the above:
 - Reading the street list, and keeping up with one of 50,000 streets and 5,000 taught entries.
 
 src/districts.tests draws street lists, and compares the whole line for each street and half with a
-plain model. src/tied_letters.tests tries each compass point against each mark, on both sides of a
+plain model. src/compass/tied_letters.tests tries each compass point against each mark, on both sides of a
 street. src/own_districts.tests types each street of a town whose names can be read into each other.
 src/houses.tests draws the parts of a message before a slash, and src/between_streets.tests tries
 each compass point between two streets. src/taught.tests compares a taught unit with Apt and a label

@@ -15,7 +15,7 @@ import ./shorthand
 import ./speech { Speech }
 import ./street_context
 import ./taught
-import ./tied_letters
+import ./compass/tied_letters
 import ./tokens { Digits, Token }
 import ./units
 import ./words

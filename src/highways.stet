@@ -1,4 +1,5 @@
 // Finds numbered highways, such as Hwy 9, I-95 or County Rd 12.
+import ./compass/points
 import ./directory { Directory }
 import ./message { Message, Role, adds_no_matches }
 import ./shorthand
@@ -96,9 +97,9 @@ pub fn settle(edit message: Message, directory: Directory) {
     first = first_word(message, directory, at)
     for word in first..at {
       if message.key(word) == "us" { message.set_role(word, :letters) }
-      if message.compass_point(word) is some(point) { message.set_role(word, :words(point)) }
+      if points.point_at(message, word) is some(point) { message.set_role(word, :words(point)) }
     }
 
-    message.mark_street(first, last + 1)
+    points.mark_street(edit message, first, last + 1)
   }
 }

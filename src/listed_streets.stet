@@ -1,6 +1,7 @@
 // Finds the streets of the local list in a message, and lets the list settle their abbreviations.
 // A match decides which district the crew hears, so one that may be another street is refused.
 import ./bare_names
+import ./compass/points
 import ./directory { Directory, Form, is_form_of, keys_of, starts_with_words }
 import ./highways
 import ./message { Message, Role, Span }
@@ -30,7 +31,7 @@ spec fn has_room(message: Message, directory: Directory, form: Form, start: Size
 // If the street has a compass point, no other is typed beside it.
 spec fn is_half_typed(message: Message, street: Street, start: Size, end: Size) -> Bool {
   if street.compass_points() returns listed {
-    if points_beside(message, start, end) returns typed {
+    if points.beside(message, start, end) returns typed {
       listed.is_empty() or every point in typed { listed.has(point) }
     }
   }
@@ -66,63 +67,17 @@ proof fn match_has_name(message: Message, directory: Directory, form: Form, star
   claim is_name_typed(message.keys, directory.streets, form, start)
 }
 
-// Returns the compass point that's typed just before `start`.
-fn point_before(message: Message, start: Size) -> Text? {
-  if not message.is_leading_point(start - 1) { return none }
-  double = shorthand.double_point(message.key(start - 2), message.key(start - 1))
-  if double is not none and message.is_leading_point(start - 2) { return double }
-  message.compass_point(start - 1)
-}
-
-// Returns the compass point that's typed at `end`.
-fn point_after(message: Message, end: Size) -> Text? {
-  if not message.is_trailing_point(end) { return none }
-  double = shorthand.double_point(message.key(end), message.key(end + 1))
-  if double is not none and message.is_trailing_point(end + 1) { return double }
-  message.compass_point(end)
-}
-
-// Returns the compass points that are typed beside the tokens from `start` up to `end`.
-fn points_beside(message: Message, start: Size, end: Size) -> List<Text> {
-  [point_before(message, start), point_after(message, end)].filter_map(point => point)
-}
-
-// Returns whether a compass point here could be a street's, as it can't in s/p, s/sx or 80's.
-fn may_be_point(message: Message, at: Int) -> Bool {
-  not message.starts_letter_pair(at)
-    and not message.starts_letter_pair(at - 2)
-    and (message.key(at), message.key(at + 1), message.first_typed(at + 2)) is not ("s", "/", "sx")
-    and message.key(at - 1) is not "'" | "’"
-}
-
-// Returns every compass point that may be meant beside the tokens from `start` up to `end`, even
-// those that are too doubtful to choose a half.
-fn possible_points(message: Message, start: Size, end: Size) -> List<Text> {
-  var points = List<Text?>()
-  if may_be_point(message, start - 1) {
-    points.push(shorthand.compass_point(message.key(start - 1)))
-    points.push(shorthand.double_point(message.key(start - 2), message.key(start - 1)))
-  }
-
-  if may_be_point(message, end) and not message.belongs_to_next(end) {
-    points.push(shorthand.compass_point(message.key(end)))
-    points.push(shorthand.double_point(message.key(end), message.key(end + 1)))
-  }
-
-  points.filter_map(point => point)
-}
-
 // Returns whether the form has only one half of a compass point, as W Oak St has of "N.W. Oak St".
 fn splits_double_point(message: Message, street: Street, form: Form, start: Size) -> Bool {
   proved require start + form.to - form.from <= message.keys.size
 
   end = start + form.size()
   splits_first = form.from < street.name_start
-    and message.starts_double_point(start - 1)
-    and message.is_leading_point(start - 1)
+    and points.starts_double(message, start - 1)
+    and points.is_leading(message, start - 1)
   splits_last = form.to > street.type_end
-    and message.starts_double_point(end - 1)
-    and (message.starts_sure_double_point(end - 1) or message.is_trailing_point(end))
+    and points.starts_double(message, end - 1)
+    and (points.starts_sure_double(message, end - 1) or points.is_trailing(message, end))
   splits_first or splits_last
 }
 
@@ -132,7 +87,7 @@ spec fn has_own_points(message: Message, street: Street, form: Form, start: Int)
   every offset in 0..form.to - form.from {
     (if form.from + offset < street.name_start { not message.is_tied(start + offset) })
       and (if form.from + offset >= street.type_end {
-        not message.is_tied(start + offset) and not message.belongs_to_next(start + offset)
+        not message.is_tied(start + offset) and not points.belongs_to_next(message, start + offset)
       })
   }
 }
@@ -164,7 +119,7 @@ fn is_right_half(message: Message, street: Street, form: Form, start: Size) -> B
       return false
     }
 
-    if position >= street.type_end and message.belongs_to_next(at) { return false }
+    if position >= street.type_end and points.belongs_to_next(message, at) { return false }
   }
 
   if splits_double_point(message, street, form, start) { return false }
@@ -173,7 +128,7 @@ fn is_right_half(message: Message, street: Street, form: Form, start: Size) -> B
   listed = street.compass_points()
   form.size() == street.words.size
     or listed.is_empty()
-    or points_beside(message, start, start + form.size()).all(typed => listed.has(typed))
+    or points.beside(message, start, start + form.size()).all(typed => listed.has(typed))
 }
 
 // Returns whether the form, whose words were typed at `start`, is the street that's meant there.
@@ -207,11 +162,11 @@ fn closest(message: Message, directory: Directory, forms: [Form], start: Size) -
   size = forms.map(form => form.size()).max() else return []
   longest = forms.filter(form => form.size() == size)
   if longest.size == 1 { return longest }
-  has_point = not points_beside(message, start, start + size).is_empty()
+  has_point = not points.beside(message, start, start + size).is_empty()
   halves =
     prefer(longest, form => has_point and directory.streets[form.street].has_compass_points())
   if halves.all(form => directory.omissions(form) > 0) { return halves }
-  possible = possible_points(message, start, start + size)
+  possible = points.possibly_beside(message, start, start + size)
   halves.filter(form => {
     directory.omissions(form) == 0
       or directory.streets[form.street].compass_points().any(point => possible.has(point))
@@ -288,29 +243,6 @@ fn role_of(message: Message, directory: Directory, forms: [Form], start: Int, of
   }
 }
 
-// Settles a compass point that's beside the listed name, and returns where the street then starts.
-// Unless it's the east half, an E may as well be the letter of a house or a unit, as in
-// "12 E Oak St" or "12 Oak St E".
-fn settle_points(edit message: Message, start: Int, end: Int, is_east: Bool) -> Int {
-  proved require 0 <= start < end <= message.tokens.size
-  claim 0 <= result and start - 1 <= result <= start
-
-  if not is_east
-      and message.key(end) == "e"
-      and message.is_open(end)
-      and not message.belongs_to_next(end)
-      and not message.opens_street(end) {
-    message.set_role(end, :letters)
-  }
-
-  before = start - 1
-  point = message.compass_point(before) else return start
-  if not message.is_leading_point(before) { return start }
-  is_unsure = not is_east and message.key(before) == "e" and message.is_number(before - 1)
-  message.set_role(before, if is_unsure { :letters } else { :words(point) })
-  before
-}
-
 fn settle_street(edit message: Message, directory: Directory, forms: [Form], start: Size) {
   proved require every form in forms { is_name_typed(message.keys, directory.streets, form, start) }
   claim if are_names_typed(message.keys, (old message).streets, directory.streets) {
@@ -337,18 +269,18 @@ fn settle_street(edit message: Message, directory: Directory, forms: [Form], sta
 
   lacks_type = message.tokens[start + size - 1].lacks_type
     or forms.any(form => form.to < directory.streets[form.street].type_end)
-  first = settle_points(edit message, start, start + size, is_east)
-  message.mark_street(first, start + size, forms.map(form => form.street), lacks_type)
+  first = points.settle_beside_listed(edit message, start, start + size, is_east)
+  points.mark_street(edit message, first, start + size, forms.map(form => form.street), lacks_type)
 }
 
 // Returns whether it's a compass point that a listed street starts with, as in W 42nd St or E St.
 fn opens_listed_street(message: Message, directory: Directory, at: Size) -> Bool {
-  if not message.is_leading_point(at) { return false }
+  if not points.is_leading(message, at) { return false }
   if not rival_forms(message, directory, at).is_empty() { return true }
 
   // The list may have NW where N.W. was typed, or the other way round.
-  name = at + if message.starts_double_point(at) { 2 } else { 1 }
-  message.is_leading_point(name - 1)
+  name = at + if points.starts_double(message, at) { 2 } else { 1 }
+  points.is_leading(message, name - 1)
     and rival_forms(message, directory, name).any(form => form.from > 0)
 }
 

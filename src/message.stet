@@ -155,29 +155,6 @@ pub fn Message.opens_street(self, at: Int) -> Bool { @cues.get(at)?.opens_street
 
 pub fn Message.is_tied(self, at: Int) -> Bool { @ties.get(at) == true }
 
-// Returns the compass point that the token may stand for.
-pub fn Message.compass_point(self, at: Int) -> Text? {
-  if @is_tied(at) { none } else { shorthand.compass_point(@key(at)) }
-}
-
-// Returns whether it and the next token make one compass point, as N.W. and "north west" do.
-pub fn Message.starts_double_point(self, at: Int) -> Bool {
-  @is_word(at) and shorthand.double_point(@key(at), @key(at + 1)) is not none
-}
-
-// The same, but not for "N W", whose letters may have nothing to do with each other.
-pub fn Message.starts_sure_double_point(self, at: Int) -> Bool {
-  @starts_double_point(at) and (@is_joined(at + 1) or not @is_letter(at))
-}
-
-// Returns whether it may be the compass point of a street that follows it.
-pub fn Message.is_leading_point(self, at: Int) -> Bool {
-  @is_open(at)
-    and not @is_in_street(at)
-    and not @is_number_letter(at)
-    and @compass_point(at) is not none
-}
-
 pub fn Message.is_number(self, at: Int) -> Bool { @tokens.get(at)?.content is :number(_) }
 
 pub fn Message.is_joined(self, at: Int) -> Bool { @tokens.get(at)?.is_joined == true }
@@ -192,15 +169,6 @@ pub fn Message.is_taught(self, at: Int) -> Bool {
 }
 
 pub fn Message.is_taught_word(self, at: Int) -> Bool { @tokens.get(at)?.entry?.kind is some(:word) }
-
-// Returns whether it's an entry that was typed as two letters with a slash, as n/o is.
-fn Message.is_taught_pair(self, at: Int) -> Bool {
-  @tokens.get(at) is some(token)
-    and token.entry is some(entry)
-    and entry.typed is [first, "/", second]
-    and first.char_count() == 1
-    and second.char_count() == 1
-}
 
 // These see through an entry, to the first or the last word that was typed for it. They're for the
 // rules in which a word only shows what its neighbor is, as Tower does in "Tower N".
@@ -324,18 +292,6 @@ pub fn Message.starts_code(self, at: Int) -> Bool {
     and (@is_letter(at) or (@key(at).size == 2 and not shorthand.is_connector(@key(at))))
 }
 
-// Returns whether what looks like a compass point goes with the tokens after it, and so not with a
-// street before it: S4, W42nd St, "S gate", "S of Elm St" or "S.E. of Elm St".
-pub fn Message.belongs_to_next(self, at: Size) -> Bool {
-  next = at + 1
-  is_half_point = @is_joined(next) and shorthand.compass_point(@key(next)) is not none
-  last = if is_half_point { next } else { at }
-  shorthand.takes_bearing(@first_typed(last + 1))
-    or (shorthand.is_way_in(@first_typed(last + 1)) and not @is_number(last + 2))
-    or @starts_code(last)
-    or (@is_ordinal(last + 1) and @is_joined(last + 1) and @is_open(last + 1))
-}
-
 // Pauses after a token, unless the next one carries on from it, as in 4-6.
 pub fn Message.end_phrase(edit self, last: Int) {
   proved require 0 <= last < @tokens.size
@@ -355,69 +311,18 @@ pub fn Message.settle_number(edit self, at: Int, use: NumberUse) -> Int {
   last
 }
 
-// Before a word, a letter may mean something else, as w does in "Main St w chest pain".
-pub fn Message.is_trailing_point(self, at: Int) -> Bool {
-  if not @is_open(at) or @compass_point(at) is none or @belongs_to_next(at) { return false }
-  if @opens_street(at) { return false }
-  is_pair_next = @starts_letter_pair(at + 1) or @is_taught_pair(at + 1)
-  if @key(at) == "w" and (is_pair_next or @is_tied(at + 1)) { return false }
+// Records a street, and pauses after it unless the next word carries on from it.
+pub fn Message.add_street(edit self, take span: Span) {
+  proved require 0 <= span.start < span.name_end <= span.end <= @tokens.size
+  proved require not ends_number(@tokens, @keys, span.end)
+  claim @streets == (old self).streets + [old span]
 
-  after = if @starts_sure_double_point(at) { at + 2 } else { at + 1 }
-  next = @first_typed(after)
-  not @is_word(after)
-    or not @is_open(after)
-    or @is_taught_pair(after)
-    or shorthand.compass_point(next) is not none
-    or next is "and" | "at" | "near" | "nr"
-    or shorthand.is_counter(next)
-    or shorthand.is_counter(@key(after))
-}
-
-// Records a street, along with any direction of travel beside it, any compass point after it, and
-// the N of an N.W. before it.
-pub fn Message.mark_street(
-  edit self,
-  first: Int,
-  name_end: Int,
-  take listed: List<Size> = [],
-  lacks_type: Bool = false,
-) {
-  proved require 0 <= first < name_end <= @tokens.size
-  claim @streets.last() is some(span)
-    and @streets == (old self).streets + [span]
-    and span.listed == old listed
-    and span.name_end == name_end
-    and first - 1 <= span.start <= first
-
-  var start = first
-  if @starts_double_point(first - 1)
-      and @cues[first].role is :words(_)
-      and @is_leading_point(first - 1)
-      and @compass_point(first - 1) is some(half) {
-    start -= 1
-    @cues[start].role = :words(half)
-  }
-
-  if @is_open(start - 1) and shorthand.heading(@key(start - 1)) is some(heading) {
-    @cues[start - 1].role = :words(heading)
-  }
-
-  // Nothing may be said between a number and its letter, as in Pier 9B.
-  var end = if @is_number_letter(name_end) { name_end + 1 } else { name_end }
-  while end < name_end + 2 and @is_word(end) and @is_open(end) and not @starts_code(end) {
-    invariant name_end <= end <= @tokens.size and not ends_number(@tokens, @keys, end)
-
-    compass_point = if @is_trailing_point(end) { @compass_point(end) } else { none }
-    word = compass_point else shorthand.heading(@key(end)) else break
-    @cues[end].role = :words(word)
-    end += 1
-  }
-
-  for at in start..end {
+  for at in span.start..span.end {
     @cues[at].is_in_street = true
     @cues[at].pauses_after = false
   }
 
-  if @key(end) != "&" and not shorthand.is_connector(@key(end)) { @end_phrase(end - 1) }
-  @streets.push(Span { start, end, name_end, listed, lacks_type })
+  next = @key(span.end)
+  if next != "&" and not shorthand.is_connector(next) { @end_phrase(span.end - 1) }
+  @streets.push(span)
 }

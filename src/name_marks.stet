@@ -1,5 +1,6 @@
 // Drops the marks that are only a part of how a listed street is written, as in Gen. Lee Ave. The
 // rules that follow take any mark for the end of a name.
+import ./compass/points
 import ./directory { Directory, Form }
 import ./glossary { Glossary }
 import ./houses
@@ -29,7 +30,7 @@ fn with_labels_settled(typed: [Token], glossary: Glossary) -> Message {
 
 // Returns whether only a compass point, if anything, stands between it and a house number.
 fn follows_house(message: Message, at: Size) -> Bool {
-  start = if message.is_leading_point(at - 1) { at - 1 } else { at }
+  start = if points.is_leading(message, at - 1) { at - 1 } else { at }
   message.number_ending_at(start - 1) is some(number) and houses.may_be_house(message, number)
 }
 

@@ -1,5 +1,6 @@
 // Decides whether a number is a part of a listed name. An earlier rule may have settled it, as in
 // Lot 5 Rd, and then the name only takes it back if it has the whole of that number's phrase.
+import ./compass/points
 import ./directory { Directory, Form, is_form_of }
 import ./highways
 import ./message { Message }
@@ -50,7 +51,7 @@ pub fn has_claimed_number(message: Message, start: Size, end: Size) -> Bool {
 // Ave C is listed.
 fn is_street_number(message: Message, directory: Directory, at: Size) -> Bool {
   is_street_due = street_context.has_house(message, at)
-    or message.is_leading_point(at - 1)
+    or points.is_leading(message, at - 1)
     or (shorthand.is_crossing(message.last_typed(at - 1)) and message.is_in_street(at - 2))
   is_street_next = message.is_open(at + 2)
     and directory.forms_at(message.keys_from(at + 1)).any(form => form.size() > 1)

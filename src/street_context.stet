@@ -1,4 +1,5 @@
 // Finds streets from the words alone, and so decides between Saint and Street, or Doctor and Drive.
+import ./compass/points
 import ./houses
 import ./message { Message, adds_no_matches }
 import ./shorthand
@@ -265,7 +266,7 @@ fn settle_street(edit message: Message, type_at: Size, street_type: Str) {
   if start == type_at { return }
 
   // In E St, the letter is the name. In 12 E Main St, it's the compass point.
-  if type_at - start > 1 and message.compass_point(start) is some(point) {
+  if type_at - start > 1 and points.point_at(message, start) is some(point) {
     message.set_role(start, :words(point))
   }
 
@@ -273,7 +274,7 @@ fn settle_street(edit message: Message, type_at: Size, street_type: Str) {
     if message.is_number(at) { message.set_role(at, :number(:street_name)) }
   }
 
-  message.mark_street(start, type_at + 1)
+  points.mark_street(edit message, start, type_at + 1)
 }
 
 pub fn settle(edit message: Message) {

@@ -1,4 +1,5 @@
 // Finds the numbers that a word beside them names, as in Apt 4, 2nd fl or exit 12.
+import ./compass/points
 import ./message { Message }
 import ./numbers
 import ./shorthand
@@ -14,7 +15,7 @@ fn settle_unit(edit message: Message, at: Int, name: Str) {
   is_lettered = message.is_letter(first)
     and not is_article
     and message.key(at) != "u"
-    and not message.starts_sure_double_point(first)
+    and not points.starts_sure_double(message, first)
   if not (message.is_cardinal(first) or is_lettered) { return }
 
   // It's more likely Florida and a ZIP code.

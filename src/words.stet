@@ -1,5 +1,6 @@
 // Settles the words that no rule about streets or numbers has claimed.
 import unicode
+import ./compass/points
 import ./message { Message, Role }
 import ./shorthand
 import ./tokens { Token }
@@ -62,7 +63,7 @@ fn is_part_of_number(message: Message, at: Int) -> Bool {
 }
 
 fn is_bearing(message: Message, at: Int) -> Bool {
-  last = if message.starts_sure_double_point(at) { at + 1 } else { at }
+  last = if points.starts_sure_double(message, at) { at + 1 } else { at }
   not message.is_number_letter(at) and shorthand.takes_bearing(message.key(last + 1))
 }
 
@@ -73,7 +74,7 @@ spec fn is_left_as_letters(before: Message, after: Message, at: Size) -> Bool {
       or (after.cues.get(at)?.role is :words(_)
         and shorthand.is_compass_letters(before.key(at))
         and (shorthand.takes_bearing(before.key(at + 1))
-          or (before.starts_double_point(at) and shorthand.takes_bearing(before.key(at + 2)))))
+          or (points.starts_double(before, at) and shorthand.takes_bearing(before.key(at + 2)))))
   } else {
     before.is_open(at) or after.cues.get(at)?.role == before.cues.get(at)?.role
   }
@@ -94,7 +95,7 @@ pub fn settle(edit message: Message, do_capitals_stand_out: Bool) {
         :letters
       } else if message.cues[at].is_in_street {
         role_in_street(word, key, do_capitals_stand_out)
-      } else if message.compass_point(at) is some(point) and is_bearing(message, at) {
+      } else if points.point_at(message, at) is some(point) and is_bearing(message, at) {
         :words(point)
       } else if key is "blk" | "block" and message.is_measure(at) {
         :words("block")

@@ -1,6 +1,6 @@
 // Checks that a letter of other shorthand never becomes a compass point, whatever the shorthand.
-import ./announce { announce }
-import ./sample { directory_of, said_with, split_town }
+import ../announce { announce }
+import ../sample { directory_of, said_with, split_town }
 
 fn said(message: Str) -> Text { said_with(split_town, message) }
 
@@ -16,12 +16,12 @@ test "a letter of other shorthand doesn't choose one half of a street" {
   expect said("s.o.b. Birch Rd") == "S O B Birch Road"
 }
 
-const points: [Str] = ["n", "S", "e", "W", "NE", "nw", "se", "SW"]
+const compass_letters: [Str] = ["n", "S", "e", "W", "NE", "nw", "se", "SW"]
 
 // Any compass point would choose a district here, whether it's listed in front or behind.
 fn compass_town() -> Directory {
   var rows: List<Text> = ["Elm St,Docks", "Broadway,Docks", "A St,Docks", "Fall Rd,Docks"]
-  for at, point in points {
+  for at, point in compass_letters {
     rows.extend(["{point} Willow Dr,Sector {at}", "Ash St {point},Sector {at}"])
   }
 
@@ -94,7 +94,7 @@ test "no shorthand after a street gives it a compass point, or changes its distr
   town = compass_town()
   street = each(streets)
   alone = bearings_heard(street, town)
-  for typed in shorthand_from(each(points)) {
+  for typed in shorthand_from(each(compass_letters)) {
     // A sign with a street straight after it is a crossing.
     is_crossing = "/&+=".chars.any(sign => typed.ends_with("{sign}"))
     for rest in ["", " stroke", if is_crossing { " stroke Elm St" } else { " Elm St" }] {
@@ -108,7 +108,7 @@ test "no shorthand before a street gives it a compass point, or changes its dist
   town = compass_town()
   street = each(streets)
   alone = bearings_heard(street, town)
-  for typed in shorthand_to(each(points)) {
+  for typed in shorthand_to(each(compass_letters)) {
     for opening in ["", "male ", "Elm St "] {
       message = "{opening}{typed} {street}"
       expect (message, bearings_heard(message, town)) == (message, alone)

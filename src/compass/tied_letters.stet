@@ -1,11 +1,12 @@
 // Finds the letters that look like a compass point but are a part of other shorthand, as in 80's,
 // e.m.s., s/sx or "n & v". The shorthand has no end, so this goes by its shape: whatever touches a
 // letter ties it, except for plain punctuation or a street. A few words, such as Tower, tie it too.
-import ./directory { Directory, Form }
-import ./highways
-import ./message { Message }
-import ./shorthand
-import ./street_context
+import ../directory { Directory, Form }
+import ../highways
+import ../message { Message }
+import ../shorthand
+import ../street_context
+import ./points
 
 // These only separate the parts of a message.
 fn is_punctuation(key: Str) -> Bool {
@@ -177,8 +178,8 @@ fn is_tied(message: Message, directory: Directory, at: Size) -> Bool {
   }
 
   // The two letters of N.W. don't tie each other.
-  first = if message.is_joined(at) and message.starts_double_point(at - 1) { at - 1 } else { at }
-  last = if message.is_joined(at + 1) and message.starts_double_point(at) { at + 1 } else { at }
+  first = if message.is_joined(at) and points.starts_double(message, at - 1) { at - 1 } else { at }
+  last = if message.is_joined(at + 1) and points.starts_double(message, at) { at + 1 } else { at }
   is_tied_to_previous(message, directory, first)
     or is_tied_to_next(message, directory, last)
     or follows_label(message, directory, first)
