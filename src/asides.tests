@@ -34,26 +34,6 @@ test "a unit's number isn't taken for a district that has the same one" {
     == "number one two, Main Street, spelled M A I N, in four, unit four"
 }
 
-test "each half of a street has its own district" {
-  halves: [Str] = ["N Oak St,Hill", "S Oak St,Docks"]
-  expect said_with(halves, "S Oak St") == "South Oak Street, spelled O A K, in Docks"
-  expect said_with(halves, "Oak St") == "Oak Street, spelled O A K, in Hill or Docks"
-}
-
-test "a compass point chooses its half from either side, even if the whole street is listed too" {
-  rows: [Str] = ["Oak St,Hill", "N Oak St,Docks", "E Oak St,Uptown"]
-  expect said_with(rows, "Oak St N") == "Oak Street North, spelled O A K, in Docks"
-  expect said_with(rows, "Oak St E") == "Oak Street East, spelled O A K, in Uptown"
-  expect said_with(rows, "Oak St") == "Oak Street, spelled O A K, in Hill"
-}
-
-test "a compass point that's typed in two parts is neither of them" {
-  rows: [Str] = ["N Oak St,Hill", "W Oak St,Docks", "NW Oak St,Uptown"]
-  expect said_with(rows, "Oak St N.W.") == "Oak Street North West, spelled O A K, in Uptown"
-  expect said_with(rows, "North West Oak St") == "North West Oak Street, spelled O A K, in Uptown"
-  expect said_with(rows, "S.W. Oak St") == "South West Oak Street, spelled O A K, district unknown"
-}
-
 test "titles, letters and numbers aren't spelled" {
   rows: [Str] = [
     "St Anne's Rd,Hill", "St Anns Rd,Docks", "B St,Hill", "D St,Docks", "4th St,Hill",
@@ -89,15 +69,6 @@ test "an unlisted street that sounds like a listed one is spelled, and gets no d
 
 test "an unlisted street may be a sound longer than any that's listed" {
   expect said_with(["Oak St"], "Oaks Rd") == "Oaks Road, spelled O A K S, district unknown"
-}
-
-test "the whole street doesn't hide a half whose compass point may have been typed" {
-  rows: [Str] = ["Oak St,Hill", "N Oak St,Docks"]
-  expect said_with(rows, "12 Oak St N chest pain")
-    == "number one two, Oak Street, spelled O A K, in Hill or Docks, N chest pain"
-  expect said_with(rows, "P1/N Oak St")
-    == "P one slash N Oak Street, spelled O A K, in Hill or Docks"
-  expect said_with(rows, "Oak St n/v") == "Oak Street, spelled O A K, in Hill, N slash V"
 }
 
 test "Twenty First St isn't First St" {

@@ -62,6 +62,11 @@ pub spec fn is_form_of(streets: [Street], form: Form) -> Bool {
     and street.name_end <= form.to <= street.words.size
 }
 
+// The form is one of these streets', and the typed keys have room for it at `start`.
+pub spec fn has_room(streets: [Street], typed: [Text], form: Form, start: Size) -> Bool {
+  is_form_of(streets, form) and start + form.to - form.from <= typed.size
+}
+
 pub spec fn keys_of(streets: [Street], form: Form) -> [Text] {
   street = streets.get(form.street) else return []
   if form.from <= form.to <= street.words.size {

@@ -1,8 +1,9 @@
 // Finds the streets of the local list in a message, and lets the list settle their abbreviations.
 // A match decides which district the crew hears, so one that may be another street is refused.
 import ./bare_names
+import ./compass/halves
 import ./compass/points
-import ./directory { Directory, Form, is_form_of, keys_of, starts_with_words }
+import ./directory { Directory, Form, has_room, keys_of, starts_with_words }
 import ./highways
 import ./message { Message, Role, Span }
 import ./numbered_names
@@ -14,27 +15,15 @@ import ./street_context
 spec fn is_match(message: Message, directory: Directory, form: Form, start: Size) -> Bool {
   street = directory.streets.get(form.street) else return false
   end = start + form.to - form.from
-  has_room(message, directory, form, start)
+  has_room(directory.streets, message.keys, form, start)
     and starts_with_words(message.keys[start..], keys_of(directory.streets, form))
-    and has_own_points(message, street, form, start)
+    and halves.has_own_points(message, street, form, start)
     and (if form.to < street.type_end and form.to == street.name_end {
       shorthand.street_type(message.key(end)) is none
     })
-    and (if form.to - form.from < street.words.size { is_half_typed(message, street, start, end) })
-}
-
-// The form is one of the directory's, and the message has room for it at `start`.
-spec fn has_room(message: Message, directory: Directory, form: Form, start: Size) -> Bool {
-  is_form_of(directory.streets, form) and start + form.to - form.from <= message.keys.size
-}
-
-// If the street has a compass point, no other is typed beside it.
-spec fn is_half_typed(message: Message, street: Street, start: Size, end: Size) -> Bool {
-  if street.compass_points() returns listed {
-    if points.beside(message, start, end) returns typed {
-      listed.is_empty() or every point in typed { listed.has(point) }
-    }
-  }
+    and (if form.to - form.from < street.words.size {
+      halves.is_half_typed(message, street, start, end)
+    })
 }
 
 spec fn has_name_at(keys: [Text], street: Street, at: Int) -> Bool {
@@ -67,123 +56,30 @@ proof fn match_has_name(message: Message, directory: Directory, form: Form, star
   claim is_name_typed(message.keys, directory.streets, form, start)
 }
 
-// Returns whether the form has only one half of a compass point, as W Oak St has of "N.W. Oak St".
-fn splits_double_point(message: Message, street: Street, form: Form, start: Size) -> Bool {
-  proved require start + form.to - form.from <= message.keys.size
-
-  end = start + form.size()
-  splits_first = form.from < street.name_start
-    and points.starts_double(message, start - 1)
-    and points.is_leading(message, start - 1)
-  splits_last = form.to > street.type_end
-    and points.starts_double(message, end - 1)
-    and (points.starts_sure_double(message, end - 1) or points.is_trailing(message, end))
-  splits_first or splits_last
-}
-
-// No compass point of the listed name is matched with a tied letter, and none at its end with one
-// that goes with what follows, as in S4 or "S of Elm St".
-spec fn has_own_points(message: Message, street: Street, form: Form, start: Int) -> Bool {
-  every offset in 0..form.to - form.from {
-    (if form.from + offset < street.name_start { not message.is_tied(start + offset) })
-      and (if form.from + offset >= street.type_end {
-        not message.is_tied(start + offset) and not points.belongs_to_next(message, start + offset)
-      })
-  }
-}
-
-// Returns whether the form, whose words were typed at `start`, is the half that's meant there.
-fn is_right_half(message: Message, street: Street, form: Form, start: Size) -> Bool {
-  proved require start + form.to - form.from <= message.keys.size and form.to <= street.words.size
-  claim if result { has_own_points(message, street, form, start) }
-  claim if result and form.to - form.from < street.words.size {
-    is_half_typed(message, street, start, start + form.to - form.from)
-  }
-
-  // Nor is a half ruled out by a tied letter beside it, which would leave the other.
-  claim if street.name_start <= form.from < form.to <= street.type_end
-      and (every at in start..start + form.size() { not message.is_tied(at) })
-      and every at in [start - 1, start + form.size()] {
-        message.is_tied(at) or shorthand.compass_point(message.key(at)) is none
-      } {
-    result
-  }
-
-  for offset in 0..form.size() {
-    at = start + offset
-    position = form.from + offset
-
-    // A tied letter may be a part of a name, as in Ave N, but then it only stands for itself.
-    is_point = position < street.name_start or position >= street.type_end
-    if message.is_tied(at) and (is_point or street.words[position].key != message.key(at)) {
-      return false
-    }
-
-    if position >= street.type_end and points.belongs_to_next(message, at) { return false }
-  }
-
-  if splits_double_point(message, street, form, start) { return false }
-
-  // S Main St isn't N Main St, though each may be typed as Main St.
-  listed = street.compass_points()
-  form.size() == street.words.size
-    or listed.is_empty()
-    or points.beside(message, start, start + form.size()).all(typed => listed.has(typed))
-}
-
 // Returns whether the form, whose words were typed at `start`, is the street that's meant there.
 fn fits(message: Message, directory: Directory, form: Form, start: Size) -> Bool {
-  proved require has_room(message, directory, form, start)
+  proved require has_room(directory.streets, message.keys, form, start)
 
   street = directory.streets[form.street]
   end = start + form.size()
   not numbered_names.takes_house_number(message, directory, form, start)
     and numbered_names.is_free(message, form, start)
-    and is_right_half(message, street, form, start)
+    and halves.is_right_half(message, street, form, start)
     and not street_context.is_inside_longer_name(message, start, end)
     and (not directory.is_bare(form) or bare_names.is_street(message, directory, start, end))
-}
-
-// Returns the forms that are wanted, or all of them if none is.
-fn prefer(forms: [Form], is_wanted: fn(Form) -> Bool) -> List<Form> {
-  claim every form in result { forms.has(form) }
-
-  has_wanted = forms.any(form => is_wanted(form))
-  forms.filter(form => is_wanted(form) or not has_wanted)
-}
-
-// Returns the longest of the forms. A half whose compass point was typed, on either side, hides the
-// street that has none. Then a street that's typed in full hides any that aren't, except for a half
-// whose compass point may have been typed.
-fn closest(message: Message, directory: Directory, forms: [Form], start: Size) -> List<Form> {
-  proved require every form in forms { has_room(message, directory, form, start) }
-  claim every form in result { forms.has(form) }
-
-  size = forms.map(form => form.size()).max() else return []
-  longest = forms.filter(form => form.size() == size)
-  if longest.size == 1 { return longest }
-  has_point = not points.beside(message, start, start + size).is_empty()
-  halves =
-    prefer(longest, form => has_point and directory.streets[form.street].has_compass_points())
-  if halves.all(form => directory.omissions(form) > 0) { return halves }
-  possible = points.possibly_beside(message, start, start + size)
-  halves.filter(form => {
-    directory.omissions(form) == 0
-      or directory.streets[form.street].compass_points().any(point => possible.has(point))
-  })
 }
 
 // Returns the closest forms. If they end in an Ext that may be a phone's, those that end just
 // before it come first.
 fn readings(message: Message, directory: Directory, forms: [Form], start: Size) -> List<Form> {
-  proved require every form in forms { has_room(message, directory, form, start) }
+  proved require every form in forms { has_room(directory.streets, message.keys, form, start) }
   claim every form in result { forms.has(form) }
 
-  longest = closest(message, directory, forms, start)
+  longest = halves.closest(message, directory, forms, start)
   first = longest.first() else return longest
   if not message.may_be_phone_extension(start + first.size() - 1) { return longest }
   shorter = forms.filter(form => form.size() == first.size() - 1)
-  closest(message, directory, shorter, start) + longest
+  halves.closest(message, directory, shorter, start) + longest
 }
 
 // Returns how many tokens are said as the street, which leaves out an Ext that may be a phone's.
@@ -262,13 +158,9 @@ fn settle_street(edit message: Message, directory: Directory, forms: [Form], sta
     }
   }
 
-  is_east = forms.all(form => {
-    street = directory.streets[form.street]
-    directory.omissions(form) > 0 and street.compass_points().has("East")
-  })
-
   lacks_type = message.tokens[start + size - 1].lacks_type
     or forms.any(form => form.to < directory.streets[form.street].type_end)
+  is_east = halves.are_east(directory, forms)
   first = points.settle_beside_listed(edit message, start, start + size, is_east)
   points.mark_street(edit message, first, start + size, forms.map(form => form.street), lacks_type)
 }
@@ -331,7 +223,7 @@ fn rival_forms(message: Message, directory: Directory, at: Size) -> List<Form> {
     form.size() > 1
       and not directory.is_bare(form)
       and numbered_names.is_free(message, form, at)
-      and is_right_half(message, directory.streets[form.street], form, at)
+      and halves.is_right_half(message, directory.streets[form.street], form, at)
       and not street_context.runs_into_type(message, at + form.size())
   })
 

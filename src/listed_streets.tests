@@ -26,13 +26,6 @@ test "spelling doesn't hide a street" {
   expect matched(["Oak Cr"], "Oak Crescent") == [[0]]
 }
 
-test "a compass point may be left out, but not changed" {
-  rows = ["N Oak St", "S Oak St"]
-  expect matched(rows, "Oak St") == [[0, 1]]
-  expect matched(rows, each("S Oak St", "Oak St S")) == [[1]]
-  expect matched(rows, "W Oak St") == []
-}
-
 test "a street whose St is shared is matched with the right half" {
   rows = ["Church St", "St Johns Rd N", "St Johns Rd S"]
   expect matched(rows, "Church St Johns Rd S") == [[0], [2]]
@@ -47,10 +40,6 @@ test "a part of a longer name isn't matched" {
     each("Old Hill Rd", "12 Spring Hill Rd", "St Johns Rd", "Oak Grove Rd", "5 St Marys Rd"),
   ) == []
   expect matched(rows, each("smoke Hill Rd", "2 cars Hill Rd", "Elm St Hill Rd")) == [[0]]
-}
-
-test "the w of w/ doesn't choose the west half of a street" {
-  expect matched(["Oak St E", "Oak St W"], each("Oak St w/ fall", "Oak St W/fall")) == [[0, 1]]
 }
 
 test "a house number isn't taken for a numbered street" {
