@@ -235,7 +235,7 @@ Besides the above:
 src/districts.tests draws street lists, and compares the whole line for each street and half with a
 plain model. src/compass/tied_letters.tests tries each compass point against each mark, on both sides of a
 street. src/own_districts.tests types each street of a town whose names can be read into each other.
-src/houses.tests draws the parts of a message before a slash, and src/between_streets.tests tries
+src/houses.tests draws the parts of a message before a slash, and src/compass/between_streets.tests tries
 each compass point between two streets. src/taught.tests compares a taught unit with Apt and a label
 with "priority", and src/other_names.tests compares another name with the same name listed.
 src/crossings.tests draws chains of streets, and compares their districts with a plain model.

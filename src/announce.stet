@@ -1,6 +1,8 @@
 // Turns one typed message into speech. The rules only choose a cue for each token, and no cue can
 // drop, move or merge a number.
 import ./asides
+import ./compass/between_streets
+import ./compass/tied_letters
 import ./directory { Directory }
 import ./glossary { Glossary }
 import ./highways
@@ -15,7 +17,6 @@ import ./shorthand
 import ./speech { Speech }
 import ./street_context
 import ./taught
-import ./compass/tied_letters
 import ./tokens { Digits, Token }
 import ./units
 import ./words
@@ -37,6 +38,7 @@ pub fn find_listed_streets(typed: [Token], directory: Directory) -> Message {
   marks.settle_with(edit message)
   letter_pairs.settle(edit message, directory)
   units.settle(edit message)
+  between_streets.reserve_points(edit message, directory)
   listed_streets.settle(edit message, directory)
   message
 }

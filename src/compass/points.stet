@@ -1,4 +1,10 @@
 // Works out which compass point is typed beside a street, and has it said as a part of that street.
+//
+// A street's compass point goes through this folder in this order:
+// - tied_letters.stet rules out the letters that are a part of other shorthand.
+// - between_streets.stet reserves a point for the street after it, if that's listed with it.
+// - This file says which points are left on each side of a name.
+// - halves.stet lets those choose among the halves of a listed street.
 import ../message { Message, Span, ends_number }
 import ../shorthand
 

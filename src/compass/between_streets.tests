@@ -1,7 +1,7 @@
 // Checks that a compass point between two streets goes to the one that's listed with it.
-import ./announce { announce }
-import ./directory { Directory }
-import ./sample { directory_of, said_with }
+import ../announce { announce }
+import ../directory { Directory }
+import ../sample { directory_of, said_with }
 
 test "a numbered street keeps its compass point after another street" {
   rows: [Str] = ["Church St,Old Town", "W 42nd St,West End", "E 42nd St,Eastfield"]
@@ -11,7 +11,7 @@ test "a numbered street keeps its compass point after another street" {
     == "Church Street, East forty second Street, in Eastfield"
 }
 
-const points: [Str] = ["N", "S", "E", "W", "NE", "SW"]
+const listed_points: [Str] = ["N", "S", "E", "W", "NE", "SW"]
 
 table Listing | row: Str {
   whole       | "NAME,Docks"
@@ -22,7 +22,7 @@ table Listing | row: Str {
 // The first street is listed in the given way, and the second with each point in front of it.
 fn town(first: Str, listing: Listing, second: Str) -> Directory {
   var rows = List<Text>()
-  for point in points {
+  for point in listed_points {
     rows.push(listing.row.replace("POINT", point).replace("NAME", first))
     rows.push("{point} {second},Sector {point}")
   }
@@ -41,7 +41,7 @@ test "a compass point goes to the street that's listed with it on that side, the
   if first == "Broadway" and listing is :in_front { return }
 
   directory = town(first, listing, second)
-  for point in points
+  for point in listed_points
       + (if listing is :behind { [] } else { ["West", "e", "N.E.", "south west"] }) {
     for opening in ["", "12 ", "fall at "] {
       message = "{opening}{first} {point} {second}"
