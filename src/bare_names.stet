@@ -6,10 +6,11 @@ import ./message { Message }
 import ./numbered_names
 import ./shorthand
 import ./street_context
+import ./units
 
 // Block Rd may be listed, but "100 block of Oak St" isn't on it, as "12 Block Apt 4" is.
 fn is_measure_here(message: Message, at: Size) -> Bool {
-  message.is_measure(at) and (at > 1 or message.is_open(at + 1))
+  units.is_measure(message, at) and (at > 1 or message.is_open(at + 1))
 }
 
 // Grove St may be listed, but "Pine Grove & Oak St" isn't on it.

@@ -1,14 +1,32 @@
 // Finds the streets that cross, and lets one settle which of its districts the other is in.
 import ./directory { Directory }
 import ./message { Message, Span }
+import ./shorthand
 import ./street { Street }
+
+// Returns whether it was typed as a crossing's sign, such as & or x, and with no other word.
+fn is_sign(message: Message, at: Int) -> Bool {
+  if message.tokens.get(at) is some(token) and token.entry is some(entry) {
+    entry.typed is [only] and shorthand.is_crossing(only)
+  } else {
+    shorthand.is_crossing(message.key(at))
+  }
+}
+
+// Returns whether a crossing's sign is one that may also lead to a place, as in "at school".
+fn is_loose_sign(message: Message, at: Int) -> Bool { message.first_typed(at) is "at" | "@" | "/" }
+
+fn follows_between(message: Message, at: Int) -> Bool {
+  message.last_typed(at - 1) is "between" | "btwn"
+    or (message.last_typed(at - 2), message.key(at - 1)) is ("btwn", ".")
+}
 
 // The first street is followed by a sign such as &, and then at once by the second. Two streets
 // that a place is between don't cross.
 spec fn leads_to(message: Message, first: Span, second: Span) -> Bool {
-  message.is_crossing(first.end)
+  is_sign(message, first.end)
     and second.start == first.end + 1
-    and not message.follows_between(first.start)
+    and not follows_between(message, first.start)
 }
 
 pub spec fn crosses(message: Message, span: Span, other: Span) -> Bool {
@@ -30,7 +48,7 @@ pub spec fn share_district(streets: [Street], first: Size, second: Size) -> Bool
 // Returns whether the street that crosses the span may only be a place, as in "High St at school".
 pub fn may_be_place(message: Message, span: Span, other: Span) -> Bool {
   other.lacks_type
-    and message.is_loose_sign(if other.start > span.end { span.end } else { other.end })
+    and is_loose_sign(message, if other.start > span.end { span.end } else { other.end })
 }
 
 // The span is crossed by what can only be a street, and only by streets that are listed in this
@@ -70,17 +88,17 @@ pub proof fn list_is_enough(
 fn by_sign(message: Message, side: fn(Span) -> Int) -> Map<Int, List<Span>> {
   claim every sign, spans in result {
     every span in spans {
-      message.streets.has(span) and side(span) == sign and message.is_crossing(sign)
+      message.streets.has(span) and side(span) == sign and is_sign(message, sign)
     }
   }
 
   claim every span in message.streets {
-    if message.is_crossing(side(span)) { result.get(side(span)) is some(spans) and spans.has(span) }
+    if is_sign(message, side(span)) { result.get(side(span)) is some(spans) and spans.has(span) }
   }
 
   var found = Map<Int, List<Span>>()
   for span in message.streets {
-    if message.is_crossing(side(span)) { found.get_or_insert(side(span), []).push(span) }
+    if is_sign(message, side(span)) { found.get_or_insert(side(span), []).push(span) }
   }
 
   found
@@ -104,8 +122,8 @@ pub fn cross_streets(message: Message) -> List<List<Span>> {
     before = before_sign.get(span.start - 1) else []
     after = after_sign.get(span.end) else []
     found.push(
-      before.filter(first => not message.follows_between(first.start))
-        + after.filter(_ => not message.follows_between(span.start))
+      before.filter(first => not follows_between(message, first.start))
+        + after.filter(_ => not follows_between(message, span.start))
     )
   }
 

@@ -3,13 +3,14 @@ import ./compass/points
 import ./directory { Directory }
 import ./message { Message, Role, adds_no_matches }
 import ./shorthand
+import ./street_context
 
 // Returns how to say the word before a number, if it makes that number a highway's.
 fn designation(message: Message, at: Int) -> Role? {
   previous = message.key(at - 1)
   touches_number = message.is_joined(at + 1)
   if message.is_number_letter(at) and not touches_number { return none }  // 4I is a number.
-  if message.is_avenue_letter(at) { return none }
+  if street_context.is_avenue_letter(message, at) { return none }
   is_capital = message.tokens.get(at)?.content is :word(word) and word == word.upper_ascii()
   follows_name = message.is_word(at - 1)
     and not message.is_taught(at - 1)

@@ -4,9 +4,24 @@ import ./message { Message }
 import ./shorthand
 import ./street_context
 
+// Returns whether it's the first letter of s/p. With & or +, as in N&V, one of the two has to look
+// like a compass point.
+pub fn starts_pair(message: Message, at: Int) -> Bool {
+  if not (message.is_joined(at + 1)
+      and message.is_joined(at + 2)
+      and message.is_letter(at)
+      and message.is_letter(at + 2)) {
+    return false
+  }
+
+  message.key(at + 1) == "/"
+    or (message.key(at + 1) is "&" | "+"
+      and [at, at + 2].any(letter => shorthand.compass_point(message.key(letter)) is not none))
+}
+
 pub fn settle(edit message: Message, directory: Directory) {
   for first in 0..message.tokens.size {
-    if not message.starts_letter_pair(first) { continue }
+    if not starts_pair(message, first) { continue }
 
     // It may open a listed name, as in L&N Dr.
     if directory.forms_at(message.keys_from(first)).any(form => form.size() >= 3) { continue }

@@ -1,5 +1,7 @@
 // Decides how punctuation and symbols are said.
+import ./letter_pairs
 import ./message { Message, Role }
+import ./street_context
 
 // Marks that mean the same wherever they are.
 table name_of(mark: Char) -> Str? {
@@ -28,7 +30,7 @@ table fraction(mark: Char) -> Str? {
 
 fn role_of(message: Message, at: Int, mark: Char) -> Role {
   is_between_streets = message.is_in_street(at - 1) and message.is_in_street(at + 1)
-  if mark == '/' and is_between_streets and not message.starts_letter_pair(at - 1) {
+  if mark == '/' and is_between_streets and not letter_pairs.starts_pair(message, at - 1) {
     return :words("and")
   }
 
@@ -64,7 +66,9 @@ pub fn settle_with(edit message: Message) {
     }
 
     // It's a crossing in "Ave W/Elm St".
-    if message.is_avenue_letter(at) and message.is_joined(at + 2) and not message.is_tied(at) {
+    if street_context.is_avenue_letter(message, at)
+        and message.is_joined(at + 2)
+        and not message.is_tied(at) {
       continue
     }
 

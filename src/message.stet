@@ -168,8 +168,6 @@ pub fn Message.is_taught(self, at: Int) -> Bool {
   @tokens.get(at) is some(token) and token.entry is not none
 }
 
-pub fn Message.is_taught_word(self, at: Int) -> Bool { @tokens.get(at)?.entry?.kind is some(:word) }
-
 // These see through an entry, to the first or the last word that was typed for it. They're for the
 // rules in which a word only shows what its neighbor is, as Tower does in "Tower N".
 
@@ -187,22 +185,6 @@ pub fn Message.last_typed(self, at: Int) -> Str {
   } else {
     @key(at)
   }
-}
-
-// Returns whether it was typed as a crossing's sign, such as & or x, and with no other word.
-pub fn Message.is_crossing(self, at: Int) -> Bool {
-  if @tokens.get(at) is some(token) and token.entry is some(entry) {
-    entry.typed is [only] and shorthand.is_crossing(only)
-  } else {
-    shorthand.is_crossing(@key(at))
-  }
-}
-
-// Returns whether a crossing's sign is one that may also lead to a place, as in "at school".
-pub fn Message.is_loose_sign(self, at: Int) -> Bool { @first_typed(at) is "at" | "@" | "/" }
-
-pub fn Message.follows_between(self, at: Int) -> Bool {
-  @last_typed(at - 1) is "between" | "btwn" or (@last_typed(at - 2), @key(at - 1)) is ("btwn", ".")
 }
 
 pub fn Message.is_letter(self, at: Int) -> Bool { @is_word(at) and @key(at).char_count() == 1 }
@@ -248,39 +230,6 @@ pub fn Message.ends_code(self, at: Int) -> Bool {
 pub fn Message.number_ending_at(self, last: Int) -> Int? {
   at = if @is_number_letter(last) { last - 1 } else { last }
   if @is_number(at) { at } else { none }
-}
-
-// Returns whether it says what the number before it is, as in 100 blk or 45 yom.
-pub fn Message.is_measure(self, at: Int) -> Bool {
-  shorthand.is_measure(@first_typed(at)) and @number_ending_at(at - 1) is not none
-}
-
-// Returns whether it's the letter that names Ave U, as it isn't in "Oak Ave U 4" or "Ave U4".
-pub fn Message.is_avenue_letter(self, at: Int) -> Bool {
-  before = @key(at - 2)
-  has_name = @is_ordinal(at - 2)
-    or (@is_word(at - 2)
-      and not @is_number_letter(at - 2)
-      and not @is_measure(at - 2)
-      and not @is_taught(at - 2)
-      and not shorthand.is_connector(before)
-      and not shorthand.is_incident_word(before))
-  @is_letter(at)
-    and shorthand.street_type(@key(at - 1)) is "Avenue"
-    and not has_name
-    and not @starts_code(at)
-}
-
-// Returns whether it's the first letter of s/p. With & or +, as in N&V, one of the two has to look
-// like a compass point.
-pub fn Message.starts_letter_pair(self, at: Int) -> Bool {
-  if not (@is_joined(at + 1) and @is_joined(at + 2) and @is_letter(at) and @is_letter(at + 2)) {
-    return false
-  }
-
-  @key(at + 1) == "/"
-    or (@key(at + 1) is "&" | "+"
-      and [at, at + 2].any(letter => shorthand.compass_point(@key(letter)) is not none))
 }
 
 // Returns whether it's the letters that open a code such as S4 or SE1, and not a word, as in at4.

@@ -3,6 +3,7 @@
 import ./compass/points
 import ./directory { Directory, Form, is_form_of }
 import ./highways
+import ./letter_pairs
 import ./message { Message }
 import ./shorthand
 import ./street_context
@@ -23,7 +24,7 @@ fn can_end_at(message: Message, start: Size, last: Int) -> Bool {
   is_floor = message.is_ordinal(last - 1) and shorthand.unit(message.key(last)) is not none
   is_unit_letter = message.is_letter(last) and shorthand.unit(message.key(last - 1)) is not none
   last > start
-    and (is_number or is_floor or is_unit_letter or message.starts_letter_pair(last - 2))
+    and (is_number or is_floor or is_unit_letter or letter_pairs.starts_pair(message, last - 2))
     and not (message.is_joined(last + 1) and not message.is_open(last + 1))
 }
 

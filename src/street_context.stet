@@ -3,6 +3,7 @@ import ./compass/points
 import ./houses
 import ./message { Message, adds_no_matches }
 import ./shorthand
+import ./units
 
 const max_name_words = 4  // How far the rules look for the other end of a street's name.
 
@@ -56,9 +57,25 @@ pub fn is_name(message: Message, at: Int) -> Bool {
   key = message.key(at)
   message.is_ordinal(at)
     or (message.is_word(at)
-      and not message.is_measure(at)
+      and not units.is_measure(message, at)
       and not shorthand.is_firm_type(key)
       and (key == "a" or not shorthand.is_connector(key)))
+}
+
+// Returns whether it's the letter that names Ave U, as it isn't in "Oak Ave U 4" or "Ave U4".
+pub fn is_avenue_letter(message: Message, at: Int) -> Bool {
+  before = message.key(at - 2)
+  has_name = message.is_ordinal(at - 2)
+    or (message.is_word(at - 2)
+      and not message.is_number_letter(at - 2)
+      and not units.is_measure(message, at - 2)
+      and not message.is_taught(at - 2)
+      and not shorthand.is_connector(before)
+      and not shorthand.is_incident_word(before))
+  message.is_letter(at)
+    and shorthand.street_type(message.key(at - 1)) is "Avenue"
+    and not has_name
+    and not message.starts_code(at)
 }
 
 // Returns where the name that ends before `end` starts, which is `end` if there's no name.

@@ -3,6 +3,7 @@
 import ./announce { find_listed_streets }
 import ./directory { Directory }
 import ./glossary { Entry, Glossary }
+import ./letter_pairs
 import ./message { Message, Span }
 import ./tokens { Token, numbers_in }
 import ./typed_names { Name }
@@ -44,7 +45,7 @@ fn replaced(typed: [Token], proposals: [Replacement?]) -> List<Token> {
 // isn't in w/o.
 fn applies(message: Message, entry: Entry, start: Size) -> Bool {
   last = start + entry.typed.size - 1
-  splits_pair = not message.is_word(last) and message.starts_letter_pair(last - 1)
+  splits_pair = not message.is_word(last) and letter_pairs.starts_pair(message, last - 1)
   not splits_pair and (entry.kind is not :label or message.is_cardinal(last + 1))
 }
 

@@ -2,6 +2,7 @@
 // leave them alone.
 import ./announce { find_listed_streets }
 import ./directory { Directory, Form }
+import ./letter_pairs
 import ./message { Message, Span }
 import ./shorthand
 
@@ -70,8 +71,8 @@ pub fn found(message: Message, directory: Directory) -> List<Name> {
 // St of "n/o St Johns Rd" isn't.
 pub fn is_plain(message: Message, name: Name) -> Bool {
   not name.is_bare
-    and not message.starts_letter_pair(name.start - 2)
-    and not message.starts_letter_pair(name.end - 1)
+    and not letter_pairs.starts_pair(message, name.start - 2)
+    and not letter_pairs.starts_pair(message, name.end - 1)
 }
 
 // Returns the size of the longest name that each token is a part of, which is 0 if it's in none. A

@@ -3,12 +3,18 @@ import ./compass/points
 import ./message { Message }
 import ./numbers
 import ./shorthand
+import ./street_context
+
+// Returns whether it says what the number before it is, as in 100 blk or 45 yom.
+pub fn is_measure(message: Message, at: Int) -> Bool {
+  shorthand.is_measure(message.first_typed(at)) and message.number_ending_at(at - 1) is not none
+}
 
 fn settle_unit(edit message: Message, at: Int, name: Str) {
   proved require shorthand.unit(message.key(at)) is not none
 
   if message.is_number_letter(at) and not message.is_joined(at + 1) { return }  // 4U is a number.
-  if message.is_avenue_letter(at) { return }
+  if street_context.is_avenue_letter(message, at) { return }
   has_sign = message.is_number_sign(at + 1)
   first = if has_sign { at + 2 } else { at + 1 }
   is_article = message.tokens.get(first)?.content is :word("a") and message.is_word(first + 1)

@@ -4,6 +4,7 @@ import ./compass/points
 import ./message { Message, Role }
 import ./shorthand
 import ./tokens { Token }
+import ./units
 
 fn is_capitals(word: Str) -> Bool { not word.char_list().any(c => unicode.is_lower(c)) }
 
@@ -97,7 +98,7 @@ pub fn settle(edit message: Message, do_capitals_stand_out: Bool) {
         role_in_street(word, key, do_capitals_stand_out)
       } else if points.point_at(message, at) is some(point) and is_bearing(message, at) {
         :words(point)
-      } else if key is "blk" | "block" and message.is_measure(at) {
+      } else if key is "blk" | "block" and units.is_measure(message, at) {
         :words("block")
       } else if key == "to" and message.is_number(at - 1) and message.is_number(at + 1) {
         :words("up to")

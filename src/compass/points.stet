@@ -5,6 +5,7 @@
 // - between_streets.stet reserves a point for the street after it, if that's listed with it.
 // - This file says which points are left on each side of a name.
 // - halves.stet lets those choose among the halves of a listed street.
+import ../letter_pairs
 import ../message { Message, Span, ends_number }
 import ../shorthand
 
@@ -57,7 +58,7 @@ fn is_taught_pair(message: Message, at: Int) -> Bool {
 pub fn is_trailing(message: Message, at: Int) -> Bool {
   if not message.is_open(at) or point_at(message, at) is none { return false }
   if belongs_to_next(message, at) or message.opens_street(at) { return false }
-  is_pair_next = message.starts_letter_pair(at + 1) or is_taught_pair(message, at + 1)
+  is_pair_next = letter_pairs.starts_pair(message, at + 1) or is_taught_pair(message, at + 1)
   if message.key(at) == "w" and (is_pair_next or message.is_tied(at + 1)) { return false }
 
   after = if starts_sure_double(message, at) { at + 2 } else { at + 1 }
@@ -94,8 +95,8 @@ pub fn beside(message: Message, start: Size, end: Size) -> List<Text> {
 
 // Returns whether a compass point here could be a street's, as it can't in s/p, s/sx or 80's.
 fn may_be_point(message: Message, at: Int) -> Bool {
-  not message.starts_letter_pair(at)
-    and not message.starts_letter_pair(at - 2)
+  not letter_pairs.starts_pair(message, at)
+    and not letter_pairs.starts_pair(message, at - 2)
     and (message.key(at), message.key(at + 1), message.first_typed(at + 2)) is not ("s", "/", "sx")
     and message.key(at - 1) is not "'" | "’"
 }

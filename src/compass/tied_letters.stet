@@ -3,9 +3,11 @@
 // letter ties it, except for plain punctuation or a street. A few words, such as Tower, tie it too.
 import ../directory { Directory, Form }
 import ../highways
+import ../letter_pairs
 import ../message { Message }
 import ../shorthand
 import ../street_context
+import ../units
 import ./points
 
 // These only separate the parts of a message.
@@ -82,9 +84,13 @@ fn listed_name_size(message: Message, directory: Directory, at: Int) -> Int {
 fn follows_label(message: Message, directory: Directory, at: Int) -> Bool {
   label = at - 1
   (shorthand.takes_letter(message.key(label)) or shorthand.takes_letter(message.last_typed(label)))
-    and not message.is_measure(label)
+    and not units.is_measure(message, label)
     and not message.is_ordinal(label - 1)
     and listed_name_size(message, directory, label) < 2
+}
+
+fn is_taught_word(message: Message, at: Int) -> Bool {
+  message.tokens.get(at)?.entry?.kind is some(:word)
 }
 
 // Returns whether it's the n of "n, v" or the w of "Oak St w chest pain". Any word that the
@@ -99,7 +105,7 @@ fn opens_complaint(message: Message, directory: Directory, at: Int) -> Bool {
     "w" => {
       is_small = message.tokens.get(at)?.content is :word("w")
       (shorthand.is_incident_word(message.first_typed(next))
-          or (is_small and message.is_taught_word(next)))
+          or (is_small and is_taught_word(message, next)))
         and not starts_street(message, directory, next)
         and ends_street(message, directory, at - 1)
     }
@@ -112,7 +118,7 @@ fn is_tied_to_previous(message: Message, directory: Directory, at: Int) -> Bool 
   key = message.key(previous)
   follows_letter = is_lone_letter(message, previous - 1)
   if is_link(key) and (follows_letter or message.is_joined(at)) {
-    return message.starts_letter_pair(at - 2) or not ends_street(message, directory, at - 2)
+    return letter_pairs.starts_pair(message, at - 2) or not ends_street(message, directory, at - 2)
   }
 
   if not message.is_joined(at) { return false }
@@ -127,7 +133,7 @@ fn is_tied_to_next(message: Message, directory: Directory, at: Int) -> Bool {
   next = at + 1
   key = message.key(next)
   if is_link(key) {
-    if message.starts_letter_pair(at) { return true }
+    if letter_pairs.starts_pair(message, at) { return true }
     return not starts_street(message, directory, at + 2) and not names_number(message, at + 2)
   }
 
