@@ -4,6 +4,7 @@ import ./directory { Directory }
 import ./houses
 import ./message { Message }
 import ./numbered_names
+import ./short_forms
 import ./shorthand
 import ./street_context
 import ./units
@@ -23,7 +24,7 @@ fn is_type_of_other_name(message: Message, at: Size) -> Bool {
 
 // Manor Rd may be listed, but "2 mnr injuries" aren't on it.
 fn is_other_shorthand(message: Message, at: Size) -> Bool {
-  shorthand.long_form(message.key(at)) is not none
+  short_forms.is_short_form(message.key(at))
     and (not message.is_capitalized(at) or message.may_be_phone_extension(at))
 }
 

@@ -1,5 +1,6 @@
 // The street list, indexed by the ways that a dispatcher might type each street, and by
 // the ways that a crew might hear it.
+import ./short_forms
 import ./shorthand
 import ./street { Mark, Street, lookup_key }
 
@@ -208,7 +209,7 @@ fn Directory.add(edit self, form: Form) {
 fn candidate_keys(key: Str) -> List<Text> {
   var keys: List<Text> = [lookup_key(key)]
   for meaning in shorthand.meanings(key) { keys.push_unique(meaning.lower_ascii()) }
-  if shorthand.long_form(key) is some(word) { keys.push_unique(word.lower_ascii()) }
+  if short_forms.meaning(key) is some(word) { keys.push_unique(word.lower_ascii()) }
 
   // The list itself may have left one of these unsettled.
   for short in ["st", "dr", "cr", "pt"] {

@@ -6,6 +6,7 @@ import ./highways
 import ./matches { has_name_at, is_name_typed }
 import ./message { Message, Role, Span }
 import ./shared_titles
+import ./short_forms
 import ./shorthand
 import ./street { Street }
 
@@ -54,7 +55,7 @@ fn role_of(message: Message, directory: Directory, forms: [Form], start: Int, of
   if message.is_number(at) { return :number(:street_name) }
   if message.is_tied(at) { return :letters }
   key = message.key(at)
-  if not shorthand.is_abbreviation(key) and shorthand.long_form(key) is none { return :open }
+  if not shorthand.is_abbreviation(key) and not short_forms.is_short_form(key) { return :open }
   meanings = forms
     .filter(form => offset < form.size())
     .map(form => directory.streets[form.street].words[form.from + offset].full)

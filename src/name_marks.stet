@@ -5,7 +5,7 @@ import ./directory { Directory, Form }
 import ./glossary { Glossary }
 import ./houses
 import ./message { Message }
-import ./shorthand
+import ./short_forms
 import ./street { Street }
 import ./tokens { Token, numbers_in }
 import ./units
@@ -40,7 +40,7 @@ fn may_have_stop(message: Message, at: Size, is_first: Bool) -> Bool {
   if is_first {
     not message.is_cardinal(at) and follows_house(message, at)
   } else {
-    shorthand.long_form(message.key(at)) is not none
+    short_forms.is_short_form(message.key(at))
   }
 }
 

@@ -95,6 +95,12 @@ test "a listed street is heard the same, whichever of the list and the message s
   }
 }
 
+test "a listed word has the capitals of its short form, however the list writes it" {
+  rows = ["Oak Plz,Docks", "Oak {each("plaza", "PLAZA")},Hill"]
+  expect said_with(rows.map(row => row[..]), "Oak Plz")
+    == "Oak Plaza, spelled O A K, P L A Z A, in Docks or Hill"
+}
+
 test "a shortened word that's no part of a listed street is left alone" {
   (short, long) = each(pairs)
   rows = ["Pine {long},Uptown", "{long} Rd,Uptown", "{long} Rd,Hilltop"]

@@ -54,32 +54,6 @@ pub fn may_end_name(key: Str) -> Bool {
   street_type(key) is not none or is_rare_type(key) or name_endings.has(key)
 }
 
-// These short forms only stand for their words in a listed street's name. Anywhere else they may
-// be something else, as VW and plz are.
-const short_forms: Map<Text, Text> = Map.of_pairs([
-  ("bnd", "Bend"),
-  ("byp", "Bypass"),
-  ("cv", "Cove"),
-  ("ext", "Extension"),
-  ("gln", "Glen"),
-  ("hl", "Hill"),
-  ("holw", "Hollow"),
-  ("lndg", "Landing"),
-  ("mdw", "Meadow"),
-  ("mnr", "Manor"),
-  ("plz", "Plaza"),
-  ("rdg", "Ridge"),
-  ("trce", "Trace"),
-  ("vw", "View"),
-])
-
-pub fn long_form(key: Str) -> Text? { try short_forms.get(key) }
-
-const long_forms: Map<Text, Text> = Map.of(short_forms.values(), word => (word.lower_ascii(), word))
-
-// Returns the word in full, if the key is one of those short forms or the word that it stands for.
-pub fn written_out(key: Str) -> Text? { long_form(key) else try long_forms.get(key) }
-
 // These come before a name.
 pub table title(key: Str) -> Text? {
   "st" or "saint"   => "Saint"

@@ -1,9 +1,10 @@
 // One street of the local list, with its name taken apart. A whole name is easier to read than a
 // message, since there's no doubt about where it starts and ends.
+import ./short_forms
 import ./shorthand
 import ./sounds
 import ./tokens { Token }
-import ./words { as_name, has_small_letters }
+import ./words { as_name }
 
 pub data Word {
   key: Text,    // What it's looked up by, which is the key of its full form.
@@ -75,19 +76,9 @@ fn is_compass_point(name: [Token], at: Size) -> Bool {
   not is_tied_to_previous and not starts_joined_letters(name, first - 1) and not is_tied_to_next
 }
 
-// Returns the token with Plaza in place of Plz, and so on. The HL of "HL Smith Rd" is initials.
-fn written_out(name: [Token], at: Size) -> Token {
-  token = name[at]
-  :word(word) = token.content else return token
-  full = shorthand.written_out(word.lower_ascii()) else return token
-  is_initials = at == 0 and word is "CV" | "HL" | "VW" and has_small_letters(name)
-  if is_initials { token } else { Token { ..token, content: :word(full) } }
-}
-
 // Reads a name of the list. Returns none if there are no words or numbers in it.
 pub fn parse(name: Str, district: Str) -> Street? {
-  typed = tokens.read(name)
-  of_tokens(List.filled_by(typed.size, at => written_out(typed, at)), district)
+  of_tokens(short_forms.write_out(tokens.read(name)), district)
 }
 
 // Returns whether it would be one of a name's words. Those include the marks that can't go unsaid,
