@@ -175,24 +175,15 @@ spec fn has_every_district(directory: Directory, said: [Size], listed: [Size]) -
   }
 }
 
-// Returns the listed street to spell, if the span could be mistaken. The Ash St of "Ash St ext 204"
-// could be, for its extension, though the two don't sound alike.
-fn street_to_spell(directory: Directory, listed: [Size]) -> Size? {
-  proved require every index in listed { index < directory.streets.size }
-
-  if listed.any(index => directory.streets[index].is_extension())
-      and listed.first_where(index => not directory.streets[index].is_extension()) is some(index) {
-    return index
-  }
-
-  listed.first_where(index => directory.is_mistakable(index))
-}
-
 fn listed_aside(message: Message, directory: Directory, span: Span) -> Aside {
   proved require message.streets.has(span)
   proved require every index in span.listed { index < directory.streets.size }
 
-  mistakable = street_to_spell(directory, span.listed) else return Aside {}
+  // The Ash St of "Ash St ext 204" could be mistaken for its extension, though they don't sound
+  // alike.
+  mistakable = span.unextended
+    else span.listed.first_where(index => directory.is_mistakable(index))
+    else return Aside {}
   spelled = spelling(directory.streets[mistakable])
   if span.listed.any(index => is_district_typed(message, span, directory.streets[index])) {
     return Aside { spelled }

@@ -24,8 +24,7 @@ fn is_type_of_other_name(message: Message, at: Size) -> Bool {
 
 // Manor Rd may be listed, but "2 mnr injuries" aren't on it.
 fn is_other_shorthand(message: Message, at: Size) -> Bool {
-  short_forms.is_short_form(message.key(at))
-    and (not message.is_capitalized(at) or message.may_be_phone_extension(at))
+  short_forms.is_short_form(message.key(at)) and not message.is_capitalized(at)
 }
 
 // Returns whether the word is too likely to mean something else to be a street by itself.

@@ -2,6 +2,7 @@
 import ./compass/halves
 import ./compass/points
 import ./directory { Directory, Form }
+import ./extensions
 import ./highways
 import ./matches { has_name_at, is_name_typed }
 import ./message { Message, Role, Span }
@@ -19,22 +20,6 @@ pub spec fn are_names_typed(keys: [Text], spans: [Span], streets: [Street]) -> B
         and any at in span.start - 1..span.name_end { has_name_at(keys, streets[index], at) }
     }
   }
-}
-
-// Returns how many tokens are said as the street, which leaves out an Ext that may be a phone's.
-fn spoken_size(message: Message, directory: Directory, forms: [Form], start: Size) -> Int? {
-  proved require every form in forms { is_name_typed(message.keys, directory.streets, form, start) }
-  claim if result is some(size) {
-    size > 0
-      and (any form in forms { size <= form.size() })
-      and every form in forms { directory.streets[form.street].name_start - form.from < size }
-  }
-
-  size = try forms.map(form => form.size()).max()
-  is_ext_in_doubt = message.may_be_phone_extension(start + size - 1)
-    and forms.any(form => form.size() == size - 1)
-    and forms.all(form => directory.streets[form.street].name_start - form.from < size - 1)
-  if is_ext_in_doubt { size - 1 } else { size }
 }
 
 // Returns the role of the token that's `offset` words into the forms. If they differ about what an
@@ -72,7 +57,8 @@ fn settle_street(edit message: Message, directory: Directory, forms: [Form], sta
     are_names_typed(message.keys, message.streets, directory.streets)
   }
 
-  size = spoken_size(message, directory, forms, start) else return
+  reading = extensions.reading_of(message, directory, forms, start) else return
+  size = reading.size
   for at in start..start + size {
     if not message.is_in_street(at) { message.reopen(at) }
   }
@@ -89,7 +75,8 @@ fn settle_street(edit message: Message, directory: Directory, forms: [Form], sta
     or forms.any(form => form.to < directory.streets[form.street].type_end)
   is_east = halves.are_east(directory, forms)
   first = points.settle_beside_listed(edit message, start, start + size, is_east)
-  points.mark_street(edit message, first, start + size, forms.map(form => form.street), lacks_type)
+  listed = forms.map(form => form.street)
+  points.mark_street(edit message, first, start + size, listed, lacks_type, reading.unextended)
 }
 
 pub fn settle(edit message: Message, directory: Directory) {

@@ -3,6 +3,7 @@
 import ./bare_names
 import ./compass/halves
 import ./directory { Directory, Form, has_room, keys_of, starts_with_words }
+import ./extensions
 import ./message { Message }
 import ./numbered_names
 import ./shorthand
@@ -56,19 +57,6 @@ fn fits(message: Message, directory: Directory, form: Form, start: Size) -> Bool
     and (not directory.is_bare(form) or bare_names.is_street(message, directory, start, end))
 }
 
-// Returns the closest forms. If they end in an Ext that may be a phone's, those that end just
-// before it come first.
-fn readings(message: Message, directory: Directory, forms: [Form], start: Size) -> List<Form> {
-  proved require every form in forms { has_room(directory.streets, message.keys, form, start) }
-  claim every form in result { forms.has(form) }
-
-  longest = halves.closest(message, directory, forms, start)
-  first = longest.first() else return longest
-  if not message.may_be_phone_extension(start + first.size() - 1) { return longest }
-  shorter = forms.filter(form => form.size() == first.size() - 1)
-  halves.closest(message, directory, shorter, start) + longest
-}
-
 // Returns the listed streets that the words at `start` may be.
 pub fn best_forms(message: Message, directory: Directory, start: Size) -> List<Form> {
   claim every form in result { is_match(message, directory, form, start) }
@@ -79,7 +67,7 @@ pub fn best_forms(message: Message, directory: Directory, start: Size) -> List<F
     if fits(message, directory, form, start) { forms.push(form) }
   }
 
-  readings(message, directory, forms, start)
+  extensions.closest_either_way(message, directory, forms, start)
 }
 
 // Returns the streets that begin at `at`, with a word that the street before may want too.
@@ -94,5 +82,5 @@ pub fn rival_forms(message: Message, directory: Directory, at: Size) -> List<For
       and not street_context.runs_into_type(message, at + form.size())
   })
 
-  readings(message, directory, forms, at)
+  extensions.closest_either_way(message, directory, forms, at)
 }

@@ -29,6 +29,7 @@ pub data Span {
   name_end: Int,       // Its end without any compass point or heading that was added to it.
   listed: List<Size>,  // The streets of the list that it may be.
   lacks_type: Bool,    // It was typed without the type that one of those has.
+  unextended: Size?,   // If it may be a street or an extension, the one of those that isn't one.
 }
 
 pub type Message {
@@ -53,6 +54,9 @@ pub type Message {
   }
 
   claim every span in @streets { 0 <= span.start < span.name_end <= span.end <= @tokens.size }
+  claim every span in @streets {
+    if span.unextended is some(index) { span.listed.has(index) }
+  }
 
   // No rule turns a tied letter into a compass point.
   claim every at, is_tied in @ties {
@@ -205,12 +209,6 @@ pub fn Message.is_number_sign(self, at: Int) -> Bool {
   @key(at) is "#" | "no" | "number" and @is_number(at + 1)
 }
 
-// Returns whether it's the ext of "ext 204", "ext. 204" or "ext #204".
-pub fn Message.may_be_phone_extension(self, at: Size) -> Bool {
-  number = if @key(at + 1) is "." | ":" | "-" | "#" | "no" { at + 2 } else { at + 1 }
-  @key(at) == "ext" and @is_number(number) and not @is_ordinal(number)
-}
-
 // Returns whether it's the letter that ends a number such as 12B.
 pub fn Message.is_number_letter(self, at: Int) -> Bool {
   @is_letter(at) and @is_joined(at) and @is_number(at - 1)
@@ -264,6 +262,7 @@ pub fn Message.settle_number(edit self, at: Int, use: NumberUse) -> Int {
 pub fn Message.add_street(edit self, take span: Span) {
   proved require 0 <= span.start < span.name_end <= span.end <= @tokens.size
   proved require not ends_number(@tokens, @keys, span.end)
+  proved require if span.unextended is some(index) { span.listed.has(index) }
   claim @streets == (old self).streets + [old span]
 
   for at in span.start..span.end {

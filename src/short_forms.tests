@@ -118,18 +118,6 @@ test "a shortened word that's no part of a listed street is left alone" {
   }
 }
 
-test "an Ext before a number gets the districts of both streets, though neither has a sound-alike" {
-  town = [each("Ash St Ext,Old Town", "Ash St Extension,Old Town"), "Ash St,Docks"]
-  for rest in ["ext 204", "EXT 204", "Ext. 204", "ext204", "ext #204", "ext: 204", "ext-204"] {
-    speech = said_with(town, "12 Ash St {rest}")
-    expect (speech, speech.starts_with("number one two, {ash}, in Docks or Old Town, "))
-      == (speech, true)
-  }
-
-  expect said_with(town[..1], "12 Ash St Ext 4")
-    == "number one two, Ash Street Extension, unit four"
-}
-
 test "initials that open a listed name aren't taken for a short form" {
   expect said_with(["HL Smith Rd"], "12 HL Smith Rd") == "number one two, H L Smith Road"
 }

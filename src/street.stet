@@ -166,8 +166,6 @@ pub fn Street.has_mark(self, position: Int, key: Str) -> Bool {
   @marks.any(mark => mark.position == position and mark.key == key)
 }
 
-pub fn Street.is_extension(self) -> Bool { @words[@name_end - 1].key == "extension" }
-
 pub fn Street.keys(self) -> List<Text> { @words.map(word => word.key) }
 
 fn compass_points_of(words: [Word]) -> List<Text> {

@@ -194,8 +194,10 @@ pub fn mark_street(
   name_end: Int,
   take listed: List<Size> = [],
   lacks_type: Bool = false,
+  unextended: Size? = none,
 ) {
   proved require 0 <= first < name_end <= message.tokens.size
+  proved require if unextended is some(index) { listed.has(index) }
   claim message.streets.last() is some(span)
     and message.streets == (old message).streets + [span]
     and span.listed == old listed
@@ -204,5 +206,5 @@ pub fn mark_street(
 
   start = settle_before(edit message, first)
   end = settle_after(edit message, name_end)
-  message.add_street(Span { start, end, name_end, listed, lacks_type })
+  message.add_street(Span { start, end, name_end, listed, lacks_type, unextended })
 }
