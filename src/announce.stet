@@ -4,6 +4,7 @@ import ./asides
 import ./compass/between_streets
 import ./compass/tied_letters
 import ./directory { Directory }
+import ./district_names
 import ./glossary { Glossary }
 import ./highways
 import ./houses
@@ -148,7 +149,7 @@ pub fn announce(line: Str, directory: Directory, glossary: Glossary = Glossary.n
   claim result.numbers() == tokens.typed_numbers(line.char_list())
 
   // Nothing that's typed stops the filter.
-  claim never panics except [asides.spoken_district]
+  claim never panics except [district_names.spoken]
   claim terminates
 
   as_typed = tokens.read(line)

@@ -1,12 +1,11 @@
 // Follows each street that could be mistaken for another with its spelling and its district.
 import ./crossings { crosses, is_settled_on, may_be_place, share_district }
 import ./directory { Directory }
+import ./district_names
 import ./message { Message, Span }
-import ./numbers
-import ./shorthand
-import ./speech { Speech, letters_of }
-import ./street { Street, Word }
-import ./tokens { Token }
+import ./speech { letters_of }
+import ./street { Street }
+import ./typed_districts { is_district_typed }
 
 // Returns a phrase for each word of the name. A single letter or a number needs no spelling.
 fn spelling(street: Street) -> List<Text> {
@@ -19,121 +18,6 @@ fn spelling(street: Street) -> List<Text> {
   }
 
   phrases
-}
-
-fn spoken_word(word: Word, next: Word?) -> Text {
-  match word.token.content {
-    :number(digits) => numbers.words(digits, word.token.is_ordinal)
-    :mark(_) => "and"
-    :word(typed) => {
-      // The N of N.E. is a compass point, even where it's all of the name.
-      if next is some(after)
-          and shorthand.double_point(word.key, after.token.key()) is not none
-          and shorthand.compass_point(word.key) is some(half) {
-        return half
-      }
-
-      // The SW of SW1 isn't a compass point.
-      is_code = next is some(after)
-        and after.token.is_joined
-        and after.token.content is :number(_)
-        and typed.size <= 2
-      if word.full is some(full) and not is_code { full } else { letters_of(typed) }
-    }
-  }
-}
-
-// Returns the token, or a word for it if it's the mark of 1-2 or 1.5.
-fn with_mark_named(typed: [Token], at: Size) -> Token {
-  token = typed[at]
-  if typed.get(at - 1)?.content is not :number(_) or typed.get(at + 1)?.content is not :number(_) {
-    return token
-  }
-
-  match token.content {
-    :mark('-') => Token { ..token, content: :word("dash") }
-    :mark('.') => Token { ..token, content: :word("point") }
-    else => token
-  }
-}
-
-// Returns where the letters that end a district's name start, as in Zone E or Hartford CT. N.E. is
-// one compass point, and not two letters.
-fn start_of_letters(name: [Word]) -> Int {
-  if name is [.., first, second]
-      and second.token.is_joined
-      and shorthand.double_point(first.token.key(), second.token.key()) is not none {
-    return name.size
-  }
-
-  end = if name.last()?.token.key() == "ct" { name.size - 1 } else { name.size }
-  last_word = name[..end].find_last_where(
-    word => word.token.content is not :word(_) or word.token.key().char_count() > 1
-  )
-  if last_word is some(at) { at + 1 } else { 0 }
-}
-
-// A district's name is made like a street's, as in N Docks or St Kilda. Its numbers are kept apart
-// as a message's are.
-fn spoken_district(district: Str) -> Text {
-  typed = tokens.read(district).filter(token => not token.is_fraction())
-  name = street.of_tokens(List.filled_by(typed.size, at => with_mark_named(typed, at)), "")
-    else panic("the list has a word or a number for each district")
-  letters = start_of_letters(name.words)
-  var speech = Speech.new()
-  for at, word in name.words {
-    if word.token.content is :number(_) { speech.end_number() }
-    if at >= letters and word.token.content is :word(written) {
-      speech.say_letters(written)
-    } else {
-      speech.say(spoken_word(word, name.words.get(at + 1)))
-    }
-  }
-
-  speech.text()
-}
-
-// A number or a letter alone is more likely something else, as the 4 of "12 Main St 4" is a unit.
-fn is_plainly_district(keys: [Text]) -> Bool {
-  keys.any(key => key.char_count() > 1 and not key.bytes.all(byte => byte.is_digit()))
-}
-
-// These are also plain words, as in "central chest pain" or "north of Church St".
-fn is_plain_word(keys: [Text]) -> Bool {
-  match keys {
-    [key] => key == "central" or shorthand.compass_point(key) is not none
-    [first, second] => shorthand.double_point(first, second) is not none
-    else => false
-  }
-}
-
-// Returns whether a comma, a full stop or the message's end follows the token. The stop of
-// "NE. of Elm St" only marks an abbreviation.
-fn ends_clause(message: Message, last: Int) -> Bool {
-  next = message.key(last + 1)
-  next is "" | "," | "."
-    or (message.tokens.get(last)?.has_stop == true and not shorthand.takes_bearing(next))
-}
-
-// Returns whether the dispatcher typed this street's district straight after it.
-fn is_district_typed(message: Message, span: Span, street: Street) -> Bool {
-  if not is_plainly_district(street.district_keys) { return false }
-  var at = span.end
-  if message.key(at) == "," { at += 1 }
-  if message.key(at) == "in" { at += 1 }
-  for key in street.district_keys {
-    if message.key(at) != key or message.is_in_street(at) { return false }
-    at += 1
-  }
-
-  if is_plain_word(street.district_keys) { return ends_clause(message, at - 1) }
-
-  // Any other word may make it a place that's only named after the district: Eastfield Hospital.
-  next = message.key(at)
-  not message.is_word(at)
-    or shorthand.is_connector(next)
-    or shorthand.is_incident_word(next)
-    or shorthand.unit(next) is not none
 }
 
 // What follows a street that could be mistaken.
@@ -294,7 +178,7 @@ fn Aside.phrases(self, directory: Directory) -> List<Text> {
   var phrases = copy @spelled
   if @is_district_unknown { phrases.push("district unknown") }
   if not @districts.is_empty() {
-    names = @districts.map(index => spoken_district(directory.streets[index].district))
+    names = @districts.map(index => district_names.spoken(directory.streets[index].district))
     phrases.push("in {names.join(" or ")}")
   }
 
