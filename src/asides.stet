@@ -86,7 +86,7 @@ fn unlisted_aside(message: Message, directory: Directory, span: Span) -> Aside {
   }
 
   for start in span.start..span.name_end - 1 {
-    typed = street.of_tokens(message.tokens[start..span.name_end], "") else continue
+    typed = street.of_tokens(message.tokens[start..span.name_end]) else continue
     if directory.has_sound_alike(typed) {
       return Aside { spelled: spelling(typed), is_district_unknown: true }
     }
@@ -178,7 +178,7 @@ fn Aside.phrases(self, directory: Directory) -> List<Text> {
   var phrases = copy @spelled
   if @is_district_unknown { phrases.push("district unknown") }
   if not @districts.is_empty() {
-    names = @districts.map(index => district_names.spoken(directory.streets[index].district))
+    names = @districts.map(index => district_names.spoken(directory.streets[index]))
     phrases.push("in {names.join(" or ")}")
   }
 

@@ -2,7 +2,7 @@
 import ./numbers
 import ./shorthand
 import ./speech { Speech, letters_of }
-import ./street { Word }
+import ./street { Street, Word }
 import ./tokens { Token }
 
 fn spoken_word(word: Word, next: Word?) -> Text {
@@ -57,20 +57,20 @@ fn start_of_letters(name: [Word]) -> Int {
   if last_word is some(at) { at + 1 } else { 0 }
 }
 
-// A district's name is made like a street's, as in N Docks or St Kilda. Its numbers are kept apart
-// as a message's are.
-pub fn spoken(district: Str) -> Text {
+// Returns the district of a listed street. Its numbers are kept apart as a message's are.
+pub fn spoken(listed: Street) -> Text {
+  district = listed.district else panic("each street of the list has a district")
   typed = tokens.read(district).filter(token => not token.is_fraction())
-  name = street.of_tokens(List.filled_by(typed.size, at => with_mark_named(typed, at)), "")
+  words = street.place_words(List.filled_by(typed.size, at => with_mark_named(typed, at)))
     else panic("the list has a word or a number for each district")
-  letters = start_of_letters(name.words)
+  letters = start_of_letters(words)
   var speech = Speech.new()
-  for at, word in name.words {
+  for at, word in words {
     if word.token.content is :number(_) { speech.end_number() }
     if at >= letters and word.token.content is :word(written) {
       speech.say_letters(written)
     } else {
-      speech.say(spoken_word(word, name.words.get(at + 1)))
+      speech.say(spoken_word(word, words.get(at + 1)))
     }
   }
 

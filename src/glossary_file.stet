@@ -79,7 +79,7 @@ fn listed_halves(directory: Directory, name: Street) -> List<List<Text>> {
 }
 
 fn read_other_name(typed: Str, directory: Directory) -> Street {
-  name = street.parse(typed, "") else fail Problem.no_typed
+  name = street.parse(typed) else fail Problem.no_typed
   if listed_halves(directory, name)
       .any(half => not name.has_compass_points() or half == name.compass_points()) {
     fail Problem.listed
@@ -90,7 +90,7 @@ fn read_other_name(typed: Str, directory: Directory) -> Street {
 
 // The West of West End Ave is a part of its name, since it's written out and chooses no half.
 fn read_real_street(said: Str, directory: Directory) -> Street {
-  real = street.parse(said, "") else fail Problem.no_said
+  real = street.parse(said) else fail Problem.no_said
   halves = listed_halves(directory, real)
   points = real.words[..real.name_start] + real.words[real.type_end..]
   has_point = points.any(word => shorthand.is_compass_letters(word.token.key()))
@@ -111,13 +111,13 @@ data Row { typed: Str, said: Str, kind: Text }
 
 // Returns the keys of a street's name, with Blvd in full but Plz as it is.
 fn keys_as_written(name: Str) -> List<Text> {
-  (street.of_tokens(tokens.read(name), "") else return []).keys()
+  (street.of_tokens(tokens.read(name)) else return []).keys()
 }
 
 // A row that gives Oak Plz for Oak Plaza isn't needed, but it mustn't keep the filter from
 // starting.
 fn only_shortens(row: Row) -> Bool {
-  street.parse(row.typed, "")?.keys() == street.parse(row.said, "")?.keys()
+  street.parse(row.typed)?.keys() == street.parse(row.said)?.keys()
     and keys_as_written(row.typed) != keys_as_written(row.said)
 }
 

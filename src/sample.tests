@@ -9,7 +9,8 @@ import ./tokens
 pub fn directory_of(rows: [Str]) -> Directory {
   Directory.new(rows.map(row => {
     (name, district) = row.cut(if row.has('|') { '|' } else { ',' })
-    street.parse(name, district else "Docks") else panic("a test's street has a name")
+    parsed = street.parse(name) else panic("a test's street has a name")
+    parsed.in_district(district else "Docks")
   }))
 }
 

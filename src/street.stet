@@ -1,5 +1,5 @@
-// One street of the local list, with its name taken apart. A whole name is easier to read than a
-// message, since there's no doubt about where it starts and ends.
+// A street, with its name taken apart. A whole name is easier to read than a message, since there's
+// no doubt about where it starts and ends.
 import ./short_forms
 import ./shorthand
 import ./sounds
@@ -25,8 +25,10 @@ pub data Street {
   name_start: Size,
   name_end: Size,
   type_end: Size,
-  district: Text,
-  district_keys: List<Text>,
+
+  // Only a row of the list has a district. An unlisted street or a station's other name has none.
+  district: Text? = none,
+  district_keys: List<Text> = [],
 } where name_start < name_end <= type_end <= words.size
 
 // Returns the key that a street's word is looked up by, so that Fifth and 5th are the same.
@@ -76,10 +78,8 @@ fn is_compass_point(name: [Token], at: Size) -> Bool {
   not is_tied_to_previous and not starts_joined_letters(name, first - 1) and not is_tied_to_next
 }
 
-// Reads a name of the list. Returns none if there are no words or numbers in it.
-pub fn parse(name: Str, district: Str) -> Street? {
-  of_tokens(short_forms.write_out(tokens.read(name)), district)
-}
+// Reads a name as a file has it. Returns none if there are no words or numbers in it.
+pub fn parse(name: Str) -> Street? { of_tokens(short_forms.write_out(tokens.read(name))) }
 
 // Returns whether it would be one of a name's words. Those include the marks that can't go unsaid,
 // as in L&N Dr, 5½ St and Mile 2.5 Rd.
@@ -98,7 +98,8 @@ pub fn is_name_token(typed: [Token], at: Size) -> Bool {
     or is_decimal_point
 }
 
-pub fn of_tokens(name: [Token], district: Str) -> Street? {
+// Returns the tokens that are a name's words, and then the marks among them.
+fn words_and_marks(name: [Token]) -> (List<Token>, List<Mark>) {
   var typed = List<Token>(), marks = List<Mark>()
   for at, token in name {
     if is_name_token(name, at) {
@@ -108,8 +109,19 @@ pub fn of_tokens(name: [Token], district: Str) -> Street? {
     }
   }
 
+  (typed, marks)
+}
+
+// Where the parts of a name start and end, as in a Street.
+data Layout { name_start: Size, name_end: Size, type_end: Size }
+  where name_start < name_end <= type_end
+
+// Returns none if there are no words or numbers to lay out.
+fn layout_of(typed: [Token], keys: [Text]) -> Layout? {
+  proved require keys.size == typed.size
+  claim if result is some(layout) { layout.type_end <= typed.size }
+
   if typed.all(token => token.content is :mark(_)) { return none }
-  keys = typed.map(token => token.key())
 
   // The N of "Ave N" and the E of "E St" are names.
   shortest = if shorthand.street_type(keys[0]) is none { 1 } else { 2 }
@@ -133,6 +145,15 @@ pub fn of_tokens(name: [Token], district: Str) -> Street? {
     1
   }
 
+  Layout { name_start, name_end, type_end }
+}
+
+// Lets each word's place in the name settle what it stands for.
+fn settled_words(typed: [Token], keys: [Text], layout: Layout) -> List<Word> {
+  proved require keys.size == typed.size and layout.type_end <= typed.size
+  claim result.size == typed.size
+
+  Layout { name_start, name_end, type_end } = layout
   var words = List<Word>()
   for at, token in typed {
     key = keys[at]
@@ -155,9 +176,29 @@ pub fn of_tokens(name: [Token], district: Str) -> Street? {
     words.push(Word { key: lookup_key(full_key), full, token })
   }
 
+  words
+}
+
+// Returns the words of any place's name, such as N Docks or St Kilda, or none if it has none.
+pub fn place_words(name: [Token]) -> List<Word>? {
+  (typed, _) = words_and_marks(name)
+  keys = typed.map(token => token.key())
+  settled_words(typed, keys, try layout_of(typed, keys))
+}
+
+pub fn of_tokens(name: [Token]) -> Street? {
+  (typed, marks) = words_and_marks(name)
+  keys = typed.map(token => token.key())
+  layout = try layout_of(typed, keys)
+  Layout { name_start, name_end, type_end } = layout
+  Street { words: settled_words(typed, keys, layout), marks, name_start, name_end, type_end }
+}
+
+// Returns the street as a row of the list.
+pub fn Street.in_district(take self, district: Str) -> Street {
   district_keys =
     tokens.read(district).filter(token => token.content is not :mark(_)).map(token => token.key())
-  Street { words, marks, name_start, name_end, type_end, district, district_keys }
+  Street { ..self, district: Text(district), district_keys }
 }
 
 pub fn Street.name(self) -> [Word] { @words[@name_start..@name_end] }

@@ -1,10 +1,10 @@
 fn in_full(name: Str) -> Text {
-  street = parse(name, "Docks") else return "refused"
+  street = parse(name) else return "refused"
   street.words.map(word => word.full else "({word.key})").join(" ")
 }
 
 fn name_keys(name: Str) -> Text {
-  street = parse(name, "Docks") else return "refused"
+  street = parse(name) else return "refused"
   street.name().map(word => word.key).join(" ")
 }
 
@@ -31,4 +31,4 @@ test "the name is what's left without the type and the compass points" {
 
 test "a name needs a word or a number" { expect name_keys(each("", " ", "& / .")) == "refused" }
 
-test "any text can be parsed" (name: Text) { _ = parse(name, "Docks") }
+test "any text can be parsed" (name: Text) { _ = parse(name) }

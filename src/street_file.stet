@@ -33,8 +33,8 @@ pub fn parse(text: Str) -> List<Street> {
       fail BadRow { line: rows.line, problem: :no_district }
     }
 
-    parsed = street.parse(name, unicode.trim(district))
-    streets.push(parsed else fail BadRow { line: rows.line, problem: :no_street })
+    parsed = street.parse(name) else fail BadRow { line: rows.line, problem: :no_street }
+    streets.push(parsed.in_district(unicode.trim(district)))
   }
 
   if streets.is_empty() { fail NoStreets {} }
