@@ -244,6 +244,6 @@ without drawn marks, and src/numbered_names.tests draws names that have to be fo
 
 ## The code
 src/announce.stet runs the rules in order, and is the place to start. The words that they know are
-in src/shorthand.stet. Before they run, src/name_marks.stet drops the marks of listed names, and
+in src/vocabulary.stet. Before they run, src/name_marks.stet drops the marks of listed names, and
 src/taught.stet replaces a station's own shorthand. src/crew.stet says what the proofs take a crew
 to hear. NOTES.md has the rules.

@@ -14,12 +14,12 @@ import ./marks
 import ./message { Cue, Message, ends_number }
 import ./name_marks
 import ./numbers
-import ./shorthand
 import ./speech { Speech }
 import ./street_context
 import ./taught
 import ./tokens { Digits, Token }
 import ./units
+import ./vocabulary
 import ./words
 
 // These next two run the rules. The surer ones go first, and each leaves alone what an earlier one
@@ -52,7 +52,7 @@ fn choose_cues(typed: [Token], directory: Directory, do_capitals_stand_out: Bool
 
   // An abbreviation with two meanings is never left for the speech system to guess at.
   claim every at in 0..typed.size {
-    if result.is_word(at) and shorthand.is_ambiguous(result.key(at)) { not result.is_open(at) }
+    if result.is_word(at) and vocabulary.is_ambiguous(result.key(at)) { not result.is_open(at) }
   }
 
   // A letter that's a part of other shorthand is still tied at the end, so it's never expanded.

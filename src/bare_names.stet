@@ -5,9 +5,9 @@ import ./houses
 import ./message { Message }
 import ./numbered_names
 import ./short_forms
-import ./shorthand
 import ./street_context
 import ./units
+import ./vocabulary
 
 // Block Rd may be listed, but "100 block of Oak St" isn't on it, as "12 Block Apt 4" is.
 fn is_measure_here(message: Message, at: Size) -> Bool {
@@ -16,10 +16,10 @@ fn is_measure_here(message: Message, at: Size) -> Bool {
 
 // Grove St may be listed, but "Pine Grove & Oak St" isn't on it.
 fn is_type_of_other_name(message: Message, at: Size) -> Bool {
-  shorthand.street_type(message.key(at)) is not none
+  vocabulary.street_type(message.key(at)) is not none
     and street_context.is_name(message, at - 1)
-    and not shorthand.is_incident_word(message.key(at - 1))
-    and shorthand.compass_point(message.key(at - 1)) is none
+    and not vocabulary.is_incident_word(message.key(at - 1))
+    and vocabulary.compass_point(message.key(at - 1)) is none
 }
 
 // Manor Rd may be listed, but "2 mnr injuries" aren't on it.
@@ -35,14 +35,14 @@ fn is_too_plain(message: Message, at: Size) -> Bool {
     or is_measure_here(message, at)
     or is_type_of_other_name(message, at)
     or is_other_shorthand(message, at)
-    or shorthand.is_connector(key)
-    or shorthand.is_incident_word(key)
-    or shorthand.compass_point(key) is not none
+    or vocabulary.is_connector(key)
+    or vocabulary.is_incident_word(key)
+    or vocabulary.compass_point(key) is not none
 }
 
 // Returns whether the words from `end` on make it another street, as in Oak Ave or Oak Hill Rd.
 fn has_other_type(message: Message, end: Size) -> Bool {
-  shorthand.street_type(message.key(end)) is not none or street_context.starts_street(message, end)
+  vocabulary.street_type(message.key(end)) is not none or street_context.starts_street(message, end)
 }
 
 // Mile 2 Rd may be listed, but "Hwy 9 mile 2" isn't on it.
@@ -54,18 +54,18 @@ fn follows_house(message: Message, start: Size, end: Size) -> Bool {
 }
 
 fn is_crossed_before(message: Message, start: Size) -> Bool {
-  shorthand.is_crossing(message.last_typed(start - 1))
+  vocabulary.is_crossing(message.last_typed(start - 1))
     and (message.key(start - 1) == "&" or message.is_in_street(start - 2))
 }
 
 fn is_crossed_after(message: Message, directory: Directory, end: Size) -> Bool {
-  shorthand.is_crossing(message.first_typed(end))
+  vocabulary.is_crossing(message.first_typed(end))
     and (message.key(end) == "&" or not directory.forms_at(message.keys_from(end + 1)).is_empty())
 }
 
 // Returns whether the next word may be more of the name, as in "pt 9 school trip".
 fn may_go_on(message: Message, end: Size) -> Bool {
-  street_context.is_name(message, end) and not shorthand.is_incident_word(message.key(end))
+  street_context.is_name(message, end) and not vocabulary.is_incident_word(message.key(end))
 }
 
 // Returns whether the tokens from `start` up to `end` are meant as a street.

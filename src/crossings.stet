@@ -1,15 +1,15 @@
 // Finds the streets that cross, and lets one settle which of its districts the other is in.
 import ./directory { Directory }
 import ./message { Message, Span }
-import ./shorthand
 import ./street { Street }
+import ./vocabulary
 
 // Returns whether it was typed as a crossing's sign, such as & or x, and with no other word.
 fn is_sign(message: Message, at: Int) -> Bool {
   if message.tokens.get(at) is some(token) and token.entry is some(entry) {
-    entry.typed is [only] and shorthand.is_crossing(only)
+    entry.typed is [only] and vocabulary.is_crossing(only)
   } else {
-    shorthand.is_crossing(message.key(at))
+    vocabulary.is_crossing(message.key(at))
   }
 }
 

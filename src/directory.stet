@@ -1,8 +1,8 @@
 // The street list, indexed by the ways that a dispatcher might type each street, and by
 // the ways that a crew might hear it.
 import ./short_forms
-import ./shorthand
 import ./street { Mark, Street, lookup_key }
+import ./vocabulary
 
 // One way to type a street: its words from `from` up to `to`. The rest may be left out.
 pub data Form { street: Size, from: Size, to: Size } where from < to
@@ -208,12 +208,12 @@ fn Directory.add(edit self, form: Form) {
 // Returns the keys of the listed words that a typed word could be.
 fn candidate_keys(key: Str) -> List<Text> {
   var keys: List<Text> = [lookup_key(key)]
-  for meaning in shorthand.meanings(key) { keys.push_unique(meaning.lower_ascii()) }
+  for meaning in vocabulary.meanings(key) { keys.push_unique(meaning.lower_ascii()) }
   if short_forms.meaning(key) is some(word) { keys.push_unique(word.lower_ascii()) }
 
   // The list itself may have left one of these unsettled.
   for short in ["st", "dr", "cr", "pt"] {
-    if shorthand.meanings(short).any(meaning => keys.has(meaning.lower_ascii())) {
+    if vocabulary.meanings(short).any(meaning => keys.has(meaning.lower_ascii())) {
       keys.push_unique(short)
     }
   }

@@ -1,9 +1,9 @@
 // Says a district's name.
 import ./numbers
-import ./shorthand
 import ./speech { Speech, letters_of }
 import ./street { Street, Word }
 import ./tokens { Token }
+import ./vocabulary
 
 fn spoken_word(word: Word, next: Word?) -> Text {
   match word.token.content {
@@ -12,8 +12,8 @@ fn spoken_word(word: Word, next: Word?) -> Text {
     :word(typed) => {
       // The N of N.E. is a compass point, even where it's all of the name.
       if next is some(after)
-          and shorthand.double_point(word.key, after.token.key()) is not none
-          and shorthand.compass_point(word.key) is some(half) {
+          and vocabulary.double_point(word.key, after.token.key()) is not none
+          and vocabulary.compass_point(word.key) is some(half) {
         return half
       }
 
@@ -46,7 +46,7 @@ fn with_mark_named(typed: [Token], at: Size) -> Token {
 fn start_of_letters(name: [Word]) -> Int {
   if name is [.., first, second]
       and second.token.is_joined
-      and shorthand.double_point(first.token.key(), second.token.key()) is not none {
+      and vocabulary.double_point(first.token.key(), second.token.key()) is not none {
     return name.size
   }
 

@@ -1,21 +1,7 @@
 // The shorthand that a station has taught, indexed by the words that are typed for it.
 import ./directory { Directory }
-import ./shorthand
 import ./street { Street }
-
-// The rules see an entry only by its kind's key. No word can be typed with such a key, so an entry
-// can't be matched with a street, a compass point or a district.
-pub table Kind | key: Str {
-  word         | "<word>"
-  unit         | "<unit>"
-  label        | "<label>"
-}
-
-claim every kind: Kind {
-  shorthand.compass_point(kind.key) is none
-    and shorthand.street_type(kind.key) is none
-    and shorthand.title(kind.key) is none
-}
+import ./vocabulary { Kind }
 
 pub data Entry {
   typed: List<Text>,  // The keys of its tokens.

@@ -2,10 +2,10 @@
 import csv
 import unicode
 import ./directory { Directory }
-import ./glossary { Entry, Glossary, Kind }
-import ./shorthand
+import ./glossary { Entry, Glossary }
 import ./street { Street }
 import ./tokens { Token }
+import ./vocabulary { Kind }
 
 pub table Problem | message: LogLine {
   no_columns      | "the first row has to name the columns typed, said and kind"
@@ -31,8 +31,8 @@ fn has_digit(text: Str) -> Bool {
 // Returns whether it's only a street type or a compass point, as St, "Road." and N.W. are.
 fn needs_context(typed: [Text]) -> Bool {
   match typed.filter(key => key != ".") {
-    [key] => shorthand.street_type(key) is not none or shorthand.compass_point(key) is not none
-    [first, second] => shorthand.double_point(first, second) is not none
+    [key] => vocabulary.street_type(key) is not none or vocabulary.compass_point(key) is not none
+    [first, second] => vocabulary.double_point(first, second) is not none
     else => false
   }
 }
@@ -55,13 +55,13 @@ fn read_entry(typed: Str, said: Str, kind_name: Str) -> Entry {
   claim if succeeds {
     (every c in result.said.char_list() { unicode.digit_value(c) is none })
       and every token in tokens.read(result.said) {
-        token.key().size <= 1 or not shorthand.is_ambiguous(token.key())
+        token.key().size <= 1 or not vocabulary.is_ambiguous(token.key())
       }
   }
 
   keys = read_keys(typed, said)
   kind = Kind.from_name(kind_name) else fail Problem.unknown_kind
-  if tokens.read(said).any(token => shorthand.has_two_meanings(token.key())) {
+  if tokens.read(said).any(token => vocabulary.has_two_meanings(token.key())) {
     fail Problem.two_meanings
   }
 
@@ -93,7 +93,7 @@ fn read_real_street(said: Str, directory: Directory) -> Street {
   real = street.parse(said) else fail Problem.no_said
   halves = listed_halves(directory, real)
   points = real.words[..real.name_start] + real.words[real.type_end..]
-  has_point = points.any(word => shorthand.is_compass_letters(word.token.key()))
+  has_point = points.any(word => vocabulary.is_compass_letters(word.token.key()))
     or (real.has_compass_points() and halves.any(half => half != real.compass_points()))
   if halves.is_empty() or has_point { fail Problem.not_listed }
   real

@@ -2,8 +2,8 @@
 import ./compass/points
 import ./directory { Directory }
 import ./message { Message, Role, adds_no_matches }
-import ./shorthand
 import ./street_context
+import ./vocabulary
 
 // Returns how to say the word before a number, if it makes that number a highway's.
 fn designation(message: Message, at: Int) -> Role? {
@@ -14,8 +14,8 @@ fn designation(message: Message, at: Int) -> Role? {
   is_capital = message.tokens.get(at)?.content is :word(word) and word == word.upper_ascii()
   follows_name = message.is_word(at - 1)
     and not message.is_taught(at - 1)
-    and not shorthand.is_connector(previous)
-    and shorthand.heading(previous) is none
+    and not vocabulary.is_connector(previous)
+    and vocabulary.heading(previous) is none
   match message.key(at) {
     "hwy" | "highway" => :words("Highway")
     "rt" | "rte" | "route" if previous != "en" => :words("Route")
@@ -38,7 +38,7 @@ pub fn starts_highway(message: Message, at: Int) -> Bool {
   message.is_cardinal(at + 1) and designation(message, at) is not none
 }
 
-fn may_open_highway(key: Str) -> Bool { is_owner(key) or shorthand.compass_point(key) is not none }
+fn may_open_highway(key: Str) -> Bool { is_owner(key) or vocabulary.compass_point(key) is not none }
 
 // Returns whether the tokens from `start` up to `end` are no more than a highway, as N Hwy 9 is and
 // Hwy 9 Frontage Rd isn't.
@@ -51,7 +51,8 @@ pub fn is_all_highway(message: Message, start: Size, end: Size) -> Bool {
 
   for after in at + 2..end {
     key = message.key(after)
-    says_which_way = shorthand.compass_point(key) is not none or shorthand.heading(key) is not none
+    says_which_way =
+      vocabulary.compass_point(key) is not none or vocabulary.heading(key) is not none
     if not says_which_way and not message.is_letter(after) { return false }
   }
 

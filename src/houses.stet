@@ -2,7 +2,7 @@
 import ./highways
 import ./message { Message, NumberUse, Span }
 import ./numbers
-import ./shorthand
+import ./vocabulary
 
 // 45M and 45F are how a patient's age and sex are written, and 80s is a rough age.
 fn may_be_age(message: Message, at: Int) -> Bool {
@@ -25,7 +25,7 @@ pub fn may_be_house(message: Message, at: Int) -> Bool {
   is_in_code =
     message.is_joined(at) and message.is_word(at - 1) and not message.is_number_sign(at - 1)
   is_reading = message.key(at - 1) == "/"
-    and shorthand.is_vital_sign(message.last_typed(at - 3))
+    and vocabulary.is_vital_sign(message.last_typed(at - 3))
     and not message.is_open(at - 2)
   message.is_cardinal(at)
     and not may_be_age(message, at)
@@ -168,7 +168,9 @@ fn settle_trailing_unit(edit message: Message, street: Span, has_house: Bool) {
   }
 
   at = street.end
-  if shorthand.street_type(message.key(at - 1)) is "Highway" { return }  // It may be the highway's.
+
+  // It may be the highway's.
+  if vocabulary.street_type(message.key(at - 1)) is "Highway" { return }
   if not has_house or not message.is_cardinal(at) or may_be_age(message, at) { return }
   next = at + if message.is_number_letter(at + 1) { 2 } else { 1 }
   ends_clause = message.key(next) is "" | "," | ";" and not message.is_number(next + 1)

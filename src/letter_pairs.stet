@@ -1,8 +1,8 @@
 // Settles shorthand such as s/p and N&V, before a street can take a letter for its compass point.
 import ./directory { Directory }
 import ./message { Message }
-import ./shorthand
 import ./street_context
+import ./vocabulary
 
 // Returns whether it's the first letter of s/p. With & or +, as in N&V, one of the two has to look
 // like a compass point.
@@ -16,7 +16,7 @@ pub fn starts_pair(message: Message, at: Int) -> Bool {
 
   message.key(at + 1) == "/"
     or (message.key(at + 1) is "&" | "+"
-      and [at, at + 2].any(letter => shorthand.compass_point(message.key(letter)) is not none))
+      and [at, at + 2].any(letter => vocabulary.compass_point(message.key(letter)) is not none))
 }
 
 pub fn settle(edit message: Message, directory: Directory) {
@@ -30,7 +30,7 @@ pub fn settle(edit message: Message, directory: Directory) {
     second = first + 2
     is_name = street_context.is_final_type(message, second + 1)
     if not is_name { message.set_role(second, :letters) }
-    if not is_name or shorthand.compass_point(message.key(first)) is not none {
+    if not is_name or vocabulary.compass_point(message.key(first)) is not none {
       message.set_role(first, :letters)
     }
   }

@@ -8,8 +8,8 @@ import ./matches { has_name_at, is_name_typed }
 import ./message { Message, Role, Span }
 import ./shared_titles
 import ./short_forms
-import ./shorthand
 import ./street { Street }
+import ./vocabulary
 
 // Each listed street that a span may be had its whole name typed there. The name may begin with the
 // St that ends the street before.
@@ -40,7 +40,7 @@ fn role_of(message: Message, directory: Directory, forms: [Form], start: Int, of
   if message.is_number(at) { return :number(:street_name) }
   if message.is_tied(at) { return :letters }
   key = message.key(at)
-  if not shorthand.is_abbreviation(key) and not short_forms.is_short_form(key) { return :open }
+  if not vocabulary.is_abbreviation(key) and not short_forms.is_short_form(key) { return :open }
   meanings = forms
     .filter(form => offset < form.size())
     .map(form => directory.streets[form.street].words[form.from + offset].full)

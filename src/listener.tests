@@ -1,6 +1,6 @@
 // Checks the rules on generated messages, by listening to the final text as a crew would.
-import ./glossary { Kind }
 import ./sample { said_with, said_with_shorthand }
+import ./vocabulary { Kind }
 
 const town: [Str] = [
   "Main St,Northside", "Maine Ave,Harbor", "St Johns Rd,Uptown", "Johns Rd,Riverside",
@@ -8,19 +8,19 @@ const town: [Str] = [
 ]
 
 // None of these has a word for a number, so each such word that's heard came from a digit.
-const vocabulary: [Str] = [
+const typed_words: [Str] = [
   "4", "12", "007", "13th", "42nd", "1st", "12B", "45M", "Main", "Maine", "Oak", "Johns", "Pacific",
   "Broadway", "Elm", "St", "St.", "Dr", "Rd", "Ave", "Ct", "Cr", "Hwy", "I", "US", "County", "Mt",
   "N", "E", "w", "NB", "Apt", "Ste", "fl", "No", "exit", "top", "fall", "at", "to", "a", "in",
   "Old", "Uptown", "#", "/", "-", ",", ".", "&", "½", "'",
 ]
 
-type Pick = Int where 0 <= it < vocabulary.size
+type Pick = Int where 0 <= it < typed_words.size
 
 fn typed(picks: [(Pick, Bool)]) -> Text {
   var message = ""
   for (pick, is_joined) in picks {
-    message.add("{if is_joined { "" } else { " " }}{vocabulary[pick]}")
+    message.add("{if is_joined { "" } else { " " }}{typed_words[pick]}")
   }
 
   message
@@ -139,7 +139,7 @@ test "a letter is heard with its own number after any part of an address" {
 
 type Letter = Int where 0 <= it < 26
 
-// Returns what's heard together with the number 66, which the vocabulary doesn't have.
+// Returns what's heard together with the number 66, which typed_words doesn't have.
 fn code_with_66(message: Str) -> Text {
   rows = town + ["Pier 66,Harbor", "Peer 66,Uptown"]
   codes_heard(said_with(rows, message)).first_where(code => code.contains("66")) else "nothing"

@@ -6,9 +6,9 @@ import ./directory { Directory, Form, has_room, keys_of, starts_with_words }
 import ./extensions
 import ./message { Message }
 import ./numbered_names
-import ./shorthand
 import ./street { Street }
 import ./street_context
+import ./vocabulary
 
 // The form is a fair reading of the tokens at `start`.
 pub spec fn is_match(message: Message, directory: Directory, form: Form, start: Size) -> Bool {
@@ -18,7 +18,7 @@ pub spec fn is_match(message: Message, directory: Directory, form: Form, start: 
     and starts_with_words(message.keys[start..], keys_of(directory.streets, form))
     and halves.has_own_points(message, street, form, start)
     and (if form.to < street.type_end and form.to == street.name_end {
-      shorthand.street_type(message.key(end)) is none
+      vocabulary.street_type(message.key(end)) is none
     })
     and (if form.to - form.from < street.words.size {
       halves.is_half_typed(message, street, start, end)

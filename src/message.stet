@@ -1,6 +1,6 @@
 // A message whose meaning is being worked out: its tokens, and a cue for saying each of them.
-import ./shorthand
 import ./tokens { Token }
+import ./vocabulary
 
 pub type NumberUse = house | unit | highway | street_name | count
 
@@ -44,7 +44,7 @@ pub type Message {
   claim @keys.size == @tokens.size and @cues.size == @tokens.size and @ties.size == @tokens.size
   claim every at, is_tied in @ties {
     if is_tied {
-      @tokens[at].content is :word(_) and shorthand.is_compass_letters(@keys[at])
+      @tokens[at].content is :word(_) and vocabulary.is_compass_letters(@keys[at])
     }
   }
 
@@ -98,7 +98,7 @@ pub fn Message.tie(edit self, take ties: List<Bool>) {
   proved require ties.size == @tokens.size
   proved require every at, is_tied in ties {
     if is_tied {
-      @is_open(at) and @is_word(at) and shorthand.is_compass_letters(@key(at))
+      @is_open(at) and @is_word(at) and vocabulary.is_compass_letters(@key(at))
     }
   }
 
@@ -221,7 +221,7 @@ pub fn Message.ends_code(self, at: Int) -> Bool {
     and @is_joined(at)
     and @is_number(at - 1)
     and @key(at).size == 2
-    and not shorthand.is_abbreviation(@key(at))
+    and not vocabulary.is_abbreviation(@key(at))
 }
 
 // Returns the position of the number that ends at `last`, which may be the letter of 12B.
@@ -236,7 +236,7 @@ pub fn Message.starts_code(self, at: Int) -> Bool {
     and @is_number(at + 1)
     and @is_joined(at + 1)
     and not @is_ordinal(at + 1)
-    and (@is_letter(at) or (@key(at).size == 2 and not shorthand.is_connector(@key(at))))
+    and (@is_letter(at) or (@key(at).size == 2 and not vocabulary.is_connector(@key(at))))
 }
 
 // Pauses after a token, unless the next one carries on from it, as in 4-6.
@@ -271,6 +271,6 @@ pub fn Message.add_street(edit self, take span: Span) {
   }
 
   next = @key(span.end)
-  if next != "&" and not shorthand.is_connector(next) { @end_phrase(span.end - 1) }
+  if next != "&" and not vocabulary.is_connector(next) { @end_phrase(span.end - 1) }
   @streets.push(span)
 }

@@ -5,12 +5,12 @@ import ./directory { Directory, Form, is_form_of }
 import ./highways
 import ./letter_pairs
 import ./message { Message }
-import ./shorthand
 import ./street_context
+import ./vocabulary
 
 pub fn can_start_at(message: Message, at: Size) -> Bool {
   // The floor of "2nd floor" ends its phrase, as does the U of "Apt U".
-  is_unit = shorthand.unit(message.key(at)) is not none
+  is_unit = vocabulary.unit(message.key(at)) is not none
     and not message.is_ordinal(at - 1)
     and not (message.is_letter(at) and message.cues[at].role is :letters)
   starts_phrase =
@@ -21,8 +21,8 @@ pub fn can_start_at(message: Message, at: Size) -> Bool {
 fn can_end_at(message: Message, start: Size, last: Int) -> Bool {
   if message.is_open(last) { return true }
   is_number = message.number_ending_at(last) is some(number) and not message.is_ordinal(number)
-  is_floor = message.is_ordinal(last - 1) and shorthand.unit(message.key(last)) is not none
-  is_unit_letter = message.is_letter(last) and shorthand.unit(message.key(last - 1)) is not none
+  is_floor = message.is_ordinal(last - 1) and vocabulary.unit(message.key(last)) is not none
+  is_unit_letter = message.is_letter(last) and vocabulary.unit(message.key(last - 1)) is not none
   last > start
     and (is_number or is_floor or is_unit_letter or letter_pairs.starts_pair(message, last - 2))
     and not (message.is_joined(last + 1) and not message.is_open(last + 1))
@@ -33,7 +33,7 @@ pub fn is_free(message: Message, form: Form, start: Size) -> Bool {
   proved require start + form.to - form.from <= message.keys.size
 
   last = start + form.size() - 1
-  is_own_type = last > start and shorthand.street_type(message.key(last)) is "Highway"
+  is_own_type = last > start and vocabulary.street_type(message.key(last)) is "Highway"
   can_end_at(message, start, last)
     and (is_own_type or not highways.starts_highway(message, last))
     and not highways.is_all_highway(message, start, last + 1)
@@ -53,7 +53,7 @@ pub fn has_claimed_number(message: Message, start: Size, end: Size) -> Bool {
 fn is_street_number(message: Message, directory: Directory, at: Size) -> Bool {
   is_street_due = street_context.has_house(message, at)
     or points.is_leading(message, at - 1)
-    or (shorthand.is_crossing(message.last_typed(at - 1)) and message.is_in_street(at - 2))
+    or (vocabulary.is_crossing(message.last_typed(at - 1)) and message.is_in_street(at - 2))
   is_street_next = message.is_open(at + 2)
     and directory.forms_at(message.keys_from(at + 1)).any(form => form.size() > 1)
   street_context.may_be_street_number(message, at) and (is_street_due or not is_street_next)

@@ -2,7 +2,7 @@
 //
 // A pronunciation has a character for each sound. The small vowels are short and the capital ones
 // long. W is as in cow, Y as in boy, @ as in sofa, C is ch, S is sh and T is th.
-import ./shorthand
+import ./vocabulary
 
 // Applied in this order, to a word that has ^ before it and $ after it.
 const consonant_spellings: List<(Text, Text)> = pairs("""
@@ -58,7 +58,7 @@ table long_form(vowel: Char) -> Char {
 fn spoken_word(key: Str) -> Text {
   if letter_names.first_where(((letter, _)) => letter == key) is some((_, name)) { return name }
   if key.size == 1 and key.to_int() is some(n) and n >= 1 {
-    shorthand.ordinal_words[n - 1]
+    vocabulary.ordinal_words[n - 1]
   } else {
     key
   }

@@ -1,9 +1,9 @@
 // A street, with its name taken apart. A whole name is easier to read than a message, since there's
 // no doubt about where it starts and ends.
 import ./short_forms
-import ./shorthand
 import ./sounds
 import ./tokens { Token }
+import ./vocabulary
 import ./words { as_name }
 
 pub data Word {
@@ -33,22 +33,22 @@ pub data Street {
 
 // Returns the key that a street's word is looked up by, so that Fifth and 5th are the same.
 pub fn lookup_key(key: Str) -> Text {
-  value = shorthand.ordinal_value(key) else return key
+  value = vocabulary.ordinal_value(key) else return key
   "{value}"
 }
 
 // Returns the full form of a word inside a name, where `next` is the key after it in that name.
 fn name_word(word: Str, key: Str, is_first: Bool, next: Str?) -> Text? {
-  if not shorthand.is_unreadable(key) and key.size > 1 { return as_name(word) }
+  if not vocabulary.is_unreadable(key) and key.size > 1 { return as_name(word) }
   if key is "st" | "dr" {
-    following = next else return shorthand.street_type(key)
-    if is_first or shorthand.is_saint(following) { return shorthand.title(key) }
-    if shorthand.is_landmark(following) or following is "ext" | "extension" {
-      return shorthand.street_type(key)
+    following = next else return vocabulary.street_type(key)
+    if is_first or vocabulary.is_saint(following) { return vocabulary.title(key) }
+    if vocabulary.is_landmark(following) or following is "ext" | "extension" {
+      return vocabulary.street_type(key)
     }
   }
 
-  if key.size > 1 and shorthand.meanings(key) is [meaning] { meaning } else { none }
+  if key.size > 1 and vocabulary.meanings(key) is [meaning] { meaning } else { none }
 }
 
 // Returns whether it and the next token are two letters that touch, as in N.W. or E-Z.
@@ -60,14 +60,14 @@ fn starts_joined_letters(name: [Token], at: Int) -> Bool {
 
 fn starts_joined_point(name: [Token], at: Int) -> Bool {
   starts_joined_letters(name, at)
-    and shorthand.double_point(name[at].key(), name[at + 1].key()) is not none
+    and vocabulary.double_point(name[at].key(), name[at + 1].key()) is not none
 }
 
 // The letters of "S&W Rd", "E-Z Way", "E-W Hwy" and "Pier 9W" are a part of the name. Those of N.W.
 // are judged together, as they are in a message.
 fn is_compass_point(name: [Token], at: Size) -> Bool {
   key = name[at].key()
-  if not shorthand.is_compass_letters(key) { return shorthand.compass_point(key) is not none }
+  if not vocabulary.is_compass_letters(key) { return vocabulary.compass_point(key) is not none }
   first = if starts_joined_point(name, at - 1) { at - 1 } else { at }
   last = if starts_joined_point(name, at) { at + 1 } else { at }
   is_tied_to_previous = name.get(first - 1) is some(previous)
@@ -124,7 +124,7 @@ fn layout_of(typed: [Token], keys: [Text]) -> Layout? {
   if typed.all(token => token.content is :mark(_)) { return none }
 
   // The N of "Ave N" and the E of "E St" are names.
-  shortest = if shorthand.street_type(keys[0]) is none { 1 } else { 2 }
+  shortest = if vocabulary.street_type(keys[0]) is none { 1 } else { 2 }
   var type_end = keys.size
   while type_end > max(shortest, keys.size - 2) and is_compass_point(typed, type_end - 1) {
     type_end -= 1
@@ -133,12 +133,12 @@ fn layout_of(typed: [Token], keys: [Text]) -> Layout? {
   // If a third compass letter follows N.W., both of its letters stay in the name.
   if type_end == keys.size - 2 and starts_joined_point(typed, type_end - 1) { type_end += 1 }
 
-  has_type = type_end > 1 and shorthand.street_type(keys[type_end - 1]) is not none
+  has_type = type_end > 1 and vocabulary.street_type(keys[type_end - 1]) is not none
   name_end = if has_type { type_end - 1 } else { type_end }
   name_start = if name_end == 1 or not is_compass_point(typed, 0) {
     0
   } else if name_end > 2
-      and shorthand.double_point(keys[0], keys[1]) is not none
+      and vocabulary.double_point(keys[0], keys[1]) is not none
       and is_compass_point(typed, 1) {
     2
   } else {
@@ -158,16 +158,16 @@ fn settled_words(typed: [Token], keys: [Text], layout: Layout) -> List<Word> {
   for at, token in typed {
     key = keys[at]
     full = if at < name_start or at >= type_end {
-      shorthand.compass_point(key)
+      vocabulary.compass_point(key)
     } else if at == name_end {
-      if key == "cr" { none } else { shorthand.street_type(key) }
+      if key == "cr" { none } else { vocabulary.street_type(key) }
     } else if token.content is :word(word) {
       name_word(word, key, at == name_start, keys[..name_end].get(at + 1))
     } else {
       none
     }
 
-    full_key = if full is some(text) and shorthand.is_abbreviation(key) {
+    full_key = if full is some(text) and vocabulary.is_abbreviation(key) {
       text.lower_ascii()
     } else {
       key
@@ -210,7 +210,7 @@ pub fn Street.has_mark(self, position: Int, key: Str) -> Bool {
 pub fn Street.keys(self) -> List<Text> { @words.map(word => word.key) }
 
 fn compass_points_of(words: [Word]) -> List<Text> {
-  if words is [first, second] and shorthand.double_point(first.key, second.key) is some(point) {
+  if words is [first, second] and vocabulary.double_point(first.key, second.key) is some(point) {
     return [point]
   }
 
@@ -229,7 +229,7 @@ pub fn Street.has_compass_points(self) -> Bool { @name_start > 0 or @type_end < 
 pub fn Street.distinctive_words(self) -> [Word] {
   name = @name()
   is_lettered = name is [first, second] and first.key == "avenue" and second.full is none
-  has_title = name.size > 1 and shorthand.title(name[0].key) is not none
+  has_title = name.size > 1 and vocabulary.title(name[0].key) is not none
   if is_lettered or has_title { name[1..] } else { name }
 }
 
@@ -248,10 +248,10 @@ pub fn Street.hearings(self) -> List<Text> {
   var heard = sounds.name_hearings(keys)
   if @name_end < @type_end {
     type_key = @words[@name_end].key
-    if not shorthand.is_firm_type(type_key) {
+    if not vocabulary.is_firm_type(type_key) {
       heard.append(sounds.name_hearings(keys + [type_key]))
     }
-  } else if keys is [_, .., last] and shorthand.is_rare_type(last) {
+  } else if keys is [_, .., last] and vocabulary.is_rare_type(last) {
     heard.append(sounds.name_hearings(keys[..keys.size - 1]))
   }
 

@@ -2,8 +2,8 @@
 import ./compass/points
 import ./houses
 import ./message { Message, adds_no_matches }
-import ./shorthand
 import ./units
+import ./vocabulary
 
 const max_name_words = 4  // How far the rules look for the other end of a street's name.
 
@@ -58,8 +58,8 @@ pub fn is_name(message: Message, at: Int) -> Bool {
   message.is_ordinal(at)
     or (message.is_word(at)
       and not units.is_measure(message, at)
-      and not shorthand.is_firm_type(key)
-      and (key == "a" or not shorthand.is_connector(key)))
+      and not vocabulary.is_firm_type(key)
+      and (key == "a" or not vocabulary.is_connector(key)))
 }
 
 // Returns whether it's the letter that names Ave U, as it isn't in "Oak Ave U 4" or "Ave U4".
@@ -70,10 +70,10 @@ pub fn is_avenue_letter(message: Message, at: Int) -> Bool {
       and not message.is_number_letter(at - 2)
       and not units.is_measure(message, at - 2)
       and not message.is_taught(at - 2)
-      and not shorthand.is_connector(before)
-      and not shorthand.is_incident_word(before))
+      and not vocabulary.is_connector(before)
+      and not vocabulary.is_incident_word(before))
   message.is_letter(at)
-    and shorthand.street_type(message.key(at - 1)) is "Avenue"
+    and vocabulary.street_type(message.key(at - 1)) is "Avenue"
     and not has_name
     and not message.starts_code(at)
 }
@@ -84,22 +84,22 @@ fn name_start(message: Message, end: Size) -> Int {
 
   // A number without its ending is a name after a compass point or a house number: W 42 St.
   if message.is_cardinal(end - 1) and message.is_open(end - 2) {
-    if shorthand.compass_point(message.key(end - 2)) is not none { return end - 2 }
+    if vocabulary.compass_point(message.key(end - 2)) is not none { return end - 2 }
     if message.is_number(end - 2) { return end - 1 }
   }
 
   var start = end
   while end - start < max_name_words {
     at = start - 1
-    is_title = shorthand.title(message.key(at)) is not none
+    is_title = vocabulary.title(message.key(at)) is not none
       and message.cues[at].role is :words(_)
       and not message.cues[at].is_in_street
     is_extra =
-      start < end and (shorthand.is_incident_word(message.key(at)) or message.key(at) == "a")
+      start < end and (vocabulary.is_incident_word(message.key(at)) or message.key(at) == "a")
     if not is_title and (not is_name(message, at) or is_extra) { break }
     start = at
-    if message.is_ordinal(at) and shorthand.compass_point(message.key(at - 1)) is none { break }
-    if start < end - 1 and shorthand.compass_point(message.key(at)) is not none { break }
+    if message.is_ordinal(at) and vocabulary.compass_point(message.key(at - 1)) is none { break }
+    if start < end - 1 and vocabulary.compass_point(message.key(at)) is not none { break }
   }
 
   start
@@ -120,18 +120,18 @@ fn what_is_before(message: Message, at: Size) -> Before {
   key = message.key(at - 1)
   is_prefix = message.is_number(at - 1)
     or message.is_letter(at - 1)
-    or shorthand.compass_point(key) is not none
-    or shorthand.title(key) is not none
-    or shorthand.is_name_prefix(key)
-    or shorthand.is_incident_word(key)
+    or vocabulary.compass_point(key) is not none
+    or vocabulary.title(key) is not none
+    or vocabulary.is_name_prefix(key)
+    or vocabulary.is_incident_word(key)
   if is_prefix { :prefix } else if has_house(message, start) { :address } else { :name }
 }
 
 // Returns whether a name starts here and is followed by a street's type.
 pub fn starts_street(message: Message, at: Size) -> Bool {
   for end in at + 1..=at + max_name_words {
-    if not is_name(message, end - 1) or shorthand.is_incident_word(message.key(end - 1)) { break }
-    if shorthand.street_type(message.key(end)) is not none { return true }
+    if not is_name(message, end - 1) or vocabulary.is_incident_word(message.key(end - 1)) { break }
+    if vocabulary.street_type(message.key(end)) is not none { return true }
   }
 
   false
@@ -141,15 +141,15 @@ fn what_is_after(message: Message, at: Size) -> After {
   next = at + 1
   key = message.key(next)
   if not message.is_word(next) or not is_name(message, next) { return :nothing }
-  if shorthand.compass_point(key) is not none or key == "a" { return :nothing }
-  if message.key(at) is "st" | "ste" and shorthand.is_saint(key) { return :saint }
+  if vocabulary.compass_point(key) is not none or key == "a" { return :nothing }
+  if message.key(at) is "st" | "ste" and vocabulary.is_saint(key) { return :saint }
   if starts_street(message, next) { return :street }
 
-  is_common_word = shorthand.is_incident_word(key)
-    or shorthand.is_landmark(key)
-    or shorthand.unit(key) is not none
-    or shorthand.is_counter(key)
-    or (key.size > 1 and shorthand.needs_letters(key))
+  is_common_word = vocabulary.is_incident_word(key)
+    or vocabulary.is_landmark(key)
+    or vocabulary.unit(key) is not none
+    or vocabulary.is_counter(key)
+    or (key.size > 1 and vocabulary.needs_letters(key))
   if is_common_word { :nothing } else { :name }
 }
 
@@ -157,7 +157,7 @@ fn what_is_after(message: Message, at: Size) -> After {
 fn ends_street(message: Message, at: Size) -> Bool {
   start = name_start(message, at)
   if start == at { return false }
-  if shorthand.is_firm_type(message.key(at)) { return true }
+  if vocabulary.is_firm_type(message.key(at)) { return true }
 
   // It may be a part of the name, as in Oak Grove Rd, or no street at all, as in "head CT".
   not is_type_here(message, at + 1) and (has_house(message, start) or message.is_capitalized(at))
@@ -166,13 +166,13 @@ fn ends_street(message: Message, at: Size) -> Bool {
 // Returns whether it's a word that can only be a street's type, given what follows it.
 fn is_type_here(message: Message, at: Int) -> Bool {
   key = message.key(at)
-  shorthand.is_firm_type(key)
-    and (shorthand.title(key) is none or what_is_after(message, at) is :nothing)
+  vocabulary.is_firm_type(key)
+    and (vocabulary.title(key) is none or what_is_after(message, at) is :nothing)
 }
 
 // Returns whether it's a street's type that doesn't open a name, as in Ave C or Hwy 9.
 pub fn is_final_type(message: Message, at: Int) -> Bool {
-  shorthand.is_firm_type(message.key(at))
+  vocabulary.is_firm_type(message.key(at))
     and what_is_after(message, at) is :nothing
     and not message.is_number(at + 1)
     and not message.is_letter(at + 1)
@@ -197,16 +197,16 @@ fn ends_longer_name(message: Message, at: Size) -> Bool {
   key = message.key(at)
   is_name_open = message.is_word(at - 1)
     and not message.is_letter(at - 1)
-    and shorthand.street_type(message.key(at - 1)) is none | "Grove" | "Gardens"
+    and vocabulary.street_type(message.key(at - 1)) is none | "Grove" | "Gardens"
   starts_next_name = is_type_here(message, at + 1)
-    or (shorthand.street_type(message.key(at + 1)) is not none
-      and shorthand.title(message.key(at + 1)) is none)
+    or (vocabulary.street_type(message.key(at + 1)) is not none
+      and vocabulary.title(message.key(at + 1)) is none)
   is_plain_word = message.is_capitalized(at - 1)
     and not message.is_capitalized(at)
-    and not shorthand.is_unreadable(key)
+    and not vocabulary.is_unreadable(key)
   is_name_open
-    and shorthand.may_end_name(key)
-    and not shorthand.is_firm_type(key)
+    and vocabulary.may_end_name(key)
+    and not vocabulary.is_firm_type(key)
     and not is_plain_word
     and (key, message.key(at + 1)) is not ("close", "to" | "by") | ("walk", "in") | ("run", "over")
     and not starts_next_name
@@ -214,13 +214,13 @@ fn ends_longer_name(message: Message, at: Size) -> Bool {
 
 // Returns whether a type or the like follows, as it does the Oak Grove of "Oak Grove Rd".
 pub fn runs_into_type(message: Message, end: Size) -> Bool {
-  not shorthand.is_firm_type(message.key(end - 1))
+  not vocabulary.is_firm_type(message.key(end - 1))
     and (is_type_here(message, end) or ends_longer_name(message, end))
 }
 
 // Returns whether it's the end of an ordinal such as "Hundred and First" or "One Twenty Fifth".
 fn ends_larger_ordinal(message: Message, at: Size) -> Bool {
-  value = shorthand.ordinal_value(message.key(at)) else return false
+  value = vocabulary.ordinal_value(message.key(at)) else return false
   previous = message.key(if message.key(at - 1) == "and" { at - 2 } else { at - 1 })
   previous == "hundred" or (value >= 20 and message.key(at - 1) is "one" | "two")
 }
@@ -231,12 +231,12 @@ pub fn is_inside_longer_name(message: Message, start: Size, end: Size) -> Bool {
   previous = start - 1
   key = message.key(previous)
   if not message.is_open(previous) or message.is_in_street(previous) { return false }
-  if shorthand.title(key) is none {
-    return shorthand.is_name_prefix(key) or continues_address(message, start)
+  if vocabulary.title(key) is none {
+    return vocabulary.is_name_prefix(key) or continues_address(message, start)
   }
 
   after = what_is_after(message, previous)
-  shorthand.street_type(key) is none
+  vocabulary.street_type(key) is none
     or after is :saint
     or verdict(what_is_before(message, previous), after) is :title
 }
@@ -267,14 +267,16 @@ fn judge(message: Message, at: Size) -> Verdict {
   is_doubtful = if message.key(at) == "st" {
     before is :nothing and after is :name and not message.is_capitalized(at + 1)
   } else {
-    message.key(at) == "dr" and before is not :address and shorthand.has_doctor(message.key(at - 1))
+    message.key(at) == "dr"
+      and before is not :address
+      and vocabulary.has_doctor(message.key(at - 1))
   }
 
   if is_doubtful { :unsettled } else { verdict(before, after) }
 }
 
 fn settle_street(edit message: Message, type_at: Size, street_type: Str) {
-  proved require shorthand.street_type(message.key(type_at)) is not none
+  proved require vocabulary.street_type(message.key(type_at)) is not none
   claim adds_no_matches((old message).streets, message.streets)
 
   start = name_start(message, type_at)
@@ -304,7 +306,7 @@ pub fn settle(edit message: Message) {
       continue
     }
 
-    match (shorthand.title(message.key(at)), shorthand.street_type(message.key(at))) {
+    match (vocabulary.title(message.key(at)), vocabulary.street_type(message.key(at))) {
       (some(title), some(street_type)) => match judge(message, at) {
         :street_type => settle_street(edit message, at, street_type)
         :title => message.set_role(at, :words(title))
@@ -314,7 +316,7 @@ pub fn settle(edit message: Message) {
         if is_title_here(message, at) { message.set_role(at, :words(title)) }
       }
       (none, some(street_type)) => {
-        if ends_street(message, at) or shorthand.is_firm_type(message.key(at)) {
+        if ends_street(message, at) or vocabulary.is_firm_type(message.key(at)) {
           settle_street(edit message, at, street_type)
         }
       }

@@ -2,7 +2,7 @@
 import text_search
 import unicode
 import ./glossary { Entry }
-import ./shorthand
+import ./vocabulary
 
 pub type Digit = Int where 0 <= it <= 9
 
@@ -140,7 +140,7 @@ fn is_spelling_mark(tokens: [Token], at: Size) -> Bool {
   before = tokens[at - 1]
   key = before.key()
   is_short = before.content is :word(_)
-    and (key.size == 1 or shorthand.is_abbreviation(key) or key is "fl" | "rt" | "sr" | "us")
+    and (key.size == 1 or vocabulary.is_abbreviation(key) or key is "fl" | "rt" | "sr" | "us")
   if token.content is :mark('.') {
     return is_short or (key == "no" and tokens.get(at + 1)?.content is :number(_))
   }
@@ -158,7 +158,7 @@ fn long_ordinal(tokens: [Token], at: Int) -> Text? {
   :word(tens) = (try tokens.get(at)).content else return none
   :word(ones) = (try tokens.get(at + 1)).content else return none
   both = "{tens} {ones}"
-  if shorthand.ordinal_value(both.lower_ascii()) is none { none } else { both }
+  if vocabulary.ordinal_value(both.lower_ascii()) is none { none } else { both }
 }
 
 // An ordinal is one token, as it is in digits, so that no rule takes the First for the whole.

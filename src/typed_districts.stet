@@ -1,7 +1,7 @@
 // Sees whether the dispatcher typed a street's district, so that the crew doesn't hear it twice.
 import ./message { Message, Span }
-import ./shorthand
 import ./street { Street }
+import ./vocabulary
 
 // A number or a letter alone is more likely something else, as the 4 of "12 Main St 4" is a unit.
 fn is_plainly_district(keys: [Text]) -> Bool {
@@ -11,8 +11,8 @@ fn is_plainly_district(keys: [Text]) -> Bool {
 // These are also plain words, as in "central chest pain" or "north of Church St".
 fn is_plain_word(keys: [Text]) -> Bool {
   match keys {
-    [key] => key == "central" or shorthand.compass_point(key) is not none
-    [first, second] => shorthand.double_point(first, second) is not none
+    [key] => key == "central" or vocabulary.compass_point(key) is not none
+    [first, second] => vocabulary.double_point(first, second) is not none
     else => false
   }
 }
@@ -22,7 +22,7 @@ fn is_plain_word(keys: [Text]) -> Bool {
 fn ends_clause(message: Message, last: Int) -> Bool {
   next = message.key(last + 1)
   next is "" | "," | "."
-    or (message.tokens.get(last)?.has_stop == true and not shorthand.takes_bearing(next))
+    or (message.tokens.get(last)?.has_stop == true and not vocabulary.takes_bearing(next))
 }
 
 // Returns whether the dispatcher typed this street's district straight after it.
@@ -41,7 +41,7 @@ pub fn is_district_typed(message: Message, span: Span, street: Street) -> Bool {
   // Any other word may make it a place that's only named after the district: Eastfield Hospital.
   next = message.key(at)
   not message.is_word(at)
-    or shorthand.is_connector(next)
-    or shorthand.is_incident_word(next)
-    or shorthand.unit(next) is not none
+    or vocabulary.is_connector(next)
+    or vocabulary.is_incident_word(next)
+    or vocabulary.unit(next) is not none
 }

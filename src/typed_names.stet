@@ -4,7 +4,7 @@ import ./announce { find_listed_streets }
 import ./directory { Directory, Form }
 import ./letter_pairs
 import ./message { Message, Span }
-import ./shorthand
+import ./vocabulary
 
 // The tokens from `start` up to `end` are one way to type a street of the directory.
 pub data Name {
@@ -27,8 +27,8 @@ fn name_of(message: Message, directory: Directory, form: Form, start: Size) -> N
   street = directory.streets[form.street]
   end = start + form.size()
   has_point_letter = (form.from < street.name_start
-      and shorthand.is_compass_letters(message.key(start)))
-    or (form.to > street.type_end and shorthand.is_compass_letters(message.key(end - 1)))
+      and vocabulary.is_compass_letters(message.key(start)))
+    or (form.to > street.type_end and vocabulary.is_compass_letters(message.key(end - 1)))
   Name { start, end, street: form.street, is_bare: directory.is_bare(form), has_point_letter }
 }
 

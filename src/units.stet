@@ -2,16 +2,16 @@
 import ./compass/points
 import ./message { Message }
 import ./numbers
-import ./shorthand
 import ./street_context
+import ./vocabulary
 
 // Returns whether it says what the number before it is, as in 100 blk or 45 yom.
 pub fn is_measure(message: Message, at: Int) -> Bool {
-  shorthand.is_measure(message.first_typed(at)) and message.number_ending_at(at - 1) is not none
+  vocabulary.is_measure(message.first_typed(at)) and message.number_ending_at(at - 1) is not none
 }
 
 fn settle_unit(edit message: Message, at: Int, name: Str) {
-  proved require shorthand.unit(message.key(at)) is not none
+  proved require vocabulary.unit(message.key(at)) is not none
 
   if message.is_number_letter(at) and not message.is_joined(at + 1) { return }  // 4U is a number.
   if street_context.is_avenue_letter(message, at) { return }
@@ -33,7 +33,7 @@ fn settle_unit(edit message: Message, at: Int, name: Str) {
   message.set_role(at, :words(name))
 
   // In "top floor 12 Oak St", the floor is already described, and the number may be the house's.
-  if shorthand.is_unit_description(message.last_typed(at - 1)) and not is_lettered { return }
+  if vocabulary.is_unit_description(message.last_typed(at - 1)) and not is_lettered { return }
 
   message.pause_before(at)
   if has_sign { message.set_role(at + 1, :silent) }
@@ -53,7 +53,7 @@ fn settle_unit(edit message: Message, at: Int, name: Str) {
 
 // "Twelfth floor" has no word for each digit, so it's turned round to "floor one two".
 fn settle_floor(edit message: Message, at: Int, name: Str) {
-  proved require message.is_number(at) and shorthand.unit(message.key(at + 1)) is not none
+  proved require message.is_number(at) and vocabulary.unit(message.key(at + 1)) is not none
 
   is_turned = message.tokens[at].content is :number(digits) and not numbers.can_be_ordinal(digits)
   message.set_role(at, :number(:unit))
@@ -67,18 +67,18 @@ fn settle_floor(edit message: Message, at: Int, name: Str) {
 fn is_counter_here(message: Message, at: Int) -> Bool {
   key = message.key(at)
   is_described =
-    shorthand.is_vital_sign(key) and message.key(at - 1) is "high" | "low" | "no" | "weak"
-  shorthand.is_counter(key) and not is_described
+    vocabulary.is_vital_sign(key) and message.key(at - 1) is "high" | "low" | "no" | "weak"
+  vocabulary.is_counter(key) and not is_described
 }
 
 pub fn settle(edit message: Message) {
   for at in 0..message.tokens.size {
     if not message.is_open(at) { continue }
     if message.is_ordinal(at)
-        and shorthand.unit(message.key(at + 1)) is some(name)
+        and vocabulary.unit(message.key(at + 1)) is some(name)
         and name is "floor" | "level" {
       settle_floor(edit message, at, name)
-    } else if shorthand.unit(message.key(at)) is some(name) {
+    } else if vocabulary.unit(message.key(at)) is some(name) {
       settle_unit(edit message, at, name)
     } else if is_counter_here(message, at) and message.is_cardinal(at + 1) {
       _ = message.settle_number(at + 1, :count)

@@ -2,9 +2,9 @@
 import unicode
 import ./compass/points
 import ./message { Message, Role }
-import ./shorthand
 import ./tokens { Token }
 import ./units
+import ./vocabulary
 
 fn is_capitals(word: Str) -> Bool { not word.char_list().any(c => unicode.is_lower(c)) }
 
@@ -20,11 +20,11 @@ pub fn as_name(word: Str) -> Text {
 }
 
 fn role_in_street(word: Str, key: Str, do_capitals_stand_out: Bool) -> Role {
-  if shorthand.only_meaning(key) is some(meaning) { return :words(meaning) }
+  if vocabulary.only_meaning(key) is some(meaning) { return :words(meaning) }
 
   // The CVA of "CVA Birch Rd" may have been taken for a part of the name.
-  is_initials = do_capitals_stand_out and is_capitals(word) and shorthand.needs_letters(key)
-  if word.char_count() == 1 or shorthand.is_unreadable(key) or is_initials {
+  is_initials = do_capitals_stand_out and is_capitals(word) and vocabulary.needs_letters(key)
+  if word.char_count() == 1 or vocabulary.is_unreadable(key) or is_initials {
     :letters
   } else {
     :words(as_name(word))
@@ -33,11 +33,13 @@ fn role_in_street(word: Str, key: Str, do_capitals_stand_out: Bool) -> Role {
 
 // Capitals only stand out, as a sign of initials, if the rest of the message has small letters.
 fn role_of(word: Str, key: Str, do_capitals_stand_out: Bool) -> Role {
-  if shorthand.only_meaning(key) is some(meaning) { return :words(meaning) }
-  if shorthand.needs_letters(key) and not (key == "ed" and word == "Ed") { return :letters }
+  if vocabulary.only_meaning(key) is some(meaning) { return :words(meaning) }
+  if vocabulary.needs_letters(key) and not (key == "ed" and word == "Ed") { return :letters }
   if word.char_count() == 1 and word != "a" { return :letters }
   if not is_capitals(word) { return :open }
-  if do_capitals_stand_out and key.size <= 3 and not shorthand.is_connector(key) { return :letters }
+  if do_capitals_stand_out and key.size <= 3 and not vocabulary.is_connector(key) {
+    return :letters
+  }
 
   // A speech system may spell out whatever is in capitals.
   :words(unicode.lower(word))
@@ -59,23 +61,23 @@ fn is_part_of_number(message: Message, at: Int) -> Bool {
   message.is_number_letter(at)
     or (is_pair
       and not message.is_in_street(at)
-      and not shorthand.is_connector(key)
-      and not shorthand.is_abbreviation(key))
+      and not vocabulary.is_connector(key)
+      and not vocabulary.is_abbreviation(key))
 }
 
 fn is_bearing(message: Message, at: Int) -> Bool {
   last = if points.starts_sure_double(message, at) { at + 1 } else { at }
-  not message.is_number_letter(at) and shorthand.takes_bearing(message.key(last + 1))
+  not message.is_number_letter(at) and vocabulary.takes_bearing(message.key(last + 1))
 }
 
 // Nothing is left to settle an abbreviation by now, except that a compass point may be a bearing.
 spec fn is_left_as_letters(before: Message, after: Message, at: Size) -> Bool {
-  if before.is_open(at) and before.is_word(at) and shorthand.is_ambiguous(before.key(at)) {
+  if before.is_open(at) and before.is_word(at) and vocabulary.is_ambiguous(before.key(at)) {
     after.cues.get(at)?.role is :letters
       or (after.cues.get(at)?.role is :words(_)
-        and shorthand.is_compass_letters(before.key(at))
-        and (shorthand.takes_bearing(before.key(at + 1))
-          or (points.starts_double(before, at) and shorthand.takes_bearing(before.key(at + 2)))))
+        and vocabulary.is_compass_letters(before.key(at))
+        and (vocabulary.takes_bearing(before.key(at + 1))
+          or (points.starts_double(before, at) and vocabulary.takes_bearing(before.key(at + 2)))))
   } else {
     before.is_open(at) or after.cues.get(at)?.role == before.cues.get(at)?.role
   }

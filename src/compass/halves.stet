@@ -2,8 +2,8 @@
 // that was typed.
 import ../directory { Directory, Form, has_room }
 import ../message { Message }
-import ../shorthand
 import ../street { Street }
+import ../vocabulary
 import ./points
 
 // If the street has a compass point, no other is typed beside it.
@@ -52,7 +52,7 @@ pub fn is_right_half(message: Message, street: Street, form: Form, start: Size) 
   claim if street.name_start <= form.from < form.to <= street.type_end
       and (every at in start..start + form.size() { not message.is_tied(at) })
       and every at in [start - 1, start + form.size()] {
-        message.is_tied(at) or shorthand.compass_point(message.key(at)) is none
+        message.is_tied(at) or vocabulary.compass_point(message.key(at)) is none
       } {
     result
   }

@@ -7,16 +7,16 @@
 // - halves.stet lets those choose among the halves of a listed street.
 import ../letter_pairs
 import ../message { Message, Span, ends_number }
-import ../shorthand
+import ../vocabulary
 
 // Returns the compass point that the token may stand for.
 pub fn point_at(message: Message, at: Int) -> Text? {
-  if message.is_tied(at) { none } else { shorthand.compass_point(message.key(at)) }
+  if message.is_tied(at) { none } else { vocabulary.compass_point(message.key(at)) }
 }
 
 // Returns whether it and the next token make one compass point, as N.W. and "north west" do.
 pub fn starts_double(message: Message, at: Int) -> Bool {
-  message.is_word(at) and shorthand.double_point(message.key(at), message.key(at + 1)) is not none
+  message.is_word(at) and vocabulary.double_point(message.key(at), message.key(at + 1)) is not none
 }
 
 // The same, but not for "N W", whose letters may have nothing to do with each other.
@@ -36,10 +36,10 @@ pub fn is_leading(message: Message, at: Int) -> Bool {
 // street before it: S4, W42nd St, "S gate", "S of Elm St" or "S.E. of Elm St".
 pub fn belongs_to_next(message: Message, at: Size) -> Bool {
   next = at + 1
-  has_second = message.is_joined(next) and shorthand.compass_point(message.key(next)) is not none
+  has_second = message.is_joined(next) and vocabulary.compass_point(message.key(next)) is not none
   last = if has_second { next } else { at }
-  shorthand.takes_bearing(message.first_typed(last + 1))
-    or (shorthand.is_way_in(message.first_typed(last + 1)) and not message.is_number(last + 2))
+  vocabulary.takes_bearing(message.first_typed(last + 1))
+    or (vocabulary.is_way_in(message.first_typed(last + 1)) and not message.is_number(last + 2))
     or message.starts_code(last)
     or (message.is_ordinal(last + 1) and message.is_joined(last + 1) and message.is_open(last + 1))
 }
@@ -66,16 +66,16 @@ pub fn is_trailing(message: Message, at: Int) -> Bool {
   not message.is_word(after)
     or not message.is_open(after)
     or is_taught_pair(message, after)
-    or shorthand.compass_point(next) is not none
+    or vocabulary.compass_point(next) is not none
     or next is "and" | "at" | "near" | "nr"
-    or shorthand.is_counter(next)
-    or shorthand.is_counter(message.key(after))
+    or vocabulary.is_counter(next)
+    or vocabulary.is_counter(message.key(after))
 }
 
 // Returns the compass point that's typed just before `start`.
 fn point_before(message: Message, start: Size) -> Text? {
   if not is_leading(message, start - 1) { return none }
-  double = shorthand.double_point(message.key(start - 2), message.key(start - 1))
+  double = vocabulary.double_point(message.key(start - 2), message.key(start - 1))
   if double is not none and is_leading(message, start - 2) { return double }
   point_at(message, start - 1)
 }
@@ -83,7 +83,7 @@ fn point_before(message: Message, start: Size) -> Text? {
 // Returns the compass point that's typed at `end`.
 fn point_after(message: Message, end: Size) -> Text? {
   if not is_trailing(message, end) { return none }
-  double = shorthand.double_point(message.key(end), message.key(end + 1))
+  double = vocabulary.double_point(message.key(end), message.key(end + 1))
   if double is not none and is_trailing(message, end + 1) { return double }
   point_at(message, end)
 }
@@ -106,13 +106,13 @@ fn may_be_point(message: Message, at: Int) -> Bool {
 pub fn possibly_beside(message: Message, start: Size, end: Size) -> List<Text> {
   var possible = List<Text?>()
   if may_be_point(message, start - 1) {
-    possible.push(shorthand.compass_point(message.key(start - 1)))
-    possible.push(shorthand.double_point(message.key(start - 2), message.key(start - 1)))
+    possible.push(vocabulary.compass_point(message.key(start - 1)))
+    possible.push(vocabulary.double_point(message.key(start - 2), message.key(start - 1)))
   }
 
   if may_be_point(message, end) and not belongs_to_next(message, end) {
-    possible.push(shorthand.compass_point(message.key(end)))
-    possible.push(shorthand.double_point(message.key(end), message.key(end + 1)))
+    possible.push(vocabulary.compass_point(message.key(end)))
+    possible.push(vocabulary.double_point(message.key(end), message.key(end + 1)))
   }
 
   possible.filter_map(point => point)
@@ -156,7 +156,7 @@ fn settle_before(edit message: Message, first: Int) -> Int {
     message.set_role(start, :words(point))
   }
 
-  if message.is_open(start - 1) and shorthand.heading(message.key(start - 1)) is some(heading) {
+  if message.is_open(start - 1) and vocabulary.heading(message.key(start - 1)) is some(heading) {
     message.set_role(start - 1, :words(heading))
   }
 
@@ -179,7 +179,7 @@ fn settle_after(edit message: Message, name_end: Int) -> Int {
     invariant not ends_number(message.tokens, message.keys, end)
 
     point = if is_trailing(message, end) { point_at(message, end) } else { none }
-    word = point else shorthand.heading(message.key(end)) else break
+    word = point else vocabulary.heading(message.key(end)) else break
     message.set_role(end, :words(word))
     end += 1
   }

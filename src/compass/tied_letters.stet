@@ -5,9 +5,9 @@ import ../directory { Directory, Form }
 import ../highways
 import ../letter_pairs
 import ../message { Message }
-import ../shorthand
 import ../street_context
 import ../units
+import ../vocabulary
 import ./points
 
 // These only separate the parts of a message.
@@ -30,8 +30,8 @@ fn names_at(message: Message, directory: Directory, at: Int) -> List<Form> {
   key = message.key(at)
   is_too_plain = message.is_letter(at)
     or message.is_cardinal(at)
-    or shorthand.is_connector(key)
-    or shorthand.is_incident_word(key)
+    or vocabulary.is_connector(key)
+    or vocabulary.is_incident_word(key)
   directory.forms_at(message.keys_from(at)).filter(form => form.size() > 1 or not is_too_plain)
 }
 
@@ -40,15 +40,15 @@ fn is_street_name(message: Message, directory: Directory, at: Int) -> Bool {
   message.is_ordinal(at)
     or highways.starts_highway(message, at)
     or street_context.is_final_type(message, at + 1)
-    or (shorthand.is_firm_type(message.key(at + 1))
-      and shorthand.is_compass_letters(message.key(at + 2)))
+    or (vocabulary.is_firm_type(message.key(at + 1))
+      and vocabulary.is_compass_letters(message.key(at + 2)))
     or not names_at(message, directory, at).is_empty()
 }
 
 fn starts_street(message: Message, directory: Directory, at: Int) -> Bool {
   key = message.key(at)
-  may_open_name = shorthand.compass_point(key) is not none
-    or shorthand.title(key) is not none
+  may_open_name = vocabulary.compass_point(key) is not none
+    or vocabulary.title(key) is not none
     or highways.is_owner(key)
   is_street_name(message, directory, at)
     or (may_open_name and is_street_name(message, directory, at + 1))
@@ -58,13 +58,13 @@ fn starts_street(message: Message, directory: Directory, at: Int) -> Bool {
 fn names_number(message: Message, at: Int) -> Bool {
   key = message.key(at)
   is_label =
-    key == "#" or shorthand.is_way_in(key) or (key != "u" and shorthand.unit(key) is not none)
+    key == "#" or vocabulary.is_way_in(key) or (key != "u" and vocabulary.unit(key) is not none)
   is_label and message.is_number(at + 1)
 }
 
 fn ends_street(message: Message, directory: Directory, at: Int) -> Bool {
-  last = if shorthand.compass_point(message.key(at)) is none { at } else { at - 1 }
-  if shorthand.is_firm_type(message.key(last)) { return true }
+  last = if vocabulary.compass_point(message.key(at)) is none { at } else { at - 1 }
+  if vocabulary.is_firm_type(message.key(last)) { return true }
   if highways.starts_highway(message, last - 1) { return true }
   listed_name_size(message, directory, at) > 0
 }
@@ -83,7 +83,8 @@ fn listed_name_size(message: Message, directory: Directory, at: Int) -> Int {
 // "South Gate N".
 fn follows_label(message: Message, directory: Directory, at: Int) -> Bool {
   label = at - 1
-  (shorthand.takes_letter(message.key(label)) or shorthand.takes_letter(message.last_typed(label)))
+  (vocabulary.takes_letter(message.key(label))
+      or vocabulary.takes_letter(message.last_typed(label)))
     and not units.is_measure(message, label)
     and not message.is_ordinal(label - 1)
     and listed_name_size(message, directory, label) < 2
@@ -104,7 +105,7 @@ fn opens_complaint(message: Message, directory: Directory, at: Int) -> Bool {
     }
     "w" => {
       is_small = message.tokens.get(at)?.content is :word("w")
-      (shorthand.is_incident_word(message.first_typed(next))
+      (vocabulary.is_incident_word(message.first_typed(next))
           or (is_small and is_taught_word(message, next)))
         and not starts_street(message, directory, next)
         and ends_street(message, directory, at - 1)
@@ -143,7 +144,7 @@ fn is_tied_to_next(message: Message, directory: Directory, at: Int) -> Bool {
   }
 
   if message.is_word(next) {
-    return shorthand.unit(key) is none and not starts_street(message, directory, next)
+    return vocabulary.unit(key) is none and not starts_street(message, directory, next)
   }
 
   not is_punctuation(key)
@@ -166,17 +167,17 @@ pub spec fn is_plainly_tied(message: Message, at: Size) -> Bool {
     and not message.is_number(at + 1)
     and (after is "'" | "’" or (is_slashed_after and message.is_letter(at)))
   message.is_word(at)
-    and shorthand.is_compass_letters(message.key(at))
+    and vocabulary.is_compass_letters(message.key(at))
     and (is_tied_before or is_tied_after)
 }
 
 fn is_tied(message: Message, directory: Directory, at: Size) -> Bool {
   claim if is_plainly_tied(message, at) { result }
   claim if result {
-    message.is_word(at) and shorthand.is_compass_letters(message.key(at))
+    message.is_word(at) and vocabulary.is_compass_letters(message.key(at))
   }
 
-  if not message.is_word(at) or not shorthand.is_compass_letters(message.key(at)) { return false }
+  if not message.is_word(at) or not vocabulary.is_compass_letters(message.key(at)) { return false }
 
   // An apostrophe after a letter is kept in its word.
   if message.tokens[at].content is :word(word) and (word.contains("'") or word.contains("’")) {

@@ -1,5 +1,18 @@
-// What dispatchers' words can mean. Everything here takes a token's key, which is in lower case.
-// A word may be in several tables, as St is, and then its context has to choose.
+// The words that the program knows by itself. A station's own shorthand is in glossary.stet.
+// Everything here takes a token's key, which is in lower case. A word may be in several tables, as
+// St is, and then its context has to choose.
+
+// The rules see an entry of a station's shorthand only by its kind's key. No word can be typed with
+// such a key, so an entry can't be matched with a street, a compass point or a district.
+pub table Kind | key: Str {
+  word         | "<word>"
+  unit         | "<unit>"
+  label        | "<label>"
+}
+
+claim every kind: Kind {
+  compass_point(kind.key) is none and street_type(kind.key) is none and title(kind.key) is none
+}
 
 // These end a street's name.
 pub table street_type(key: Str) -> Text? {
@@ -98,15 +111,16 @@ pub fn takes_bearing(key: Str) -> Bool {
   key is "of" | "side" | "end" | "corner" | "entrance" | "bound" | "shoulder" | "stairwell" | "wing"
 }
 
+// A compass point before one of these goes with it, as in "S gate", unless the word has a number of
+// its own, as in "Hwy 9 N exit 12".
+pub fn is_way_in(key: Str) -> Bool { key is "door" | "exit" | "gate" | "platform" }
+
 // A letter after one of these may go with it, as in "Tower N" or "hep E".
 pub fn takes_letter(key: Str) -> Bool {
   key is "blk" | "block" | "gate" | "platform" | "stairwell" | "tower" | "ward" | "wing" | "zone"
       | "heading" | "hep" | "hepatitis" | "vit" | "vitamin"
     or (key != "u" and unit(key) is not none)
 }
-
-// So does one before these, unless they have a number of their own, as in "Hwy 9 N exit 12".
-pub fn is_way_in(key: Str) -> Bool { key is "door" | "exit" | "gate" | "platform" }
 
 pub const ordinal_words: List<Text> = [
   "first", "second", "third", "fourth", "fifth", "sixth", "seventh", "eighth", "ninth", "tenth",
@@ -141,8 +155,7 @@ pub table heading(key: Str) -> Text? {
   else                 => none
 }
 
-// These come before the number or the letter of a part of a building.
-pub table unit(key: Str) -> Text? {
+table known_unit(key: Str) -> Text? {
   "apt" or "apartment"     => "apartment"
   "bldg" or "building"     => "building"
   "fl" or "flr" or "floor" => "floor"
@@ -153,8 +166,13 @@ pub table unit(key: Str) -> Text? {
   "ste" or "suite"         => "suite"
   "trlr" or "trailer"      => "trailer"
   "u" or "unit"            => "unit"
-  "<unit>"                 => "unit"  // A station has taught it, and its own meaning is said.
   else                     => none
+}
+
+// These come before the number or the letter of a part of a building. One that a station has taught
+// counts as "unit", though its own meaning is said.
+pub fn unit(key: Str) -> Text? {
+  if key == Kind.unit.key { "unit" } else { known_unit(key) }
 }
 
 const unit_descriptions = word_set("""
@@ -173,7 +191,9 @@ const counters = word_set("""
   mile mm platform priority station stn zone
   """)
 
-pub fn is_counter(key: Str) -> Bool { counters.has(key) or is_vital_sign(key) or key == "<label>" }
+pub fn is_counter(key: Str) -> Bool {
+  counters.has(key) or is_vital_sign(key) or key == Kind.label.key
+}
 
 pub fn is_vital_sign(key: Str) -> Bool {
   key is "bgl" | "bp" | "gcs" | "hr" | "pulse" | "rr" | "sats" | "temp"
