@@ -36,7 +36,7 @@ pub fn find_listed_streets(typed: [Token], directory: Directory) -> Message {
 
   var message = Message.new(copy typed)
   tied_letters.find(edit message, directory)
-  marks.settle_with(edit message)
+  marks.settle_w_slash(edit message)
   letter_pairs.settle(edit message, directory)
   units.settle(edit message)
   between_streets.reserve_points(edit message, directory)
@@ -61,7 +61,7 @@ fn choose_cues(typed: [Token], directory: Directory, do_capitals_stand_out: Bool
   }
 
   claim every at in 0..typed.size {
-    if words.opens_code(result, at) { result.cues[at].opens_number }
+    if words.leads_number(result, at) { result.cues[at].is_number_start }
   }
 
   var message = find_listed_streets(typed, directory)
@@ -70,7 +70,7 @@ fn choose_cues(typed: [Token], directory: Directory, do_capitals_stand_out: Bool
   houses.settle(edit message)
   marks.settle(edit message)
   words.settle(edit message, do_capitals_stand_out)
-  words.find_opening_letters(edit message)
+  words.mark_number_starts(edit message)
   message
 }
 
@@ -103,7 +103,7 @@ fn say_content(edit speech: Speech, message: Message, at: Size) {
   proved require if follows_cardinal(message, at) { speech.is_in_number }
 
   // The letters of P1 are heard after a word has ended any number before them.
-  proved require if words.opens_code(message, at) { not speech.is_in_number }
+  proved require if words.leads_number(message, at) { not speech.is_in_number }
   claim speech.numbers() == (old speech).numbers() + message.tokens[at].numbers()
   claim if message.is_number(at) and not message.is_ordinal(at) { speech.is_in_number }
 
@@ -124,7 +124,7 @@ spec fn follows_cardinal(message: Message, at: Size) -> Bool {
 fn say_token(edit speech: Speech, message: Message, at: Size, aside: [Text]) {
   proved require at < message.tokens.size
   proved require if follows_cardinal(message, at) { speech.is_in_number }
-  proved require if words.opens_code(message, at) { message.cues[at].opens_number }
+  proved require if words.leads_number(message, at) { message.cues[at].is_number_start }
   claim speech.numbers() == (old speech).numbers() + message.tokens[at].numbers()
   claim if aside.is_empty() and message.is_number(at) and not message.is_ordinal(at) {
     speech.is_in_number
@@ -133,7 +133,7 @@ fn say_token(edit speech: Speech, message: Message, at: Size, aside: [Text]) {
   cue = message.cues[at]
   if cue.pauses_before { speech.pause() }
   if not cue.lead_in.is_empty() { speech.say(cue.lead_in) }
-  if cue.opens_number { speech.end_number() }
+  if cue.is_number_start { speech.end_number() }
   say_content(edit speech, message, at)
 
   for phrase in aside {

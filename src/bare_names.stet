@@ -42,7 +42,8 @@ fn is_too_plain(message: Message, at: Size) -> Bool {
 
 // Returns whether the words from `end` on make it another street, as in Oak Ave or Oak Hill Rd.
 fn has_other_type(message: Message, end: Size) -> Bool {
-  vocabulary.street_type(message.key(end)) is not none or street_context.starts_street(message, end)
+  vocabulary.street_type(message.key(end)) is not none
+    or street_context.starts_name_with_type(message, end)
 }
 
 // Mile 2 Rd may be listed, but "Hwy 9 mile 2" isn't on it.

@@ -38,14 +38,16 @@ pub fn starts_highway(message: Message, at: Int) -> Bool {
   message.is_cardinal(at + 1) and designation(message, at) is not none
 }
 
-fn may_open_highway(key: Str) -> Bool { is_owner(key) or vocabulary.compass_point(key) is not none }
+fn may_start_highway(key: Str) -> Bool {
+  is_owner(key) or vocabulary.compass_point(key) is not none
+}
 
 // Returns whether the tokens from `start` up to `end` are no more than a highway, as N Hwy 9 is and
 // Hwy 9 Frontage Rd isn't.
 pub fn is_all_highway(message: Message, start: Size, end: Size) -> Bool {
   var at = start
   while at < end and not starts_highway(message, at) {
-    if not may_open_highway(message.key(at)) { return false }
+    if not may_start_highway(message.key(at)) { return false }
     at += 1
   }
 
@@ -78,7 +80,7 @@ fn first_word(message: Message, directory: Directory, at: Size) -> Int {
   }
 
   for start in reverse 0..at {
-    if not message.is_open(start) or not may_open_highway(message.key(start)) { break }
+    if not message.is_open(start) or not may_start_highway(message.key(start)) { break }
     if directory.forms_at(message.keys_from(start)).any(form => start + form.size() > at + 1) {
       first = start
     }

@@ -36,16 +36,18 @@ fn role_of(message: Message, at: Int, mark: Char) -> Role {
 
   if name_of(mark) is some(name) { return :words(name) }
   if fraction(mark) is some(name) {
-    opens_street = message.is_in_street(at) and not message.is_in_street(at - 1)
-    return :words(if message.is_number(at - 1) and not opens_street { "and {name}" } else { name })
+    is_street_start = message.is_in_street(at) and not message.is_in_street(at - 1)
+    return :words(
+      if message.is_number(at - 1) and not is_street_start { "and {name}" } else { name }
+    )
   }
 
   ends_number = message.is_number(at - 1) and message.is_joined(at)
   starts_number = message.is_number(at + 1) and message.is_joined(at + 1)
-  opens_number = starts_number and (ends_number or not message.is_joined(at))
+  is_in_number = starts_number and (ends_number or not message.is_joined(at))
   match mark {
-    '.' if opens_number => :words("point")
-    '-' if opens_number => :words("dash")
+    '.' if is_in_number => :words("point")
+    '-' if is_in_number => :words("dash")
     ',' if ends_number and starts_number => :words("comma")
     ':' if ends_number and starts_number => :words("colon")
     '*' if ends_number or starts_number => :words("star")  // It may be part of a door code.
@@ -57,9 +59,9 @@ fn role_of(message: Message, at: Int, mark: Char) -> Role {
   }
 }
 
-// This has to come before the rules about streets, which would take the w of "w/" for West. With no
-// space after it, as in "Oak St W/Elm Ave", it could be either.
-pub fn settle_with(edit message: Message) {
+// Settles each "w/" as "with". This has to come before the rules about streets, which would take
+// the w for West. With no space after it, as in "Oak St W/Elm Ave", it could be either.
+pub fn settle_w_slash(edit message: Message) {
   for at in 0..message.tokens.size {
     if message.key(at) != "w" or message.key(at + 1) != "/" or not message.is_joined(at + 1) {
       continue

@@ -17,8 +17,8 @@ pub data Cue {
   lead_in: Text = "",  // Words to say first, such as "floor".
   pauses_before: Bool = false,
   pauses_after: Bool = false,
-  opens_number: Bool = false,  // It's the first letter of a number such as P1.
-  opens_street: Bool = false,  // It's a compass point that the street after it is listed with.
+  is_number_start: Bool = false,    // It's the first letter of a number such as P1.
+  is_reserved_point: Bool = false,  // The street after it is listed with this compass point.
   is_in_street: Bool = false,
 }
 
@@ -65,7 +65,7 @@ pub type Message {
 
   // No word or aside is put between a number and the letter that ends it.
   claim every at, cue in @cues {
-    if ends_number(@tokens, @keys, at) { cue.lead_in == "" and not cue.opens_number }
+    if ends_number(@tokens, @keys, at) { cue.lead_in == "" and not cue.is_number_start }
   }
   claim every span in @streets { not ends_number(@tokens, @keys, span.end) }
 
@@ -134,17 +134,17 @@ pub fn Message.lead_in(edit self, at: Int, words: Str) {
   @cues[at].lead_in = words
 }
 
-pub fn Message.open_number(edit self, at: Int) {
+pub fn Message.mark_number_start(edit self, at: Int) {
   proved require 0 <= at < @tokens.size
   proved require not ends_number(@tokens, @keys, at)
 
-  @cues[at].opens_number = true
+  @cues[at].is_number_start = true
 }
 
-pub fn Message.open_street(edit self, at: Int) {
+pub fn Message.reserve_point(edit self, at: Int) {
   proved require 0 <= at < @tokens.size
 
-  @cues[at].opens_street = true
+  @cues[at].is_reserved_point = true
 }
 
 // These take any position, since the rules look to both sides of a token. Nothing is off the ends.
@@ -155,7 +155,7 @@ pub fn Message.keys_from(self, at: Int) -> [Text] { @keys[at.clamp(0, @keys.size
 
 pub fn Message.is_in_street(self, at: Int) -> Bool { @cues.get(at)?.is_in_street == true }
 
-pub fn Message.opens_street(self, at: Int) -> Bool { @cues.get(at)?.opens_street == true }
+pub fn Message.is_reserved_point(self, at: Int) -> Bool { @cues.get(at)?.is_reserved_point == true }
 
 pub fn Message.is_tied(self, at: Int) -> Bool { @ties.get(at) == true }
 

@@ -159,8 +159,8 @@ fn Speech.say_with_marks(edit self, word: Str) {
     return
   }
 
-  opens_with_word = alone.parts.first_where(part => part is not :faint(_)) is some(:word(_))
-  if unmarked.char_count() > 1 and not opens_with_word { @end_number() }
+  starts_with_word = alone.parts.first_where(part => part is not :faint(_)) is some(:word(_))
+  if unmarked.char_count() > 1 and not starts_with_word { @end_number() }
   @say(word)
 }
 

@@ -128,7 +128,7 @@ fn what_is_before(message: Message, at: Size) -> Before {
 }
 
 // Returns whether a name starts here and is followed by a street's type.
-pub fn starts_street(message: Message, at: Size) -> Bool {
+pub fn starts_name_with_type(message: Message, at: Size) -> Bool {
   for end in at + 1..=at + max_name_words {
     if not is_name(message, end - 1) or vocabulary.is_incident_word(message.key(end - 1)) { break }
     if vocabulary.street_type(message.key(end)) is not none { return true }
@@ -143,7 +143,7 @@ fn what_is_after(message: Message, at: Size) -> After {
   if not message.is_word(next) or not is_name(message, next) { return :nothing }
   if vocabulary.compass_point(key) is not none or key == "a" { return :nothing }
   if message.key(at) is "st" | "ste" and vocabulary.is_saint(key) { return :saint }
-  if starts_street(message, next) { return :street }
+  if starts_name_with_type(message, next) { return :street }
 
   is_common_word = vocabulary.is_incident_word(key)
     or vocabulary.is_landmark(key)
@@ -154,7 +154,7 @@ fn what_is_after(message: Message, at: Size) -> After {
 }
 
 // Returns whether a word that isn't also a title ends a street's name here.
-fn ends_street(message: Message, at: Size) -> Bool {
+fn is_type_of_name(message: Message, at: Size) -> Bool {
   start = name_start(message, at)
   if start == at { return false }
   if vocabulary.is_firm_type(message.key(at)) { return true }
@@ -195,7 +195,7 @@ fn continues_address(message: Message, at: Size) -> Bool {
 // blocked", "close to school" or "Broadway Grove St".
 fn ends_longer_name(message: Message, at: Size) -> Bool {
   key = message.key(at)
-  is_name_open = message.is_word(at - 1)
+  may_name_go_on = message.is_word(at - 1)
     and not message.is_letter(at - 1)
     and vocabulary.street_type(message.key(at - 1)) is none | "Grove" | "Gardens"
   starts_next_name = is_type_here(message, at + 1)
@@ -204,7 +204,7 @@ fn ends_longer_name(message: Message, at: Size) -> Bool {
   is_plain_word = message.is_capitalized(at - 1)
     and not message.is_capitalized(at)
     and not vocabulary.is_unreadable(key)
-  is_name_open
+  may_name_go_on
     and vocabulary.may_end_name(key)
     and not vocabulary.is_firm_type(key)
     and not is_plain_word
@@ -245,7 +245,7 @@ pub fn is_inside_longer_name(message: Message, start: Size, end: Size) -> Bool {
 // "Church St Marys Hospital".
 pub fn may_be_saint(message: Message, start: Size, at: Size) -> Bool {
   what_is_after(message, at) is :saint
-    and not starts_street(message, at + 1)
+    and not starts_name_with_type(message, at + 1)
     and not has_house(message, start)
 }
 
@@ -316,7 +316,7 @@ pub fn settle(edit message: Message) {
         if is_title_here(message, at) { message.set_role(at, :words(title)) }
       }
       (none, some(street_type)) => {
-        if ends_street(message, at) or vocabulary.is_firm_type(message.key(at)) {
+        if is_type_of_name(message, at) or vocabulary.is_firm_type(message.key(at)) {
           settle_street(edit message, at, street_type)
         }
       }

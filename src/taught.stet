@@ -50,7 +50,7 @@ fn applies(message: Message, entry: Entry, start: Size) -> Bool {
 }
 
 // Returns whether it's the mark of "Spc. 44" or Spc-44, which is only spelling, as it is after Apt.
-fn is_spelling_mark(message: Message, at: Int) -> Bool {
+fn is_mark_after_unit(message: Message, at: Int) -> Bool {
   joins_number =
     message.is_number(at + 1) and message.is_joined(at + 1) and not message.is_joined(at - 1)
   message.is_joined(at) and (message.key(at) == "." or (message.key(at) == "-" and joins_number))
@@ -76,7 +76,7 @@ fn longest(message: Message, entries: [Frozen<Entry>], start: Size) -> Replaceme
     entry,
   }
 
-  has_mark = entry.kind is :unit and is_spelling_mark(message, start + entry.typed.size)
+  has_mark = entry.kind is :unit and is_mark_after_unit(message, start + entry.typed.size)
   Replacement { size: entry.typed.size + if has_mark { 1 } else { 0 }, tokens: [token] }
 }
 

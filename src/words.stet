@@ -123,7 +123,7 @@ spec fn is_letters(message: Message, at: Int) -> Bool {
 }
 
 // It's said as letters, and was typed against the front of a number and no other, as in P1 or SE1.
-pub spec fn opens_code(message: Message, at: Size) -> Bool {
+pub spec fn leads_number(message: Message, at: Size) -> Bool {
   message.is_word(at)
     and is_letters(message, at)
     and message.is_number(at + 1)
@@ -133,9 +133,9 @@ pub spec fn opens_code(message: Message, at: Size) -> Bool {
 
 // Finds the letters that are typed against the front of a number, as in P1 or P-1, so that they
 // aren't heard as the end of the one before. Those of 4A12 touch both, and stay with the first.
-pub fn find_opening_letters(edit message: Message) {
+pub fn mark_number_starts(edit message: Message) {
   claim every at in 0..message.tokens.size {
-    if opens_code(message, at) { message.cues[at].opens_number }
+    if leads_number(message, at) { message.cues[at].is_number_start }
   }
 
   for at in 0..message.tokens.size {
@@ -150,6 +150,6 @@ pub fn find_opening_letters(edit message: Message) {
     while message.is_joined(first) and is_said_as_letters(message, first - 1) { first -= 1 }
 
     ends_number = message.is_joined(first) and message.is_number(first - 1)
-    if first < front and not ends_number { message.open_number(first) }
+    if first < front and not ends_number { message.mark_number_start(first) }
   }
 }

@@ -21,6 +21,6 @@ fn leads_listed_street(message: Message, directory: Directory, at: Size) -> Bool
 pub fn reserve_points(edit message: Message, directory: Directory) {
   // This goes backward, since a street's half depends on the point after it.
   for at in reverse 0..message.tokens.size {
-    if leads_listed_street(message, directory, at) { message.open_street(at) }
+    if leads_listed_street(message, directory, at) { message.reserve_point(at) }
   }
 }

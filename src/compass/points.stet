@@ -57,7 +57,7 @@ fn is_taught_pair(message: Message, at: Int) -> Bool {
 // mean something else, as w does in "Main St w chest pain".
 pub fn is_trailing(message: Message, at: Int) -> Bool {
   if not message.is_open(at) or point_at(message, at) is none { return false }
-  if belongs_to_next(message, at) or message.opens_street(at) { return false }
+  if belongs_to_next(message, at) or message.is_reserved_point(at) { return false }
   is_pair_next = letter_pairs.starts_pair(message, at + 1) or is_taught_pair(message, at + 1)
   if message.key(at) == "w" and (is_pair_next or message.is_tied(at + 1)) { return false }
 
@@ -129,7 +129,7 @@ pub fn settle_beside_listed(edit message: Message, start: Int, end: Int, is_east
       and message.key(end) == "e"
       and message.is_open(end)
       and not belongs_to_next(message, end)
-      and not message.opens_street(end) {
+      and not message.is_reserved_point(end) {
     message.set_role(end, :letters)
   }
 

@@ -45,15 +45,6 @@ fn is_street_name(message: Message, directory: Directory, at: Int) -> Bool {
     or not names_at(message, directory, at).is_empty()
 }
 
-fn starts_street(message: Message, directory: Directory, at: Int) -> Bool {
-  key = message.key(at)
-  may_open_name = vocabulary.compass_point(key) is not none
-    or vocabulary.title(key) is not none
-    or highways.is_owner(key)
-  is_street_name(message, directory, at)
-    or (may_open_name and is_street_name(message, directory, at + 1))
-}
-
 // Returns whether it's the rest of an address, as in Apt 4, #4 or exit 12.
 fn names_number(message: Message, at: Int) -> Bool {
   key = message.key(at)
@@ -62,7 +53,18 @@ fn names_number(message: Message, at: Int) -> Bool {
   is_label and message.is_number(at + 1)
 }
 
-fn ends_street(message: Message, directory: Directory, at: Int) -> Bool {
+// No street has been found yet, so these two only say whether one looks likely.
+
+fn may_start_street(message: Message, directory: Directory, at: Int) -> Bool {
+  key = message.key(at)
+  may_start_name = vocabulary.compass_point(key) is not none
+    or vocabulary.title(key) is not none
+    or highways.is_owner(key)
+  is_street_name(message, directory, at)
+    or (may_start_name and is_street_name(message, directory, at + 1))
+}
+
+fn may_end_street(message: Message, directory: Directory, at: Int) -> Bool {
   last = if vocabulary.compass_point(message.key(at)) is none { at } else { at - 1 }
   if vocabulary.is_firm_type(message.key(last)) { return true }
   if highways.starts_highway(message, last - 1) { return true }
@@ -96,19 +98,19 @@ fn is_taught_word(message: Message, at: Int) -> Bool {
 
 // Returns whether it's the n of "n, v" or the w of "Oak St w chest pain". Any word that the
 // station has taught may be a complaint.
-fn opens_complaint(message: Message, directory: Directory, at: Int) -> Bool {
+fn starts_complaint(message: Message, directory: Directory, at: Int) -> Bool {
   next = at + 1
   match message.key(at) {
     "n" => {
       second = if message.key(next) == "," { at + 2 } else { next }
-      message.first_typed(second) == "v" and not starts_street(message, directory, second)
+      message.first_typed(second) == "v" and not may_start_street(message, directory, second)
     }
     "w" => {
       is_small = message.tokens.get(at)?.content is :word("w")
       (vocabulary.is_incident_word(message.first_typed(next))
           or (is_small and is_taught_word(message, next)))
-        and not starts_street(message, directory, next)
-        and ends_street(message, directory, at - 1)
+        and not may_start_street(message, directory, next)
+        and may_end_street(message, directory, at - 1)
     }
     else => false
   }
@@ -119,15 +121,16 @@ fn is_tied_to_previous(message: Message, directory: Directory, at: Int) -> Bool 
   key = message.key(previous)
   follows_letter = is_lone_letter(message, previous - 1)
   if is_link(key) and (follows_letter or message.is_joined(at)) {
-    return letter_pairs.starts_pair(message, at - 2) or not ends_street(message, directory, at - 2)
+    return letter_pairs.starts_pair(message, at - 2)
+      or not may_end_street(message, directory, at - 2)
   }
 
   if not message.is_joined(at) { return false }
-  if message.is_word(previous) { return not ends_street(message, directory, previous) }
+  if message.is_word(previous) { return not may_end_street(message, directory, previous) }
   not is_punctuation(key)
     or (follows_letter
       and message.is_joined(previous)
-      and not ends_street(message, directory, at - 2))
+      and not may_end_street(message, directory, at - 2))
 }
 
 fn is_tied_to_next(message: Message, directory: Directory, at: Int) -> Bool {
@@ -135,7 +138,7 @@ fn is_tied_to_next(message: Message, directory: Directory, at: Int) -> Bool {
   key = message.key(next)
   if is_link(key) {
     if letter_pairs.starts_pair(message, at) { return true }
-    return not starts_street(message, directory, at + 2) and not names_number(message, at + 2)
+    return not may_start_street(message, directory, at + 2) and not names_number(message, at + 2)
   }
 
   // The W of W42nd St is a compass point, though not of the street before it.
@@ -144,13 +147,13 @@ fn is_tied_to_next(message: Message, directory: Directory, at: Int) -> Bool {
   }
 
   if message.is_word(next) {
-    return vocabulary.unit(key) is none and not starts_street(message, directory, next)
+    return vocabulary.unit(key) is none and not may_start_street(message, directory, next)
   }
 
   not is_punctuation(key)
     or (is_lone_letter(message, at + 2)
       and message.is_joined(at + 2)
-      and not starts_street(message, directory, at + 2))
+      and not may_start_street(message, directory, at + 2))
 }
 
 // These shapes are shorthand whatever streets are listed: 80's, #S, s/p and o/s.
@@ -190,7 +193,7 @@ fn is_tied(message: Message, directory: Directory, at: Size) -> Bool {
   is_tied_to_previous(message, directory, first)
     or is_tied_to_next(message, directory, last)
     or follows_label(message, directory, first)
-    or opens_complaint(message, directory, at)
+    or starts_complaint(message, directory, at)
 }
 
 pub fn find(edit message: Message, directory: Directory) {
