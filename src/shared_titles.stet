@@ -1,6 +1,6 @@
 // Finds the St or Dr that ends a listed street but may be the title of what follows, as in
 // "Oak St Johns Rd". Nothing settles it, so it's read as letters, and both streets keep it.
-import ./directory { Directory, Form }
+import ./directory { Directory, Form, is_form_of }
 import ./matches { is_match, is_name_typed }
 import ./message { Message }
 import ./street_context
@@ -30,7 +30,9 @@ pub fn forms_after(
   title: Size,
 ) -> List<Form> {
   proved require every form in rivals {
-    form.size() > 1 and is_name_typed(message.keys, directory.streets, form, title)
+    form.size() > 1
+      and is_form_of(directory.streets, form)
+      and is_name_typed(message.keys, directory.streets, form, title)
   }
 
   claim every form in result {
