@@ -1,6 +1,6 @@
 import ./sample { said_with }
 
-const town: [Str] = [
+const town: [Text] = [
   "Main St,Northside", "Maine Ave,Docks", "Oak St,Docks", "High St,Eastfield", "High St,West End",
 ]
 
@@ -30,7 +30,7 @@ test "a street in several districts gets them all, unless one was typed" {
 }
 
 test "titles, letters and numbers aren't spelled" {
-  rows: [Str] = [
+  rows: [Text] = [
     "St Anne's Rd,Hill", "St Anns Rd,Docks", "B St,Hill", "D St,Docks", "4th St,Hill",
     "Forth St,Docks",
   ]
@@ -40,7 +40,7 @@ test "titles, letters and numbers aren't spelled" {
 }
 
 test "each word of a name is spelled, and each word of a district is said" {
-  rows: [Str] = ["Pine Hurst Rd,Hill & Dale", "Pinehurst Rd,Docks"]
+  rows: [Text] = ["Pine Hurst Rd,Hill & Dale", "Pinehurst Rd,Docks"]
   expect said_with(rows, "Pine Hurst Rd")
     == "Pine Hurst Road, spelled P I N E, H U R S T, in Hill and Dale"
 }
@@ -59,7 +59,7 @@ test "an unlisted street may be a sound longer than any that's listed" {
 }
 
 test "Twenty First St isn't First St" {
-  rows: [Str] = ["1st St,Docks", "1st Ave,Uptown", "21st St,Hill", "21st Ave,Uptown"]
+  rows: [Text] = ["1st St,Docks", "1st Ave,Uptown", "21st St,Hill", "21st Ave,Uptown"]
   expect said_with(rows, "Twenty First St") == "Twenty First Street, in Hill"
   expect said_with(rows, "12 twenty-first st") == "number one two, on twenty first Street, in Hill"
 }

@@ -1,7 +1,7 @@
 import ./sample { matched, said_with }
 
 test "a name without its type needs a house number or a crossing" {
-  rows = ["Oak St", "School Rd"]
+  rows: [Text] = ["Oak St", "School Rd"]
   expect matched(rows, each("Oak", "12 Oak", "12 Oak diabetic", "fall at 12 Oak, rear")) == [[0]]
   expect matched(rows, each("Oak & School", "Oak and School", "Oak/School")) == [[0], [1]]
   expect matched(
@@ -16,7 +16,7 @@ test "a house with a letter shows that the name after it is a street" {
 }
 
 test "a name without its type is matched after any house that opens the message, whatever follows" {
-  rows = ["Oak St", "Seven Sisters Rd"]
+  rows: [Text] = ["Oak St", "Seven Sisters Rd"]
   rest = each("back door", "diabetic", "rear entrance")
   for house in ["7", "12", "1200", "12B", "12b", "12-B", "4S", "7N"] {
     expect (house, matched(rows, "{house} Oak {rest}")) == (house, [[0]])

@@ -39,7 +39,7 @@ test "a w before a pair of letters may mean with" {
 }
 
 test "a street whose name is a letter, or a pair of them, keeps its district" {
-  rows: [Str] = [
+  rows: [Text] = [
     "Ave A,Hill", "Ave A,Docks", "B St,Hill", "D St,Docks", "L&N Dr,Hill", "L&N Ave,Docks",
   ]
   expect said_with(rows, "Ave A/B St") == "Avenue A, in Hill, slash B Street, in Hill"
@@ -143,7 +143,7 @@ test "the letters that end a postcode aren't the start of the next street's name
 }
 
 test "a listed name may have a word such as block in it" {
-  rows: [Str] = ["Block Rd", "Yom Tov Ave", "Oak St"]
+  rows: [Text] = ["Block Rd", "Yom Tov Ave", "Oak St"]
   expect said_with(rows, "12 Block Rd") == "number one two, Block Road"
   expect said_with(rows, "12 Yom Tov Ave") == "number one two, Yom Tov Avenue"
   expect said_with(rows, "12 Block Apt 4") == "number one two, Block, apartment four"

@@ -1,7 +1,7 @@
 // Checks which districts a street is given at a crossing.
 import ./sample { said_with, said_with_shorthand }
 
-const town: [Str] = [
+const town: [Text] = [
   "High St,Eastfield",
   "High St,West End",
   "Church St,Eastfield",
@@ -26,7 +26,7 @@ const canal = "Canal Street, spelled C A N A L"
 const main_st = "Main Street, spelled M A I N, in Northside"
 
 // These rows are listed as well as the town's.
-fn said(message: Str, rows: [Str] = []) -> Text { said_with(town + rows, message) }
+fn said(message: Str, rows: [Text] = []) -> Text { said_with(town + rows, message) }
 
 test "a street in several districts gets that of the street that crosses it" {
   expect said("High St & Church St") == "{high}, in Eastfield, and Church Street"
@@ -120,19 +120,19 @@ test "a street between two others only changes if both have the same one distric
 }
 
 test "a street keeps its spelling, whichever of its rows the crossing chooses" {
-  rows = ["Fifth Ave,Docks", "5th Ave,Eastfield"]
+  rows: [Text] = ["Fifth Ave,Docks", "5th Ave,Eastfield"]
   fifth = "Fifth Avenue, spelled F I F T H"
   expect said("Fifth Ave", rows) == "{fifth}, in Docks or Eastfield"
   expect said("Fifth Ave & Church St", rows) == "{fifth}, in Eastfield, and Church Street"
 }
 
 test "a settled district's number is kept apart from the next" {
-  rows = ["Elm St,Zone 4", "Elm St,Docks", "5th Ave,Zone 4"]
+  rows: [Text] = ["Elm St,Zone 4", "Elm St,Docks", "5th Ave,Zone 4"]
   expect said("Elm St x 5th Ave", rows)
     == "Elm Street, spelled E L M, in Zone four, X, then fifth Avenue"
 }
 
-const places: [Str] = ["School Rd,West End", "Broadway,West End", "Park Rd,West End"]
+const places: [Text] = ["School Rd,West End", "Broadway,West End", "Park Rd,West End"]
 
 test "a place after at, @ or / doesn't settle a district" {
   expect said("12 High St at school", places) == "number one two, {either_high}, at school"
@@ -153,7 +153,7 @@ test "the two streets that a place is between don't cross" {
     == "Park Road, B T W N {either_high}, and Church Street"
 }
 
-const entries: [Str] = [
+const entries: [Text] = [
   "Old Post Rd,Church St,street",
   "Kings Rd,High St,street",
   "XST,cross street,word",
@@ -314,7 +314,6 @@ test "each street of a chain gets the districts of a plain model, and no other w
   // Each name has a sound-alike, so that its districts are always said.
   texts = rows.map(row => "{row.place.typed()},{row.district.name}")
     + ["Oak Ln,Far", "Elm Ln,Far", "5th Ln,Far"]
-  listed = texts.map(text => text[..])
   var message = if has_house { "12 " } else { "" }, due = List<Text>()
   for at, step in steps {
     message.add("{if at > 0 { step.link.typed } else { "" }}{step.place.typed()}")
@@ -324,11 +323,11 @@ test "each street of a chain gets the districts of a plain model, and no other w
     }
   }
 
-  (words, districts) = split_districts(said_with(listed, message))
+  (words, districts) = split_districts(said_with(texts, message))
   expect (message, districts) == (message, due)
 
   // Nothing is settled if every street is in one more district.
   doubled = texts + rows.map(row => "{row.place.typed()},Beyond")
-  (unsettled, _) = split_districts(said_with(doubled.map(text => text[..]), message))
+  (unsettled, _) = split_districts(said_with(doubled, message))
   expect (message, words) == (message, unsettled)
 }

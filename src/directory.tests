@@ -21,7 +21,7 @@ fn Row.text(self) -> Text {
 
 test "a street is mistakable just when a different one sounds like it" (rows: List<Row>) {
   texts = rows.map(row => row.text())
-  directory = directory_of(texts.map(text => text[..]))
+  directory = directory_of(texts)
   var distinct = List<Row>()
   for row in rows { distinct.push_unique(row) }
 

@@ -1,7 +1,7 @@
 import ./sample { said_with }
 
 test "a district is made speakable too, and its number is kept from the message's" {
-  rows: [Str] = ["Beach Rd,Zone 12", "Beech Rd,ST KILDA", "Peach Rd,SW1"]
+  rows: [Text] = ["Beach Rd,Zone 12", "Beech Rd,ST KILDA", "Peach Rd,SW1"]
   expect said_with(rows, "Beach Rd 4")
     == "Beach Road, spelled B E A C H, in Zone one two, then four"
   expect said_with(rows, "Beech Rd") == "Beech Road, spelled B E E C H, in Saint Kilda"
@@ -9,13 +9,13 @@ test "a district is made speakable too, and its number is kept from the message'
 }
 
 test "the numbers in a district's name don't run together" {
-  rows: [Str] = ["Beach Rd,Zone 1-2", "Beech Rd,Zone 12", "Peach Rd,N.E."]
+  rows: [Text] = ["Beach Rd,Zone 1-2", "Beech Rd,Zone 12", "Peach Rd,N.E."]
   expect said_with(rows, "Beach Rd") == "Beach Road, spelled B E A C H, in Zone one dash two"
   expect said_with(rows, "Peach Rd") == "Peach Road, spelled P E A C H, in North East"
 }
 
 test "a district that ends in a letter or Ct isn't renamed" {
-  rows: [Str] = [
+  rows: [Text] = [
     "Main St,Zone E",
     "Maine St,Zone D",
     "Oak St,Ward S",

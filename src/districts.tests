@@ -142,7 +142,7 @@ test "every street is heard with just the spelling and the districts that its li
   closing: Closing,
 ) {
   texts = rows.map(row => "{row.place.typed()},{row.district.typed}")
-  town = directory_of(texts.map(text => text[..]))
+  town = directory_of(texts)
   for place in all_places() {
     message = "{opening.typed}{place.typed()}{closing.typed}"
     expect "{message}: {announce(message, town).text()}"
@@ -156,7 +156,7 @@ test "a street whose St is shared gets the districts of both readings, and no ot
   closing: Closing,
 ) {
   texts = rows.map(row => "{row.place.typed()},{row.district.typed}") + ["Church St,Uptown"]
-  town = directory_of(texts.map(text => text[..]))
+  town = directory_of(texts)
   for place in all_places().filter(place => place.name is :johns and place.is_point_last) {
     meant = rows_meant(rows, place) + rows_meant(rows, Place { ..place, name: :st_johns })
     is_mistaken = meant.any(row => is_mistakable(rows, row))
@@ -175,7 +175,7 @@ test "a street whose St is shared gets the districts of both readings, and no ot
 // Whatever makes a compass point doubtful, it may still be the street's.
 test "a half that may have been typed never loses its districts" (rows: List<Row>) {
   texts = rows.map(row => "{row.place.typed()},{row.district.typed}")
-  town = directory_of(texts.map(text => text[..]))
+  town = directory_of(texts)
   for place in all_places() {
     due = rows_meant(rows, place).filter(row => is_mistakable(rows, row))
     typed = place.typed()

@@ -1,7 +1,7 @@
 import ./sample { said_with }
 
 test "an Ext before a number gets the districts of both streets, though neither has a sound-alike" {
-  town = [each("Ash St Ext,Old Town", "Ash St Extension,Old Town"), "Ash St,Docks"]
+  town: [Text] = [each("Ash St Ext,Old Town", "Ash St Extension,Old Town"), "Ash St,Docks"]
   for rest in ["ext 204", "EXT 204", "Ext. 204", "ext204", "ext #204", "ext: 204", "ext-204"] {
     speech = said_with(town, "12 Ash St {rest}")
     expect (
@@ -22,7 +22,7 @@ test "an Ext before a number is no street by itself, unless that's its whole lis
 }
 
 test "a shared St that leaves a street and an extension gets the districts of both" {
-  rows: [Str] = ["Church St", "St Johns Rd,Old Town", "Johns Rd Ext,Hill"]
+  rows: [Text] = ["Church St", "St Johns Rd,Old Town", "Johns Rd Ext,Hill"]
   expect said_with(rows, "Church St Johns Rd Ext")
     == "Church S T, Johns Road Extension, spelled J O H N S, in Old Town or Hill"
 }

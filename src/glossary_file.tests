@@ -1,7 +1,7 @@
 import csv
 import ./sample { directory_of }
 
-const town: [Str] = [
+const town: [Text] = [
   "Main St", "N Willow Dr", "S Willow Dr", "W Oak St", "West End Ave", "5th Ave", "Broadway",
 ]
 

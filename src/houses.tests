@@ -1,7 +1,7 @@
 // Checks that the crew is only sent to a unit or a house that was typed as one.
 import ./sample { said_with }
 
-const town: [Str] = ["Church St,Old Town", "Main St,Northside", "Maine St,Docks"]
+const town: [Text] = ["Church St,Old Town", "Main St,Northside", "Maine St,Docks"]
 
 fn said(message: Str) -> Text { said_with(town, message) }
 

@@ -27,7 +27,7 @@ test "spelling doesn't hide a street" {
 }
 
 test "a part of a longer name isn't matched" {
-  rows = ["Hill Rd", "Johns Rd", "Oak Grove", "5th St"]
+  rows: [Text] = ["Hill Rd", "Johns Rd", "Oak Grove", "5th St"]
   expect matched(
     rows,
     each("Old Hill Rd", "12 Spring Hill Rd", "St Johns Rd", "Oak Grove Rd", "5 St Marys Rd"),
@@ -50,7 +50,7 @@ test "an avenue's letter isn't taken for a unit, an Interstate or with" {
 }
 
 test "a name isn't matched before the word that ends a longer one" {
-  rows = ["Broadway", "Oak St", "Grove St"]
+  rows: [Text] = ["Broadway", "Oak St", "Grove St"]
   expect matched(rows, each("12 Broadway Ct", "12 Oak Ridge", "12 OAK LOOP")) == []
   expect matched(rows, "Pine Grove & Oak St") == [[1]]
   expect matched(rows, each("12 Broadway close to school", "Broadway lane blocked")) == [[0]]

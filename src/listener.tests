@@ -2,7 +2,7 @@
 import ./sample { said_with, said_with_shorthand }
 import ./vocabulary { Kind }
 
-const town: [Str] = [
+const town: [Text] = [
   "Main St,Northside", "Maine Ave,Harbor", "St Johns Rd,Uptown", "Johns Rd,Riverside",
   "N Oak Dr,Hilltop", "S Oak Dr,Harbor", "42nd St,Uptown", "Pacific Hwy,Harbor", "Broadway,Uptown",
 ]
@@ -82,7 +82,7 @@ test "the numbers that are heard are the numbers that were typed, whatever is ta
 ) {
   rows = entries.map((at, entry) => "{teachable[at]},{faint_meanings[entry.0]},{entry.1.name}")
   message = typed(picks)
-  speech = said_with_shorthand(town, rows.map(row => row[..]), message)
+  speech = said_with_shorthand(town, rows, message)
   expect numbers_heard(without_marks(speech)) == numbers_typed(message)
 }
 

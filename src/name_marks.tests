@@ -1,7 +1,7 @@
 import ./announce { announce }
 import ./sample { directory_of, said_with, said_with_shorthand }
 
-const town: [Str] = [
+const town: [Text] = [
   "Gen. Lee Ave,Fort Hill",
   "Lee Ave,Docks",
   "Leigh Ave,Old Town",
@@ -60,8 +60,8 @@ test "a street that's typed with its listed marks is heard as it is without them
   for at, word in plain.words().list() { marked.add("{word}{marks[picks[at + 1]]}") }
 
   // The list has it without the marks too, in a row that may come first.
-  rows = ["{plain},Fort Hill", "{marked}|Fort Hill", "{marked}|Uptown"]
-  directory = directory_of(town + rows.map(row => row[..]))
+  rows: [Text] = ["{plain},Fort Hill", "{marked}|Fort Hill", "{marked}|Uptown"]
+  directory = directory_of(town + rows)
   for setting in settings {
     expected = announce(setting.replace("*", plain), directory).text()
     message = setting.replace("*", marked)
@@ -105,7 +105,7 @@ test "a listed mark is only dropped from its own place in the name" {
 }
 
 test "a mark that changes a name's number is still said, and tells two streets apart" {
-  rows: [Str] = [
+  rows: [Text] = [
     "5½ St,Docks", "5½ St,Hill", "5th St,Uptown", "Old 2.5 Rd,Docks", "Old 2.5 Rd,Hill",
     "½ Mile Rd",
   ]
@@ -123,7 +123,7 @@ test "a full stop after a short form doesn't part it from the rest of its name" 
 }
 
 test "a name's marks are dropped before a station's shorthand is replaced" {
-  entries: [Str] = [
+  entries: [Text] = [
     "gen,general,word",
     "Cat,category,label",
     "Spc,space,unit",

@@ -2,7 +2,7 @@
 import ./announce { announce }
 import ./sample { directory_of, said_with }
 
-const town: [Str] = [
+const town: [Text] = [
   "Hwy 9 Frontage Rd,Northside",
   "Frontage Rd,Docks",
   "Frontage Ct,Old Town",
@@ -47,8 +47,8 @@ const settings: [Str] = [
 fn spelled(word: Str) -> Text { word.upper_ascii().char_list().map(c => "{c}").join(" ") }
 
 fn said_in_two_districts(name: Str, message: Str) -> Text {
-  rows = ["{name}|Northside", "{name}|Uptown"]
-  announce(message, directory_of(rows.map(row => row[..]) + ["High St", "High St,Uptown"])).text()
+  rows: [Text] = ["{name}|Northside", "{name}|Uptown"]
+  announce(message, directory_of(rows + ["High St", "High St,Uptown"])).text()
 }
 
 test "a name is heard the same, whatever word comes before its number" {
@@ -101,7 +101,7 @@ test "a listed name that's no more than a highway has its house, but no district
 }
 
 test "a listed name can't start inside a unit's phrase" {
-  rows: [Str] = ["U St", "U St,Uptown", "Floor Rd", "Floor Rd,Uptown", "2 Rd", "2 Rd,Uptown"]
+  rows: [Text] = ["U St", "U St,Uptown", "Floor Rd", "Floor Rd,Uptown", "2 Rd", "2 Rd,Uptown"]
   message = each("Apt U St Johns Rd", "2nd Floor Rd", "Mile 2 Rd")
   expect said_with(rows, message) == said_with([], message)
 }

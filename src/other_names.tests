@@ -3,7 +3,7 @@ import ./announce { announce }
 import ./glossary_file
 import ./sample { directory_of, said_with, said_with_shorthand }
 
-const town: [Str] = [
+const town: [Text] = [
   "Main St,Northside",
   "Maine St,Harborview",
   "Church St,Old Town",
@@ -16,7 +16,7 @@ const town: [Str] = [
   "St Johns Rd,Old Town",
 ]
 
-const names: [Str] = [
+const names: [Text] = [
   "MLK Blvd,Martin Luther King Blvd,street",
   "Old Post Rd,Main St,street",
   "Quarry Rd,Willow Dr,street",
@@ -27,7 +27,9 @@ const king = "Martin Luther King Boulevard"
 const main_st = "Main Street, spelled M A I N, in Northside"
 
 // These rows are taught as well as the names above.
-fn said(message: Str, rows: [Str] = []) -> Text { said_with_shorthand(town, names + rows, message) }
+fn said(message: Str, rows: [Text] = []) -> Text {
+  said_with_shorthand(town, names + rows, message)
+}
 
 test "another name is found wherever it would be if it were listed" {
   expect said("12 MLK Boulevard Apt 4") == "number one two, {king}, apartment four"
@@ -45,19 +47,19 @@ test "the crew hears the real street, with its spelling, half and districts" {
 }
 
 test "a compass point that's a part of the other name goes with it" {
-  rows = ["West Side Hwy,Willow Dr,street"]
+  rows: [Text] = ["West Side Hwy,Willow Dr,street"]
   expect said("West Side Hwy", rows) == said_with(town, "Willow Dr")
 }
 
 test "the other name makes no street a sound-alike" {
-  rows = ["Church Rd,Main St,street", "Birch St,Main St,street"]
+  rows: [Text] = ["Church Rd,Main St,street", "Birch St,Main St,street"]
   expect said("Church St", rows) == "Church Street"
   expect said("12 Burch St", rows) == "number one two, Burch Street"
 }
 
 test "only a longer name beats a listed one" {
   expect said("12 Old High St") == "number one two, Church Street"
-  rows = [
+  rows: [Text] = [
     "Main Ave,Church St,street",
     "High,Church St,street",
     "Mill St,Willow Dr,street",
@@ -82,14 +84,14 @@ test "words that may be either of two streets are left as they were typed" {
 }
 
 test "a digit is never lost to another name" {
-  rows = ["Sixth Ave,Main St,street"]
+  rows: [Text] = ["Sixth Ave,Main St,street"]
   expect said("12 Sixth Ave", rows) == "number one two, {main_st}"
   message = each("12 6th Ave", "12 6 Ave", "Church St & 6th")
   expect said(message, rows) == said_with(town, message)
 }
 
 test "another name is found beside the other kinds of entry" {
-  rows = ["XST,cross street,word", "ft,feet,word", "Cat,category,label", "Spc,space,unit"]
+  rows: [Text] = ["XST,cross street,word", "ft,feet,word", "Cat,category,label", "Spc,space,unit"]
   expect said("12 MLK XST Old Post Rd", rows) == "number one two, {king}, cross street {main_st}"
   expect said("200 ft Old Post Rd", rows) == "two zero zero feet {main_st}"
   expect said("Cat 2 12 MLK Spc 4", rows) == "category two, number one two, {king}, space four"
@@ -97,7 +99,7 @@ test "another name is found beside the other kinds of entry" {
 }
 
 test "a name and a word that overlap go by which starts first, and then by which is longer" {
-  rows = [
+  rows: [Text] = [
     "post,mail,word",
     "the old,the former,word",
     "MLK,the clinic,word",
@@ -111,7 +113,11 @@ test "a name and a word that overlap go by which starts first, and then by which
 }
 
 test "the real street isn't looked up again" {
-  rows = ["Belt Pkwy,Ft Hamilton Pkwy,street", "ft,feet,word", "Old Main St,Church St,street"]
+  rows: [Text] = [
+    "Belt Pkwy,Ft Hamilton Pkwy,street",
+    "ft,feet,word",
+    "Old Main St,Church St,street",
+  ]
   expect said("Belt Pkwy", rows) == "Fort Hamilton Parkway"
   expect not said("Old Old Post Rd", rows).contains("Church")
 }

@@ -70,7 +70,7 @@ fn district_of(at: Int) -> Text { "Zo{"o".repeat(at)}" }
 fn town() -> Directory {
   var rows = List<Text>()
   for at, name in names { rows.extend(["{name},{district_of(at)}", "{name},Docks"]) }
-  directory_of(rows.map(row => row[..]))
+  directory_of(rows)
 }
 
 // Returns the streets whose districts are heard.
@@ -117,7 +117,7 @@ test "a numbered street gets its own district, whether it's written in words or 
     rows.extend(["{name} St,{district_of(n)}", "{name} St,Docks"])
   }
 
-  directory = directory_of(rows.map(row => row[..]))
+  directory = directory_of(rows)
   for n in 1..100 {
     for name in [ordinal_in_words(n, gap), ordinal_in_digits(n)] {
       for message in ["{name} St", "12 {name} St", "FALL {name.upper_ascii()} ST"] {

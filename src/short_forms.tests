@@ -3,18 +3,18 @@ import ./announce { announce }
 import ./glossary_file
 import ./sample { directory_of, said_with, said_with_shorthand }
 
-const common: [Str] = [
+const common: [Text] = [
   "Oak St,Docks", "Ash St,Docks", "Ashe St,Hilltop", "High St,Docks", "High St,Old Town",
 ]
 
-const written_out: [Str] = [
+const written_out: [Text] = [
   "Oak Plaza,Old Town",
   "Oak Cove,Hilltop",
   "Oak Trace,Northside",
   "Ash St Extension,Old Town",
 ]
 
-const shortened: [Str] = [
+const shortened: [Text] = [
   "Oak Plz,Old Town",
   "Oak Cv,Hilltop",
   "Oak Trce,Northside",
@@ -78,7 +78,7 @@ test "a listed street is heard the same, whichever of the list and the message s
     towns = [long, short, short.upper_ascii()].map(word => {
       name = if word == short.upper_ascii() { shape.upper_ascii() } else { shape }
       rows = ["Old Town", "Uptown"].map(district => "{name.replace("*", word)},{district}")
-      directory_of(common + rows.map(row => row[..]))
+      directory_of(common + rows)
     })
 
     for setting in settings {
@@ -96,14 +96,13 @@ test "a listed street is heard the same, whichever of the list and the message s
 }
 
 test "a listed word has the capitals of its short form, however the list writes it" {
-  rows = ["Oak Plz,Docks", "Oak {each("plaza", "PLAZA")},Hill"]
-  expect said_with(rows.map(row => row[..]), "Oak Plz")
-    == "Oak Plaza, spelled O A K, P L A Z A, in Docks or Hill"
+  rows: [Text] = ["Oak Plz,Docks", "Oak {each("plaza", "PLAZA")},Hill"]
+  expect said_with(rows, "Oak Plz") == "Oak Plaza, spelled O A K, P L A Z A, in Docks or Hill"
 }
 
 test "a shortened word that's no part of a listed street is left alone" {
   (short, long) = each(pairs)
-  rows = ["Pine {long},Uptown", "{long} Rd,Uptown", "{long} Rd,Hilltop"]
+  rows: [Text] = ["Pine {long},Uptown", "{long} Rd,Uptown", "{long} Rd,Hilltop"]
   small = short.lower_ascii()
   for message in [
     "12 Oak {short}",
@@ -114,7 +113,7 @@ test "a shortened word that's no part of a listed street is left alone" {
     "call 555 1234 {small}",
     "call 555 1234 Ext 204",
   ] {
-    expect said_with(common + rows.map(row => row[..]), message) == said_with(common, message)
+    expect said_with(common + rows, message) == said_with(common, message)
   }
 }
 
@@ -124,7 +123,7 @@ test "initials that open a listed name aren't taken for a short form" {
 
 test "a station's shorthand may have these words, and leaves them to a listed street" {
   town = common + written_out
-  entries: [Str] = [
+  entries: [Text] = [
     "Oak Plz,Oak Plaza,street",
     "Pine Cv,Ash St Ext,street",
     "Pine Cove,Ash St Extension,street",

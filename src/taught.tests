@@ -1,6 +1,6 @@
 import ./sample { said_with, said_with_shorthand }
 
-const town: [Str] = [
+const town: [Text] = [
   "Main St,Northside",
   "Maine St,Harborview",
   "Church St,Old Town",
@@ -16,7 +16,7 @@ const main_st = "Main Street, spelled M A I N, in Northside"
 const either_willow = "Willow Drive, spelled W I L L O W, in Northside or Southside"
 const church = "number one two, Church Street"
 
-const word_rows: [Str] = [
+const word_rows: [Text] = [
   "XST,cross street,word",
   "n/o,north of,word",
   "S/B,southbound,word",
@@ -64,7 +64,7 @@ test "case and extra spaces are ignored" {
 
 test "the entry that starts first wins, and then the longer" {
   expect said("12 Church St OS FD") == "{church}, outside fire department"
-  rows = ["bb cc dd,late,word", "aa,short,word", "aa bb,long,word", "cc,last,word"]
+  rows: [Text] = ["bb cc dd,late,word", "aa,short,word", "aa bb,long,word", "cc,last,word"]
   expect said_with_shorthand(town, rows, "aa bb cc dd") == "long last D D"
 }
 
@@ -91,7 +91,7 @@ test "a meaning is never taken for a street, a compass point or a district" {
 }
 
 test "an entry goes before the program's own shorthand" {
-  rows = ["hosp,hospice,word", "fl,Florida,word", "SOB,short of breath,word"]
+  rows: [Text] = ["hosp,hospice,word", "fl,Florida,word", "SOB,short of breath,word"]
   expect said_with_shorthand(town, rows, "SOB at hosp FL 3")
     == "short of breath at hospice Florida three"
 }
@@ -108,7 +108,7 @@ test "an entry takes no word from a listed street" {
   expect said("12 CP Ft Hamilton Pkwy") == "one two chest pain {fort}"
   expect said("2 dogs Ft Hamilton Pkwy") == said_with(town, "2 dogs Ft Hamilton Pkwy")
 
-  rows = ["at church,at mass,word", "at,by,word", "King,royalty,word", "St CP,pain,word"]
+  rows: [Text] = ["at church,at mass,word", "at,by,word", "King,royalty,word", "St CP,pain,word"]
   expect said_with_shorthand(town, rows, "at Church St CP") == "by Church Street, C P"
   expect said_with_shorthand(town, rows, "at church") == "at mass"
   expect said_with_shorthand(town, rows, "King Martin Luther King Blvd")
@@ -135,14 +135,14 @@ test "a street that's listed but isn't meant doesn't change which entry wins" {
 
 test "a letter of an entry isn't taken for a listed street's" {
   rows = town + ["O St,Docks", "St Johns Rd,Docks", "Ash St N,Uptown", "Ash St S,Downtown"]
-  entries = ["n/o,north of,word", "S B,southbound,word"]
+  entries: [Text] = ["n/o,north of,word", "S B,southbound,word"]
   either_ash = "Ash Street, spelled A S H, in Uptown or Downtown"
   expect said_with_shorthand(rows, entries, "Ash St N/O St Johns Rd")
     == "{either_ash}, north of Saint Johns Road"
   expect said_with_shorthand(rows, entries, "Ash St S B") == "{either_ash}, southbound"
 }
 
-const halved_town: [Str] = [
+const halved_town: [Text] = [
   "N Willow Dr,Northside",
   "S Willow Dr,Southside",
   "Ash St S,Uptown",
@@ -203,7 +203,7 @@ test "a word for a crossing still shows one when it's taught" {
     == "Main, spelled M A I N, in Northside, crossing High, spelled H I G H, in Eastfield or West End"
 }
 
-const number_rows: [Str] = [
+const number_rows: [Text] = [
   "Spc,space,unit",
   "mobile home,mobile home,unit",
   "Cat,category,label",

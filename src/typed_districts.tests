@@ -1,6 +1,6 @@
 import ./sample { said_with }
 
-const town: [Str] = ["High St,Eastfield", "High St,West End"]
+const town: [Text] = ["High St,Eastfield", "High St,West End"]
 
 test "a unit's number isn't taken for a district that has the same one" {
   expect said_with(["Main St,4", "Maine St,5"], "12 Main St 4")
@@ -26,7 +26,7 @@ test "districts are only left out when one of them was typed, and is all of its 
 }
 
 test "a plain word after a street isn't taken for its district" {
-  rows: [Str] = [
+  rows: [Text] = [
     "High St,Central", "High St,North", "High St,West", "Church St,West", "Canal St,Docks",
     "Canal St,Eastfield",
   ]
@@ -47,8 +47,7 @@ test "a plain word after a street isn't taken for its district" {
 test "a district that's a plain word only counts as typed where its phrase ends" {
   district =
     each("Central", "North", "south", "EAST", "West", "Northeast", "NW", "South West", "North-East")
-  rows = ["High St,{district}", "High St,Docks"]
-  town_rows = rows.map(row => row[..])
+  rows: [Text] = ["High St,{district}", "High St,Docks"]
   for typed in ["12 High St, {district}", "12 High St in {district.lower_ascii()}"] {
     for (rest, is_typed) in [
       ("", true),
@@ -67,8 +66,7 @@ test "a district that's a plain word only counts as typed where its phrase ends"
       (" (rear)", false),
     ] {
       message = "{typed}{rest}"
-      expect (message, said_with(town_rows, message).contains(" or Docks"))
-        == (message, not is_typed)
+      expect (message, said_with(rows, message).contains(" or Docks")) == (message, not is_typed)
     }
   }
 }

@@ -4,7 +4,7 @@ import ../directory { Directory }
 import ../sample { directory_of, said_with }
 
 test "a numbered street keeps its compass point after another street" {
-  rows: [Str] = ["Church St,Old Town", "W 42nd St,West End", "E 42nd St,Eastfield"]
+  rows: [Text] = ["Church St,Old Town", "W 42nd St,West End", "E 42nd St,Eastfield"]
   expect said_with(rows, "Church St W 42nd St")
     == "Church Street, West forty second Street, in West End"
   expect said_with(rows, "Church St E 42nd St")
@@ -27,7 +27,7 @@ fn town(first: Str, listing: Listing, second: Str) -> Directory {
     rows.push("{point} {second},Sector {point}")
   }
 
-  directory_of(rows.map(row => row[..]))
+  directory_of(rows)
 }
 
 test "a compass point goes to the street that's listed with it on that side, the first if both are" {
@@ -58,7 +58,7 @@ test "a compass point goes to the street that's listed with it on that side, the
 }
 
 test "a compass point stays with the first street if the second isn't listed with it in front" {
-  rows: [Str] = ["Church St,Old Town", each("42nd St", "42nd St W", "W 42nd Ave", "W 43rd St")]
+  rows: [Text] = ["Church St,Old Town", each("42nd St", "42nd St W", "W 42nd Ave", "W 43rd St")]
   expect said_with(rows, "Church St W 42nd St")
     .starts_with("Church Street West, forty second Street")
 }
@@ -69,7 +69,7 @@ test "a street that's named by a compass letter keeps it after another street" {
 }
 
 test "each street in a row keeps its own compass point" {
-  rows: [Str] = [
+  rows: [Text] = [
     "Church St", "NW 7th St,Hill", "SW 7th St,Docks", "W 42nd St,West End", "E 42nd St",
   ]
   expect said_with(rows, "Church St N.W. 7th St W 42nd St")
@@ -77,7 +77,7 @@ test "each street in a row keeps its own compass point" {
 }
 
 test "a first street that has that half in front still gets its districts, and the whole street's" {
-  rows: [Str] = ["Oak St,Hill", "W Oak St,Docks", "W 42nd St,West End", "E 42nd St"]
+  rows: [Text] = ["Oak St,Hill", "W Oak St,Docks", "W 42nd St,West End", "E 42nd St"]
   expect said_with(rows, "Oak St W 42nd St")
     == "Oak Street, spelled O A K, in Hill or Docks, West forty second Street, in West End"
 }

@@ -25,7 +25,7 @@ fn compass_town() -> Directory {
     rows.extend(["{point} Willow Dr,Sector {at}", "Ash St {point},Sector {at}"])
   }
 
-  directory_of(rows.map(row => row[..]))
+  directory_of(rows)
 }
 
 const streets: [Str] = ["Willow Dr", "Ash St", "Elm St", "Oak Rd", "Hwy 9"]
