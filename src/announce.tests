@@ -1,4 +1,4 @@
-import ./sample { said_with }
+import ./sample { as_letters, said_with }
 
 // These tests have no street list, so that only the context decides.
 fn said(message: Str) -> Text { said_with([], message) }
@@ -250,8 +250,7 @@ test "a vital sign that's already described doesn't take the house's number" {
 
 test "clinical initials are read as letters before an unlisted street, as they are anywhere" {
   initials = each("CVA", "DOA", "EMS", "COPD", "TIA", "UTI", "AED", "ALOC")
-  letters = initials.char_list().map(letter => "{letter}").join(" ")
-  expect said("{initials} Birch Rd") == "{letters} Birch Road"
+  expect said("{initials} Birch Rd") == "{as_letters(initials)} Birch Road"
   expect said("12 {each("Pea Ridge", "PEA RIDGE")} RD") == "number one two, Pea Ridge Road"
 }
 

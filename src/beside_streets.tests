@@ -1,10 +1,8 @@
 // Checks that the shorthand which is typed beside a street doesn't change the address.
-import ./sample { said_with, split_town }
+import ./sample { as_letters, either_willow, main_st, said_with, split_town }
 
 fn said(message: Str) -> Text { said_with(split_town, message) }
 
-const either_willow = "Willow Drive, spelled W I L L O W, in Northside or Southside"
-const main_street = "Main Street, spelled M A I N, in Northside"
 const south_willow = "Willow Drive South, spelled W I L L O W, in Southside"
 
 test "two letters around a slash aren't compass points" {
@@ -86,10 +84,9 @@ test "a street is said as it is alone, whichever two letters are tied beside it"
 test "a street is said as it is alone, whichever letters follow it against a number" {
   street = each(streets)
   code = each("n", "S", "E", "w", "NE", "se", "NB", "B", "a", "ec", "PL", "St")
-  spelled = code.upper_ascii().char_list().map(letter => "{letter}").join(" ")
   speech = said("{street} {code}4")
   expect speech.replace(" then", "").replace(",", "")
-    == "{said(street)} {spelled} four".replace(",", "")
+    == "{said(street)} {as_letters(code)} four".replace(",", "")
 }
 
 test "a compass point that belongs to what follows is said as it is after a comma" {
@@ -119,16 +116,16 @@ test "a half that was typed is kept, whatever shorthand follows it" {
 }
 
 test "a block, an age or a count isn't a house on a longer street" {
-  expect said("100 blk Main St") == "one zero zero block {main_street}"
+  expect said("100 blk Main St") == "one zero zero block {main_st}"
   expect said("100 block St Johns Rd") == "one zero zero block Saint Johns Road"
-  expect said("45 yom Main St") == "four five Y O M {main_street}"
-  expect said("2 pts Main St") == "two P T S {main_street}"
+  expect said("45 yom Main St") == "four five Y O M {main_st}"
+  expect said("2 pts Main St") == "two P T S {main_st}"
 }
 
 test "only a house number is a sign of a longer name" {
-  expect said("M4 respond Main St") == "M four respond {main_street}"
-  expect said("Hwy 9 smoke Main St") == "Highway nine, smoke {main_street}"
-  expect said("45M CP Main St") == "four five M C P {main_street}"
+  expect said("M4 respond Main St") == "M four respond {main_st}"
+  expect said("Hwy 9 smoke Main St") == "Highway nine, smoke {main_st}"
+  expect said("45M CP Main St") == "four five M C P {main_st}"
   expect said("12 Spring Hill Rd")
     == "number one two, Spring Hill Road, spelled H I L L, district unknown"
   expect said("12 MLK Blvd") == "number one two, M L K Boulevard"

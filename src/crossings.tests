@@ -1,5 +1,5 @@
 // Checks which districts a street is given at a crossing.
-import ./sample { said_with, said_with_shorthand }
+import ./sample { either_high, high, main_st, said_with, said_with_shorthand, willow }
 
 const town: [Text] = [
   "High St,Eastfield",
@@ -18,12 +18,8 @@ const town: [Text] = [
   "W 42nd St,West End",
 ]
 
-const high = "High Street, spelled H I G H"
-const either_high = "{high}, in Eastfield or West End"
-const willow = "Willow Drive, spelled W I L L O W"
 const ferry = "Ferry Road, spelled F E R R Y"
 const canal = "Canal Street, spelled C A N A L"
-const main_st = "Main Street, spelled M A I N, in Northside"
 
 // These rows are listed as well as the town's.
 fn said(message: Str, rows: [Text] = []) -> Text { said_with(town + rows, message) }
@@ -284,7 +280,8 @@ fn districts_of(rows: [Row], place: Place) -> List<District> {
   districts
 }
 
-// Returns the districts that the ticket and rule 5 leave for a street of the message.
+// Returns a street's own districts, or just one of them if each street that crosses it is listed in
+// that one alone.
 fn districts_due(rows: [Row], steps: [Step], at: Size) -> List<District> {
   own = districts_of(rows, steps[at].place)
   var across = List<List<District>>()

@@ -1,4 +1,4 @@
-import ./sample { said_with }
+import ./sample { as_letters, quoted, said_with }
 
 test "a district is made speakable too, and its number is kept from the message's" {
   rows: [Text] = ["Beach Rd,Zone 12", "Beech Rd,ST KILDA", "Peach Rd,SW1"]
@@ -37,7 +37,7 @@ test "a district that ends in a letter or Ct isn't renamed" {
 }
 
 fn district_heard(district: Str) -> Text {
-  said_with(["B St,{district}", "D St,Docks"], "B St").trim_prefix("B Street, in ")
+  said_with(["B St,{quoted(district)}", "D St,Docks"], "B St").trim_prefix("B Street, in ")
 }
 
 test "whichever letter ends a district is heard as that letter, and so is Ct" {
@@ -54,9 +54,8 @@ test "whichever letter ends a district is heard as that letter, and so is Ct" {
     ("Zone N ", "Zone N "),
   )
   for ending in "A B C D E F G H I J K L M N O P Q R S T U V W X Y Z CT".words() {
-    letters = ending.char_list().map(letter => "{letter}").join(" ")
     for typed in [ending, ending.lower_ascii(), "{ending}."] {
-      expect district_heard("{front}{typed}") == "{spoken}{letters}"
+      expect district_heard("{front}{typed}") == "{spoken}{as_letters(ending)}"
     }
   }
 }

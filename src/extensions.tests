@@ -1,13 +1,11 @@
-import ./sample { said_with }
+import ./sample { ash, said_with }
 
 test "an Ext before a number gets the districts of both streets, though neither has a sound-alike" {
   town: [Text] = [each("Ash St Ext,Old Town", "Ash St Extension,Old Town"), "Ash St,Docks"]
   for rest in ["ext 204", "EXT 204", "Ext. 204", "ext204", "ext #204", "ext: 204", "ext-204"] {
     speech = said_with(town, "12 Ash St {rest}")
-    expect (
-      speech,
-      speech.starts_with("number one two, Ash Street, spelled A S H, in Docks or Old Town, "),
-    ) == (speech, true)
+    expect (speech, speech.starts_with("number one two, {ash}, in Docks or Old Town, "))
+      == (speech, true)
   }
 
   expect said_with(town[..1], "12 Ash St Ext 4")

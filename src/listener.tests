@@ -1,5 +1,5 @@
 // Checks the rules on generated messages, by listening to the final text as a crew would.
-import ./sample { said_with, said_with_shorthand }
+import ./sample { quoted, said_with, said_with_shorthand }
 import ./vocabulary { Kind }
 
 const town: [Text] = [
@@ -240,7 +240,7 @@ test "the numbers that are heard in a district are the numbers that were listed"
 ) {
   var district = "Zone {first}"
   for (gap, number) in rest { district.add("{number_gaps[gap]}{number}") }
-  speech = said_with(["Main St,{district}", "Maine St,Docks"], "Main St")
+  speech = said_with(["Main St,{quoted(district)}", "Maine St,Docks"], "Main St")
   expect numbers_heard(speech) == numbers_typed(district)
 }
 

@@ -1,5 +1,5 @@
 import ./announce { announce }
-import ./sample { directory_of, said_with, said_with_shorthand }
+import ./sample { directory_of, quoted, said_with, said_with_shorthand }
 
 const town: [Text] = [
   "Gen. Lee Ave,Fort Hill",
@@ -7,8 +7,8 @@ const town: [Text] = [
   "Leigh Ave,Old Town",
   "High St,Docks",
   "High St,Fort Hill",
-  "Martin Luther King, Jr. Blvd|Docks",
-  "Martin Luther King, Jr. Blvd|Old Town",
+  `"Martin Luther King, Jr. Blvd",Docks`,
+  `"Martin Luther King, Jr. Blvd",Old Town`,
   "Wilkes - Barre Blvd,Docks",
   "Wilkes - Barre Blvd,Old Town",
   "Capt Cook Dr,Fort Hill",
@@ -60,7 +60,7 @@ test "a street that's typed with its listed marks is heard as it is without them
   for at, word in plain.words().list() { marked.add("{word}{marks[picks[at + 1]]}") }
 
   // The list has it without the marks too, in a row that may come first.
-  rows: [Text] = ["{plain},Fort Hill", "{marked}|Fort Hill", "{marked}|Uptown"]
+  rows: [Text] = ["{plain},Fort Hill", "{quoted(marked)},Fort Hill", "{quoted(marked)},Uptown"]
   directory = directory_of(town + rows)
   for setting in settings {
     expected = announce(setting.replace("*", plain), directory).text()

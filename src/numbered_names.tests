@@ -1,6 +1,6 @@
 // Streets with a number in their name, which a word such as Mile or Hwy would otherwise claim.
 import ./announce { announce }
-import ./sample { directory_of, said_with }
+import ./sample { as_letters, directory_of, quoted, said_with }
 
 const town: [Text] = [
   "Hwy 9 Frontage Rd,Northside",
@@ -44,10 +44,8 @@ const settings: [Str] = [
   "Hwy 9 at * exit 4",
 ]
 
-fn spelled(word: Str) -> Text { word.upper_ascii().char_list().map(c => "{c}").join(" ") }
-
 fn said_in_two_districts(name: Str, message: Str) -> Text {
-  rows: [Text] = ["{name}|Northside", "{name}|Uptown"]
+  rows: [Text] = ["{quoted(name)},Northside", "{quoted(name)},Uptown"]
   announce(message, directory_of(rows + ["High St", "High St,Uptown"])).text()
 }
 
@@ -58,7 +56,7 @@ test "a name is heard the same, whatever word comes before its number" {
       plain = shape.replace("*", "Quux")
       expected = said_in_two_districts(plain, setting.replace("*", plain))
         .replace("Quux", word)
-        .replace(spelled("Quux"), spelled(word))
+        .replace(as_letters("Quux"), as_letters(word))
       name = shape.replace("*", word)
       message = setting.replace("*", name)
       expect (message, said_in_two_districts(name, message)) == (message, expected)

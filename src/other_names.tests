@@ -1,7 +1,7 @@
 // Other names that a station has taught for its listed streets.
 import ./announce { announce }
 import ./glossary_file
-import ./sample { directory_of, said_with, said_with_shorthand }
+import ./sample { directory_of, main_st, said_with, said_with_shorthand }
 
 const town: [Text] = [
   "Main St,Northside",
@@ -24,7 +24,6 @@ const names: [Text] = [
 ]
 
 const king = "Martin Luther King Boulevard"
-const main_st = "Main Street, spelled M A I N, in Northside"
 
 // These rows are taught as well as the names above.
 fn said(message: Str, rows: [Text] = []) -> Text {

@@ -1,18 +1,28 @@
 // Helpers that the tests share.
+import csv
 import ./announce { announce, find_listed_streets }
 import ./directory { Directory }
 import ./glossary_file
 import ./street
 import ./tokens
 
-// Each row is a street, a comma and its district. If the street has a comma, a bar follows it.
+// Each row is a line of CSV: a street, and then its district unless that's Docks.
 pub fn directory_of(rows: [Text]) -> Directory {
   Directory.new(rows.map(row => {
-    (name, district) = row.cut(if row.has('|') { '|' } else { ',' })
+    lines = csv.rows(row, ',') catch _ { panic("a test's row is CSV") }
+    (name, district) = match lines {
+      [[only]] => (only, "Docks")
+      [[first, second]] => (first, second)
+      else => panic("a test's row has one or two cells")
+    }
+
     parsed = street.parse(name) else panic("a test's street has a name")
-    parsed.in_district(district else "Docks")
+    parsed.in_district(district)
   }))
 }
+
+// Returns a cell for a row, which may then have a comma or a quote in it.
+pub fn quoted(cell: Str) -> Text { "\"{cell.replace("\"", "\"\"")}\"" }
 
 pub fn said_with(rows: [Text], message: Str) -> Text {
   announce(message, directory_of(rows)).text()
@@ -43,3 +53,17 @@ pub const split_town: [Text] = [
   "Ash St N,Uptown",
   "Ash St S,Downtown",
 ]
+
+// What the crew hears for the streets that many tests list.
+pub const main_st = "Main Street, spelled M A I N, in Northside"
+pub const high = "High Street, spelled H I G H"
+pub const either_high = "{high}, in Eastfield or West End"
+pub const willow = "Willow Drive, spelled W I L L O W"
+pub const either_willow = "{willow}, in Northside or Southside"
+pub const ash = "Ash Street, spelled A S H"
+pub const either_ash = "{ash}, in Uptown or Downtown"
+
+// Returns a word as it's heard letter by letter. This doesn't use speech.stet, which it checks.
+pub fn as_letters(word: Str) -> Text {
+  word.upper_ascii().char_list().map(letter => "{letter}").join(" ")
+}

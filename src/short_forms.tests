@@ -1,7 +1,7 @@
 // Streets with a word that the list or the message has shortened, as Plz is for Plaza.
 import ./announce { announce }
 import ./glossary_file
-import ./sample { directory_of, said_with, said_with_shorthand }
+import ./sample { ash, directory_of, said_with, said_with_shorthand }
 
 const common: [Text] = [
   "Oak St,Docks", "Ash St,Docks", "Ashe St,Hilltop", "High St,Docks", "High St,Old Town",
@@ -20,8 +20,6 @@ const shortened: [Text] = [
   "Oak Trce,Northside",
   "Ash St Ext,Old Town",
 ]
-
-const ash = "Ash Street, spelled A S H"
 
 test "a shortened last word doesn't send the crew to a shorter street's district" {
   town = common + each(written_out, shortened)

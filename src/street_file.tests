@@ -1,6 +1,7 @@
 import csv
 import ./announce { announce }
 import ./directory { Directory }
+import ./sample { quoted }
 
 test "columns are found by name, as a spreadsheet would save them" {
   streets =
@@ -27,8 +28,7 @@ test "a list with no streets is refused, with or without its first row" {
 
 // The proof that no message stops the filter leaves this to the check on the list.
 test "any district that's accepted can be said" (district: Text) {
-  quoted = district.replace("\"", "\"\"")
-  streets = parse("street,district\nMain St,\"{quoted}\"\nMaine St,Docks") catch e {
+  streets = parse("street,district\nMain St,{quoted(district)}\nMaine St,Docks") catch e {
     expect e is BadRow(_) and not district.char_list().any(c => c is 'a'..='z' | '0'..='9')
     return
   }

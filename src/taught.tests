@@ -1,4 +1,4 @@
-import ./sample { said_with, said_with_shorthand }
+import ./sample { either_ash, either_willow, main_st, said_with, said_with_shorthand }
 
 const town: [Text] = [
   "Main St,Northside",
@@ -12,8 +12,6 @@ const town: [Text] = [
   "Martin Luther King Blvd,West End",
 ]
 
-const main_st = "Main Street, spelled M A I N, in Northside"
-const either_willow = "Willow Drive, spelled W I L L O W, in Northside or Southside"
 const church = "number one two, Church Street"
 
 const word_rows: [Text] = [
@@ -136,7 +134,6 @@ test "a street that's listed but isn't meant doesn't change which entry wins" {
 test "a letter of an entry isn't taken for a listed street's" {
   rows = town + ["O St,Docks", "St Johns Rd,Docks", "Ash St N,Uptown", "Ash St S,Downtown"]
   entries: [Text] = ["n/o,north of,word", "S B,southbound,word"]
-  either_ash = "Ash Street, spelled A S H, in Uptown or Downtown"
   expect said_with_shorthand(rows, entries, "Ash St N/O St Johns Rd")
     == "{either_ash}, north of Saint Johns Road"
   expect said_with_shorthand(rows, entries, "Ash St S B") == "{either_ash}, southbound"

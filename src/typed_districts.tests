@@ -1,4 +1,4 @@
-import ./sample { said_with }
+import ./sample { high, said_with }
 
 const town: [Text] = ["High St,Eastfield", "High St,West End"]
 
@@ -30,7 +30,6 @@ test "a plain word after a street isn't taken for its district" {
     "High St,Central", "High St,North", "High St,West", "Church St,West", "Canal St,Docks",
     "Canal St,Eastfield",
   ]
-  high = "High Street, spelled H I G H"
   all = "{high}, in Central or North or West"
   expect said_with(rows, each("12 High St, central chest pain", "12 HIGH ST, CENTRAL CHEST PAIN"))
     == "number one two, {all}, central chest pain"

@@ -1,11 +1,8 @@
 // Checks that a letter of other shorthand never becomes a compass point, whatever the shorthand.
 import ../announce { announce }
-import ../sample { directory_of, said_with, split_town }
+import ../sample { directory_of, either_ash, either_willow, said_with, split_town }
 
 fn said(message: Str) -> Text { said_with(split_town, message) }
-
-const either_willow = "Willow Drive, spelled W I L L O W, in Northside or Southside"
-const either_ash = "Ash Street, spelled A S H, in Uptown or Downtown"
 
 test "a letter of other shorthand doesn't choose one half of a street" {
   expect said("male 80's Willow Dr") == "male eight zero, S {either_willow}"
