@@ -1,65 +1,81 @@
 # speakable
 
-Rewrites terse ambulance location messages as words for a station loudspeaker. It reads a message
-from each line of standard input, and writes its line of speech at once. A comma is a pause.
+Ambulance dispatchers type locations in shorthand, and a station's speech system reads them badly.
+This command rewrites each message as words for the loudspeaker. It works out whether St means Saint
+or Street, and whether a number is a house's, a unit's or a highway's. If a street sounds like
+another in the local street list, it spells that street and adds its district.
+
+## Running it
+The command takes a street list, and reads a message from each line of standard input. It writes
+each line of speech at once, so it can sit in a pipe between the dispatch feed and the speech
+system. Run this from the project's folder, to build it and try it with the sample list:
 
     stet build
-    echo '4/12 St Johns Rd' | tmp/main examples/streets.csv
+    tmp/main examples/streets.csv <<'END'
+    4/12 St Johns Rd
+    12 Main St Apt 4
+    MVA I-95 NB exit 12
+    see Dr Patel, 9 Willow Dr
+    315 W 42nd St 12th fl
+    Church St Johns Rd
+    7 Mayne St
+    END
 
-With that street list:
+It prints these lines, in which a comma is a pause:
 
-| Typed | Spoken |
-|-|-|
-| `4/12 St Johns Rd` | unit four, number one two, Saint Johns Road |
-| `12 Main St Apt 4` | number one two, Main Street, spelled M A I N, in Northside, apartment four |
-| `MVA I-95 NB exit 12` | M V A Interstate nine five northbound, exit one two |
-| `see Dr Patel, 9 Willow Dr` | see Doctor Patel, number nine, Willow Drive |
-| `315 W 42nd St 12th fl` | number three one five, West forty second Street, floor one two |
-| `Church St Johns Rd` | Church S T, Johns Road |
-| `7 Mayne St` | number seven, Mayne Street, spelled M A Y N E, district unknown |
+    unit four, number one two, Saint Johns Road
+    number one two, Main Street, spelled M A I N, in Northside, apartment four
+    M V A Interstate nine five northbound, exit one two
+    see Doctor Patel, number nine, Willow Drive
+    number three one five, West forty second Street, floor one two
+    Church S T, Johns Road
+    number seven, Mayne Street, spelled M A Y N E, district unknown
 
-The list has both Church St and St Johns Rd, so nothing settles that St. It has no Mayne St, but
-the crew would hear Main or Maine.
+Main St is spelled because the list also has Maine St. The list has both Church St and St Johns Rd,
+so nothing settles the St between them, and it's read as letters. The list has no Mayne St, so the
+crew is warned not to take it for Main or Maine.
 
-## Typing a street
-Straight after a number, blk, block, yom, yof, pts and veh are no part of a street's name, unless a
-listed name has them. Any other word between a number and a street may be taken for part of its
-name, so `2 dogs Main St` is heard as house 2 of a street whose district is unknown. A comma before
-the street prevents this: `2 dogs, Main St`.
+The exit code is 0 when the input ends. It's 2 if the command line, the list or the shorthand file
+is wrong or the input can't be read, and 3 if a message couldn't be written.
 
-A listed street may have any word before a number in its name, as Mile 2 Rd and Hwy 9 Frontage Rd
-do. One that's no more than a numbered highway gets no district.
+## Making a street list
+The list is a UTF-8 CSV file whose first row names the columns `street` and `district`. Other
+columns are ignored. Give a street a row for each district that it's in, as here:
 
-A street may be typed with or without the marks that the list gives it, as in `Gen. Lee Ave`.
-Straight after a house number, its first word may have a full stop even if the list has none:
-`12 Capt. Cook Dr`. Any other comma or full stop parts two names, so `in park. Hill Rd` isn't Park
-Hill Rd. One that only marks an abbreviation doesn't, as in `St. Johns Rd` or `Oak Hl. Rd`.
+    street,district
+    Main St,Northside
+    Maine St,Harborview
+    High St,Eastfield
+    High St,West End
+    N Willow Dr,Northside
 
-A compass point that may be a part of other shorthand is read as a letter, and the crew gets the
-districts of both halves. That includes `Willow Dr S / chest pain`, which looks like
-`Willow Dr s/sx`. A comma prevents this too: `Willow Dr S, chest pain`.
+List every street, since the list is taken to be complete. It's read once, at the start. A list with
+a bad row is refused whole, and so is one with no streets, which means a failed export.
 
-There are other limits that you can avoid:
-- Type spaces around a slash that divides a message: `P1 / 12 Church St`. `P1/12` can't be told from
-  `G01/12`, so it's read as a unit and a house.
-- Type `w/` for "with". The w of `Ash St w nosebleed` may be taken for West.
-- A lone N, S, E or W beside a street is taken for its compass point, even in `Door S Willow Dr`.
-  Put a comma between them.
-- Type a street's type, or an unlisted one may not be spelled. `12 Mayne St` is, but not `12 Mayne`.
-- `12 Main St Ext` and `12, Spring Hill Rd` are taken for Main St and Hill Rd if only those are
-  listed.
+A name may have numbers and marks in it, as Mile 2 Rd, Hwy 9 Frontage Rd and Gen. Lee Ave do. It may
+also have these short forms, in the list and in a message:
 
-## Typing a district
-If one of a street's districts is typed straight after it, none is added. A district whose whole
-name is Central or a compass point only counts if a comma, a full stop or the message's end follows
-it, so `12 High St, central chest pain` gets all of High St's.
+- The types are Aly, Av, Ave, Blvd, Cir, Cl, Cres, Crt, Ct, Dr, Expy, Fwy, Gdns, Gr, Grv, Hwy, Ln,
+  Pde, Pkwy, Pl, Rd, Sq, St, Tce, Ter, Terr, Tpke, Trl and Wy.
+- The compass points are known, as are the titles Dr, Ft, Mt, St and Ste, and the words Crk, Ctr,
+  Hosp, Hts, Jct, Jr, Mr, Mrs, Mtn, Rte, Sch, Stn and Xing.
+- Bnd, Byp, Cv, Ext, Gln, Hl, Holw, Lndg, Mdw, Mnr, Plz, Rdg, Trce and Vw only count where a listed
+  street has the word. They stand for Bend, Bypass, Cove, Extension, Glen, Hill, Hollow, Landing,
+  Meadow, Manor, Plaza, Ridge, Trace and View.
 
-**Any other district that's also a plain word may be taken as typed.** If High St is in Upper and
-Lower, `12 High St, upper chest pain` gets neither. Type `chest pain, upper`.
+A street may be typed with or without the marks that the list gives it. Straight after a house
+number, its first word may have a full stop even if the list has none, as in `12 Capt. Cook Dr`. Any
+other comma or full stop parts two names, so `in park. Hill Rd` isn't Park Hill Rd. One that only
+marks an abbreviation doesn't, as in `St. Johns Rd` or `Oak Hl. Rd`.
 
-## Crossings
-A street that's in several districts gets just one if the street that crosses it is listed in that
-one and no other. The sample list has High St in Eastfield and West End:
+## Streets in several districts
+If a street may be in several districts, the crew hears them all, joined by "or". If one of them is
+typed straight after the street, none is added. A district whose whole name is Central or a compass
+point only counts as typed if a comma, a full stop or the message's end follows it, so
+`12 High St, central chest pain` gets all of High St's.
+
+A street gets just one of its districts if the street that crosses it is listed in that one and no
+other. The sample list has High St in Eastfield and West End, and Orchard Ct in Eastfield:
 
 | Typed | Spoken |
 |-|-|
@@ -70,43 +86,17 @@ one and no other. The sample list has High St in Eastfield and West End:
 Church St is in Old Town, where the list has no High St, so it settles nothing.
 
 A crossing is two streets with only &, /, @, x, "at" or "and" between them. A street with a crossing
-on each side is only settled if both of those streets have the same one district.
+on each side is only settled if both of those streets have the same one district. Two streets
+straight after "between" or btwn are no crossing, so High St gets both of its districts in
+`Broadway between High St and Orchard Ct`.
 
 Where "at", @ or / joins two streets, one that's typed without its listed type settles nothing,
 since it may be a place. So `12 High St at school` gets both of High St's districts, even if School
-Rd is listed. `High St at School Rd`, `High St & School` and `High St at Broadway` all settle.
+Rd is listed. `High St at School Rd`, `High St & School` and `High St at Broadway` can all settle.
 
-Two streets straight after "between" or btwn are no crossing, so in `Broadway between High St and
-Orchard Ct`, High St gets both of its districts.
+## Teaching a station's own shorthand
+A second file can teach the words that only your station uses:
 
-## The street list
-It's a UTF-8 CSV file whose first row names the columns `street` and `district`. Other columns are
-ignored. Give a street a row for each district that it's in. Names may be abbreviated, but write
-out Pt and Cr, which have two meanings. The list is read once, at the start. One with no streets
-is refused, since it means a failed export.
-
-These short forms are known in a street's name, in the list and in a message. **Write out any
-other,** in both, or the street may be taken for a shorter one and get its district.
-
-- Types: Aly, Av, Ave, Blvd, Cir, Cl, Cres, Crt, Ct, Dr, Expy, Fwy, Gdns, Gr, Grv, Hwy, Ln, Pde,
-  Pkwy, Pl, Rd, Sq, St, Tce, Ter, Terr, Tpke, Trl and Wy.
-- Compass points, the titles Dr, Ft, Mt, St and Ste, and Crk, Ctr, Hosp, Hts, Jct, Jr, Mr, Mrs, Mtn,
-  Rte, Sch, Stn and Xing.
-- Only where a listed street has the word: Bnd, Byp, Cv, Ext, Gln, Hl, Holw, Lndg, Mdw, Mnr, Plz,
-  Rdg, Trce and Vw, for Bend, Bypass, Cove, Extension, Glen, Hill, Hollow, Landing, Meadow, Manor,
-  Plaza, Ridge, Trace and View.
-
-Before a number, Ext may be a phone's. If Ash St and Ash St Extension are both listed,
-`12 Ash St ext 204` gets the districts of both. Type `Extension` to choose that street.
-
-A single letter or Ct that ends a district's name is read as letters, as in Zone E or Hartford CT,
-so write out East or Court if that's meant. N Docks is "North Docks".
-
-The list is taken to be complete. With no house number, `Spring Hill Rd` can't be told from
-`smoke Hill Rd`, so if only Hill Rd is listed, both are taken for it and may get its district.
-`12 Spring Hill Rd` isn't taken for Hill Rd.
-
-## A station's own shorthand
     tmp/main examples/streets.csv --shorthand examples/shorthand.csv
 
 The file is CSV, read as the street list is, with the columns `typed`, `said` and `kind`. It may
@@ -142,10 +132,6 @@ entries overlap, the one that starts first wins, and then the longer. An entry g
 program's own shorthand, but takes no word from a listed street. Only a longer `street` entry beats
 a listed name.
 
-**An unlisted street can lose a word to an entry.** With the file above, `12 Ft Myers Rd` is heard
-as "one two feet Myers Road" unless Ft Myers Rd is listed. So can a listed one that's typed without
-its type, where nothing shows that it's a street.
-
 The whole file is refused, with the line and the reason, if:
 - a column is missing, `typed` or `said` has no word or has a digit, or the kind is unknown;
 - `typed` repeats an earlier row's, or is only a street type or a compass point;
@@ -156,12 +142,73 @@ The whole file is refused, with the line and the reason, if:
 
 So a street that's listed as 5th Ave has to be written Fifth Ave here.
 
-## Exit codes
-The exit code is 0 when the input ends, 2 if the command line, the list or the shorthand file is
-wrong or the input can't be read, and 3 if a message couldn't be written.
+## Limits
+A station has to know of these wrong answers. Each comes with a way round it, if there is one.
+
+### The crew may get the wrong district
+- **"And" and & aren't the same in a name.** If Lewis and Clark Rd is listed, `12 Lewis & Clark Rd`
+  may get Clark Rd's district, and so may the reverse. List the street both ways.
+- **E St may be taken for East St.** That happens if East St is listed, and E St only by its halves.
+  Type the half, as in `12 E St SE`.
+- **A compass point in two parts is cut in two if a word follows it.** `12 5th St N. W. fall` gets
+  5th St N's district. Type `12 5th St NW, fall`.
+- **A gate or a door takes the street's compass point.** `12 Shore Dr N gate code 1234` loses
+  N Shore Dr's district. Type `12 Shore Dr N, gate code 1234`.
+- **A lone letter beside a street is taken for its compass point,** even in `Door S Willow Dr` or
+  `Ash St w nosebleed`. Put a comma between them, and write "with" in full.
+- **A compass point isn't known as `(North)`, `Nth` or `No.`** Type N or North, with no brackets.
+- **A St before another name for a street may be taken for Saint.** If Tanner Ln is taught for Johns
+  Rd, `Elm St Tanner Ln` may be announced as St Johns Rd. Type `Elm St, Tanner Ln`.
+- **A plain word may become a street that's taught.** If Quarry Rd is another name for Willow Dr,
+  `2 quarry workers` is house 2 of Willow Drive, and `Beach Rd at quarry` ends in it too. Type
+  `2 workers at the quarry`, or don't teach a name that's also a plain word.
+- **An unlisted street may be taken for a shorter listed one.** `Spring Hill Rd` can't be told from
+  `smoke Hill Rd`, so it may get Hill Rd's district. The same goes for `12, Spring Hill Rd`,
+  `12F Spring Hill Rd` and `12½ Spring Hill Rd`, but not for `12 Spring Hill Rd`. `12 Main St Ext`
+  and `12 Main St Ct` are taken for Main St. Keep the list complete.
+- **A short form that isn't known may hide a street,** which is then taken for a shorter one. Write
+  it out, in the list and in messages. In the list, also write out Pt and Cr, which have two
+  meanings.
+- **A listed highway settles a crossing if it isn't recognized as a highway,** as in
+  `High St & us 101`. Type `US 101`.
+
+### The crew may get too many districts, or none
+- **The w of `w/` brings in a west half.** If Ash St and Ash St W are listed,
+  `12 Ash St w/ nosebleed` gets the districts of both. Type `12 Ash St, w/ nosebleed`.
+- **A compass point that may be a part of other shorthand gets both halves.**
+  `Willow Dr S / chest pain` looks like `Willow Dr s/sx`, so its S is read as a letter. Type
+  `Willow Dr S, chest pain`.
+- **Ext before a number may be a phone's.** If Ash St and Ash St Extension are listed,
+  `12 Ash St ext 204` gets the districts of both. Type `Extension` to choose that street.
+- **A note in a listed name hides the street.** A listed `Main St (100-199)` isn't found by
+  `12 Main St`. List it as Main St, and put the note in a column of its own.
+- **A stray quote in the list swallows rows.** A cell that starts with a quote runs on to the next
+  one that ends with a quote, even in a column that's ignored. Close each quote in its own cell.
+- **A district that's a plain word may be taken as typed.** If High St is in Upper and Lower,
+  `12 High St, upper chest pain` gets neither. Type `12 High St, chest pain, upper`.
+- **A word between a number and a street may be taken for a part of its name.** `2 dogs Main St` is
+  house 2 of a street whose district is unknown. Type `2 dogs, Main St`.
+- **An unlisted street is only spelled if something shows that it's a street.** `12 Mayne`,
+  `Mayne St smoke` and `12 Main Loop` aren't. Type `12 Mayne St`, with a house number and a common
+  type.
+- **Some streets that sound alike are missed,** such as Lewis and Louis, or Fifteenth and Fiftieth.
+  There's no way round that.
+
+### The crew may hear words that nobody meant
+- **Clinical text may be read as an address.** `AV fistula` is said as "Avenue fistula", `hx MR`
+  ends in "Mister", and `12 lead shows ST elevation` gets a house and a street. Put a space between
+  the letters, as in `A V fistula`, or teach the whole phrase as a word.
+- **An unlisted street can lose a word to a taught entry.** If ft is taught, `12 Ft Myers Rd` is
+  heard as "one two feet Myers Road". So can a listed one that's typed without its type, where
+  nothing shows that it's a street. List the street and type its type, or type `Fort`.
+- **A number beside an address may be taken for a unit.** `P1/12 Church St` can't be told from
+  `G01/12 Church St`, and `12 Church St 80, fall` has a unit 80. Type `P1 / 12 Church St` and
+  `12 Church St, 80, fall`.
+- **A single letter or Ct that ends a district's name is read as letters,** as in Zone E or
+  Hartford CT. Write out East or Court in the list if that's meant.
 
 ## What's proved
-The numbers are those of the rules in NOTES.md.
+A proof covers every input. The numbers here are those of the rules in NOTES.md.
 
 These two are proved of the line that's written, whatever the station has taught:
 
@@ -181,7 +228,7 @@ The rest are about what the program chooses to say, and they share these gaps:
 - **Finding the streets is only tested.** That includes keeping every row of the list, where a name
   starts and ends, which listed streets it may be, and rules 13 and 14. A street that's missed may
   get no spelling, or the district of a shorter name inside its own, and a crossing may pass that
-  district on. REVIEWS.md has examples.
+  district on. The limits above have examples.
 - **The wording is only tested,** as in "spelled M A I N, in Northside". That includes how a
   district's name is said, and any abbreviation in it.
 - **Dropping a listed name's marks and replacing a station's shorthand are only tested.** The proofs
@@ -227,23 +274,32 @@ Within those limits:
   message are only tested.
 
 ## What's only tested
-Besides the above:
-- Choosing between house, unit and highway. These are rules of thumb for English addresses.
-- The pronunciations. They're rough, and miss names that aren't said as they're spelled.
-- Reading the street list, and keeping up with one of 50,000 streets and 5,000 taught entries.
+These are only tested, as well as the gaps that are named above:
 
-src/districts.tests draws street lists, and compares the whole line for each street and half with a
-plain model. src/compass/tied_letters.tests tries each compass point against each mark, on both sides of a
-street. src/own_districts.tests types each street of a town whose names can be read into each other.
-src/houses.tests draws the parts of a message before a slash, and src/compass/between_streets.tests tries
-each compass point between two streets. src/taught.tests compares a taught unit with Apt and a label
-with "priority", and src/other_names.tests compares another name with the same name listed.
-src/crossings.tests draws chains of streets, and compares their districts with a plain model.
-src/short_forms.tests compares each short form with its word, src/name_marks.tests a name with and
-without drawn marks, and src/numbered_names.tests draws names that have to be found after a house.
+- The choice between a house, a unit and a highway follows rules of thumb for English addresses.
+- The pronunciations are rough, and miss names that aren't said as they're spelled.
+- The street list is read correctly, and the program keeps up with one of 50,000 streets and with
+  5,000 taught entries.
+
+Many of the tests draw their inputs. src/districts.tests and src/crossings.tests compare drawn towns
+with plain models, and src/listener.tests listens to drawn messages as a crew would. Others try
+every combination, such as each compass point against each mark, or each short form against its
+word. `stet prove` checks the proofs, and `stet test --scripts` runs the tests.
 
 ## The code
-src/announce.stet runs the rules in order, and is the place to start. The words that they know are
-in src/vocabulary.stet. Before they run, src/name_marks.stet drops the marks of listed names, and
-src/taught.stet replaces a station's own shorthand. src/crew.stet says what the proofs take a crew
-to hear. NOTES.md has the rules.
+Start with src/announce.stet, which runs the rules in order. Each rule sets cues on a `Message`
+(src/message.stet), and src/speech.stet turns those into the line that's written.
+
+| To change | Look in src/ at |
+|-|-|
+| The words that the program knows | vocabulary.stet, short_forms.stet |
+| The street list, and which streets sound alike | street_file.stet, street.stet, directory.stet, sounds.stet |
+| A station's shorthand | glossary_file.stet, glossary.stet, taught.stet, typed_names.stet |
+| Which listed streets a name may be | matches.stet, and its special cases in bare_names.stet, numbered_names.stet, extensions.stet, shared_titles.stet and name_marks.stet |
+| How a street is said | listed_streets.stet, or street_context.stet and highways.stet if it's unlisted |
+| A street's compass point | compass/, starting with points.stet |
+| Houses, units, marks and other words | houses.stet, units.stet, marks.stet, letter_pairs.stet, words.stet |
+| The spelling and districts after a street | asides.stet, crossings.stet, typed_districts.stet, district_names.stet |
+
+src/crew.stet says what the proofs take a crew to hear, and src/sample.tests has the tests' helpers.
+NOTES.md has the rules that must always hold, and the smaller ones that this page leaves out.
