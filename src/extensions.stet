@@ -33,12 +33,8 @@ pub fn closest_either_way(
 
   // Extension Rd may be listed, but "555 1234 Ext 204" isn't on it.
   if size == 1 {
-    return halves.closest(
-      message,
-      directory,
-      forms.filter(form => not directory.is_bare(form)),
-      start,
-    )
+    whole = forms.filter(form => not directory.is_bare(form))
+    return halves.closest(message, directory, whole, start)
   }
 
   shorter = forms.filter(form => form.size() == size - 1)

@@ -17,6 +17,9 @@ pub data NoStreets {}
 // A bad row refuses the whole list, since a street that was skipped would never be spelled out.
 pub fn parse(text: Str) -> List<Street> {
   claim if succeeds { not result.is_empty() }
+  claim if succeeds {
+    every row in result { row.district is not none }
+  }
 
   if text.trim_prefix("\u{feff}").is_blank() { fail NoStreets {} }
   var rows = csv.named_reader(text, ',')
