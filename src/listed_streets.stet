@@ -88,6 +88,7 @@ pub fn settle(edit message: Message, directory: Directory) {
     forms = matches.best_forms(message, directory, start)
     if forms.is_empty() { continue }
 
+    // A match has the whole of its street's name, which is all that settling it needs.
     prove every form in forms { is_name_typed(message.keys, directory.streets, form, start) } by {
       matches.match_has_name(message, directory, form, start)
     }

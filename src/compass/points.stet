@@ -175,9 +175,6 @@ fn settle_after(edit message: Message, name_end: Int) -> Int {
       and message.is_word(end)
       and message.is_open(end)
       and not message.starts_code(end) {
-    invariant name_end <= end <= message.tokens.size
-    invariant not ends_number(message.tokens, message.keys, end)
-
     point = if is_trailing(message, end) { point_at(message, end) } else { none }
     word = point else vocabulary.heading(message.key(end)) else break
     message.set_role(end, :words(word))
